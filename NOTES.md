@@ -1,0 +1,21 @@
+# Notes
+
+## Open questions
+- **Does `location.replace` remove the forward entries?** SPEC.md says that a new committed
+  navigation does, with no exception, so here it does. Browsers keep them.
+- **What if going back has to load several frames, and only some of them fail?** SPEC.md says that a
+  failed departure leaves the history as it was, so here the frames change together or not at all.
+  The engine holds each response until it's told to `commit` it, which is an instruction that
+  SPEC.md doesn't list. Browsers show each frame as it arrives.
+
+## Rules that must always hold
+1. **No stale page.** A response to a navigation that was superseded never changes the page.
+2. **No needless reload.** Going back or forward reloads only the frames whose documents differ
+   between the two entries.
+3. **No old future.** A new committed navigation removes all the forward entries, and they never
+   come back.
+4. **No lost place.** A departure that's refused or fails leaves the history exactly as it was.
+5. **No lost work.** A document that wants to be asked before it's left is asked, and stays if the
+   answer is no.
+6. **Back means back.** Returning to an entry shows what each frame showed there, scrolled to where
+   I left it.
