@@ -1,0 +1,64 @@
+// What one frame showed over the whole history.
+//
+// The joint history doesn't copy the frame tree for each entry. Each frame has a track, which has a
+// visit only for the entries where that frame navigated. A visit lasts until the next one begins.
+
+// Two visits with the same document differ only in their address, so moving between them loads
+// nothing.
+pub type DocumentId = distinct Int
+
+pub data Visit { document: DocumentId, url: Text }
+
+// A visit, and the first entry that it's part of.
+data Span { from: Size, visit: Visit }
+
+pub type Track { spans: List<Span> }
+  claim @spans.size > 0 and @spans[0].from == 0
+  claim every i in 0..@spans.size {
+    every j in 0..i { @spans[j].from < @spans[i].from }
+  }
+
+// The first visit covers every entry, so a frame that's created late is also in the earlier entries
+// of the document that holds it.
+pub fn Track.new(take first: Visit) -> Track { Track { spans: [Span { from: 0, visit: first }] } }
+
+fn Track.index_at(self, entry: Size) -> Size {
+  claim result < @spans.size and @spans[result].from <= entry
+  claim every i in result + 1..@spans.size { entry < @spans[i].from }
+
+  @spans.partition_point(span => span.from <= entry) - 1
+}
+
+pub fn Track.at(self, entry: Size) -> read Visit { @spans[@index_at(entry)].visit }
+
+// The last entry at which this frame navigated.
+pub fn Track.last_change(self) -> Size { @spans[@spans.size - 1].from }
+
+// Changes the visit at `entry`, and so in all the entries that share it.
+pub fn Track.set(edit self, entry: Size, take visit: Visit) {
+  claim @at(entry) == old visit
+  claim @last_change() == (old self).last_change()
+
+  index = @index_at(entry)
+  @spans[index].visit = visit
+}
+
+// Begins a visit at `entry`.
+pub fn Track.add(edit self, entry: Size, take visit: Visit) {
+  require @last_change() < entry
+
+  claim @last_change() == entry and @at(entry) == old visit
+  claim every earlier: Size {
+    if earlier < entry { @at(earlier) == (old self).at(earlier) }
+  }
+
+  @spans.push(Span { from: entry, visit })
+}
+
+// Removes the visits that begin after `entry`.
+pub fn Track.cut_after(edit self, entry: Size) {
+  claim @last_change() <= entry
+  claim every any_entry: Size { @at(any_entry) == (old self).at(min(any_entry, entry)) }
+
+  @spans.truncate(@index_at(entry) + 1)
+}

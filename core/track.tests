@@ -1,0 +1,26 @@
+fn visit(url: Str) -> Visit { Visit { document: DocumentId(1), url } }
+
+fn urls(track: Track) -> Text { [0, 1, 2, 3, 4].map(entry => track.at(entry).url).join(" ") }
+
+fn sample() -> Track {
+  var track = Track.new(visit("a"))
+  track.add(2, visit("b"))
+  track.add(4, visit("c"))
+  track
+}
+
+test "a visit lasts until the next one begins" { expect urls(sample()) == "a a b b c" }
+
+test "changing a visit changes every entry that shares it" {
+  var track = sample()
+  track.set(3, visit("x"))
+  expect urls(track) == "a a x x c"
+}
+
+test "a cut keeps the visit that it falls in" {
+  var track = sample()
+  track.cut_after(2)
+  expect urls(track) == "a a b b b"
+  track.cut_after(0)
+  expect urls(track) == "a a a a a"
+}
