@@ -62,3 +62,19 @@ pub fn Track.cut_after(edit self, entry: Size) {
 
   @spans.truncate(@index_at(entry) + 1)
 }
+
+pub fn Track.has_document(self, document: DocumentId) -> Bool {
+  @spans.any(span => span.visit.document == document)
+}
+
+// The documents that are shown at `entry` or later. One may be listed several times.
+pub fn Track.documents_from(self, entry: Size) -> List<DocumentId> {
+  @spans[@index_at(entry)..].map(span => span.visit.document)
+}
+
+// The documents that `cut_after(entry)` would leave without a visit.
+pub fn Track.documents_only_after(self, entry: Size) -> List<DocumentId> {
+  if @last_change() <= entry { return [] }
+  kept = Set.of(@spans[..@index_at(entry) + 1].map(span => span.visit.document))
+  @documents_from(entry).filter(document => not kept.has(document))
+}
