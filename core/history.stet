@@ -12,7 +12,7 @@ pub type Name = List<u8>
 
 // What one frame shows in an entry.
 pub data EntryFrame {
-  depth: Size,  // 0 for the main frame, 1 for a frame in it, and so on.
+  parent: Size?,  // Where the frame that holds it is in the same list. The main frame has none.
   name: Name,
   url: Text,
 }
@@ -57,13 +57,14 @@ fn forgotten_track() -> never {
 // Lists the frames of an entry, each followed by the frames inside it.
 pub fn History.entry(self, entry: Size) -> List<EntryFrame> {
   var frames = List<EntryFrame>()
-  var to_list: List<(TrackId, Size, Name)> = [(main_track, 0, [])]
-  while to_list.pop() is some((id, depth, name)) {
+  var to_list: List<(TrackId, Size?, Name)> = [(main_track, none, [])]
+  while to_list.pop() is some((id, parent, name)) {
     visit = @visit(id, entry)
-    frames.push(EntryFrame { depth, name, url: visit.url })
+    place = frames.size
+    frames.push(EntryFrame { parent, name, url: visit.url })
     children = @embedded.get(visit.document) else continue
     for index in reverse 0..children.size {
-      to_list.push((children.value_at(index), depth + 1, children.key_at(index)))
+      to_list.push((children.value_at(index), place, children.key_at(index)))
     }
   }
 

@@ -24,7 +24,7 @@ fn sample() -> History {
 test "a navigation in any frame adds one joint entry" {
   history = sample()
   expect history.summary() == "a b+x+inner b+y" and history.position == 2
-  expect history.entry(1).map(frame => frame.depth) == [0, 1, 2]
+  expect history.entry(1).map(frame => frame.parent) == [none, 0, 1]
 }
 
 test "a frame that's created late is in every entry of its document" {

@@ -1,0 +1,20 @@
+// What the library tells the engine to do.
+
+// Names a frame until it's removed, or its parent shows another document. It's never used again.
+pub type FrameId = distinct Int
+
+// Names one request to the engine, which reports back with it. It's never used again.
+pub type Ticket = distinct Int
+
+pub data Load { ticket: Ticket, frame: FrameId, url: Text }
+
+pub data Commit { ticket: Ticket, frame: FrameId, url: Text }
+
+// The engine carries out a call's instructions in order.
+pub type Instruction =
+  // Fetch this address, and report a redirect, a response or a failure. Don't show anything yet.
+  | load(Load)
+  // Give up this ticket, and discard its response if that has arrived.
+  | abort(Ticket)
+  // Show this ticket's response in place of the frame's document.
+  | commit(Commit)

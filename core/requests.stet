@@ -1,0 +1,53 @@
+// The navigations that are under way. A report from the engine counts only while its ticket is
+// here.
+
+import ./instructions { FrameId, Instruction, Ticket }
+
+pub data Request { frame: FrameId, url: Text }
+
+pub type Requests {
+  pub readonly open: Map<Ticket, Request> = Map(),
+  pub readonly issued: Int = 0,  // The tickets so far are numbered from 1 to this.
+}
+  claim every ticket, _ in @open { Int(ticket) <= @issued }
+
+  // **No stale page.** A frame waits for one thing at a time, and a closed ticket stays closed.
+  claim every a, first in @open {
+    every b, second in @open { a == b or first.frame != second.frame }
+  }
+
+  claim every method { @follows(old self) }
+
+pub fn Requests.new() -> Requests { Requests {} }
+
+// Whether every ticket that had been closed in `before` is still closed.
+pub spec fn Requests.follows(self, before: Requests) -> Bool {
+  @issued >= before.issued
+    and every ticket, _ in @open { before.open.has(ticket) or Int(ticket) > before.issued }
+}
+
+// Starts a request, which supersedes whatever its frame was waiting for.
+pub fn Requests.start(edit self, take request: Request, edit out: List<Instruction>) -> Ticket {
+  claim Int(result) > old @issued and @open.get(result) == old request
+
+  @abort_where(other => other.frame == request.frame, edit out)
+  @issued += 1
+  @open[Ticket(@issued)] = request
+  Ticket(@issued)
+}
+
+// Closes a ticket that the engine has finished with.
+pub fn Requests.finish(edit self, ticket: Ticket) { @open.swap_remove(ticket) }
+
+// Closes tickets that the engine is still working on, and tells it to stop.
+pub fn Requests.abort_where(
+  edit self,
+  is_unwanted: pure fn(Request) -> Bool,
+  edit out: List<Instruction>,
+) {
+  for ticket, request in @open {
+    if is_unwanted(request) { out.push(:abort(ticket)) }
+  }
+
+  @open.retain((_, request) => not is_unwanted(request))
+}

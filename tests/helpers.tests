@@ -1,0 +1,41 @@
+import ../core/instructions { FrameId, Instruction, Ticket }
+import ../navhistory { Page }
+
+// Writes instructions as in "abort 1; load 2 frame 0 b", where the first number is the ticket.
+pub fn told(out: [Instruction]) -> Text { out.map(describe).join("; ") }
+
+fn describe(instruction: Instruction) -> Text {
+  match instruction {
+    :load(load) => "load {Int(load.ticket)} frame {Int(load.frame)} {load.url}"
+    :abort(ticket) => "abort {Int(ticket)}"
+    :commit(commit) => "commit {Int(commit.ticket)} frame {Int(commit.frame)} {commit.url}"
+  }
+}
+
+// Writes the history as in "a [b+x] b+y", with each entry's frames, and the current one in
+// brackets.
+pub fn entries(page: Page) -> Text {
+  var words = List<Text>()
+  for index in 0..page.length() {
+    urls = page.entry(index).map(frame => frame.url).join("+")
+    words.push(if index == page.position() { "[{urls}]" } else { urls })
+  }
+
+  words.join(" ")
+}
+
+// Responds to each of the loads, and returns what the page says to that.
+pub fn respond(edit page: Page, out: [Instruction]) -> ignorable List<Instruction> {
+  var next = List<Instruction>()
+  for instruction in out {
+    if instruction is :load(load) { next.append(page.response_arrived(load.ticket)) }
+  }
+
+  next
+}
+
+// Follows a link all the way.
+pub fn open(edit page: Page, frame: FrameId, url: Str) {
+  out = page.link_clicked(frame, url)
+  respond(edit page, out)
+}
