@@ -23,7 +23,7 @@ pub type Page { history: History, frames: Frames, requests: Requests = Requests.
 export const main_frame: FrameId = main_id
 
 // Begins with one entry, whose main frame already shows `url`.
-export fn Page.new(url: Str) -> Page { Page { history: History.new(url), frames: Frames.new() } }
+export fn Page.new(url: [u8]) -> Page { Page { history: History.new(url), frames: Frames.new() } }
 
 // How many entries the history has.
 export fn Page.length(self) -> Int { @history.size }
@@ -38,7 +38,7 @@ export fn Page.entry(self, index: Int) -> List<EntryFrame> fails Problem {
 }
 
 // The user followed a link that targets this frame.
-export fn Page.link_clicked(edit self, frame: FrameId, url: Str) -> List<Instruction>
+export fn Page.link_clicked(edit self, frame: FrameId, url: [u8]) -> List<Instruction>
     fails Problem {
   if not @frames.has(frame) { fail :no_such_frame }
 
@@ -48,7 +48,7 @@ export fn Page.link_clicked(edit self, frame: FrameId, url: Str) -> List<Instruc
 }
 
 // A load was answered by a redirect. That ends its ticket, and the next load has a new one.
-export fn Page.redirected(edit self, ticket: Ticket, url: Str) -> List<Instruction> {
+export fn Page.redirected(edit self, ticket: Ticket, url: [u8]) -> List<Instruction> {
   request = @requests.open.get(ticket) else return []
 
   var out = List<Instruction>()

@@ -1,6 +1,6 @@
 // The joint history: one list of entries for the whole frame tree.
 
-import ./track { DocumentId, Track, Visit }
+import ./track { Address, DocumentId, Track, Visit }
 
 pub type TrackId = distinct Int
 
@@ -14,7 +14,7 @@ pub type Name = List<u8>
 pub data EntryFrame {
   parent: Size?,  // Where the frame that holds it is in the same list. The main frame has none.
   name: Name,
-  url: Text,
+  url: Address,
 }
 
 pub type History {
@@ -29,7 +29,7 @@ pub type History {
   // **No old future.** Nothing is left of an entry that was removed.
   claim every _, track in @tracks { track.last_change() < @size }
 
-pub fn History.new(url: Str) -> History {
+pub fn History.new(url: [u8]) -> History {
   first = Visit { document: DocumentId(0), url }
   History { tracks: Map.of_pairs([(main_track, Track.new(first))]) }
 }
@@ -126,7 +126,7 @@ pub fn History.remove_forward_entries(edit self) {
 
 // Returns the track of the frame that has this name in a document. If the history doesn't know that
 // frame, its track begins at `url`.
-pub fn History.embed(edit self, parent: DocumentId, name: [u8], url: Str) -> TrackId {
+pub fn History.embed(edit self, parent: DocumentId, name: [u8], url: [u8]) -> TrackId {
   if @embedded.get(parent)?.get(name) is some(known) { return known }
 
   document = @new_document()

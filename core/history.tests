@@ -1,14 +1,16 @@
-fn History.open(edit self, id: TrackId, url: Str) {
+fn History.open(edit self, id: TrackId, url: [u8]) {
   document = @new_document()
   @add(id, Visit { document, url })
 }
 
-fn History.frame(edit self, parent: TrackId, name: Str, url: Str) -> TrackId {
+fn History.frame(edit self, parent: TrackId, name: Str, url: [u8]) -> TrackId {
   @embed(@current(parent).document, name, url)
 }
 
 fn History.summary(self) -> Text {
-  List.filled_by(@size, entry => @entry(entry).map(frame => frame.url).join("+")).join(" ")
+  List
+    .filled_by(@size, entry => @entry(entry).map(frame => frame.url.utf8_lossy()).join("+"))
+    .join(" ")
 }
 
 // Its entries are a, b+x+inner, and b+y.

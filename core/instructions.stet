@@ -1,14 +1,16 @@
 // What the library tells the engine to do.
 
+import ./track { Address }
+
 // Names a frame until it's removed, or its parent shows another document. It's never used again.
 pub type FrameId = distinct Int
 
 // Names one request to the engine, which reports back with it. It's never used again.
 pub type Ticket = distinct Int
 
-pub data Load { ticket: Ticket, frame: FrameId, url: Text }
+pub data Load { ticket: Ticket, frame: FrameId, url: Address }
 
-pub data Commit { ticket: Ticket, frame: FrameId, url: Text }
+pub data Commit { ticket: Ticket, frame: FrameId, url: Address }
 
 // The engine carries out a call's instructions in order.
 pub type Instruction =

@@ -2,8 +2,9 @@
 // here.
 
 import ./instructions { FrameId, Instruction, Ticket }
+import ./track { Address }
 
-pub data Request { frame: FrameId, url: Text }
+pub data Request { frame: FrameId, url: Address }
 
 pub type Requests {
   pub readonly open: Map<Ticket, Request> = Map(),

@@ -3,11 +3,15 @@
 // The joint history doesn't copy the frame tree for each entry. Each frame has a track, which has a
 // visit only for the entries where that frame navigated. A visit lasts until the next one begins.
 
+// A URL that the engine has resolved. It's bytes, since text that isn't UTF-8 would stop a call
+// from C++, and a server chooses where it redirects to.
+pub type Address = List<u8>
+
 // Two visits with the same document differ only in their address, so moving between them loads
 // nothing.
 pub type DocumentId = distinct Int
 
-pub data Visit { document: DocumentId, url: Text }
+pub data Visit { document: DocumentId, url: Address }
 
 // A visit, and the first entry that it's part of.
 data Span { from: Size, visit: Visit }

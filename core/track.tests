@@ -1,6 +1,8 @@
-fn visit(url: Str) -> Visit { Visit { document: DocumentId(1), url } }
+fn visit(url: [u8]) -> Visit { Visit { document: DocumentId(1), url } }
 
-fn urls(track: Track) -> Text { [0, 1, 2, 3, 4].map(entry => track.at(entry).url).join(" ") }
+fn urls(track: Track) -> Text {
+  [0, 1, 2, 3, 4].map(entry => track.at(entry).url.utf8_lossy()).join(" ")
+}
 
 fn sample() -> Track {
   var track = Track.new(visit("a"))

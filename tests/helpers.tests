@@ -6,9 +6,10 @@ pub fn told(out: [Instruction]) -> Text { out.map(describe).join("; ") }
 
 fn describe(instruction: Instruction) -> Text {
   match instruction {
-    :load(load) => "load {Int(load.ticket)} frame {Int(load.frame)} {load.url}"
+    :load(load) => "load {Int(load.ticket)} frame {Int(load.frame)} {load.url.utf8_lossy()}"
     :abort(ticket) => "abort {Int(ticket)}"
-    :commit(commit) => "commit {Int(commit.ticket)} frame {Int(commit.frame)} {commit.url}"
+    :commit(commit) =>
+      "commit {Int(commit.ticket)} frame {Int(commit.frame)} {commit.url.utf8_lossy()}"
   }
 }
 
@@ -17,7 +18,7 @@ fn describe(instruction: Instruction) -> Text {
 pub fn entries(page: Page) -> Text {
   var words = List<Text>()
   for index in 0..page.length() {
-    urls = page.entry(index).map(frame => frame.url).join("+")
+    urls = page.entry(index).map(frame => frame.url.utf8_lossy()).join("+")
     words.push(if index == page.position() { "[{urls}]" } else { urls })
   }
 

@@ -1,0 +1,44 @@
+// Writes instructions and histories as text.
+#pragma once
+
+#include <sstream>
+#include <string>
+
+#include "navhistory.hpp"
+
+// As in "load 2 frame 0 /news", where the first number is the ticket.
+inline std::string describe(const navhistory::Instruction &instruction) {
+  using navhistory::view;
+  std::ostringstream out;
+  switch (instruction.kind) {
+    case navhistory_Instruction_load: {
+      const auto &load = instruction.load;
+      out << "load " << load.ticket << " frame " << load.frame << " " << view(load.url);
+      break;
+    }
+    case navhistory_Instruction_abort:
+      out << "abort " << instruction.abort;
+      break;
+    case navhistory_Instruction_commit: {
+      const auto &commit = instruction.commit;
+      out << "commit " << commit.ticket << " frame " << commit.frame << " " << view(commit.url);
+      break;
+    }
+  }
+  return out.str();
+}
+
+// As in "a [b+x] b+y", with each entry's frames, and the current entry in brackets.
+inline std::string describe(const navhistory::Page &page) {
+  std::string text;
+  for (int64_t index = 0; index < page.length(); index++) {
+    std::string urls;
+    for (const auto &frame : page.entry(index)) {
+      if (frame.parent.is_some) urls += "+";
+      urls += navhistory::view(frame.url);
+    }
+    if (index > 0) text += " ";
+    text += index == page.position() ? "[" + urls + "]" : urls;
+  }
+  return text;
+}

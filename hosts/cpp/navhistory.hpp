@@ -1,0 +1,96 @@
+// C++17 owners for the library's C interface. navhistory.h documents each call.
+#pragma once
+
+#include <optional>
+#include <string_view>
+
+#include "navhistory.h"
+
+namespace navhistory {
+
+// These are separate types, so that swapping a frame and a ticket doesn't compile.
+enum class Frame : int64_t {};
+enum class Ticket : int64_t {};
+
+inline constexpr Frame main_frame{navhistory_main_frame};
+
+using Instruction = navhistory_Instruction;
+using Problem = navhistory_Problem;
+
+// Views an address or a name in a reply, for as long as that reply lives.
+inline std::string_view view(const navhistory_U8List &bytes) {
+  return {reinterpret_cast<const char *>(bytes.data), bytes.size};
+}
+
+// The list that a call returned, which is empty if the call was turned down. It doesn't refer to the
+// Page, so the engine may make further calls while it loops over one.
+template <typename List, void (*drop)(List *)>
+class Result {
+ public:
+  explicit Result(List list) : list_(list) {}
+  explicit Result(Problem problem) : problem_(problem) {}
+  Result(const Result &) = delete;
+  Result &operator=(const Result &) = delete;
+  ~Result() {
+    if (!problem_) drop(&list_);
+  }
+
+  std::optional<Problem> problem() const { return problem_; }
+  const auto *begin() const { return list_.data; }
+  const auto *end() const { return list_.data + list_.size; }
+
+ private:
+  List list_{};
+  std::optional<Problem> problem_;
+};
+
+using Reply = Result<navhistory_InstructionList, navhistory_drop_InstructionList>;
+using Entry = Result<navhistory_EntryFrameList, navhistory_drop_EntryFrameList>;
+
+// One tab. Use it from one thread at a time.
+class Page {
+ public:
+  explicit Page(std::string_view url) { navhistory_Page_new(bytes(url), &page_); }
+  Page(const Page &) = delete;
+  Page &operator=(const Page &) = delete;
+  ~Page() { navhistory_drop_Page(&page_); }
+
+  int64_t length() const { return navhistory_Page_length(&page_); }
+  int64_t position() const { return navhistory_Page_position(&page_); }
+
+  Entry entry(int64_t index) const {
+    auto result = navhistory_Page_entry(&page_, index);
+    if (result.kind == navhistory_EntryFrameListOrProblem_failed) return Entry(result.failed);
+    return Entry(result.ok);
+  }
+
+  [[nodiscard]] Reply link_clicked(Frame frame, std::string_view url) {
+    return reply(navhistory_Page_link_clicked(&page_, int64_t(frame), bytes(url)));
+  }
+
+  [[nodiscard]] Reply redirected(Ticket ticket, std::string_view url) {
+    return Reply(navhistory_Page_redirected(&page_, int64_t(ticket), bytes(url)));
+  }
+
+  [[nodiscard]] Reply response_arrived(Ticket ticket) {
+    return Reply(navhistory_Page_response_arrived(&page_, int64_t(ticket)));
+  }
+
+  [[nodiscard]] Reply load_failed(Ticket ticket) {
+    return Reply(navhistory_Page_load_failed(&page_, int64_t(ticket)));
+  }
+
+ private:
+  static navhistory_Bytes bytes(std::string_view text) {
+    return {reinterpret_cast<const uint8_t *>(text.data()), text.size()};
+  }
+
+  static Reply reply(navhistory_InstructionListOrProblem result) {
+    if (result.kind == navhistory_InstructionListOrProblem_failed) return Reply(result.failed);
+    return Reply(result.ok);
+  }
+
+  navhistory_Page page_;
+};
+
+}  // namespace navhistory

@@ -1,0 +1,59 @@
+// Checks that each call, instruction and problem gets between C++ and the library intact.
+#include <cstdlib>
+#include <iostream>
+
+#include "describe.hpp"
+
+using namespace navhistory;
+
+#define EXPECT(actual, expected) expect((actual), (expected), __LINE__)
+
+static void expect(const std::string &actual, const std::string &expected, int line) {
+  if (actual == expected) return;
+  std::cerr << "tests.cpp:" << line << ": expected \"" << expected << "\", got \"" << actual << "\"\n";
+  std::exit(1);
+}
+
+static void expect(const Reply &reply, const std::string &expected, int line) {
+  std::string text = reply.problem() ? "turned down" : "";
+  for (const auto &instruction : reply) text += (text.empty() ? "" : "; ") + describe(instruction);
+  expect(text, expected, line);
+}
+
+static void expect(std::optional<Problem> actual, Problem expected, int line) {
+  expect(actual ? std::to_string(*actual) : "no problem", std::to_string(expected), line);
+}
+
+static void a_superseded_response_is_ignored() {
+  Page page("a");
+  EXPECT(page.link_clicked(main_frame, "slow"), "load 1 frame 0 slow");
+  EXPECT(page.link_clicked(main_frame, "b"), "abort 1; load 2 frame 0 b");
+  EXPECT(page.redirected(Ticket{2}, "c"), "load 3 frame 0 c");
+  EXPECT(page.response_arrived(Ticket{1}), "");
+  EXPECT(page.response_arrived(Ticket{3}), "commit 3 frame 0 c");
+  EXPECT(describe(page), "a [c]");
+}
+
+static void a_failed_load_changes_nothing() {
+  Page page("a");
+  EXPECT(page.link_clicked(main_frame, "b"), "load 1 frame 0 b");
+  EXPECT(page.load_failed(Ticket{1}), "");
+  EXPECT(page.response_arrived(Ticket{1}), "");
+  EXPECT(describe(page), "[a]");
+}
+
+static void odd_arguments_do_not_stop_the_process() {
+  Page page(std::string_view{});
+  EXPECT(page.link_clicked(Frame{-1}, "b").problem(), navhistory_Problem_no_such_frame);
+  EXPECT(page.entry(INT64_MIN).problem(), navhistory_Problem_no_such_entry);
+
+  const std::string not_utf8("\xff\0\xed\xa0\x80", 5);
+  EXPECT(page.link_clicked(main_frame, not_utf8), "load 1 frame 0 " + not_utf8);
+}
+
+int main() {
+  a_superseded_response_is_ignored();
+  a_failed_load_changes_nothing();
+  odd_arguments_do_not_stop_the_process();
+  std::cout << "The C++ tests passed.\n";
+}
