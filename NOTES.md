@@ -19,3 +19,10 @@
    answer is no.
 6. **Back means back.** Returning to an entry shows what each frame showed there, scrolled to where
    I left it.
+
+## Other rules
+- A frame's first document adds no entry and keeps the forward ones, or else going back to a page
+  with frames would lose them. It's in all the entries of the document that holds it.
+- A frame's loads go on until its parent's next document commits, since that may never happen.
+- A removed frame is forgotten, so a later one with its name starts from its own source. The entries
+  that it added remain, and may then show the same as their neighbors.

@@ -7,15 +7,23 @@ must only panic explicitly
 import ./core/frames { Frames, main_id }
 import ./core/history { EntryFrame, History }
 import ./core/instructions { Commit, FrameId, Instruction, Load, Ticket }
-import ./core/requests { Request, Requests }
+import ./core/requests { Purpose, Request, Requests }
 import ./core/track { Visit }
 
 // Why a call was turned down. Such a call changes nothing.
 pub type Problem =
   // The frame has gone, or never existed.
   | no_such_frame
+  // The frame has no document yet, so that can't have done this.
+  | empty_frame
+  // Another frame in the same document has this name.
+  | name_taken
+  // The main frame lasts as long as the page.
+  | main_frame_stays
   // The history doesn't reach that far.
   | no_such_entry
+
+pub data NewFrame { frame: FrameId, instructions: List<Instruction> }
 
 // One tab: its frames, their joint history, and the navigations that are under way.
 pub type Page { history: History, frames: Frames, requests: Requests = Requests.new() }
@@ -37,13 +45,41 @@ export fn Page.entry(self, index: Int) -> List<EntryFrame> fails Problem {
   @history.entry(index)
 }
 
+// The document in `parent` made a frame, whose source is `url`. If the history has a frame of that
+// name in that document, it loads what that one showed instead. So a name has to be the same each
+// time that the document is loaded, like a name attribute or a place in the markup.
+export fn Page.frame_created(edit self, parent: FrameId, name: [u8], url: [u8]) -> NewFrame
+    fails Problem {
+  @check_has_document(parent)
+  if @frames.at(parent).children.has(name) { fail :name_taken }
+
+  track = @history.embed(@current_visit(parent).document, name, url)
+  frame = @frames.add(parent, name, track)
+  var out = List<Instruction>()
+  @load(@return_to(frame, @history.position, :first_document), edit out)
+  NewFrame { frame, instructions: out }
+}
+
+// A document took one of its frames out, so the history forgets what that frame showed. Don't
+// report the frames that go because their document is being left.
+export fn Page.frame_removed(edit self, frame: FrameId) -> List<Instruction> fails Problem {
+  @check_exists(frame)
+  parent = @frames.at(frame).parent else fail :main_frame_stays
+
+  var out = List<Instruction>()
+  @abort_in_subtree(frame, edit out)
+  @history.forget_frame(@current_visit(parent).document, @frames.at(frame).name)
+  @frames.remove(frame)
+  out
+}
+
 // The user followed a link that targets this frame.
 export fn Page.link_clicked(edit self, frame: FrameId, url: [u8]) -> List<Instruction>
     fails Problem {
-  if not @frames.has(frame) { fail :no_such_frame }
+  @check_exists(frame)
 
   var out = List<Instruction>()
-  @load(Request { frame, url }, edit out)
+  @load(Request { frame, purpose: :new_entry, url }, edit out)
   out
 }
 
@@ -73,6 +109,30 @@ export fn Page.load_failed(edit self, ticket: Ticket) -> List<Instruction> {
   []
 }
 
+fn Page.check_exists(self, frame: FrameId) fails Problem {
+  if not @frames.has(frame) { fail :no_such_frame }
+}
+
+fn Page.check_has_document(self, frame: FrameId) fails Problem {
+  @check_exists(frame)
+  if @frames.at(frame).is_empty { fail :empty_frame }
+}
+
+fn Page.current_visit(self, frame: FrameId) -> read Visit {
+  @history.current(@frames.at(frame).track)
+}
+
+// A request for what a frame shows in an entry.
+fn Page.return_to(self, frame: FrameId, entry: Size, purpose: Purpose) -> Request {
+  url = @history.visit(@frames.at(frame).track, entry).url
+  Request { frame, purpose, url, recorded_url: url }
+}
+
+fn Page.abort_in_subtree(edit self, root: FrameId, edit out: List<Instruction>) {
+  frames = Set.of(@frames.subtree(root))
+  @requests.abort_where(request => frames.has(request.frame), edit out)
+}
+
 fn Page.load(edit self, request: Request, edit out: List<Instruction>) {
   ticket = @requests.start(request, edit out)
   out.push(:load(Load { ticket, frame: request.frame, url: request.url }))
@@ -80,7 +140,20 @@ fn Page.load(edit self, request: Request, edit out: List<Instruction>) {
 
 fn Page.commit(edit self, ticket: Ticket, request: Request, edit out: List<Instruction>) {
   @requests.finish(ticket)
-  document = @history.new_document()
-  @history.add(@frames.at(request.frame).track, Visit { document, url: request.url })
+  @abort_in_subtree(request.frame, edit out)
+  @frames.show_new_document(request.frame)
+  if request.recorded_url != request.url {
+    document = @history.new_document()
+    @record(request.frame, request.purpose, Visit { document, url: request.url })
+  }
+
   out.push(:commit(Commit { ticket, frame: request.frame, url: request.url }))
+}
+
+fn Page.record(edit self, frame: FrameId, purpose: Purpose, take visit: Visit) {
+  track = @frames.at(frame).track
+  match purpose {
+    :new_entry => @history.add(track, visit)
+    :first_document => @history.set(track, visit)
+  }
 }

@@ -18,5 +18,5 @@ pub type Instruction =
   | load(Load)
   // Give up this ticket, and discard its response if that has arrived.
   | abort(Ticket)
-  // Show this ticket's response in place of the frame's document.
+  // Show this ticket's response in place of the frame's document. The frames in that one are gone.
   | commit(Commit)

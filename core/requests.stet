@@ -4,7 +4,21 @@
 import ./instructions { FrameId, Instruction, Ticket }
 import ./track { Address }
 
-pub data Request { frame: FrameId, url: Address }
+pub type Purpose =
+  // Adds an entry after the current one.
+  | new_entry
+  // Gives an empty frame a document, within the current entry.
+  | first_document
+
+pub data Request {
+  frame: FrameId,
+  purpose: Purpose,
+  url: Address,
+
+  // For a return to a visit that's in the history, the address that it had. A load that ends at any
+  // other address is a new document, which mustn't get that visit's frames.
+  recorded_url: Address? = none,
+}
 
 pub type Requests {
   pub readonly open: Map<Ticket, Request> = Map(),

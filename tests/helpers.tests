@@ -40,3 +40,10 @@ pub fn open(edit page: Page, frame: FrameId, url: Str) {
   out = page.link_clicked(frame, url)
   respond(edit page, out)
 }
+
+// Creates a frame, and lets its first load commit.
+pub fn embed(edit page: Page, parent: FrameId, name: Str, url: Str) -> ignorable FrameId {
+  made = page.frame_created(parent, name, url)
+  respond(edit page, made.instructions)
+  made.frame
+}

@@ -24,7 +24,7 @@ inline std::string_view view(const navhistory_U8List &bytes) {
 
 // The list that a call returned, which is empty if the call was turned down. It doesn't refer to the
 // Page, so the engine may make further calls while it loops over one.
-template <typename List, void (*drop)(List *)>
+template <typename List>
 class Result {
  public:
   explicit Result(List list) : list_(list) {}
@@ -40,12 +40,21 @@ class Result {
   const auto *end() const { return list_.data + list_.size; }
 
  private:
+  static void drop(navhistory_InstructionList *list) { navhistory_drop_InstructionList(list); }
+  static void drop(navhistory_EntryFrameList *list) { navhistory_drop_EntryFrameList(list); }
+
   List list_{};
   std::optional<Problem> problem_;
 };
 
-using Reply = Result<navhistory_InstructionList, navhistory_drop_InstructionList>;
-using Entry = Result<navhistory_EntryFrameList, navhistory_drop_EntryFrameList>;
+using Reply = Result<navhistory_InstructionList>;
+using Entry = Result<navhistory_EntryFrameList>;
+
+// `frame` means nothing if the reply has a problem.
+struct NewFrame {
+  Frame frame;
+  Reply reply;
+};
 
 // One tab. Use it from one thread at a time.
 class Page {
@@ -62,6 +71,16 @@ class Page {
     auto result = navhistory_Page_entry(&page_, index);
     if (result.kind == navhistory_EntryFrameListOrProblem_failed) return Entry(result.failed);
     return Entry(result.ok);
+  }
+
+  [[nodiscard]] NewFrame frame_created(Frame parent, std::string_view name, std::string_view url) {
+    auto result = navhistory_Page_frame_created(&page_, int64_t(parent), bytes(name), bytes(url));
+    if (result.kind == navhistory_NewFrameOrProblem_failed) return {Frame{-1}, Reply(result.failed)};
+    return {Frame{result.ok.frame}, Reply(result.ok.instructions)};
+  }
+
+  [[nodiscard]] Reply frame_removed(Frame frame) {
+    return reply(navhistory_Page_frame_removed(&page_, int64_t(frame)));
   }
 
   [[nodiscard]] Reply link_clicked(Frame frame, std::string_view url) {

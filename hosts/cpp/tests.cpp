@@ -42,6 +42,18 @@ static void a_failed_load_changes_nothing() {
   EXPECT(describe(page), "[a]");
 }
 
+static void frames_come_and_go() {
+  Page page("a");
+  auto [side, reply] = page.frame_created(main_frame, "side", "x");
+  EXPECT(reply, "load 1 frame 1 x");
+  EXPECT(describe(page), "[a+x]");
+  EXPECT(page.frame_created(main_frame, "side", "y").reply.problem(), navhistory_Problem_name_taken);
+  EXPECT(page.frame_created(side, "deep", "y").reply.problem(), navhistory_Problem_empty_frame);
+  EXPECT(page.frame_removed(main_frame).problem(), navhistory_Problem_main_frame_stays);
+  EXPECT(page.frame_removed(side), "abort 1");
+  EXPECT(describe(page), "[a]");
+}
+
 static void odd_arguments_do_not_stop_the_process() {
   Page page(std::string_view{});
   EXPECT(page.link_clicked(Frame{-1}, "b").problem(), navhistory_Problem_no_such_frame);
@@ -54,6 +66,7 @@ static void odd_arguments_do_not_stop_the_process() {
 int main() {
   a_superseded_response_is_ignored();
   a_failed_load_changes_nothing();
+  frames_come_and_go();
   odd_arguments_do_not_stop_the_process();
   std::cout << "The C++ tests passed.\n";
 }
