@@ -26,3 +26,8 @@
 - A frame's loads go on until its parent's next document commits, since that may never happen.
 - A removed frame is forgotten, so a later one with its name starts from its own source. The entries
   that it added remain, and may then show the same as their neighbors.
+- Back or Forward aborts the navigations that are under way, apart from frames' first loads. A link
+  in any frame aborts a Back or Forward. Going past either end, or by 0, interrupts nothing.
+- If a return to an entry is redirected, the entry takes the new address, as a new document that has
+  none of the old one's frames.
+- The history has no limit on its length.

@@ -9,6 +9,7 @@ import ./core/history { EntryFrame, History }
 import ./core/instructions { Commit, FrameId, Instruction, Load, Ticket }
 import ./core/requests { Purpose, Request, Requests }
 import ./core/track { Visit }
+import ./core/traversal
 
 // Why a call was turned down. Such a call changes nothing.
 pub type Problem =
@@ -67,9 +68,11 @@ export fn Page.frame_removed(edit self, frame: FrameId) -> List<Instruction> fai
   parent = @frames.at(frame).parent else fail :main_frame_stays
 
   var out = List<Instruction>()
+  destination = @requests.destination()
   @abort_in_subtree(frame, edit out)
   @history.forget_frame(@current_visit(parent).document, @frames.at(frame).name)
   @frames.remove(frame)
+  if destination is some(entry) { @advance_traversal(entry, edit out) }
   out
 }
 
@@ -79,13 +82,27 @@ export fn Page.link_clicked(edit self, frame: FrameId, url: [u8]) -> List<Instru
   @check_exists(frame)
 
   var out = List<Instruction>()
+  @abort_traversal(edit out)
   @load(Request { frame, purpose: :new_entry, url }, edit out)
+  out
+}
+
+// Goes back if `delta` is negative, and forward if it's positive. If the page is already on its way
+// to an entry, `delta` counts from there, so pressing Back twice goes back two.
+export fn Page.go(edit self, delta: Int) -> List<Instruction> fails Problem {
+  from = @requests.destination() else @history.position
+  if not -from <= delta < @history.size - from { fail :no_such_entry }
+  if delta == 0 { return [] }
+
+  var out = List<Instruction>()
+  @requests.abort_where(request => request.purpose is not :first_document, edit out)
+  @advance_traversal(from + delta, edit out)
   out
 }
 
 // A load was answered by a redirect. That ends its ticket, and the next load has a new one.
 export fn Page.redirected(edit self, ticket: Ticket, url: [u8]) -> List<Instruction> {
-  request = @requests.open.get(ticket) else return []
+  request = @requests.loading(ticket) else return []
 
   var out = List<Instruction>()
   @requests.finish(ticket)
@@ -96,17 +113,28 @@ export fn Page.redirected(edit self, ticket: Ticket, url: [u8]) -> List<Instruct
 // A load has a document to show, which may be an error page. Hold it until it's committed or
 // aborted.
 export fn Page.response_arrived(edit self, ticket: Ticket) -> List<Instruction> {
-  request = @requests.open.get(ticket) else return []
+  request = @requests.loading(ticket) else return []
 
   var out = List<Instruction>()
-  @commit(ticket, request, edit out)
+  if request.purpose is :traversal(entry) {
+    @requests.hold(ticket)
+    @advance_traversal(entry, edit out)
+  } else {
+    @commit(ticket, edit out)
+  }
+
   out
 }
 
-// A load ended with nothing to show, as after a network error, a 204 or a download.
+// A load ended with nothing to show, as after a network error, a 204 or a download. Report a held
+// response that's lost in the same way.
 export fn Page.load_failed(edit self, ticket: Ticket) -> List<Instruction> {
+  request = @requests.open.get(ticket) else return []
+
+  var out = List<Instruction>()
   @requests.finish(ticket)
-  []
+  if request.purpose is :traversal(_) { @abort_traversal(edit out) }
+  out
 }
 
 fn Page.check_exists(self, frame: FrameId) fails Problem {
@@ -133,12 +161,36 @@ fn Page.abort_in_subtree(edit self, root: FrameId, edit out: List<Instruction>) 
   @requests.abort_where(request => frames.has(request.frame), edit out)
 }
 
+fn Page.abort_traversal(edit self, edit out: List<Instruction>) {
+  @requests.abort_where(request => request.purpose is :traversal(_), edit out)
+}
+
+// Starts the loads that a traversal lacks, or finishes it once all their responses are held.
+fn Page.advance_traversal(edit self, entry: Size, edit out: List<Instruction>) {
+  held = @requests.held_traversal() else return
+
+  // The plan is made afresh, since frames may have come, gone or loaded since the traversal began.
+  plan = traversal.plan(@history, @frames, entry)
+  missing = plan.leaving.filter(frame => not held.has(frame))
+  for frame in missing { @load(@return_to(frame, entry, :traversal(entry)), edit out) }
+  if not missing.is_empty() { return }
+
+  @history.go_to(entry)
+  for frame in plan.leaving {
+    ticket = held.get(frame) else panic("no response is missing")
+    @commit(ticket, edit out)
+  }
+
+  for frame in plan.refilling { @load(@return_to(frame, entry, :first_document), edit out) }
+}
+
 fn Page.load(edit self, request: Request, edit out: List<Instruction>) {
   ticket = @requests.start(request, edit out)
   out.push(:load(Load { ticket, frame: request.frame, url: request.url }))
 }
 
-fn Page.commit(edit self, ticket: Ticket, request: Request, edit out: List<Instruction>) {
+fn Page.commit(edit self, ticket: Ticket, edit out: List<Instruction>) {
+  request = @requests.open.get(ticket) else panic("only an open ticket commits")
   @requests.finish(ticket)
   @abort_in_subtree(request.frame, edit out)
   @frames.show_new_document(request.frame)
@@ -154,6 +206,6 @@ fn Page.record(edit self, frame: FrameId, purpose: Purpose, take visit: Visit) {
   track = @frames.at(frame).track
   match purpose {
     :new_entry => @history.add(track, visit)
-    :first_document => @history.set(track, visit)
+    :first_document | :traversal(_) => @history.set(track, visit)
   }
 }

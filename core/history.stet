@@ -77,8 +77,7 @@ pub fn History.new_document(edit self) -> DocumentId {
 }
 
 pub fn History.go_to(edit self, entry: Size) {
-  require entry < @size
-
+  if entry >= @size { panic("a traversal is aborted before its entry is removed") }
   @position = entry
 }
 

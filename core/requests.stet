@@ -9,11 +9,19 @@ pub type Purpose =
   | new_entry
   // Gives an empty frame a document, within the current entry.
   | first_document
+  // Part of going back or forward to this entry. The parts commit together or not at all.
+  | traversal(Size)
+
+pub type Stage =
+  | loading
+  // The response has arrived, and is waiting for the other parts of its traversal.
+  | held
 
 pub data Request {
   frame: FrameId,
   purpose: Purpose,
   url: Address,
+  stage: Stage = :loading,
 
   // For a return to a visit that's in the history, the address that it had. A load that ends at any
   // other address is a new document, which mustn't get that visit's frames.
@@ -39,6 +47,38 @@ pub fn Requests.new() -> Requests { Requests {} }
 pub spec fn Requests.follows(self, before: Requests) -> Bool {
   @issued >= before.issued
     and every ticket, _ in @open { before.open.has(ticket) or Int(ticket) > before.issued }
+}
+
+// The entry that the page is going back or forward to, if it is.
+pub fn Requests.destination(self) -> Size? {
+  for _, request in @open {
+    if request.purpose is :traversal(entry) { return entry }
+  }
+
+  none
+}
+
+// Returns the ticket of each frame in the traversal, or none if any of them is still waiting.
+pub fn Requests.held_traversal(self) -> Map<FrameId, Ticket>? {
+  var held = Map<FrameId, Ticket>()
+  for ticket, request in @open {
+    if request.purpose is not :traversal(_) { continue }
+    if request.stage is not :held { return none }
+    held[request.frame] = ticket
+  }
+
+  held
+}
+
+// Returns a ticket's request, if the engine owes a report on its load.
+pub fn Requests.loading(self, ticket: Ticket) -> Request? {
+  request = try @open.get(ticket)
+  if request.stage is :loading { request } else { none }
+}
+
+pub fn Requests.hold(edit self, ticket: Ticket) {
+  edit request = @open.get(ticket) else panic("only an open ticket is held")
+  request.stage = :held
 }
 
 // Starts a request, which supersedes whatever its frame was waiting for.

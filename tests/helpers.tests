@@ -47,3 +47,9 @@ pub fn embed(edit page: Page, parent: FrameId, name: Str, url: Str) -> ignorable
   respond(edit page, made.instructions)
   made.frame
 }
+
+// Goes back or forward all the way.
+pub fn travel(edit page: Page, delta: Int) {
+  out = page.go(delta)
+  respond(edit page, out)
+}

@@ -87,6 +87,8 @@ class Page {
     return reply(navhistory_Page_link_clicked(&page_, int64_t(frame), bytes(url)));
   }
 
+  [[nodiscard]] Reply go(int64_t delta) { return reply(navhistory_Page_go(&page_, delta)); }
+
   [[nodiscard]] Reply redirected(Ticket ticket, std::string_view url) {
     return Reply(navhistory_Page_redirected(&page_, int64_t(ticket), bytes(url)));
   }

@@ -54,6 +54,18 @@ static void frames_come_and_go() {
   EXPECT(describe(page), "[a]");
 }
 
+static void going_back_reloads_only_what_differs() {
+  Page page("a");
+  auto [side, reply] = page.frame_created(main_frame, "side", "x");
+  EXPECT(page.response_arrived(Ticket{1}), "commit 1 frame 1 x");
+  EXPECT(page.link_clicked(side, "y"), "load 2 frame 1 y");
+  EXPECT(page.response_arrived(Ticket{2}), "commit 2 frame 1 y");
+  EXPECT(page.go(-1), "load 3 frame 1 x");
+  EXPECT(page.response_arrived(Ticket{3}), "commit 3 frame 1 x");
+  EXPECT(describe(page), "[a+x] a+y");
+  EXPECT(page.go(INT64_MIN).problem(), navhistory_Problem_no_such_entry);
+}
+
 static void odd_arguments_do_not_stop_the_process() {
   Page page(std::string_view{});
   EXPECT(page.link_clicked(Frame{-1}, "b").problem(), navhistory_Problem_no_such_frame);
@@ -67,6 +79,7 @@ int main() {
   a_superseded_response_is_ignored();
   a_failed_load_changes_nothing();
   frames_come_and_go();
+  going_back_reloads_only_what_differs();
   odd_arguments_do_not_stop_the_process();
   std::cout << "The C++ tests passed.\n";
 }
