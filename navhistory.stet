@@ -6,9 +6,9 @@ must only panic explicitly
 
 import ./core/frames { Frames, main_id }
 import ./core/history { EntryFrame, History }
-import ./core/instructions { Commit, FrameId, Instruction, Load, Ticket }
+import ./core/instructions { Commit, FrameId, Instruction, Load, RestoreScroll, Ticket }
 import ./core/requests { Purpose, Request, Requests }
-import ./core/track { Visit }
+import ./core/track { Scroll, Visit }
 import ./core/traversal
 
 // Why a call was turned down. Such a call changes nothing.
@@ -74,6 +74,12 @@ export fn Page.frame_removed(edit self, frame: FrameId) -> List<Instruction> fai
   @frames.remove(frame)
   if destination is some(entry) { @advance_traversal(entry, edit out) }
   out
+}
+
+// The frame's document is now scrolled to here. A return to the current visit will restore that.
+export fn Page.scrolled(edit self, frame: FrameId, to: Scroll) fails Problem {
+  @check_has_document(frame)
+  @save_scroll(frame, to)
 }
 
 // The user followed a link that targets this frame.
@@ -200,6 +206,20 @@ fn Page.commit(edit self, ticket: Ticket, edit out: List<Instruction>) {
   }
 
   out.push(:commit(Commit { ticket, frame: request.frame, url: request.url }))
+  @restore_scroll(request.frame, edit out)
+}
+
+// A visit that's shown for the first time gets no instruction, so that the engine can scroll to its
+// fragment. It's at the top until the engine says otherwise.
+fn Page.restore_scroll(edit self, frame: FrameId, edit out: List<Instruction>) {
+  match @current_visit(frame).scroll {
+    some(to) => out.push(:restore_scroll(RestoreScroll { frame, to }))
+    none => @save_scroll(frame, Scroll { x: 0, y: 0 })
+  }
+}
+
+fn Page.save_scroll(edit self, frame: FrameId, to: Scroll) {
+  @history.set(@frames.at(frame).track, Visit { ..@current_visit(frame), scroll: to })
 }
 
 fn Page.record(edit self, frame: FrameId, purpose: Purpose, take visit: Visit) {

@@ -1,6 +1,6 @@
 // The joint history: one list of entries for the whole frame tree.
 
-import ./track { Address, DocumentId, Track, Visit }
+import ./track { Address, DocumentId, Scroll, Track, Visit }
 
 pub type TrackId = distinct Int
 
@@ -30,7 +30,7 @@ pub type History {
   claim every _, track in @tracks { track.last_change() < @size }
 
 pub fn History.new(url: [u8]) -> History {
-  first = Visit { document: DocumentId(0), url }
+  first = Visit { document: DocumentId(0), url, scroll: Scroll { x: 0, y: 0 } }
   History { tracks: Map.of_pairs([(main_track, Track.new(first))]) }
 }
 
@@ -104,7 +104,9 @@ pub fn History.add(edit self, id: TrackId, take visit: Visit) {
 pub fn History.set(edit self, id: TrackId, take visit: Visit) {
   edit track = @tracks.get(id) else forgotten_track()
   replaced = track.at(@position).document
+  is_same_document = visit.document == replaced
   track.set(@position, visit)
+  if is_same_document { return }
   if @embedded.has(replaced) and not track.has_document(replaced) { @forget_documents([replaced]) }
 }
 

@@ -1,6 +1,6 @@
 // What the library tells the engine to do.
 
-import ./track { Address }
+import ./track { Address, Scroll }
 
 // Names a frame until it's removed, or its parent shows another document. It's never used again.
 pub type FrameId = distinct Int
@@ -12,6 +12,8 @@ pub data Load { ticket: Ticket, frame: FrameId, url: Address }
 
 pub data Commit { ticket: Ticket, frame: FrameId, url: Address }
 
+pub data RestoreScroll { frame: FrameId, to: Scroll }
+
 // The engine carries out a call's instructions in order.
 pub type Instruction =
   // Fetch this address, and report a redirect, a response or a failure. Don't show anything yet.
@@ -20,3 +22,5 @@ pub type Instruction =
   | abort(Ticket)
   // Show this ticket's response in place of the frame's document. The frames in that one are gone.
   | commit(Commit)
+  // Scroll this frame, once its document is long enough.
+  | restore_scroll(RestoreScroll)

@@ -11,7 +11,14 @@ pub type Address = List<u8>
 // nothing.
 pub type DocumentId = distinct Int
 
-pub data Visit { document: DocumentId, url: Address }
+// A scroll position, in whatever unit the engine likes.
+pub data Scroll { x: Int, y: Int }
+
+pub data Visit {
+  document: DocumentId,
+  url: Address,
+  scroll: Scroll? = none,  // It's none until the visit has been shown.
+}
 
 // A visit, and the first entry that it's part of.
 data Span { from: Size, visit: Visit }

@@ -10,6 +10,7 @@ fn describe(instruction: Instruction) -> Text {
     :abort(ticket) => "abort {Int(ticket)}"
     :commit(commit) =>
       "commit {Int(commit.ticket)} frame {Int(commit.frame)} {commit.url.utf8_lossy()}"
+    :restore_scroll(scroll) => "scroll frame {Int(scroll.frame)} to {scroll.to.x},{scroll.to.y}"
   }
 }
 

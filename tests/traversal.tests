@@ -21,7 +21,7 @@ test "going back reloads only the frame that differs" {
   var page = two_frames()
   expect told(page.go(-1)) == "load 5 frame 2 r1"
   expect entries(page) == at_the_end
-  expect told(page.response_arrived(Ticket(5))) == "commit 5 frame 2 r1"
+  expect told(page.response_arrived(Ticket(5))) == "commit 5 frame 2 r1; scroll frame 2 to 0,0"
   expect entries(page) == "a+l1+r1 [a+l2+r1] a+l2+r2"
 }
 
@@ -31,7 +31,8 @@ test "the frames of one traversal commit together" {
   expect page.response_arrived(Ticket(6)).is_empty()
   expect page.redirected(Ticket(6), "too late").is_empty()
   expect entries(page) == at_the_end
-  expect told(page.response_arrived(Ticket(5))) == "commit 5 frame 1 l1; commit 6 frame 2 r1"
+  expect told(page.response_arrived(Ticket(5)))
+    == "commit 5 frame 1 l1; scroll frame 1 to 0,0; commit 6 frame 2 r1; scroll frame 2 to 0,0"
   expect page.position() == 0
 }
 
@@ -105,7 +106,7 @@ test "removing the frame that a traversal waits for finishes it" {
   var page = two_frames()
   _ = page.go(-2)
   _ = page.response_arrived(Ticket(5))
-  expect told(page.frame_removed(right)) == "abort 6; commit 5 frame 1 l1"
+  expect told(page.frame_removed(right)) == "abort 6; commit 5 frame 1 l1; scroll frame 1 to 0,0"
   expect entries(page) == "[a+l1] a+l2 a+l2"
 }
 
@@ -119,10 +120,11 @@ test "a frame that's created during a traversal ends up with the destination's d
   if each(false, true) {
     _ = page.response_arrived(Ticket(9))
     expect told(page.response_arrived(Ticket(8))) == "load 10 frame 4 r1"
-    expect told(page.response_arrived(Ticket(10))) == "commit 8 frame 3 l1; commit 10 frame 4 r1"
+    expect told(page.response_arrived(Ticket(10)))
+      == "commit 8 frame 3 l1; scroll frame 3 to 0,0; commit 10 frame 4 r1; scroll frame 4 to 0,0"
   } else {
     out = page.response_arrived(Ticket(8))
-    expect told(out) == "commit 8 frame 3 l1; abort 9; load 10 frame 4 r1"
+    expect told(out) == "commit 8 frame 3 l1; scroll frame 3 to 0,0; abort 9; load 10 frame 4 r1"
   }
 
   expect page.position() == 0

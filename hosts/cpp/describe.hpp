@@ -24,6 +24,11 @@ inline std::string describe(const navhistory::Instruction &instruction) {
       out << "commit " << commit.ticket << " frame " << commit.frame << " " << view(commit.url);
       break;
     }
+    case navhistory_Instruction_restore_scroll: {
+      const auto &scroll = instruction.restore_scroll;
+      out << "scroll frame " << scroll.frame << " to " << scroll.to.x << "," << scroll.to.y;
+      break;
+    }
   }
   return out.str();
 }

@@ -83,6 +83,13 @@ class Page {
     return reply(navhistory_Page_frame_removed(&page_, int64_t(frame)));
   }
 
+  std::optional<Problem> scrolled(Frame frame, int64_t x, int64_t y) {
+    navhistory_Scroll to{};
+    to.x = x;
+    to.y = y;
+    return problem(navhistory_Page_scrolled(&page_, int64_t(frame), &to));
+  }
+
   [[nodiscard]] Reply link_clicked(Frame frame, std::string_view url) {
     return reply(navhistory_Page_link_clicked(&page_, int64_t(frame), bytes(url)));
   }
@@ -109,6 +116,11 @@ class Page {
   static Reply reply(navhistory_InstructionListOrProblem result) {
     if (result.kind == navhistory_InstructionListOrProblem_failed) return Reply(result.failed);
     return Reply(result.ok);
+  }
+
+  static std::optional<Problem> problem(navhistory_NothingOrProblem result) {
+    if (result.kind == navhistory_NothingOrProblem_failed) return result.failed;
+    return std::nullopt;
   }
 
   navhistory_Page page_;

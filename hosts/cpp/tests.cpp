@@ -58,10 +58,12 @@ static void going_back_reloads_only_what_differs() {
   Page page("a");
   auto [side, reply] = page.frame_created(main_frame, "side", "x");
   EXPECT(page.response_arrived(Ticket{1}), "commit 1 frame 1 x");
+  page.scrolled(side, 3, 400);
+  EXPECT(page.scrolled(Frame{9}, 0, 0), navhistory_Problem_no_such_frame);
   EXPECT(page.link_clicked(side, "y"), "load 2 frame 1 y");
   EXPECT(page.response_arrived(Ticket{2}), "commit 2 frame 1 y");
   EXPECT(page.go(-1), "load 3 frame 1 x");
-  EXPECT(page.response_arrived(Ticket{3}), "commit 3 frame 1 x");
+  EXPECT(page.response_arrived(Ticket{3}), "commit 3 frame 1 x; scroll frame 1 to 3,400");
   EXPECT(describe(page), "[a+x] a+y");
   EXPECT(page.go(INT64_MIN).problem(), navhistory_Problem_no_such_entry);
 }
