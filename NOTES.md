@@ -31,3 +31,5 @@
 - If a return to an entry is redirected, the entry takes the new address, as a new document that has
   none of the old one's frames.
 - The history has no limit on its length.
+- A departure asks once, before it loads anything. A document that starts wanting to be asked after
+  that isn't asked. What the departure superseded stays aborted, even if the answer is no.

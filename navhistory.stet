@@ -6,7 +6,7 @@ must only panic explicitly
 
 import ./core/frames { Frames, main_id }
 import ./core/history { EntryFrame, History }
-import ./core/instructions { Commit, FrameId, Instruction, Load, RestoreScroll, Ticket }
+import ./core/instructions { Commit, FrameId, Instruction, Load, Question, RestoreScroll, Ticket }
 import ./core/requests { Purpose, Request, Requests }
 import ./core/track { Scroll, Visit }
 import ./core/traversal
@@ -82,6 +82,13 @@ export fn Page.scrolled(edit self, frame: FrameId, to: Scroll) fails Problem {
   @save_scroll(frame, to)
 }
 
+// Says whether the frame's document wants to be asked before it's left, as one with a beforeunload
+// handler does. That applies to departures that begin later, and ends with the document.
+export fn Page.set_asks_before_leaving(edit self, frame: FrameId, asks: Bool) fails Problem {
+  @check_has_document(frame)
+  @frames.at(frame).asks_before_leaving = asks
+}
+
 // The user followed a link that targets this frame.
 export fn Page.link_clicked(edit self, frame: FrameId, url: [u8]) -> List<Instruction>
     fails Problem {
@@ -89,7 +96,7 @@ export fn Page.link_clicked(edit self, frame: FrameId, url: [u8]) -> List<Instru
 
   var out = List<Instruction>()
   @abort_traversal(edit out)
-  @load(Request { frame, purpose: :new_entry, url }, edit out)
+  @depart(Request { frame, purpose: :new_entry, url }, [frame], edit out)
   out
 }
 
@@ -102,13 +109,25 @@ export fn Page.go(edit self, delta: Int) -> List<Instruction> fails Problem {
 
   var out = List<Instruction>()
   @requests.abort_where(request => request.purpose is not :first_document, edit out)
-  @advance_traversal(from + delta, edit out)
+  entry = from + delta
+  leaving = traversal.plan(@history, @frames, entry).leaving
+  @depart(@return_to(main_frame, entry, :traversal(entry)), leaving, edit out)
+  out
+}
+
+// The answer to an `ask_before_leaving`. That ends its ticket.
+export fn Page.answered(edit self, ticket: Ticket, may_leave: Bool) -> List<Instruction> {
+  request = @requests.at_stage(ticket, :asking) else return []
+
+  var out = List<Instruction>()
+  @requests.finish(ticket)
+  if may_leave { @proceed(Request { ..request, stage: :loading }, edit out) }
   out
 }
 
 // A load was answered by a redirect. That ends its ticket, and the next load has a new one.
 export fn Page.redirected(edit self, ticket: Ticket, url: [u8]) -> List<Instruction> {
-  request = @requests.loading(ticket) else return []
+  request = @requests.at_stage(ticket, :loading) else return []
 
   var out = List<Instruction>()
   @requests.finish(ticket)
@@ -119,7 +138,7 @@ export fn Page.redirected(edit self, ticket: Ticket, url: [u8]) -> List<Instruct
 // A load has a document to show, which may be an error page. Hold it until it's committed or
 // aborted.
 export fn Page.response_arrived(edit self, ticket: Ticket) -> List<Instruction> {
-  request = @requests.loading(ticket) else return []
+  request = @requests.at_stage(ticket, :loading) else return []
 
   var out = List<Instruction>()
   if request.purpose is :traversal(entry) {
@@ -136,6 +155,7 @@ export fn Page.response_arrived(edit self, ticket: Ticket) -> List<Instruction> 
 // response that's lost in the same way.
 export fn Page.load_failed(edit self, ticket: Ticket) -> List<Instruction> {
   request = @requests.open.get(ticket) else return []
+  if request.stage is :asking { return [] }
 
   var out = List<Instruction>()
   @requests.finish(ticket)
@@ -169,6 +189,23 @@ fn Page.abort_in_subtree(edit self, root: FrameId, edit out: List<Instruction>) 
 
 fn Page.abort_traversal(edit self, edit out: List<Instruction>) {
   @requests.abort_where(request => request.purpose is :traversal(_), edit out)
+}
+
+// Begins a navigation that would leave the documents of these frames.
+fn Page.depart(edit self, request: Request, leaving: [FrameId], edit out: List<Instruction>) {
+  frames = @frames.to_ask(leaving)
+  if frames.is_empty() { return @proceed(request, edit out) }
+
+  ticket = @requests.start(Request { ..request, stage: :asking }, edit out)
+  out.push(:ask_before_leaving(Question { ticket, frames }))
+}
+
+fn Page.proceed(edit self, request: Request, edit out: List<Instruction>) {
+  if request.purpose is :traversal(entry) {
+    @advance_traversal(entry, edit out)
+  } else {
+    @load(request, edit out)
+  }
 }
 
 // Starts the loads that a traversal lacks, or finishes it once all their responses are held.

@@ -14,6 +14,7 @@ pub data Frame {
   // A new frame is empty until a load commits in it. After that it always shows the document of its
   // track's current visit.
   is_empty: Bool,
+  asks_before_leaving: Bool = false,
 }
 
 pub type Frames { by_id: Map<FrameId, Frame>, last_id: Int = 0 }
@@ -41,6 +42,11 @@ pub fn Frames.subtree(self, root: FrameId) -> List<FrameId> {
   ids
 }
 
+// Lists the frames to ask before these ones' documents are left, along with all that they hold.
+pub fn Frames.to_ask(self, leaving: [FrameId]) -> List<FrameId> {
+  leaving.flat_map(root => @subtree(root)).filter(id => @at(id).asks_before_leaving)
+}
+
 pub fn Frames.add(edit self, parent: FrameId, name: [u8], track: TrackId) -> FrameId {
   @last_id += 1
   id = FrameId(@last_id)
@@ -60,4 +66,5 @@ pub fn Frames.remove(edit self, root: FrameId) {
 pub fn Frames.show_new_document(edit self, id: FrameId) {
   for child in @at(id).children.values() { @remove(child) }
   @at(id).is_empty = false
+  @at(id).asks_before_leaving = false
 }

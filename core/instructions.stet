@@ -10,6 +10,8 @@ pub type Ticket = distinct Int
 
 pub data Load { ticket: Ticket, frame: FrameId, url: Address }
 
+pub data Question { ticket: Ticket, frames: List<FrameId> }
+
 pub data Commit { ticket: Ticket, frame: FrameId, url: Address }
 
 pub data RestoreScroll { frame: FrameId, to: Scroll }
@@ -18,7 +20,9 @@ pub data RestoreScroll { frame: FrameId, to: Scroll }
 pub type Instruction =
   // Fetch this address, and report a redirect, a response or a failure. Don't show anything yet.
   | load(Load)
-  // Give up this ticket, and discard its response if that has arrived.
+  // Ask whether these frames' documents may be left, and report one answer for them all.
+  | ask_before_leaving(Question)
+  // Give up this ticket: dismiss its question, stop its fetch, or discard its response.
   | abort(Ticket)
   // Show this ticket's response in place of the frame's document. The frames in that one are gone.
   | commit(Commit)

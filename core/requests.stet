@@ -13,6 +13,8 @@ pub type Purpose =
   | traversal(Size)
 
 pub type Stage =
+  // Nothing loads until the question is answered. A traversal asks once, as the main frame.
+  | asking
   | loading
   // The response has arrived, and is waiting for the other parts of its traversal.
   | held
@@ -70,10 +72,10 @@ pub fn Requests.held_traversal(self) -> Map<FrameId, Ticket>? {
   held
 }
 
-// Returns a ticket's request, if the engine owes a report on its load.
-pub fn Requests.loading(self, ticket: Ticket) -> Request? {
+// Returns a ticket's request, if it's open and at this stage.
+pub fn Requests.at_stage(self, ticket: Ticket, stage: Stage) -> Request? {
   request = try @open.get(ticket)
-  if request.stage is :loading { request } else { none }
+  if request.stage == stage { request } else { none }
 }
 
 pub fn Requests.hold(edit self, ticket: Ticket) {

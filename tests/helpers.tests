@@ -7,6 +7,7 @@ pub fn told(out: [Instruction]) -> Text { out.map(describe).join("; ") }
 fn describe(instruction: Instruction) -> Text {
   match instruction {
     :load(load) => "load {Int(load.ticket)} frame {Int(load.frame)} {load.url.utf8_lossy()}"
+    :ask_before_leaving(ask) => "ask {Int(ask.ticket)} frames {ask.frames.map(id => Int(id))}"
     :abort(ticket) => "abort {Int(ticket)}"
     :commit(commit) =>
       "commit {Int(commit.ticket)} frame {Int(commit.frame)} {commit.url.utf8_lossy()}"

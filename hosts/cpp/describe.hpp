@@ -16,6 +16,12 @@ inline std::string describe(const navhistory::Instruction &instruction) {
       out << "load " << load.ticket << " frame " << load.frame << " " << view(load.url);
       break;
     }
+    case navhistory_Instruction_ask_before_leaving: {
+      const auto &question = instruction.ask_before_leaving;
+      out << "ask " << question.ticket << " frames";
+      for (size_t i = 0; i < question.frames.size; i++) out << " " << question.frames.data[i];
+      break;
+    }
     case navhistory_Instruction_abort:
       out << "abort " << instruction.abort;
       break;

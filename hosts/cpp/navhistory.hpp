@@ -90,11 +90,19 @@ class Page {
     return problem(navhistory_Page_scrolled(&page_, int64_t(frame), &to));
   }
 
+  std::optional<Problem> set_asks_before_leaving(Frame frame, bool asks) {
+    return problem(navhistory_Page_set_asks_before_leaving(&page_, int64_t(frame), asks));
+  }
+
   [[nodiscard]] Reply link_clicked(Frame frame, std::string_view url) {
     return reply(navhistory_Page_link_clicked(&page_, int64_t(frame), bytes(url)));
   }
 
   [[nodiscard]] Reply go(int64_t delta) { return reply(navhistory_Page_go(&page_, delta)); }
+
+  [[nodiscard]] Reply answered(Ticket ticket, bool may_leave) {
+    return Reply(navhistory_Page_answered(&page_, int64_t(ticket), may_leave));
+  }
 
   [[nodiscard]] Reply redirected(Ticket ticket, std::string_view url) {
     return Reply(navhistory_Page_redirected(&page_, int64_t(ticket), bytes(url)));

@@ -68,6 +68,15 @@ static void going_back_reloads_only_what_differs() {
   EXPECT(page.go(INT64_MIN).problem(), navhistory_Problem_no_such_entry);
 }
 
+static void a_document_is_asked_before_it_is_left() {
+  Page page("a");
+  page.set_asks_before_leaving(main_frame, true);
+  EXPECT(page.link_clicked(main_frame, "b"), "ask 1 frames 0");
+  EXPECT(page.answered(Ticket{1}, false), "");
+  EXPECT(page.link_clicked(main_frame, "b"), "ask 2 frames 0");
+  EXPECT(page.answered(Ticket{2}, true), "load 3 frame 0 b");
+}
+
 static void odd_arguments_do_not_stop_the_process() {
   Page page(std::string_view{});
   EXPECT(page.link_clicked(Frame{-1}, "b").problem(), navhistory_Problem_no_such_frame);
@@ -82,6 +91,7 @@ int main() {
   a_failed_load_changes_nothing();
   frames_come_and_go();
   going_back_reloads_only_what_differs();
+  a_document_is_asked_before_it_is_left();
   odd_arguments_do_not_stop_the_process();
   std::cout << "The C++ tests passed.\n";
 }

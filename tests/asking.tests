@@ -1,0 +1,64 @@
+import ../core/instructions { FrameId, Ticket }
+import ../navhistory { Page, main_frame }
+import ./helpers { embed, entries, open, respond, told }
+
+const side = FrameId(1)
+const form = FrameId(2)
+
+// Its entries are a+x and a+y+form, only the form wants to be asked, and its next ticket is 4.
+fn page_with_form() -> Page {
+  var page = Page.new("a")
+  embed(edit page, main_frame, "side", "x")
+  open(edit page, side, "y")
+  embed(edit page, side, "form", "form")
+  page.set_asks_before_leaving(form, true)
+  page
+}
+
+test "a refusal from deep in the tree stops a link or Back, for good" {
+  var page = page_with_form()
+  out = if each(false, true) { page.link_clicked(main_frame, "b") } else { page.go(-1) }
+  expect told(out) == "ask 4 frames [2]"
+  expect page.answered(Ticket(4), false).is_empty()
+  expect page.answered(Ticket(4), true).is_empty()
+  expect entries(page) == "a+x [a+y+form]"
+}
+
+test "Back asks only the documents that it would leave, and then loads" {
+  var page = page_with_form()
+  page.set_asks_before_leaving(main_frame, true)
+  page.set_asks_before_leaving(side, true)
+  expect told(page.go(-1)) == "ask 4 frames [1, 2]"
+  expect told(page.answered(Ticket(4), true)) == "load 5 frame 1 x"
+}
+
+test "a question can't be got past by a report that's meant for a load" {
+  var page = page_with_form()
+  _ = page.link_clicked(main_frame, "b")
+  expect page.response_arrived(Ticket(4)).is_empty()
+  expect page.redirected(Ticket(4), "c").is_empty()
+  expect page.load_failed(Ticket(4)).is_empty()
+  expect told(page.answered(Ticket(4), true)) == "load 5 frame 0 b"
+  expect page.answered(Ticket(5), false).is_empty()
+  expect told(page.redirected(Ticket(5), "c")) == "load 6 frame 0 c"
+}
+
+test "a superseded question is dismissed, and its answer ignored" {
+  var page = page_with_form()
+  _ = page.go(-1)
+  expect told(page.link_clicked(side, "z")) == "abort 4; ask 5 frames [2]"
+  expect page.answered(Ticket(4), true).is_empty()
+}
+
+test "a document's wish to be asked can be withdrawn, and ends with it" {
+  var page = page_with_form()
+  if each(false, true) {
+    page.set_asks_before_leaving(form, false)
+  } else {
+    _ = page.link_clicked(form, "thanks")
+    out = page.answered(Ticket(4), true)
+    respond(edit page, out)
+  }
+
+  expect page.link_clicked(main_frame, "b") is [:load(_)]
+}
