@@ -33,3 +33,8 @@
 - The history has no limit on its length.
 - A departure asks once, before it loads anything. A document that starts wanting to be asked after
   that isn't asked. What the departure superseded stays aborted, even if the answer is no.
+- While Back or Forward is leaving a document, a script's navigation or a reload in it is turned
+  down, so that it can't trap its user. In a frame that's staying, either one aborts the traversal.
+- A link or a script that names the frame's current address replaces its visit, and adds no entry.
+- A script's navigation in a frame that has no document yet is that frame's first load.
+- A reload isn't a new navigation, so it keeps the forward entries.

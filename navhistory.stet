@@ -17,12 +17,21 @@ pub type Problem =
   | no_such_frame
   // The frame has no document yet, so that can't have done this.
   | empty_frame
+  // Back or Forward is leaving this frame's document, which isn't allowed to get in its way.
+  | being_left
   // Another frame in the same document has this name.
   | name_taken
   // The main frame lasts as long as the page.
   | main_frame_stays
   // The history doesn't reach that far.
   | no_such_entry
+
+// What a script's navigation does to the history.
+pub type Handling =
+  // Adds an entry, like location.assign.
+  | push
+  // Takes the place of the frame's current visit, like location.replace.
+  | replace
 
 pub data NewFrame { frame: FrameId, instructions: List<Instruction> }
 
@@ -95,8 +104,43 @@ export fn Page.link_clicked(edit self, frame: FrameId, url: [u8]) -> List<Instru
   @check_exists(frame)
 
   var out = List<Instruction>()
-  @abort_traversal(edit out)
-  @depart(Request { frame, purpose: :new_entry, url }, [frame], edit out)
+  @navigate(frame, url, :push, edit out)
+  out
+}
+
+// A script, or a refresh header, sent this frame to another address.
+export fn Page.script_navigated(
+  edit self,
+  frame: FrameId,
+  url: [u8],
+  handling: Handling,
+) -> List<Instruction> fails Problem {
+  @check_exists(frame)
+
+  var out = List<Instruction>()
+  if @frames.at(frame).is_empty {
+    @load(Request { ..@return_to(frame, @history.position, :first_document), url }, edit out)
+  } else {
+    @check_is_staying(frame)
+    @navigate(frame, url, handling, edit out)
+  }
+
+  out
+}
+
+// Loads the frame's current visit again. Its frames and its scroll position are restored.
+export fn Page.reload(edit self, frame: FrameId) -> List<Instruction> fails Problem {
+  @check_exists(frame)
+
+  var out = List<Instruction>()
+  if @frames.at(frame).is_empty {
+    @load(@return_to(frame, @history.position, :first_document), edit out)
+  } else {
+    @check_is_staying(frame)
+    @abort_traversal(edit out)
+    @depart(@return_to(frame, @history.position, :reload), [frame], edit out)
+  }
+
   out
 }
 
@@ -172,6 +216,13 @@ fn Page.check_has_document(self, frame: FrameId) fails Problem {
   if @frames.at(frame).is_empty { fail :empty_frame }
 }
 
+// Without this, a page could trap its user by navigating whenever Back is pressed.
+fn Page.check_is_staying(self, frame: FrameId) fails Problem {
+  entry = @requests.destination() else return
+  leaving = traversal.plan(@history, @frames, entry).leaving
+  if leaving.any(root => @frames.subtree(root).has(frame)) { fail :being_left }
+}
+
 fn Page.current_visit(self, frame: FrameId) -> read Visit {
   @history.current(@frames.at(frame).track)
 }
@@ -189,6 +240,19 @@ fn Page.abort_in_subtree(edit self, root: FrameId, edit out: List<Instruction>) 
 
 fn Page.abort_traversal(edit self, edit out: List<Instruction>) {
   @requests.abort_where(request => request.purpose is :traversal(_), edit out)
+}
+
+fn Page.navigate(
+  edit self,
+  frame: FrameId,
+  url: [u8],
+  handling: Handling,
+  edit out: List<Instruction>,
+) {
+  @abort_traversal(edit out)
+  replaces = handling is :replace or url == @current_visit(frame).url
+  purpose: Purpose = if replaces { :replacement } else { :new_entry }
+  @depart(Request { frame, purpose, url }, [frame], edit out)
 }
 
 // Begins a navigation that would leave the documents of these frames.
@@ -263,6 +327,10 @@ fn Page.record(edit self, frame: FrameId, purpose: Purpose, take visit: Visit) {
   track = @frames.at(frame).track
   match purpose {
     :new_entry => @history.add(track, visit)
-    :first_document | :traversal(_) => @history.set(track, visit)
+    :replacement => {
+      @history.remove_forward_entries()
+      @history.set(track, visit)
+    }
+    :reload | :first_document | :traversal(_) => @history.set(track, visit)
   }
 }

@@ -7,6 +7,10 @@ import ./track { Address }
 pub type Purpose =
   // Adds an entry after the current one.
   | new_entry
+  // Takes the place of the frame's current visit, and removes the forward entries.
+  | replacement
+  // Loads the frame's current visit again.
+  | reload
   // Gives an empty frame a document, within the current entry.
   | first_document
   // Part of going back or forward to this entry. The parts commit together or not at all.

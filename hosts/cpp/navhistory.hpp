@@ -14,6 +14,11 @@ enum class Ticket : int64_t {};
 
 inline constexpr Frame main_frame{navhistory_main_frame};
 
+enum class Handling : navhistory_Handling {
+  push = navhistory_Handling_push,
+  replace = navhistory_Handling_replace,
+};
+
 using Instruction = navhistory_Instruction;
 using Problem = navhistory_Problem;
 
@@ -96,6 +101,15 @@ class Page {
 
   [[nodiscard]] Reply link_clicked(Frame frame, std::string_view url) {
     return reply(navhistory_Page_link_clicked(&page_, int64_t(frame), bytes(url)));
+  }
+
+  [[nodiscard]] Reply script_navigated(Frame frame, std::string_view url, Handling handling) {
+    auto how = navhistory_Handling(handling);
+    return reply(navhistory_Page_script_navigated(&page_, int64_t(frame), bytes(url), how));
+  }
+
+  [[nodiscard]] Reply reload(Frame frame) {
+    return reply(navhistory_Page_reload(&page_, int64_t(frame)));
   }
 
   [[nodiscard]] Reply go(int64_t delta) { return reply(navhistory_Page_go(&page_, delta)); }

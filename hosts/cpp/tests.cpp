@@ -77,6 +77,18 @@ static void a_document_is_asked_before_it_is_left() {
   EXPECT(page.answered(Ticket{2}, true), "load 3 frame 0 b");
 }
 
+static void scripts_push_replace_and_reload() {
+  Page page("a");
+  EXPECT(page.script_navigated(main_frame, "b", Handling::push), "load 1 frame 0 b");
+  EXPECT(page.response_arrived(Ticket{1}), "commit 1 frame 0 b");
+  EXPECT(page.script_navigated(main_frame, "c", Handling::replace), "load 2 frame 0 c");
+  EXPECT(page.response_arrived(Ticket{2}), "commit 2 frame 0 c");
+  EXPECT(describe(page), "a [c]");
+  EXPECT(page.reload(main_frame), "load 3 frame 0 c");
+  EXPECT(page.go(-1), "abort 3; load 4 frame 0 a");
+  EXPECT(page.reload(main_frame).problem(), navhistory_Problem_being_left);
+}
+
 static void odd_arguments_do_not_stop_the_process() {
   Page page(std::string_view{});
   EXPECT(page.link_clicked(Frame{-1}, "b").problem(), navhistory_Problem_no_such_frame);
@@ -92,6 +104,7 @@ int main() {
   frames_come_and_go();
   going_back_reloads_only_what_differs();
   a_document_is_asked_before_it_is_left();
+  scripts_push_replace_and_reload();
   odd_arguments_do_not_stop_the_process();
   std::cout << "The C++ tests passed.\n";
 }
