@@ -4,9 +4,12 @@
 // A panic would take the engine's process with it, so a release has to prove each index.
 must only panic explicitly
 
+import ./core/address { is_fragment_link }
 import ./core/frames { Frames, main_id }
 import ./core/history { EntryFrame, History }
-import ./core/instructions { Commit, FrameId, Instruction, Load, Question, RestoreScroll, Ticket }
+import ./core/instructions {
+  ChangeAddress, Commit, FrameId, Instruction, Load, Question, RestoreScroll, Ticket,
+}
 import ./core/requests { Purpose, Request, Requests }
 import ./core/track { Scroll, Visit }
 import ./core/traversal
@@ -126,6 +129,26 @@ export fn Page.script_navigated(
   }
 
   out
+}
+
+// A script added an entry within its document, by history.pushState. The frame's load goes on,
+// since pages often do this as a link is clicked. Unless it's turned down, the engine sets the
+// address.
+export fn Page.state_pushed(edit self, frame: FrameId, url: [u8], state: [u8]) -> List<Instruction>
+    fails Problem {
+  @check_has_document(frame)
+  @check_is_staying(frame)
+
+  var out = List<Instruction>()
+  @abort_traversal(edit out)
+  @record(frame, :new_entry, Visit { ..@current_visit(frame), url, state })
+  out
+}
+
+// A script relabeled its current visit, by history.replaceState. That isn't a navigation.
+export fn Page.state_replaced(edit self, frame: FrameId, url: [u8], state: [u8]) fails Problem {
+  @check_has_document(frame)
+  @history.set(@frames.at(frame).track, Visit { ..@current_visit(frame), url, state })
 }
 
 // Loads the frame's current visit again. Its frames and its scroll position are restored.
@@ -250,9 +273,16 @@ fn Page.navigate(
   edit out: List<Instruction>,
 ) {
   @abort_traversal(edit out)
-  replaces = handling is :replace or url == @current_visit(frame).url
+  current = copy @current_visit(frame)
+  replaces = handling is :replace or url == current.url
   purpose: Purpose = if replaces { :replacement } else { :new_entry }
-  @depart(Request { frame, purpose, url }, [frame], edit out)
+  if not @frames.at(frame).is_empty and is_fragment_link(current.url, url) {
+    @requests.abort_where(request => request.frame == frame, edit out)
+    @record(frame, purpose, Visit { document: current.document, url, scroll: current.scroll })
+    @change_address(frame, edit out)
+  } else {
+    @depart(Request { frame, purpose, url }, [frame], edit out)
+  }
 }
 
 // Begins a navigation that would leave the documents of these frames.
@@ -283,6 +313,11 @@ fn Page.advance_traversal(edit self, entry: Size, edit out: List<Instruction>) {
   if not missing.is_empty() { return }
 
   @history.go_to(entry)
+  for frame in plan.moving {
+    @change_address(frame, edit out)
+    @restore_scroll(frame, edit out)
+  }
+
   for frame in plan.leaving {
     ticket = held.get(frame) else panic("no response is missing")
     @commit(ticket, edit out)
@@ -306,8 +341,16 @@ fn Page.commit(edit self, ticket: Ticket, edit out: List<Instruction>) {
     @record(request.frame, request.purpose, Visit { document, url: request.url })
   }
 
-  out.push(:commit(Commit { ticket, frame: request.frame, url: request.url }))
+  // The frame may have moved within the document while that was loading, so this isn't always the
+  // address that was fetched.
+  visit = @current_visit(request.frame)
+  out.push(:commit(Commit { ticket, frame: request.frame, url: visit.url, state: visit.state }))
   @restore_scroll(request.frame, edit out)
+}
+
+fn Page.change_address(self, frame: FrameId, edit out: List<Instruction>) {
+  visit = @current_visit(frame)
+  out.push(:change_address(ChangeAddress { frame, url: visit.url, state: visit.state }))
 }
 
 // A visit that's shown for the first time gets no instruction, so that the engine can scroll to its

@@ -1,6 +1,7 @@
 // The joint history: one list of entries for the whole frame tree.
 
-import ./track { Address, DocumentId, Scroll, Track, Visit }
+import ./address { Address }
+import ./track { DocumentId, Scroll, Track, Visit }
 
 pub type TrackId = distinct Int
 
@@ -40,6 +41,11 @@ pub fn History.visit(self, id: TrackId, entry: Size) -> read Visit {
 }
 
 pub fn History.current(self, id: TrackId) -> read Visit { @visit(id, @position) }
+
+pub fn History.is_same_visit(self, id: TrackId, a: Size, b: Size) -> Bool {
+  track = @tracks.get(id) else forgotten_track()
+  track.is_same_visit(a, b)
+}
 
 // Whether each track that's still kept has the visits that it had in `before`, up to entry `last`.
 spec fn History.agrees_with(self, before: History, last: Size) -> Bool {

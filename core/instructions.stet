@@ -1,6 +1,7 @@
 // What the library tells the engine to do.
 
-import ./track { Address, Scroll }
+import ./address { Address }
+import ./track { Scroll }
 
 // Names a frame until it's removed, or its parent shows another document. It's never used again.
 pub type FrameId = distinct Int
@@ -12,7 +13,10 @@ pub data Load { ticket: Ticket, frame: FrameId, url: Address }
 
 pub data Question { ticket: Ticket, frames: List<FrameId> }
 
-pub data Commit { ticket: Ticket, frame: FrameId, url: Address }
+// `state` is what a script last stored with the visit, and is empty if none did.
+pub data Commit { ticket: Ticket, frame: FrameId, url: Address, state: List<u8> }
+
+pub data ChangeAddress { frame: FrameId, url: Address, state: List<u8> }
 
 pub data RestoreScroll { frame: FrameId, to: Scroll }
 
@@ -26,5 +30,8 @@ pub type Instruction =
   | abort(Ticket)
   // Show this ticket's response in place of the frame's document. The frames in that one are gone.
   | commit(Commit)
+  // Keep the frame's document, and give it this address. If no `restore_scroll` follows, scroll to
+  // the address's fragment.
+  | change_address(ChangeAddress)
   // Scroll this frame, once its document is long enough.
   | restore_scroll(RestoreScroll)

@@ -1,8 +1,8 @@
 // The navigations that are under way. A report from the engine counts only while its ticket is
 // here.
 
+import ./address { Address }
 import ./instructions { FrameId, Instruction, Ticket }
-import ./track { Address }
 
 pub type Purpose =
   // Adds an entry after the current one.

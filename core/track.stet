@@ -3,9 +3,7 @@
 // The joint history doesn't copy the frame tree for each entry. Each frame has a track, which has a
 // visit only for the entries where that frame navigated. A visit lasts until the next one begins.
 
-// A URL that the engine has resolved. It's bytes, since text that isn't UTF-8 would stop a call
-// from C++, and a server chooses where it redirects to.
-pub type Address = List<u8>
+import ./address { Address }
 
 // Two visits with the same document differ only in their address, so moving between them loads
 // nothing.
@@ -17,6 +15,7 @@ pub data Scroll { x: Int, y: Int }
 pub data Visit {
   document: DocumentId,
   url: Address,
+  state: List<u8> = [],    // What a script stored with the visit, as the engine serialized it.
   scroll: Scroll? = none,  // It's none until the visit has been shown.
 }
 
@@ -41,6 +40,8 @@ fn Track.index_at(self, entry: Size) -> Size {
 }
 
 pub fn Track.at(self, entry: Size) -> read Visit { @spans[@index_at(entry)].visit }
+
+pub fn Track.is_same_visit(self, a: Size, b: Size) -> Bool { @index_at(a) == @index_at(b) }
 
 // The last entry at which this frame navigated.
 pub fn Track.last_change(self) -> Size { @spans[@spans.size - 1].from }

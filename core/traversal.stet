@@ -9,6 +9,9 @@ pub data Plan {
   // These show a document, and have to load another before the page can change.
   leaving: List<FrameId> = [],
 
+  // These keep their documents, and move to another visit.
+  moving: List<FrameId> = [],
+
   // These are still empty, and need another first document. The page doesn't wait for them.
   refilling: List<FrameId> = [],
 }
@@ -26,6 +29,11 @@ pub fn plan(history: History, frames: Frames, destination: Size) -> Plan {
     there = history.visit(frame.track, destination)
     if here.document == there.document {
       ids.append(frame.children.values())
+      if frame.is_empty or history.is_same_visit(frame.track, history.position, destination) {
+        continue
+      }
+
+      found.moving.push(id)
     } else if frame.is_empty {
       found.refilling.push(id)
     } else {

@@ -9,10 +9,15 @@ fn describe(instruction: Instruction) -> Text {
     :load(load) => "load {Int(load.ticket)} frame {Int(load.frame)} {load.url.utf8_lossy()}"
     :ask_before_leaving(ask) => "ask {Int(ask.ticket)} frames {ask.frames.map(id => Int(id))}"
     :abort(ticket) => "abort {Int(ticket)}"
-    :commit(commit) =>
-      "commit {Int(commit.ticket)} frame {Int(commit.frame)} {commit.url.utf8_lossy()}"
+    :commit(to) => "commit {Int(to.ticket)} {place(to.frame, to.url, to.state)}"
+    :change_address(to) => "move {place(to.frame, to.url, to.state)}"
     :restore_scroll(scroll) => "scroll frame {Int(scroll.frame)} to {scroll.to.x},{scroll.to.y}"
   }
+}
+
+fn place(frame: FrameId, url: [u8], state: [u8]) -> Text {
+  label = if state.is_empty() { "" } else { " with {state.utf8_lossy()}" }
+  "frame {Int(frame)} {url.utf8_lossy()}{label}"
 }
 
 // Writes the history as in "a [b+x] b+y", with each entry's frames, and the current one in

@@ -28,6 +28,13 @@ inline std::string describe(const navhistory::Instruction &instruction) {
     case navhistory_Instruction_commit: {
       const auto &commit = instruction.commit;
       out << "commit " << commit.ticket << " frame " << commit.frame << " " << view(commit.url);
+      if (commit.state.size > 0) out << " with " << view(commit.state);
+      break;
+    }
+    case navhistory_Instruction_change_address: {
+      const auto &change = instruction.change_address;
+      out << "move frame " << change.frame << " " << view(change.url);
+      if (change.state.size > 0) out << " with " << view(change.state);
       break;
     }
     case navhistory_Instruction_restore_scroll: {

@@ -22,7 +22,7 @@ enum class Handling : navhistory_Handling {
 using Instruction = navhistory_Instruction;
 using Problem = navhistory_Problem;
 
-// Views an address or a name in a reply, for as long as that reply lives.
+// Views an address, a name or a state in a reply, for as long as that reply lives.
 inline std::string_view view(const navhistory_U8List &bytes) {
   return {reinterpret_cast<const char *>(bytes.data), bytes.size};
 }
@@ -106,6 +106,14 @@ class Page {
   [[nodiscard]] Reply script_navigated(Frame frame, std::string_view url, Handling handling) {
     auto how = navhistory_Handling(handling);
     return reply(navhistory_Page_script_navigated(&page_, int64_t(frame), bytes(url), how));
+  }
+
+  [[nodiscard]] Reply state_pushed(Frame frame, std::string_view url, std::string_view state) {
+    return reply(navhistory_Page_state_pushed(&page_, int64_t(frame), bytes(url), bytes(state)));
+  }
+
+  std::optional<Problem> state_replaced(Frame frame, std::string_view url, std::string_view state) {
+    return problem(navhistory_Page_state_replaced(&page_, int64_t(frame), bytes(url), bytes(state)));
   }
 
   [[nodiscard]] Reply reload(Frame frame) {

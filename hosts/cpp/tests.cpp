@@ -89,6 +89,15 @@ static void scripts_push_replace_and_reload() {
   EXPECT(page.reload(main_frame).problem(), navhistory_Problem_being_left);
 }
 
+static void a_visit_keeps_its_state() {
+  Page page("a");
+  page.state_replaced(main_frame, "a1", "one");
+  EXPECT(page.state_pushed(main_frame, "a2", "two"), "");
+  EXPECT(page.reload(main_frame), "load 1 frame 0 a2");
+  EXPECT(page.response_arrived(Ticket{1}), "commit 1 frame 0 a2 with two; scroll frame 0 to 0,0");
+  EXPECT(page.go(-1), "move frame 0 a1 with one; scroll frame 0 to 0,0");
+}
+
 static void odd_arguments_do_not_stop_the_process() {
   Page page(std::string_view{});
   EXPECT(page.link_clicked(Frame{-1}, "b").problem(), navhistory_Problem_no_such_frame);
@@ -105,6 +114,7 @@ int main() {
   going_back_reloads_only_what_differs();
   a_document_is_asked_before_it_is_left();
   scripts_push_replace_and_reload();
+  a_visit_keeps_its_state();
   odd_arguments_do_not_stop_the_process();
   std::cout << "The C++ tests passed.\n";
 }
