@@ -1,0 +1,241 @@
+// Gives the same reports to a Page and to the model, in any order, including late and repeated
+// ones.
+
+import random
+import ../core/instructions { FrameId, Instruction, Ticket }
+import ../core/track { Scroll }
+import ../navhistory { Page, main_frame }
+import ./model { Model, Refused }
+
+table Event     | weight: Int {
+  create        | 8
+  remove        | 1
+  scroll        | 2
+  set_asks      | 1
+  link          | 6
+  assign        | 2
+  replace       | 1
+  reload        | 1
+  push_state    | 1
+  replace_state | 1
+  go            | 6
+  answer        | 4
+  redirect      | 2
+  respond       | 24
+  lose          | 1
+}
+
+// `pick` chooses the frame or the ticket, and `value` chooses everything else.
+data Step { event: Event, pick: u8, value: u8 }
+
+const urls: List<Text> = ["a", "b", "c", "d", "a#1", "a#2", "b#1"]
+const deltas: List<Int> = [-1, -1, -1, 1, 1, -2, 2, -3, -5, 4, 0]
+
+type Waiting = for_answer | for_response | for_commit
+
+// What an engine knows from the instructions that it has been given.
+type Engine {
+  page: Page,
+  model: Model,
+  paths: Map<FrameId, Text> = Map.of_pairs([(main_frame, "")]),
+  open: Map<Ticket, (Text, Waiting)> = Map(),
+  closed: List<Ticket> = [Ticket(0)],
+  heard: List<Text> = [],
+}
+
+fn Engine.step(edit self, step: Step) {
+  if step.event is :answer | :redirect | :respond | :lose {
+    @report_on_ticket(step)
+  } else {
+    paths = @model.paths().sorted()
+    path = paths[step.pick % paths.size]
+    is_allowed = {
+      @tell_model(path, step)
+      true
+    } catch Refused {} {
+      false
+    }
+
+    was_allowed = {
+      @tell_page(path, step)
+      true
+    } catch _ {
+      false
+    }
+
+    expect was_allowed == is_allowed
+  }
+
+  expect @heard.sorted() == @model.said.sorted()
+  @heard.clear()
+  @model.said.clear()
+  expect @page.position() == @model.position and @page.length() == @model.entries.size
+  for index in 0..@page.length() { @compare_entry(index) }
+}
+
+fn Engine.compare_entry(self, index: Int) {
+  var paths = List<Text>(), urls_by_path = Map<Text, Text>()
+  for frame in @page.entry(index) {
+    above = if frame.parent is some(at) { paths[at] } else { "" }
+    path = "{above}{frame.name.utf8_lossy()}"
+    urls_by_path[path] = frame.url.utf8_lossy()
+    paths.push(path)
+  }
+
+  expect urls_by_path == Map.of_pairs(@model.entries[index].map((path, shown) => (path, shown.url)))
+}
+
+fn name_in(step: Step) -> Text {
+  if step.value % 2 == 0 { "l" } else { "r" }
+}
+
+fn url_in(step: Step) -> Text { urls[step.value % urls.size] }
+fn delta_in(step: Step) -> Int { deltas[step.value % deltas.size] }
+
+fn Engine.tell_model(edit self, path: Str, step: Step) {
+  url = url_in(step)
+  match step.event {
+    :create => @model.create("{path}{name_in(step)}", url)
+    :remove => @model.remove(path)
+    :scroll => @model.scroll(path, step.value)
+    :set_asks => @model.set_asks(path, step.value % 3 > 0)
+    :link => @model.link(path, url, false)
+    :assign => @model.script(path, url, false)
+    :replace => @model.script(path, url, true)
+    :reload => @model.reload(path)
+    :push_state => @model.push_state(path, url, "{step.value}")
+    :replace_state => @model.replace_state(path, url, "{step.value}")
+    :go => @model.go(delta_in(step))
+    :answer | :redirect | :respond | :lose => panic("those are about tickets")
+  }
+}
+
+fn Engine.tell_page(edit self, path: Str, step: Step) {
+  // Ids only grow, so the last frame that had this path is the one that has it now.
+  frame = @paths.filter((_, other) => other == path).keys().last() else panic("it was created")
+  url = url_in(step)
+  var out = List<Instruction>()
+  match step.event {
+    :create => {
+      made = @page.frame_created(frame, name_in(step), url)
+      expect not @paths.has(made.frame)
+      @paths[made.frame] = "{path}{name_in(step)}"
+      out = made.instructions
+    }
+    :remove => out = @page.frame_removed(frame)
+    :scroll => @page.scrolled(frame, Scroll { x: 0, y: step.value })
+    :set_asks => @page.set_asks_before_leaving(frame, step.value % 3 > 0)
+    :link => out = @page.link_clicked(frame, url)
+    :assign => out = @page.script_navigated(frame, url, :push)
+    :replace => out = @page.script_navigated(frame, url, :replace)
+    :reload => out = @page.reload(frame)
+    :push_state => out = @page.state_pushed(frame, url, "{step.value}")
+    :replace_state => @page.state_replaced(frame, url, "{step.value}")
+    :go => out = @page.go(delta_in(step))
+    :answer | :redirect | :respond | :lose => panic("those are about tickets")
+  }
+
+  @obey(out, asker: if step.event is :go { "" } else { path })
+}
+
+// One report in five is about a ticket that has ended. The model hears only the reports that count.
+fn Engine.report_on_ticket(edit self, step: Step) {
+  tickets = if step.pick % 5 == 4 or @open.is_empty() {
+    @closed.last_items(6).reversed()
+  } else {
+    @open.keys()
+  }
+
+  ticket = tickets[step.pick % tickets.size]
+  may_leave = step.value % 4 > 0
+  if copy @open.get(ticket) is some((path, waiting)) {
+    match (step.event, waiting) {
+      (:answer, :for_answer) => {
+        @close(ticket)
+        @model.answer(path, may_leave)
+      }
+      (:redirect, :for_response) => {
+        @close(ticket)
+        @model.redirect(path, url_in(step))
+      }
+      (:lose, :for_response | :for_commit) => {
+        @close(ticket)
+        @model.lose(path)
+      }
+      (:respond, :for_response) => {
+        @open[ticket] = (path, :for_commit)
+        @model.respond(path)
+      }
+      else => {}
+    }
+  }
+
+  out = match step.event {
+    :answer => @page.answered(ticket, may_leave)
+    :redirect => @page.redirected(ticket, url_in(step))
+    :respond => @page.response_arrived(ticket)
+    else => @page.load_failed(ticket)
+  }
+
+  @obey(out, asker: "")
+}
+
+// `asker` is the frame whose navigation a question would be about.
+fn Engine.obey(edit self, out: [Instruction], asker: Str) {
+  for instruction in out {
+    match instruction {
+      :load(load) => {
+        path = copy @paths[load.frame]
+        @begin(load.ticket, path, :for_response)
+        @heard.push("load /{path} {load.url.utf8_lossy()}")
+      }
+      :ask_before_leaving(question) => {
+        @begin(question.ticket, asker, :for_answer)
+        @heard.push("ask {question.frames.map(frame => copy @paths[frame]).sorted()}")
+      }
+      :abort(ticket) => {
+        @heard.push("abort /{@open[ticket].0}")
+        @close(ticket)
+      }
+      :commit(to) => {
+        expect @open.get(to.ticket) == (@paths[to.frame], :for_commit)
+        @close(to.ticket)
+        @heard.push("commit /{@paths[to.frame]} {to.url.utf8_lossy()} {to.state.utf8_lossy()}")
+      }
+      :change_address(to) =>
+        @heard.push("move /{@paths[to.frame]} {to.url.utf8_lossy()} {to.state.utf8_lossy()}")
+      :restore_scroll(scroll) => @heard.push("scroll /{@paths[scroll.frame]} {scroll.to.y}")
+    }
+  }
+}
+
+fn Engine.begin(edit self, ticket: Ticket, path: Str, waiting: Waiting) {
+  expect not @open.has(ticket) and not @closed.has(ticket)
+  expect @open.all((_, other) => other.0 != path)
+  @open[ticket] = (path, waiting)
+}
+
+fn Engine.close(edit self, ticket: Ticket) {
+  @open.swap_remove(ticket)
+  @closed.push(ticket)
+}
+
+fn run(steps: [Step]) {
+  var engine = Engine { page: Page.new("a"), model: Model.new("a") }
+  for step in steps { engine.step(step) }
+}
+
+test "a page agrees with the model" (steps: List<Step>) { run(steps) }
+
+// Generated lists seldom get as far as a deep tree with a long history.
+test "a page agrees with the model through a long session" (seed: u32) {
+  set_time_limit(120s)
+  var rng = random.new(seed), events = List<Event>(), steps = List<Step>()
+  for event in Event.all { events.grow_by(event.weight, event) }
+  for _ in 0..400 {
+    event = events[rng.below(events.size)]
+    steps.push(Step { event, pick: u8(rng.below(256)), value: u8(rng.below(256)) })
+  }
+
+  run(steps)
+}

@@ -1,0 +1,275 @@
+// A slow, plain version of the rules in SPEC.md and NOTES.md, which shares nothing with the
+// library. Each entry is a full copy of the frame tree, and there are no tickets. A frame is known
+// by its path, with a letter for each level, so "" is the main frame and "lr" is inside "l".
+
+pub data Shown { document: Int, visit: Int, url: Text, state: Text = "", scroll: Int? = none }
+data Live { is_empty: Bool = true, asks: Bool = false }
+type Kind = add | replace | reload | first | travel
+type Stage = asking | loading | held
+data Job { kind: Kind, url: Text, recorded: Text? = none, stage: Stage = :loading }
+
+pub type Refused {}
+
+pub type Model {
+  pub readonly entries: List<Map<Text, Shown>>,
+  pub readonly position: Int = 0,
+  pub said: List<Text> = [],  // The instructions, in no particular order.
+  live: Map<Text, Live>,
+  jobs: Map<Text, Job> = Map(),
+  destination: Int? = none,
+  count: Int = 0,
+}
+
+pub fn Model.new(url: Str) -> Model {
+  Model {
+    entries: [Map.of_pairs([("", Shown { document: 0, visit: 0, url, scroll: 0 })])],
+    live: Map.of_pairs([("", Live { is_empty: false })]),
+  }
+}
+
+pub fn Model.paths(self) -> List<Text> { @live.keys() }
+
+fn parent_of(path: Str) -> Text { path[..path.size - 1] }
+
+pub fn Model.create(edit self, path: Str, url: Str) {
+  if @live[parent_of(path)].is_empty or @live.has(path) { fail Refused {} }
+  if not @entries[@position].has(path) {
+    shown = @fresh(url)
+    for index in @entries_with_parent(path) { @entries[index][path] = shown }
+  }
+
+  @live[path] = Live {}
+  @start(path, @job_for(path, @position, :first))
+}
+
+pub fn Model.remove(edit self, path: Str) {
+  if path == "" { fail Refused {} }
+  for index in @entries_with_parent(path) {
+    @entries[index].retain((other, _) => not other.starts_with(path))
+  }
+
+  @abort((other, _) => other.starts_with(path))
+  @live.retain((other, _) => not other.starts_with(path))
+  @try_to_arrive()
+}
+
+pub fn Model.scroll(edit self, path: Str, y: Int) {
+  if @live[path].is_empty { fail Refused {} }
+  @overwrite(path, Shown { ..@now(path), scroll: y })
+}
+
+pub fn Model.set_asks(edit self, path: Str, asks: Bool) {
+  if @live[path].is_empty { fail Refused {} }
+  @live[path].asks = asks
+}
+
+pub fn Model.link(edit self, path: Str, url: Str, replaces: Bool) {
+  @stop_traveling()
+  now = @now(path)
+  kind: Kind = if replaces or url == now.url { :replace } else { :add }
+  if not @live[path].is_empty and url.has('#') and url.cut('#').0 == now.url.cut('#').0 {
+    @abort((other, _) => other == path)
+    shown = @fresh(url)
+    @write(path, kind, Shown { ..shown, document: now.document, scroll: now.scroll })
+    @said.push("move /{path} {url} ")
+  } else if not @ask([path], path, Job { kind, url }) {
+    @start(path, Job { kind, url })
+  }
+}
+
+pub fn Model.script(edit self, path: Str, url: Str, replaces: Bool) {
+  if @live[path].is_empty {
+    return @start(path, Job { ..@job_for(path, @position, :first), url })
+  }
+
+  @check_is_staying(path)
+  @link(path, url, replaces)
+}
+
+pub fn Model.reload(edit self, path: Str) {
+  if @live[path].is_empty { return @start(path, @job_for(path, @position, :first)) }
+  @check_is_staying(path)
+  @stop_traveling()
+  job = @job_for(path, @position, :reload)
+  if not @ask([path], path, job) { @start(path, job) }
+}
+
+pub fn Model.push_state(edit self, path: Str, url: Str, state: Str) {
+  if @live[path].is_empty { fail Refused {} }
+  @check_is_staying(path)
+  @stop_traveling()
+  @count += 1
+  @write(path, :add, Shown { ..@now(path), visit: @count, url, state })
+}
+
+pub fn Model.replace_state(edit self, path: Str, url: Str, state: Str) {
+  if @live[path].is_empty { fail Refused {} }
+  @overwrite(path, Shown { ..@now(path), url, state })
+}
+
+pub fn Model.go(edit self, delta: Int) {
+  entry = (@destination else @position) + delta
+  if entry < 0 or entry >= @entries.size { fail Refused {} }
+  if delta == 0 { return }
+  @abort((_, job) => job.kind != :first)
+  @destination = entry
+  if not @ask(@leaving(entry), "", Job { kind: :travel, url: "" }) { @try_to_arrive() }
+}
+
+// The next four are only called for a frame that's waiting for that report.
+pub fn Model.answer(edit self, path: Str, may_leave: Bool) {
+  job = @end(path)
+  if job.kind == :travel {
+    if may_leave { @try_to_arrive() } else { @destination = none }
+  } else if may_leave {
+    @start(path, Job { ..job, stage: :loading })
+  }
+}
+
+pub fn Model.redirect(edit self, path: Str, url: Str) {
+  job = @end(path)
+  @start(path, Job { ..job, url })
+}
+
+pub fn Model.respond(edit self, path: Str) {
+  if @jobs[path].kind != :travel { return @commit(path) }
+  @jobs[path].stage = :held
+  @try_to_arrive()
+}
+
+pub fn Model.lose(edit self, path: Str) {
+  if @end(path).kind == :travel { @stop_traveling() }
+}
+
+fn Model.now(self, path: Str) -> Shown { @entries[@position][path] }
+
+fn Model.fresh(edit self, url: Str) -> Shown {
+  @count += 1
+  Shown { document: @count, visit: @count, url }
+}
+
+fn Model.entries_with_parent(self, path: Str) -> List<Int> {
+  parent = parent_of(path)
+  List
+    .filled_by(@entries.size, index => Int(index))
+    .filter(index => @entries[index].get(parent)?.document == @now(parent).document)
+}
+
+fn Model.job_for(self, path: Str, entry: Int, kind: Kind) -> Job {
+  url = @entries[entry][path].url
+  Job { kind, url, recorded: url }
+}
+
+fn Model.start(edit self, path: Str, job: Job) {
+  @abort((other, _) => other == path)
+  @jobs[path] = job
+  if job.stage == :loading { @said.push("load /{path} {job.url}") }
+}
+
+fn Model.end(edit self, path: Str) -> Job { @jobs.swap_remove(path) else panic("it has a job") }
+
+fn Model.abort(edit self, picks: fn(Text, Job) -> Bool) {
+  for path, _ in @jobs.filter(picks) {
+    _ = @end(path)
+    @said.push("abort /{path}")
+  }
+}
+
+// Returns whether there was anyone to ask.
+fn Model.ask(edit self, leaving: [Text], path: Str, job: Job) -> Bool {
+  asked =
+    @paths().filter(other => @live[other].asks and leaving.any(root => other.starts_with(root)))
+  if asked.is_empty() { return false }
+  @start(path, Job { ..job, stage: :asking })
+  @said.push("ask {asked.sorted()}")
+  true
+}
+
+fn Model.stop_traveling(edit self) {
+  @abort((_, job) => job.kind == :travel)
+  @destination = none
+}
+
+// The frames that are in both entries, but with different documents.
+fn Model.differing(self, entry: Int) -> List<Text> {
+  same = @paths().filter(path => @entries[entry].get(path)?.document == @now(path).document)
+  @paths().filter(path => not same.has(path) and (path == "" or same.has(parent_of(path))))
+}
+
+fn Model.leaving(self, entry: Int) -> List<Text> {
+  @differing(entry).filter(path => not @live[path].is_empty)
+}
+
+fn Model.check_is_staying(self, path: Str) {
+  entry = @destination else return
+  if @leaving(entry).any(root => path.starts_with(root)) { fail Refused {} }
+}
+
+fn Model.try_to_arrive(edit self) {
+  entry = @destination else return
+  if @jobs.any((_, job) => job.kind == :travel and job.stage != :held) { return }
+  missing = @leaving(entry).filter(path => not @jobs.has(path))
+  for path in missing { @start(path, @job_for(path, entry, :travel)) }
+  if not missing.is_empty() { return }
+
+  differing = @differing(entry)
+  before = copy @entries[@position]
+  @position = entry
+  @destination = none
+  for path, live in copy @live {
+    now = copy @entries[entry].get(path) else continue
+    if not live.is_empty
+        and now.document == before[path].document
+        and now.visit != before[path].visit {
+      @said.push("move /{path} {now.url} {now.state}")
+      @restore_scroll(path)
+    }
+  }
+
+  for path in differing {
+    if @live[path].is_empty { @start(path, @job_for(path, entry, :first)) } else { @commit(path) }
+  }
+}
+
+fn Model.commit(edit self, path: Str) {
+  job = @end(path)
+  @abort((other, _) => other.starts_with(path))
+  @live.retain((other, _) => not other.starts_with(path))
+  @live[path] = Live { is_empty: false }
+  if job.recorded != job.url {
+    shown = @fresh(job.url)
+    @write(path, job.kind, shown)
+  }
+
+  @said.push("commit /{path} {@now(path).url} {@now(path).state}")
+  @restore_scroll(path)
+}
+
+fn Model.restore_scroll(edit self, path: Str) {
+  if @now(path).scroll is some(y) { return @said.push("scroll /{path} {y}") }
+  @overwrite(path, Shown { ..@now(path), scroll: 0 })
+}
+
+fn Model.write(edit self, path: Str, kind: Kind, shown: Shown) {
+  if kind is :add | :replace { @entries.truncate(@position + 1) }
+  if kind != :add { return @overwrite(path, shown) }
+  @entries.push(copy @entries[@position])
+  @position += 1
+  put(edit @entries[@position], path, shown)
+}
+
+// Changes a frame's current visit in every entry that has it.
+fn Model.overwrite(edit self, path: Str, shown: Shown) {
+  visit = @now(path).visit
+  for edit entry in @entries {
+    if entry.get(path)?.visit == visit { put(edit entry, path, shown) }
+  }
+}
+
+fn put(edit entry: Map<Text, Shown>, path: Str, shown: Shown) {
+  if entry[path].document != shown.document {
+    entry.retain((other, _) => other == path or not other.starts_with(path))
+  }
+
+  entry[path] = shown
+}
