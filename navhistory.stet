@@ -40,6 +40,15 @@ pub data NewFrame { frame: FrameId, instructions: List<Instruction> }
 
 // One tab: its frames, their joint history, and the navigations that are under way.
 pub type Page { history: History, frames: Frames, requests: Requests = Requests.new() }
+  // **No stale page.** Whatever is reported, a ticket that has ended never counts again.
+  claim every method { @requests.follows(old @requests) }
+
+spec fn Page.is_open(self, ticket: Ticket) -> Bool { @requests.open.has(ticket) }
+
+// Whether every ticket that this frame had in `before` has ended.
+spec fn Page.has_superseded(self, before: Page, frame: FrameId) -> Bool {
+  every ticket, request in before.requests.open { request.frame != frame or not @is_open(ticket) }
+}
 
 export const main_frame: FrameId = main_id
 
@@ -104,6 +113,8 @@ export fn Page.set_asks_before_leaving(edit self, frame: FrameId, asks: Bool) fa
 // The user followed a link that targets this frame.
 export fn Page.link_clicked(edit self, frame: FrameId, url: [u8]) -> List<Instruction>
     fails Problem {
+  claim if succeeds { @has_superseded(old self, frame) }
+
   @check_exists(frame)
 
   var out = List<Instruction>()
@@ -118,6 +129,8 @@ export fn Page.script_navigated(
   url: [u8],
   handling: Handling,
 ) -> List<Instruction> fails Problem {
+  claim if succeeds { @has_superseded(old self, frame) }
+
   @check_exists(frame)
 
   var out = List<Instruction>()
@@ -153,6 +166,8 @@ export fn Page.state_replaced(edit self, frame: FrameId, url: [u8], state: [u8])
 
 // Loads the frame's current visit again. Its frames and its scroll position are restored.
 export fn Page.reload(edit self, frame: FrameId) -> List<Instruction> fails Problem {
+  claim if succeeds { @has_superseded(old self, frame) }
+
   @check_exists(frame)
 
   var out = List<Instruction>()
@@ -170,6 +185,12 @@ export fn Page.reload(edit self, frame: FrameId) -> List<Instruction> fails Prob
 // Goes back if `delta` is negative, and forward if it's positive. If the page is already on its way
 // to an entry, `delta` counts from there, so pressing Back twice goes back two.
 export fn Page.go(edit self, delta: Int) -> List<Instruction> fails Problem {
+  claim if succeeds and delta != 0 {
+    every ticket, request in old @requests.open {
+      request.purpose is :first_document or not @is_open(ticket)
+    }
+  }
+
   from = @requests.destination() else @history.position
   if not -from <= delta < @history.size - from { fail :no_such_entry }
   if delta == 0 { return [] }
@@ -184,6 +205,9 @@ export fn Page.go(edit self, delta: Int) -> List<Instruction> fails Problem {
 
 // The answer to an `ask_before_leaving`. That ends its ticket.
 export fn Page.answered(edit self, ticket: Ticket, may_leave: Bool) -> List<Instruction> {
+  // **No stale page.**
+  claim if not (old self).is_open(ticket) { result.is_empty() and identical(self, old self) }
+
   request = @requests.at_stage(ticket, :asking) else return []
 
   var out = List<Instruction>()
@@ -194,6 +218,9 @@ export fn Page.answered(edit self, ticket: Ticket, may_leave: Bool) -> List<Inst
 
 // A load was answered by a redirect. That ends its ticket, and the next load has a new one.
 export fn Page.redirected(edit self, ticket: Ticket, url: [u8]) -> List<Instruction> {
+  // **No stale page.**
+  claim if not (old self).is_open(ticket) { result.is_empty() and identical(self, old self) }
+
   request = @requests.at_stage(ticket, :loading) else return []
 
   var out = List<Instruction>()
@@ -205,6 +232,9 @@ export fn Page.redirected(edit self, ticket: Ticket, url: [u8]) -> List<Instruct
 // A load has a document to show, which may be an error page. Hold it until it's committed or
 // aborted.
 export fn Page.response_arrived(edit self, ticket: Ticket) -> List<Instruction> {
+  // **No stale page.**
+  claim if not (old self).is_open(ticket) { result.is_empty() and identical(self, old self) }
+
   request = @requests.at_stage(ticket, :loading) else return []
 
   var out = List<Instruction>()
@@ -221,6 +251,9 @@ export fn Page.response_arrived(edit self, ticket: Ticket) -> List<Instruction> 
 // A load ended with nothing to show, as after a network error, a 204 or a download. Report a held
 // response that's lost in the same way.
 export fn Page.load_failed(edit self, ticket: Ticket) -> List<Instruction> {
+  // **No stale page.**
+  claim if not (old self).is_open(ticket) { result.is_empty() and identical(self, old self) }
+
   request = @requests.open.get(ticket) else return []
   if request.stage is :asking { return [] }
 
@@ -262,6 +295,14 @@ fn Page.abort_in_subtree(edit self, root: FrameId, edit out: List<Instruction>) 
 }
 
 fn Page.abort_traversal(edit self, edit out: List<Instruction>) {
+  claim every ticket, request in old @requests.open {
+    if request.purpose is :traversal(_) {
+      not @is_open(ticket)
+    } else {
+      @requests.open.get(ticket) == request
+    }
+  }
+
   @requests.abort_where(request => request.purpose is :traversal(_), edit out)
 }
 
@@ -272,6 +313,8 @@ fn Page.navigate(
   handling: Handling,
   edit out: List<Instruction>,
 ) {
+  claim @has_superseded(old self, frame)
+
   @abort_traversal(edit out)
   current = copy @current_visit(frame)
   replaces = handling is :replace or url == current.url
@@ -287,6 +330,8 @@ fn Page.navigate(
 
 // Begins a navigation that would leave the documents of these frames.
 fn Page.depart(edit self, request: Request, leaving: [FrameId], edit out: List<Instruction>) {
+  claim if request.purpose is not :traversal(_) { @has_superseded(old self, request.frame) }
+
   frames = @frames.to_ask(leaving)
   if frames.is_empty() { return @proceed(request, edit out) }
 

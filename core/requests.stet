@@ -90,6 +90,9 @@ pub fn Requests.hold(edit self, ticket: Ticket) {
 // Starts a request, which supersedes whatever its frame was waiting for.
 pub fn Requests.start(edit self, take request: Request, edit out: List<Instruction>) -> Ticket {
   claim Int(result) > old @issued and @open.get(result) == old request
+  claim every ticket, other in old @open {
+    other.frame != (old request).frame or not @open.has(ticket)
+  }
 
   @abort_where(other => other.frame == request.frame, edit out)
   @issued += 1
@@ -106,6 +109,11 @@ pub fn Requests.abort_where(
   is_unwanted: pure fn(Request) -> Bool,
   edit out: List<Instruction>,
 ) {
+  claim @issued == old @issued
+  claim every ticket, request in old @open {
+    if is_unwanted(request) { not @open.has(ticket) } else { @open.get(ticket) == request }
+  }
+
   for ticket, request in @open {
     if is_unwanted(request) { out.push(:abort(ticket)) }
   }
