@@ -50,6 +50,33 @@ spec fn Page.has_superseded(self, before: Page, frame: FrameId) -> Bool {
   every ticket, request in before.requests.open { request.frame != frame or not @is_open(ticket) }
 }
 
+spec fn Page.is_traversing(self) -> Bool {
+  any _, request in @requests.open { request.purpose is :traversal(_) }
+}
+
+spec fn Page.is_waiting_to_traverse(self) -> Bool {
+  any _, request in @requests.open {
+    request.purpose is :traversal(_) and request.stage is not :held
+  }
+}
+
+spec fn Page.has_no_forward_entries(self) -> Bool { @history.size == @history.position + 1 }
+
+spec fn Page.has_history_of(self, before: Page) -> Bool { identical(@history, before.history) }
+
+// Whether a link or a script has been taken up: a jump to a fragment has committed, and anything
+// else is waiting to, with the history as it was.
+spec fn Page.has_begun(self, before: Page, frame: FrameId, url: [u8]) -> Bool {
+  if not before.frames.at(frame).is_empty
+      and is_fragment_link(before.current_visit(frame).url, url) {
+    @has_no_forward_entries()
+  } else {
+    @has_history_of(before) and any _, request in @requests.open {
+      request.frame == frame and request.url == url and request.purpose is :new_entry | :replacement
+    }
+  }
+}
+
 export const main_frame: FrameId = main_id
 
 // Begins with one entry, whose main frame already shows `url`.
@@ -113,7 +140,11 @@ export fn Page.set_asks_before_leaving(edit self, frame: FrameId, asks: Bool) fa
 // The user followed a link that targets this frame.
 export fn Page.link_clicked(edit self, frame: FrameId, url: [u8]) -> List<Instruction>
     fails Problem {
-  claim if succeeds { @has_superseded(old self, frame) }
+  claim fails == not (old @frames).has(frame)
+  claim if fails { identical(self, old self) }
+  claim if succeeds {
+    @has_superseded(old self, frame) and @has_begun(old self, frame, url)
+  }
 
   @check_exists(frame)
 
@@ -129,7 +160,15 @@ export fn Page.script_navigated(
   url: [u8],
   handling: Handling,
 ) -> List<Instruction> fails Problem {
+  claim if fails { identical(self, old self) }
   claim if succeeds { @has_superseded(old self, frame) }
+  claim if succeeds {
+    if (old @frames).at(frame).is_empty {
+      @has_history_of(old self)
+    } else {
+      @has_begun(old self, frame, url)
+    }
+  }
 
   @check_exists(frame)
 
@@ -149,6 +188,9 @@ export fn Page.script_navigated(
 // address.
 export fn Page.state_pushed(edit self, frame: FrameId, url: [u8], state: [u8]) -> List<Instruction>
     fails Problem {
+  claim if fails { identical(self, old self) }
+  claim if succeeds { @has_no_forward_entries() }
+
   @check_has_document(frame)
   @check_is_staying(frame)
 
@@ -166,6 +208,8 @@ export fn Page.state_replaced(edit self, frame: FrameId, url: [u8], state: [u8])
 
 // Loads the frame's current visit again. Its frames and its scroll position are restored.
 export fn Page.reload(edit self, frame: FrameId) -> List<Instruction> fails Problem {
+  claim if fails { identical(self, old self) }
+  claim @has_history_of(old self)
   claim if succeeds { @has_superseded(old self, frame) }
 
   @check_exists(frame)
@@ -185,6 +229,8 @@ export fn Page.reload(edit self, frame: FrameId) -> List<Instruction> fails Prob
 // Goes back if `delta` is negative, and forward if it's positive. If the page is already on its way
 // to an entry, `delta` counts from there, so pressing Back twice goes back two.
 export fn Page.go(edit self, delta: Int) -> List<Instruction> fails Problem {
+  claim if fails { identical(self, old self) }
+  claim if @is_traversing() { @has_history_of(old self) }
   claim if succeeds and delta != 0 {
     every ticket, request in old @requests.open {
       request.purpose is :first_document or not @is_open(ticket)
@@ -208,6 +254,9 @@ export fn Page.answered(edit self, ticket: Ticket, may_leave: Bool) -> List<Inst
   // **No stale page.**
   claim if not (old self).is_open(ticket) { result.is_empty() and identical(self, old self) }
 
+  // **No lost place.**
+  claim if not may_leave { result.is_empty() and @has_history_of(old self) }
+
   request = @requests.at_stage(ticket, :asking) else return []
 
   var out = List<Instruction>()
@@ -220,6 +269,9 @@ export fn Page.answered(edit self, ticket: Ticket, may_leave: Bool) -> List<Inst
 export fn Page.redirected(edit self, ticket: Ticket, url: [u8]) -> List<Instruction> {
   // **No stale page.**
   claim if not (old self).is_open(ticket) { result.is_empty() and identical(self, old self) }
+
+  // **No lost place.**
+  claim @has_history_of(old self)
 
   request = @requests.at_stage(ticket, :loading) else return []
 
@@ -234,6 +286,20 @@ export fn Page.redirected(edit self, ticket: Ticket, url: [u8]) -> List<Instruct
 export fn Page.response_arrived(edit self, ticket: Ticket) -> List<Instruction> {
   // **No stale page.**
   claim if not (old self).is_open(ticket) { result.is_empty() and identical(self, old self) }
+
+  // **No old future.**
+  claim if (old @requests.open).get(ticket) is some(load) and load.stage is :loading {
+    if load.purpose is :new_entry | :replacement { @has_no_forward_entries() }
+  }
+
+  // **No lost place.** One frame's response changes nothing while another's may still fail.
+  claim if (old @requests.open).get(ticket)?.purpose is some(:traversal(_)) {
+    every other, part in old @requests.open {
+      if other != ticket and part.purpose is :traversal(_) and part.stage is :loading {
+        @has_history_of(old self)
+      }
+    }
+  }
 
   request = @requests.at_stage(ticket, :loading) else return []
 
@@ -253,6 +319,10 @@ export fn Page.response_arrived(edit self, ticket: Ticket) -> List<Instruction> 
 export fn Page.load_failed(edit self, ticket: Ticket) -> List<Instruction> {
   // **No stale page.**
   claim if not (old self).is_open(ticket) { result.is_empty() and identical(self, old self) }
+
+  // **No lost place.**
+  claim @has_history_of(old self) and identical(@frames, old @frames)
+  claim every instruction in result { instruction is :abort(_) }
 
   request = @requests.open.get(ticket) else return []
   if request.stage is :asking { return [] }
@@ -313,7 +383,7 @@ fn Page.navigate(
   handling: Handling,
   edit out: List<Instruction>,
 ) {
-  claim @has_superseded(old self, frame)
+  claim @has_superseded(old self, frame) and @has_begun(old self, frame, url)
 
   @abort_traversal(edit out)
   current = copy @current_visit(frame)
@@ -330,7 +400,13 @@ fn Page.navigate(
 
 // Begins a navigation that would leave the documents of these frames.
 fn Page.depart(edit self, request: Request, leaving: [FrameId], edit out: List<Instruction>) {
-  claim if request.purpose is not :traversal(_) { @has_superseded(old self, request.frame) }
+  claim if request.purpose is not :traversal(_) {
+    @has_superseded(old self, request.frame)
+      and @has_history_of(old self)
+      and any _, started in @requests.open {
+        identical(started, Request { ..request, stage: started.stage })
+      }
+  }
 
   frames = @frames.to_ask(leaving)
   if frames.is_empty() { return @proceed(request, edit out) }
@@ -349,6 +425,9 @@ fn Page.proceed(edit self, request: Request, edit out: List<Instruction>) {
 
 // Starts the loads that a traversal lacks, or finishes it once all their responses are held.
 fn Page.advance_traversal(edit self, entry: Size, edit out: List<Instruction>) {
+  claim if not (old self).is_traversing() and @is_traversing() { @has_history_of(old self) }
+  claim if (old self).is_waiting_to_traverse() { identical(self, old self) }
+
   held = @requests.held_traversal() else return
 
   // The plan is made afresh, since frames may have come, gone or loaded since the traversal began.
@@ -368,7 +447,11 @@ fn Page.advance_traversal(edit self, entry: Size, edit out: List<Instruction>) {
     @commit(ticket, edit out)
   }
 
-  for frame in plan.refilling { @load(@return_to(frame, entry, :first_document), edit out) }
+  for frame in plan.refilling {
+    invariant (old self).is_traversing() or not @is_traversing()
+
+    @load(@return_to(frame, entry, :first_document), edit out)
+  }
 }
 
 fn Page.load(edit self, request: Request, edit out: List<Instruction>) {
@@ -381,7 +464,7 @@ fn Page.commit(edit self, ticket: Ticket, edit out: List<Instruction>) {
   @requests.finish(ticket)
   @abort_in_subtree(request.frame, edit out)
   @frames.show_new_document(request.frame)
-  if request.recorded_url != request.url {
+  if request.purpose is :new_entry | :replacement or request.recorded_url != request.url {
     document = @history.new_document()
     @record(request.frame, request.purpose, Visit { document, url: request.url })
   }

@@ -66,6 +66,14 @@ pub fn Requests.destination(self) -> Size? {
 
 // Returns the ticket of each frame in the traversal, or none if any of them is still waiting.
 pub fn Requests.held_traversal(self) -> Map<FrameId, Ticket>? {
+  claim (result is none) == any _, request in @open {
+    request.purpose is :traversal(_) and request.stage is not :held
+  }
+
+  claim if result is some(tickets) and not tickets.is_empty() {
+    any _, request in @open { request.purpose is :traversal(_) }
+  }
+
   var held = Map<FrameId, Ticket>()
   for ticket, request in @open {
     if request.purpose is not :traversal(_) { continue }
