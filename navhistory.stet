@@ -8,7 +8,7 @@ import ./core/address { is_fragment_link }
 import ./core/frames { Frames, main_id }
 import ./core/history { EntryFrame, History }
 import ./core/instructions {
-  ChangeAddress, Commit, FrameId, Instruction, Load, Question, RestoreScroll, Ticket,
+  ChangeAddress, Commit, FrameId, Instruction, Load, Question, RestoreScroll, Ticket, loaded_frames,
 }
 import ./core/requests { Purpose, Request, Requests }
 import ./core/track { Scroll, Visit }
@@ -75,6 +75,11 @@ spec fn Page.has_begun(self, before: Page, frame: FrameId, url: [u8]) -> Bool {
       request.frame == frame and request.url == url and request.purpose is :new_entry | :replacement
     }
   }
+}
+
+// Whether these instructions load only frames whose documents differ between here and `entry`.
+spec fn Page.needs_all_loads(self, out: [Instruction], entry: Size) -> Bool {
+  every frame in loaded_frames(out) { traversal.differs(@history, @frames, frame, entry) }
 }
 
 export const main_frame: FrameId = main_id
@@ -231,6 +236,12 @@ export fn Page.reload(edit self, frame: FrameId) -> List<Instruction> fails Prob
 export fn Page.go(edit self, delta: Int) -> List<Instruction> fails Problem {
   claim if fails { identical(self, old self) }
   claim if @is_traversing() { @has_history_of(old self) }
+
+  // **No needless reload.**
+  spec start = old (@requests.destination() else @history.position)
+  claim fails == not 0 <= start + delta < old @history.size
+  claim if succeeds { (old self).needs_all_loads(result, start + delta) }
+
   claim if succeeds and delta != 0 {
     every ticket, request in old @requests.open {
       request.purpose is :first_document or not @is_open(ticket)
@@ -256,6 +267,11 @@ export fn Page.answered(edit self, ticket: Ticket, may_leave: Bool) -> List<Inst
 
   // **No lost place.**
   claim if not may_leave { result.is_empty() and @has_history_of(old self) }
+
+  // **No needless reload.**
+  claim if (old @requests.open).get(ticket)?.purpose is some(:traversal(entry)) {
+    (old self).needs_all_loads(result, entry)
+  }
 
   request = @requests.at_stage(ticket, :asking) else return []
 
@@ -290,6 +306,11 @@ export fn Page.response_arrived(edit self, ticket: Ticket) -> List<Instruction> 
   // **No old future.**
   claim if (old @requests.open).get(ticket) is some(load) and load.stage is :loading {
     if load.purpose is :new_entry | :replacement { @has_no_forward_entries() }
+  }
+
+  // **No needless reload.**
+  claim if (old @requests.open).get(ticket)?.purpose is some(:traversal(entry)) {
+    (old self).needs_all_loads(result, entry)
   }
 
   // **No lost place.** One frame's response changes nothing while another's may still fail.
@@ -427,6 +448,7 @@ fn Page.proceed(edit self, request: Request, edit out: List<Instruction>) {
 fn Page.advance_traversal(edit self, entry: Size, edit out: List<Instruction>) {
   claim if not (old self).is_traversing() and @is_traversing() { @has_history_of(old self) }
   claim if (old self).is_waiting_to_traverse() { identical(self, old self) }
+  claim if (old self).needs_all_loads(old out, entry) { (old self).needs_all_loads(out, entry) }
 
   held = @requests.held_traversal() else return
 
@@ -455,11 +477,15 @@ fn Page.advance_traversal(edit self, entry: Size, edit out: List<Instruction>) {
 }
 
 fn Page.load(edit self, request: Request, edit out: List<Instruction>) {
+  claim loaded_frames(out) == loaded_frames(old out) + [request.frame]
+
   ticket = @requests.start(request, edit out)
   out.push(:load(Load { ticket, frame: request.frame, url: request.url }))
 }
 
 fn Page.commit(edit self, ticket: Ticket, edit out: List<Instruction>) {
+  claim loaded_frames(out) == loaded_frames(old out)
+
   request = @requests.open.get(ticket) else panic("only an open ticket commits")
   @requests.finish(ticket)
   @abort_in_subtree(request.frame, edit out)

@@ -31,6 +31,8 @@ pub fn Frames.at(self, id: FrameId) -> edit Frame {
   @by_id.get(id) else panic("a frame's id is dropped everywhere when the frame goes")
 }
 
+pub spec fn Frames.track_of(self, id: FrameId) -> TrackId? { @by_id.get(id)?.track }
+
 // Lists a frame and all the frames below it, with each parent before its children.
 pub fn Frames.subtree(self, root: FrameId) -> List<FrameId> {
   var ids: List<FrameId> = [root], done = 0

@@ -47,6 +47,11 @@ pub fn History.is_same_visit(self, id: TrackId, a: Size, b: Size) -> Bool {
   track.is_same_visit(a, b)
 }
 
+pub spec fn History.document_at(self, id: TrackId, entry: Size) -> DocumentId? {
+  track = try @tracks.get(id)
+  track.at(entry).document
+}
+
 // Whether each track that's still kept has the visits that it had in `before`, up to entry `last`.
 spec fn History.agrees_with(self, before: History, last: Size) -> Bool {
   every id, track in @tracks {

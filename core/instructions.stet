@@ -35,3 +35,8 @@ pub type Instruction =
   | change_address(ChangeAddress)
   // Scroll this frame, once its document is long enough.
   | restore_scroll(RestoreScroll)
+
+// The frames that these instructions load something in.
+pub spec fn loaded_frames(out: [Instruction]) -> [FrameId] {
+  out.filter_map(instruction => if instruction is :load(load) { load.frame } else { none })
+}

@@ -2,7 +2,7 @@
 // here.
 
 import ./address { Address }
-import ./instructions { FrameId, Instruction, Ticket }
+import ./instructions { FrameId, Instruction, Ticket, loaded_frames }
 
 pub type Purpose =
   // Adds an entry after the current one.
@@ -97,6 +97,7 @@ pub fn Requests.hold(edit self, ticket: Ticket) {
 
 // Starts a request, which supersedes whatever its frame was waiting for.
 pub fn Requests.start(edit self, take request: Request, edit out: List<Instruction>) -> Ticket {
+  claim loaded_frames(out) == loaded_frames(old out)
   claim Int(result) > old @issued and @open.get(result) == old request
   claim every ticket, other in old @open {
     other.frame != (old request).frame or not @open.has(ticket)
@@ -118,6 +119,7 @@ pub fn Requests.abort_where(
   edit out: List<Instruction>,
 ) {
   claim @issued == old @issued
+  claim loaded_frames(out) == loaded_frames(old out)
   claim every ticket, request in old @open {
     if is_unwanted(request) { not @open.has(ticket) } else { @open.get(ticket) == request }
   }

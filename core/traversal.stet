@@ -46,6 +46,6 @@ pub fn plan(history: History, frames: Frames, destination: Size) -> Plan {
 
 // Whether a frame's document in `entry` isn't the one that it has in the current entry.
 pub spec fn differs(history: History, frames: Frames, id: FrameId, entry: Size) -> Bool {
-  track = frames.at(id).track
-  history.visit(track, entry).document != history.visit(track, history.position).document
+  track = frames.track_of(id) else return false
+  history.document_at(track, entry) != history.document_at(track, history.position)
 }
