@@ -1,0 +1,181 @@
+// The steps of a navigation, from asking and loading to the commit.
+
+part of navhistory
+
+fn Page.check_exists(self, frame: FrameId) fails Problem {
+  if not @frames.has(frame) { fail :no_such_frame }
+}
+
+fn Page.check_has_document(self, frame: FrameId) fails Problem {
+  @check_exists(frame)
+  if @frames.at(frame).is_empty { fail :empty_frame }
+}
+
+// Without this, a page could trap its user by navigating whenever Back is pressed.
+fn Page.check_is_staying(self, frame: FrameId) fails Problem {
+  entry = @requests.destination() else return
+  leaving = traversal.plan(@history, @frames, entry).leaving
+  if leaving.any(root => @frames.subtree(root).has(frame)) { fail :being_left }
+}
+
+fn Page.current_visit(self, frame: FrameId) -> read Visit {
+  @history.current(@frames.at(frame).track)
+}
+
+// A request for what a frame shows in an entry.
+fn Page.return_to(self, frame: FrameId, entry: Size, purpose: Purpose) -> Request {
+  url = @history.visit(@frames.at(frame).track, entry).url
+  Request { frame, purpose, url, recorded_url: url }
+}
+
+fn Page.abort_in_subtree(edit self, root: FrameId, edit out: List<Instruction>) {
+  frames = Set.of(@frames.subtree(root))
+  @requests.abort_where(request => frames.has(request.frame), edit out)
+}
+
+fn Page.abort_traversal(edit self, edit out: List<Instruction>) {
+  claim every ticket, request in old @requests.open {
+    if request.purpose is :traversal(_) {
+      not @is_open(ticket)
+    } else {
+      @requests.open.get(ticket) == request
+    }
+  }
+
+  @requests.abort_where(request => request.purpose is :traversal(_), edit out)
+}
+
+fn Page.navigate(
+  edit self,
+  frame: FrameId,
+  url: [u8],
+  handling: Handling,
+  edit out: List<Instruction>,
+) {
+  claim @has_superseded(old self, frame) and @has_begun(old self, frame, url)
+
+  @abort_traversal(edit out)
+  current = copy @current_visit(frame)
+  replaces = handling is :replace or url == current.url
+  purpose: Purpose = if replaces { :replacement } else { :new_entry }
+  if not @frames.at(frame).is_empty and is_fragment_link(current.url, url) {
+    @requests.abort_where(request => request.frame == frame, edit out)
+    @record(frame, purpose, Visit { document: current.document, url, scroll: current.scroll })
+    @change_address(frame, edit out)
+  } else {
+    @depart(Request { frame, purpose, url }, [frame], edit out)
+  }
+}
+
+// Begins a navigation that would leave the documents of these frames.
+fn Page.depart(edit self, request: Request, leaving: [FrameId], edit out: List<Instruction>) {
+  claim if request.purpose is not :traversal(_) {
+    @has_superseded(old self, request.frame)
+      and @has_history_of(old self)
+      and any _, started in @requests.open {
+        identical(started, Request { ..request, stage: started.stage })
+      }
+  }
+
+  frames = @frames.to_ask(leaving)
+  if frames.is_empty() { return @proceed(request, edit out) }
+
+  ticket = @requests.start(Request { ..request, stage: :asking }, edit out)
+  out.push(:ask_before_leaving(Question { ticket, frames }))
+}
+
+fn Page.proceed(edit self, request: Request, edit out: List<Instruction>) {
+  if request.purpose is :traversal(entry) {
+    @advance_traversal(entry, edit out)
+  } else {
+    @load(request, edit out)
+  }
+}
+
+// Starts the loads that a traversal lacks, or finishes it once all their responses are held.
+fn Page.advance_traversal(edit self, entry: Size, edit out: List<Instruction>) {
+  claim if not (old self).is_traversing() and @is_traversing() { @has_history_of(old self) }
+  claim if (old self).is_waiting_to_traverse() { identical(self, old self) }
+  claim if (old self).needs_all_loads(old out, entry) { (old self).needs_all_loads(out, entry) }
+
+  held = @requests.held_traversal() else return
+
+  // The plan is made afresh, since frames may have come, gone or loaded since the traversal began.
+  plan = traversal.plan(@history, @frames, entry)
+  missing = plan.leaving.filter(frame => not held.has(frame))
+  for frame in missing { @load(@return_to(frame, entry, :traversal(entry)), edit out) }
+  if not missing.is_empty() { return }
+
+  @history.go_to(entry)
+  for frame in plan.moving {
+    @change_address(frame, edit out)
+    @restore_scroll(frame, edit out)
+  }
+
+  for frame in plan.leaving {
+    ticket = held.get(frame) else panic("no response is missing")
+    @commit(ticket, edit out)
+  }
+
+  for frame in plan.refilling {
+    invariant (old self).is_traversing() or not @is_traversing()
+
+    @load(@return_to(frame, entry, :first_document), edit out)
+  }
+}
+
+fn Page.load(edit self, request: Request, edit out: List<Instruction>) {
+  claim loaded_frames(out) == loaded_frames(old out) + [request.frame]
+
+  ticket = @requests.start(request, edit out)
+  out.push(:load(Load { ticket, frame: request.frame, url: request.url }))
+}
+
+fn Page.commit(edit self, ticket: Ticket, edit out: List<Instruction>) {
+  claim loaded_frames(out) == loaded_frames(old out)
+
+  request = @requests.open.get(ticket) else panic("only an open ticket commits")
+  @requests.finish(ticket)
+  @abort_in_subtree(request.frame, edit out)
+  @frames.show_new_document(request.frame)
+  if request.purpose is :new_entry | :replacement or request.recorded_url != request.url {
+    document = @history.new_document()
+    @record(request.frame, request.purpose, Visit { document, url: request.url })
+  }
+
+  // The frame may have moved within the document while that was loading, so this isn't always the
+  // address that was fetched.
+  visit = @current_visit(request.frame)
+  out.push(:commit(Commit { ticket, frame: request.frame, url: visit.url, state: visit.state }))
+  @restore_scroll(request.frame, edit out)
+}
+
+fn Page.change_address(self, frame: FrameId, edit out: List<Instruction>) {
+  visit = @current_visit(frame)
+  out.push(:change_address(ChangeAddress { frame, url: visit.url, state: visit.state }))
+}
+
+// A visit that's shown for the first time gets no instruction, so that the engine can scroll to its
+// fragment. It's at the top until the engine says otherwise.
+fn Page.restore_scroll(edit self, frame: FrameId, edit out: List<Instruction>) {
+  match @current_visit(frame).scroll {
+    some(to) => out.push(:restore_scroll(RestoreScroll { frame, to }))
+    none => @save_scroll(frame, Scroll { x: 0, y: 0 })
+  }
+}
+
+fn Page.save_scroll(edit self, frame: FrameId, to: Scroll) {
+  @history.set(@frames.at(frame).track, Visit { ..@current_visit(frame), scroll: to })
+}
+
+fn Page.record(edit self, frame: FrameId, purpose: Purpose, take visit: Visit) {
+  track = @frames.at(frame).track
+  match purpose {
+    :new_entry => @history.add(track, visit)
+    :replacement => {
+      @history.remove_forward_entries()
+      @history.set(track, visit)
+    }
+    :reload | :first_document | :traversal(_) => @history.set(track, visit)
+  }
+}
