@@ -16,3 +16,10 @@ build() {
 # The sanitizers catch a reply that's leaked, or freed twice.
 build tests -g -fsanitize=address,undefined -fno-sanitize-recover=all
 dist/tests
+
+build demo
+dist/demo > dist/demo.txt
+diff hosts/cpp/demo.txt dist/demo.txt
+
+build large -O2
+dist/large

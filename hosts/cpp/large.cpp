@@ -1,0 +1,87 @@
+// Runs sessions that are far larger than a real one, and prints how long each takes.
+#include <chrono>
+#include <cstdlib>
+#include <iostream>
+#include <string>
+#include <vector>
+
+#include "navhistory.hpp"
+
+using namespace navhistory;
+
+static void expect(bool is_true, const char *what) {
+  if (is_true) return;
+  std::cerr << "FAILED: " << what << "\n";
+  std::exit(1);
+}
+
+// Responds to each load in a reply, and returns how many there were.
+static int respond(Page &page, const Reply &reply) {
+  expect(!reply.problem(), "no call is turned down");
+  int loads = 0;
+  for (const Instruction &instruction : reply) {
+    if (instruction.kind != navhistory_Instruction_load) continue;
+    (void)page.response_arrived(Ticket{instruction.load.ticket});
+    loads++;
+  }
+  return loads;
+}
+
+static Frame embed(Page &page, Frame parent, int number) {
+  auto [frame, reply] = page.frame_created(parent, std::to_string(number), "/first");
+  respond(page, reply);
+  return frame;
+}
+
+static void long_history() {
+  const int frame_count = 1000, link_count = 1000000;
+  Page page("/");
+  std::vector<Frame> frames;
+  for (int i = 0; i < frame_count; i++) frames.push_back(embed(page, main_frame, i));
+  for (int i = 0; i < link_count; i++) {
+    respond(page, page.link_clicked(frames[i % frame_count], "/" + std::to_string(i)));
+  }
+  expect(page.length() == link_count + 1, "each link adds an entry");
+  for (int i = 0; i < 1000; i++) expect(respond(page, page.go(-1)) == 1, "Back loads one frame");
+  expect(respond(page, page.go(-page.position())) == frame_count, "the start differs in all frames");
+  respond(page, page.link_clicked(main_frame, "/elsewhere"));
+  expect(page.length() == 2, "the forward entries are removed");
+}
+
+static void wide_page() {
+  const int frame_count = 10000;
+  Page page("/");
+  std::vector<Frame> frames;
+  for (int i = 0; i < frame_count; i++) {
+    frames.push_back(page.frame_created(main_frame, std::to_string(i), "/first").frame);
+  }
+  for (Frame frame : frames) respond(page, page.link_clicked(frame, "/second"));
+  expect(respond(page, page.go(-frame_count)) == frame_count, "every frame goes back");
+  expect(page.position() == 0, "they all commit");
+  for (Frame frame : frames) respond(page, page.frame_removed(frame));
+}
+
+static void deep_page() {
+  const int depth = 100000;
+  Page page("/");
+  Frame frame = main_frame;
+  for (int i = 0; i < depth; i++) frame = embed(page, frame, i);
+  respond(page, page.link_clicked(frame, "/second"));
+  expect(respond(page, page.go(-1)) == 1, "Back loads only the innermost frame");
+  respond(page, page.script_navigated(main_frame, "/elsewhere", Handling::replace));
+  Entry entry = page.entry(0);
+  expect(page.length() == 1 && entry.end() - entry.begin() == 1, "the whole tree is gone");
+}
+
+static void timed(const char *name, void (*session)()) {
+  auto start = std::chrono::steady_clock::now();
+  session();
+  std::chrono::duration<double> taken = std::chrono::steady_clock::now() - start;
+  std::cout << name << ": " << taken.count() << " s\n";
+}
+
+int main() {
+  timed("a million entries in 1,000 frames", long_history);
+  timed("10,000 frames that load at once", wide_page);
+  timed("frames nested 100,000 deep", deep_page);
+}
