@@ -36,7 +36,8 @@
 - While Back or Forward is leaving a document, a script's navigation or a reload in it is turned
   down, so that it can't trap its user. In a frame that's staying, either one aborts the traversal.
 - A link or a script that names the frame's current address replaces its visit, and adds no entry.
-- A script's navigation in a frame that has no document yet is that frame's first load.
+- A script's navigation in a frame that has no document yet is that frame's first load, even if
+  the frame was being restored to another address.
 - A reload or a `replaceState` isn't a new navigation, so it keeps the forward entries.
 - A fragment link or a `pushState` commits at once, and asks nobody. The link aborts its frame's
   load, and `pushState` doesn't. During Back or Forward, `pushState` is like any script's navigation.
