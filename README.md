@@ -75,7 +75,8 @@ These hold for every call that returns.
   when it's removed, or its parent commits, is only tested.
 - **No needless reload.** Back or Forward starts loads only in frames whose documents differ between
   the two entries, whether at once, after its question or after a response. That it loads all of
-  those, and what it loads after a redirect or a frame's removal, are only tested.
+  those, what it loads after a redirect or a frame's removal, and that the history has the right
+  documents to compare, are only tested.
 - **No old future.** No forward entry is left once a link or a script commits a new document in place
   of another, jumps to a fragment or calls `pushState`, and no frame keeps a visit from beyond the
   last entry. That the navigation is still recognized as new after a question or a redirect is only
@@ -83,7 +84,7 @@ These hold for every call that returns.
 - **No lost place.** The history is exactly as it was after a refusal, a failed load or a redirect,
   after the start of a navigation that has to load or ask, and after one frame's response to Back or
   Forward while another's is still loading.
-- No index is out of range, and no arithmetic overflows, apart from the 64-bit counters of ids.
+- No index is out of range, and no arithmetic overflows, apart from counters that go up by one.
 
 ## What's only tested
 
