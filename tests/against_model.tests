@@ -66,6 +66,11 @@ fn Engine.step(edit self, step: Step) {
     expect was_allowed == is_allowed
   }
 
+  // Whatever the model says, the engine never holds a response with nothing left to wait for.
+  if @open.any((_, open) => open.1 is :for_commit) {
+    expect @open.any((_, open) => open.1 is :for_response)
+  }
+
   expect @heard.sorted() == @model.said.sorted()
   @heard.clear()
   @model.said.clear()
