@@ -1,5 +1,5 @@
 // Gives the same reports to a Page and to the model, in any order, including late and repeated
-// ones.
+// ones, and ones about frames that have gone.
 
 import random
 import ../core/instructions { FrameId, Instruction, Ticket }
@@ -46,24 +46,10 @@ type Engine {
 fn Engine.step(edit self, step: Step) {
   if step.event is :answer | :redirect | :respond | :lose {
     @report_on_ticket(step)
+  } else if step.event is not :go and step.pick % 11 == 10 {
+    @report_on_missing_frame(step)
   } else {
-    paths = @model.paths().sorted()
-    path = paths[step.pick % paths.size]
-    is_allowed = {
-      @tell_model(path, step)
-      true
-    } catch Refused {} {
-      false
-    }
-
-    was_allowed = {
-      @tell_page(path, step)
-      true
-    } catch _ {
-      false
-    }
-
-    expect was_allowed == is_allowed
+    @report_on_frame(step)
   }
 
   // Whatever the model says, the engine never holds a response with nothing left to wait for.
@@ -76,6 +62,37 @@ fn Engine.step(edit self, step: Step) {
   @model.said.clear()
   expect @page.position() == @model.position and @page.length() == @model.entries.size
   for index in 0..@page.length() { @compare_entry(index) }
+}
+
+fn Engine.report_on_frame(edit self, step: Step) {
+  paths = @model.paths().sorted()
+  path = paths[step.pick % paths.size]
+  frame = @frame_at(path)
+  @tell_model(path, step) catch refused { return @expect_refusal(frame, step, refused.why) }
+  @tell_page(frame, step)
+}
+
+// The frame has gone, or was never created.
+fn Engine.report_on_missing_frame(edit self, step: Step) {
+  live = @model.paths().map(path => @frame_at(path))
+  gone = @paths.keys().filter(frame => not live.has(frame))
+  frames = gone.last_items(6) + [FrameId(@paths.size), FrameId(-1)]
+  @expect_refusal(frames[step.pick / 11 % frames.size], step, "no_such_frame")
+}
+
+fn Engine.expect_refusal(edit self, frame: FrameId, step: Step, why: Str) {
+  before = copy @page
+  @tell_page(frame, step) catch problem {
+    expect problem.name == why and @page == before
+    return
+  }
+
+  panic("the page accepted a call that should fail with {why}")
+}
+
+// Ids only grow, so the last frame that had this path is the one that has it now.
+fn Engine.frame_at(self, path: Str) -> FrameId {
+  @paths.filter((_, other) => other == path).keys().last() else panic("it was created")
 }
 
 fn Engine.compare_entry(self, index: Int) {
@@ -115,16 +132,14 @@ fn Engine.tell_model(edit self, path: Str, step: Step) {
   }
 }
 
-fn Engine.tell_page(edit self, path: Str, step: Step) {
-  // Ids only grow, so the last frame that had this path is the one that has it now.
-  frame = @paths.filter((_, other) => other == path).keys().last() else panic("it was created")
+fn Engine.tell_page(edit self, frame: FrameId, step: Step) {
   url = url_in(step)
   var out = List<Instruction>()
   match step.event {
     :create => {
       made = @page.frame_created(frame, name_in(step), url)
       expect not @paths.has(made.frame)
-      @paths[made.frame] = "{path}{name_in(step)}"
+      @paths[made.frame] = "{@paths[frame]}{name_in(step)}"
       out = made.instructions
     }
     :remove => out = @page.frame_removed(frame)
@@ -140,7 +155,7 @@ fn Engine.tell_page(edit self, path: Str, step: Step) {
     :answer | :redirect | :respond | :lose => panic("those are about tickets")
   }
 
-  @obey(out, asker: if step.event is :go { "" } else { path })
+  @obey(out, asker: if step.event is :go { "" } else { copy @paths[frame] })
 }
 
 // One report in five is about a ticket that has ended. The model hears only the reports that count.

@@ -8,7 +8,7 @@ type Kind = add | replace | reload | first | travel
 type Stage = asking | loading | held
 data Job { kind: Kind, url: Text, recorded: Text? = none, stage: Stage = :loading }
 
-pub type Refused {}
+pub data Refused { why: Text }
 
 pub type Model {
   pub readonly entries: List<Map<Text, Shown>>,
@@ -32,7 +32,8 @@ pub fn Model.paths(self) -> List<Text> { @live.keys() }
 fn parent_of(path: Str) -> Text { path[..path.size - 1] }
 
 pub fn Model.create(edit self, path: Str, url: Str) {
-  if @live[parent_of(path)].is_empty or @live.has(path) { fail Refused {} }
+  @check_has_document(parent_of(path))
+  if @live.has(path) { fail Refused { why: "name_taken" } }
   if not @entries[@position].has(path) {
     shown = @fresh(url)
     for index in @entries_with_parent(path) { @entries[index][path] = shown }
@@ -43,7 +44,7 @@ pub fn Model.create(edit self, path: Str, url: Str) {
 }
 
 pub fn Model.remove(edit self, path: Str) {
-  if path == "" { fail Refused {} }
+  if path == "" { fail Refused { why: "main_frame_stays" } }
   for index in @entries_with_parent(path) {
     @entries[index].retain((other, _) => not other.starts_with(path))
   }
@@ -54,12 +55,12 @@ pub fn Model.remove(edit self, path: Str) {
 }
 
 pub fn Model.scroll(edit self, path: Str, y: Int) {
-  if @live[path].is_empty { fail Refused {} }
+  @check_has_document(path)
   @overwrite(path, Shown { ..@now(path), scroll: y })
 }
 
 pub fn Model.set_asks(edit self, path: Str, asks: Bool) {
-  if @live[path].is_empty { fail Refused {} }
+  @check_has_document(path)
   @live[path].asks = asks
 }
 
@@ -95,7 +96,7 @@ pub fn Model.reload(edit self, path: Str) {
 }
 
 pub fn Model.push_state(edit self, path: Str, url: Str, state: Str) {
-  if @live[path].is_empty { fail Refused {} }
+  @check_has_document(path)
   @check_is_staying(path)
   @stop_traveling()
   @count += 1
@@ -103,13 +104,13 @@ pub fn Model.push_state(edit self, path: Str, url: Str, state: Str) {
 }
 
 pub fn Model.replace_state(edit self, path: Str, url: Str, state: Str) {
-  if @live[path].is_empty { fail Refused {} }
+  @check_has_document(path)
   @overwrite(path, Shown { ..@now(path), url, state })
 }
 
 pub fn Model.go(edit self, delta: Int) {
   entry = (@destination else @position) + delta
-  if entry < 0 or entry >= @entries.size { fail Refused {} }
+  if entry < 0 or entry >= @entries.size { fail Refused { why: "no_such_entry" } }
   if delta == 0 { return }
   @abort((_, job) => job.kind != :first)
   @destination = entry
@@ -200,9 +201,13 @@ fn Model.leaving(self, entry: Int) -> List<Text> {
   @differing(entry).filter(path => not @live[path].is_empty)
 }
 
+fn Model.check_has_document(self, path: Str) {
+  if @live[path].is_empty { fail Refused { why: "empty_frame" } }
+}
+
 fn Model.check_is_staying(self, path: Str) {
   entry = @destination else return
-  if @leaving(entry).any(root => path.starts_with(root)) { fail Refused {} }
+  if @leaving(entry).any(root => path.starts_with(root)) { fail Refused { why: "being_left" } }
 }
 
 fn Model.try_to_arrive(edit self) {
