@@ -5,7 +5,7 @@ import random
 import ../core/instructions { FrameId, Instruction, Ticket }
 import ../core/track { Scroll }
 import ../navhistory { Page, main_frame }
-import ./model { Model, Refused }
+import ./model { Model, Said }
 
 table Event     | weight: Int {
   create        | 8
@@ -40,7 +40,7 @@ type Engine {
   paths: Map<FrameId, Text> = Map.of_pairs([(main_frame, "")]),
   open: Map<Ticket, (Text, Waiting)> = Map(),
   closed: List<Ticket> = [Ticket(0)],
-  heard: List<Text> = [],
+  heard: List<Said> = [],
 }
 
 fn Engine.step(edit self, step: Step) {
@@ -57,11 +57,31 @@ fn Engine.step(edit self, step: Step) {
     expect @open.any((_, open) => open.1 is :for_response)
   }
 
-  expect @heard.sorted() == @model.said.sorted()
+  for said in @heard + @model.said {
+    expect order_down_to(said.path, @heard) == order_down_to(said.path, @model.said)
+  }
+
   @heard.clear()
   @model.said.clear()
   expect @page.position() == @model.position and @page.length() == @model.entries.size
   for index in 0..@page.length() { @compare_entry(index) }
+}
+
+// The engine carries out a reply in order, so this keeps the order of all that's said to a frame
+// and those above it. No rule orders frames that are side by side, or aborts that come in a row.
+fn order_down_to(path: Str, reply: [Said]) -> List<Text> {
+  var lines = List<Text>(), aborts = List<Text>()
+  for said in reply.filter(said => path.starts_with(said.path)) {
+    line = "/{said.path} {said.words}"
+    if said.words == "abort" {
+      aborts.push(line)
+    } else {
+      lines += aborts.sorted() + [line]
+      aborts.clear()
+    }
+  }
+
+  lines + aborts.sorted()
 }
 
 fn Engine.report_on_frame(edit self, step: Step) {
@@ -205,28 +225,36 @@ fn Engine.obey(edit self, out: [Instruction], asker: Str) {
   for instruction in out {
     match instruction {
       :load(load) => {
-        path = copy @paths[load.frame]
-        @begin(load.ticket, path, :for_response)
-        @heard.push("load /{path} {load.url.utf8_lossy()}")
+        @begin(load.ticket, @paths[load.frame], :for_response)
+        @hear(load.frame, "load {load.url.utf8_lossy()}")
       }
       :ask_before_leaving(question) => {
         @begin(question.ticket, asker, :for_answer)
-        @heard.push("ask {question.frames.map(frame => copy @paths[frame]).sorted()}")
+        asked = question.frames.map(frame => copy @paths[frame]).sorted()
+        @heard.push(Said { path: asker, words: "ask {asked}" })
       }
       :abort(ticket) => {
-        @heard.push("abort /{@open[ticket].0}")
+        @heard.push(Said { path: @open[ticket].0, words: "abort" })
         @close(ticket)
       }
       :commit(to) => {
         expect @open.get(to.ticket) == (@paths[to.frame], :for_commit)
         @close(to.ticket)
-        @heard.push("commit /{@paths[to.frame]} {to.url.utf8_lossy()} {to.state.utf8_lossy()}")
+
+        // The frames in the old document are gone now, so their tickets have to be over already.
+        expect @open.all((_, open) => not open.0.starts_with(@paths[to.frame]))
+        @hear(to.frame, "commit {to.url.utf8_lossy()} {to.state.utf8_lossy()}")
       }
-      :change_address(to) =>
-        @heard.push("move /{@paths[to.frame]} {to.url.utf8_lossy()} {to.state.utf8_lossy()}")
-      :restore_scroll(scroll) => @heard.push("scroll /{@paths[scroll.frame]} {scroll.to.y}")
+      :change_address(to) => @hear(to.frame, "move {to.url.utf8_lossy()} {to.state.utf8_lossy()}")
+      :restore_scroll(scroll) => @hear(scroll.frame, "scroll {scroll.to.y}")
     }
   }
+}
+
+fn Engine.hear(edit self, frame: FrameId, words: Str) {
+  path = copy @paths[frame]
+  expect frame == @frame_at(path)
+  @heard.push(Said { path, words })
 }
 
 fn Engine.begin(edit self, ticket: Ticket, path: Str, waiting: Waiting) {

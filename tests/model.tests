@@ -8,12 +8,15 @@ type Kind = add | replace | reload | first | travel
 type Stage = asking | loading | held
 data Job { kind: Kind, url: Text, recorded: Text? = none, stage: Stage = :loading }
 
+// An instruction, and the frame that it's for.
+pub data Said { path: Text, words: Text }
+
 pub data Refused { why: Text }
 
 pub type Model {
   pub readonly entries: List<Map<Text, Shown>>,
   pub readonly position: Int = 0,
-  pub said: List<Text> = [],  // The instructions, in no particular order.
+  pub said: List<Said> = [],
   live: Map<Text, Live>,
   jobs: Map<Text, Job> = Map(),
   destination: Int? = none,
@@ -72,7 +75,7 @@ pub fn Model.link(edit self, path: Str, url: Str, replaces: Bool) {
     @abort((other, _) => other == path)
     shown = @fresh(url)
     @write(path, kind, Shown { ..shown, document: now.document, scroll: now.scroll })
-    @said.push("move /{path} {url} ")
+    @say(path, "move {url} ")
   } else if not @ask([path], path, Job { kind, url }) {
     @start(path, Job { kind, url })
   }
@@ -142,6 +145,8 @@ pub fn Model.lose(edit self, path: Str) {
   if @end(path).kind == :travel { @stop_traveling() }
 }
 
+fn Model.say(edit self, path: Str, words: Str) { @said.push(Said { path, words }) }
+
 fn Model.now(self, path: Str) -> Shown { @entries[@position][path] }
 
 fn Model.fresh(edit self, url: Str) -> Shown {
@@ -164,7 +169,7 @@ fn Model.job_for(self, path: Str, entry: Int, kind: Kind) -> Job {
 fn Model.start(edit self, path: Str, job: Job) {
   @abort((other, _) => other == path)
   @jobs[path] = job
-  if job.stage == :loading { @said.push("load /{path} {job.url}") }
+  if job.stage == :loading { @say(path, "load {job.url}") }
 }
 
 fn Model.end(edit self, path: Str) -> Job { @jobs.swap_remove(path) else panic("it has a job") }
@@ -172,7 +177,7 @@ fn Model.end(edit self, path: Str) -> Job { @jobs.swap_remove(path) else panic("
 fn Model.abort(edit self, picks: fn(Text, Job) -> Bool) {
   for path, _ in @jobs.filter(picks) {
     _ = @end(path)
-    @said.push("abort /{path}")
+    @say(path, "abort")
   }
 }
 
@@ -182,7 +187,7 @@ fn Model.ask(edit self, leaving: [Text], path: Str, job: Job) -> Bool {
     @paths().filter(other => @live[other].asks and leaving.any(root => other.starts_with(root)))
   if asked.is_empty() { return false }
   @start(path, Job { ..job, stage: :asking })
-  @said.push("ask {asked.sorted()}")
+  @say(path, "ask {asked.sorted()}")
   true
 }
 
@@ -226,7 +231,7 @@ fn Model.try_to_arrive(edit self) {
     if not live.is_empty
         and now.document == before[path].document
         and now.visit != before[path].visit {
-      @said.push("move /{path} {now.url} {now.state}")
+      @say(path, "move {now.url} {now.state}")
       @restore_scroll(path)
     }
   }
@@ -246,12 +251,12 @@ fn Model.commit(edit self, path: Str) {
     @write(path, job.kind, shown)
   }
 
-  @said.push("commit /{path} {@now(path).url} {@now(path).state}")
+  @say(path, "commit {@now(path).url} {@now(path).state}")
   @restore_scroll(path)
 }
 
 fn Model.restore_scroll(edit self, path: Str) {
-  if @now(path).scroll is some(y) { return @said.push("scroll /{path} {y}") }
+  if @now(path).scroll is some(y) { return @say(path, "scroll {y}") }
   @overwrite(path, Shown { ..@now(path), scroll: 0 })
 }
 
