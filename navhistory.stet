@@ -102,7 +102,7 @@ export fn Page.scrolled(edit self, frame: FrameId, to: Scroll) fails Problem {
 // handler does. That applies to departures that begin later, and ends with the document.
 export fn Page.set_asks_before_leaving(edit self, frame: FrameId, asks: Bool) fails Problem {
   @check_has_document(frame)
-  @frames.at(frame).asks_before_leaving = asks
+  @frames.set_asks(frame, asks)
 }
 
 // The user followed a link that targets this frame.

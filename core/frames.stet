@@ -17,7 +17,26 @@ pub data Frame {
   asks_before_leaving: Bool = false,
 }
 
-pub type Frames { by_id: Map<FrameId, Frame>, last_id: Int = 0 }
+pub type Frames { pub readonly by_id: Map<FrameId, Frame>, last_id: Int = 0 }
+  claim @by_id.get(main_id) is some(main) and main.track == main_track and not main.is_empty
+  claim every id, _ in @by_id { 0 <= Int(id) <= @last_id }
+
+  // The frames form a tree: each is held by an older one's document, apart from the main frame.
+  claim every id, frame in @by_id { (frame.parent is none) == (id == main_id) }
+  claim every id, frame in @by_id {
+    if frame.parent is some(parent) {
+      Int(parent) < Int(id)
+        and @by_id.get(parent) is some(holder)
+        and not holder.is_empty
+        and holder.children.get(frame.name) == id
+    }
+  }
+
+  claim every id, frame in @by_id {
+    every name, child in frame.children {
+      @by_id.get(child) is some(inner) and inner.parent == id and inner.name == name
+    }
+  }
 
 pub fn Frames.new() -> Frames {
   main = Frame { track: main_track, parent: none, name: [], is_empty: false }
@@ -27,18 +46,68 @@ pub fn Frames.new() -> Frames {
 pub fn Frames.has(self, id: FrameId) -> Bool { @by_id.has(id) }
 
 // An id from the engine has to be tested with `has` first.
-pub fn Frames.at(self, id: FrameId) -> edit Frame {
-  @by_id.get(id) else panic("a frame's id is dropped everywhere when the frame goes")
+pub fn Frames.at(self, id: FrameId) -> read Frame { @by_id.get(id) else missing_frame() }
+
+fn missing_frame() -> never {
+  panic("a frame's id is dropped everywhere when the frame goes")
 }
 
 pub spec fn Frames.track_of(self, id: FrameId) -> TrackId? { @by_id.get(id)?.track }
 
+// Whether a frame is on the page, and is `root` or any number of levels below it.
+pub spec fn Frames.is_within(self, id: FrameId, root: FrameId) -> Bool {
+  decreases Int(id)
+  claim if result { @by_id.has(id) and @by_id.has(root) and Int(root) <= Int(id) }
+
+  frame = @by_id.get(id) else return false
+  id == root or (frame.parent is some(parent) and @is_within(parent, root))
+}
+
+// Whether each of these frames was in `before`, in the same place and with the same track.
+pub spec fn Frames.is_part_of(self, before: Frames) -> Bool {
+  every id, frame in @by_id {
+    before.by_id.get(id) is some(was)
+      and was.parent == frame.parent
+      and was.name == frame.name
+      and was.track == frame.track
+  }
+}
+
+// Whether each of these frames that was in `before` has the document that it had, and the same wish
+// to be asked, apart from `changed`.
+pub spec fn Frames.keeps_documents(self, before: Frames, changed: FrameId?) -> Bool {
+  every id, frame in @by_id {
+    if before.by_id.get(id) is some(was) and changed != id {
+      was.is_empty == frame.is_empty and was.asks_before_leaving == frame.asks_before_leaving
+    }
+  }
+}
+
 // Lists a frame and all the frames below it, with each parent before its children.
 pub fn Frames.subtree(self, root: FrameId) -> List<FrameId> {
+  claim every id in result { @is_within(id, root) }
+  claim every id, _ in @by_id {
+    if @is_within(id, root) { result.has(id) }
+  }
+
+  proof within_by_parent(self, root)
   var ids: List<FrameId> = [root], done = 0
   while ids.get(done) is some(id) {
+    invariant 0 <= done <= ids.size and ids.has(root)
+    invariant ids[0] == root and (done == 0 or @by_id.has(root))
+    invariant every each in ids { @is_within(each, root) or each == root }
+    invariant every child, frame in @by_id {
+      if frame.parent is some(parent) and ids[..done].has(parent) { ids.has(child) }
+    }
+
     ids.append(@at(id).children.values())
     done += 1
+  }
+
+  prove every id, _ in @by_id {
+    if @is_within(id, root) { ids.has(id) }
+  } by {
+    holds_all_within(self, ids, id, root)
   }
 
   ids
@@ -46,27 +115,132 @@ pub fn Frames.subtree(self, root: FrameId) -> List<FrameId> {
 
 // Lists the frames to ask before these ones' documents are left, along with all that they hold.
 pub fn Frames.to_ask(self, leaving: [FrameId]) -> List<FrameId> {
+  // **No lost work.**
+  claim every id, frame in @by_id {
+    every root in leaving {
+      if frame.asks_before_leaving and @is_within(id, root) { result.has(id) }
+    }
+  }
+
+  claim every id in result {
+    @by_id.get(id) is some(frame)
+      and frame.asks_before_leaving
+      and any root in leaving { @is_within(id, root) }
+  }
+
   leaving.flat_map(root => @subtree(root)).filter(id => @at(id).asks_before_leaving)
 }
 
+pub fn Frames.set_asks(edit self, id: FrameId, asks: Bool) {
+  edit frame = @by_id.get(id) else missing_frame()
+  frame.asks_before_leaving = asks
+}
+
 pub fn Frames.add(edit self, parent: FrameId, name: [u8], track: TrackId) -> FrameId {
+  proved require @by_id.get(parent) is some(holder)
+    and not holder.is_empty
+    and not holder.children.has(name)
+
   @last_id += 1
   id = FrameId(@last_id)
   @by_id[id] = Frame { track, parent, name, is_empty: true }
-  @at(parent).children.put(name, id)
+  @by_id[parent].children.put(name, id)
   id
 }
 
 // Removes a frame and all the frames below it.
 pub fn Frames.remove(edit self, root: FrameId) {
+  proved require root != main_id
+
+  claim every id, _ in old @by_id { @by_id.has(id) == not (old self).is_within(id, root) }
+  claim @is_part_of(old self) and @keeps_documents(old self, none)
+
+  proof within_by_parent(self, root)
+  gone = @subtree(root)
   frame = @at(root)
-  if frame.parent is some(parent) { @at(parent).children.swap_remove(frame.name) }
-  for id in @subtree(root) { @by_id.swap_remove(id) }
+  if frame.parent is some(parent) { @by_id[parent].children.swap_remove(frame.name) }
+  spec unlinked = @by_id
+  for index, id in gone {
+    invariant every other, kept in @by_id { identical(unlinked.get(other), some(kept)) }
+    invariant every other, _ in unlinked { @by_id.has(other) == not gone[..index].has(other) }
+
+    @by_id.swap_remove(id)
+  }
+
+  prove every id, _ in old @by_id { @by_id.has(id) == not (old self).is_within(id, root) }
+  prove every id, kept in @by_id {
+    every name, child in kept.children {
+      @by_id.get(child) is some(inner) and inner.parent == id and inner.name == name
+    }
+  } by {
+    prove (old @by_id).has(id)
+    prove (old @by_id)[id].children.get(name) == child
+    prove (old @by_id).has(child)
+      and (old @by_id)[child].parent == id
+      and (old @by_id)[child].name == name
+    prove child != root
+    prove not (old self).is_within(child, root)
+    prove @by_id.has(child)
+  }
 }
 
 // Gives a frame a new document, which has no frames in it yet.
 pub fn Frames.show_new_document(edit self, id: FrameId) {
-  for child in @at(id).children.values() { @remove(child) }
-  @at(id).is_empty = false
-  @at(id).asks_before_leaving = false
+  claim every other, _ in old @by_id {
+    @by_id.has(other) == (other == id or not (old self).is_within(other, id))
+  }
+
+  claim @is_part_of(old self) and @keeps_documents(old self, id)
+  claim @by_id.get(id) is some(frame)
+    and not frame.is_empty
+    and not frame.asks_before_leaving
+    and frame.children.is_empty()
+
+  proof within_by_parent(self, id)
+  gone = @subtree(id)
+  for index, other in gone {
+    invariant every each, kept in @by_id { identical((old @by_id).get(each), some(kept)) }
+    invariant every each, _ in old @by_id {
+      @by_id.has(each) == (each == id or not gone[..index].has(each))
+    }
+
+    if other != id { @by_id.swap_remove(other) }
+  }
+
+  prove every other, _ in old @by_id {
+    @by_id.has(other) == (other == id or not (old self).is_within(other, id))
+  }
+
+  prove every _, kept in @by_id {
+    if kept.parent is some(parent) { parent != id and @by_id.has(parent) }
+  }
+
+  edit frame = @by_id.get(id) else missing_frame()
+  frame.children.clear()
+  frame.is_empty = false
+  frame.asks_before_leaving = false
+}
+
+// A list that has `root`, and the children of all that it has, has every frame within `root`.
+proof fn holds_all_within(frames: Frames, ids: [FrameId], id: FrameId, root: FrameId) {
+  require ids.has(root)
+  require every child, frame in frames.by_id {
+    if frame.parent is some(parent) and ids.has(parent) { ids.has(child) }
+  }
+
+  decreases Int(id)
+
+  claim if frames.is_within(id, root) { ids.has(id) }
+
+  if frames.by_id.get(id)?.parent is some(parent) { holds_all_within(frames, ids, parent, root) }
+}
+
+// The definition of `is_within`, for all the frames at once.
+pub proof fn within_by_parent(frames: Frames, root: FrameId) {
+  claim frames.is_within(root, root) == frames.by_id.has(root)
+  claim every id, frame in frames.by_id {
+    if frame.parent is some(parent) {
+      frames.is_within(id, root) == (id == root or frames.is_within(parent, root))
+    }
+  }
 }
