@@ -170,12 +170,6 @@ fn Page.save_scroll(edit self, frame: FrameId, to: Scroll) {
 
 fn Page.record(edit self, frame: FrameId, purpose: Purpose, take visit: Visit) {
   track = @frames.at(frame).track
-  match purpose {
-    :new_entry => @history.add(track, visit)
-    :replacement => {
-      @history.remove_forward_entries()
-      @history.set(track, visit)
-    }
-    :reload | :first_document | :traversal(_) => @history.set(track, visit)
-  }
+  if purpose is :new_entry | :replacement { @history.remove_forward_entries() }
+  if purpose is :new_entry { @history.add(track, visit) } else { @history.set(track, visit) }
 }

@@ -30,6 +30,38 @@ pub type History {
   // **No old future.** Nothing is left of an entry that was removed.
   claim every _, track in @tracks { track.last_change() < @size }
 
+  claim @tracks.has(main_track) and @last_id >= 0
+  claim every id, _ in @tracks { Int(id) <= @last_id }
+  claim every _, track in @tracks {
+    every document: DocumentId {
+      if track.shows(document) { Int(document) <= @last_id }
+    }
+  }
+
+  // A document is in one track only, so freeing its frames can't harm another track's.
+  claim every a, first in @tracks {
+    every b, second in @tracks {
+      every document: DocumentId {
+        if first.shows(document) and second.shows(document) { a == b }
+      }
+    }
+  }
+
+  // Each frame of a document has a track, which is no other frame's.
+  claim every _, children in @embedded {
+    every _, id in children { id != main_track and @tracks.has(id) }
+  }
+
+  claim every a, first in @embedded {
+    every b, second in @embedded {
+      every a_name, a_id in first {
+        every b_name, b_id in second {
+          if a_id == b_id { a == b and a_name == b_name }
+        }
+      }
+    }
+  }
+
 pub fn History.new(url: [u8]) -> History {
   first = Visit { document: DocumentId(0), url, scroll: Scroll { x: 0, y: 0 } }
   History { tracks: Map.of_pairs([(main_track, Track.new(first))]) }
@@ -52,8 +84,41 @@ pub spec fn History.document_at(self, id: TrackId, entry: Size) -> DocumentId? {
   track.at(entry).document
 }
 
+pub spec fn History.has(self, id: TrackId) -> Bool { @tracks.has(id) }
+
+// The track of the frame that has this name in a document.
+pub fn History.child(self, parent: DocumentId, name: [u8]) -> TrackId? {
+  @embedded.get(parent)?.get(name)
+}
+
+// Whether no track has a visit to this document.
+pub spec fn History.is_unused(self, document: DocumentId) -> Bool {
+  every _, track in @tracks { not track.shows(document) }
+}
+
+// Whether a track can be given a visit to this document: it's the track's own, or a new one.
+pub spec fn History.can_show(self, id: TrackId, document: DocumentId) -> Bool {
+  @document_at(id, @position) == document or (Int(document) <= @last_id and @is_unused(document))
+}
+
+// Whether each document that's still in use has the frames that it had in `before`, but `removed`.
+pub spec fn History.keeps_frames(self, before: History, removed: TrackId?) -> Bool {
+  every _, track in @tracks {
+    every document, children in before.embedded {
+      every name, child in children {
+        if track.shows(document) and removed != child { @child(document, name) == child }
+      }
+    }
+  }
+}
+
+// Whether each track that's still kept is as it was in `before`, apart from `changed`.
+pub spec fn History.keeps_tracks(self, before: History, changed: TrackId?) -> Bool {
+  every id, track in @tracks { changed == id or before.tracks.get(id) == track }
+}
+
 // Whether each track that's still kept has the visits that it had in `before`, up to entry `last`.
-spec fn History.agrees_with(self, before: History, last: Size) -> Bool {
+pub spec fn History.agrees_with(self, before: History, last: Size) -> Bool {
   every id, track in @tracks {
     before.tracks.has(id) and every entry: Size {
       if entry <= last { track.at(entry) == before.tracks[id].at(entry) }
@@ -83,6 +148,8 @@ pub fn History.entry(self, entry: Size) -> List<EntryFrame> {
 }
 
 pub fn History.new_document(edit self) -> DocumentId {
+  claim @is_unused(result) and Int(result) == @last_id
+
   @last_id += 1
   DocumentId(@last_id)
 }
@@ -92,8 +159,10 @@ pub fn History.go_to(edit self, entry: Size) {
   @position = entry
 }
 
-// Adds an entry in place of the forward ones. It differs from the current one only in this track.
+// Adds an entry after the last one. It differs from that only in this track.
 pub fn History.add(edit self, id: TrackId, take visit: Visit) {
+  proved require @size == @position + 1 and @can_show(id, visit.document)
+
   // **No old future.**
   claim @position == old @position + 1 and @size == @position + 1
   claim @current(id) == old visit
@@ -103,8 +172,8 @@ pub fn History.add(edit self, id: TrackId, take visit: Visit) {
 
   // The way back is as it was.
   claim @agrees_with(old self, old @position)
+  claim @keeps_frames(old self, none)
 
-  @remove_forward_entries()
   @size += 1
   @position += 1
   edit track = @tracks.get(id) else forgotten_track()
@@ -113,6 +182,11 @@ pub fn History.add(edit self, id: TrackId, take visit: Visit) {
 
 // Changes a track's current visit, and leaves the list of entries alone.
 pub fn History.set(edit self, id: TrackId, take visit: Visit) {
+  proved require @can_show(id, visit.document)
+
+  claim if @has(id) { @current(id) == old visit }
+  claim @keeps_tracks(old self, id) and @keeps_frames(old self, none)
+
   edit track = @tracks.get(id) else forgotten_track()
   replaced = track.at(@position).document
   is_same_document = visit.document == replaced
@@ -123,7 +197,11 @@ pub fn History.set(edit self, id: TrackId, take visit: Visit) {
 
 pub fn History.remove_forward_entries(edit self) {
   claim @position == old @position and @size == @position + 1
-  claim @agrees_with(old self, @position)
+  claim @agrees_with(old self, @position) and @keeps_frames(old self, none)
+  claim @last_id == old @last_id
+  claim every document: DocumentId {
+    if (old self).is_unused(document) { @is_unused(document) }
+  }
 
   if @size == @position + 1 { return }
   var unused = List<DocumentId>()
@@ -139,7 +217,14 @@ pub fn History.remove_forward_entries(edit self) {
 // Returns the track of the frame that has this name in a document. If the history doesn't know that
 // frame, its track begins at `url`.
 pub fn History.embed(edit self, parent: DocumentId, name: [u8], url: [u8]) -> TrackId {
-  if @embedded.get(parent)?.get(name) is some(known) { return known }
+  claim @child(parent, name) == result and @keeps_frames(old self, none)
+  claim every id, track in old @tracks { @tracks.get(id) == track }
+  claim match (old self).child(parent, name) {
+    some(known) => result == known and identical(self, old self)
+    none => not (old self).has(result) and @current(result).url == url
+  }
+
+  if @child(parent, name) is some(known) { return known }
 
   document = @new_document()
   id = TrackId(Int(document))
@@ -150,6 +235,8 @@ pub fn History.embed(edit self, parent: DocumentId, name: [u8], url: [u8]) -> Tr
 
 // Takes a frame out of every entry. The entries that it added remain.
 pub fn History.forget_frame(edit self, parent: DocumentId, name: [u8]) {
+  claim @keeps_tracks(old self, none) and @keeps_frames(old self, (old self).child(parent, name))
+
   edit children = @embedded.get(parent) else forgotten_track()
   id = children.get(name) else forgotten_track()
   children.retain((_, other) => other != id)
@@ -159,11 +246,19 @@ pub fn History.forget_frame(edit self, parent: DocumentId, name: [u8]) {
 
 // Frees the tracks of all the frames in and below documents that no entry shows any more.
 fn History.forget_documents(edit self, take documents: List<DocumentId>) {
-  claim every id, track in @tracks { (old @tracks).get(id) == track }
+  proved require every document in documents { @is_unused(document) }
+
+  claim @keeps_tracks(old self, none) and @keeps_frames(old self, none)
 
   while documents.pop() is some(document) {
+    invariant every unused in documents { @is_unused(unused) }
+    invariant @keeps_tracks(old self, none) and @keeps_frames(old self, none)
+
     children = @embedded.swap_remove(document) else continue
     for _, id in children {
+      invariant every unused in documents { @is_unused(unused) }
+      invariant @keeps_tracks(old self, none) and @keeps_frames(old self, none)
+
       track = @tracks.swap_remove(id) else forgotten_track()
       documents.append(track.documents_from(0))
     }

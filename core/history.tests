@@ -1,4 +1,5 @@
 fn History.open(edit self, id: TrackId, url: [u8]) {
+  @remove_forward_entries()
   document = @new_document()
   @add(id, Visit { document, url })
 }

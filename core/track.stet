@@ -30,7 +30,23 @@ pub type Track { spans: List<Span> }
 
 // The first visit covers every entry, so a frame that's created late is also in the earlier entries
 // of the document that holds it.
-pub fn Track.new(take first: Visit) -> Track { Track { spans: [Span { from: 0, visit: first }] } }
+pub fn Track.new(take first: Visit) -> Track {
+  claim every document: DocumentId { result.shows(document) == (document == first.document) }
+  claim every entry: Size { result.at(entry) == first }
+
+  Track { spans: [Span { from: 0, visit: first }] }
+}
+
+// Whether any of the visits is to this document.
+pub spec fn Track.shows(self, document: DocumentId) -> Bool {
+  opaque
+  any span in @spans { span.visit.document == document }
+}
+
+pub spec fn Track.shows_by(self, entry: Size, document: DocumentId) -> Bool {
+  opaque
+  any span in @spans { span.from <= entry and span.visit.document == document }
+}
 
 fn Track.index_at(self, entry: Size) -> Size {
   claim result < @spans.size and @spans[result].from <= entry
@@ -39,7 +55,11 @@ fn Track.index_at(self, entry: Size) -> Size {
   @spans.partition_point(span => span.from <= entry) - 1
 }
 
-pub fn Track.at(self, entry: Size) -> read Visit { @spans[@index_at(entry)].visit }
+pub fn Track.at(self, entry: Size) -> read Visit {
+  claim @shows(result.document)
+
+  @spans[@index_at(entry)].visit
+}
 
 pub fn Track.is_same_visit(self, a: Size, b: Size) -> Bool { @index_at(a) == @index_at(b) }
 
@@ -50,6 +70,14 @@ pub fn Track.last_change(self) -> Size { @spans[@spans.size - 1].from }
 pub fn Track.set(edit self, entry: Size, take visit: Visit) {
   claim @at(entry) == old visit
   claim @last_change() == (old self).last_change()
+  claim every other: Size {
+    @at(other)
+      == if (old self).is_same_visit(entry, other) { old visit } else { (old self).at(other) }
+  }
+
+  claim every document: DocumentId {
+    if @shows(document) { (old self).shows(document) or document == visit.document }
+  }
 
   index = @index_at(entry)
   @spans[index].visit = visit
@@ -64,6 +92,10 @@ pub fn Track.add(edit self, entry: Size, take visit: Visit) {
     if earlier < entry { @at(earlier) == (old self).at(earlier) }
   }
 
+  claim every document: DocumentId {
+    if @shows(document) { (old self).shows(document) or document == visit.document }
+  }
+
   @spans.push(Span { from: entry, visit })
 }
 
@@ -71,21 +103,32 @@ pub fn Track.add(edit self, entry: Size, take visit: Visit) {
 pub fn Track.cut_after(edit self, entry: Size) {
   claim @last_change() <= entry
   claim every any_entry: Size { @at(any_entry) == (old self).at(min(any_entry, entry)) }
+  claim every document: DocumentId {
+    if @shows(document) {
+      (old self).shows(document) and (old self).shows_by(entry, document)
+    }
+  }
 
   @spans.truncate(@index_at(entry) + 1)
 }
 
 pub fn Track.has_document(self, document: DocumentId) -> Bool {
+  claim result == @shows(document)
+
   @spans.any(span => span.visit.document == document)
 }
 
 // The documents that are shown at `entry` or later. One may be listed several times.
 pub fn Track.documents_from(self, entry: Size) -> List<DocumentId> {
+  claim every document in result { @shows(document) }
+
   @spans[@index_at(entry)..].map(span => span.visit.document)
 }
 
 // The documents that `cut_after(entry)` would leave without a visit.
 pub fn Track.documents_only_after(self, entry: Size) -> List<DocumentId> {
+  claim every document in result { @shows(document) and not @shows_by(entry, document) }
+
   if @last_change() <= entry { return [] }
   kept = Set.of(@spans[..@index_at(entry) + 1].map(span => span.visit.document))
   @documents_from(entry).filter(document => not kept.has(document))
