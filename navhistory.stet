@@ -85,7 +85,8 @@ export fn Page.frame_removed(edit self, frame: FrameId) -> List<Instruction> fai
 
   var out = List<Instruction>()
   destination = @requests.destination()
-  @abort_in_subtree(frame, edit out)
+  within = Set.of(@frames.subtree(frame))
+  @requests.abort_where(request => within.has(request.frame), edit out)
   @history.forget_frame(@current_visit(parent).document, @frames.at(frame).name)
   @frames.remove(frame)
   if destination is some(entry) { @advance_traversal(entry, edit out) }
@@ -292,6 +293,7 @@ export fn Page.response_arrived(edit self, ticket: Ticket) -> List<Instruction> 
     @requests.hold(ticket)
     @advance_traversal(entry, edit out)
   } else {
+    @end_inner_frames(request.frame, edit out)
     @commit(ticket, edit out)
   }
 

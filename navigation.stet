@@ -28,11 +28,6 @@ fn Page.return_to(self, frame: FrameId, entry: Size, purpose: Purpose) -> Reques
   Request { frame, purpose, url, recorded_url: url }
 }
 
-fn Page.abort_in_subtree(edit self, root: FrameId, edit out: List<Instruction>) {
-  frames = Set.of(@frames.subtree(root))
-  @requests.abort_where(request => frames.has(request.frame), edit out)
-}
-
 fn Page.abort_traversal(edit self, edit out: List<Instruction>) {
   claim every ticket, request in old @requests.open {
     if request.purpose is :traversal(_) {
@@ -106,6 +101,7 @@ fn Page.advance_traversal(edit self, entry: Size, edit out: List<Instruction>) {
   for frame in missing { @load(@return_to(frame, entry, :traversal(entry)), edit out) }
   if not missing.is_empty() { return }
 
+  for frame in plan.leaving { @end_inner_frames(frame, edit out) }
   @history.go_to(entry)
   for frame in plan.moving {
     @change_address(frame, edit out)
@@ -131,12 +127,18 @@ fn Page.load(edit self, request: Request, edit out: List<Instruction>) {
   out.push(:load(Load { ticket, frame: request.frame, url: request.url }))
 }
 
+// Ends the frames in a document that's being left, and their tickets. A `commit` has to follow.
+fn Page.end_inner_frames(edit self, frame: FrameId, edit out: List<Instruction>) {
+  within = Set.of(@frames.subtree(frame))
+  @requests.abort_where(request => request.frame != frame and within.has(request.frame), edit out)
+  @frames.remove_below(frame)
+}
+
 fn Page.commit(edit self, ticket: Ticket, edit out: List<Instruction>) {
   claim loaded_frames(out) == loaded_frames(old out)
 
   request = @requests.open.get(ticket) else panic("only an open ticket commits")
   @requests.finish(ticket)
-  @abort_in_subtree(request.frame, edit out)
   @frames.show_new_document(request.frame)
   if request.purpose is :new_entry | :replacement or request.recorded_url != request.url {
     document = @history.new_document()

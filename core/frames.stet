@@ -63,6 +63,10 @@ pub spec fn Frames.is_within(self, id: FrameId, root: FrameId) -> Bool {
   id == root or (frame.parent is some(parent) and @is_within(parent, root))
 }
 
+pub spec fn Frames.holds_nothing(self, id: FrameId) -> Bool {
+  every _, frame in @by_id { frame.parent != id }
+}
+
 // Whether each of these frames was in `before`, in the same place and with the same track.
 pub spec fn Frames.is_part_of(self, before: Frames) -> Bool {
   every id, frame in @by_id {
@@ -184,17 +188,14 @@ pub fn Frames.remove(edit self, root: FrameId) {
   }
 }
 
-// Gives a frame a new document, which has no frames in it yet.
-pub fn Frames.show_new_document(edit self, id: FrameId) {
+// Removes all the frames below this one.
+pub fn Frames.remove_below(edit self, id: FrameId) {
   claim every other, _ in old @by_id {
     @by_id.has(other) == (other == id or not (old self).is_within(other, id))
   }
 
-  claim @is_part_of(old self) and @keeps_documents(old self, id)
-  claim @by_id.get(id) is some(frame)
-    and not frame.is_empty
-    and not frame.asks_before_leaving
-    and frame.children.is_empty()
+  claim @is_part_of(old self) and @keeps_documents(old self, none)
+  claim @by_id.has(id) and @holds_nothing(id)
 
   proof within_by_parent(self, id)
   gone = @subtree(id)
@@ -217,6 +218,10 @@ pub fn Frames.show_new_document(edit self, id: FrameId) {
 
   edit frame = @by_id.get(id) else missing_frame()
   frame.children.clear()
+}
+
+pub fn Frames.show_new_document(edit self, id: FrameId) {
+  edit frame = @by_id.get(id) else missing_frame()
   frame.is_empty = false
   frame.asks_before_leaving = false
 }

@@ -223,6 +223,10 @@ fn Model.try_to_arrive(edit self) {
   if not missing.is_empty() { return }
 
   differing = @differing(entry)
+  for path in @leaving(entry) {
+    @abort((other, _) => other != path and other.starts_with(path))
+  }
+
   before = copy @entries[@position]
   @position = entry
   @destination = none

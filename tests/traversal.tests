@@ -129,3 +129,12 @@ test "a frame that's created during a traversal ends up with the destination's d
 
   expect page.position() == 0
 }
+
+test "the loads inside the documents that are left are aborted before anything changes" {
+  var page = two_frames()
+  _ = page.frame_created(right, "deep", "p")
+  expect told(page.go(-2)) == "load 6 frame 1 l1; load 7 frame 2 r1"
+  _ = page.response_arrived(Ticket(6))
+  expect told(page.response_arrived(Ticket(7)))
+    == "abort 5; commit 6 frame 1 l1; scroll frame 1 to 0,0; commit 7 frame 2 r1; scroll frame 2 to 0,0"
+}
