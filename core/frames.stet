@@ -87,6 +87,24 @@ pub spec fn Frames.keeps_documents(self, before: Frames, changed: FrameId?) -> B
   }
 }
 
+pub spec fn has_no_repeats(ids: [FrameId]) -> Bool {
+  every j in 0..ids.size {
+    every i in 0..j { ids[i] != ids[j] }
+  }
+}
+
+// Lists the frames in this one's document.
+pub fn Frames.children(self, id: FrameId) -> List<FrameId> {
+  claim every child in result { @by_id.get(child)?.parent == id }
+  claim every child, frame in @by_id {
+    if frame.parent == id { result.has(child) }
+  }
+
+  claim has_no_repeats(result)
+
+  @at(id).children.values()
+}
+
 // Lists a frame and all the frames below it, with each parent before its children.
 pub fn Frames.subtree(self, root: FrameId) -> List<FrameId> {
   claim every id in result { @is_within(id, root) }
@@ -104,7 +122,7 @@ pub fn Frames.subtree(self, root: FrameId) -> List<FrameId> {
       if frame.parent is some(parent) and ids[..done].has(parent) { ids.has(child) }
     }
 
-    ids.append(@at(id).children.values())
+    ids.append(@children(id))
     done += 1
   }
 

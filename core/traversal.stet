@@ -1,6 +1,6 @@
 // Works out what going back or forward does to the frames that are on the page.
 
-import ./frames { Frames, main_id }
+import ./frames { Frames, has_no_repeats, main_id }
 import ./history { History }
 import ./instructions { FrameId }
 
@@ -18,17 +18,46 @@ pub data Plan {
 
 pub fn plan(history: History, frames: Frames, destination: Size) -> Plan {
   // **No needless reload.**
-  claim every id in result.leaving { differs(history, frames, id, destination) }
-  claim every id in result.refilling { differs(history, frames, id, destination) }
+  claim every id in result.leaving { has_to_leave(history, frames, id, destination) }
+  claim every id in result.moving { has_to_move(history, frames, id, destination) }
+  claim every id in result.refilling { has_to_refill(history, frames, id, destination) }
+  claim has_no_repeats(result.leaving)
+
+  // **Back means back.**
+  claim every id, _ in frames.by_id {
+    if is_reached(history, frames, id, destination) {
+      is_planned(result, history, frames, id, destination)
+    }
+  }
 
   var found = Plan {}, ids: List<FrameId> = [main_id], done = 0
   while ids.get(done) is some(id) {
+    invariant 0 <= done <= ids.size and ids.has(main_id) and has_no_repeats(ids)
+    invariant every each in ids { is_reached(history, frames, each, destination) }
+    invariant every child, frame in frames.by_id {
+      if frame.parent is some(parent) {
+        ids.has(child)
+          == (ids[..done].has(parent) and not differs(history, frames, parent, destination))
+      }
+    }
+
+    invariant every each in ids[..done] { is_planned(found, history, frames, each, destination) }
+    invariant every each in found.leaving {
+      ids[..done].has(each) and has_to_leave(history, frames, each, destination)
+    }
+
+    invariant every each in found.moving { has_to_move(history, frames, each, destination) }
+    invariant every each in found.refilling { has_to_refill(history, frames, each, destination) }
+    invariant has_no_repeats(found.leaving)
+
+    prove not ids[..done].has(id)
     done += 1
     frame = frames.at(id)
     here = history.current(frame.track)
     there = history.visit(frame.track, destination)
+    prove differs(history, frames, id, destination) == (here.document != there.document)
     if here.document == there.document {
-      ids.append(frame.children.values())
+      ids.append(frames.children(id))
       if frame.is_empty or history.is_same_visit(frame.track, history.position, destination) {
         continue
       }
@@ -41,6 +70,12 @@ pub fn plan(history: History, frames: Frames, destination: Size) -> Plan {
     }
   }
 
+  prove every id, _ in frames.by_id {
+    if is_reached(history, frames, id, destination) { ids.has(id) }
+  } by {
+    holds_all_reached(history, frames, ids, id, destination)
+  }
+
   found
 }
 
@@ -48,4 +83,74 @@ pub fn plan(history: History, frames: Frames, destination: Size) -> Plan {
 pub spec fn differs(history: History, frames: Frames, id: FrameId, entry: Size) -> Bool {
   track = frames.track_of(id) else return false
   history.document_at(track, entry) != history.document_at(track, history.position)
+}
+
+// Whether a frame is in `entry` too, because all the frames above it have the same documents there.
+pub spec fn is_reached(history: History, frames: Frames, id: FrameId, entry: Size) -> Bool {
+  decreases Int(id)
+  claim if result { frames.by_id.has(id) }
+
+  frame = frames.by_id.get(id) else return false
+  parent = frame.parent else return true
+  not differs(history, frames, parent, entry) and is_reached(history, frames, parent, entry)
+}
+
+pub spec fn has_to_leave(history: History, frames: Frames, id: FrameId, entry: Size) -> Bool {
+  is_reached(history, frames, id, entry)
+    and differs(history, frames, id, entry)
+    and not frames.by_id[id].is_empty
+}
+
+pub spec fn has_to_refill(history: History, frames: Frames, id: FrameId, entry: Size) -> Bool {
+  is_reached(history, frames, id, entry)
+    and differs(history, frames, id, entry)
+    and frames.by_id[id].is_empty
+}
+
+pub spec fn has_to_move(history: History, frames: Frames, id: FrameId, entry: Size) -> Bool {
+  is_reached(history, frames, id, entry)
+    and not differs(history, frames, id, entry)
+    and not frames.by_id[id].is_empty
+    and history.has(frames.by_id[id].track)
+    and not history.is_same_visit(frames.by_id[id].track, history.position, entry)
+}
+
+// Whether a frame is in the list that it belongs in, if there is one.
+pub spec fn is_planned(
+  found: Plan,
+  history: History,
+  frames: Frames,
+  id: FrameId,
+  entry: Size,
+) -> Bool {
+  (not has_to_leave(history, frames, id, entry) or found.leaving.has(id))
+    and (not has_to_move(history, frames, id, entry) or found.moving.has(id))
+    and (not has_to_refill(history, frames, id, entry) or found.refilling.has(id))
+}
+
+// A list that has the main frame, and the children of each of its frames that keeps its document,
+// has every frame that's reached.
+proof fn holds_all_reached(
+  history: History,
+  frames: Frames,
+  ids: [FrameId],
+  id: FrameId,
+  entry: Size,
+) {
+  require ids.has(main_id)
+  require every child, frame in frames.by_id {
+    if frame.parent is some(parent)
+        and ids.has(parent)
+        and not differs(history, frames, parent, entry) {
+      ids.has(child)
+    }
+  }
+
+  decreases Int(id)
+
+  claim if is_reached(history, frames, id, entry) { ids.has(id) }
+
+  if frames.by_id.get(id)?.parent is some(parent) {
+    holds_all_reached(history, frames, ids, parent, entry)
+  }
 }
