@@ -7,13 +7,13 @@ part navigation, terms
 must only panic explicitly
 
 import ./core/address { is_fragment_link }
-import ./core/frames { Frames, main_id }
+import ./core/frames { Frames, main_id, stay_recorded }
 import ./core/history { EntryFrame, History }
 import ./core/instructions {
   ChangeAddress, Commit, FrameId, Instruction, Load, Question, RestoreScroll, Ticket, loaded_frames,
 }
 import ./core/requests { Purpose, Request, Requests }
-import ./core/track { Scroll, Visit }
+import ./core/track { DocumentId, Scroll, Visit }
 import ./core/traversal
 
 // Why a call was turned down. Such a call changes nothing.
@@ -42,6 +42,10 @@ pub data NewFrame { frame: FrameId, instructions: List<Instruction> }
 
 // One tab: its frames, their joint history, and the navigations that are under way.
 pub type Page { history: History, frames: Frames, requests: Requests = Requests.new() }
+  // Whatever one part names is in another, so no lookup fails.
+  claim @frames.are_recorded_in(@history)
+  claim every _, request in @requests.open { can_serve(@history, @frames, request) }
+
   // **No stale page.** Whatever is reported, a ticket that has ended never counts again.
   claim every method { @requests.follows(old @requests) }
 
@@ -71,6 +75,7 @@ export fn Page.frame_created(edit self, parent: FrameId, name: [u8], url: [u8]) 
   if @frames.at(parent).children.has(name) { fail :name_taken }
 
   track = @history.embed(@current_visit(parent).document, name, url)
+  proof stay_recorded(@frames, old @history, @history, none)
   frame = @frames.add(parent, name, track)
   var out = List<Instruction>()
   @load(@return_to(frame, @history.position, :first_document), edit out)
@@ -89,6 +94,7 @@ export fn Page.frame_removed(edit self, frame: FrameId) -> List<Instruction> fai
   @requests.abort_where(request => within.has(request.frame), edit out)
   @history.forget_frame(@current_visit(parent).document, @frames.at(frame).name)
   @frames.remove(frame)
+  proof stay_recorded(@frames, old @history, @history, (old @frames).track_of(frame))
   if destination is some(entry) { @advance_traversal(entry, edit out) }
   out
 }
@@ -172,7 +178,7 @@ export fn Page.state_pushed(edit self, frame: FrameId, url: [u8], state: [u8]) -
 // A script relabeled its current visit, by history.replaceState. That isn't a navigation.
 export fn Page.state_replaced(edit self, frame: FrameId, url: [u8], state: [u8]) fails Problem {
   @check_has_document(frame)
-  @history.set(@frames.at(frame).track, Visit { ..@current_visit(frame), url, state })
+  @overwrite(frame, Visit { ..@current_visit(frame), url, state })
 }
 
 // Loads the frame's current visit again. Its frames and its scroll position are restored.

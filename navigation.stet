@@ -47,6 +47,8 @@ fn Page.navigate(
   handling: Handling,
   edit out: List<Instruction>,
 ) {
+  proved require @frames.has(frame)
+
   claim @has_superseded(old self, frame) and @has_begun(old self, frame, url)
 
   @abort_traversal(edit out)
@@ -64,6 +66,8 @@ fn Page.navigate(
 
 // Begins a navigation that would leave the documents of these frames.
 fn Page.depart(edit self, request: Request, leaving: [FrameId], edit out: List<Instruction>) {
+  proved require @can_start(request)
+
   claim if request.purpose is not :traversal(_) {
     @has_superseded(old self, request.frame)
       and @has_history_of(old self)
@@ -80,6 +84,8 @@ fn Page.depart(edit self, request: Request, leaving: [FrameId], edit out: List<I
 }
 
 fn Page.proceed(edit self, request: Request, edit out: List<Instruction>) {
+  proved require @can_start(request)
+
   if request.purpose is :traversal(entry) {
     @advance_traversal(entry, edit out)
   } else {
@@ -89,6 +95,8 @@ fn Page.proceed(edit self, request: Request, edit out: List<Instruction>) {
 
 // Starts the loads that a traversal lacks, or finishes it once all their responses are held.
 fn Page.advance_traversal(edit self, entry: Size, edit out: List<Instruction>) {
+  proved require @can_travel_to(entry)
+
   claim if not (old self).is_traversing() and @is_traversing() { @has_history_of(old self) }
   claim if (old self).is_waiting_to_traverse() { identical(self, old self) }
   claim if (old self).needs_all_loads(old out, entry) { (old self).needs_all_loads(out, entry) }
@@ -98,29 +106,91 @@ fn Page.advance_traversal(edit self, entry: Size, edit out: List<Instruction>) {
   // The plan is made afresh, since frames may have come, gone or loaded since the traversal began.
   plan = traversal.plan(@history, @frames, entry)
   missing = plan.leaving.filter(frame => not held.has(frame))
-  for frame in missing { @load(@return_to(frame, entry, :traversal(entry)), edit out) }
+  for frame in missing {
+    invariant @can_travel_to(entry)
+      and @has_history_of(old self)
+      and identical(@frames, old @frames)
+
+    @load(@return_to(frame, entry, :traversal(entry)), edit out)
+  }
+
   if not missing.is_empty() { return }
 
-  for frame in plan.leaving { @end_inner_frames(frame, edit out) }
-  @history.go_to(entry)
+  @move_to(entry, plan.leaving, edit out)
+  spec moved = self
+  prove every frame in plan.leaving { held.has(frame) and @holds(held[frame], frame) }
   for frame in plan.moving {
+    invariant identical(@frames, moved.frames) and identical(@requests, moved.requests)
+
     @change_address(frame, edit out)
     @restore_scroll(frame, edit out)
   }
 
-  for frame in plan.leaving {
+  for done, frame in plan.leaving {
+    invariant every index in done..plan.leaving.size {
+      @holds(held[plan.leaving[index]], plan.leaving[index])
+    }
+
+    invariant @frames.is_part_of(moved.frames)
+    invariant every id in plan.refilling { @frames.by_id.get(id)?.is_empty == true }
+    invariant (old self).is_traversing() or not @is_traversing()
+
     ticket = held.get(frame) else panic("no response is missing")
     @commit(ticket, edit out)
   }
 
   for frame in plan.refilling {
     invariant (old self).is_traversing() or not @is_traversing()
+    invariant every id in plan.refilling { @frames.by_id.get(id)?.is_empty == true }
 
     @load(@return_to(frame, entry, :first_document), edit out)
   }
 }
 
+// Makes `entry` the current one, once the frames that aren't in it have ended.
+fn Page.move_to(edit self, entry: Size, leaving: [FrameId], edit out: List<Instruction>) {
+  spec before = old self
+  proved require entry < @history.size
+  proved require every id in leaving { traversal.has_to_leave(@history, @frames, id, entry) }
+  proved require every id, _ in @frames.by_id {
+    if traversal.has_to_leave(@history, @frames, id, entry) { leaving.has(id) }
+  }
+
+  claim loaded_frames(out) == loaded_frames(old out)
+  claim @history.position == entry
+    and @history.size == before.history.size
+    and @history.keeps_tracks(before.history, none)
+  claim @keeps_reached(before, entry)
+  claim every id in leaving { @frames.holds_nothing(id) }
+
+  for done, frame in leaving {
+    invariant @has_history_of(before) and @keeps_reached(before, entry)
+    invariant every id in leaving[..done] { @frames.holds_nothing(id) }
+
+    prove every id, _ in @frames.by_id {
+      if id != frame and @frames.is_within(id, frame) {
+        not traversal.is_reached(before.history, before.frames, id, entry)
+      }
+    } by {
+      traversal.below_is_not_reached(before.history, before.frames, @frames, id, frame, entry)
+    }
+
+    @end_inner_frames(frame, edit out)
+  }
+
+  prove every id, _ in @frames.by_id {
+    traversal.is_reached(before.history, before.frames, id, entry)
+  } by {
+    traversal.rest_is_reached(before.history, before.frames, @frames, id, entry)
+  }
+
+  @history.go_to(entry)
+  proof stay_recorded(@frames, before.history, @history, none)
+}
+
 fn Page.load(edit self, request: Request, edit out: List<Instruction>) {
+  proved require @can_start(request)
+
   claim loaded_frames(out) == loaded_frames(old out) + [request.frame]
 
   ticket = @requests.start(request, edit out)
@@ -129,13 +199,29 @@ fn Page.load(edit self, request: Request, edit out: List<Instruction>) {
 
 // Ends the frames in a document that's being left, and their tickets. A `commit` has to follow.
 fn Page.end_inner_frames(edit self, frame: FrameId, edit out: List<Instruction>) {
+  claim loaded_frames(out) == loaded_frames(old out)
+  claim every id, _ in old @frames.by_id {
+    @frames.has(id) == (id == frame or not (old @frames).is_within(id, frame))
+  }
+
+  claim @frames.holds_nothing(frame) and @has_remains_of(old self)
+
   within = Set.of(@frames.subtree(frame))
   @requests.abort_where(request => request.frame != frame and within.has(request.frame), edit out)
   @frames.remove_below(frame)
 }
 
 fn Page.commit(edit self, ticket: Ticket, edit out: List<Instruction>) {
+  proved require @requests.open.get(ticket) is some(request)
+    and @frames.holds_nothing(request.frame)
+
   claim loaded_frames(out) == loaded_frames(old out)
+  claim not @is_open(ticket) and every other: Ticket {
+    other == ticket or @requests.open.get(other) == (old @requests.open).get(other)
+  }
+
+  claim @frames.is_part_of(old @frames) and (old @frames).is_part_of(@frames)
+  claim @frames.keeps_documents(old @frames, (old @requests.open)[ticket].frame)
 
   request = @requests.open.get(ticket) else panic("only an open ticket commits")
   @requests.finish(ticket)
@@ -167,11 +253,30 @@ fn Page.restore_scroll(edit self, frame: FrameId, edit out: List<Instruction>) {
 }
 
 fn Page.save_scroll(edit self, frame: FrameId, to: Scroll) {
-  @history.set(@frames.at(frame).track, Visit { ..@current_visit(frame), scroll: to })
+  @overwrite(frame, Visit { ..@current_visit(frame), scroll: to })
 }
 
 fn Page.record(edit self, frame: FrameId, purpose: Purpose, take visit: Visit) {
-  track = @frames.at(frame).track
-  if purpose is :new_entry | :replacement { @history.remove_forward_entries() }
-  if purpose is :new_entry { @history.add(track, visit) } else { @history.set(track, visit) }
+  proved require @can_show(frame, visit.document) and @requests.admits(purpose)
+
+  claim if purpose is :new_entry | :replacement { @has_no_forward_entries() }
+
+  if purpose is :new_entry | :replacement {
+    @history.remove_forward_entries()
+    proof stay_recorded(@frames, old @history, @history, none)
+  }
+
+  if purpose is not :new_entry { return @overwrite(frame, visit) }
+
+  spec before = @history
+  @history.add(@frames.at(frame).track, visit)
+  proof stay_recorded(@frames, before, @history, none)
+}
+
+// Changes a frame's current visit, and leaves the list of entries alone.
+fn Page.overwrite(edit self, frame: FrameId, take visit: Visit) {
+  proved require @can_show(frame, visit.document)
+
+  @history.set(@frames.at(frame).track, visit)
+  proof stay_recorded(@frames, old @history, @history, none)
 }

@@ -2,6 +2,30 @@
 
 part of navhistory
 
+// Whether a request's frame and entry exist. Only an empty frame can have a first load.
+spec fn can_serve(history: History, frames: Frames, request: Request) -> Bool {
+  frames.by_id.get(request.frame) is some(frame) and match request.purpose {
+    :first_document => frame.is_empty
+    :traversal(entry) => entry < history.size
+    :new_entry | :replacement | :reload => true
+  }
+}
+
+spec fn Page.can_start(self, request: Request) -> Bool {
+  can_serve(@history, @frames, request) and @requests.admits(request.purpose)
+}
+
+spec fn Page.can_travel_to(self, entry: Size) -> Bool {
+  entry < @history.size and @requests.admits(:traversal(entry))
+}
+
+// Whether a frame can be given a visit to this document. It has to hold no frames to get another.
+spec fn Page.can_show(self, frame: FrameId, document: DocumentId) -> Bool {
+  @frames.track_of(frame) is some(track)
+    and @history.can_show(track, document)
+    and (@history.document_at(track, @history.position) == document or @frames.holds_nothing(frame))
+}
+
 spec fn Page.is_open(self, ticket: Ticket) -> Bool { @requests.open.has(ticket) }
 
 // Whether every ticket that this frame had in `before` has ended.
@@ -39,4 +63,29 @@ spec fn Page.has_begun(self, before: Page, frame: FrameId, url: [u8]) -> Bool {
 // Whether these instructions load only frames whose documents differ between here and `entry`.
 spec fn Page.needs_all_loads(self, out: [Instruction], entry: Size) -> Bool {
   every frame in loaded_frames(out) { traversal.differs(@history, @frames, frame, entry) }
+}
+
+// Whether a traversal's ticket is for this frame, and can commit now.
+spec fn Page.holds(self, ticket: Ticket, frame: FrameId) -> Bool {
+  @requests.open.get(ticket) is some(request)
+    and request.frame == frame
+    and request.purpose is :traversal(_)
+    and @frames.holds_nothing(frame)
+}
+
+// Whether the frames and tickets are those of `before`, less some frames and just their tickets.
+spec fn Page.has_remains_of(self, before: Page) -> Bool {
+  @frames.is_part_of(before.frames)
+    and @frames.keeps_documents(before.frames, none)
+    and (every ticket, request in @requests.open { before.requests.open.get(ticket) == request })
+    and every ticket, request in before.requests.open {
+      @is_open(ticket) == @frames.has(request.frame)
+    }
+}
+
+// Whether the only frames that have gone since `before` are ones that aren't in `entry`.
+spec fn Page.keeps_reached(self, before: Page, entry: Size) -> Bool {
+  @has_remains_of(before) and every id, _ in before.frames.by_id {
+    if traversal.is_reached(before.history, before.frames, id, entry) { @frames.has(id) }
+  }
 }

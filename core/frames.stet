@@ -1,6 +1,6 @@
 // The frames that are on the page now.
 
-import ./history { Name, TrackId, main_track }
+import ./history { History, Name, TrackId, main_track }
 import ./instructions { FrameId }
 
 pub const main_id = FrameId(0)
@@ -38,6 +38,10 @@ pub type Frames { pub readonly by_id: Map<FrameId, Frame>, last_id: Int = 0 }
     }
   }
 
+  claim every a, first in @by_id {
+    every b, second in @by_id { a == b or first.track != second.track }
+  }
+
 pub fn Frames.new() -> Frames {
   main = Frame { track: main_track, parent: none, name: [], is_empty: false }
   Frames { by_id: Map.of_pairs([(main_id, main)]) }
@@ -67,14 +71,29 @@ pub spec fn Frames.holds_nothing(self, id: FrameId) -> Bool {
   every _, frame in @by_id { frame.parent != id }
 }
 
-// Whether each of these frames was in `before`, in the same place and with the same track.
+// Whether there's a frame with this id, in the same place as `frame` and with the same track.
+pub spec fn Frames.places(self, id: FrameId, frame: Frame) -> Bool {
+  @by_id.get(id) is some(own)
+    and own.parent == frame.parent
+    and own.name == frame.name
+    and own.track == frame.track
+}
+
 pub spec fn Frames.is_part_of(self, before: Frames) -> Bool {
-  every id, frame in @by_id {
-    before.by_id.get(id) is some(was)
-      and was.parent == frame.parent
-      and was.name == frame.name
-      and was.track == frame.track
-  }
+  every id, frame in @by_id { before.places(id, frame) }
+}
+
+// Whether the history has a frame's track, under its name in the document that its parent shows.
+pub spec fn Frames.has_record(self, history: History, frame: Frame) -> Bool {
+  if not history.has(frame.track) { return false }
+  parent = frame.parent else return true
+  @track_of(parent) is some(track)
+    and history.document_at(track, history.position) is some(document)
+    and history.child(document, frame.name) == frame.track
+}
+
+pub spec fn Frames.are_recorded_in(self, history: History) -> Bool {
+  every _, frame in @by_id { @has_record(history, frame) }
 }
 
 // Whether each of these frames that was in `before` has the document that it had, and the same wish
@@ -162,6 +181,16 @@ pub fn Frames.add(edit self, parent: FrameId, name: [u8], track: TrackId) -> Fra
   proved require @by_id.get(parent) is some(holder)
     and not holder.is_empty
     and not holder.children.has(name)
+  proved require every _, frame in @by_id { frame.track != track }
+
+  claim not (old @by_id).has(result) and @keeps_documents(old self, none)
+  claim @by_id.get(result) is some(frame)
+    and frame.parent == parent
+    and frame.name == name
+    and frame.track == track
+    and frame.is_empty
+  claim every id, frame in @by_id { id == result or (old self).places(id, frame) }
+  claim every id, _ in old @by_id { @by_id.has(id) }
 
   @last_id += 1
   id = FrameId(@last_id)
@@ -265,5 +294,47 @@ pub proof fn within_by_parent(frames: Frames, root: FrameId) {
     if frame.parent is some(parent) {
       frames.is_within(id, root) == (id == root or frames.is_within(parent, root))
     }
+  }
+}
+
+// A change to the history can't free a live frame's track, so long as each frame that holds others
+// keeps its document.
+pub proof fn stay_recorded(frames: Frames, before: History, after: History, removed: TrackId?) {
+  require frames.are_recorded_in(before), spares(frames, before, after, removed)
+
+  claim frames.are_recorded_in(after)
+
+  prove every id, frame in frames.by_id { frames.has_record(after, frame) } by {
+    stays_recorded(frames, before, after, removed, id)
+  }
+}
+
+pub spec fn spares(frames: Frames, before: History, after: History, removed: TrackId?) -> Bool {
+  after.keeps_frames(before, removed) and every _, frame in frames.by_id {
+    removed != frame.track
+      and if frame.parent is some(parent)
+          and frames.track_of(parent) is some(track)
+          and after.has(track) {
+            after.document_at(track, after.position) == before.document_at(track, before.position)
+          }
+  }
+}
+
+proof fn stays_recorded(
+  frames: Frames,
+  before: History,
+  after: History,
+  removed: TrackId?,
+  id: FrameId,
+) {
+  require frames.are_recorded_in(before),
+    spares(frames, before, after, removed),
+    frames.by_id.has(id)
+  decreases Int(id)
+
+  claim frames.has_record(after, frames.by_id[id])
+
+  if frames.by_id[id].parent is some(parent) {
+    stays_recorded(frames, before, after, removed, parent)
   }
 }

@@ -45,6 +45,10 @@ pub type Requests {
     every b, second in @open { a == b or first.frame != second.frame }
   }
 
+  // Only frames' first loads go on during a traversal, so nothing can remove the entry it's going
+  // to.
+  claim every _, request in @open { @admits(request.purpose) }
+
   claim every method { @follows(old self) }
 
 pub fn Requests.new() -> Requests { Requests {} }
@@ -55,8 +59,22 @@ pub spec fn Requests.follows(self, before: Requests) -> Bool {
     and every ticket, _ in @open { before.open.has(ticket) or Int(ticket) > before.issued }
 }
 
+// Whether a request with this purpose can be open beside these.
+pub spec fn Requests.admits(self, purpose: Purpose) -> Bool {
+  every _, request in @open {
+    if purpose is :traversal(_) or request.purpose is :traversal(_) {
+      purpose == request.purpose or purpose is :first_document or request.purpose is :first_document
+    }
+  }
+}
+
 // The entry that the page is going back or forward to, if it is.
 pub fn Requests.destination(self) -> Size? {
+  claim match result {
+    some(entry) => any _, request in @open { request.purpose == :traversal(entry) }
+    none => every _, request in @open { request.purpose is not :traversal(_) }
+  }
+
   for _, request in @open {
     if request.purpose is :traversal(entry) { return entry }
   }
@@ -72,6 +90,20 @@ pub fn Requests.held_traversal(self) -> Map<FrameId, Ticket>? {
 
   claim if result is some(tickets) and not tickets.is_empty() {
     any _, request in @open { request.purpose is :traversal(_) }
+  }
+
+  claim if result is some(tickets) {
+    every frame, ticket in tickets {
+      @open.get(ticket) is some(request)
+        and request.frame == frame
+        and request.purpose is :traversal(_)
+    }
+  }
+
+  claim if result is some(tickets) {
+    every ticket, request in @open {
+      if request.purpose is :traversal(_) { tickets.get(request.frame) == ticket }
+    }
   }
 
   var held = Map<FrameId, Ticket>()
@@ -97,6 +129,13 @@ pub fn Requests.hold(edit self, ticket: Ticket) {
 
 // Starts a request, which supersedes whatever its frame was waiting for.
 pub fn Requests.start(edit self, take request: Request, edit out: List<Instruction>) -> Ticket {
+  proved require @admits(request.purpose)
+
+  claim every ticket, other in @open { ticket == result or (old @open).get(ticket) == other }
+  claim every ticket, other in old @open {
+    other.frame == (old request).frame or @open.get(ticket) == other
+  }
+
   claim loaded_frames(out) == loaded_frames(old out)
   claim Int(result) > old @issued and @open.get(result) == old request
   claim every ticket, other in old @open {
@@ -123,6 +162,8 @@ pub fn Requests.abort_where(
   claim every ticket, request in old @open {
     if is_unwanted(request) { not @open.has(ticket) } else { @open.get(ticket) == request }
   }
+
+  claim every ticket, request in @open { (old @open).get(ticket) == request }
 
   for ticket, request in @open {
     if is_unwanted(request) { out.push(:abort(ticket)) }
