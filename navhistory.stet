@@ -138,7 +138,7 @@ export fn Page.script_navigated(
   claim if fails { identical(self, old self) }
   claim if succeeds { @has_superseded(old self, frame) }
   claim if succeeds {
-    if (old @frames).at(frame).is_empty {
+    if (old @frames.by_id).get(frame)?.is_empty == true {
       @has_history_of(old self)
     } else {
       @has_begun(old self, frame, url)

@@ -19,11 +19,15 @@ fn Page.check_is_staying(self, frame: FrameId) fails Problem {
 }
 
 fn Page.current_visit(self, frame: FrameId) -> read Visit {
+  proved require @frames.has(frame)
+
   @history.current(@frames.at(frame).track)
 }
 
 // A request for what a frame shows in an entry.
 fn Page.return_to(self, frame: FrameId, entry: Size, purpose: Purpose) -> Request {
+  proved require @frames.has(frame)
+
   url = @history.visit(@frames.at(frame).track, entry).url
   Request { frame, purpose, url, recorded_url: url }
 }
@@ -66,7 +70,7 @@ fn Page.navigate(
 
 // Begins a navigation that would leave the documents of these frames.
 fn Page.depart(edit self, request: Request, leaving: [FrameId], edit out: List<Instruction>) {
-  proved require @can_start(request)
+  proved require @can_start(request) and every frame in leaving { @frames.has(frame) }
 
   claim if request.purpose is not :traversal(_) {
     @has_superseded(old self, request.frame)
@@ -135,8 +139,7 @@ fn Page.advance_traversal(edit self, entry: Size, edit out: List<Instruction>) {
     invariant every id in plan.refilling { @frames.by_id.get(id)?.is_empty == true }
     invariant (old self).is_traversing() or not @is_traversing()
 
-    ticket = held.get(frame) else panic("no response is missing")
-    @commit(ticket, edit out)
+    @commit(held[frame], edit out)
   }
 
   for frame in plan.refilling {
@@ -199,6 +202,8 @@ fn Page.load(edit self, request: Request, edit out: List<Instruction>) {
 
 // Ends the frames in a document that's being left, and their tickets. A `commit` has to follow.
 fn Page.end_inner_frames(edit self, frame: FrameId, edit out: List<Instruction>) {
+  proved require @frames.has(frame)
+
   claim loaded_frames(out) == loaded_frames(old out)
   claim every id, _ in old @frames.by_id {
     @frames.has(id) == (id == frame or not (old @frames).is_within(id, frame))
@@ -223,7 +228,11 @@ fn Page.commit(edit self, ticket: Ticket, edit out: List<Instruction>) {
   claim @frames.is_part_of(old @frames) and (old @frames).is_part_of(@frames)
   claim @frames.keeps_documents(old @frames, (old @requests.open)[ticket].frame)
 
-  request = @requests.open.get(ticket) else panic("only an open ticket commits")
+  claim if (old @requests.open)[ticket].purpose is :new_entry | :replacement {
+    @has_no_forward_entries()
+  }
+
+  request = copy @requests.open[ticket]
   @requests.finish(ticket)
   @frames.show_new_document(request.frame)
   if request.purpose is :new_entry | :replacement or request.recorded_url != request.url {
@@ -239,6 +248,8 @@ fn Page.commit(edit self, ticket: Ticket, edit out: List<Instruction>) {
 }
 
 fn Page.change_address(self, frame: FrameId, edit out: List<Instruction>) {
+  proved require @frames.has(frame)
+
   visit = @current_visit(frame)
   out.push(:change_address(ChangeAddress { frame, url: visit.url, state: visit.state }))
 }
@@ -246,6 +257,8 @@ fn Page.change_address(self, frame: FrameId, edit out: List<Instruction>) {
 // A visit that's shown for the first time gets no instruction, so that the engine can scroll to its
 // fragment. It's at the top until the engine says otherwise.
 fn Page.restore_scroll(edit self, frame: FrameId, edit out: List<Instruction>) {
+  proved require @frames.has(frame)
+
   match @current_visit(frame).scroll {
     some(to) => out.push(:restore_scroll(RestoreScroll { frame, to }))
     none => @save_scroll(frame, Scroll { x: 0, y: 0 })
@@ -253,6 +266,8 @@ fn Page.restore_scroll(edit self, frame: FrameId, edit out: List<Instruction>) {
 }
 
 fn Page.save_scroll(edit self, frame: FrameId, to: Scroll) {
+  proved require @frames.has(frame)
+
   @overwrite(frame, Visit { ..@current_visit(frame), scroll: to })
 }
 

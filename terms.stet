@@ -50,7 +50,8 @@ spec fn Page.has_history_of(self, before: Page) -> Bool { identical(@history, be
 // Whether a link or a script has been taken up: a jump to a fragment has committed, and anything
 // else is waiting to, with the history as it was.
 spec fn Page.has_begun(self, before: Page, frame: FrameId, url: [u8]) -> Bool {
-  if not before.frames.at(frame).is_empty
+  if before.frames.has(frame)
+      and not before.frames.at(frame).is_empty
       and is_fragment_link(before.current_visit(frame).url, url) {
     @has_no_forward_entries()
   } else {

@@ -50,10 +50,10 @@ pub fn Frames.new() -> Frames {
 pub fn Frames.has(self, id: FrameId) -> Bool { @by_id.has(id) }
 
 // An id from the engine has to be tested with `has` first.
-pub fn Frames.at(self, id: FrameId) -> read Frame { @by_id.get(id) else missing_frame() }
+pub fn Frames.at(self, id: FrameId) -> read Frame {
+  proved require @has(id)
 
-fn missing_frame() -> never {
-  panic("a frame's id is dropped everywhere when the frame goes")
+  @by_id[id]
 }
 
 pub spec fn Frames.track_of(self, id: FrameId) -> TrackId? { @by_id.get(id)?.track }
@@ -114,6 +114,8 @@ pub spec fn has_no_repeats(ids: [FrameId]) -> Bool {
 
 // Lists the frames in this one's document.
 pub fn Frames.children(self, id: FrameId) -> List<FrameId> {
+  proved require @has(id)
+
   claim every child in result { @by_id.get(child)?.parent == id }
   claim every child, frame in @by_id {
     if frame.parent == id { result.has(child) }
@@ -126,6 +128,8 @@ pub fn Frames.children(self, id: FrameId) -> List<FrameId> {
 
 // Lists a frame and all the frames below it, with each parent before its children.
 pub fn Frames.subtree(self, root: FrameId) -> List<FrameId> {
+  proved require @has(root)
+
   claim every id in result { @is_within(id, root) }
   claim every id, _ in @by_id {
     if @is_within(id, root) { result.has(id) }
@@ -135,8 +139,7 @@ pub fn Frames.subtree(self, root: FrameId) -> List<FrameId> {
   var ids: List<FrameId> = [root], done = 0
   while ids.get(done) is some(id) {
     invariant 0 <= done <= ids.size and ids.has(root)
-    invariant ids[0] == root and (done == 0 or @by_id.has(root))
-    invariant every each in ids { @is_within(each, root) or each == root }
+    invariant every each in ids { @is_within(each, root) }
     invariant every child, frame in @by_id {
       if frame.parent is some(parent) and ids[..done].has(parent) { ids.has(child) }
     }
@@ -156,6 +159,8 @@ pub fn Frames.subtree(self, root: FrameId) -> List<FrameId> {
 
 // Lists the frames to ask before these ones' documents are left, along with all that they hold.
 pub fn Frames.to_ask(self, leaving: [FrameId]) -> List<FrameId> {
+  proved require every root in leaving { @has(root) }
+
   // **No lost work.**
   claim every id, frame in @by_id {
     every root in leaving {
@@ -169,12 +174,28 @@ pub fn Frames.to_ask(self, leaving: [FrameId]) -> List<FrameId> {
       and any root in leaving { @is_within(id, root) }
   }
 
-  leaving.flat_map(root => @subtree(root)).filter(id => @at(id).asks_before_leaving)
+  var ids = List<FrameId>()
+  for done, root in leaving {
+    invariant every id, _ in @by_id {
+      every earlier in leaving[..done] {
+        if @is_within(id, earlier) { ids.has(id) }
+      }
+    }
+
+    invariant every id in ids {
+      any other in leaving { @is_within(id, other) }
+    }
+
+    ids.append(@subtree(root))
+  }
+
+  ids.filter(id => @by_id[id].asks_before_leaving)
 }
 
 pub fn Frames.set_asks(edit self, id: FrameId, asks: Bool) {
-  edit frame = @by_id.get(id) else missing_frame()
-  frame.asks_before_leaving = asks
+  proved require @has(id)
+
+  @by_id[id].asks_before_leaving = asks
 }
 
 pub fn Frames.add(edit self, parent: FrameId, name: [u8], track: TrackId) -> FrameId {
@@ -201,7 +222,7 @@ pub fn Frames.add(edit self, parent: FrameId, name: [u8], track: TrackId) -> Fra
 
 // Removes a frame and all the frames below it.
 pub fn Frames.remove(edit self, root: FrameId) {
-  proved require root != main_id
+  proved require @has(root) and root != main_id
 
   claim every id, _ in old @by_id { @by_id.has(id) == not (old self).is_within(id, root) }
   claim @is_part_of(old self) and @keeps_documents(old self, none)
@@ -237,6 +258,8 @@ pub fn Frames.remove(edit self, root: FrameId) {
 
 // Removes all the frames below this one.
 pub fn Frames.remove_below(edit self, id: FrameId) {
+  proved require @has(id)
+
   claim every other, _ in old @by_id {
     @by_id.has(other) == (other == id or not (old self).is_within(other, id))
   }
@@ -263,12 +286,13 @@ pub fn Frames.remove_below(edit self, id: FrameId) {
     if kept.parent is some(parent) { parent != id and @by_id.has(parent) }
   }
 
-  edit frame = @by_id.get(id) else missing_frame()
-  frame.children.clear()
+  @by_id[id].children.clear()
 }
 
 pub fn Frames.show_new_document(edit self, id: FrameId) {
-  edit frame = @by_id.get(id) else missing_frame()
+  proved require @has(id)
+
+  edit frame = @by_id[id]
   frame.is_empty = false
   frame.asks_before_leaving = false
 }

@@ -68,15 +68,21 @@ pub fn History.new(url: [u8]) -> History {
 }
 
 pub fn History.visit(self, id: TrackId, entry: Size) -> read Visit {
-  track = @tracks.get(id) else forgotten_track()
-  track.at(entry)
+  proved require @has(id)
+
+  @tracks[id].at(entry)
 }
 
-pub fn History.current(self, id: TrackId) -> read Visit { @visit(id, @position) }
+pub fn History.current(self, id: TrackId) -> read Visit {
+  proved require @has(id)
+
+  @visit(id, @position)
+}
 
 pub fn History.is_same_visit(self, id: TrackId, a: Size, b: Size) -> Bool {
-  track = @tracks.get(id) else forgotten_track()
-  track.is_same_visit(a, b)
+  proved require @has(id)
+
+  @tracks[id].is_same_visit(a, b)
 }
 
 pub spec fn History.document_at(self, id: TrackId, entry: Size) -> DocumentId? {
@@ -98,7 +104,8 @@ pub spec fn History.is_unused(self, document: DocumentId) -> Bool {
 
 // Whether a track can be given a visit to this document: it's the track's own, or a new one.
 pub spec fn History.can_show(self, id: TrackId, document: DocumentId) -> Bool {
-  @document_at(id, @position) == document or (Int(document) <= @last_id and @is_unused(document))
+  @document_at(id, @position) == document
+    or (@has(id) and Int(document) <= @last_id and @is_unused(document))
 }
 
 // Whether each document that's still in use has the frames that it had in `before`, but `removed`.
@@ -126,15 +133,13 @@ pub spec fn History.agrees_with(self, before: History, last: Size) -> Bool {
   }
 }
 
-fn forgotten_track() -> never {
-  panic("a track is kept for as long as its frame can be shown")
-}
-
 // Lists the frames of an entry, each followed by the frames inside it.
 pub fn History.entry(self, entry: Size) -> List<EntryFrame> {
   var frames = List<EntryFrame>()
   var to_list: List<(TrackId, Size?, Name)> = [(main_track, none, [])]
   while to_list.pop() is some((id, parent, name)) {
+    invariant every listed in to_list { @has(listed.0) }
+
     visit = @visit(id, entry)
     place = frames.size
     frames.push(EntryFrame { parent, name, url: visit.url })
@@ -155,7 +160,8 @@ pub fn History.new_document(edit self) -> DocumentId {
 }
 
 pub fn History.go_to(edit self, entry: Size) {
-  if entry >= @size { panic("a traversal is aborted before its entry is removed") }
+  proved require entry < @size
+
   @position = entry
 }
 
@@ -176,8 +182,7 @@ pub fn History.add(edit self, id: TrackId, take visit: Visit) {
 
   @size += 1
   @position += 1
-  edit track = @tracks.get(id) else forgotten_track()
-  track.add(@position, visit)
+  @tracks[id].add(@position, visit)
 }
 
 // Changes a track's current visit, and leaves the list of entries alone.
@@ -187,7 +192,7 @@ pub fn History.set(edit self, id: TrackId, take visit: Visit) {
   claim if @has(id) { @current(id) == old visit }
   claim @keeps_tracks(old self, id) and @keeps_frames(old self, none)
 
-  edit track = @tracks.get(id) else forgotten_track()
+  edit track = @tracks[id]
   replaced = track.at(@position).document
   is_same_document = visit.document == replaced
   track.set(@position, visit)
@@ -235,13 +240,16 @@ pub fn History.embed(edit self, parent: DocumentId, name: [u8], url: [u8]) -> Tr
 
 // Takes a frame out of every entry. The entries that it added remain.
 pub fn History.forget_frame(edit self, parent: DocumentId, name: [u8]) {
+  require @child(parent, name) is not none
+
   claim @keeps_tracks(old self, none) and @keeps_frames(old self, (old self).child(parent, name))
 
-  edit children = @embedded.get(parent) else forgotten_track()
-  id = children.get(name) else forgotten_track()
+  edit children = @embedded[parent]
+  id = children[name]
   children.retain((_, other) => other != id)
-  track = @tracks.swap_remove(id) else forgotten_track()
-  @forget_documents(track.documents_from(0))
+  documents = @tracks[id].documents_from(0)
+  @tracks.swap_remove(id)
+  @forget_documents(documents)
 }
 
 // Frees the tracks of all the frames in and below documents that no entry shows any more.
@@ -256,11 +264,12 @@ fn History.forget_documents(edit self, take documents: List<DocumentId>) {
 
     children = @embedded.swap_remove(document) else continue
     for _, id in children {
+      invariant every _, child in _rest { @tracks.has(child) }
       invariant every unused in documents { @is_unused(unused) }
       invariant @keeps_tracks(old self, none) and @keeps_frames(old self, none)
 
-      track = @tracks.swap_remove(id) else forgotten_track()
-      documents.append(track.documents_from(0))
+      documents.append(@tracks[id].documents_from(0))
+      @tracks.swap_remove(id)
     }
   }
 }

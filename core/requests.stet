@@ -123,8 +123,9 @@ pub fn Requests.at_stage(self, ticket: Ticket, stage: Stage) -> Request? {
 }
 
 pub fn Requests.hold(edit self, ticket: Ticket) {
-  edit request = @open.get(ticket) else panic("only an open ticket is held")
-  request.stage = :held
+  proved require @open.has(ticket)
+
+  @open[ticket].stage = :held
 }
 
 // Starts a request, which supersedes whatever its frame was waiting for.

@@ -17,6 +17,8 @@ pub data Plan {
 }
 
 pub fn plan(history: History, frames: Frames, destination: Size) -> Plan {
+  proved require frames.are_recorded_in(history)
+
   // **No needless reload.**
   claim every id in result.leaving { has_to_leave(history, frames, id, destination) }
   claim every id in result.moving { has_to_move(history, frames, id, destination) }
