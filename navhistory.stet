@@ -49,6 +49,11 @@ pub type Page { history: History, frames: Frames, requests: Requests = Requests.
   // **No stale page.** Whatever is reported, a ticket that has ended never counts again.
   claim every method { @requests.follows(old @requests) }
 
+  // A call that's turned down changes nothing.
+  claim every pub method {
+    if fails { identical(self, old self) }
+  }
+
 export const main_frame: FrameId = main_id
 
 // Begins with one entry, whose main frame already shows `url`.
@@ -62,6 +67,8 @@ export fn Page.position(self) -> Int { @history.position }
 
 // Lists the frames of an entry, each followed by the frames inside it.
 export fn Page.entry(self, index: Int) -> List<EntryFrame> fails Problem {
+  claim fails == not 0 <= index < @history.size
+
   if not 0 <= index < @history.size { fail :no_such_entry }
   @history.entry(index)
 }
@@ -71,6 +78,9 @@ export fn Page.entry(self, index: Int) -> List<EntryFrame> fails Problem {
 // time that the document is loaded, like a name attribute or a place in the markup.
 export fn Page.frame_created(edit self, parent: FrameId, name: [u8], url: [u8]) -> NewFrame
     fails Problem {
+  claim fails
+    == (not (old self).has_document(parent) or (old @frames).at(parent).children.has(name))
+
   @check_has_document(parent)
   if @frames.at(parent).children.has(name) { fail :name_taken }
 
@@ -85,6 +95,8 @@ export fn Page.frame_created(edit self, parent: FrameId, name: [u8], url: [u8]) 
 // A document took one of its frames out, so the history forgets what that frame showed. Don't
 // report the frames that go because their document is being left.
 export fn Page.frame_removed(edit self, frame: FrameId) -> List<Instruction> fails Problem {
+  claim fails == (not (old @frames).has(frame) or frame == main_frame)
+
   @check_exists(frame)
   parent = @frames.at(frame).parent else fail :main_frame_stays
 
@@ -101,6 +113,8 @@ export fn Page.frame_removed(edit self, frame: FrameId) -> List<Instruction> fai
 
 // The frame's document is now scrolled to here. A return to the current visit will restore that.
 export fn Page.scrolled(edit self, frame: FrameId, to: Scroll) fails Problem {
+  claim fails == not (old self).has_document(frame)
+
   @check_has_document(frame)
   @save_scroll(frame, to)
 }
@@ -108,6 +122,8 @@ export fn Page.scrolled(edit self, frame: FrameId, to: Scroll) fails Problem {
 // Says whether the frame's document wants to be asked before it's left, as one with a beforeunload
 // handler does. That applies to departures that begin later, and ends with the document.
 export fn Page.set_asks_before_leaving(edit self, frame: FrameId, asks: Bool) fails Problem {
+  claim fails == not (old self).has_document(frame)
+
   @check_has_document(frame)
   @frames.set_asks(frame, asks)
 }
@@ -116,7 +132,6 @@ export fn Page.set_asks_before_leaving(edit self, frame: FrameId, asks: Bool) fa
 export fn Page.link_clicked(edit self, frame: FrameId, url: [u8]) -> List<Instruction>
     fails Problem {
   claim fails == not (old @frames).has(frame)
-  claim if fails { identical(self, old self) }
   claim if succeeds {
     @has_superseded(old self, frame) and @has_begun(old self, frame, url)
   }
@@ -135,10 +150,12 @@ export fn Page.script_navigated(
   url: [u8],
   handling: Handling,
 ) -> List<Instruction> fails Problem {
-  claim if fails { identical(self, old self) }
+  claim fails
+    == (not (old @frames).has(frame)
+      or ((old self).has_document(frame) and (old self).is_being_left(frame)))
   claim if succeeds { @has_superseded(old self, frame) }
   claim if succeeds {
-    if (old @frames.by_id).get(frame)?.is_empty == true {
+    if not (old self).has_document(frame) {
       @has_history_of(old self)
     } else {
       @has_begun(old self, frame, url)
@@ -163,7 +180,7 @@ export fn Page.script_navigated(
 // address.
 export fn Page.state_pushed(edit self, frame: FrameId, url: [u8], state: [u8]) -> List<Instruction>
     fails Problem {
-  claim if fails { identical(self, old self) }
+  claim fails == (not (old self).has_document(frame) or (old self).is_being_left(frame))
   claim if succeeds { @has_no_forward_entries() }
 
   @check_has_document(frame)
@@ -177,13 +194,17 @@ export fn Page.state_pushed(edit self, frame: FrameId, url: [u8], state: [u8]) -
 
 // A script relabeled its current visit, by history.replaceState. That isn't a navigation.
 export fn Page.state_replaced(edit self, frame: FrameId, url: [u8], state: [u8]) fails Problem {
+  claim fails == not (old self).has_document(frame)
+
   @check_has_document(frame)
   @overwrite(frame, Visit { ..@current_visit(frame), url, state })
 }
 
 // Loads the frame's current visit again. Its frames and its scroll position are restored.
 export fn Page.reload(edit self, frame: FrameId) -> List<Instruction> fails Problem {
-  claim if fails { identical(self, old self) }
+  claim fails
+    == (not (old @frames).has(frame)
+      or ((old self).has_document(frame) and (old self).is_being_left(frame)))
   claim @has_history_of(old self)
   claim if succeeds { @has_superseded(old self, frame) }
 
@@ -204,7 +225,6 @@ export fn Page.reload(edit self, frame: FrameId) -> List<Instruction> fails Prob
 // Goes back if `delta` is negative, and forward if it's positive. If the page is already on its way
 // to an entry, `delta` counts from there, so pressing Back twice goes back two.
 export fn Page.go(edit self, delta: Int) -> List<Instruction> fails Problem {
-  claim if fails { identical(self, old self) }
   claim if @is_traversing() { @has_history_of(old self) }
 
   // **No needless reload.**

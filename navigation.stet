@@ -13,6 +13,8 @@ fn Page.check_has_document(self, frame: FrameId) fails Problem {
 
 // Without this, a page could trap its user by navigating whenever Back is pressed.
 fn Page.check_is_staying(self, frame: FrameId) fails Problem {
+  claim fails == @is_being_left(frame)
+
   entry = @requests.destination() else return
   leaving = traversal.plan(@history, @frames, entry).leaving
   if leaving.any(root => @frames.subtree(root).has(frame)) { fail :being_left }
@@ -154,9 +156,9 @@ fn Page.advance_traversal(edit self, entry: Size, edit out: List<Instruction>) {
 fn Page.move_to(edit self, entry: Size, leaving: [FrameId], edit out: List<Instruction>) {
   spec before = old self
   proved require entry < @history.size
-  proved require every id in leaving { traversal.has_to_leave(@history, @frames, id, entry) }
+  proved require every id in leaving { @has_to_leave(id, entry) }
   proved require every id, _ in @frames.by_id {
-    if traversal.has_to_leave(@history, @frames, id, entry) { leaving.has(id) }
+    if @has_to_leave(id, entry) { leaving.has(id) }
   }
 
   claim loaded_frames(out) == loaded_frames(old out)

@@ -37,6 +37,21 @@ spec fn Page.is_traversing(self) -> Bool {
   any _, request in @requests.open { request.purpose is :traversal(_) }
 }
 
+spec fn Page.has_document(self, frame: FrameId) -> Bool {
+  @frames.by_id.get(frame)?.is_empty == false
+}
+
+spec fn Page.has_to_leave(self, frame: FrameId, entry: Size) -> Bool {
+  traversal.has_to_leave(@history, @frames, frame, entry)
+}
+
+// Whether Back or Forward is on its way to replace this frame's document, or one above it.
+spec fn Page.is_being_left(self, frame: FrameId) -> Bool {
+  @requests.destination() is some(entry) and any root, _ in @frames.by_id {
+    @has_to_leave(root, entry) and @frames.is_within(frame, root)
+  }
+}
+
 spec fn Page.is_waiting_to_traverse(self) -> Bool {
   any _, request in @requests.open {
     request.purpose is :traversal(_) and request.stage is not :held
@@ -50,9 +65,7 @@ spec fn Page.has_history_of(self, before: Page) -> Bool { identical(@history, be
 // Whether a link or a script has been taken up: a jump to a fragment has committed, and anything
 // else is waiting to, with the history as it was.
 spec fn Page.has_begun(self, before: Page, frame: FrameId, url: [u8]) -> Bool {
-  if before.frames.has(frame)
-      and not before.frames.at(frame).is_empty
-      and is_fragment_link(before.current_visit(frame).url, url) {
+  if before.has_document(frame) and is_fragment_link(before.current_visit(frame).url, url) {
     @has_no_forward_entries()
   } else {
     @has_history_of(before) and any _, request in @requests.open {
