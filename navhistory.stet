@@ -12,7 +12,7 @@ import ./core/history { EntryFrame, History }
 import ./core/instructions {
   ChangeAddress, Commit, FrameId, Instruction, Load, Question, RestoreScroll, Ticket, loaded_frames,
 }
-import ./core/requests { Purpose, Request, Requests }
+import ./core/requests { Purpose, Request, Requests, Stage }
 import ./core/track { DocumentId, Scroll, Visit }
 import ./core/traversal
 
@@ -205,7 +205,7 @@ export fn Page.reload(edit self, frame: FrameId) -> List<Instruction> fails Prob
   claim fails
     == (not (old @frames).has(frame)
       or ((old self).has_document(frame) and (old self).is_being_left(frame)))
-  claim @has_history_of(old self)
+  claim @has_page_of(old self)
   claim if succeeds { @has_superseded(old self, frame) }
 
   @check_exists(frame)
@@ -253,10 +253,19 @@ export fn Page.go(edit self, delta: Int) -> List<Instruction> fails Problem {
 // The answer to an `ask_before_leaving`. That ends its ticket.
 export fn Page.answered(edit self, ticket: Ticket, may_leave: Bool) -> List<Instruction> {
   // **No stale page.**
-  claim if not (old self).is_open(ticket) { result.is_empty() and identical(self, old self) }
+  claim if not (old self).is_at(ticket, :asking) { result.is_empty() and identical(self, old self) }
+  claim if (old self).is_at(ticket, :asking) { not @is_open(ticket) }
+
+  // **No old future.** A yes starts the very navigation that was asked about.
+  claim if (old @requests).at_stage(ticket, :asking) is some(asked) and may_leave {
+    asked.purpose is :traversal(_)
+      or @has_started(old self, Request { ..asked, stage: :loading }, result)
+  }
 
   // **No lost place.**
-  claim if not may_leave { result.is_empty() and @has_history_of(old self) }
+  claim if not may_leave {
+    result.is_empty() and @has_page_of(old self) and @requests.issued == old @requests.issued
+  }
 
   // **No needless reload.**
   claim if (old @requests.open).get(ticket)?.purpose is some(:traversal(entry)) {
@@ -274,10 +283,19 @@ export fn Page.answered(edit self, ticket: Ticket, may_leave: Bool) -> List<Inst
 // A load was answered by a redirect. That ends its ticket, and the next load has a new one.
 export fn Page.redirected(edit self, ticket: Ticket, url: [u8]) -> List<Instruction> {
   // **No stale page.**
-  claim if not (old self).is_open(ticket) { result.is_empty() and identical(self, old self) }
+  claim if not (old self).is_at(ticket, :loading) {
+    result.is_empty() and identical(self, old self)
+  }
+
+  claim if (old self).is_at(ticket, :loading) { not @is_open(ticket) }
+
+  // **No old future.** It's the same navigation as before, to another address.
+  claim if (old @requests).at_stage(ticket, :loading) is some(load) {
+    @has_started(old self, Request { ..load, url }, result)
+  }
 
   // **No lost place.**
-  claim @has_history_of(old self)
+  claim @has_page_of(old self)
 
   request = @requests.at_stage(ticket, :loading) else return []
 
@@ -291,11 +309,23 @@ export fn Page.redirected(edit self, ticket: Ticket, url: [u8]) -> List<Instruct
 // aborted.
 export fn Page.response_arrived(edit self, ticket: Ticket) -> List<Instruction> {
   // **No stale page.**
-  claim if not (old self).is_open(ticket) { result.is_empty() and identical(self, old self) }
+  claim if not (old self).is_at(ticket, :loading) {
+    result.is_empty() and identical(self, old self)
+  }
+
+  claim not @is_at(ticket, :loading)
 
   // **No old future.**
   claim if (old @requests.open).get(ticket) is some(load) and load.stage is :loading {
     if load.purpose is :new_entry | :replacement { @has_no_forward_entries() }
+  }
+
+  // Unless it's part of a traversal, a response commits at once.
+  claim if (old @requests).at_stage(ticket, :loading) is some(load)
+      and load.purpose is not :traversal(_) {
+    not @is_open(ticket)
+      and @has_recorded(old self, load)
+      and @tells_to_show(result, ticket, load.frame)
   }
 
   // **No needless reload.**
@@ -330,10 +360,23 @@ export fn Page.response_arrived(edit self, ticket: Ticket) -> List<Instruction> 
 // response that's lost in the same way.
 export fn Page.load_failed(edit self, ticket: Ticket) -> List<Instruction> {
   // **No stale page.**
-  claim if not (old self).is_open(ticket) { result.is_empty() and identical(self, old self) }
+  claim if not (old self).is_open(ticket) or (old self).is_at(ticket, :asking) {
+    result.is_empty() and identical(self, old self)
+  }
+
+  // The ticket ends, with the rest of its traversal if it's part of one, and no other does.
+  claim if (old @requests.open).get(ticket) is some(failed) and failed.stage is not :asking {
+    every other, request in old @requests.open {
+      @is_open(other)
+        == (other != ticket
+          and not (failed.purpose is :traversal(_) and request.purpose is :traversal(_)))
+    }
+  }
+
+  claim @requests.issued == old @requests.issued
 
   // **No lost place.**
-  claim @has_history_of(old self) and identical(@frames, old @frames)
+  claim @has_page_of(old self)
   claim every instruction in result { instruction is :abort(_) }
 
   request = @requests.open.get(ticket) else return []

@@ -113,9 +113,7 @@ fn Page.advance_traversal(edit self, entry: Size, edit out: List<Instruction>) {
   plan = traversal.plan(@history, @frames, entry)
   missing = plan.leaving.filter(frame => not held.has(frame))
   for frame in missing {
-    invariant @can_travel_to(entry)
-      and @has_history_of(old self)
-      and identical(@frames, old @frames)
+    invariant @can_travel_to(entry) and @has_page_of(old self)
 
     @load(@return_to(frame, entry, :traversal(entry)), edit out)
   }
@@ -230,9 +228,8 @@ fn Page.commit(edit self, ticket: Ticket, edit out: List<Instruction>) {
   claim @frames.is_part_of(old @frames) and (old @frames).is_part_of(@frames)
   claim @frames.keeps_documents(old @frames, (old @requests.open)[ticket].frame)
 
-  claim if (old @requests.open)[ticket].purpose is :new_entry | :replacement {
-    @has_no_forward_entries()
-  }
+  claim @has_recorded(old self, (old @requests.open)[ticket])
+  claim @tells_to_show(out, ticket, (old @requests.open)[ticket].frame)
 
   request = copy @requests.open[ticket]
   @requests.finish(ticket)
@@ -276,7 +273,10 @@ fn Page.save_scroll(edit self, frame: FrameId, to: Scroll) {
 fn Page.record(edit self, frame: FrameId, purpose: Purpose, take visit: Visit) {
   proved require @can_show(frame, visit.document) and @requests.admits(purpose)
 
-  claim if purpose is :new_entry | :replacement { @has_no_forward_entries() }
+  claim @current_visit(frame) == old visit
+  claim @history.position == old @history.position + (if purpose is :new_entry { 1 } else { 0 })
+  claim @history.size
+    == if purpose is :new_entry | :replacement { @history.position + 1 } else { old @history.size }
 
   if purpose is :new_entry | :replacement {
     @history.remove_forward_entries()
@@ -293,6 +293,8 @@ fn Page.record(edit self, frame: FrameId, purpose: Purpose, take visit: Visit) {
 // Changes a frame's current visit, and leaves the list of entries alone.
 fn Page.overwrite(edit self, frame: FrameId, take visit: Visit) {
   proved require @can_show(frame, visit.document)
+
+  claim @current_visit(frame) == old visit
 
   @history.set(@frames.at(frame).track, visit)
   proof stay_recorded(@frames, old @history, @history, none)

@@ -28,6 +28,52 @@ spec fn Page.can_show(self, frame: FrameId, document: DocumentId) -> Bool {
 
 spec fn Page.is_open(self, ticket: Ticket) -> Bool { @requests.open.has(ticket) }
 
+spec fn Page.is_at(self, ticket: Ticket, stage: Stage) -> Bool {
+  @requests.open.get(ticket)?.stage == stage
+}
+
+// Whether the reply ends by loading this request under a new ticket, with the page as it was.
+spec fn Page.has_started(self, before: Page, request: Request, out: [Instruction]) -> Bool {
+  @has_page_of(before)
+    and out.last() is some(:load(load))
+    and load.frame == request.frame
+    and load.url == request.url
+    and Int(load.ticket) > before.requests.issued
+    and @requests.open.get(load.ticket) == request
+}
+
+// Whether the history has taken in a response. Only a new entry moves the position, and only a new
+// navigation or a redirect gives the visit another document.
+spec fn Page.has_recorded(self, before: Page, request: Request) -> Bool {
+  if not @has_document(request.frame) or not before.frames.has(request.frame) { return false }
+  visit = @current_visit(request.frame)
+  was = before.current_visit(request.frame)
+  @history.position == before.history.position + (if request.purpose is :new_entry { 1 } else { 0 })
+    and @history.size
+      == (if request.purpose is :new_entry | :replacement {
+        @history.position + 1
+      } else {
+        before.history.size
+      })
+    and if is_return(request) {
+      visit == Visit { ..was, scroll: was.scroll else Scroll { x: 0, y: 0 } }
+    } else {
+      visit.url == request.url and visit.state.is_empty() and visit.document != was.document
+    }
+}
+
+// Whether a load is for a visit that's in the history, and has ended at that visit's address.
+spec fn is_return(request: Request) -> Bool {
+  request.purpose is not :new_entry | :replacement and request.recorded_url == request.url
+}
+
+// Whether the reply commits this ticket, with the address and state of the frame's current visit.
+spec fn Page.tells_to_show(self, out: [Instruction], ticket: Ticket, frame: FrameId) -> Bool {
+  if not @frames.has(frame) { return false }
+  visit = @current_visit(frame)
+  out.has(:commit(Commit { ticket, frame, url: visit.url, state: visit.state }))
+}
+
 // Whether every ticket that this frame had in `before` has ended.
 spec fn Page.has_superseded(self, before: Page, frame: FrameId) -> Bool {
   every ticket, request in before.requests.open { request.frame != frame or not @is_open(ticket) }
@@ -61,6 +107,10 @@ spec fn Page.is_waiting_to_traverse(self) -> Bool {
 spec fn Page.has_no_forward_entries(self) -> Bool { @history.size == @history.position + 1 }
 
 spec fn Page.has_history_of(self, before: Page) -> Bool { identical(@history, before.history) }
+
+spec fn Page.has_page_of(self, before: Page) -> Bool {
+  @has_history_of(before) and identical(@frames, before.frames)
+}
 
 // Whether a link or a script has been taken up: a jump to a fragment has committed, and anything
 // else is waiting to, with the history as it was.

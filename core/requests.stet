@@ -53,10 +53,16 @@ pub type Requests {
 
 pub fn Requests.new() -> Requests { Requests {} }
 
-// Whether every ticket that had been closed in `before` is still closed.
+// Whether every ticket that had been closed in `before` is still closed, and each that's still open
+// stands for the same request. All that can happen to one is that its response is held.
 pub spec fn Requests.follows(self, before: Requests) -> Bool {
-  @issued >= before.issued
-    and every ticket, _ in @open { before.open.has(ticket) or Int(ticket) > before.issued }
+  @issued >= before.issued and every ticket, request in @open {
+    match before.open.get(ticket) {
+      some(was) =>
+        request == was or (was.stage is :loading and request == Request { ..was, stage: :held })
+      none => Int(ticket) > before.issued
+    }
+  }
 }
 
 // Whether a request with this purpose can be open beside these.
@@ -123,7 +129,7 @@ pub fn Requests.at_stage(self, ticket: Ticket, stage: Stage) -> Request? {
 }
 
 pub fn Requests.hold(edit self, ticket: Ticket) {
-  proved require @open.has(ticket)
+  proved require @open.get(ticket)?.stage == :loading
 
   @open[ticket].stage = :held
 }
