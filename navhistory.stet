@@ -7,10 +7,11 @@ part navigation, terms
 must only panic explicitly
 
 import ./core/address { is_fragment_link }
-import ./core/frames { Frames, main_id, stay_recorded }
+import ./core/frames { Frames, below_has_gone, has_no_repeats, main_id, stay_recorded }
 import ./core/history { EntryFrame, History }
 import ./core/instructions {
-  ChangeAddress, Commit, FrameId, Instruction, Load, Question, RestoreScroll, Ticket, loaded_frames,
+  ChangeAddress, Commit, FrameId, Instruction, Load, Question, RestoreScroll, Ticket, commits,
+  loaded_frames,
 }
 import ./core/requests { Purpose, Request, Requests, Stage }
 import ./core/track { DocumentId, Scroll, Visit }
@@ -80,6 +81,7 @@ export fn Page.frame_created(edit self, parent: FrameId, name: [u8], url: [u8]) 
     fails Problem {
   claim fails
     == (not (old self).has_document(parent) or (old @frames).at(parent).children.has(name))
+  claim if succeeds { commits(result.instructions).is_empty() }
 
   @check_has_document(parent)
   if @frames.at(parent).children.has(name) { fail :name_taken }
@@ -97,6 +99,14 @@ export fn Page.frame_created(edit self, parent: FrameId, name: [u8], url: [u8]) 
 export fn Page.frame_removed(edit self, frame: FrameId) -> List<Instruction> fails Problem {
   claim fails == (not (old @frames).has(frame) or frame == main_frame)
 
+  // **No stale page.**
+  claim if succeeds { @commits_only_live(old self, result) }
+  claim if succeeds {
+    every id, _ in old @frames.by_id {
+      if (old @frames).is_within(id, frame) { @has_ended(old self, id) }
+    }
+  }
+
   @check_exists(frame)
   parent = @frames.at(frame).parent else fail :main_frame_stays
 
@@ -108,6 +118,7 @@ export fn Page.frame_removed(edit self, frame: FrameId) -> List<Instruction> fai
   @frames.remove(frame)
   proof stay_recorded(@frames, old @history, @history, (old @frames).track_of(frame))
   if destination is some(entry) { @advance_traversal(entry, edit out) }
+  proof commits_end_inner_frames(old self, self, out)
   out
 }
 
@@ -133,6 +144,10 @@ export fn Page.link_clicked(edit self, frame: FrameId, url: [u8]) -> List<Instru
     fails Problem {
   claim fails == not (old @frames).has(frame)
   claim if succeeds {
+    commits(result).is_empty() and identical(@frames, old @frames)
+  }
+
+  claim if succeeds {
     @has_superseded(old self, frame) and @has_begun(old self, frame, url)
   }
 
@@ -153,6 +168,10 @@ export fn Page.script_navigated(
   claim fails
     == (not (old @frames).has(frame)
       or ((old self).has_document(frame) and (old self).is_being_left(frame)))
+  claim if succeeds {
+    commits(result).is_empty() and identical(@frames, old @frames)
+  }
+
   claim if succeeds { @has_superseded(old self, frame) }
   claim if succeeds {
     if not (old self).has_document(frame) {
@@ -181,6 +200,10 @@ export fn Page.script_navigated(
 export fn Page.state_pushed(edit self, frame: FrameId, url: [u8], state: [u8]) -> List<Instruction>
     fails Problem {
   claim fails == (not (old self).has_document(frame) or (old self).is_being_left(frame))
+  claim if succeeds {
+    commits(result).is_empty() and identical(@frames, old @frames)
+  }
+
   claim if succeeds { @has_no_forward_entries() }
 
   @check_has_document(frame)
@@ -206,6 +229,10 @@ export fn Page.reload(edit self, frame: FrameId) -> List<Instruction> fails Prob
     == (not (old @frames).has(frame)
       or ((old self).has_document(frame) and (old self).is_being_left(frame)))
   claim @has_page_of(old self)
+  claim if succeeds {
+    commits(result).is_empty() and identical(@frames, old @frames)
+  }
+
   claim if succeeds { @has_superseded(old self, frame) }
 
   @check_exists(frame)
@@ -225,6 +252,7 @@ export fn Page.reload(edit self, frame: FrameId) -> List<Instruction> fails Prob
 // Goes back if `delta` is negative, and forward if it's positive. If the page is already on its way
 // to an entry, `delta` counts from there, so pressing Back twice goes back two.
 export fn Page.go(edit self, delta: Int) -> List<Instruction> fails Problem {
+  claim if succeeds { commits(result).is_empty() }
   claim if @is_traversing() { @has_history_of(old self) }
 
   // **No needless reload.**
@@ -254,6 +282,7 @@ export fn Page.go(edit self, delta: Int) -> List<Instruction> fails Problem {
 export fn Page.answered(edit self, ticket: Ticket, may_leave: Bool) -> List<Instruction> {
   // **No stale page.**
   claim if not (old self).is_at(ticket, :asking) { result.is_empty() and identical(self, old self) }
+  claim @commits_only_live(old self, result)
   claim if (old self).is_at(ticket, :asking) { not @is_open(ticket) }
 
   // **No old future.** A yes starts the very navigation that was asked about.
@@ -277,6 +306,7 @@ export fn Page.answered(edit self, ticket: Ticket, may_leave: Bool) -> List<Inst
   var out = List<Instruction>()
   @requests.finish(ticket)
   if may_leave { @proceed(Request { ..request, stage: :loading }, edit out) }
+  proof commits_end_inner_frames(old self, self, out)
   out
 }
 
@@ -288,6 +318,7 @@ export fn Page.redirected(edit self, ticket: Ticket, url: [u8]) -> List<Instruct
   }
 
   claim if (old self).is_at(ticket, :loading) { not @is_open(ticket) }
+  claim commits(result).is_empty()
 
   // **No old future.** It's the same navigation as before, to another address.
   claim if (old @requests).at_stage(ticket, :loading) is some(load) {
@@ -313,6 +344,7 @@ export fn Page.response_arrived(edit self, ticket: Ticket) -> List<Instruction> 
     result.is_empty() and identical(self, old self)
   }
 
+  claim @commits_only_live(old self, result)
   claim not @is_at(ticket, :loading)
 
   // **No old future.**
@@ -325,7 +357,7 @@ export fn Page.response_arrived(edit self, ticket: Ticket) -> List<Instruction> 
       and load.purpose is not :traversal(_) {
     not @is_open(ticket)
       and @has_recorded(old self, load)
-      and @tells_to_show(result, ticket, load.frame)
+      and commits(result) == [@commit_of(ticket, load.frame)]
   }
 
   // **No needless reload.**
@@ -353,6 +385,7 @@ export fn Page.response_arrived(edit self, ticket: Ticket) -> List<Instruction> 
     @commit(ticket, edit out)
   }
 
+  proof commits_end_inner_frames(old self, self, out)
   out
 }
 

@@ -74,6 +74,10 @@ fn Page.navigate(
 fn Page.depart(edit self, request: Request, leaving: [FrameId], edit out: List<Instruction>) {
   proved require @can_start(request) and every frame in leaving { @frames.has(frame) }
 
+  claim if request.purpose is not :traversal(_) or not (old self).is_traversing() {
+    commits(out) == commits(old out)
+  }
+
   claim if request.purpose is not :traversal(_) {
     @has_superseded(old self, request.frame)
       and @has_history_of(old self)
@@ -103,6 +107,8 @@ fn Page.proceed(edit self, request: Request, edit out: List<Instruction>) {
 fn Page.advance_traversal(edit self, entry: Size, edit out: List<Instruction>) {
   proved require @can_travel_to(entry)
 
+  claim @accounts_for_commits(old self, old out, out) and @frames.is_part_of(old @frames)
+  claim if not (old self).is_traversing() { commits(out) == commits(old out) }
   claim if not (old self).is_traversing() and @is_traversing() { @has_history_of(old self) }
   claim if (old self).is_waiting_to_traverse() { identical(self, old self) }
   claim if (old self).needs_all_loads(old out, entry) { (old self).needs_all_loads(out, entry) }
@@ -112,41 +118,92 @@ fn Page.advance_traversal(edit self, entry: Size, edit out: List<Instruction>) {
   // The plan is made afresh, since frames may have come, gone or loaded since the traversal began.
   plan = traversal.plan(@history, @frames, entry)
   missing = plan.leaving.filter(frame => not held.has(frame))
-  for frame in missing {
-    invariant @can_travel_to(entry) and @has_page_of(old self)
-
-    @load(@return_to(frame, entry, :traversal(entry)), edit out)
+  if not missing.is_empty() {
+    return @load_each(missing, entry, :traversal(entry), edit out)
   }
 
-  if not missing.is_empty() { return }
-
   @move_to(entry, plan.leaving, edit out)
-  spec moved = self
   prove every frame in plan.leaving { held.has(frame) and @holds(held[frame], frame) }
-  for frame in plan.moving {
-    invariant identical(@frames, moved.frames) and identical(@requests, moved.requests)
+  prove every frame in plan.refilling {
+    @frames.has(frame) and not @has_document(frame) and not plan.leaving.has(frame)
+  }
+
+  @move_each(plan.moving, edit out)
+  @commit_each(plan.leaving, held, edit out)
+  prove @accounts_for_commits(old self, old out, out)
+  prove @requests.follows(old @requests)
+  @load_each(plan.refilling, entry, :first_document, edit out)
+}
+
+// Loads what each of these frames shows in `entry`.
+fn Page.load_each(
+  edit self,
+  frames: [FrameId],
+  entry: Size,
+  purpose: Purpose,
+  edit out: List<Instruction>,
+) {
+  proved require every frame in frames { @can_start(Request { frame, purpose, url: [] }) }
+
+  claim commits(out) == commits(old out) and loaded_frames(out) == loaded_frames(old out) + frames
+  claim @has_page_of(old self) and @has_only_started(old self, purpose)
+
+  for done, frame in frames {
+    invariant commits(out) == commits(old out)
+      and loaded_frames(out) == loaded_frames(old out) + frames[..done]
+    invariant @has_page_of(old self)
+      and @has_only_started(old self, purpose)
+      and @requests.follows(old @requests)
+
+    @load(@return_to(frame, entry, purpose), edit out)
+  }
+}
+
+// Has each of these frames show its current visit, in the document that it already has.
+fn Page.move_each(edit self, frames: [FrameId], edit out: List<Instruction>) {
+  proved require every frame in frames { @frames.has(frame) }
+
+  claim commits(out) == commits(old out) and loaded_frames(out) == loaded_frames(old out)
+  claim identical(@frames, old @frames) and identical(@requests, old @requests)
+
+  for frame in frames {
+    invariant commits(out) == commits(old out) and loaded_frames(out) == loaded_frames(old out)
+    invariant identical(@frames, old @frames) and identical(@requests, old @requests)
 
     @change_address(frame, edit out)
     @restore_scroll(frame, edit out)
   }
+}
 
-  for done, frame in plan.leaving {
-    invariant every index in done..plan.leaving.size {
-      @holds(held[plan.leaving[index]], plan.leaving[index])
-    }
+// Commits the response that's held for each of these frames.
+fn Page.commit_each(
+  edit self,
+  frames: [FrameId],
+  held: Map<FrameId, Ticket>,
+  edit out: List<Instruction>,
+) {
+  proved require has_no_repeats(frames)
+  proved require every frame in frames { held.has(frame) and @holds(held[frame], frame) }
 
-    invariant @frames.is_part_of(moved.frames)
-    invariant every id in plan.refilling { @frames.by_id.get(id)?.is_empty == true }
-    invariant (old self).is_traversing() or not @is_traversing()
-
-    @commit(held[frame], edit out)
+  claim loaded_frames(out) == loaded_frames(old out) and @has_only_committed(old self, frames)
+  claim every to in commits(out) {
+    commits(old out).has(to)
+      or (frames.has(to.frame) and held.get(to.frame) == to.ticket and not @is_open(to.ticket))
   }
 
-  for frame in plan.refilling {
-    invariant (old self).is_traversing() or not @is_traversing()
-    invariant every id in plan.refilling { @frames.by_id.get(id)?.is_empty == true }
+  claim if frames.is_empty() { out == old out }
 
-    @load(@return_to(frame, entry, :first_document), edit out)
+  for done, frame in frames {
+    invariant every index in done..frames.size { @holds(held[frames[index]], frames[index]) }
+    invariant loaded_frames(out) == loaded_frames(old out) and @has_only_committed(old self, frames)
+    invariant every to in commits(out) {
+      commits(old out).has(to)
+        or (frames.has(to.frame) and held.get(to.frame) == to.ticket and not @is_open(to.ticket))
+    }
+
+    invariant if done == 0 { out == old out }
+
+    @commit(held[frame], edit out)
   }
 }
 
@@ -159,7 +216,7 @@ fn Page.move_to(edit self, entry: Size, leaving: [FrameId], edit out: List<Instr
     if @has_to_leave(id, entry) { leaving.has(id) }
   }
 
-  claim loaded_frames(out) == loaded_frames(old out)
+  claim commits(out) == commits(old out) and loaded_frames(out) == loaded_frames(old out)
   claim @history.position == entry
     and @history.size == before.history.size
     and @history.keeps_tracks(before.history, none)
@@ -167,6 +224,7 @@ fn Page.move_to(edit self, entry: Size, leaving: [FrameId], edit out: List<Instr
   claim every id in leaving { @frames.holds_nothing(id) }
 
   for done, frame in leaving {
+    invariant commits(out) == commits(old out)
     invariant @has_history_of(before) and @keeps_reached(before, entry)
     invariant every id in leaving[..done] { @frames.holds_nothing(id) }
 
@@ -194,6 +252,7 @@ fn Page.move_to(edit self, entry: Size, leaving: [FrameId], edit out: List<Instr
 fn Page.load(edit self, request: Request, edit out: List<Instruction>) {
   proved require @can_start(request)
 
+  claim commits(out) == commits(old out)
   claim loaded_frames(out) == loaded_frames(old out) + [request.frame]
 
   ticket = @requests.start(request, edit out)
@@ -204,7 +263,7 @@ fn Page.load(edit self, request: Request, edit out: List<Instruction>) {
 fn Page.end_inner_frames(edit self, frame: FrameId, edit out: List<Instruction>) {
   proved require @frames.has(frame)
 
-  claim loaded_frames(out) == loaded_frames(old out)
+  claim commits(out) == commits(old out) and loaded_frames(out) == loaded_frames(old out)
   claim every id, _ in old @frames.by_id {
     @frames.has(id) == (id == frame or not (old @frames).is_within(id, frame))
   }
@@ -220,6 +279,7 @@ fn Page.commit(edit self, ticket: Ticket, edit out: List<Instruction>) {
   proved require @requests.open.get(ticket) is some(request)
     and @frames.holds_nothing(request.frame)
 
+  claim commits(out) == commits(old out) + [@commit_of(ticket, (old @requests.open)[ticket].frame)]
   claim loaded_frames(out) == loaded_frames(old out)
   claim not @is_open(ticket) and every other: Ticket {
     other == ticket or @requests.open.get(other) == (old @requests.open).get(other)
@@ -229,7 +289,6 @@ fn Page.commit(edit self, ticket: Ticket, edit out: List<Instruction>) {
   claim @frames.keeps_documents(old @frames, (old @requests.open)[ticket].frame)
 
   claim @has_recorded(old self, (old @requests.open)[ticket])
-  claim @tells_to_show(out, ticket, (old @requests.open)[ticket].frame)
 
   request = copy @requests.open[ticket]
   @requests.finish(ticket)
@@ -298,4 +357,19 @@ fn Page.overwrite(edit self, frame: FrameId, take visit: Visit) {
 
   @history.set(@frames.at(frame).track, visit)
   proof stay_recorded(@frames, old @history, @history, none)
+}
+
+proof fn commits_end_inner_frames(before: Page, after: Page, out: [Instruction]) {
+  require after.frames.is_part_of(before.frames), after.requests.follows(before.requests)
+  require every to in commits(out) { after.has_committed(before, to) }
+
+  claim after.commits_only_live(before, out)
+
+  prove every to in commits(out) {
+    every id, _ in before.frames.by_id {
+      if id != to.frame and before.frames.is_within(id, to.frame) { not after.frames.has(id) }
+    }
+  } by {
+    below_has_gone(before.frames, after.frames, id, to.frame)
+  }
 }

@@ -67,11 +67,12 @@ spec fn is_return(request: Request) -> Bool {
   request.purpose is not :new_entry | :replacement and request.recorded_url == request.url
 }
 
-// Whether the reply commits this ticket, with the address and state of the frame's current visit.
-spec fn Page.tells_to_show(self, out: [Instruction], ticket: Ticket, frame: FrameId) -> Bool {
-  if not @frames.has(frame) { return false }
+// A commit of this ticket, with the address and state of the frame's current visit.
+spec fn Page.commit_of(self, ticket: Ticket, frame: FrameId) -> Commit {
+  require @frames.has(frame)
+
   visit = @current_visit(frame)
-  out.has(:commit(Commit { ticket, frame, url: visit.url, state: visit.state }))
+  Commit { ticket, frame, url: visit.url, state: visit.state }
 }
 
 // Whether every ticket that this frame had in `before` has ended.
@@ -152,4 +153,57 @@ spec fn Page.keeps_reached(self, before: Page, entry: Size) -> Bool {
   @has_remains_of(before) and every id, _ in before.frames.by_id {
     if traversal.is_reached(before.history, before.frames, id, entry) { @frames.has(id) }
   }
+}
+
+// Whether a frame of `before` has gone, and all its tickets have ended.
+spec fn Page.has_ended(self, before: Page, frame: FrameId) -> Bool {
+  not @frames.has(frame) and @has_superseded(before, frame)
+}
+
+// Whether each commit in the reply is for a ticket that was open in `before`, and past any
+// question. That ticket has now ended, along with all the frames below its own and all their
+// tickets.
+spec fn Page.commits_only_live(self, before: Page, out: [Instruction]) -> Bool {
+  every to in commits(out) {
+    @has_committed(before, to) and every id, _ in before.frames.by_id {
+      if id != to.frame and before.frames.is_within(id, to.frame) { @has_ended(before, id) }
+    }
+  }
+}
+
+spec fn Page.has_committed(self, before: Page, to: Commit) -> Bool {
+  before.requests.open.get(to.ticket) is some(request)
+    and request.frame == to.frame
+    and request.stage is not :asking
+    and not @is_open(to.ticket)
+    and @frames.holds_nothing(to.frame)
+}
+
+// Whether each commit in `out` was already in `earlier`, or has been made since `before`.
+spec fn Page.accounts_for_commits(
+  self,
+  before: Page,
+  earlier: [Instruction],
+  out: [Instruction],
+) -> Bool {
+  every to in commits(out) { commits(earlier).has(to) or @has_committed(before, to) }
+}
+
+// Whether each open ticket was open in `before`, or else has this purpose.
+spec fn Page.has_only_started(self, before: Page, purpose: Purpose) -> Bool {
+  every ticket, request in @requests.open {
+    before.requests.open.get(ticket) == request or request.purpose == purpose
+  }
+}
+
+// Whether no ticket has begun since `before`, no frame has come or gone, and only these frames can
+// have new documents.
+spec fn Page.has_only_committed(self, before: Page, frames: [FrameId]) -> Bool {
+  @requests.issued == before.requests.issued
+    and (every ticket, request in @requests.open { before.requests.open.get(ticket) == request })
+    and @frames.is_part_of(before.frames)
+    and before.frames.is_part_of(@frames)
+    and every id, frame in @frames.by_id {
+      frames.has(id) or before.frames.has_document_of(id, frame)
+    }
 }

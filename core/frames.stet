@@ -96,14 +96,16 @@ pub spec fn Frames.are_recorded_in(self, history: History) -> Bool {
   every _, frame in @by_id { @has_record(history, frame) }
 }
 
-// Whether each of these frames that was in `before` has the document that it had, and the same wish
-// to be asked, apart from `changed`.
+// Whether there's a frame with this id that's empty if `frame` is, and has its wish to be asked.
+pub spec fn Frames.has_document_of(self, id: FrameId, frame: Frame) -> Bool {
+  @by_id.get(id) is some(own)
+    and own.is_empty == frame.is_empty
+    and own.asks_before_leaving == frame.asks_before_leaving
+}
+
+// Whether each of these frames has the document that it had in `before`, apart from `changed`.
 pub spec fn Frames.keeps_documents(self, before: Frames, changed: FrameId?) -> Bool {
-  every id, frame in @by_id {
-    if before.by_id.get(id) is some(was) and changed != id {
-      was.is_empty == frame.is_empty and was.asks_before_leaving == frame.asks_before_leaving
-    }
-  }
+  every id, frame in @by_id { changed == id or before.has_document_of(id, frame) }
 }
 
 pub spec fn has_no_repeats(ids: [FrameId]) -> Bool {
@@ -204,7 +206,7 @@ pub fn Frames.add(edit self, parent: FrameId, name: [u8], track: TrackId) -> Fra
     and not holder.children.has(name)
   proved require every _, frame in @by_id { frame.track != track }
 
-  claim not (old @by_id).has(result) and @keeps_documents(old self, none)
+  claim not (old @by_id).has(result) and @keeps_documents(old self, result)
   claim @by_id.get(result) is some(frame)
     and frame.parent == parent
     and frame.name == name
@@ -361,4 +363,14 @@ proof fn stays_recorded(
   if frames.by_id[id].parent is some(parent) {
     stays_recorded(frames, before, after, removed, parent)
   }
+}
+
+// If a frame holds nothing in `rest`, all that was below it in `frames` has gone.
+pub proof fn below_has_gone(frames: Frames, rest: Frames, id: FrameId, root: FrameId) {
+  require rest.is_part_of(frames), rest.holds_nothing(root)
+  decreases Int(id)
+
+  claim if id != root and frames.is_within(id, root) { not rest.by_id.has(id) }
+
+  if frames.by_id.get(id)?.parent is some(parent) { below_has_gone(frames, rest, parent, root) }
 }

@@ -40,3 +40,7 @@ pub type Instruction =
 pub spec fn loaded_frames(out: [Instruction]) -> [FrameId] {
   out.filter_map(instruction => if instruction is :load(load) { load.frame } else { none })
 }
+
+pub spec fn commits(out: [Instruction]) -> [Commit] {
+  out.filter_map(instruction => if instruction is :commit(to) { to } else { none })
+}

@@ -2,7 +2,7 @@
 // here.
 
 import ./address { Address }
-import ./instructions { FrameId, Instruction, Ticket, loaded_frames }
+import ./instructions { FrameId, Instruction, Ticket, commits, loaded_frames }
 
 pub type Purpose =
   // Adds an entry after the current one.
@@ -143,7 +143,7 @@ pub fn Requests.start(edit self, take request: Request, edit out: List<Instructi
     other.frame == (old request).frame or @open.get(ticket) == other
   }
 
-  claim loaded_frames(out) == loaded_frames(old out)
+  claim loaded_frames(out) == loaded_frames(old out) and commits(out) == commits(old out)
   claim Int(result) > old @issued and @open.get(result) == old request
   claim every ticket, other in old @open {
     other.frame != (old request).frame or not @open.has(ticket)
@@ -165,7 +165,7 @@ pub fn Requests.abort_where(
   edit out: List<Instruction>,
 ) {
   claim @issued == old @issued
-  claim loaded_frames(out) == loaded_frames(old out)
+  claim loaded_frames(out) == loaded_frames(old out) and commits(out) == commits(old out)
   claim every ticket, request in old @open {
     if is_unwanted(request) { not @open.has(ticket) } else { @open.get(ticket) == request }
   }
