@@ -82,6 +82,7 @@ export fn Page.frame_created(edit self, parent: FrameId, name: [u8], url: [u8]) 
   claim fails
     == (not (old self).has_document(parent) or (old @frames).at(parent).children.has(name))
   claim if succeeds { commits(result.instructions).is_empty() }
+  claim if succeeds { @frames.keeps_documents(old @frames, result.frame) }
 
   @check_has_document(parent)
   if @frames.at(parent).children.has(name) { fail :name_taken }
@@ -90,7 +91,7 @@ export fn Page.frame_created(edit self, parent: FrameId, name: [u8], url: [u8]) 
   proof stay_recorded(@frames, old @history, @history, none)
   frame = @frames.add(parent, name, track)
   var out = List<Instruction>()
-  @load(@return_to(frame, @history.position, :first_document), edit out)
+  @load(@first_load(frame), edit out)
   NewFrame { frame, instructions: out }
 }
 
@@ -98,6 +99,7 @@ export fn Page.frame_created(edit self, parent: FrameId, name: [u8], url: [u8]) 
 // report the frames that go because their document is being left.
 export fn Page.frame_removed(edit self, frame: FrameId) -> List<Instruction> fails Problem {
   claim fails == (not (old @frames).has(frame) or frame == main_frame)
+  claim if succeeds { @keeps_wishes(old self, result) }
 
   // **No stale page.**
   claim if succeeds { @commits_only_live(old self, result) }
@@ -125,6 +127,7 @@ export fn Page.frame_removed(edit self, frame: FrameId) -> List<Instruction> fai
 // The frame's document is now scrolled to here. A return to the current visit will restore that.
 export fn Page.scrolled(edit self, frame: FrameId, to: Scroll) fails Problem {
   claim fails == not (old self).has_document(frame)
+  claim identical(@frames, old @frames)
 
   @check_has_document(frame)
   @save_scroll(frame, to)
@@ -134,6 +137,10 @@ export fn Page.scrolled(edit self, frame: FrameId, to: Scroll) fails Problem {
 // handler does. That applies to departures that begin later, and ends with the document.
 export fn Page.set_asks_before_leaving(edit self, frame: FrameId, asks: Bool) fails Problem {
   claim fails == not (old self).has_document(frame)
+
+  // **No lost work.**
+  claim if succeeds { @frames.by_id.get(frame)?.asks_before_leaving == asks }
+  claim @frames.keeps_documents(old @frames, frame)
 
   @check_has_document(frame)
   @frames.set_asks(frame, asks)
@@ -148,7 +155,7 @@ export fn Page.link_clicked(edit self, frame: FrameId, url: [u8]) -> List<Instru
   }
 
   claim if succeeds {
-    @has_superseded(old self, frame) and @has_begun(old self, frame, url)
+    @has_superseded(old self, frame) and @has_begun(old self, frame, url, :push, result)
   }
 
   @check_exists(frame)
@@ -175,9 +182,9 @@ export fn Page.script_navigated(
   claim if succeeds { @has_superseded(old self, frame) }
   claim if succeeds {
     if not (old self).has_document(frame) {
-      @has_history_of(old self)
+      @has_started(old self, Request { ..(old self).first_load(frame), url }, result)
     } else {
-      @has_begun(old self, frame, url)
+      @has_begun(old self, frame, url, handling, result)
     }
   }
 
@@ -185,7 +192,7 @@ export fn Page.script_navigated(
 
   var out = List<Instruction>()
   if @frames.at(frame).is_empty {
-    @load(Request { ..@return_to(frame, @history.position, :first_document), url }, edit out)
+    @load(Request { ..@first_load(frame), url }, edit out)
   } else {
     @check_is_staying(frame)
     @navigate(frame, url, handling, edit out)
@@ -218,6 +225,7 @@ export fn Page.state_pushed(edit self, frame: FrameId, url: [u8], state: [u8]) -
 // A script relabeled its current visit, by history.replaceState. That isn't a navigation.
 export fn Page.state_replaced(edit self, frame: FrameId, url: [u8], state: [u8]) fails Problem {
   claim fails == not (old self).has_document(frame)
+  claim identical(@frames, old @frames)
 
   @check_has_document(frame)
   @overwrite(frame, Visit { ..@current_visit(frame), url, state })
@@ -235,11 +243,16 @@ export fn Page.reload(edit self, frame: FrameId) -> List<Instruction> fails Prob
 
   claim if succeeds { @has_superseded(old self, frame) }
 
+  // **No lost work.**
+  claim if succeeds and (old self).has_document(frame) {
+    @has_departed(old self, (old self).return_to(frame, old @history.position, :reload), result)
+  }
+
   @check_exists(frame)
 
   var out = List<Instruction>()
   if @frames.at(frame).is_empty {
-    @load(@return_to(frame, @history.position, :first_document), edit out)
+    @load(@first_load(frame), edit out)
   } else {
     @check_is_staying(frame)
     @abort_traversal(edit out)
@@ -254,11 +267,21 @@ export fn Page.reload(edit self, frame: FrameId) -> List<Instruction> fails Prob
 export fn Page.go(edit self, delta: Int) -> List<Instruction> fails Problem {
   claim if succeeds { commits(result).is_empty() }
   claim if @is_traversing() { @has_history_of(old self) }
+  claim if succeeds { @keeps_wishes(old self, result) }
 
   // **No needless reload.**
   spec start = old (@requests.destination() else @history.position)
   claim fails == not 0 <= start + delta < old @history.size
   claim if succeeds { (old self).needs_all_loads(result, start + delta) }
+
+  // **No lost work.**
+  claim if succeeds and delta != 0 {
+    @has_departed(
+      old self,
+      (old self).return_to(main_frame, start + delta, :traversal(start + delta)),
+      result,
+    )
+  }
 
   claim if succeeds and delta != 0 {
     every ticket, request in old @requests.open {
@@ -295,6 +318,9 @@ export fn Page.answered(edit self, ticket: Ticket, may_leave: Bool) -> List<Inst
   claim if not may_leave {
     result.is_empty() and @has_page_of(old self) and @requests.issued == old @requests.issued
   }
+
+  // **No lost work.**
+  claim @keeps_wishes(old self, result)
 
   // **No needless reload.**
   claim if (old @requests.open).get(ticket)?.purpose is some(:traversal(entry)) {
@@ -359,6 +385,9 @@ export fn Page.response_arrived(edit self, ticket: Ticket) -> List<Instruction> 
       and @has_recorded(old self, load)
       and commits(result) == [@commit_of(ticket, load.frame)]
   }
+
+  // **No lost work.**
+  claim @keeps_wishes(old self, result)
 
   // **No needless reload.**
   claim if (old @requests.open).get(ticket)?.purpose is some(:traversal(entry)) {

@@ -34,6 +34,12 @@ fn Page.return_to(self, frame: FrameId, entry: Size, purpose: Purpose) -> Reques
   Request { frame, purpose, url, recorded_url: url }
 }
 
+fn Page.first_load(self, frame: FrameId) -> Request {
+  proved require @frames.has(frame)
+
+  @return_to(frame, @history.position, :first_document)
+}
+
 fn Page.abort_traversal(edit self, edit out: List<Instruction>) {
   claim every ticket, request in old @requests.open {
     if request.purpose is :traversal(_) {
@@ -53,9 +59,9 @@ fn Page.navigate(
   handling: Handling,
   edit out: List<Instruction>,
 ) {
-  proved require @frames.has(frame)
+  proved require @frames.has(frame) and out.is_empty()
 
-  claim @has_superseded(old self, frame) and @has_begun(old self, frame, url)
+  claim @has_superseded(old self, frame) and @has_begun(old self, frame, url, handling, out)
 
   @abort_traversal(edit out)
   current = copy @current_visit(frame)
@@ -72,19 +78,15 @@ fn Page.navigate(
 
 // Begins a navigation that would leave the documents of these frames.
 fn Page.depart(edit self, request: Request, leaving: [FrameId], edit out: List<Instruction>) {
-  proved require @can_start(request) and every frame in leaving { @frames.has(frame) }
-
-  claim if request.purpose is not :traversal(_) or not (old self).is_traversing() {
-    commits(out) == commits(old out)
+  proved require @can_start(request) and request.stage is :loading and loaded_frames(out).is_empty()
+  proved require match request.purpose {
+    :traversal(entry) => not @is_traversing() and @are_leaving(leaving, entry)
+    else => leaving == [request.frame]
   }
 
-  claim if request.purpose is not :traversal(_) {
-    @has_superseded(old self, request.frame)
-      and @has_history_of(old self)
-      and any _, started in @requests.open {
-        identical(started, Request { ..request, stage: started.stage })
-      }
-  }
+  claim commits(out) == commits(old out) and @frames.keeps_documents(old @frames, none)
+  claim @has_departed(old self, request, out)
+  claim if request.purpose is not :traversal(_) { @has_superseded(old self, request.frame) }
 
   frames = @frames.to_ask(leaving)
   if frames.is_empty() { return @proceed(request, edit out) }
@@ -108,7 +110,11 @@ fn Page.advance_traversal(edit self, entry: Size, edit out: List<Instruction>) {
   proved require @can_travel_to(entry)
 
   claim @accounts_for_commits(old self, old out, out) and @frames.is_part_of(old @frames)
-  claim if not (old self).is_traversing() { commits(out) == commits(old out) }
+  claim @keeps_wishes(old self, out)
+  claim if not (old self).is_traversing() {
+    commits(out) == commits(old out) and @frames.keeps_documents(old @frames, none)
+  }
+
   claim if not (old self).is_traversing() and @is_traversing() { @has_history_of(old self) }
   claim if (old self).is_waiting_to_traverse() { identical(self, old self) }
   claim if (old self).needs_all_loads(old out, entry) { (old self).needs_all_loads(out, entry) }
@@ -191,6 +197,10 @@ fn Page.commit_each(
       or (frames.has(to.frame) and held.get(to.frame) == to.ticket and not @is_open(to.ticket))
   }
 
+  claim every frame in frames {
+    any to in commits(out) { to.frame == frame }
+  }
+
   claim if frames.is_empty() { out == old out }
 
   for done, frame in frames {
@@ -199,6 +209,10 @@ fn Page.commit_each(
     invariant every to in commits(out) {
       commits(old out).has(to)
         or (frames.has(to.frame) and held.get(to.frame) == to.ticket and not @is_open(to.ticket))
+    }
+
+    invariant every earlier in frames[..done] {
+      any to in commits(out) { to.frame == earlier }
     }
 
     invariant if done == 0 { out == old out }
@@ -210,11 +224,7 @@ fn Page.commit_each(
 // Makes `entry` the current one, once the frames that aren't in it have ended.
 fn Page.move_to(edit self, entry: Size, leaving: [FrameId], edit out: List<Instruction>) {
   spec before = old self
-  proved require entry < @history.size
-  proved require every id in leaving { @has_to_leave(id, entry) }
-  proved require every id, _ in @frames.by_id {
-    if @has_to_leave(id, entry) { leaving.has(id) }
-  }
+  proved require entry < @history.size and @are_leaving(leaving, entry)
 
   claim commits(out) == commits(old out) and loaded_frames(out) == loaded_frames(old out)
   claim @history.position == entry

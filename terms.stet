@@ -92,6 +92,11 @@ spec fn Page.has_to_leave(self, frame: FrameId, entry: Size) -> Bool {
   traversal.has_to_leave(@history, @frames, frame, entry)
 }
 
+spec fn Page.are_leaving(self, frames: [FrameId], entry: Size) -> Bool {
+  (every id in frames { @has_to_leave(id, entry) })
+    and every id, _ in @frames.by_id { frames.has(id) or not @has_to_leave(id, entry) }
+}
+
 // Whether Back or Forward is on its way to replace this frame's document, or one above it.
 spec fn Page.is_being_left(self, frame: FrameId) -> Bool {
   @requests.destination() is some(entry) and any root, _ in @frames.by_id {
@@ -114,14 +119,65 @@ spec fn Page.has_page_of(self, before: Page) -> Bool {
 }
 
 // Whether a link or a script has been taken up: a jump to a fragment has committed, and anything
-// else is waiting to, with the history as it was.
-spec fn Page.has_begun(self, before: Page, frame: FrameId, url: [u8]) -> Bool {
-  if before.has_document(frame) and is_fragment_link(before.current_visit(frame).url, url) {
+// else is waiting to, with the page as it was.
+spec fn Page.has_begun(
+  self,
+  before: Page,
+  frame: FrameId,
+  url: [u8],
+  handling: Handling,
+  out: [Instruction],
+) -> Bool {
+  if not before.frames.has(frame) or not @frames.has(frame) { return false }
+  was = before.current_visit(frame)
+  adds_entry = handling is :push and url != was.url
+  if before.has_document(frame) and is_fragment_link(was.url, url) {
     @has_no_forward_entries()
+      and @history.position == before.history.position + (if adds_entry { 1 } else { 0 })
+      and @current_visit(frame) == Visit { document: was.document, url, scroll: was.scroll }
   } else {
-    @has_history_of(before) and any _, request in @requests.open {
-      request.frame == frame and request.url == url and request.purpose is :new_entry | :replacement
+    purpose: Purpose = if adds_entry { :new_entry } else { :replacement }
+    @has_departed(before, Request { frame, purpose, url }, out)
+  }
+}
+
+// Whether this frame's document wants to be asked, and the request would leave it.
+spec fn Page.has_to_ask(self, request: Request, id: FrameId) -> Bool {
+  @frames.by_id.get(id)?.asks_before_leaving == true
+    and if request.purpose is :traversal(entry) {
+      any root, _ in @frames.by_id { @has_to_leave(root, entry) and @frames.is_within(id, root) }
+    } else {
+      @frames.is_within(id, request.frame)
     }
+}
+
+// Whether a request has begun by asking, if anyone has to be asked, or else by going ahead.
+spec fn Page.has_departed(self, before: Page, request: Request, out: [Instruction]) -> Bool {
+  if any id, _ in before.frames.by_id { before.has_to_ask(request, id) } {
+    @has_asked(before, request, out)
+  } else {
+    request.purpose is :traversal(_) or @has_started(before, request, out)
+  }
+}
+
+// Whether the reply loads nothing, and ends by asking just those who have to be asked.
+spec fn Page.has_asked(self, before: Page, request: Request, out: [Instruction]) -> Bool {
+  @has_page_of(before)
+    and loaded_frames(out).is_empty()
+    and out.last() is some(:ask_before_leaving(question))
+    and Int(question.ticket) > before.requests.issued
+    and @requests.open.get(question.ticket) == Request { ..request, stage: :asking }
+    and (every id in question.frames { before.has_to_ask(request, id) })
+    and every id, _ in before.frames.by_id {
+      question.frames.has(id) or not before.has_to_ask(request, id)
+    }
+}
+
+// Whether each frame has the document and the wish to be asked that it had in `before`, unless the
+// reply commits another in it.
+spec fn Page.keeps_wishes(self, before: Page, out: [Instruction]) -> Bool {
+  every id, frame in @frames.by_id {
+    before.frames.has_document_of(id, frame) or any to in commits(out) { to.frame == id }
   }
 }
 
