@@ -13,9 +13,9 @@ import ./core/instructions {
   ChangeAddress, Commit, FrameId, Instruction, Load, Question, RestoreScroll, Ticket, commits,
   loaded_frames,
 }
-import ./core/requests { Purpose, Request, Requests, Stage }
+import ./core/requests { Purpose, Request, Requests, Stage, clash }
 import ./core/track { DocumentId, Scroll, Visit }
-import ./core/traversal
+import ./core/traversal { Plan }
 
 // Why a call was turned down. Such a call changes nothing.
 pub type Problem =
@@ -297,7 +297,9 @@ export fn Page.go(edit self, delta: Int) -> List<Instruction> fails Problem {
   @requests.abort_where(request => request.purpose is not :first_document, edit out)
   entry = from + delta
   leaving = traversal.plan(@history, @frames, entry).leaving
+  spec cleared = self
   @depart(@return_to(main_frame, entry, :traversal(entry)), leaving, edit out)
+  proof sets_out_from_either(old self, cleared, self, entry, out)
   out
 }
 
@@ -310,8 +312,7 @@ export fn Page.answered(edit self, ticket: Ticket, may_leave: Bool) -> List<Inst
 
   // **No old future.** A yes starts the very navigation that was asked about.
   claim if (old @requests).at_stage(ticket, :asking) is some(asked) and may_leave {
-    asked.purpose is :traversal(_)
-      or @has_started(old self, Request { ..asked, stage: :loading }, result)
+    @has_gone_ahead(old self, Request { ..asked, stage: :loading }, result)
   }
 
   // **No lost place.**
@@ -331,7 +332,13 @@ export fn Page.answered(edit self, ticket: Ticket, may_leave: Bool) -> List<Inst
 
   var out = List<Instruction>()
   @requests.finish(ticket)
+  spec finished = self
+  spec purpose = request.purpose
   if may_leave { @proceed(Request { ..request, stage: :loading }, edit out) }
+  proof if purpose is :traversal(entry) {
+    sets_out_from_either(old self, finished, self, entry, out)
+  }
+
   proof commits_end_inner_frames(old self, self, out)
   out
 }
@@ -383,6 +390,7 @@ export fn Page.response_arrived(edit self, ticket: Ticket) -> List<Instruction> 
       and load.purpose is not :traversal(_) {
     not @is_open(ticket)
       and @has_recorded(old self, load)
+      and tells_to_show(result, ticket, load, (old self).current_visit(load.frame))
       and commits(result) == [@commit_of(ticket, load.frame)]
   }
 
@@ -392,6 +400,15 @@ export fn Page.response_arrived(edit self, ticket: Ticket) -> List<Instruction> 
   // **No needless reload.**
   claim if (old @requests.open).get(ticket)?.purpose is some(:traversal(entry)) {
     (old self).needs_all_loads(result, entry)
+  }
+
+  // **Back means back.** The last response of a traversal lets it go on.
+  claim if (old @requests).at_stage(ticket, :loading)?.purpose is some(:traversal(entry)) {
+    if every other, part in old @requests.open {
+      other == ticket or part.purpose is not :traversal(_) or part.stage is :held
+    } {
+      @has_advanced(old self, entry, result)
+    }
   }
 
   // **No lost place.** One frame's response changes nothing while another's may still fail.
@@ -408,7 +425,9 @@ export fn Page.response_arrived(edit self, ticket: Ticket) -> List<Instruction> 
   var out = List<Instruction>()
   if request.purpose is :traversal(entry) {
     @requests.hold(ticket)
+    spec holding = self
     @advance_traversal(entry, edit out)
+    proof advances_from_either(old self, holding, self, ticket, entry, out)
   } else {
     @end_inner_frames(request.frame, edit out)
     @commit(ticket, edit out)

@@ -91,15 +91,21 @@ fn Page.depart(edit self, request: Request, leaving: [FrameId], edit out: List<I
   frames = @frames.to_ask(leaving)
   if frames.is_empty() { return @proceed(request, edit out) }
 
+  prove @frames.has(frames[0]) and @has_to_ask(request, frames[0])
   ticket = @requests.start(Request { ..request, stage: :asking }, edit out)
   out.push(:ask_before_leaving(Question { ticket, frames }))
 }
 
 fn Page.proceed(edit self, request: Request, edit out: List<Instruction>) {
   proved require @can_start(request)
+  proved require request.stage is :loading
+    and (request.purpose is not :traversal(_) or not @is_traversing())
+
+  claim @has_gone_ahead(old self, request, out)
 
   if request.purpose is :traversal(entry) {
     @advance_traversal(entry, edit out)
+    proof sets_out_by_advancing(old self, self, entry, out)
   } else {
     @load(request, edit out)
   }
@@ -110,6 +116,7 @@ fn Page.advance_traversal(edit self, entry: Size, edit out: List<Instruction>) {
   proved require @can_travel_to(entry)
 
   claim @accounts_for_commits(old self, old out, out) and @frames.is_part_of(old @frames)
+  claim if not (old self).is_waiting_to_traverse() { @has_advanced(old self, entry, out) }
   claim @keeps_wishes(old self, out)
   claim if not (old self).is_traversing() {
     commits(out) == commits(old out) and @frames.keeps_documents(old @frames, none)
@@ -124,21 +131,91 @@ fn Page.advance_traversal(edit self, entry: Size, edit out: List<Instruction>) {
   // The plan is made afresh, since frames may have come, gone or loaded since the traversal began.
   plan = traversal.plan(@history, @frames, entry)
   missing = plan.leaving.filter(frame => not held.has(frame))
-  if not missing.is_empty() {
-    return @load_each(missing, entry, :traversal(entry), edit out)
+  prove every id, _ in @frames.by_id { held.has(id) == @is_in_traversal(id) }
+  if missing.is_empty() {
+    @arrive(entry, plan, held, edit out)
+  } else {
+    prove @has_to_leave(missing[0], entry) and not @is_in_traversal(missing[0])
+    @load_each(missing, entry, :traversal(entry), edit out)
+  }
+}
+
+// Finishes a traversal, once a response is held for each frame that's leaving.
+fn Page.arrive(
+  edit self,
+  entry: Size,
+  plan: Plan,
+  held: Map<FrameId, Ticket>,
+  edit out: List<Instruction>,
+) {
+  proved require entry < @history.size and traversal.is_right(plan, @history, @frames, entry)
+  proved require every frame in plan.leaving {
+    held.has(frame)
+      and @requests.open.get(held[frame]) is some(request)
+      and request.frame == frame
+      and request.purpose is :traversal(_)
+      and request.stage is :held
   }
 
+  claim @has_arrived(old self, entry, out) and (old self).has_responses_shown(entry, out)
+  claim @accounts_for_commits(old self, old out, out) and @frames.is_part_of(old @frames)
+  claim @keeps_wishes(old self, out) and @has_only_started(old self, :first_document)
+  claim loaded_frames(out) == loaded_frames(old out) + plan.refilling
+  claim if plan.leaving.is_empty() {
+    commits(out) == commits(old out) and @frames.keeps_documents(old @frames, none)
+  }
+
+  spec before = self
   @move_to(entry, plan.leaving, edit out)
-  prove every frame in plan.leaving { held.has(frame) and @holds(held[frame], frame) }
+  prove every id, _ in @frames.by_id { @current_visit(id) == before.visit_in(id, entry) }
+  prove every frame in plan.leaving {
+    @holds(held[frame], frame)
+      and @requests.open[held[frame]] == before.requests.open[held[frame]]
+      and not plan.moving.has(frame)
+  }
+
   prove every frame in plan.refilling {
-    @frames.has(frame) and not @has_document(frame) and not plan.leaving.has(frame)
+    @frames.has(frame)
+      and not @has_document(frame)
+      and not plan.leaving.has(frame)
+      and not plan.moving.has(frame)
   }
 
   @move_each(plan.moving, edit out)
+  prove every frame in plan.moving { tells_to_move(out, frame, before.visit_in(frame, entry)) }
+  prove every frame in plan.leaving { @current_visit(frame) == before.visit_in(frame, entry) }
   @commit_each(plan.leaving, held, edit out)
+  prove every frame in plan.moving { tells_to_move(out, frame, before.visit_in(frame, entry)) }
+  prove every frame in plan.leaving {
+    tells_to_show(
+      out,
+      held[frame],
+      before.requests.open[held[frame]],
+      before.visit_in(frame, entry),
+    )
+  }
+
+  prove every frame in plan.refilling {
+    @return_to(frame, entry, :first_document) == before.return_to(frame, entry, :first_document)
+  }
+
   prove @accounts_for_commits(old self, old out, out)
   prove @requests.follows(old @requests)
+  prove @keeps_wishes(old self, out)
   @load_each(plan.refilling, entry, :first_document, edit out)
+  prove every frame in plan.moving { tells_to_move(out, frame, before.visit_in(frame, entry)) }
+  prove every frame in plan.leaving {
+    tells_to_show(
+      out,
+      held[frame],
+      before.requests.open[held[frame]],
+      before.visit_in(frame, entry),
+    )
+  }
+
+  prove every frame in plan.refilling {
+    @is_loading(out, before.return_to(frame, entry, :first_document))
+  }
 }
 
 // Loads what each of these frames shows in `entry`.
@@ -152,11 +229,21 @@ fn Page.load_each(
   proved require every frame in frames { @can_start(Request { frame, purpose, url: [] }) }
 
   claim commits(out) == commits(old out) and loaded_frames(out) == loaded_frames(old out) + frames
+  claim (old out).is_prefix_of(out)
+  claim every frame in frames {
+    @is_loading(out, (old self).return_to(frame, entry, purpose))
+  }
+
   claim @has_page_of(old self) and @has_only_started(old self, purpose)
 
   for done, frame in frames {
     invariant commits(out) == commits(old out)
       and loaded_frames(out) == loaded_frames(old out) + frames[..done]
+    invariant (old out).is_prefix_of(out)
+    invariant every earlier in frames[..done] {
+      @is_loading(out, (old self).return_to(earlier, entry, purpose))
+    }
+
     invariant @has_page_of(old self)
       and @has_only_started(old self, purpose)
       and @requests.follows(old @requests)
@@ -167,12 +254,20 @@ fn Page.load_each(
 
 // Has each of these frames show its current visit, in the document that it already has.
 fn Page.move_each(edit self, frames: [FrameId], edit out: List<Instruction>) {
+  proved require has_no_repeats(frames)
   proved require every frame in frames { @frames.has(frame) }
 
   claim commits(out) == commits(old out) and loaded_frames(out) == loaded_frames(old out)
+  claim every frame in frames { tells_to_move(out, frame, (old self).current_visit(frame)) }
+  claim @keeps_visits(old self, frames)
   claim identical(@frames, old @frames) and identical(@requests, old @requests)
 
-  for frame in frames {
+  for done, frame in frames {
+    invariant every earlier in frames[..done] {
+      tells_to_move(out, earlier, (old self).current_visit(earlier))
+    }
+
+    invariant @keeps_visits(old self, frames[..done])
     invariant commits(out) == commits(old out) and loaded_frames(out) == loaded_frames(old out)
     invariant identical(@frames, old @frames) and identical(@requests, old @requests)
 
@@ -201,6 +296,17 @@ fn Page.commit_each(
     any to in commits(out) { to.frame == frame }
   }
 
+  claim (old out).is_prefix_of(out)
+  claim @keeps_visits(old self, frames)
+  claim every frame in frames {
+    tells_to_show(
+      out,
+      held[frame],
+      (old @requests.open)[held[frame]],
+      (old self).current_visit(frame),
+    )
+  }
+
   claim if frames.is_empty() { out == old out }
 
   for done, frame in frames {
@@ -213,6 +319,16 @@ fn Page.commit_each(
 
     invariant every earlier in frames[..done] {
       any to in commits(out) { to.frame == earlier }
+    }
+
+    invariant (old out).is_prefix_of(out) and @keeps_visits(old self, frames[..done])
+    invariant every earlier in frames[..done] {
+      tells_to_show(
+        out,
+        held[earlier],
+        (old @requests.open)[held[earlier]],
+        (old self).current_visit(earlier),
+      )
     }
 
     invariant if done == 0 { out == old out }
@@ -262,6 +378,8 @@ fn Page.move_to(edit self, entry: Size, leaving: [FrameId], edit out: List<Instr
 fn Page.load(edit self, request: Request, edit out: List<Instruction>) {
   proved require @can_start(request)
 
+  claim (old out).is_prefix_of(out)
+  claim @is_loading(out, request)
   claim commits(out) == commits(old out)
   claim loaded_frames(out) == loaded_frames(old out) + [request.frame]
 
@@ -289,16 +407,20 @@ fn Page.commit(edit self, ticket: Ticket, edit out: List<Instruction>) {
   proved require @requests.open.get(ticket) is some(request)
     and @frames.holds_nothing(request.frame)
 
-  claim commits(out) == commits(old out) + [@commit_of(ticket, (old @requests.open)[ticket].frame)]
+  spec request_was = (old @requests.open)[ticket]
+  claim commits(out) == commits(old out) + [@commit_of(ticket, request_was.frame)]
   claim loaded_frames(out) == loaded_frames(old out)
   claim not @is_open(ticket) and every other: Ticket {
     other == ticket or @requests.open.get(other) == (old @requests.open).get(other)
   }
 
   claim @frames.is_part_of(old @frames) and (old @frames).is_part_of(@frames)
-  claim @frames.keeps_documents(old @frames, (old @requests.open)[ticket].frame)
+  claim @frames.keeps_documents(old @frames, request_was.frame)
 
-  claim @has_recorded(old self, (old @requests.open)[ticket])
+  claim (old out).is_prefix_of(out)
+  claim tells_to_show(out, ticket, request_was, (old self).current_visit(request_was.frame))
+  claim if request_was.purpose is :traversal(_) { @keeps_visits(old self, [request_was.frame]) }
+  claim @has_recorded(old self, request_was)
 
   request = copy @requests.open[ticket]
   @requests.finish(ticket)
@@ -327,6 +449,10 @@ fn Page.change_address(self, frame: FrameId, edit out: List<Instruction>) {
 fn Page.restore_scroll(edit self, frame: FrameId, edit out: List<Instruction>) {
   proved require @frames.has(frame)
 
+  claim (old out).is_prefix_of(out)
+  claim tells_to_scroll(out, frame, (old self).current_visit(frame))
+    and @keeps_visits(old self, [frame])
+
   match @current_visit(frame).scroll {
     some(to) => out.push(:restore_scroll(RestoreScroll { frame, to }))
     none => @save_scroll(frame, Scroll { x: 0, y: 0 })
@@ -346,6 +472,7 @@ fn Page.record(edit self, frame: FrameId, purpose: Purpose, take visit: Visit) {
   claim @history.position == old @history.position + (if purpose is :new_entry { 1 } else { 0 })
   claim @history.size
     == if purpose is :new_entry | :replacement { @history.position + 1 } else { old @history.size }
+  claim if purpose is :traversal(_) { @keeps_visits(old self, [frame]) }
 
   if purpose is :new_entry | :replacement {
     @history.remove_forward_entries()
@@ -364,6 +491,7 @@ fn Page.overwrite(edit self, frame: FrameId, take visit: Visit) {
   proved require @can_show(frame, visit.document)
 
   claim @current_visit(frame) == old visit
+  claim @keeps_visits(old self, [frame])
 
   @history.set(@frames.at(frame).track, visit)
   proof stay_recorded(@frames, old @history, @history, none)
@@ -382,4 +510,67 @@ proof fn commits_end_inner_frames(before: Page, after: Page, out: [Instruction])
   } by {
     below_has_gone(before.frames, after.frames, id, to.frame)
   }
+}
+
+proof fn sets_out_by_advancing(before: Page, after: Page, entry: Size, out: [Instruction]) {
+  require not before.is_traversing(), after.has_advanced(before, entry, out)
+
+  claim after.has_set_out(before, entry, out)
+
+  unfold after.has_advanced(before, entry, out)
+  unfold after.has_set_out(before, entry, out)
+}
+
+// Setting out doesn't depend on which tickets were open.
+proof fn sets_out_from_either(
+  first: Page,
+  second: Page,
+  after: Page,
+  entry: Size,
+  out: [Instruction],
+) {
+  require second.has_page_of(first)
+
+  claim if after.has_set_out(second, entry, out) { after.has_set_out(first, entry, out) }
+
+  prove after.has_arrived(first, entry, out) == after.has_arrived(second, entry, out) by {
+    unfold after.has_arrived(first, entry, out)
+    unfold after.has_arrived(second, entry, out)
+  }
+
+  unfold after.has_set_out(first, entry, out)
+  unfold after.has_set_out(second, entry, out)
+}
+
+// Advancing doesn't depend on whether this response had been held yet.
+proof fn advances_from_either(
+  first: Page,
+  second: Page,
+  after: Page,
+  ticket: Ticket,
+  entry: Size,
+  out: [Instruction],
+) {
+  require second.has_page_of(first)
+  require first.requests.open.get(ticket) is some(request)
+    and second.requests.open.get(ticket) == Request { ..request, stage: :held }
+  require every other: Ticket {
+    other == ticket or second.requests.open.get(other) == first.requests.open.get(other)
+  }
+
+  claim if after.has_advanced(second, entry, out) { after.has_advanced(first, entry, out) }
+
+  prove every id, _ in first.frames.by_id {
+    first.is_in_traversal(id) == second.is_in_traversal(id)
+  }
+
+  prove if after.has_arrived(second, entry, out) { after.has_arrived(first, entry, out) } by {
+    unfold after.has_arrived(first, entry, out)
+    unfold after.has_arrived(second, entry, out)
+  }
+
+  prove if second.has_responses_shown(entry, out) { first.has_responses_shown(entry, out) }
+
+  unfold after.has_advanced(first, entry, out)
+  unfold after.has_advanced(second, entry, out)
 }

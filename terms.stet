@@ -12,7 +12,9 @@ spec fn can_serve(history: History, frames: Frames, request: Request) -> Bool {
 }
 
 spec fn Page.can_start(self, request: Request) -> Bool {
-  can_serve(@history, @frames, request) and @requests.admits(request.purpose)
+  can_serve(@history, @frames, request)
+    and @requests.admits(request.purpose)
+    and every _, other in @requests.open { not clash(request, other) }
 }
 
 spec fn Page.can_travel_to(self, entry: Size) -> Bool {
@@ -156,7 +158,15 @@ spec fn Page.has_departed(self, before: Page, request: Request, out: [Instructio
   if any id, _ in before.frames.by_id { before.has_to_ask(request, id) } {
     @has_asked(before, request, out)
   } else {
-    request.purpose is :traversal(_) or @has_started(before, request, out)
+    @has_gone_ahead(before, request, out)
+  }
+}
+
+spec fn Page.has_gone_ahead(self, before: Page, request: Request, out: [Instruction]) -> Bool {
+  if request.purpose is :traversal(entry) {
+    @has_set_out(before, entry, out)
+  } else {
+    @has_started(before, request, out)
   }
 }
 
@@ -262,4 +272,112 @@ spec fn Page.has_only_committed(self, before: Page, frames: [FrameId]) -> Bool {
     and every id, frame in @frames.by_id {
       frames.has(id) or before.frames.has_document_of(id, frame)
     }
+}
+
+spec fn Page.visit_in(self, frame: FrameId, entry: Size) -> Visit {
+  require @frames.has(frame)
+
+  @history.visit(@frames.by_id[frame].track, entry)
+}
+
+// Whether the position is as it was in `before`, and so are the visits of all frames but these.
+spec fn Page.keeps_visits(self, before: Page, changed: [FrameId]) -> Bool {
+  @history.position == before.history.position
+    and @history.size == before.history.size
+    and every id, _ in @frames.by_id {
+      before.frames.has(id) and (changed.has(id) or @current_visit(id) == before.current_visit(id))
+    }
+}
+
+spec fn tells_to_scroll(out: [Instruction], frame: FrameId, visit: Visit) -> Bool {
+  if visit.scroll is some(to) {
+    out.has(:restore_scroll(RestoreScroll { frame, to }))
+  } else {
+    true
+  }
+}
+
+spec fn tells_to_move(out: [Instruction], frame: FrameId, visit: Visit) -> Bool {
+  out.has(:change_address(ChangeAddress { frame, url: visit.url, state: visit.state }))
+    and tells_to_scroll(out, frame, visit)
+}
+
+// Whether the reply shows `visit` again, or else the address that the request was redirected to.
+spec fn tells_to_show(out: [Instruction], ticket: Ticket, request: Request, visit: Visit) -> Bool {
+  frame = request.frame
+  if not is_return(request) {
+    return out.has(:commit(Commit { ticket, frame, url: request.url, state: [] }))
+  }
+
+  out.has(:commit(Commit { ticket, frame, url: visit.url, state: visit.state }))
+    and tells_to_scroll(out, frame, visit)
+}
+
+// Whether the reply loads this request, under a ticket that's open.
+spec fn Page.is_loading(self, out: [Instruction], request: Request) -> Bool {
+  any ticket, other in @requests.open {
+    other == request and out.has(:load(Load { ticket, frame: request.frame, url: request.url }))
+  }
+}
+
+// Whether a traversal has a ticket for this frame.
+spec fn Page.is_in_traversal(self, frame: FrameId) -> Bool {
+  any _, request in @requests.open { request.frame == frame and request.purpose is :traversal(_) }
+}
+
+// Whether a traversal that had no loads has started all that it needs, or arrived if it needs none.
+spec fn Page.has_set_out(self, before: Page, entry: Size, out: [Instruction]) -> Bool {
+  opaque
+  if every id, _ in before.frames.by_id { not before.has_to_leave(id, entry) } {
+    return @has_arrived(before, entry, out)
+  }
+
+  @has_page_of(before) and every id, _ in before.frames.by_id {
+    if before.has_to_leave(id, entry) {
+      @is_loading(out, before.return_to(id, entry, :traversal(entry)))
+    }
+  }
+}
+
+// Whether a traversal has started the loads that it lacked, or arrived if it lacked none.
+spec fn Page.has_advanced(self, before: Page, entry: Size, out: [Instruction]) -> Bool {
+  opaque
+  if every id, _ in before.frames.by_id {
+    before.is_in_traversal(id) or not before.has_to_leave(id, entry)
+  } {
+    return @has_arrived(before, entry, out) and before.has_responses_shown(entry, out)
+  }
+
+  @has_page_of(before) and every id, _ in before.frames.by_id {
+    if before.has_to_leave(id, entry) and not before.is_in_traversal(id) {
+      @is_loading(out, before.return_to(id, entry, :traversal(entry)))
+    }
+  }
+}
+
+// Whether the page is at `entry`, and the reply has each frame show what the history has for it
+// there.
+spec fn Page.has_arrived(self, before: Page, entry: Size, out: [Instruction]) -> Bool {
+  opaque
+  @history.position == entry
+    and @history.size == before.history.size
+    and (every id, _ in before.frames.by_id {
+      if traversal.has_to_move(before.history, before.frames, id, entry) {
+        tells_to_move(out, id, before.visit_in(id, entry))
+      }
+    })
+    and (every id, _ in before.frames.by_id {
+      if traversal.has_to_refill(before.history, before.frames, id, entry) {
+        @is_loading(out, before.return_to(id, entry, :first_document))
+      }
+    })
+}
+
+// Whether the reply commits the traversal's response in each frame that has to leave its document.
+spec fn Page.has_responses_shown(self, entry: Size, out: [Instruction]) -> Bool {
+  every ticket, request in @requests.open {
+    if request.purpose is :traversal(_) and @has_to_leave(request.frame, entry) {
+      tells_to_show(out, ticket, request, @visit_in(request.frame, entry))
+    }
+  }
 }

@@ -49,6 +49,11 @@ pub type Requests {
   // to.
   claim every _, request in @open { @admits(request.purpose) }
 
+  // A traversal that's asking has nothing else under way.
+  claim every a, first in @open {
+    every b, second in @open { a == b or not clash(first, second) }
+  }
+
   claim every method { @follows(old self) }
 
 pub fn Requests.new() -> Requests { Requests {} }
@@ -72,6 +77,12 @@ pub spec fn Requests.admits(self, purpose: Purpose) -> Bool {
       purpose == request.purpose or purpose is :first_document or request.purpose is :first_document
     }
   }
+}
+
+pub spec fn clash(a: Request, b: Request) -> Bool {
+  a.purpose is :traversal(_)
+    and b.purpose is :traversal(_)
+    and (a.stage is :asking or b.stage is :asking)
 }
 
 // The entry that the page is going back or forward to, if it is.
@@ -136,13 +147,14 @@ pub fn Requests.hold(edit self, ticket: Ticket) {
 
 // Starts a request, which supersedes whatever its frame was waiting for.
 pub fn Requests.start(edit self, take request: Request, edit out: List<Instruction>) -> Ticket {
-  proved require @admits(request.purpose)
+  proved require @admits(request.purpose) and every _, other in @open { not clash(request, other) }
 
   claim every ticket, other in @open { ticket == result or (old @open).get(ticket) == other }
   claim every ticket, other in old @open {
     other.frame == (old request).frame or @open.get(ticket) == other
   }
 
+  claim (old out).is_prefix_of(out)
   claim loaded_frames(out) == loaded_frames(old out) and commits(out) == commits(old out)
   claim Int(result) > old @issued and @open.get(result) == old request
   claim every ticket, other in old @open {
@@ -165,6 +177,7 @@ pub fn Requests.abort_where(
   edit out: List<Instruction>,
 ) {
   claim @issued == old @issued
+  claim (old out).is_prefix_of(out)
   claim loaded_frames(out) == loaded_frames(old out) and commits(out) == commits(old out)
   claim every ticket, request in old @open {
     if is_unwanted(request) { not @open.has(ticket) } else { @open.get(ticket) == request }

@@ -19,18 +19,7 @@ pub data Plan {
 pub fn plan(history: History, frames: Frames, destination: Size) -> Plan {
   proved require frames.are_recorded_in(history)
 
-  // **No needless reload.**
-  claim every id in result.leaving { has_to_leave(history, frames, id, destination) }
-  claim every id in result.moving { has_to_move(history, frames, id, destination) }
-  claim every id in result.refilling { has_to_refill(history, frames, id, destination) }
-  claim has_no_repeats(result.leaving)
-
-  // **Back means back.**
-  claim every id, _ in frames.by_id {
-    if is_reached(history, frames, id, destination) {
-      is_planned(result, history, frames, id, destination)
-    }
-  }
+  claim is_right(result, history, frames, destination)
 
   var found = Plan {}, ids: List<FrameId> = [main_id], done = 0
   while ids.get(done) is some(id) {
@@ -48,9 +37,12 @@ pub fn plan(history: History, frames: Frames, destination: Size) -> Plan {
       ids[..done].has(each) and has_to_leave(history, frames, each, destination)
     }
 
-    invariant every each in found.moving { has_to_move(history, frames, each, destination) }
+    invariant every each in found.moving {
+      ids[..done].has(each) and has_to_move(history, frames, each, destination)
+    }
+
     invariant every each in found.refilling { has_to_refill(history, frames, each, destination) }
-    invariant has_no_repeats(found.leaving)
+    invariant has_no_repeats(found.leaving) and has_no_repeats(found.moving)
 
     prove not ids[..done].has(id)
     done += 1
@@ -79,6 +71,16 @@ pub fn plan(history: History, frames: Frames, destination: Size) -> Plan {
   }
 
   found
+}
+
+// **No needless reload**, and **Back means back.** Each list has just the frames that belong in it.
+pub spec fn is_right(found: Plan, history: History, frames: Frames, entry: Size) -> Bool {
+  has_no_repeats(found.leaving)
+    and has_no_repeats(found.moving)
+    and (every id in found.leaving { has_to_leave(history, frames, id, entry) })
+    and (every id in found.moving { has_to_move(history, frames, id, entry) })
+    and (every id in found.refilling { has_to_refill(history, frames, id, entry) })
+    and every id, _ in frames.by_id { is_planned(found, history, frames, id, entry) }
 }
 
 // Whether a frame's document in `entry` isn't the one that it has in the current entry.
