@@ -84,6 +84,16 @@ export fn Page.frame_created(edit self, parent: FrameId, name: [u8], url: [u8]) 
   claim if succeeds { commits(result.instructions).is_empty() }
   claim if succeeds { @frames.keeps_documents(old @frames, result.frame) }
 
+  // **Back means back.**
+  spec known = (old @history).child((old self).current_visit(parent).document, name)
+  claim if succeeds { @is_loading(result.instructions, @first_load(result.frame)) }
+  claim if succeeds {
+    match known {
+      some(track) => @frames.track_of(result.frame) == track and @has_history_of(old self)
+      none => @current_visit(result.frame).url == url
+    }
+  }
+
   @check_has_document(parent)
   if @frames.at(parent).children.has(name) { fail :name_taken }
 
@@ -109,6 +119,11 @@ export fn Page.frame_removed(edit self, frame: FrameId) -> List<Instruction> fai
     }
   }
 
+  // **No needless reload.**
+  claim if succeeds and (old @requests).destination() is some(entry) {
+    (old self).needs_all_loads(result, entry)
+  }
+
   @check_exists(frame)
   parent = @frames.at(frame).parent else fail :main_frame_stays
 
@@ -128,6 +143,11 @@ export fn Page.frame_removed(edit self, frame: FrameId) -> List<Instruction> fai
 export fn Page.scrolled(edit self, frame: FrameId, to: Scroll) fails Problem {
   claim fails == not (old self).has_document(frame)
   claim identical(@frames, old @frames)
+
+  // **Back means back.**
+  claim if succeeds {
+    @has_relabeled(old self, frame, Visit { ..(old self).current_visit(frame), scroll: to })
+  }
 
   @check_has_document(frame)
   @save_scroll(frame, to)
@@ -211,7 +231,10 @@ export fn Page.state_pushed(edit self, frame: FrameId, url: [u8], state: [u8]) -
     commits(result).is_empty() and identical(@frames, old @frames)
   }
 
-  claim if succeeds { @has_no_forward_entries() }
+  claim if succeeds {
+    @has_added_entry(old self)
+      and @current_visit(frame) == Visit { ..(old self).current_visit(frame), url, state }
+  }
 
   @check_has_document(frame)
   @check_is_staying(frame)
@@ -226,6 +249,9 @@ export fn Page.state_pushed(edit self, frame: FrameId, url: [u8], state: [u8]) -
 export fn Page.state_replaced(edit self, frame: FrameId, url: [u8], state: [u8]) fails Problem {
   claim fails == not (old self).has_document(frame)
   claim identical(@frames, old @frames)
+  claim if succeeds {
+    @has_relabeled(old self, frame, Visit { ..(old self).current_visit(frame), url, state })
+  }
 
   @check_has_document(frame)
   @overwrite(frame, Visit { ..@current_visit(frame), url, state })
@@ -356,6 +382,7 @@ export fn Page.redirected(edit self, ticket: Ticket, url: [u8]) -> List<Instruct
   // **No old future.** It's the same navigation as before, to another address.
   claim if (old @requests).at_stage(ticket, :loading) is some(load) {
     @has_started(old self, Request { ..load, url }, result)
+      and loaded_frames(result) == [load.frame]
   }
 
   // **No lost place.**

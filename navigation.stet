@@ -423,6 +423,7 @@ fn Page.commit(edit self, ticket: Ticket, edit out: List<Instruction>) {
   claim @has_recorded(old self, request_was)
 
   request = copy @requests.open[ticket]
+  spec adds_entry = request.purpose is :new_entry
   @requests.finish(ticket)
   @frames.show_new_document(request.frame)
   if request.purpose is :new_entry | :replacement or request.recorded_url != request.url {
@@ -434,7 +435,14 @@ fn Page.commit(edit self, ticket: Ticket, edit out: List<Instruction>) {
   // address that was fetched.
   visit = @current_visit(request.frame)
   out.push(:commit(Commit { ticket, frame: request.frame, url: visit.url, state: visit.state }))
+  spec recorded = self
+  prove if adds_entry { @has_added_entry(old self) }
   @restore_scroll(request.frame, edit out)
+  prove if adds_entry {
+    @history.agrees_with(recorded.history, old @history.position)
+  }
+
+  prove if adds_entry { @has_added_entry(old self) }
 }
 
 fn Page.change_address(self, frame: FrameId, edit out: List<Instruction>) {
@@ -452,6 +460,9 @@ fn Page.restore_scroll(edit self, frame: FrameId, edit out: List<Instruction>) {
   claim (old out).is_prefix_of(out)
   claim tells_to_scroll(out, frame, (old self).current_visit(frame))
     and @keeps_visits(old self, [frame])
+  claim if (old @history).has_just_begun(@frames.by_id[frame].track) {
+    @history.agrees_with(old @history, @history.position - 1)
+  }
 
   match @current_visit(frame).scroll {
     some(to) => out.push(:restore_scroll(RestoreScroll { frame, to }))
@@ -473,6 +484,9 @@ fn Page.record(edit self, frame: FrameId, purpose: Purpose, take visit: Visit) {
   claim @history.size
     == if purpose is :new_entry | :replacement { @history.position + 1 } else { old @history.size }
   claim if purpose is :traversal(_) { @keeps_visits(old self, [frame]) }
+  claim if purpose is :new_entry {
+    @has_added_entry(old self) and @history.has_just_begun(@frames.by_id[frame].track)
+  }
 
   if purpose is :new_entry | :replacement {
     @history.remove_forward_entries()
@@ -492,6 +506,10 @@ fn Page.overwrite(edit self, frame: FrameId, take visit: Visit) {
 
   claim @current_visit(frame) == old visit
   claim @keeps_visits(old self, [frame])
+  claim @has_relabeled(old self, frame, visit)
+  claim if (old @history).has_just_begun(@frames.by_id[frame].track) {
+    @history.agrees_with(old @history, @history.position - 1)
+  }
 
   @history.set(@frames.at(frame).track, visit)
   proof stay_recorded(@frames, old @history, @history, none)

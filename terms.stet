@@ -57,6 +57,7 @@ spec fn Page.has_recorded(self, before: Page, request: Request) -> Bool {
       } else {
         before.history.size
       })
+    and (request.purpose is not :new_entry or @has_added_entry(before))
     and if is_return(request) {
       visit == Visit { ..was, scroll: was.scroll else Scroll { x: 0, y: 0 } }
     } else {
@@ -114,6 +115,30 @@ spec fn Page.is_waiting_to_traverse(self) -> Bool {
 
 spec fn Page.has_no_forward_entries(self) -> Bool { @history.size == @history.position + 1 }
 
+// Whether there's a new last entry after the one that was current, and the way back is as it was.
+spec fn Page.has_added_entry(self, before: Page) -> Bool {
+  @history.position == before.history.position + 1
+    and @has_no_forward_entries()
+    and @history.agrees_with(before.history, before.history.position)
+}
+
+// Whether a frame's current visit is now this one, and the history has no other change.
+spec fn Page.has_relabeled(self, before: Page, frame: FrameId, visit: Visit) -> Bool {
+  if not @frames.has(frame) or not before.frames.has(frame) { return false }
+  track = @frames.by_id[frame].track
+  @history.position == before.history.position
+    and @history.size == before.history.size
+    and @history.keeps_tracks(before.history, track)
+    and every entry: Size {
+      @visit_in(frame, entry)
+        == if before.history.is_same_visit(track, before.history.position, entry) {
+          visit
+        } else {
+          before.visit_in(frame, entry)
+        }
+    }
+}
+
 spec fn Page.has_history_of(self, before: Page) -> Bool { identical(@history, before.history) }
 
 spec fn Page.has_page_of(self, before: Page) -> Bool {
@@ -135,7 +160,11 @@ spec fn Page.has_begun(
   adds_entry = handling is :push and url != was.url
   if before.has_document(frame) and is_fragment_link(was.url, url) {
     @has_no_forward_entries()
-      and @history.position == before.history.position + (if adds_entry { 1 } else { 0 })
+      and (if adds_entry {
+        @has_added_entry(before)
+      } else {
+        @history.position == before.history.position
+      })
       and @current_visit(frame) == Visit { document: was.document, url, scroll: was.scroll }
   } else {
     purpose: Purpose = if adds_entry { :new_entry } else { :replacement }

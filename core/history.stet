@@ -92,6 +92,11 @@ pub spec fn History.document_at(self, id: TrackId, entry: Size) -> DocumentId? {
 
 pub spec fn History.has(self, id: TrackId) -> Bool { @tracks.has(id) }
 
+// Whether a track's current visit is in no earlier entry.
+pub spec fn History.has_just_begun(self, id: TrackId) -> Bool {
+  @position > 0 and @tracks.get(id) is some(track) and track.last_change() == @position
+}
+
 // The track of the frame that has this name in a document.
 pub fn History.child(self, parent: DocumentId, name: [u8]) -> TrackId? {
   @embedded.get(parent)?.get(name)
@@ -178,6 +183,7 @@ pub fn History.add(edit self, id: TrackId, take visit: Visit) {
 
   // The way back is as it was.
   claim @agrees_with(old self, old @position)
+  claim @has_just_begun(id)
   claim @keeps_frames(old self, none)
 
   @size += 1
@@ -190,6 +196,18 @@ pub fn History.set(edit self, id: TrackId, take visit: Visit) {
   proved require @can_show(id, visit.document)
 
   claim if @has(id) { @current(id) == old visit }
+  claim if @has(id) {
+    every entry: Size {
+      @visit(id, entry)
+        == if (old self).is_same_visit(id, @position, entry) {
+          old visit
+        } else {
+          (old self).visit(id, entry)
+        }
+    }
+  }
+
+  claim if (old self).has_just_begun(id) { @agrees_with(old self, @position - 1) }
   claim @keeps_tracks(old self, id) and @keeps_frames(old self, none)
 
   edit track = @tracks[id]
