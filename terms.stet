@@ -30,8 +30,20 @@ spec fn Page.can_show(self, frame: FrameId, document: DocumentId) -> Bool {
 
 spec fn Page.is_open(self, ticket: Ticket) -> Bool { @requests.open.has(ticket) }
 
-spec fn Page.is_at(self, ticket: Ticket, stage: Stage) -> Bool {
+pub spec fn Page.is_at(self, ticket: Ticket, stage: Stage) -> Bool {
   @requests.open.get(ticket)?.stage == stage
+}
+
+pub spec fn Page.is_for(self, ticket: Ticket, frame: FrameId) -> Bool {
+  @requests.open.get(ticket)?.frame == frame
+}
+
+pub spec fn Page.is_over(self, ticket: Ticket) -> Bool {
+  Int(ticket) <= @requests.issued and not @is_open(ticket)
+}
+
+pub spec fn Page.is_link(self, ticket: Ticket) -> Bool {
+  @requests.open.get(ticket)?.purpose is some(:new_entry | :replacement)
 }
 
 // Whether the reply ends by loading this request under a new ticket, with the page as it was.
@@ -141,7 +153,7 @@ spec fn Page.has_relabeled(self, before: Page, frame: FrameId, visit: Visit) -> 
 
 spec fn Page.has_history_of(self, before: Page) -> Bool { identical(@history, before.history) }
 
-spec fn Page.has_page_of(self, before: Page) -> Bool {
+pub spec fn Page.has_page_of(self, before: Page) -> Bool {
   @has_history_of(before) and identical(@frames, before.frames)
 }
 
@@ -165,6 +177,7 @@ spec fn Page.has_begun(
       } else {
         @history.position == before.history.position
       })
+      and out.last() == :change_address(ChangeAddress { frame, url, state: [] })
       and @current_visit(frame) == Visit { document: was.document, url, scroll: was.scroll }
   } else {
     purpose: Purpose = if adds_entry { :new_entry } else { :replacement }

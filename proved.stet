@@ -1,0 +1,107 @@
+// Rules about several calls in a row, for any Page. Each function plays the engine, and is proved
+// to return true. Nothing calls them.
+
+import ./core/address { Address }
+import ./core/instructions { FrameId, Instruction, Ticket }
+import ./navhistory { Page }
+
+// **No stale page.** Once a second link is clicked, the first one's response does nothing, even if
+// the second has since failed or committed.
+pub fn superseded_link_is_ignored(
+  take page: Page,
+  frame: FrameId,
+  first: [u8],
+  second: [u8],
+  second_fails: Bool,
+) -> ProofOnly<Bool> {
+  claim if succeeds { result }
+
+  stale = last_ticket(page.link_clicked(frame, first)) else return proof_only(true)
+  prove page.is_for(stale, frame)
+  reply = page.link_clicked(frame, second)
+  prove page.is_over(stale)
+  if last_ticket(reply) is some(ticket) {
+    _ = if second_fails { page.load_failed(ticket) } else { page.response_arrived(ticket) }
+  }
+
+  prove page.is_over(stale)
+  spec before = page
+  out = page.response_arrived(stale)
+  proof_only(out.is_empty() and identical(page, before))
+}
+
+// **No old future.** A link that gets through leaves no forward entry, after its question if it has
+// one, and after any number of redirects.
+pub fn link_leaves_no_forward_entry(
+  take page: Page,
+  frame: FrameId,
+  url: [u8],
+  redirects: [Address],
+) -> Bool {
+  claim if succeeds { result }
+
+  out = page.link_clicked(frame, url)
+  if load_link(edit page, out, redirects) is some(ticket) { _ = page.response_arrived(ticket) }
+  page.length() == page.position() + 1
+}
+
+// **No lost place.** If that link fails in the end, the history and the frames are as they were.
+pub fn failed_link_changes_nothing(
+  take page: Page,
+  frame: FrameId,
+  url: [u8],
+  redirects: [Address],
+) -> ProofOnly<Bool> {
+  claim if succeeds { result }
+
+  spec before = page
+  out = page.link_clicked(frame, url)
+  ticket = load_link(edit page, out, redirects) else return proof_only(true)
+  _ = page.load_failed(ticket)
+  proof_only(page.has_page_of(before))
+}
+
+// **No lost work.** After a no, not even a later yes or a response on that ticket leaves.
+pub fn refusal_is_final(take page: Page, ticket: Ticket) -> ProofOnly<Bool> {
+  proved require page.is_at(ticket, :asking)
+
+  claim result
+
+  spec before = page
+  _ = page.answered(ticket, false)
+  after_yes = page.answered(ticket, true)
+  after_response = page.response_arrived(ticket)
+  proof_only(after_yes.is_empty() and after_response.is_empty() and page.has_page_of(before))
+}
+
+// Says yes to a link's question and follows its redirects. Returns the ticket of its last load.
+fn load_link(edit page: Page, reply: [Instruction], redirects: [Address]) -> Ticket? {
+  proved require if last_ticket(reply) is some(first) {
+    page.is_link(first)
+      and page.is_at(first, if reply.last() is some(:load(_)) { :loading } else { :asking })
+  }
+
+  claim page.has_page_of(old page) and (result is none) == (last_ticket(reply) is none)
+  claim if result is some(last) { page.is_link(last) and page.is_at(last, :loading) }
+
+  var ticket = try last_ticket(reply)
+  if reply.last() is some(:ask_before_leaving(_)) {
+    ticket = try last_ticket(page.answered(ticket, true))
+  }
+
+  for address in redirects {
+    invariant page.is_link(ticket) and page.is_at(ticket, :loading) and page.has_page_of(old page)
+
+    ticket = try last_ticket(page.redirected(ticket, address))
+  }
+
+  ticket
+}
+
+fn last_ticket(reply: [Instruction]) -> Ticket? {
+  match try reply.last() {
+    :load(load) => load.ticket
+    :ask_before_leaving(question) => question.ticket
+    else => none
+  }
+}
