@@ -534,9 +534,6 @@ proof fn sets_out_by_advancing(before: Page, after: Page, entry: Size, out: [Ins
   require not before.is_traversing(), after.has_advanced(before, entry, out)
 
   claim after.has_set_out(before, entry, out)
-
-  unfold after.has_advanced(before, entry, out)
-  unfold after.has_set_out(before, entry, out)
 }
 
 // Setting out doesn't depend on which tickets were open.
@@ -551,13 +548,7 @@ proof fn sets_out_from_either(
 
   claim if after.has_set_out(second, entry, out) { after.has_set_out(first, entry, out) }
 
-  prove after.has_arrived(first, entry, out) == after.has_arrived(second, entry, out) by {
-    unfold after.has_arrived(first, entry, out)
-    unfold after.has_arrived(second, entry, out)
-  }
-
-  unfold after.has_set_out(first, entry, out)
-  unfold after.has_set_out(second, entry, out)
+  prove after.has_arrived(first, entry, out) == after.has_arrived(second, entry, out)
 }
 
 // Advancing doesn't depend on whether this response had been held yet.

@@ -24,7 +24,6 @@ pub fn superseded_link_is_ignored(
     _ = if second_fails { page.load_failed(ticket) } else { page.response_arrived(ticket) }
   }
 
-  prove page.is_over(stale)
   spec before = page
   out = page.response_arrived(stale)
   proof_only(out.is_empty() and identical(page, before))
