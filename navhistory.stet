@@ -119,6 +119,18 @@ export fn Page.frame_removed(edit self, frame: FrameId) -> List<Instruction> fai
     }
   }
 
+  // **No lost work.** A removal doesn't get a traversal past its question, or another frame's load.
+  claim every _, waiting in old @requests.open {
+    if succeeds
+        and waiting.purpose is :traversal(_)
+        and waiting.stage is not :held
+        and not (old @frames).is_within(waiting.frame, frame) {
+      @history.position == old @history.position
+        and loaded_frames(result).is_empty()
+        and commits(result).is_empty()
+    }
+  }
+
   // **No needless reload.**
   claim if succeeds and (old @requests).destination() is some(entry) {
     (old self).needs_all_loads(result, entry)
@@ -263,15 +275,16 @@ export fn Page.reload(edit self, frame: FrameId) -> List<Instruction> fails Prob
     == (not (old @frames).has(frame)
       or ((old self).has_document(frame) and (old self).is_being_left(frame)))
   claim @has_page_of(old self)
-  claim if succeeds {
-    commits(result).is_empty() and identical(@frames, old @frames)
-  }
-
+  claim if succeeds { commits(result).is_empty() }
   claim if succeeds { @has_superseded(old self, frame) }
 
   // **No lost work.**
-  claim if succeeds and (old self).has_document(frame) {
-    @has_departed(old self, (old self).return_to(frame, old @history.position, :reload), result)
+  claim if succeeds {
+    if (old self).has_document(frame) {
+      @has_departed(old self, (old self).return_to(frame, old @history.position, :reload), result)
+    } else {
+      @has_started(old self, (old self).first_load(frame), result)
+    }
   }
 
   @check_exists(frame)
@@ -291,6 +304,7 @@ export fn Page.reload(edit self, frame: FrameId) -> List<Instruction> fails Prob
 // Goes back if `delta` is negative, and forward if it's positive. If the page is already on its way
 // to an entry, `delta` counts from there, so pressing Back twice goes back two.
 export fn Page.go(edit self, delta: Int) -> List<Instruction> fails Problem {
+  claim if succeeds and delta == 0 { result.is_empty() and identical(self, old self) }
   claim if succeeds { commits(result).is_empty() }
   claim if @is_traversing() { @has_history_of(old self) }
   claim if succeeds { @keeps_wishes(old self, result) }
@@ -300,7 +314,7 @@ export fn Page.go(edit self, delta: Int) -> List<Instruction> fails Problem {
   claim fails == not 0 <= start + delta < old @history.size
   claim if succeeds { (old self).needs_all_loads(result, start + delta) }
 
-  // **No lost work.**
+  // **No lost work**, and **Back means back.**
   claim if succeeds and delta != 0 {
     @has_departed(
       old self,
@@ -309,6 +323,7 @@ export fn Page.go(edit self, delta: Int) -> List<Instruction> fails Problem {
     )
   }
 
+  // **No stale page.**
   claim if succeeds and delta != 0 {
     every ticket, request in old @requests.open {
       request.purpose is :first_document or not @is_open(ticket)

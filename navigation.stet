@@ -23,6 +23,8 @@ fn Page.check_is_staying(self, frame: FrameId) fails Problem {
 fn Page.current_visit(self, frame: FrameId) -> read Visit {
   proved require @frames.has(frame)
 
+  claim result == @visit_in(frame, @history.position)
+
   @history.current(@frames.at(frame).track)
 }
 
@@ -30,12 +32,19 @@ fn Page.current_visit(self, frame: FrameId) -> read Visit {
 fn Page.return_to(self, frame: FrameId, entry: Size, purpose: Purpose) -> Request {
   proved require @frames.has(frame)
 
+  claim result.frame == frame and result.purpose == purpose and result.stage is :loading
+  claim result.url == @visit_in(frame, entry).url and result.recorded_url == result.url
+
   url = @history.visit(@frames.at(frame).track, entry).url
   Request { frame, purpose, url, recorded_url: url }
 }
 
 fn Page.first_load(self, frame: FrameId) -> Request {
   proved require @frames.has(frame)
+
+  claim result.frame == frame
+    and result.purpose is :first_document
+    and result.url == @current_visit(frame).url
 
   @return_to(frame, @history.position, :first_document)
 }
@@ -123,7 +132,7 @@ fn Page.advance_traversal(edit self, entry: Size, edit out: List<Instruction>) {
   }
 
   claim if not (old self).is_traversing() and @is_traversing() { @has_history_of(old self) }
-  claim if (old self).is_waiting_to_traverse() { identical(self, old self) }
+  claim if (old self).is_waiting_to_traverse() { identical(self, old self) and out == old out }
   claim if (old self).needs_all_loads(old out, entry) { (old self).needs_all_loads(out, entry) }
 
   held = @requests.held_traversal() else return
@@ -428,6 +437,7 @@ fn Page.commit(edit self, ticket: Ticket, edit out: List<Instruction>) {
   @frames.show_new_document(request.frame)
   if request.purpose is :new_entry | :replacement or request.recorded_url != request.url {
     document = @history.new_document()
+    prove document != (old self).current_visit(request.frame).document
     @record(request.frame, request.purpose, Visit { document, url: request.url })
   }
 
@@ -457,9 +467,10 @@ fn Page.change_address(self, frame: FrameId, edit out: List<Instruction>) {
 fn Page.restore_scroll(edit self, frame: FrameId, edit out: List<Instruction>) {
   proved require @frames.has(frame)
 
+  spec was = (old self).current_visit(frame)
+  claim @current_visit(frame) == Visit { ..was, scroll: was.scroll else Scroll { x: 0, y: 0 } }
   claim (old out).is_prefix_of(out)
-  claim tells_to_scroll(out, frame, (old self).current_visit(frame))
-    and @keeps_visits(old self, [frame])
+  claim tells_to_scroll(out, frame, was) and @keeps_visits(old self, [frame])
   claim if (old @history).has_just_begun(@frames.by_id[frame].track) {
     @history.agrees_with(old @history, @history.position - 1)
   }

@@ -135,6 +135,8 @@ pub fn Requests.held_traversal(self) -> Map<FrameId, Ticket>? {
 
 // Returns a ticket's request, if it's open and at this stage.
 pub fn Requests.at_stage(self, ticket: Ticket, stage: Stage) -> Request? {
+  claim result == if @open.get(ticket)?.stage == stage { @open.get(ticket) } else { none }
+
   request = try @open.get(ticket)
   if request.stage == stage { request } else { none }
 }
