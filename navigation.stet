@@ -407,6 +407,15 @@ fn Page.end_inner_frames(edit self, frame: FrameId, edit out: List<Instruction>)
 
   claim @frames.holds_nothing(frame) and @has_remains_of(old self)
 
+  // Most frames hold none, and a traversal would scan all its tickets once for each of them.
+  if @frames.at(frame).children.is_empty() {
+    prove every id, _ in @frames.by_id { id == frame or not @frames.is_within(id, frame) } by {
+      below_has_gone(@frames, @frames, id, frame)
+    }
+
+    return
+  }
+
   within = Set.of(@frames.subtree(frame))
   @requests.abort_where(request => request.frame != frame and within.has(request.frame), edit out)
   @frames.remove_below(frame)
