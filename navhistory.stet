@@ -1,9 +1,10 @@
 // Decides what each frame of a page should load. The engine reports what happens to a Page, and
 // carries out the instructions that each call returns.
 
-part navigation, terms
+part navigation, traveling, terms, proofs/steps
 
-// A panic would take the engine's process with it, so a release has to prove each index.
+// A panic would take the engine's process with it, so a release has to prove each index and lookup.
+// `must not panic` would also need a limit on each counter.
 must only panic explicitly
 
 import ./core/address { is_fragment_link }

@@ -1,6 +1,8 @@
-// The terms that Page's claims are written in. None of this is built.
+// The terms that the exports' claims are written in. None of this is built.
 
 part of navhistory
+
+// ## Frames and the history
 
 // Whether a request's frame and entry exist. Only an empty frame can have a first load.
 spec fn can_serve(history: History, frames: Frames, request: Request) -> Bool {
@@ -11,118 +13,20 @@ spec fn can_serve(history: History, frames: Frames, request: Request) -> Bool {
   }
 }
 
-spec fn Page.can_start(self, request: Request) -> Bool {
-  can_serve(@history, @frames, request)
-    and @requests.admits(request.purpose)
-    and every _, other in @requests.open { not clash(request, other) }
-}
-
-spec fn Page.can_travel_to(self, entry: Size) -> Bool {
-  entry < @history.size and @requests.admits(:traversal(entry))
-}
-
-// Whether a frame can be given a visit to this document. It has to hold no frames to get another.
-spec fn Page.can_show(self, frame: FrameId, document: DocumentId) -> Bool {
-  @frames.track_of(frame) is some(track)
-    and @history.can_show(track, document)
-    and (@history.document_at(track, @history.position) == document or @frames.holds_nothing(frame))
-}
-
-spec fn Page.is_open(self, ticket: Ticket) -> Bool { @requests.open.has(ticket) }
-
-pub spec fn Page.is_at(self, ticket: Ticket, stage: Stage) -> Bool {
-  @requests.open.get(ticket)?.stage == stage
-}
-
-pub spec fn Page.is_for(self, ticket: Ticket, frame: FrameId) -> Bool {
-  @requests.open.get(ticket)?.frame == frame
-}
-
-pub spec fn Page.is_over(self, ticket: Ticket) -> Bool {
-  Int(ticket) <= @requests.issued and not @is_open(ticket)
-}
-
-pub spec fn Page.is_link(self, ticket: Ticket) -> Bool {
-  @requests.open.get(ticket)?.purpose is some(:new_entry | :replacement)
-}
-
-// Whether the reply ends by loading this request under a new ticket, with the page as it was.
-spec fn Page.has_started(self, before: Page, request: Request, out: [Instruction]) -> Bool {
-  @has_page_of(before)
-    and out.last() is some(:load(load))
-    and load.frame == request.frame
-    and load.url == request.url
-    and Int(load.ticket) > before.requests.issued
-    and @requests.open.get(load.ticket) == request
-}
-
-// Whether the history has taken in a response. Only a new entry moves the position, and only a new
-// navigation or a redirect gives the visit another document.
-spec fn Page.has_recorded(self, before: Page, request: Request) -> Bool {
-  if not @has_document(request.frame) or not before.frames.has(request.frame) { return false }
-  visit = @current_visit(request.frame)
-  was = before.current_visit(request.frame)
-  @history.position == before.history.position + (if request.purpose is :new_entry { 1 } else { 0 })
-    and @history.size
-      == (if request.purpose is :new_entry | :replacement {
-        @history.position + 1
-      } else {
-        before.history.size
-      })
-    and (request.purpose is not :new_entry or @has_added_entry(before))
-    and if is_return(request) {
-      visit == Visit { ..was, scroll: was.scroll else Scroll { x: 0, y: 0 } }
-    } else {
-      visit.url == request.url and visit.state.is_empty() and visit.document != was.document
-    }
-}
-
-// Whether a load is for a visit that's in the history, and has ended at that visit's address.
-spec fn is_return(request: Request) -> Bool {
-  request.purpose is not :new_entry | :replacement and request.recorded_url == request.url
-}
-
-// A commit of this ticket, with the address and state of the frame's current visit.
-spec fn Page.commit_of(self, ticket: Ticket, frame: FrameId) -> Commit {
-  require @frames.has(frame)
-
-  visit = @current_visit(frame)
-  Commit { ticket, frame, url: visit.url, state: visit.state }
-}
-
-// Whether every ticket that this frame had in `before` has ended.
-spec fn Page.has_superseded(self, before: Page, frame: FrameId) -> Bool {
-  every ticket, request in before.requests.open { request.frame != frame or not @is_open(ticket) }
-}
-
-spec fn Page.is_traversing(self) -> Bool {
-  any _, request in @requests.open { request.purpose is :traversal(_) }
-}
-
 spec fn Page.has_document(self, frame: FrameId) -> Bool {
   @frames.by_id.get(frame)?.is_empty == false
 }
 
-spec fn Page.has_to_leave(self, frame: FrameId, entry: Size) -> Bool {
-  traversal.has_to_leave(@history, @frames, frame, entry)
+spec fn Page.visit_in(self, frame: FrameId, entry: Size) -> Visit {
+  require @frames.has(frame)
+
+  @history.visit(@frames.by_id[frame].track, entry)
 }
 
-spec fn Page.are_leaving(self, frames: [FrameId], entry: Size) -> Bool {
-  (every id in frames { @has_to_leave(id, entry) })
-    and every id, _ in @frames.by_id { frames.has(id) or not @has_to_leave(id, entry) }
-}
+spec fn Page.has_history_of(self, before: Page) -> Bool { identical(@history, before.history) }
 
-// Whether Back or Forward is on its way to replace this frame's document, or one above it.
-spec fn Page.is_being_left(self, frame: FrameId) -> Bool {
-  @requests.destination() is some(entry) and any root, _ in @frames.by_id {
-    @has_to_leave(root, entry) and @frames.is_within(frame, root)
-  }
-}
-
-spec fn Page.is_waiting_to_traverse(self) -> Bool {
-  any _, request in @requests.open {
-    request.purpose is :traversal(_) and request.stage is not :held
-  }
+pub spec fn Page.has_page_of(self, before: Page) -> Bool {
+  @has_history_of(before) and identical(@frames, before.frames)
 }
 
 spec fn Page.has_no_forward_entries(self) -> Bool { @history.size == @history.position + 1 }
@@ -151,11 +55,44 @@ spec fn Page.has_relabeled(self, before: Page, frame: FrameId, visit: Visit) -> 
     }
 }
 
-spec fn Page.has_history_of(self, before: Page) -> Bool { identical(@history, before.history) }
+// ## Tickets
 
-pub spec fn Page.has_page_of(self, before: Page) -> Bool {
-  @has_history_of(before) and identical(@frames, before.frames)
+spec fn Page.is_open(self, ticket: Ticket) -> Bool { @requests.open.has(ticket) }
+
+pub spec fn Page.is_at(self, ticket: Ticket, stage: Stage) -> Bool {
+  @requests.open.get(ticket)?.stage == stage
 }
+
+pub spec fn Page.is_for(self, ticket: Ticket, frame: FrameId) -> Bool {
+  @requests.open.get(ticket)?.frame == frame
+}
+
+pub spec fn Page.is_over(self, ticket: Ticket) -> Bool {
+  Int(ticket) <= @requests.issued and not @is_open(ticket)
+}
+
+pub spec fn Page.is_link(self, ticket: Ticket) -> Bool {
+  @requests.open.get(ticket)?.purpose is some(:new_entry | :replacement)
+}
+
+// Whether every ticket that this frame had in `before` has ended.
+spec fn Page.has_superseded(self, before: Page, frame: FrameId) -> Bool {
+  every ticket, request in before.requests.open { request.frame != frame or not @is_open(ticket) }
+}
+
+// Whether a frame of `before` has gone, and all its tickets have ended.
+spec fn Page.has_ended(self, before: Page, frame: FrameId) -> Bool {
+  not @frames.has(frame) and @has_superseded(before, frame)
+}
+
+// Whether the reply loads this request, under a ticket that's open.
+spec fn Page.is_loading(self, out: [Instruction], request: Request) -> Bool {
+  any ticket, other in @requests.open {
+    other == request and out.has(:load(Load { ticket, frame: request.frame, url: request.url }))
+  }
+}
+
+// ## Beginning a navigation
 
 // Whether a link or a script has been taken up: a jump to a fragment has committed, and anything
 // else is waiting to, with the page as it was.
@@ -185,16 +122,6 @@ spec fn Page.has_begun(
   }
 }
 
-// Whether this frame's document wants to be asked, and the request would leave it.
-spec fn Page.has_to_ask(self, request: Request, id: FrameId) -> Bool {
-  @frames.by_id.get(id)?.asks_before_leaving == true
-    and if request.purpose is :traversal(entry) {
-      any root, _ in @frames.by_id { @has_to_leave(root, entry) and @frames.is_within(id, root) }
-    } else {
-      @frames.is_within(id, request.frame)
-    }
-}
-
 // Whether a request has begun by asking, if anyone has to be asked, or else by going ahead.
 spec fn Page.has_departed(self, before: Page, request: Request, out: [Instruction]) -> Bool {
   if any id, _ in before.frames.by_id { before.has_to_ask(request, id) } {
@@ -204,12 +131,14 @@ spec fn Page.has_departed(self, before: Page, request: Request, out: [Instructio
   }
 }
 
-spec fn Page.has_gone_ahead(self, before: Page, request: Request, out: [Instruction]) -> Bool {
-  if request.purpose is :traversal(entry) {
-    @has_set_out(before, entry, out)
-  } else {
-    @has_started(before, request, out)
-  }
+// Whether this frame's document wants to be asked, and the request would leave it.
+spec fn Page.has_to_ask(self, request: Request, id: FrameId) -> Bool {
+  @frames.by_id.get(id)?.asks_before_leaving == true
+    and if request.purpose is :traversal(entry) {
+      any root, _ in @frames.by_id { @has_to_leave(root, entry) and @frames.is_within(id, root) }
+    } else {
+      @frames.is_within(id, request.frame)
+    }
 }
 
 // Whether the reply loads nothing, and ends by asking just those who have to be asked.
@@ -225,6 +154,24 @@ spec fn Page.has_asked(self, before: Page, request: Request, out: [Instruction])
     }
 }
 
+spec fn Page.has_gone_ahead(self, before: Page, request: Request, out: [Instruction]) -> Bool {
+  if request.purpose is :traversal(entry) {
+    @has_set_out(before, entry, out)
+  } else {
+    @has_started(before, request, out)
+  }
+}
+
+// Whether the reply ends by loading this request under a new ticket, with the page as it was.
+spec fn Page.has_started(self, before: Page, request: Request, out: [Instruction]) -> Bool {
+  @has_page_of(before)
+    and out.last() is some(:load(load))
+    and load.frame == request.frame
+    and load.url == request.url
+    and Int(load.ticket) > before.requests.issued
+    and @requests.open.get(load.ticket) == request
+}
+
 // Whether each frame has the document and the wish to be asked that it had in `before`, unless the
 // reply commits another in it.
 spec fn Page.keeps_wishes(self, before: Page, out: [Instruction]) -> Bool {
@@ -233,40 +180,7 @@ spec fn Page.keeps_wishes(self, before: Page, out: [Instruction]) -> Bool {
   }
 }
 
-// Whether these instructions load only frames whose documents differ between here and `entry`.
-spec fn Page.needs_all_loads(self, out: [Instruction], entry: Size) -> Bool {
-  every frame in loaded_frames(out) { traversal.differs(@history, @frames, frame, entry) }
-}
-
-// Whether a traversal's ticket is for this frame, and can commit now.
-spec fn Page.holds(self, ticket: Ticket, frame: FrameId) -> Bool {
-  @requests.open.get(ticket) is some(request)
-    and request.frame == frame
-    and request.purpose is :traversal(_)
-    and @frames.holds_nothing(frame)
-}
-
-// Whether the frames and tickets are those of `before`, less some frames and just their tickets.
-spec fn Page.has_remains_of(self, before: Page) -> Bool {
-  @frames.is_part_of(before.frames)
-    and @frames.keeps_documents(before.frames, none)
-    and (every ticket, request in @requests.open { before.requests.open.get(ticket) == request })
-    and every ticket, request in before.requests.open {
-      @is_open(ticket) == @frames.has(request.frame)
-    }
-}
-
-// Whether the only frames that have gone since `before` are ones that aren't in `entry`.
-spec fn Page.keeps_reached(self, before: Page, entry: Size) -> Bool {
-  @has_remains_of(before) and every id, _ in before.frames.by_id {
-    if traversal.is_reached(before.history, before.frames, id, entry) { @frames.has(id) }
-  }
-}
-
-// Whether a frame of `before` has gone, and all its tickets have ended.
-spec fn Page.has_ended(self, before: Page, frame: FrameId) -> Bool {
-  not @frames.has(frame) and @has_superseded(before, frame)
-}
+// ## Committing
 
 // Whether each commit in the reply is for a ticket that was open in `before`, and past any
 // question. That ticket has now ended, along with all the frames below its own and all their
@@ -287,61 +201,38 @@ spec fn Page.has_committed(self, before: Page, to: Commit) -> Bool {
     and @frames.holds_nothing(to.frame)
 }
 
-// Whether each commit in `out` was already in `earlier`, or has been made since `before`.
-spec fn Page.accounts_for_commits(
-  self,
-  before: Page,
-  earlier: [Instruction],
-  out: [Instruction],
-) -> Bool {
-  every to in commits(out) { commits(earlier).has(to) or @has_committed(before, to) }
-}
-
-// Whether each open ticket was open in `before`, or else has this purpose.
-spec fn Page.has_only_started(self, before: Page, purpose: Purpose) -> Bool {
-  every ticket, request in @requests.open {
-    before.requests.open.get(ticket) == request or request.purpose == purpose
-  }
-}
-
-// Whether no ticket has begun since `before`, no frame has come or gone, and only these frames can
-// have new documents.
-spec fn Page.has_only_committed(self, before: Page, frames: [FrameId]) -> Bool {
-  @requests.issued == before.requests.issued
-    and (every ticket, request in @requests.open { before.requests.open.get(ticket) == request })
-    and @frames.is_part_of(before.frames)
-    and before.frames.is_part_of(@frames)
-    and every id, frame in @frames.by_id {
-      frames.has(id) or before.frames.has_document_of(id, frame)
-    }
-}
-
-spec fn Page.visit_in(self, frame: FrameId, entry: Size) -> Visit {
+// A commit of this ticket, with the address and state of the frame's current visit.
+spec fn Page.commit_of(self, ticket: Ticket, frame: FrameId) -> Commit {
   require @frames.has(frame)
 
-  @history.visit(@frames.by_id[frame].track, entry)
+  visit = @current_visit(frame)
+  Commit { ticket, frame, url: visit.url, state: visit.state }
 }
 
-// Whether the position is as it was in `before`, and so are the visits of all frames but these.
-spec fn Page.keeps_visits(self, before: Page, changed: [FrameId]) -> Bool {
-  @history.position == before.history.position
-    and @history.size == before.history.size
-    and every id, _ in @frames.by_id {
-      before.frames.has(id) and (changed.has(id) or @current_visit(id) == before.current_visit(id))
+// Whether a load is for a visit that's in the history, and has ended at that visit's address.
+spec fn is_return(request: Request) -> Bool {
+  request.purpose is not :new_entry | :replacement and request.recorded_url == request.url
+}
+
+// Whether the history has taken in a response. Only a new entry moves the position, and only a new
+// navigation or a redirect gives the visit another document.
+spec fn Page.has_recorded(self, before: Page, request: Request) -> Bool {
+  if not @has_document(request.frame) or not before.frames.has(request.frame) { return false }
+  visit = @current_visit(request.frame)
+  was = before.current_visit(request.frame)
+  @history.position == before.history.position + (if request.purpose is :new_entry { 1 } else { 0 })
+    and @history.size
+      == (if request.purpose is :new_entry | :replacement {
+        @history.position + 1
+      } else {
+        before.history.size
+      })
+    and (request.purpose is not :new_entry or @has_added_entry(before))
+    and if is_return(request) {
+      visit == Visit { ..was, scroll: was.scroll else Scroll { x: 0, y: 0 } }
+    } else {
+      visit.url == request.url and visit.state.is_empty() and visit.document != was.document
     }
-}
-
-spec fn tells_to_scroll(out: [Instruction], frame: FrameId, visit: Visit) -> Bool {
-  if visit.scroll is some(to) {
-    out.has(:restore_scroll(RestoreScroll { frame, to }))
-  } else {
-    true
-  }
-}
-
-spec fn tells_to_move(out: [Instruction], frame: FrameId, visit: Visit) -> Bool {
-  out.has(:change_address(ChangeAddress { frame, url: visit.url, state: visit.state }))
-    and tells_to_scroll(out, frame, visit)
 }
 
 // Whether the reply shows `visit` again, or else the address that the request was redirected to.
@@ -355,16 +246,44 @@ spec fn tells_to_show(out: [Instruction], ticket: Ticket, request: Request, visi
     and tells_to_scroll(out, frame, visit)
 }
 
-// Whether the reply loads this request, under a ticket that's open.
-spec fn Page.is_loading(self, out: [Instruction], request: Request) -> Bool {
-  any ticket, other in @requests.open {
-    other == request and out.has(:load(Load { ticket, frame: request.frame, url: request.url }))
+spec fn tells_to_move(out: [Instruction], frame: FrameId, visit: Visit) -> Bool {
+  out.has(:change_address(ChangeAddress { frame, url: visit.url, state: visit.state }))
+    and tells_to_scroll(out, frame, visit)
+}
+
+spec fn tells_to_scroll(out: [Instruction], frame: FrameId, visit: Visit) -> Bool {
+  if visit.scroll is some(to) {
+    out.has(:restore_scroll(RestoreScroll { frame, to }))
+  } else {
+    true
   }
+}
+
+// ## Going back and forward
+
+spec fn Page.is_traversing(self) -> Bool {
+  any _, request in @requests.open { request.purpose is :traversal(_) }
 }
 
 // Whether a traversal has a ticket for this frame.
 spec fn Page.is_in_traversal(self, frame: FrameId) -> Bool {
   any _, request in @requests.open { request.frame == frame and request.purpose is :traversal(_) }
+}
+
+spec fn Page.has_to_leave(self, frame: FrameId, entry: Size) -> Bool {
+  traversal.has_to_leave(@history, @frames, frame, entry)
+}
+
+// Whether Back or Forward is on its way to replace this frame's document, or one above it.
+spec fn Page.is_being_left(self, frame: FrameId) -> Bool {
+  @requests.destination() is some(entry) and any root, _ in @frames.by_id {
+    @has_to_leave(root, entry) and @frames.is_within(frame, root)
+  }
+}
+
+// Whether these instructions load only frames whose documents differ between here and `entry`.
+spec fn Page.needs_all_loads(self, out: [Instruction], entry: Size) -> Bool {
+  every frame in loaded_frames(out) { traversal.differs(@history, @frames, frame, entry) }
 }
 
 // Whether a traversal that had no loads has started all that it needs, or arrived if it needs none.

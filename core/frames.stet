@@ -1,5 +1,7 @@
 // The frames that are on the page now.
 
+part proofs/frames
+
 import ./history { History, Name, TrackId, main_track }
 import ./instructions { FrameId }
 
@@ -297,80 +299,4 @@ pub fn Frames.show_new_document(edit self, id: FrameId) {
   edit frame = @by_id[id]
   frame.is_empty = false
   frame.asks_before_leaving = false
-}
-
-// A list that has `root`, and the children of all that it has, has every frame within `root`.
-proof fn holds_all_within(frames: Frames, ids: [FrameId], id: FrameId, root: FrameId) {
-  require ids.has(root)
-  require every child, frame in frames.by_id {
-    if frame.parent is some(parent) and ids.has(parent) { ids.has(child) }
-  }
-
-  decreases Int(id)
-
-  claim if frames.is_within(id, root) { ids.has(id) }
-
-  if frames.by_id.get(id)?.parent is some(parent) { holds_all_within(frames, ids, parent, root) }
-}
-
-// The definition of `is_within`, for all the frames at once.
-pub proof fn within_by_parent(frames: Frames, root: FrameId) {
-  claim frames.is_within(root, root) == frames.by_id.has(root)
-  claim every id, frame in frames.by_id {
-    if frame.parent is some(parent) {
-      frames.is_within(id, root) == (id == root or frames.is_within(parent, root))
-    }
-  }
-}
-
-// A change to the history can't free a live frame's track, so long as each frame that holds others
-// keeps its document.
-pub proof fn stay_recorded(frames: Frames, before: History, after: History, removed: TrackId?) {
-  require frames.are_recorded_in(before), spares(frames, before, after, removed)
-
-  claim frames.are_recorded_in(after)
-
-  prove every id, frame in frames.by_id { frames.has_record(after, frame) } by {
-    stays_recorded(frames, before, after, removed, id)
-  }
-}
-
-pub spec fn spares(frames: Frames, before: History, after: History, removed: TrackId?) -> Bool {
-  after.keeps_frames(before, removed) and every _, frame in frames.by_id {
-    removed != frame.track
-      and if frame.parent is some(parent)
-          and frames.track_of(parent) is some(track)
-          and after.has(track) {
-            after.document_at(track, after.position) == before.document_at(track, before.position)
-          }
-  }
-}
-
-proof fn stays_recorded(
-  frames: Frames,
-  before: History,
-  after: History,
-  removed: TrackId?,
-  id: FrameId,
-) {
-  require frames.are_recorded_in(before),
-    spares(frames, before, after, removed),
-    frames.by_id.has(id)
-  decreases Int(id)
-
-  claim frames.has_record(after, frames.by_id[id])
-
-  if frames.by_id[id].parent is some(parent) {
-    stays_recorded(frames, before, after, removed, parent)
-  }
-}
-
-// If a frame holds nothing in `rest`, all that was below it in `frames` has gone.
-pub proof fn below_has_gone(frames: Frames, rest: Frames, id: FrameId, root: FrameId) {
-  require rest.is_part_of(frames), rest.holds_nothing(root)
-  decreases Int(id)
-
-  claim if id != root and frames.is_within(id, root) { not rest.by_id.has(id) }
-
-  if frames.by_id.get(id)?.parent is some(parent) { below_has_gone(frames, rest, parent, root) }
 }

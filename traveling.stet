@@ -1,0 +1,267 @@
+// The steps of going back or forward, once any question has been answered.
+
+part of navhistory
+
+// Starts the loads that a traversal lacks, or finishes it once all their responses are held.
+fn Page.advance_traversal(edit self, entry: Size, edit out: List<Instruction>) {
+  proved require @can_travel_to(entry)
+
+  claim @accounts_for_commits(old self, old out, out) and @frames.is_part_of(old @frames)
+  claim if not (old self).is_waiting_to_traverse() { @has_advanced(old self, entry, out) }
+  claim @keeps_wishes(old self, out)
+  claim if not (old self).is_traversing() {
+    commits(out) == commits(old out) and @frames.keeps_documents(old @frames, none)
+  }
+
+  claim if not (old self).is_traversing() and @is_traversing() { @has_history_of(old self) }
+  claim if (old self).is_waiting_to_traverse() { identical(self, old self) and out == old out }
+  claim if (old self).needs_all_loads(old out, entry) { (old self).needs_all_loads(out, entry) }
+
+  held = @requests.held_traversal() else return
+
+  // The plan is made afresh, since frames may have come, gone or loaded since the traversal began.
+  plan = traversal.plan(@history, @frames, entry)
+  missing = plan.leaving.filter(frame => not held.has(frame))
+  prove every id, _ in @frames.by_id { held.has(id) == @is_in_traversal(id) }
+  if missing.is_empty() {
+    @arrive(entry, plan, held, edit out)
+  } else {
+    prove @has_to_leave(missing[0], entry) and not @is_in_traversal(missing[0])
+    @load_each(missing, entry, :traversal(entry), edit out)
+  }
+}
+
+// Finishes a traversal, once a response is held for each frame that's leaving.
+fn Page.arrive(
+  edit self,
+  entry: Size,
+  plan: Plan,
+  held: Map<FrameId, Ticket>,
+  edit out: List<Instruction>,
+) {
+  proved require entry < @history.size and traversal.is_right(plan, @history, @frames, entry)
+  proved require every frame in plan.leaving {
+    held.has(frame)
+      and @requests.open.get(held[frame]) is some(request)
+      and request.frame == frame
+      and request.purpose is :traversal(_)
+      and request.stage is :held
+  }
+
+  claim @has_arrived(old self, entry, out) and (old self).has_responses_shown(entry, out)
+  claim @accounts_for_commits(old self, old out, out) and @frames.is_part_of(old @frames)
+  claim @keeps_wishes(old self, out) and @has_only_started(old self, :first_document)
+  claim loaded_frames(out) == loaded_frames(old out) + plan.refilling
+  claim if plan.leaving.is_empty() {
+    commits(out) == commits(old out) and @frames.keeps_documents(old @frames, none)
+  }
+
+  spec before = self
+  @move_to(entry, plan.leaving, edit out)
+  prove every id, _ in @frames.by_id { @current_visit(id) == before.visit_in(id, entry) }
+  prove every frame in plan.leaving {
+    @holds(held[frame], frame)
+      and @requests.open[held[frame]] == before.requests.open[held[frame]]
+      and not plan.moving.has(frame)
+  }
+
+  prove every frame in plan.refilling {
+    @frames.has(frame)
+      and not @has_document(frame)
+      and not plan.leaving.has(frame)
+      and not plan.moving.has(frame)
+  }
+
+  @move_each(plan.moving, edit out)
+  prove every frame in plan.moving { tells_to_move(out, frame, before.visit_in(frame, entry)) }
+  prove every frame in plan.leaving { @current_visit(frame) == before.visit_in(frame, entry) }
+  @commit_each(plan.leaving, held, edit out)
+  prove every frame in plan.moving { tells_to_move(out, frame, before.visit_in(frame, entry)) }
+  prove every frame in plan.leaving {
+    tells_to_show(
+      out,
+      held[frame],
+      before.requests.open[held[frame]],
+      before.visit_in(frame, entry),
+    )
+  }
+
+  prove every frame in plan.refilling {
+    @return_to(frame, entry, :first_document) == before.return_to(frame, entry, :first_document)
+  }
+
+  prove @accounts_for_commits(old self, old out, out)
+  prove @requests.follows(old @requests)
+  prove @keeps_wishes(old self, out)
+  @load_each(plan.refilling, entry, :first_document, edit out)
+  prove every frame in plan.moving { tells_to_move(out, frame, before.visit_in(frame, entry)) }
+  prove every frame in plan.leaving {
+    tells_to_show(
+      out,
+      held[frame],
+      before.requests.open[held[frame]],
+      before.visit_in(frame, entry),
+    )
+  }
+
+  prove every frame in plan.refilling {
+    @is_loading(out, before.return_to(frame, entry, :first_document))
+  }
+}
+
+// Loads what each of these frames shows in `entry`.
+fn Page.load_each(
+  edit self,
+  frames: [FrameId],
+  entry: Size,
+  purpose: Purpose,
+  edit out: List<Instruction>,
+) {
+  proved require every frame in frames { @can_start(Request { frame, purpose, url: [] }) }
+
+  claim commits(out) == commits(old out) and loaded_frames(out) == loaded_frames(old out) + frames
+  claim (old out).is_prefix_of(out)
+  claim every frame in frames {
+    @is_loading(out, (old self).return_to(frame, entry, purpose))
+  }
+
+  claim @has_page_of(old self) and @has_only_started(old self, purpose)
+
+  for done, frame in frames {
+    invariant commits(out) == commits(old out)
+      and loaded_frames(out) == loaded_frames(old out) + frames[..done]
+    invariant (old out).is_prefix_of(out)
+    invariant every earlier in frames[..done] {
+      @is_loading(out, (old self).return_to(earlier, entry, purpose))
+    }
+
+    invariant @has_page_of(old self)
+      and @has_only_started(old self, purpose)
+      and @requests.follows(old @requests)
+
+    @load(@return_to(frame, entry, purpose), edit out)
+  }
+}
+
+// Has each of these frames show its current visit, in the document that it already has.
+fn Page.move_each(edit self, frames: [FrameId], edit out: List<Instruction>) {
+  proved require has_no_repeats(frames)
+  proved require every frame in frames { @frames.has(frame) }
+
+  claim commits(out) == commits(old out) and loaded_frames(out) == loaded_frames(old out)
+  claim every frame in frames { tells_to_move(out, frame, (old self).current_visit(frame)) }
+  claim @keeps_visits(old self, frames)
+  claim identical(@frames, old @frames) and identical(@requests, old @requests)
+
+  for done, frame in frames {
+    invariant every earlier in frames[..done] {
+      tells_to_move(out, earlier, (old self).current_visit(earlier))
+    }
+
+    invariant @keeps_visits(old self, frames[..done])
+    invariant commits(out) == commits(old out) and loaded_frames(out) == loaded_frames(old out)
+    invariant identical(@frames, old @frames) and identical(@requests, old @requests)
+
+    @change_address(frame, edit out)
+    @restore_scroll(frame, edit out)
+  }
+}
+
+// Commits the response that's held for each of these frames.
+fn Page.commit_each(
+  edit self,
+  frames: [FrameId],
+  held: Map<FrameId, Ticket>,
+  edit out: List<Instruction>,
+) {
+  proved require has_no_repeats(frames)
+  proved require every frame in frames { held.has(frame) and @holds(held[frame], frame) }
+
+  claim loaded_frames(out) == loaded_frames(old out) and @has_only_committed(old self, frames)
+  claim every to in commits(out) {
+    commits(old out).has(to)
+      or (frames.has(to.frame) and held.get(to.frame) == to.ticket and not @is_open(to.ticket))
+  }
+
+  claim every frame in frames {
+    any to in commits(out) { to.frame == frame }
+  }
+
+  claim (old out).is_prefix_of(out)
+  claim @keeps_visits(old self, frames)
+  claim every frame in frames {
+    tells_to_show(
+      out,
+      held[frame],
+      (old @requests.open)[held[frame]],
+      (old self).current_visit(frame),
+    )
+  }
+
+  claim if frames.is_empty() { out == old out }
+
+  for done, frame in frames {
+    invariant every index in done..frames.size { @holds(held[frames[index]], frames[index]) }
+    invariant loaded_frames(out) == loaded_frames(old out) and @has_only_committed(old self, frames)
+    invariant every to in commits(out) {
+      commits(old out).has(to)
+        or (frames.has(to.frame) and held.get(to.frame) == to.ticket and not @is_open(to.ticket))
+    }
+
+    invariant every earlier in frames[..done] {
+      any to in commits(out) { to.frame == earlier }
+    }
+
+    invariant (old out).is_prefix_of(out) and @keeps_visits(old self, frames[..done])
+    invariant every earlier in frames[..done] {
+      tells_to_show(
+        out,
+        held[earlier],
+        (old @requests.open)[held[earlier]],
+        (old self).current_visit(earlier),
+      )
+    }
+
+    invariant if done == 0 { out == old out }
+
+    @commit(held[frame], edit out)
+  }
+}
+
+// Makes `entry` the current one, once the frames that aren't in it have ended.
+fn Page.move_to(edit self, entry: Size, leaving: [FrameId], edit out: List<Instruction>) {
+  spec before = old self
+  proved require entry < @history.size and @are_leaving(leaving, entry)
+
+  claim commits(out) == commits(old out) and loaded_frames(out) == loaded_frames(old out)
+  claim @history.position == entry
+    and @history.size == before.history.size
+    and @history.keeps_tracks(before.history, none)
+  claim @keeps_reached(before, entry)
+  claim every id in leaving { @frames.holds_nothing(id) }
+
+  for done, frame in leaving {
+    invariant commits(out) == commits(old out)
+    invariant @has_history_of(before) and @keeps_reached(before, entry)
+    invariant every id in leaving[..done] { @frames.holds_nothing(id) }
+
+    prove every id, _ in @frames.by_id {
+      if id != frame and @frames.is_within(id, frame) {
+        not traversal.is_reached(before.history, before.frames, id, entry)
+      }
+    } by {
+      traversal.below_is_not_reached(before.history, before.frames, @frames, id, frame, entry)
+    }
+
+    @end_inner_frames(frame, edit out)
+  }
+
+  prove every id, _ in @frames.by_id {
+    traversal.is_reached(before.history, before.frames, id, entry)
+  } by {
+    traversal.rest_is_reached(before.history, before.frames, @frames, id, entry)
+  }
+
+  @history.go_to(entry)
+  proof stay_recorded(@frames, before.history, @history, none)
+}
