@@ -19,11 +19,16 @@
    answer is no.
 6. **Back means back.** Returning to an entry shows what each frame showed there, scrolled to where
    I left it.
+7. **No half-done call.** A call that's turned down changes nothing.
+8. **No failed lookup.** No order of reports can make the library look up something that has gone,
+   which would abort the engine's process.
 
 ## Other rules
 - A frame's first document adds no entry and keeps the forward ones, or else going back to a page
   with frames would lose them. It's in all the entries of the document that holds it.
 - A frame's loads go on until its parent's next document commits, since that may never happen.
+- When Back or Forward arrives, it aborts the loads inside all the documents that it leaves before
+  it moves or commits any frame.
 - A removed frame is forgotten, so a later one with its name starts from its own source. The entries
   that it added remain, and may then show the same as their neighbors.
 - Back or Forward aborts the navigations that are under way, apart from frames' first loads. A link

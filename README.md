@@ -68,34 +68,58 @@ The engine has to:
 
 ## What's proved
 
-These hold for every call that returns.
+These hold for every call that returns, after any earlier reports. Most are claims about one call, in
+navhistory.stet. proved.stet follows a link or a question across several.
+
 - **No stale page.** A link, a `script_navigated` or a reload ends its frame's earlier ticket, and
-  Back or Forward ends every ticket but frames' first loads. A ticket that has ended never counts
-  again, and a report on it changes nothing and returns no instruction. That a frame's tickets end
-  when it's removed, or its parent commits, is only tested.
+  Back or Forward ends every ticket but frames' first loads. A frame's tickets also end when it or a
+  frame above it is removed, or a frame above it commits. An answer, a redirect or a failure ends the
+  ticket that was waiting for it. A ticket that has ended never counts again: a report on it changes
+  nothing, and no reply commits it.
 - **No needless reload.** Back or Forward starts loads only in frames whose documents differ between
-  the two entries, whether at once, after its question or after a response. That it loads all of
-  those, what it loads after a redirect or a frame's removal, and that the history has the right
-  documents to compare, are only tested.
+  the two entries, whether at once, or after its question, a response or a frame's removal. A
+  redirect loads only its own frame.
 - **No old future.** No forward entry is left once a link or a script commits a new document in place
   of another, jumps to a fragment or calls `pushState`, and no frame keeps a visit from beyond the
-  last entry. That the navigation is still recognized as new after a question or a redirect is only
-  tested.
+  last entry. That's so after a question and any number of redirects.
 - **No lost place.** The history is exactly as it was after a refusal, a failed load or a redirect,
   after the start of a navigation that has to load or ask, and after one frame's response to Back or
   Forward while another's is still loading.
-- No index is out of range, and no arithmetic overflows, apart from counters that go up by one.
+- **No lost work.** A link, a script, a reload, Back or Forward first asks exactly the documents that
+  it would then leave and that want to be asked, at any depth, and loads nothing. No report on that
+  ticket but a yes lets it go on, and after a no every document stays. A document's wish lasts until
+  it's withdrawn or the document goes. One that only starts to wish it later isn't asked (NOTES.md).
+- **Back means back.** Back or Forward loads the entry's address in every frame whose document
+  differs, unless a frame above it differs too. Once those that show a document have their responses,
+  the page is at that entry. Each of them, and each frame that moves within its document, is told the
+  address, state and scroll position that the history has, unless it was redirected elsewhere. A
+  frame that's created again loads what the history has for it. A scroll or a `replaceState` changes
+  just the current visit, and a new entry leaves the earlier ones as they were.
+- **No half-done call.** A call that's turned down changes nothing, and each call is turned down
+  exactly when one of the problems that `navhistory.h` lists applies to it.
+- **No failed lookup.** Every frame, ticket, entry and stored visit that the library looks up exists,
+  so freeing old entries never takes what a live frame needs. No index is out of range, and no
+  arithmetic overflows, apart from four counters that go up by one.
 
 ## What's only tested
 
-Who is asked before leaving, what a return restores (addresses, frames, state and scroll positions),
-what counts as a fragment link, and the freeing of old entries. Apart from the freeing, these and the
-rules above are compared with a plain model, over random sessions with late and repeated reports. The
-C++ wrapper is tested under AddressSanitizer.
+- That a replacement, a reload, a return or a removal leaves the rest of the history alone, and so
+  that it still has the right visits at the end of a long session. Also what `entry` lists.
+- That a Back or Forward finishes when the frame that it waited for is removed, that no held response
+  is left hanging, and that it moves no frame that it needn't.
+- That the engine is sent an `abort` for each ticket that the library ends, that a navigation leaves
+  other frames' loads alone, and the order of the instructions in a reply.
+- What counts as a fragment link, and which problem a call that's turned down returns.
+- That old entries are freed, and that every call returns.
 
-Checked at run time: that the frames, tickets and entries that the library itself has stored still
-exist when it looks them up. If one didn't, or if memory ran out, the process would abort.
+Apart from the freeing, these and the rules above are compared with a plain model, over random
+sessions with late and repeated reports, and reports about frames that have gone. Each reply has to
+have the model's order for a frame and those above it. Frames that are side by side, and aborts in a
+row, may come in any order. The C++ wrapper is tested under AddressSanitizer.
+
+Checked at run time: that memory doesn't run out, and that those counters don't overflow, which would
+take at least 2^56 calls. Either would abort the process.
 
 `hosts/cpp/large.cpp` builds a million entries in 1,000 frames in about 2.5 s and 130 MB, and nests
 frames 100,000 deep. Most reports scan the loads that are under way, so a session in which 10,000
-frames load at once takes about 2 s.
+frames load at once takes about 1.6 s.

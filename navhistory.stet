@@ -44,14 +44,14 @@ pub data NewFrame { frame: FrameId, instructions: List<Instruction> }
 
 // One tab: its frames, their joint history, and the navigations that are under way.
 pub type Page { history: History, frames: Frames, requests: Requests = Requests.new() }
-  // Whatever one part names is in another, so no lookup fails.
+  // **No failed lookup.** Whatever one part names is in another.
   claim @frames.are_recorded_in(@history)
   claim every _, request in @requests.open { can_serve(@history, @frames, request) }
 
   // **No stale page.** Whatever is reported, a ticket that has ended never counts again.
   claim every method { @requests.follows(old @requests) }
 
-  // A call that's turned down changes nothing.
+  // **No half-done call.** A call that's turned down changes nothing.
   claim every pub method {
     if fails { identical(self, old self) }
   }
