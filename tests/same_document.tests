@@ -78,3 +78,51 @@ test "a frame's first load goes on through a move within its document" {
   expect told(page.response_arrived(Ticket(4))) == "commit 4 frame 2 x; scroll frame 2 to 0,0"
   expect entries(page) == "[a+x] a+x#1 b"
 }
+
+test "Back supersedes a frame's first load if the entry has another address for it" {
+  var page = Page.new("a")
+  side = embed(edit page, main_frame, "side", "x1")
+  _ = page.state_pushed(side, "x2", "two")
+  open(edit page, main_frame, "b")
+  travel(edit page, -1)
+  expect told(page.frame_created(main_frame, "side", "x1").instructions) == "load 4 frame 2 x2"
+  expect told(page.go(-1)) == "abort 4; load 5 frame 2 x1"
+  expect page.response_arrived(Ticket(4)).is_empty()
+  expect told(page.response_arrived(Ticket(5))) == "commit 5 frame 2 x1; scroll frame 2 to 0,0"
+}
+
+test "a redirect of one entry's address doesn't overwrite another entry" {
+  var page = Page.new("a")
+  side = embed(edit page, main_frame, "side", "x1")
+  _ = page.state_pushed(side, "x2", "two")
+  open(edit page, main_frame, "b")
+  travel(edit page, -1)
+  _ = page.frame_created(main_frame, "side", "x1")
+  expect told(page.redirected(Ticket(4), "gone")) == "load 5 frame 2 gone"
+  _ = page.go(-1)
+  _ = page.response_arrived(Ticket(5))
+  expect entries(page) == "[a+x1] a+x2 b"
+}
+
+test "a reload is shown at the address that it fetched, even if a script has since changed that" {
+  var page = Page.new("inbox")
+  page.scrolled(main_frame, Scroll { x: 0, y: 8 })
+  expect told(page.reload(main_frame)) == "load 1 frame 0 inbox"
+  pushes = each(false, true)
+  if pushes {
+    _ = page.state_pushed(main_frame, "letter", "five")
+  } else {
+    page.state_replaced(main_frame, "letter", "five")
+  }
+
+  expect told(page.response_arrived(Ticket(1))) == "commit 1 frame 0 inbox; scroll frame 0 to 0,8"
+  expect entries(page) == if pushes { "inbox [inbox]" } else { "[inbox]" }
+}
+
+test "a reload keeps a state and a fragment that a script sets while it's loading" {
+  var page = Page.new("map")
+  _ = page.reload(main_frame)
+  page.state_replaced(main_frame, "map#north", "zoomed")
+  out = page.response_arrived(Ticket(1))
+  expect told(out) == "commit 1 frame 0 map#north with zoomed; scroll frame 0 to 0,0"
+}
