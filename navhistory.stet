@@ -7,7 +7,7 @@ part navigation, traveling, terms, proofs/steps
 // `must not panic` would also need a limit on each counter.
 must only panic explicitly
 
-import ./core/address { is_fragment_link }
+import ./core/address { is_fragment_link, is_same_resource }
 import ./core/frames { Frames, below_has_gone, has_no_repeats, main_id, stay_recorded }
 import ./core/history { EntryFrame, History }
 import ./core/instructions {

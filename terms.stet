@@ -182,9 +182,9 @@ spec fn Page.keeps_wishes(self, before: Page, out: [Instruction]) -> Bool {
 
 // ## Committing
 
-// Whether each commit in the reply is for a ticket that was open in `before`, and past any
-// question. That ticket has now ended, along with all the frames below its own and all their
-// tickets.
+// Whether each commit in the reply is for a ticket that was open in `before` and past any question,
+// at the address that it fetched. That ticket has now ended, along with all the frames below its
+// own and all their tickets.
 spec fn Page.commits_only_live(self, before: Page, out: [Instruction]) -> Bool {
   every to in commits(out) {
     @has_committed(before, to) and every id, _ in before.frames.by_id {
@@ -197,6 +197,7 @@ spec fn Page.has_committed(self, before: Page, to: Commit) -> Bool {
   before.requests.open.get(to.ticket) is some(request)
     and request.frame == to.frame
     and request.stage is not :asking
+    and is_same_resource(to.url, request.url)
     and not @is_open(to.ticket)
     and @frames.holds_nothing(to.frame)
 }

@@ -40,10 +40,13 @@ type Engine {
   paths: Map<FrameId, Text> = Map.of_pairs([(main_frame, "")]),
   open: Map<Ticket, (Text, Waiting)> = Map(),
   closed: List<Ticket> = [Ticket(0)],
+  fetched: Map<Ticket, Text> = Map(),
   heard: List<Said> = [],
 }
 
 fn Engine.step(edit self, step: Step) {
+  was_open = copy @open
+  was_at = @addresses(@page.position())
   if step.event is :answer | :redirect | :respond | :lose {
     @report_on_ticket(step)
   } else if step.event is not :go and step.pick % 11 == 10 {
@@ -57,6 +60,15 @@ fn Engine.step(edit self, step: Step) {
     expect @open.any((_, open) => open.1 is :for_response)
   }
 
+  // Nor does a ticket outlast its frame's address, unless the document's own script changed that.
+  // Its response would be shown in an entry that it wasn't meant for.
+  if step.event is not :push_state | :replace_state {
+    is_at = @addresses(@page.position())
+    for ticket, (path, _) in was_open {
+      if @open.has(ticket) { expect resource(is_at[path]) == resource(was_at[path]) }
+    }
+  }
+
   for said in @heard + @model.said {
     expect order_down_to(said.path, @heard) == order_down_to(said.path, @model.said)
   }
@@ -64,8 +76,12 @@ fn Engine.step(edit self, step: Step) {
   @heard.clear()
   @model.said.clear()
   expect @page.position() == @model.position and @page.length() == @model.entries.size
-  for index in 0..@page.length() { @compare_entry(index) }
+  for index, entry in @model.entries {
+    expect @addresses(index) == Map.of_pairs(entry.map((path, shown) => (path, shown.url)))
+  }
 }
+
+fn resource(url: Str) -> Text { url.cut('#').0 }
 
 // The engine carries out a reply in order, so this keeps the order of all that's said to a frame
 // and those above it. No rule orders frames that are side by side, or aborts that come in a row.
@@ -115,7 +131,8 @@ fn Engine.frame_at(self, path: Str) -> FrameId {
   @paths.filter((_, other) => other == path).keys().last() else panic("it was created")
 }
 
-fn Engine.compare_entry(self, index: Int) {
+// The address of each frame in one of the page's entries, by its path.
+fn Engine.addresses(self, index: Int) -> Map<Text, Text> {
   var paths = List<Text>(), urls_by_path = Map<Text, Text>()
   for frame in @page.entry(index) {
     above = if frame.parent is some(at) { paths[at] } else { "" }
@@ -124,7 +141,7 @@ fn Engine.compare_entry(self, index: Int) {
     paths.push(path)
   }
 
-  expect urls_by_path == Map.of_pairs(@model.entries[index].map((path, shown) => (path, shown.url)))
+  urls_by_path
 }
 
 fn name_in(step: Step) -> Text {
@@ -226,6 +243,7 @@ fn Engine.obey(edit self, out: [Instruction], asker: Str) {
     match instruction {
       :load(load) => {
         @begin(load.ticket, @paths[load.frame], :for_response)
+        @fetched[load.ticket] = load.url.utf8_lossy()
         @hear(load.frame, "load {load.url.utf8_lossy()}")
       }
       :ask_before_leaving(question) => {
@@ -239,6 +257,7 @@ fn Engine.obey(edit self, out: [Instruction], asker: Str) {
       }
       :commit(to) => {
         expect @open.get(to.ticket) == (@paths[to.frame], :for_commit)
+        expect resource(to.url.utf8_lossy()) == resource(@fetched[to.ticket])
         @close(to.ticket)
 
         // The frames in the old document are gone now, so their tickets have to be over already.
