@@ -7,11 +7,16 @@
   failed departure leaves the history as it was, so here the frames change together or not at all.
   The engine holds each response until it's told to `commit` it, which is an instruction that
   SPEC.md doesn't list. Browsers show each frame as it arrives.
+- **May Back restart the load of a frame that's still empty, if only its address differs?** Say that
+  it's being restored to /item/2, and Back goes to where the same document was at /item/1. Here it
+  loads /item/1, since it has no document to reload. Read strictly, SPEC.md allows no load there, but
+  then the superseded response for /item/2 would be shown as /item/1.
 
 ## Rules that must always hold
-1. **No stale page.** A response to a navigation that was superseded never changes the page.
+1. **No stale page.** A response to a navigation that was superseded never changes the page, and
+   none is shown at an address that it wasn't fetched from, apart from the fragment.
 2. **No needless reload.** Going back or forward reloads only the frames whose documents differ
-   between the two entries.
+   between the two entries. An empty frame also loads if its address differs by more than a fragment.
 3. **No old future.** A new committed navigation removes all the forward entries, and they never
    come back.
 4. **No lost place.** A departure that's refused or fails leaves the history exactly as it was.
@@ -44,6 +49,8 @@
 - A script's navigation in a frame that has no document yet is that frame's first load, even if
   the frame was being restored to another address.
 - A reload or a `replaceState` isn't a new navigation, so it keeps the forward entries.
+- If a script changes a frame's address during a reload, by more than its fragment, the reload puts
+  back the address that it fetched, with no state. That's so even in an entry that `pushState` added.
 - A fragment link or a `pushState` commits at once, and asks nobody. The link aborts its frame's
   load, and `pushState` doesn't. During Back or Forward, `pushState` is like any script's navigation.
 - Addresses are compared byte by byte, so the engine has to resolve and normalize them.

@@ -75,10 +75,11 @@ navhistory.stet. proved.stet follows a link or a question across several.
   Back or Forward ends every ticket but frames' first loads. A frame's tickets also end when it or a
   frame above it is removed, or a frame above it commits. An answer, a redirect or a failure ends the
   ticket that was waiting for it. A ticket that has ended never counts again: a report on it changes
-  nothing, and no reply commits it.
+  nothing, and no reply commits it. A commit has the address that its ticket fetched, apart from the
+  fragment.
 - **No needless reload.** Back or Forward starts loads only in frames whose documents differ between
-  the two entries, whether at once, or after its question, a response or a frame's removal. A
-  redirect loads only its own frame.
+  the two entries, and in empty ones whose addresses do, whether at once, or after its question, a
+  response or a frame's removal. A redirect loads only its own frame.
 - **No old future.** No forward entry is left once a link or a script commits a new document in place
   of another, jumps to a fragment or calls `pushState`, and no frame keeps a visit from beyond the
   last entry. That's so after a question and any number of redirects.
@@ -90,11 +91,12 @@ navhistory.stet. proved.stet follows a link or a question across several.
   ticket but a yes lets it go on, and after a no every document stays. A document's wish lasts until
   it's withdrawn or the document goes. One that only starts to wish it later isn't asked (NOTES.md).
 - **Back means back.** Back or Forward loads the entry's address in every frame whose document
-  differs, unless a frame above it differs too. Once those that show a document have their responses,
-  the page is at that entry. Each of them, and each frame that moves within its document, is told the
-  address, state and scroll position that the history has, unless it was redirected elsewhere. A
-  frame that's created again loads what the history has for it. A scroll or a `replaceState` changes
-  just the current visit, and a new entry leaves the earlier ones as they were.
+  differs, and every empty one whose address does, unless a document above it differs too. Once those
+  that show a document have their responses, the page is at that entry. Each of them, and each frame
+  that moves within its document, is told the address, state and scroll position that the history
+  has, unless its response is from another address. A frame that's created again loads what the
+  history has for it. A scroll or a `replaceState` changes just the current visit, and a new entry
+  leaves the earlier ones as they were.
 - **No half-done call.** A call that's turned down changes nothing, and each call is turned down
   exactly when one of the problems that `navhistory.h` lists applies to it.
 - **No failed lookup.** Every frame, ticket, entry and stored visit that the library looks up exists,
@@ -109,7 +111,7 @@ navhistory.stet. proved.stet follows a link or a question across several.
   is left hanging, and that it moves no frame that it needn't.
 - That the engine is sent an `abort` for each ticket that the library ends, that a navigation leaves
   other frames' loads alone, and the order of the instructions in a reply.
-- What counts as a fragment link, and which problem a call that's turned down returns.
+- What counts as an address's fragment, and which problem a call that's turned down returns.
 - That old entries are freed, and that every call returns.
 
 Apart from the freeing, these and the rules above are compared with a plain model, over random

@@ -163,6 +163,7 @@ fn Page.commit(edit self, ticket: Ticket, edit out: List<Instruction>) {
 
   spec request_was = (old @requests.open)[ticket]
   claim commits(out) == commits(old out) + [@commit_of(ticket, request_was.frame)]
+  claim is_same_resource(@current_visit(request_was.frame).url, request_was.url)
   claim loaded_frames(out) == loaded_frames(old out)
   claim not @is_open(ticket) and every other: Ticket {
     other == ticket or @requests.open.get(other) == (old @requests.open).get(other)
@@ -184,10 +185,15 @@ fn Page.commit(edit self, ticket: Ticket, edit out: List<Instruction>) {
     document = @history.new_document()
     prove document != (old self).current_visit(request.frame).document
     @record(request.frame, request.purpose, Visit { document, url: request.url })
+  } else if not is_same_resource(@current_visit(request.frame).url, request.url) {
+    // A script changed the address during a reload, but the response is for the one before.
+    @overwrite(request.frame, Visit {
+      ..@current_visit(request.frame),
+      url: request.url,
+      state: [],
+    })
   }
 
-  // The frame may have moved within the document while that was loading, so this isn't always the
-  // address that was fetched.
   visit = @current_visit(request.frame)
   out.push(:commit(Commit { ticket, frame: request.frame, url: visit.url, state: visit.state }))
   spec recorded = self

@@ -215,6 +215,12 @@ spec fn is_return(request: Request) -> Bool {
   request.purpose is not :new_entry | :replacement and request.recorded_url == request.url
 }
 
+// What a return makes of a visit. A script may have changed its address since the load began.
+spec fn as_fetched(visit: Visit, request: Request) -> Visit {
+  if is_same_resource(visit.url, request.url) { return visit }
+  Visit { ..visit, url: request.url, state: [] }
+}
+
 // Whether the history has taken in a response. Only a new entry moves the position, and only a new
 // navigation or a redirect gives the visit another document.
 spec fn Page.has_recorded(self, before: Page, request: Request) -> Bool {
@@ -230,7 +236,7 @@ spec fn Page.has_recorded(self, before: Page, request: Request) -> Bool {
       })
     and (request.purpose is not :new_entry or @has_added_entry(before))
     and if is_return(request) {
-      visit == Visit { ..was, scroll: was.scroll else Scroll { x: 0, y: 0 } }
+      visit == Visit { ..as_fetched(was, request), scroll: was.scroll else Scroll { x: 0, y: 0 } }
     } else {
       visit.url == request.url and visit.state.is_empty() and visit.document != was.document
     }
@@ -243,7 +249,8 @@ spec fn tells_to_show(out: [Instruction], ticket: Ticket, request: Request, visi
     return out.has(:commit(Commit { ticket, frame, url: request.url, state: [] }))
   }
 
-  out.has(:commit(Commit { ticket, frame, url: visit.url, state: visit.state }))
+  shown = as_fetched(visit, request)
+  out.has(:commit(Commit { ticket, frame, url: shown.url, state: shown.state }))
     and tells_to_scroll(out, frame, visit)
 }
 
@@ -282,9 +289,10 @@ spec fn Page.is_being_left(self, frame: FrameId) -> Bool {
   }
 }
 
-// Whether these instructions load only frames whose documents differ between here and `entry`.
+// Whether these instructions load only frames whose documents differ between here and `entry`, and
+// empty ones whose addresses do.
 spec fn Page.needs_all_loads(self, out: [Instruction], entry: Size) -> Bool {
-  every frame in loaded_frames(out) { traversal.differs(@history, @frames, frame, entry) }
+  every frame in loaded_frames(out) { traversal.needs_load(@history, @frames, frame, entry) }
 }
 
 // Whether a traversal that had no loads has started all that it needs, or arrived if it needs none.

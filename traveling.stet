@@ -179,8 +179,7 @@ fn Page.commit_each(
 
   claim loaded_frames(out) == loaded_frames(old out) and @has_only_committed(old self, frames)
   claim every to in commits(out) {
-    commits(old out).has(to)
-      or (frames.has(to.frame) and held.get(to.frame) == to.ticket and not @is_open(to.ticket))
+    commits(old out).has(to) or (frames.has(to.frame) and @has_committed(old self, to))
   }
 
   claim every frame in frames {
@@ -204,8 +203,7 @@ fn Page.commit_each(
     invariant every index in done..frames.size { @holds(held[frames[index]], frames[index]) }
     invariant loaded_frames(out) == loaded_frames(old out) and @has_only_committed(old self, frames)
     invariant every to in commits(out) {
-      commits(old out).has(to)
-        or (frames.has(to.frame) and held.get(to.frame) == to.ticket and not @is_open(to.ticket))
+      commits(old out).has(to) or (frames.has(to.frame) and @has_committed(old self, to))
     }
 
     invariant every earlier in frames[..done] {

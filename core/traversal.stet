@@ -2,6 +2,7 @@
 
 part proofs/traversal
 
+import ./address { is_same_resource }
 import ./frames { Frames, has_no_repeats, main_id }
 import ./history { History }
 import ./instructions { FrameId }
@@ -54,11 +55,11 @@ pub fn plan(history: History, frames: Frames, destination: Size) -> Plan {
     prove differs(history, frames, id, destination) == (here.document != there.document)
     if here.document == there.document {
       ids.append(frames.children(id))
-      if frame.is_empty or history.is_same_visit(frame.track, history.position, destination) {
-        continue
+      if frame.is_empty {
+        if not is_same_resource(here.url, there.url) { found.refilling.push(id) }
+      } else if not history.is_same_visit(frame.track, history.position, destination) {
+        found.moving.push(id)
       }
-
-      found.moving.push(id)
     } else if frame.is_empty {
       found.refilling.push(id)
     } else {
@@ -91,6 +92,19 @@ pub spec fn differs(history: History, frames: Frames, id: FrameId, entry: Size) 
   history.document_at(track, entry) != history.document_at(track, history.position)
 }
 
+// Whether a frame can't get to `entry` without a load. An empty one has no document to move within,
+// so any other address needs one.
+pub spec fn needs_load(history: History, frames: Frames, id: FrameId, entry: Size) -> Bool {
+  frame = frames.by_id.get(id) else return false
+  differs(history, frames, id, entry)
+    or (frame.is_empty
+      and history.has(frame.track)
+      and not is_same_resource(
+        history.current(frame.track).url,
+        history.visit(frame.track, entry).url,
+      ))
+}
+
 // Whether a frame is in `entry` too, because all the frames above it have the same documents there.
 pub spec fn is_reached(history: History, frames: Frames, id: FrameId, entry: Size) -> Bool {
   decreases Int(id)
@@ -109,7 +123,7 @@ pub spec fn has_to_leave(history: History, frames: Frames, id: FrameId, entry: S
 
 pub spec fn has_to_refill(history: History, frames: Frames, id: FrameId, entry: Size) -> Bool {
   is_reached(history, frames, id, entry)
-    and differs(history, frames, id, entry)
+    and needs_load(history, frames, id, entry)
     and frames.by_id[id].is_empty
 }
 

@@ -35,6 +35,7 @@ spec fn Page.holds(self, ticket: Ticket, frame: FrameId) -> Bool {
   @requests.open.get(ticket) is some(request)
     and request.frame == frame
     and request.purpose is :traversal(_)
+    and request.stage is :held
     and @frames.holds_nothing(frame)
 }
 

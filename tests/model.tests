@@ -32,6 +32,8 @@ pub fn Model.new(url: Str) -> Model {
 
 pub fn Model.paths(self) -> List<Text> { @live.keys() }
 
+fn resource(url: Str) -> Text { url.cut('#').0 }
+
 fn parent_of(path: Str) -> Text { path[..path.size - 1] }
 
 pub fn Model.create(edit self, path: Str, url: Str) {
@@ -71,7 +73,7 @@ pub fn Model.link(edit self, path: Str, url: Str, replaces: Bool) {
   @stop_traveling()
   now = @now(path)
   kind: Kind = if replaces or url == now.url { :replace } else { :add }
-  if not @live[path].is_empty and url.has('#') and url.cut('#').0 == now.url.cut('#').0 {
+  if not @live[path].is_empty and url.has('#') and resource(url) == resource(now.url) {
     @abort((other, _) => other == path)
     shown = @fresh(url)
     @write(path, kind, Shown { ..shown, document: now.document, scroll: now.scroll })
@@ -238,6 +240,12 @@ fn Model.try_to_arrive(edit self) {
       @say(path, "move {now.url} {now.state}")
       @restore_scroll(path)
     }
+
+    if live.is_empty
+        and now.document == before[path].document
+        and resource(now.url) != resource(before[path].url) {
+      @start(path, @job_for(path, entry, :first))
+    }
   }
 
   for path in differing {
@@ -253,6 +261,8 @@ fn Model.commit(edit self, path: Str) {
   if job.recorded != job.url {
     shown = @fresh(job.url)
     @write(path, job.kind, shown)
+  } else if resource(@now(path).url) != resource(job.url) {
+    @overwrite(path, Shown { ..@now(path), url: job.url, state: "" })
   }
 
   @say(path, "commit {@now(path).url} {@now(path).state}")
