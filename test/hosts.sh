@@ -23,3 +23,6 @@ diff hosts/cpp/demo.txt dist/demo.txt
 
 build large -O2
 dist/large
+
+build growth -O2
+dist/growth
