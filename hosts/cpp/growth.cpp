@@ -1,6 +1,7 @@
 // Checks that a session takes about as long at the end of a long history as of a short one.
 #include <ctime>
 #include <iostream>
+#include <random>
 #include <string>
 
 #include "navhistory.hpp"
@@ -34,6 +35,50 @@ static void replace_a_page_with_a_frame(Page &page) {
   }
 }
 
+// Makes every kind of report, in any order. Some are turned down, and some are about ended tickets.
+static void any_reports(Page &page) {
+  std::mt19937 draw(1);
+  Frame side = embed(page);
+  Ticket ticket{};
+  auto note = [&](const Reply &reply) {
+    for (const Instruction &next : reply) {
+      if (next.kind == navhistory_Instruction_load) ticket = Ticket{next.load.ticket};
+      if (next.kind == navhistory_Instruction_ask_before_leaving) {
+        ticket = Ticket{next.ask_before_leaving.ticket};
+      }
+    }
+  };
+
+  const char *urls[] = {"/a", "/b", "/c", "/a#1"};
+  for (int i = 0; i < 100000; i++) {
+    Frame frame = draw() % 2 ? main_frame : side;
+    const char *url = urls[draw() % 4];
+    switch (draw() % 20) {
+      case 0: {
+        auto [made, reply] = page.frame_created(main_frame, "side", url);
+        if (!reply.problem()) side = made;
+        note(reply);
+        break;
+      }
+      case 1: note(page.frame_removed(frame)); break;
+      case 2: page.scrolled(frame, 0, i); break;
+      case 3: page.set_asks_before_leaving(frame, draw() % 4 == 0); break;
+      case 4: note(page.link_clicked(frame, url)); break;
+      case 5: note(page.script_navigated(frame, url, Handling::push)); break;
+      case 6: note(page.script_navigated(frame, url, Handling::replace)); break;
+      case 7: note(page.state_pushed(frame, url, "state")); break;
+      case 8: page.state_replaced(frame, url, "state"); break;
+      case 9: note(page.reload(frame)); break;
+      case 10: note(page.go(int(draw() % 4) - 2)); break;
+      case 11: note(page.answered(ticket, draw() % 4 > 0)); break;
+      case 12: note(page.redirected(ticket, url)); break;
+      case 13: note(page.load_failed(ticket)); break;
+      case 14: page.entry(page.position()); break;
+      default: note(page.response_arrived(ticket));
+    }
+  }
+}
+
 // The processor time of a session that follows this many entries, each of which had a frame.
 static double seconds_after(int entries, void (*session)(Page &)) {
   Page page("/");
@@ -58,5 +103,6 @@ static bool is_steady(const char *name, void (*session)(Page &)) {
 int main() {
   bool passes = is_steady("Back and then a link", back_and_link);
   passes &= is_steady("replacing a page that has a frame", replace_a_page_with_a_frame);
+  passes &= is_steady("reports of every kind", any_reports);
   return passes ? 0 : 1;
 }
