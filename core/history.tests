@@ -1,3 +1,5 @@
+import random
+
 fn History.open(edit self, id: TrackId, url: [u8]) {
   @remove_forward_entries()
   document = @new_document()
@@ -82,4 +84,58 @@ test "a forgotten frame leaves every entry, with the frames inside it" {
   var history = sample()
   history.forget_frame(history.current(main_track).document, "side")
   expect history.summary() == "a b b" and history.tracks.size == 1
+}
+
+// The tracks of the frames in the current entry, each with the document that holds it and its name.
+fn History.on_show(self) -> List<(TrackId, DocumentId?, Name)> {
+  var found: List<(TrackId, DocumentId?, Name)> = [(main_track, none, [])], done = 0
+  while copy found.get(done) is some((id, _, _)) {
+    done += 1
+    document = @current(id).document
+    children = @embedded.get(document) else continue
+    for name, child in children { found.push((child, document, name)) }
+  }
+
+  found
+}
+
+// Whether the history keeps just what some entry could show, by a walk from the main frame's track.
+fn History.keeps_only_what_is_used(self) -> Bool {
+  var ids: List<TrackId> = [main_track], documents = Set<DocumentId>()
+  var done = 0
+  while copy ids.get(done) is some(id) {
+    done += 1
+    for entry in 0..@size {
+      document = @visit(id, entry).document
+      if documents.has(document) { continue }
+      documents.add(document)
+      if @embedded.get(document) is some(children) { ids.append(children.values()) }
+    }
+  }
+
+  ids.size == @tracks.size and documents.has_all(Set.of(@embedded.keys()))
+}
+
+test "nothing is kept that no entry could show" (seed: u32) {
+  var rng = random.new(seed), history = History.new("a")
+  for _ in 0..100 {
+    frames = history.on_show()
+    (id, parent, name) = frames[rng.below(frames.size)]
+    match rng.below(9) {
+      0 | 1 => history.open(id, "link")
+      2 | 3 => {
+        history.remove_forward_entries()
+        history.add(id, copy history.current(id))
+      }
+      4 => {
+        document = history.new_document()
+        history.set(id, Visit { document, url: "replacement" })
+      }
+      5 | 6 => _ = history.frame(id, "{rng.below(2)}", "frame")
+      7 => history.go_to(max(history.size - 1 - rng.below(5), 0))
+      else => if parent is some(document) { history.forget_frame(document, name) }
+    }
+
+    expect history.keeps_only_what_is_used()
+  }
 }
