@@ -228,10 +228,7 @@ pub fn History.remove_forward_entries(edit self) {
 
   if @size == @position + 1 { return }
   var unused = List<DocumentId>()
-  for _, edit track in @tracks {
-    unused.append(track.documents_only_after(@position))
-    track.cut_after(@position)
-  }
+  for _, edit track in @tracks { unused.append(track.cut_after(@position)) }
 
   @size = @position + 1
   @forget_documents(unused)
@@ -265,7 +262,7 @@ pub fn History.forget_frame(edit self, parent: DocumentId, name: [u8]) {
   edit children = @embedded[parent]
   id = children[name]
   children.retain((_, other) => other != id)
-  documents = @tracks[id].documents_from(0)
+  documents = @tracks[id].documents()
   @tracks.swap_remove(id)
   @forget_documents(documents)
 }
@@ -286,7 +283,7 @@ fn History.forget_documents(edit self, take documents: List<DocumentId>) {
       invariant every unused in documents { @is_unused(unused) }
       invariant @keeps_tracks(old self, none) and @keeps_frames(old self, none)
 
-      documents.append(@tracks[id].documents_from(0))
+      documents.append(@tracks[id].documents())
       @tracks.swap_remove(id)
     }
   }

@@ -22,10 +22,18 @@ pub data Visit {
 // A visit, and the first entry that it's part of.
 data Span { from: Size, visit: Visit }
 
-pub type Track { spans: List<Span> }
+pub type Track {
+  spans: List<Span>,
+  // How many visits each document has, which saves a search for one.
+  counts: Map<DocumentId, Size>,
+}
   claim @spans.size > 0 and @spans[0].from == 0
   claim every i in 0..@spans.size {
     every j in 0..i { @spans[j].from < @spans[i].from }
+  }
+
+  claim every document: DocumentId {
+    (@counts.get(document) else 0) == @spans.count(span => span.visit.document == document)
   }
 
 // The first visit covers every entry, so a frame that's created late is also in the earlier entries
@@ -34,18 +42,13 @@ pub fn Track.new(take first: Visit) -> Track {
   claim every document: DocumentId { result.shows(document) == (document == first.document) }
   claim every entry: Size { result.at(entry) == first }
 
-  Track { spans: [Span { from: 0, visit: first }] }
+  Track { counts: Map.of_pairs([(first.document, 1)]), spans: [Span { from: 0, visit: first }] }
 }
 
 // Whether any of the visits is to this document.
 pub spec fn Track.shows(self, document: DocumentId) -> Bool {
   opaque
   any span in @spans { span.visit.document == document }
-}
-
-pub spec fn Track.shows_by(self, entry: Size, document: DocumentId) -> Bool {
-  opaque
-  any span in @spans { span.from <= entry and span.visit.document == document }
 }
 
 fn Track.index_at(self, entry: Size) -> Size {
@@ -80,6 +83,12 @@ pub fn Track.set(edit self, entry: Size, take visit: Visit) {
   }
 
   index = @index_at(entry)
+  replaced = @spans[index].visit.document
+  if visit.document != replaced {
+    release(edit @counts, replaced)
+    @counts.get_or_insert(visit.document, 0) += 1
+  }
+
   @spans[index].visit = visit
 }
 
@@ -96,40 +105,56 @@ pub fn Track.add(edit self, entry: Size, take visit: Visit) {
     if @shows(document) { (old self).shows(document) or document == visit.document }
   }
 
+  @counts.get_or_insert(visit.document, 0) += 1
   @spans.push(Span { from: entry, visit })
 }
 
-// Removes the visits that begin after `entry`.
-pub fn Track.cut_after(edit self, entry: Size) {
+// Removes the visits that begin after `entry`, and returns the documents that now have none. One
+// may be listed several times.
+pub fn Track.cut_after(edit self, entry: Size) -> ignorable List<DocumentId> {
   claim @last_change() <= entry
   claim every any_entry: Size { @at(any_entry) == (old self).at(min(any_entry, entry)) }
   claim every document: DocumentId {
-    if @shows(document) {
-      (old self).shows(document) and (old self).shows_by(entry, document)
-    }
+    if @shows(document) { (old self).shows(document) }
   }
 
-  @spans.truncate(@index_at(entry) + 1)
+  claim every document in result { (old self).shows(document) and not @shows(document) }
+
+  kept = @index_at(entry) + 1
+  var documents = List<DocumentId>()
+  while @spans.size > kept {
+    invariant kept <= @spans.size <= old @spans.size and @spans == (old @spans)[..@spans.size]
+    invariant every document: DocumentId {
+      (@counts.get(document) else 0) == @spans.count(span => span.visit.document == document)
+    }
+
+    invariant every document in documents { (old self).shows(document) }
+
+    document = @spans.remove(@spans.size - 1).visit.document
+    release(edit @counts, document)
+    documents.push(document)
+  }
+
+  documents.filter(document => not @has_document(document))
 }
 
 pub fn Track.has_document(self, document: DocumentId) -> Bool {
   claim result == @shows(document)
 
-  @spans.any(span => span.visit.document == document)
+  (@counts.get(document) else 0) > 0
 }
 
-// The documents that are shown at `entry` or later. One may be listed several times.
-pub fn Track.documents_from(self, entry: Size) -> List<DocumentId> {
+// The document of each visit. One may be listed several times.
+pub fn Track.documents(self) -> List<DocumentId> {
   claim every document in result { @shows(document) }
 
-  @spans[@index_at(entry)..].map(span => span.visit.document)
+  @spans.map(span => span.visit.document)
 }
 
-// The documents that `cut_after(entry)` would leave without a visit.
-pub fn Track.documents_only_after(self, entry: Size) -> List<DocumentId> {
-  claim every document in result { @shows(document) and not @shows_by(entry, document) }
+// Counts one visit fewer to a document.
+fn release(edit counts: Map<DocumentId, Size>, document: DocumentId) {
+  proved require (counts.get(document) else 0) > 0
 
-  if @last_change() <= entry { return [] }
-  kept = Set.of(@spans[..@index_at(entry) + 1].map(span => span.visit.document))
-  @documents_from(entry).filter(document => not kept.has(document))
+  counts[document] -= 1
+  if counts[document] == 0 { counts.swap_remove(document) }
 }
