@@ -101,7 +101,7 @@ navhistory.stet. proved.stet follows a link or a question across several.
   exactly when one of the problems that `navhistory.h` lists applies to it.
 - **No failed lookup.** Every frame, ticket, entry and stored visit that the library looks up exists,
   so freeing old entries never takes what a live frame needs. No index is out of range, and no
-  arithmetic overflows, apart from four counters that go up by one.
+  arithmetic overflows, apart from five counters that go up by one.
 
 ## What's only tested
 
@@ -122,6 +122,8 @@ row, may come in any order. The C++ wrapper is tested under AddressSanitizer.
 Checked at run time: that memory doesn't run out, and that those counters don't overflow, which would
 take at least 2^56 calls. Either would abort the process.
 
-`hosts/cpp/large.cpp` builds a million entries in 1,000 frames in about 2.5 s and 130 MB, and nests
-frames 100,000 deep. Most reports scan the loads that are under way, so a session in which 10,000
-frames load at once takes about 1.6 s.
+`hosts/cpp/large.cpp` builds a million entries in 1,000 frames in about 4 s and 170 MB, and nests
+frames 100,000 deep. `growth.cpp` checks that reports take no longer after a long history than after a
+short one. Most reports do scan the loads that are under way, and a removal scans the other frames of
+its document, so a session in which 10,000 frames load at once takes about 1.6 s. A scroll copies its
+visit's state, which takes about 1 ms for 10 MB.

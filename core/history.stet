@@ -23,12 +23,20 @@ pub type History {
   pub readonly position: Size = 0,
   tracks: Map<TrackId, Track>,
   embedded: Map<DocumentId, Map<Name, TrackId>> = Map(),  // The frames of each document.
+  // Whose navigation each entry is. That track may be gone.
+  added_by: List<TrackId> = [main_track],
   last_id: Int = 0,
 }
   claim @position < @size
 
   // **No old future.** Nothing is left of an entry that was removed.
   claim every _, track in @tracks { track.last_change() < @size }
+
+  claim @added_by.size == @size and every id, track in @tracks {
+    every entry: Size {
+      if track.added(entry) { @added_by.get(entry) == id }
+    }
+  }
 
   claim @tracks.has(main_track) and @last_id >= 0
   claim every id, _ in @tracks { Int(id) <= @last_id }
@@ -138,6 +146,15 @@ pub spec fn History.agrees_with(self, before: History, last: Size) -> Bool {
   }
 }
 
+// Whether the entries up to this one are as they were in `before`, and no track has a new document.
+spec fn History.is_part_of(self, before: History) -> Bool {
+  @agrees_with(before, @position) and every id, track in @tracks {
+    every document: DocumentId {
+      if track.shows(document) { before.tracks[id].shows(document) }
+    }
+  }
+}
+
 // Lists the frames of an entry, each followed by the frames inside it.
 pub fn History.entry(self, entry: Size) -> List<EntryFrame> {
   var frames = List<EntryFrame>()
@@ -188,6 +205,7 @@ pub fn History.add(edit self, id: TrackId, take visit: Visit) {
 
   @size += 1
   @position += 1
+  @added_by.push(id)
   @tracks[id].add(@position, visit)
 }
 
@@ -226,11 +244,24 @@ pub fn History.remove_forward_entries(edit self) {
     if (old self).is_unused(document) { @is_unused(document) }
   }
 
-  if @size == @position + 1 { return }
-  var unused = List<DocumentId>()
-  for _, edit track in @tracks { unused.append(track.cut_after(@position)) }
+  while @size > @position + 1 {
+    invariant @position == old @position and @last_id == old @last_id
+    invariant @is_part_of(old self) and @keeps_frames(old self, none)
 
-  @size = @position + 1
+    @remove_last_entry()
+  }
+}
+
+fn History.remove_last_entry(edit self) {
+  proved require @size > @position + 1
+
+  claim @position == old @position and @size == old @size - 1
+  claim @is_part_of(old self) and @keeps_frames(old self, none)
+
+  @size -= 1
+  id = @added_by.remove(@size)
+  edit track = @tracks.get(id) else return
+  unused = track.cut_after(@size - 1)
   @forget_documents(unused)
 }
 

@@ -40,7 +40,7 @@ pub type Track {
 // of the document that holds it.
 pub fn Track.new(take first: Visit) -> Track {
   claim every document: DocumentId { result.shows(document) == (document == first.document) }
-  claim every entry: Size { result.at(entry) == first }
+  claim every entry: Size { result.at(entry) == first and not result.added(entry) }
 
   Track { counts: Map.of_pairs([(first.document, 1)]), spans: [Span { from: 0, visit: first }] }
 }
@@ -49,6 +49,12 @@ pub fn Track.new(take first: Visit) -> Track {
 pub spec fn Track.shows(self, document: DocumentId) -> Bool {
   opaque
   any span in @spans { span.visit.document == document }
+}
+
+// Whether this frame's navigation is what added the entry.
+pub spec fn Track.added(self, entry: Size) -> Bool {
+  opaque
+  entry > 0 and any span in @spans { span.from == entry }
 }
 
 fn Track.index_at(self, entry: Size) -> Size {
@@ -67,12 +73,17 @@ pub fn Track.at(self, entry: Size) -> read Visit {
 pub fn Track.is_same_visit(self, a: Size, b: Size) -> Bool { @index_at(a) == @index_at(b) }
 
 // The last entry at which this frame navigated.
-pub fn Track.last_change(self) -> Size { @spans[@spans.size - 1].from }
+pub fn Track.last_change(self) -> Size {
+  claim result == 0 or @added(result)
+
+  @spans[@spans.size - 1].from
+}
 
 // Changes the visit at `entry`, and so in all the entries that share it.
 pub fn Track.set(edit self, entry: Size, take visit: Visit) {
   claim @at(entry) == old visit
   claim @last_change() == (old self).last_change()
+  claim every other: Size { @added(other) == (old self).added(other) }
   claim every other: Size {
     @at(other)
       == if (old self).is_same_visit(entry, other) { old visit } else { (old self).at(other) }
@@ -97,6 +108,7 @@ pub fn Track.add(edit self, entry: Size, take visit: Visit) {
   require @last_change() < entry
 
   claim @last_change() == entry and @at(entry) == old visit
+  claim every other: Size { @added(other) == (other == entry or (old self).added(other)) }
   claim every earlier: Size {
     if earlier < entry { @at(earlier) == (old self).at(earlier) }
   }
@@ -113,6 +125,10 @@ pub fn Track.add(edit self, entry: Size, take visit: Visit) {
 // may be listed several times.
 pub fn Track.cut_after(edit self, entry: Size) -> ignorable List<DocumentId> {
   claim @last_change() <= entry
+  claim every other: Size {
+    @added(other) == (other <= entry and (old self).added(other))
+  }
+
   claim every any_entry: Size { @at(any_entry) == (old self).at(min(any_entry, entry)) }
   claim every document: DocumentId {
     if @shows(document) { (old self).shows(document) }
