@@ -95,8 +95,9 @@ navhistory.stet. proved.stet follows a link or a question across several.
   that show a document have their responses, the page is at that entry. Each of them, and each frame
   that moves within its document, is told the address, state and scroll position that the history
   has, unless its response is from another address. A frame that's created again loads what the
-  history has for it. A scroll or a `replaceState` changes just the current visit, and a new entry
-  leaves the earlier ones as they were.
+  history has for it. A scroll or a `replaceState` changes just the current visit, creating a frame
+  takes nothing from the history, and a new entry leaves the earlier ones as they were, with all their
+  frames.
 - **No half-done call.** A call that's turned down changes nothing, and each call is turned down
   exactly when one of the problems that `navhistory.h` lists applies to it.
 - **No failed lookup.** Every frame, ticket, entry and stored visit that the library looks up exists,

@@ -84,6 +84,7 @@ export fn Page.frame_created(edit self, parent: FrameId, name: [u8], url: [u8]) 
     == (not (old self).has_document(parent) or (old @frames).at(parent).children.has(name))
   claim if succeeds { commits(result.instructions).is_empty() }
   claim if succeeds { @frames.keeps_documents(old @frames, result.frame) }
+  claim @history.extends(old @history)
 
   // **Back means back.**
   spec known = (old @history).child((old self).current_visit(parent).document, name)
@@ -174,6 +175,7 @@ export fn Page.set_asks_before_leaving(edit self, frame: FrameId, asks: Bool) fa
   // **No lost work.**
   claim if succeeds { @frames.by_id.get(frame)?.asks_before_leaving == asks }
   claim @frames.keeps_documents(old @frames, frame)
+  claim @has_history_of(old self) and identical(@requests, old @requests)
 
   @check_has_document(frame)
   @frames.set_asks(frame, asks)

@@ -45,6 +45,7 @@ spec fn Page.has_relabeled(self, before: Page, frame: FrameId, visit: Visit) -> 
   @history.position == before.history.position
     and @history.size == before.history.size
     and @history.keeps_tracks(before.history, track)
+    and @history.keeps_frames(before.history, none)
     and every entry: Size {
       @visit_in(frame, entry)
         == if before.history.is_same_visit(track, before.history.position, entry) {

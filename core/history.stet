@@ -137,13 +137,29 @@ pub spec fn History.keeps_tracks(self, before: History, changed: TrackId?) -> Bo
   every id, track in @tracks { changed == id or before.tracks.get(id) == track }
 }
 
-// Whether each track that's still kept has the visits that it had in `before`, up to entry `last`.
+// Whether all that `before` had is still here, with no other entries and at the same position.
+pub spec fn History.extends(self, before: History) -> Bool {
+  @size == before.size
+    and @position == before.position
+    and @keeps_frames(before, none)
+    and every id, track in before.tracks { @tracks.get(id) == track }
+}
+
+// Whether the entries up to `last` are as they were in `before`. Each track that's still kept has
+// the same visits there, whose documents have the same frames, so no track that they need has gone.
 pub spec fn History.agrees_with(self, before: History, last: Size) -> Bool {
   every id, track in @tracks {
     before.tracks.has(id) and every entry: Size {
-      if entry <= last { track.at(entry) == before.tracks[id].at(entry) }
+      if entry <= last {
+        track.at(entry) == before.tracks[id].at(entry)
+          and @has_frames_of(before, track.at(entry).document)
+      }
     }
   }
+}
+
+spec fn History.has_frames_of(self, before: History, document: DocumentId) -> Bool {
+  identical(@embedded.get(document), before.embedded.get(document))
 }
 
 // Whether the entries up to this one are as they were in `before`, and no track has a new document.
@@ -268,8 +284,7 @@ fn History.remove_last_entry(edit self) {
 // Returns the track of the frame that has this name in a document. If the history doesn't know that
 // frame, its track begins at `url`.
 pub fn History.embed(edit self, parent: DocumentId, name: [u8], url: [u8]) -> TrackId {
-  claim @child(parent, name) == result and @keeps_frames(old self, none)
-  claim every id, track in old @tracks { @tracks.get(id) == track }
+  claim @child(parent, name) == result and @extends(old self)
   claim match (old self).child(parent, name) {
     some(known) => result == known and identical(self, old self)
     none => not (old self).has(result) and @current(result).url == url
@@ -303,14 +318,17 @@ fn History.forget_documents(edit self, take documents: List<DocumentId>) {
   proved require every document in documents { @is_unused(document) }
 
   claim @keeps_tracks(old self, none) and @keeps_frames(old self, none)
+  claim every other: DocumentId { @is_unused(other) or @has_frames_of(old self, other) }
 
   while documents.pop() is some(document) {
+    invariant every other: DocumentId { @is_unused(other) or @has_frames_of(old self, other) }
     invariant every unused in documents { @is_unused(unused) }
     invariant @keeps_tracks(old self, none) and @keeps_frames(old self, none)
 
     children = @embedded.swap_remove(document) else continue
     for _, id in children {
       invariant every _, child in _rest { @tracks.has(child) }
+      invariant every other: DocumentId { @is_unused(other) or @has_frames_of(old self, other) }
       invariant every unused in documents { @is_unused(unused) }
       invariant @keeps_tracks(old self, none) and @keeps_frames(old self, none)
 
