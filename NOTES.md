@@ -11,6 +11,20 @@
   it's being restored to /item/2, and Back goes to where the same document was at /item/1. Here it
   loads /item/1, since it has no document to reload. Read strictly, SPEC.md allows no load there, but
   then the superseded response for /item/2 would be shown as /item/1.
+- **Should a no, or a late wish to be asked, stop a load that's already under way?** Here a departure
+  asks once, as it begins, and a no stops only that one. So a form that's filled in during a slow load
+  is lost unasked, and a load in another frame can take a document just after its user chose to stay.
+  The alternative is to ask again before a commit, and to have a no abort all that would take it.
+- **Should a replacement change earlier entries?** Entries that only another frame added share this
+  frame's visit, so here a replacement or a redirected return changes them all. After two links in a
+  frame, a link to the page's own address leaves three entries that are alike, and Back does nothing
+  twice. The alternative is to change only the current entry, so that Back finds the replaced page.
+- **Should an error page count as the document that it stands in for?** Here it does, since the engine
+  can't say that a response is one. So Back from it to another visit of that document only changes the
+  address. The alternative is a flag on `response_arrived` that makes it a new document.
+- **May a script's `history.forward()` cancel Back?** Here it can, since `go` doesn't know who called
+  it, so an engine has to filter those calls to keep a page from trapping its user. The alternative is
+  a call that names the script's frame, and is turned down like its other navigations.
 
 ## Rules that must always hold
 1. **No stale page.** A response to a navigation that was superseded never changes the page, and
@@ -20,8 +34,8 @@
 3. **No old future.** A new committed navigation removes all the forward entries, and they never
    come back.
 4. **No lost place.** A departure that's refused or fails leaves the history exactly as it was.
-5. **No lost work.** A document that wants to be asked before it's left is asked, and stays if the
-   answer is no.
+5. **No lost work.** A document that wants to be asked before it's left is asked, and that
+   departure stops if the answer is no.
 6. **Back means back.** Returning to an entry shows what each frame showed there, scrolled to where
    I left it.
 7. **No half-done call.** A call that's turned down changes nothing.
@@ -30,7 +44,10 @@
 
 ## Other rules
 - A frame's first document adds no entry and keeps the forward ones, or else going back to a page
-  with frames would lose them. It's in all the entries of the document that holds it.
+  with frames would lose them. It's in all the entries of the document that holds it. But a link that
+  targets an empty frame is like any other link, and the entry before it keeps the frame's source.
+- A first load that fails or is superseded isn't tried again by itself. So the frame stays empty if
+  the link that superseded it fails, or is aborted by Back.
 - A frame's loads go on until its parent's next document commits, since that may never happen.
 - When Back or Forward arrives, it aborts the loads inside all the documents that it leaves before
   it moves or commits any frame.
@@ -40,6 +57,8 @@
   in any frame aborts a Back or Forward. Going past either end, or by 0, interrupts nothing.
 - If a return to an entry is redirected, the entry takes the new address, as a new document that has
   none of the old one's frames.
+- A visit has one address, state and scroll position in all the entries that share it. So going back
+  over one frame's link doesn't scroll the other frames.
 - The history has no limit on its length.
 - A departure asks once, before it loads anything. A document that starts wanting to be asked after
   that isn't asked. What the departure superseded stays aborted, even if the answer is no.

@@ -88,8 +88,9 @@ navhistory.stet. proved.stet follows a link or a question across several.
   Forward while another's is still loading.
 - **No lost work.** A link, a script, a reload, Back or Forward first asks exactly the documents that
   it would then leave and that want to be asked, at any depth, and loads nothing. No report on that
-  ticket but a yes lets it go on, and after a no every document stays. A document's wish lasts until
-  it's withdrawn or the document goes. One that only starts to wish it later isn't asked (NOTES.md).
+  ticket but a yes lets it go on, and a no changes no document. A document's wish lasts until it's
+  withdrawn or the document goes. One that only starts to wish it later isn't asked, and a no doesn't
+  stop a load that's already under way in another frame (NOTES.md).
 - **Back means back.** Back or Forward loads the entry's address in every frame whose document
   differs, and every empty one whose address does, unless a document above it differs too. Once those
   that show a document have their responses, the page is at that entry. Each of them, and each frame
@@ -110,6 +111,7 @@ navhistory.stet. proved.stet follows a link or a question across several.
   that it still has the right visits at the end of a long session. Also what `entry` lists.
 - That a Back or Forward finishes when the frame that it waited for is removed, that no held response
   is left hanging, and that it moves no frame that it needn't.
+- That a frame goes only when it or one above it is removed, or one above it commits.
 - That the engine is sent an `abort` for each ticket that the library ends, that a navigation leaves
   other frames' loads alone, and the order of the instructions in a reply.
 - What counts as an address's fragment, and which problem a call that's turned down returns.
@@ -118,7 +120,8 @@ navhistory.stet. proved.stet follows a link or a question across several.
 Apart from the freeing, these and the rules above are compared with a plain model, over random
 sessions with late and repeated reports, and reports about frames that have gone. Each reply has to
 have the model's order for a frame and those above it. Frames that are side by side, and aborts in a
-row, may come in any order. The C++ wrapper is tested under AddressSanitizer.
+row, may come in any order. The freeing is checked on random histories, and the C++ wrapper is tested
+under AddressSanitizer.
 
 Checked at run time: that memory doesn't run out, and that those counters don't overflow, which would
 take at least 2^56 calls. Either would abort the process.

@@ -62,3 +62,19 @@ test "a document's wish to be asked can be withdrawn, and ends with it" {
 
   expect page.link_clicked(main_frame, "b") is [:load(_)]
 }
+
+test "a no stops its own departure, and not one that's already loading in another frame" {
+  var page = page_with_form()
+  _ = page.link_clicked(form, "thanks")
+  expect told(page.answered(Ticket(4), true)) == "load 5 frame 2 thanks"
+  expect told(page.link_clicked(main_frame, "b")) == "ask 6 frames [2]"
+  expect page.answered(Ticket(6), false).is_empty()
+  expect told(page.response_arrived(Ticket(5))) == "commit 5 frame 2 thanks"
+}
+
+test "a document that starts wanting to be asked during a load isn't asked" {
+  var page = Page.new("a")
+  _ = page.link_clicked(main_frame, "b")
+  page.set_asks_before_leaving(main_frame, true)
+  expect told(page.response_arrived(Ticket(1))) == "commit 1 frame 0 b"
+}

@@ -68,3 +68,27 @@ test "a frame that can't be made or removed is turned down" {
   expect page.frame_removed(main_frame) fails :main_frame_stays
   expect entries(page) == "[a+x]"
 }
+
+test "a link in an empty frame adds an entry, and the one before keeps the frame's source" {
+  var page = Page.new("a")
+  side = page.frame_created(main_frame, "side", "x").frame
+  open(edit page, side, "y")
+  expect entries(page) == "a+x [a+y]"
+}
+
+test "a frame stays empty if Back aborts the link that superseded its first load" {
+  var page = Page.new("a")
+  open(edit page, main_frame, "a#1")
+  side = page.frame_created(main_frame, "side", "x").frame
+  expect told(page.link_clicked(side, "y")) == "abort 1; load 2 frame 1 y"
+  expect told(page.go(-1)) == "abort 2; move frame 0 a; scroll frame 0 to 0,0"
+}
+
+test "replacing a visit changes all the entries that share it" {
+  var page = Page.new("a")
+  side = embed(edit page, main_frame, "side", "x")
+  open(edit page, side, "y")
+  open(edit page, main_frame, "a")
+  expect entries(page) == "a [a]"
+  expect page.go(-1).is_empty()
+}

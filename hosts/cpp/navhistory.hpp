@@ -28,7 +28,7 @@ inline std::string_view view(const navhistory_U8List &bytes) {
 }
 
 // The list that a call returned, which is empty if the call was turned down. It doesn't refer to the
-// Page, so the engine may make further calls while it loops over one.
+// Page, so later calls leave it intact. But carry out a whole reply before reporting what it causes.
 template <typename List>
 class Result {
  public:
