@@ -123,7 +123,7 @@ pub fn Track.add(edit self, entry: Size, take visit: Visit) {
 
 // Removes the visits that begin after `entry`, and returns the documents that now have none. One
 // may be listed several times.
-pub fn Track.cut_after(edit self, entry: Size) -> ignorable List<DocumentId> {
+pub fn Track.cut_after(edit self, entry: Size) -> List<DocumentId> {
   claim @last_change() <= entry
   claim every other: Size {
     @added(other) == (other <= entry and (old self).added(other))

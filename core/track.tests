@@ -21,8 +21,14 @@ test "changing a visit changes every entry that shares it" {
 
 test "a cut keeps the visit that it falls in" {
   var track = sample()
-  track.cut_after(2)
+  expect track.cut_after(2).is_empty()
   expect urls(track) == "a a b b b"
-  track.cut_after(0)
+  expect track.cut_after(0).is_empty()
   expect urls(track) == "a a a a a"
+}
+
+test "a cut returns just the documents that it leaves without a visit" {
+  var track = sample()
+  track.set(2, Visit { document: DocumentId(2), url: "x" })
+  expect track.cut_after(1) == [DocumentId(2)]
 }
