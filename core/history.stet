@@ -264,8 +264,19 @@ pub fn History.remove_forward_entries(edit self) {
     invariant @position == old @position and @last_id == old @last_id
     invariant @is_part_of(old self) and @keeps_frames(old self, none)
 
+    spec before = self
     @remove_last_entry()
+
+    // The prover finds this by itself, but only by its longer search.
+    proof frames_stay_kept(old self, before, self)
   }
+}
+
+proof fn frames_stay_kept(first: History, second: History, third: History) {
+  require second.keeps_frames(first, none), third.keeps_frames(second, none)
+  require third.is_part_of(second)
+
+  claim third.keeps_frames(first, none)
 }
 
 fn History.remove_last_entry(edit self) {

@@ -140,10 +140,6 @@ pub fn Track.cut_after(edit self, entry: Size) -> List<DocumentId> {
   var documents = List<DocumentId>()
   while @spans.size > kept {
     invariant kept <= @spans.size <= old @spans.size and @spans == (old @spans)[..@spans.size]
-    invariant every document: DocumentId {
-      (@counts.get(document) else 0) == @spans.count(span => span.visit.document == document)
-    }
-
     invariant every document in documents { (old self).shows(document) }
 
     document = @spans.remove(@spans.size - 1).visit.document
