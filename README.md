@@ -114,7 +114,8 @@ navhistory.stet. proved.stet follows a link or a question across several.
 - That a frame goes only when it or one above it is removed, or one above it commits.
 - That the engine is sent an `abort` for each ticket that the library ends, that a navigation leaves
   other frames' loads alone, and the order of the instructions in a reply.
-- What counts as an address's fragment, and which problem a call that's turned down returns.
+- What counts as a fragment link, or as the same address apart from its fragment, and which problem a
+  call that's turned down returns.
 - That old entries are freed, and that every call returns.
 
 Apart from the freeing, these and the rules above are compared with a plain model, over random
