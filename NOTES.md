@@ -1,30 +1,13 @@
 # Notes
 
 ## Open questions
-- **Does `location.replace` remove the forward entries?** SPEC.md says that a new committed
-  navigation does, with no exception, so here it does. Browsers keep them.
-- **What if going back has to load several frames, and only some of them fail?** SPEC.md says that a
-  failed departure leaves the history as it was, so here the frames change together or not at all.
-  The engine holds each response until it's told to `commit` it, which is an instruction that
-  SPEC.md doesn't list. Browsers show each frame as it arrives.
-- **May Back restart the load of a frame that's still empty, if only its address differs?** Say that
-  it's being restored to /item/2, and Back goes to where the same document was at /item/1. Here it
-  loads /item/1, since it has no document to reload. Read strictly, SPEC.md allows no load there, but
-  then the superseded response for /item/2 would be shown as /item/1.
 - **Should a no, or a late wish to be asked, stop a load that's already under way?** Here a departure
   asks once, as it begins, and a no stops only that one. So a form that's filled in during a slow load
   is lost unasked, and a load in another frame can take a document just after its user chose to stay.
   The alternative is to ask again before a commit, and to have a no abort all that would take it.
-- **Should a replacement change earlier entries?** Entries that only another frame added share this
-  frame's visit, so here a replacement or a redirected return changes them all. After two links in a
-  frame, a link to the page's own address leaves three entries that are alike, and Back does nothing
-  twice. The alternative is to change only the current entry, so that Back finds the replaced page.
 - **Should an error page count as the document that it stands in for?** Here it does, since the engine
   can't say that a response is one. So Back from it to another visit of that document only changes the
   address. The alternative is a flag on `response_arrived` that makes it a new document.
-- **May a script's `history.forward()` cancel Back?** Here it can, since `go` doesn't know who called
-  it, so an engine has to filter those calls to keep a page from trapping its user. The alternative is
-  a call that names the script's frame, and is turned down like its other navigations.
 
 ## Rules that must always hold
 1. **No stale page.** A response to a navigation that was superseded never changes the page, and
@@ -43,6 +26,13 @@
    which would abort the engine's process.
 
 ## Other rules
+- `location.replace` removes the forward entries, like any new navigation. Browsers keep them.
+- The frames of one Back or Forward commit together or not at all, so the engine holds each response
+  until it's told to `commit` it. Browsers show each frame as it arrives.
+- Back or Forward restarts an empty frame's load if the entry has another address for it, even in the
+  same document. Otherwise the response for /item/2 would be shown as /item/1.
+- A replacement or a redirected return changes every entry that shares the visit. So after two links
+  in a frame, a link to the page's own address leaves three entries that are alike.
 - A frame's first document adds no entry and keeps the forward ones, or else going back to a page
   with frames would lose them. It's in all the entries of the document that holds it. But a link that
   targets an empty frame is like any other link, and the entry before it keeps the frame's source.

@@ -62,6 +62,8 @@ The engine has to:
 - carry out a reply's instructions in order, and queue any reports that they cause until it's done;
 - report nothing from a document that has been replaced, since its frame keeps the same id;
 - report every load that it gives up, as when Stop is pressed, by `load_failed`;
+- filter out a script's `history.forward()` during Back, since `go` doesn't know who called it, and a
+  page could otherwise trap its user;
 - use a `Page` from one thread at a time.
 
 [NOTES.md](NOTES.md) says who wins each kind of race, and where this differs from today's browsers.
