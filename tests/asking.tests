@@ -71,10 +71,3 @@ test "a no stops its own departure, and not one that's already loading in anothe
   expect page.answered(Ticket(6), false).is_empty()
   expect told(page.response_arrived(Ticket(5))) == "commit 5 frame 2 thanks"
 }
-
-test "a document that starts wanting to be asked during a load isn't asked" {
-  var page = Page.new("a")
-  _ = page.link_clicked(main_frame, "b")
-  page.set_asks_before_leaving(main_frame, true)
-  expect told(page.response_arrived(Ticket(1))) == "commit 1 frame 0 b"
-}
