@@ -6,23 +6,25 @@ import ../core/instructions { FrameId, Instruction, Ticket }
 import ../core/track { Scroll }
 import ../navhistory { Page, main_frame }
 import ./model { Model, Said }
+import ./user { User }
 
-table Event     | weight: Int {
-  create        | 8
-  remove        | 1
-  scroll        | 2
-  set_asks      | 1
-  link          | 6
-  assign        | 2
-  replace       | 1
-  reload        | 1
-  push_state    | 1
-  replace_state | 1
-  go            | 6
-  answer        | 4
-  redirect      | 2
-  respond       | 24
-  lose          | 1
+// How often each happens in a long session, and in one where many documents have unsaved work.
+table Event     | weight: Int | weight_with_work: Int {
+  create        | 8           | 8
+  remove        | 1           | 1
+  scroll        | 2           | 0
+  set_asks      | 1           | 12
+  link          | 6           | 6
+  assign        | 2           | 1
+  replace       | 1           | 1
+  reload        | 1           | 2
+  push_state    | 1           | 1
+  replace_state | 1           | 0
+  go            | 6           | 4
+  answer        | 4           | 18
+  redirect      | 2           | 2
+  respond       | 24          | 24
+  lose          | 1           | 1
 }
 
 // `pick` chooses the frame or the ticket, and `value` chooses everything else.
@@ -37,6 +39,8 @@ type Waiting = for_answer | for_response | for_commit
 type Engine {
   page: Page,
   model: Model,
+  user: User = User.new(),
+  last_traversal: Int = 0,  // The user's number for the latest Back or Forward.
   paths: Map<FrameId, Text> = Map.of_pairs([(main_frame, "")]),
   open: Map<Ticket, (Text, Waiting)> = Map(),
   closed: List<Ticket> = [Ticket(0)],
@@ -192,7 +196,17 @@ fn Engine.tell_page(edit self, frame: FrameId, step: Step) {
     :answer | :redirect | :respond | :lose => panic("those are about tickets")
   }
 
-  @obey(out, asker: if step.event is :go { "" } else { copy @paths[frame] })
+  if step.event is :set_asks { @user.set_work(@paths[frame], step.value % 3 > 0) }
+  if step.event is :remove { @user.forget_frame(@paths[frame]) }
+  if step.event is :go and delta_in(step) != 0 { @last_traversal = @user.begin_navigation() }
+
+  // A removal can let a traversal go on.
+  if step.event is :go | :remove {
+    @obey(out, @last_traversal, asker: "")
+  } else {
+    navigation = @user.begin_navigation()
+    @obey(out, navigation, asker: copy @paths[frame])
+  }
 }
 
 // One report in five is about a ticket that has ended. The model hears only the reports that count.
@@ -210,6 +224,7 @@ fn Engine.report_on_ticket(edit self, step: Step) {
       (:answer, :for_answer) => {
         @close(ticket)
         @model.answer(path, may_leave)
+        @user.answer(ticket, may_leave)
       }
       (:redirect, :for_response) => {
         @close(ticket)
@@ -234,12 +249,13 @@ fn Engine.report_on_ticket(edit self, step: Step) {
     else => @page.load_failed(ticket)
   }
 
-  @obey(out, asker: "")
+  @obey(out, @user.navigation(ticket), asker: "")
 }
 
 // `asker` is the frame whose navigation a question would be about.
-fn Engine.obey(edit self, out: [Instruction], asker: Str) {
+fn Engine.obey(edit self, out: [Instruction], navigation: Int, asker: Str) {
   for instruction in out {
+    @user.watch(instruction, navigation, @paths)
     match instruction {
       :load(load) => {
         @begin(load.ticket, @paths[load.frame], :for_response)
@@ -295,14 +311,23 @@ fn run(steps: [Step]) {
 test "a page agrees with the model" (steps: List<Step>) { run(steps) }
 
 // Generated lists seldom get as far as a deep tree with a long history.
-test "a page agrees with the model through a long session" (seed: u32) {
-  set_time_limit(120s)
+fn run_long(seed: u32, weight_of: fn(Event) -> Int) {
   var rng = random.new(seed), events = List<Event>(), steps = List<Step>()
-  for event in Event.all { events.grow_by(event.weight, event) }
+  for event in Event.all { events.grow_by(weight_of(event), event) }
   for _ in 0..400 {
     event = events[rng.below(events.size)]
     steps.push(Step { event, pick: u8(rng.below(256)), value: u8(rng.below(256)) })
   }
 
   run(steps)
+}
+
+test "a page agrees with the model through a long session" (seed: u32) {
+  set_time_limit(120s)
+  run_long(seed, event => event.weight)
+}
+
+test "no work is lost in a long session that has plenty" (seed: u32) {
+  set_time_limit(120s)
+  run_long(seed, event => event.weight_with_work)
 }

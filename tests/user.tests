@@ -1,0 +1,80 @@
+// **No lost work**, as the user sees it. This watches the questions, answers and commits of a
+// session, and knows nothing of the model or the library. Frames are known by the model's paths.
+
+import ../core/instructions { FrameId, Instruction, Ticket }
+
+// Each commit makes a new one, with a new number.
+data Document { number: Int, has_work: Bool = false }
+
+data Navigation {
+  has_loaded: Bool = false,
+  questions: Int = 0,
+  may_take: List<Int> = [],
+  may_take_all: Bool = false,
+}
+
+pub type User {
+  documents: Map<Text, Document> = Map.of_pairs([("", Document { number: 0 })]),
+  last_document: Int = 0,
+  navigations: List<Navigation> = [Navigation {}],
+  navigation_of: Map<Ticket, Int> = Map(),
+  asked_about: Map<Ticket, List<Int>> = Map(),
+}
+
+pub fn User.new() -> User { User {} }
+
+// Returns a number for the navigation.
+pub fn User.begin_navigation(edit self) -> Int {
+  @navigations.push(Navigation {})
+  @navigations.size - 1
+}
+
+// A ticket that was never issued belongs to a navigation that never began.
+pub fn User.navigation(self, ticket: Ticket) -> Int { @navigation_of.get(ticket) else 0 }
+
+pub fn User.set_work(edit self, path: Str, has_work: Bool) { @documents[path].has_work = has_work }
+
+pub fn User.forget_frame(edit self, path: Str) {
+  @documents.retain((other, _) => not other.starts_with(path))
+}
+
+pub fn User.answer(edit self, ticket: Ticket, may_leave: Bool) {
+  if not may_leave { return }
+  edit navigation = @navigations[@navigation_of[ticket]]
+  navigation.may_take.extend(@asked_about[ticket])
+  navigation.may_take_all = navigation.has_loaded
+}
+
+// Sees one instruction of the reply to a report about this navigation.
+pub fn User.watch(edit self, instruction: Instruction, number: Int, paths: Map<FrameId, Text>) {
+  match instruction {
+    :load(load) => {
+      @navigation_of[load.ticket] = number
+      @navigations[number].has_loaded = true
+    }
+    :ask_before_leaving(question) => {
+      asked = question.frames.map(frame => @documents[paths[frame]])
+      expect asked.all(document => @needs_yes(number, document))
+      @navigation_of[question.ticket] = number
+      @asked_about[question.ticket] = asked.map(document => document.number)
+      @navigations[number].questions += 1
+      expect @navigations[number].questions <= 2
+    }
+    :commit(to) => {
+      for path, document in @documents {
+        if not path.starts_with(paths[to.frame]) { continue }
+        expect not @needs_yes(@navigation_of[to.ticket], document)
+      }
+
+      @forget_frame(paths[to.frame])
+      @last_document += 1
+      @documents[paths[to.frame]] = Document { number: @last_document }
+    }
+    :abort(_) | :change_address(_) | :restore_scroll(_) => {}
+  }
+}
+
+fn User.needs_yes(self, number: Int, document: Document) -> Bool {
+  navigation = @navigations[number]
+  document.has_work and not navigation.may_take_all and not navigation.may_take.has(document.number)
+}
