@@ -1,10 +1,8 @@
 # Notes
 
 ## Open questions
-- **Should a no, or a late wish to be asked, stop a load that's already under way?** Here a departure
-  asks once, as it begins, and a no stops only that one. So a form that's filled in during a slow load
-  is lost unasked, and a load in another frame can take a document just after its user chose to stay.
-  The alternative is to ask again before a commit, and to have a no abort all that would take it.
+- **Should a no stop a load that's already under way?** Here it stops only its own navigation, so a
+  load in another frame can take a document just after its user chose to stay.
 - **Should an error page count as the document that it stands in for?** Here it does, since the engine
   can't say that a response is one. So Back from it to another visit of that document only changes the
   address. The alternative is a flag on `response_arrived` that makes it a new document.
@@ -17,8 +15,8 @@
 3. **No old future.** A new committed navigation removes all the forward entries, and they never
    come back.
 4. **No lost place.** A departure that's refused or fails leaves the history exactly as it was.
-5. **No lost work.** A document that wants to be asked before it's left is asked, and that
-   departure stops if the answer is no.
+5. **No lost work.** A document that wants to be asked when its replacement is ready is never left
+   without a yes to that navigation, and no navigation asks more than twice.
 6. **Back means back.** Returning to an entry shows what each frame showed there, scrolled to where
    I left it.
 7. **No half-done call.** A call that's turned down changes nothing.
@@ -50,8 +48,14 @@
 - A visit has one address, state and scroll position in all the entries that share it. So going back
   over one frame's link doesn't scroll the other frames.
 - The history has no limit on its length.
-- A departure asks once, before it loads anything. A document that starts wanting to be asked after
-  that isn't asked. What the departure superseded stays aborted, even if the answer is no.
+- A navigation asks as it begins, before it loads anything. What it superseded stays aborted, even if
+  the answer is no. A yes covers the documents that were asked about, for that navigation alone,
+  through any redirects. A frame's next document isn't covered, even if it's a reload.
+- If a response is ready to commit, and would take documents that want to be asked and aren't covered,
+  it stays held while a late question asks about just those. Back or Forward asks when its last
+  response has arrived. A yes covers all that the navigation takes, and a no aborts its responses.
+- Whatever ends a navigation aborts its question. Otherwise a question waits for its answer, even if
+  the documents that it's about have gone, or no longer want to be asked.
 - While Back or Forward is leaving a document, a script's navigation or a reload in it is turned
   down, so that it can't trap its user. In a frame that's staying, either one aborts the traversal.
 - A link or a script that names the frame's current address replaces its visit, and adds no entry.

@@ -8,6 +8,7 @@ part navigation, traveling, terms, proofs/steps
 must only panic explicitly
 
 import ./core/address { is_fragment_link, is_same_resource }
+import ./core/consent { Consent }
 import ./core/frames { Frames, below_has_gone, has_no_repeats, main_id, stay_recorded }
 import ./core/history { EntryFrame, History }
 import ./core/instructions {
@@ -43,7 +44,14 @@ pub type Handling =
 pub data NewFrame { frame: FrameId, instructions: List<Instruction> }
 
 // One tab: its frames, their joint history, and the navigations that are under way.
-pub type Page { history: History, frames: Frames, requests: Requests = Requests.new() }
+pub type Page {
+  history: History,
+  frames: Frames,
+  requests: Requests = Requests.new(),
+
+  // What the latest Back or Forward may take. Its tickets come and go with their frames.
+  traversal_consent: Consent = Consent {},
+}
   // **No failed lookup.** Whatever one part names is in another.
   claim @frames.are_recorded_in(@history)
   claim every _, request in @requests.open { can_serve(@history, @frames, request) }
@@ -168,7 +176,7 @@ export fn Page.scrolled(edit self, frame: FrameId, to: Scroll) fails Problem {
 }
 
 // Says whether the frame's document wants to be asked before it's left, as one with a beforeunload
-// handler does. That applies to departures that begin later, and ends with the document.
+// handler does. That applies to navigations that are under way too, and ends with the document.
 export fn Page.set_asks_before_leaving(edit self, frame: FrameId, asks: Bool) fails Problem {
   claim fails == not (old self).has_document(frame)
 
@@ -339,6 +347,7 @@ export fn Page.go(edit self, delta: Int) -> List<Instruction> fails Problem {
 
   var out = List<Instruction>()
   @requests.abort_where(request => request.purpose is not :first_document, edit out)
+  @traversal_consent = Consent {}
   entry = from + delta
   leaving = traversal.plan(@history, @frames, entry).leaving
   spec cleared = self
@@ -378,7 +387,17 @@ export fn Page.answered(edit self, ticket: Ticket, may_leave: Bool) -> List<Inst
   @requests.finish(ticket)
   spec finished = self
   spec purpose = request.purpose
-  if may_leave { @proceed(Request { ..request, stage: :loading }, edit out) }
+  if not may_leave {
+    @stay(request, edit out)
+  } else if request.purpose is :traversal(entry) {
+    @traversal_consent = request.consent
+    @advance_traversal(entry, edit out)
+  } else if request.response is some(response) {
+    @show(response, edit out)
+  } else {
+    @load(Request { ..request, stage: :loading }, edit out)
+  }
+
   proof if purpose is :traversal(entry) {
     sets_out_from_either(old self, finished, self, entry, out)
   }
@@ -468,14 +487,18 @@ export fn Page.response_arrived(edit self, ticket: Ticket) -> List<Instruction> 
   request = @requests.at_stage(ticket, :loading) else return []
 
   var out = List<Instruction>()
+  @requests.hold(ticket)
   if request.purpose is :traversal(entry) {
-    @requests.hold(ticket)
     spec holding = self
     @advance_traversal(entry, edit out)
     proof advances_from_either(old self, holding, self, ticket, entry, out)
   } else {
-    @end_inner_frames(request.frame, edit out)
-    @commit(ticket, edit out)
+    frames = request.consent.still_to_ask(@frames, [request.frame])
+    if frames.is_empty() {
+      @show(ticket, edit out)
+    } else {
+      @ask_late(Request { ..request, response: ticket }, frames, edit out)
+    }
   }
 
   proof commits_end_inner_frames(old self, self, out)
@@ -509,6 +532,10 @@ export fn Page.load_failed(edit self, ticket: Ticket) -> List<Instruction> {
   if request.stage is :asking { return [] }
 
   var out = List<Instruction>()
+  if request.stage is :held {
+    @requests.abort_where(other => other.response == ticket, edit out)
+  }
+
   @requests.finish(ticket)
   if request.purpose is :traversal(_) { @abort_traversal(edit out) }
   out

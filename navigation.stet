@@ -101,8 +101,21 @@ fn Page.depart(edit self, request: Request, leaving: [FrameId], edit out: List<I
   if frames.is_empty() { return @proceed(request, edit out) }
 
   prove @frames.has(frames[0]) and @has_to_ask(request, frames[0])
-  ticket = @requests.start(Request { ..request, stage: :asking }, edit out)
+  consent = Consent.about(@frames, frames, is_late: false)
+  ticket = @requests.start(Request { ..request, stage: :asking, consent }, edit out)
   out.push(:ask_before_leaving(Question { ticket, frames }))
+}
+
+// Asks about these frames' documents, while the navigation's responses stay held.
+fn Page.ask_late(edit self, request: Request, frames: [FrameId], edit out: List<Instruction>) {
+  consent = Consent.about(@frames, frames, is_late: true)
+  ticket = @requests.add(Request { ..request, stage: :asking, consent })
+  out.push(:ask_before_leaving(Question { ticket, frames }))
+}
+
+// Aborts the responses that were held for a question whose answer was no.
+fn Page.stay(edit self, question: Request, edit out: List<Instruction>) {
+  @requests.abort_where(request => request.is_part_of(question), edit out)
 }
 
 fn Page.proceed(edit self, request: Request, edit out: List<Instruction>) {
@@ -130,6 +143,12 @@ fn Page.load(edit self, request: Request, edit out: List<Instruction>) {
 
   ticket = @requests.start(request, edit out)
   out.push(:load(Load { ticket, frame: request.frame, url: request.url }))
+}
+
+// Commits a response that isn't part of a traversal.
+fn Page.show(edit self, ticket: Ticket, edit out: List<Instruction>) {
+  @end_inner_frames(@requests.open[ticket].frame, edit out)
+  @commit(ticket, edit out)
 }
 
 // Ends the frames in a document that's being left, and their tickets. A `commit` has to follow.
@@ -180,7 +199,7 @@ fn Page.commit(edit self, ticket: Ticket, edit out: List<Instruction>) {
   request = copy @requests.open[ticket]
   spec adds_entry = request.purpose is :new_entry
   @requests.finish(ticket)
-  @frames.show_new_document(request.frame)
+  @frames.show_new_document(request.frame, ticket)
   if request.purpose is :new_entry | :replacement or request.recorded_url != request.url {
     document = @history.new_document()
     prove document != (old self).current_visit(request.frame).document

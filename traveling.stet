@@ -1,8 +1,9 @@
-// The steps of going back or forward, once any question has been answered.
+// The steps of going back or forward, after any question that it asks as it begins.
 
 part of navhistory
 
-// Starts the loads that a traversal lacks, or finishes it once all their responses are held.
+// Starts the loads that a traversal lacks. Once all their responses are held, it finishes, unless
+// it has to ask first.
 fn Page.advance_traversal(edit self, entry: Size, edit out: List<Instruction>) {
   proved require @can_travel_to(entry)
 
@@ -23,11 +24,16 @@ fn Page.advance_traversal(edit self, entry: Size, edit out: List<Instruction>) {
   plan = traversal.plan(@history, @frames, entry)
   missing = plan.leaving.filter(frame => not held.has(frame))
   prove every id, _ in @frames.by_id { held.has(id) == @is_in_traversal(id) }
-  if missing.is_empty() {
+  if not missing.is_empty() {
+    prove @has_to_leave(missing[0], entry) and not @is_in_traversal(missing[0])
+    return @load_each(missing, entry, :traversal(entry), edit out)
+  }
+
+  frames = @traversal_consent.still_to_ask(@frames, plan.leaving)
+  if frames.is_empty() {
     @arrive(entry, plan, held, edit out)
   } else {
-    prove @has_to_leave(missing[0], entry) and not @is_in_traversal(missing[0])
-    @load_each(missing, entry, :traversal(entry), edit out)
+    @ask_late(@return_to(main_frame, entry, :traversal(entry)), frames, edit out)
   }
 }
 

@@ -3,7 +3,7 @@
 part proofs/frames
 
 import ./history { History, Name, TrackId, main_track }
-import ./instructions { FrameId }
+import ./instructions { FrameId, Ticket }
 
 pub const main_id = FrameId(0)
 
@@ -17,6 +17,9 @@ pub data Frame {
   // track's current visit.
   is_empty: Bool,
   asks_before_leaving: Bool = false,
+
+  // The last ticket to commit here, which tells this document from the next. It's 0 if none has.
+  response: Ticket = Ticket(0),
 }
 
 pub type Frames { pub readonly by_id: Map<FrameId, Frame>, last_id: Int = 0 }
@@ -98,10 +101,11 @@ pub spec fn Frames.are_recorded_in(self, history: History) -> Bool {
   every _, frame in @by_id { @has_record(history, frame) }
 }
 
-// Whether there's a frame with this id that's empty if `frame` is, and has its wish to be asked.
+// Whether there's a frame with this id that shows what `frame` does, and has its wish to be asked.
 pub spec fn Frames.has_document_of(self, id: FrameId, frame: Frame) -> Bool {
   @by_id.get(id) is some(own)
     and own.is_empty == frame.is_empty
+    and own.response == frame.response
     and own.asks_before_leaving == frame.asks_before_leaving
 }
 
@@ -293,10 +297,11 @@ pub fn Frames.remove_below(edit self, id: FrameId) {
   @by_id[id].children.clear()
 }
 
-pub fn Frames.show_new_document(edit self, id: FrameId) {
+pub fn Frames.show_new_document(edit self, id: FrameId, response: Ticket) {
   proved require @has(id)
 
   edit frame = @by_id[id]
   frame.is_empty = false
+  frame.response = response
   frame.asks_before_leaving = false
 }

@@ -2,6 +2,7 @@
 // here.
 
 import ./address { Address }
+import ./consent { Consent }
 import ./instructions { FrameId, Instruction, Ticket, commits, loaded_frames }
 
 pub type Purpose =
@@ -17,10 +18,10 @@ pub type Purpose =
   | traversal(Size)
 
 pub type Stage =
-  // Nothing loads until the question is answered. A traversal asks once, as the main frame.
+  // Nothing loads or commits until the question is answered. A traversal asks as the main frame.
   | asking
   | loading
-  // The response has arrived, and is waiting for the other parts of its traversal.
+  // The response has arrived, and is waiting for the other parts of its traversal, or an answer.
   | held
 
 pub data Request {
@@ -32,6 +33,18 @@ pub data Request {
   // For a return to a visit that's in the history, the address that it had. A load that ends at any
   // other address is a new document, which mustn't get that visit's frames.
   recorded_url: Address? = none,
+
+  // For a question, what a yes would give. For a load, what it has been given, unless it's part of
+  // a traversal, whose consent the Page keeps.
+  consent: Consent = Consent {},
+
+  // For a late question that isn't a traversal's, the ticket whose response is held for it.
+  response: Ticket? = none,
+}
+
+// Whether two requests that are open together belong to one navigation.
+pub fn Request.is_part_of(self, other: Request) -> Bool {
+  @frame == other.frame or (@purpose is :traversal(_) and other.purpose is :traversal(_))
 }
 
 pub type Requests {
@@ -40,16 +53,21 @@ pub type Requests {
 }
   claim every ticket, _ in @open { Int(ticket) <= @issued }
 
-  // **No stale page.** A frame waits for one thing at a time, and a closed ticket stays closed.
+  // **No stale page.** A frame has one navigation at a time, and a closed ticket stays closed.
   claim every a, first in @open {
-    every b, second in @open { a == b or first.frame != second.frame }
+    every b, second in @open {
+      a == b or first.frame != second.frame or go_together(first, second)
+    }
   }
+
+  // A late question never outlasts its response.
+  claim every _, question in @open { @has_response_of(question) }
 
   // Only frames' first loads go on during a traversal, so nothing can remove the entry it's going
   // to.
   claim every _, request in @open { @admits(request.purpose) }
 
-  // A traversal that's asking has nothing else under way.
+  // A traversal that's asking has nothing else under way, apart from responses that it holds.
   claim every a, first in @open {
     every b, second in @open { a == b or not clash(first, second) }
   }
@@ -83,6 +101,25 @@ pub spec fn clash(a: Request, b: Request) -> Bool {
   a.purpose is :traversal(_)
     and b.purpose is :traversal(_)
     and (a.stage is :asking or b.stage is :asking)
+    and not go_together(a, b)
+}
+
+// Whether one is a late question, and the other a response that's held until it's answered.
+spec fn go_together(a: Request, b: Request) -> Bool { waits_for(a, b) or waits_for(b, a) }
+
+pub spec fn waits_for(response: Request, question: Request) -> Bool {
+  response.stage is :held
+    and question.stage is :asking
+    and question.consent.is_late
+    and response.purpose == question.purpose
+}
+
+pub spec fn Requests.has_response_of(self, question: Request) -> Bool {
+  ticket = question.response else return true
+  @open.get(ticket) is some(response)
+    and waits_for(response, question)
+    and response.frame == question.frame
+    and response.purpose is not :traversal(_)
 }
 
 // The entry that the page is going back or forward to, if it is.
@@ -150,6 +187,7 @@ pub fn Requests.hold(edit self, ticket: Ticket) {
 // Starts a request, which supersedes whatever its frame was waiting for.
 pub fn Requests.start(edit self, take request: Request, edit out: List<Instruction>) -> Ticket {
   proved require @admits(request.purpose) and every _, other in @open { not clash(request, other) }
+  proved require request.response is none
 
   claim every ticket, other in @open { ticket == result or (old @open).get(ticket) == other }
   claim every ticket, other in old @open {
@@ -164,13 +202,27 @@ pub fn Requests.start(edit self, take request: Request, edit out: List<Instructi
   }
 
   @abort_where(other => other.frame == request.frame, edit out)
+  @add(request)
+}
+
+// Opens a ticket, and supersedes nothing.
+pub fn Requests.add(edit self, take request: Request) -> Ticket {
+  proved require @admits(request.purpose) and @has_response_of(request)
+  proved require every _, other in @open {
+    not clash(request, other) and (other.frame != request.frame or waits_for(other, request))
+  }
+
   @issued += 1
   @open[Ticket(@issued)] = request
   Ticket(@issued)
 }
 
 // Closes a ticket that the engine has finished with.
-pub fn Requests.finish(edit self, ticket: Ticket) { @open.swap_remove(ticket) }
+pub fn Requests.finish(edit self, ticket: Ticket) {
+  proved require every _, question in @open { question.response != ticket }
+
+  @open.swap_remove(ticket)
+}
 
 // Closes tickets that the engine is still working on, and tells it to stop.
 pub fn Requests.abort_where(

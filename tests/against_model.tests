@@ -61,7 +61,7 @@ fn Engine.step(edit self, step: Step) {
 
   // Whatever the model says, the engine never holds a response with nothing left to wait for.
   if @open.any((_, open) => open.1 is :for_commit) {
-    expect @open.any((_, open) => open.1 is :for_response)
+    expect @open.any((_, open) => open.1 is :for_response | :for_answer)
   }
 
   // Nor does a ticket outlast its frame's address, unless the document's own script changed that.
@@ -219,6 +219,8 @@ fn Engine.report_on_ticket(edit self, step: Step) {
 
   ticket = tickets[step.pick % tickets.size]
   may_leave = step.value % 4 > 0
+  navigation = @user.navigation(ticket)
+  asker = if navigation == @last_traversal { "" } else { copy @open.get(ticket)?.0 else "" }
   if copy @open.get(ticket) is some((path, waiting)) {
     match (step.event, waiting) {
       (:answer, :for_answer) => {
@@ -249,7 +251,7 @@ fn Engine.report_on_ticket(edit self, step: Step) {
     else => @page.load_failed(ticket)
   }
 
-  @obey(out, @user.navigation(ticket), asker: "")
+  @obey(out, navigation, asker)
 }
 
 // `asker` is the frame whose navigation a question would be about.
@@ -294,7 +296,12 @@ fn Engine.hear(edit self, frame: FrameId, words: Str) {
 
 fn Engine.begin(edit self, ticket: Ticket, path: Str, waiting: Waiting) {
   expect not @open.has(ticket) and not @closed.has(ticket)
-  expect @open.all((_, other) => other.0 != path)
+
+  // A frame has one ticket at a time, apart from a question about the response that it holds.
+  for _, other in @open {
+    if other.0 == path { expect other.1 is :for_commit and waiting is :for_answer }
+  }
+
   @open[ticket] = (path, waiting)
 }
 

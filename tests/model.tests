@@ -3,10 +3,20 @@
 // by its path, with a letter for each level, so "" is the main frame and "lr" is inside "l".
 
 pub data Shown { document: Int, visit: Int, url: Text, state: Text = "", scroll: Int? = none }
-data Live { is_empty: Bool = true, asks: Bool = false }
+
+// Each commit has its own.
+data Live { is_empty: Bool = true, asks: Bool = false, number: Int = 0 }
 type Kind = add | replace | reload | first | travel
 type Stage = asking | loading | held
-data Job { kind: Kind, url: Text, recorded: Text? = none, stage: Stage = :loading }
+
+// `asked` has the numbers of the documents that a job has asked about.
+data Job {
+  kind: Kind,
+  url: Text,
+  recorded: Text? = none,
+  stage: Stage = :loading,
+  asked: List<Int> = [],
+}
 
 // An instruction, and the frame that it's for.
 pub data Said { path: Text, words: Text }
@@ -19,7 +29,10 @@ pub type Model {
   pub said: List<Said> = [],
   live: Map<Text, Live>,
   jobs: Map<Text, Job> = Map(),
+  late_questions: Map<Text, Job> = Map(),
   destination: Int? = none,
+  travel_asked: List<Int> = [],
+  travel_asked_late: Bool = false,
   count: Int = 0,
 }
 
@@ -119,15 +132,24 @@ pub fn Model.go(edit self, delta: Int) {
   if delta == 0 { return }
   @abort((_, job) => job.kind != :first)
   @destination = entry
+  @travel_asked = []
+  @travel_asked_late = false
   if not @ask(@leaving(entry), "", Job { kind: :travel, url: "" }) { @try_to_arrive() }
 }
 
 // The next four are only called for a frame that's waiting for that report.
 pub fn Model.answer(edit self, path: Str, may_leave: Bool) {
-  job = @end(path)
-  if job.kind == :travel {
-    if may_leave { @try_to_arrive() } else { @destination = none }
-  } else if may_leave {
+  is_late = @late_questions.has(path)
+  job = @late_questions.swap_remove(path) else @end(path)
+  if not may_leave {
+    if job.kind == :travel { @stop_traveling() } else { @abort((other, _) => other == path) }
+  } else if job.kind == :travel {
+    @travel_asked = job.asked
+    @travel_asked_late = is_late
+    @try_to_arrive()
+  } else if is_late {
+    @commit(path)
+  } else {
     @start(path, Job { ..job, stage: :loading })
   }
 }
@@ -138,13 +160,14 @@ pub fn Model.redirect(edit self, path: Str, url: Str) {
 }
 
 pub fn Model.respond(edit self, path: Str) {
-  if @jobs[path].kind != :travel { return @commit(path) }
   @jobs[path].stage = :held
-  @try_to_arrive()
+  job = copy @jobs[path]
+  if job.kind == :travel { return @try_to_arrive() }
+  if not @ask_late([path], path, job) { @commit(path) }
 }
 
 pub fn Model.lose(edit self, path: Str) {
-  if @end(path).kind == :travel { @stop_traveling() }
+  if @end(path).kind == :travel { @stop_traveling() } else { @abort((other, _) => other == path) }
 }
 
 fn Model.say(edit self, path: Str, words: Str) { @said.push(Said { path, words }) }
@@ -181,14 +204,30 @@ fn Model.abort(edit self, picks: fn(Text, Job) -> Bool) {
     _ = @end(path)
     @say(path, "abort")
   }
+
+  for path, _ in @late_questions.filter(picks) {
+    @late_questions.swap_remove(path)
+    @say(path, "abort")
+  }
 }
 
-// Returns whether there was anyone to ask.
+fn Model.wanting_to_be_asked(self, leaving: [Text]) -> List<Text> {
+  @paths().filter(other => @live[other].asks and leaving.any(root => other.starts_with(root)))
+}
+
+// This and the next return whether there was anyone to ask.
 fn Model.ask(edit self, leaving: [Text], path: Str, job: Job) -> Bool {
-  asked =
-    @paths().filter(other => @live[other].asks and leaving.any(root => other.starts_with(root)))
+  asked = @wanting_to_be_asked(leaving)
   if asked.is_empty() { return false }
-  @start(path, Job { ..job, stage: :asking })
+  @start(path, Job { ..job, stage: :asking, asked: asked.map(other => @live[other].number) })
+  @say(path, "ask {asked.sorted()}")
+  true
+}
+
+fn Model.ask_late(edit self, leaving: [Text], path: Str, job: Job) -> Bool {
+  asked = @wanting_to_be_asked(leaving).filter(other => not job.asked.has(@live[other].number))
+  if asked.is_empty() { return false }
+  @late_questions[path] = Job { ..job, asked: asked.map(other => @live[other].number) }
   @say(path, "ask {asked.sorted()}")
   true
 }
@@ -220,9 +259,12 @@ fn Model.check_is_staying(self, path: Str) {
 fn Model.try_to_arrive(edit self) {
   entry = @destination else return
   if @jobs.any((_, job) => job.kind == :travel and job.stage != :held) { return }
+  if not @late_questions.is_empty() { return }
   missing = @leaving(entry).filter(path => not @jobs.has(path))
   for path in missing { @start(path, @job_for(path, entry, :travel)) }
   if not missing.is_empty() { return }
+  whole = Job { kind: :travel, url: "", asked: @travel_asked }
+  if not @travel_asked_late and @ask_late(@leaving(entry), "", whole) { return }
 
   differing = @differing(entry)
   for path in @leaving(entry) {
@@ -257,7 +299,8 @@ fn Model.commit(edit self, path: Str) {
   job = @end(path)
   @abort((other, _) => other.starts_with(path))
   @live.retain((other, _) => not other.starts_with(path))
-  @live[path] = Live { is_empty: false }
+  @count += 1
+  @live[path] = Live { is_empty: false, number: @count }
   if job.recorded != job.url {
     shown = @fresh(job.url)
     @write(path, job.kind, shown)
