@@ -11,6 +11,7 @@ data Navigation {
   questions: Int = 0,
   may_take: List<Int> = [],
   may_take_all: Bool = false,
+  has_to_spare: List<Int> = [],  // The user has chosen to stay in these since it began.
 }
 
 pub type User {
@@ -39,7 +40,11 @@ pub fn User.forget_frame(edit self, path: Str) {
 }
 
 pub fn User.answer(edit self, ticket: Ticket, may_leave: Bool) {
-  if not may_leave { return }
+  if not may_leave {
+    for edit each in @navigations { each.has_to_spare.extend(@asked_about[ticket]) }
+    return
+  }
+
   edit navigation = @navigations[@navigation_of[ticket]]
   navigation.may_take.extend(@asked_about[ticket])
   navigation.may_take_all = navigation.has_loaded
@@ -64,6 +69,7 @@ pub fn User.watch(edit self, instruction: Instruction, number: Int, paths: Map<F
       for path, document in @documents {
         if not path.starts_with(paths[to.frame]) { continue }
         expect not @needs_yes(@navigation_of[to.ticket], document)
+        expect not @navigations[@navigation_of[to.ticket]].has_to_spare.has(document.number)
       }
 
       @forget_frame(paths[to.frame])
