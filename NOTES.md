@@ -1,8 +1,6 @@
 # Notes
 
 ## Open questions
-- **Should a no stop a load that's already under way?** Here it stops only its own navigation, so a
-  load in another frame can take a document just after its user chose to stay.
 - **Should an error page count as the document that it stands in for?** Here it does, since the engine
   can't say that a response is one. So Back from it to another visit of that document only changes the
   address. The alternative is a flag on `response_arrived` that makes it a new document.
@@ -16,7 +14,8 @@
    come back.
 4. **No lost place.** A departure that's refused or fails leaves the history exactly as it was.
 5. **No lost work.** A document that wants to be asked when its replacement is ready is never left
-   without a yes to that navigation, and no navigation asks more than twice.
+   without a yes to that navigation, and no navigation asks more than twice. Once I choose to stay,
+   nothing that was already under way takes the documents that I was asked about.
 6. **Back means back.** Returning to an entry shows what each frame showed there, scrolled to where
    I left it.
 7. **No half-done call.** A call that's turned down changes nothing.
@@ -54,6 +53,8 @@
 - If a response is ready to commit, and would take documents that want to be asked and aren't covered,
   it stays held while a late question asks about just those. Back or Forward asks when its last
   response has arrived. A yes covers all that the navigation takes, and a no aborts its responses.
+- Any no also aborts every other navigation that would take a document that was asked about, even one
+  that had a yes. The others go on.
 - Whatever ends a navigation aborts its question. Otherwise a question waits for its answer, even if
   the documents that it's about have gone, or no longer want to be asked.
 - While Back or Forward is leaving a document, a script's navigation or a reload in it is turned

@@ -113,9 +113,11 @@ fn Page.ask_late(edit self, request: Request, frames: [FrameId], edit out: List<
   out.push(:ask_before_leaving(Question { ticket, frames }))
 }
 
-// Aborts the responses that were held for a question whose answer was no.
+// After a no, aborts the rest of that navigation, and any other that would take a document that was
+// asked about. Only first loads go on beside a traversal, and those take nothing.
 fn Page.stay(edit self, question: Request, edit out: List<Instruction>) {
-  @requests.abort_where(request => request.is_part_of(question), edit out)
+  at_stake = question.consent.frames_at_stake(@frames)
+  @requests.abort_where(other => other.is_part_of(question) or at_stake.has(other.frame), edit out)
 }
 
 fn Page.proceed(edit self, request: Request, edit out: List<Instruction>) {

@@ -68,3 +68,18 @@ pub fn Consent.still_to_ask(self, frames: Frames, leaving: [FrameId]) -> List<Fr
   covered = Set.of(@documents)
   frames.to_ask(leaving).filter(id => not covered.has(document_in(frames, id)))
 }
+
+// Returns the frames in which a commit would take a document that the question was about.
+pub fn Consent.frames_at_stake(self, frames: Frames) -> Set<FrameId> {
+  claim every root, _ in frames.by_id { result.has(root) == @is_at_stake(frames, root) }
+
+  showing = @documents.filter(document => {
+    frames.by_id.get(document.frame)?.response == document.response
+  })
+
+  frames.with_ancestors(showing.map(document => document.frame))
+}
+
+pub spec fn Consent.is_at_stake(self, frames: Frames, root: FrameId) -> Bool {
+  any id, _ in frames.by_id { @names(frames, id) and frames.is_within(id, root) }
+}

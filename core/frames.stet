@@ -165,6 +165,24 @@ pub fn Frames.subtree(self, root: FrameId) -> List<FrameId> {
   ids
 }
 
+// Returns these frames and all the frames above them.
+pub fn Frames.with_ancestors(self, ids: [FrameId]) -> Set<FrameId> {
+  proved require every id in ids { @has(id) }
+
+  claim every root, _ in @by_id {
+    result.has(root) == any id in ids { @is_within(id, root) }
+  }
+
+  var found = Set<FrameId>(), to_add = copy ids
+  while to_add.pop() is some(id) {
+    if found.has(id) { continue }
+    found.add(id)
+    if @at(id).parent is some(parent) { to_add.push(parent) }
+  }
+
+  found
+}
+
 // Lists the frames to ask before these ones' documents are left, along with all that they hold.
 pub fn Frames.to_ask(self, leaving: [FrameId]) -> List<FrameId> {
   proved require every root in leaving { @has(root) }

@@ -143,6 +143,9 @@ pub fn Model.answer(edit self, path: Str, may_leave: Bool) {
   job = @late_questions.swap_remove(path) else @end(path)
   if not may_leave {
     if job.kind == :travel { @stop_traveling() } else { @abort((other, _) => other == path) }
+    staying =
+      @paths().filter(other => not @live[other].is_empty and job.asked.has(@live[other].number))
+    @abort((root, _) => staying.any(other => other.starts_with(root)))
   } else if job.kind == :travel {
     @travel_asked = job.asked
     @travel_asked_late = is_late
