@@ -44,7 +44,7 @@ The generated `navhistory.h` documents each call, and `hosts/cpp/navhistory.hpp`
 |-|-|
 | What the user did | `link_clicked`, `go` (back or forward), `reload`, `scrolled` |
 | What a document did | `frame_created`, `frame_removed`, `script_navigated`, `state_pushed`, `state_replaced`, `set_asks_before_leaving` |
-| How a ticket turned out | `redirected`, `response_arrived`, `load_failed`, `answered` |
+| How a ticket turned out | `redirected`, `response_arrived`, `error_page_arrived`, `load_failed`, `answered` |
 
 | Instruction | The engine should |
 |-|-|

@@ -433,9 +433,17 @@ export fn Page.redirected(edit self, ticket: Ticket, url: [u8]) -> List<Instruct
   out
 }
 
-// A load has a document to show, which may be an error page. Hold it until it's committed or
-// aborted.
+// A load has a document to show. Hold it until it's committed or aborted.
 export fn Page.response_arrived(edit self, ticket: Ticket) -> List<Instruction> {
+  @receive(ticket, is_error_page: false)
+}
+
+// Like `response_arrived`, for an error page that stands in for the document.
+export fn Page.error_page_arrived(edit self, ticket: Ticket) -> List<Instruction> {
+  @receive(ticket, is_error_page: true)
+}
+
+fn Page.receive(edit self, ticket: Ticket, is_error_page: Bool) -> List<Instruction> {
   // **No stale page.**
   claim if not (old self).is_at(ticket, :loading) {
     result.is_empty() and identical(self, old self)
@@ -487,7 +495,7 @@ export fn Page.response_arrived(edit self, ticket: Ticket) -> List<Instruction> 
   request = @requests.at_stage(ticket, :loading) else return []
 
   var out = List<Instruction>()
-  @requests.hold(ticket)
+  @requests.hold(ticket, is_error_page)
   if request.purpose is :traversal(entry) {
     spec holding = self
     @advance_traversal(entry, edit out)

@@ -201,7 +201,7 @@ fn Page.commit(edit self, ticket: Ticket, edit out: List<Instruction>) {
   request = copy @requests.open[ticket]
   spec adds_entry = request.purpose is :new_entry
   @requests.finish(ticket)
-  @frames.show_new_document(request.frame, ticket)
+  @frames.show_new_document(request.frame, ticket, request.is_error_page)
   if request.purpose is :new_entry | :replacement or request.recorded_url != request.url {
     document = @history.new_document()
     prove document != (old self).current_visit(request.frame).document

@@ -16,6 +16,7 @@ pub data Frame {
   // A new frame is empty until a load commits in it. After that it always shows the document of its
   // track's current visit.
   is_empty: Bool,
+  is_error_page: Bool = false,
   asks_before_leaving: Bool = false,
 
   // The last ticket to commit here, which tells this document from the next. It's 0 if none has.
@@ -105,6 +106,7 @@ pub spec fn Frames.are_recorded_in(self, history: History) -> Bool {
 pub spec fn Frames.has_document_of(self, id: FrameId, frame: Frame) -> Bool {
   @by_id.get(id) is some(own)
     and own.is_empty == frame.is_empty
+    and own.is_error_page == frame.is_error_page
     and own.response == frame.response
     and own.asks_before_leaving == frame.asks_before_leaving
 }
@@ -315,11 +317,12 @@ pub fn Frames.remove_below(edit self, id: FrameId) {
   @by_id[id].children.clear()
 }
 
-pub fn Frames.show_new_document(edit self, id: FrameId, response: Ticket) {
+pub fn Frames.show_new_document(edit self, id: FrameId, response: Ticket, is_error_page: Bool) {
   proved require @has(id)
 
   edit frame = @by_id[id]
   frame.is_empty = false
+  frame.is_error_page = is_error_page
   frame.response = response
   frame.asks_before_leaving = false
 }

@@ -29,6 +29,7 @@ pub data Request {
   purpose: Purpose,
   url: Address,
   stage: Stage = :loading,
+  is_error_page: Bool = false,  // It's known once the response is held.
 
   // For a return to a visit that's in the history, the address that it had. A load that ends at any
   // other address is a new document, which mustn't get that visit's frames.
@@ -82,10 +83,14 @@ pub spec fn Requests.follows(self, before: Requests) -> Bool {
   @issued >= before.issued and every ticket, request in @open {
     match before.open.get(ticket) {
       some(was) =>
-        request == was or (was.stage is :loading and request == Request { ..was, stage: :held })
+        request == was or (was.stage is :loading and request == as_held(was, request.is_error_page))
       none => Int(ticket) > before.issued
     }
   }
+}
+
+pub spec fn as_held(request: Request, is_error_page: Bool) -> Request {
+  Request { ..request, stage: :held, is_error_page }
 }
 
 // Whether a request with this purpose can be open beside these.
@@ -178,10 +183,12 @@ pub fn Requests.at_stage(self, ticket: Ticket, stage: Stage) -> Request? {
   if request.stage == stage { request } else { none }
 }
 
-pub fn Requests.hold(edit self, ticket: Ticket) {
+pub fn Requests.hold(edit self, ticket: Ticket, is_error_page: Bool) {
   proved require @open.get(ticket)?.stage == :loading
 
-  @open[ticket].stage = :held
+  edit request = @open[ticket]
+  request.stage = :held
+  request.is_error_page = is_error_page
 }
 
 // Starts a request, which supersedes whatever its frame was waiting for.

@@ -134,6 +134,10 @@ class Page {
     return Reply(navhistory_Page_response_arrived(&page_, int64_t(ticket)));
   }
 
+  [[nodiscard]] Reply error_page_arrived(Ticket ticket) {
+    return Reply(navhistory_Page_error_page_arrived(&page_, int64_t(ticket)));
+  }
+
   [[nodiscard]] Reply load_failed(Ticket ticket) {
     return Reply(navhistory_Page_load_failed(&page_, int64_t(ticket)));
   }

@@ -98,6 +98,13 @@ static void a_visit_keeps_its_state() {
   EXPECT(page.go(-1), "move frame 0 a1 with one; scroll frame 0 to 0,0");
 }
 
+static void a_response_can_be_an_error_page() {
+  Page page("a");
+  EXPECT(page.link_clicked(main_frame, "b"), "load 1 frame 0 b");
+  EXPECT(page.error_page_arrived(Ticket{1}), "commit 1 frame 0 b");
+  EXPECT(describe(page), "a [b]");
+}
+
 static void odd_arguments_do_not_stop_the_process() {
   Page page(std::string_view{});
   EXPECT(page.link_clicked(Frame{-1}, "b").problem(), navhistory_Problem_no_such_frame);
@@ -115,6 +122,7 @@ int main() {
   a_document_is_asked_before_it_is_left();
   scripts_push_replace_and_reload();
   a_visit_keeps_its_state();
+  a_response_can_be_an_error_page();
   odd_arguments_do_not_stop_the_process();
   std::cout << "The C++ tests passed.\n";
 }
