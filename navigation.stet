@@ -228,7 +228,8 @@ fn Page.commit(edit self, ticket: Ticket, edit out: List<Instruction>) {
 }
 
 fn Page.change_address(self, frame: FrameId, edit out: List<Instruction>) {
-  proved require @frames.has(frame)
+  // **No stuck error page.** It's never moved to another visit's address in place of a load.
+  proved require @frames.has(frame) and not @shows_error_page(frame)
 
   visit = @current_visit(frame)
   out.push(:change_address(ChangeAddress { frame, url: visit.url, state: visit.state }))

@@ -17,6 +17,10 @@ spec fn Page.has_document(self, frame: FrameId) -> Bool {
   @frames.by_id.get(frame)?.is_empty == false
 }
 
+spec fn Page.shows_error_page(self, frame: FrameId) -> Bool {
+  @frames.by_id.get(frame)?.is_error_page == true
+}
+
 spec fn Page.visit_in(self, frame: FrameId, entry: Size) -> Visit {
   require @frames.has(frame)
 

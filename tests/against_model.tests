@@ -45,6 +45,8 @@ type Engine {
   open: Map<Ticket, (Text, Waiting)> = Map(),
   closed: List<Ticket> = [Ticket(0)],
   fetched: Map<Ticket, Text> = Map(),
+  error_responses: Set<Ticket> = Set(),
+  error_pages: Set<FrameId> = Set(),  // The frames whose last commit was of one of those.
   heard: List<Said> = [],
 }
 
@@ -219,6 +221,7 @@ fn Engine.report_on_ticket(edit self, step: Step) {
 
   ticket = tickets[step.pick % tickets.size]
   may_leave = step.value % 4 > 0
+  is_error_page = step.value % 8 == 7
   navigation = @user.navigation(ticket)
   asker = if navigation == @last_traversal { "" } else { copy @open.get(ticket)?.0 else "" }
   if copy @open.get(ticket) is some((path, waiting)) {
@@ -238,6 +241,7 @@ fn Engine.report_on_ticket(edit self, step: Step) {
       }
       (:respond, :for_response) => {
         @open[ticket] = (path, :for_commit)
+        if is_error_page { @error_responses.add(ticket) }
         @model.respond(path)
       }
       else => {}
@@ -247,6 +251,7 @@ fn Engine.report_on_ticket(edit self, step: Step) {
   out = match step.event {
     :answer => @page.answered(ticket, may_leave)
     :redirect => @page.redirected(ticket, url_in(step))
+    :respond if is_error_page => @page.error_page_arrived(ticket)
     :respond => @page.response_arrived(ticket)
     else => @page.load_failed(ticket)
   }
@@ -277,12 +282,18 @@ fn Engine.obey(edit self, out: [Instruction], navigation: Int, asker: Str) {
         expect @open.get(to.ticket) == (@paths[to.frame], :for_commit)
         expect resource(to.url.utf8_lossy()) == resource(@fetched[to.ticket])
         @close(to.ticket)
+        @error_pages.swap_remove(to.frame)
+        if @error_responses.has(to.ticket) { @error_pages.add(to.frame) }
 
         // The frames in the old document are gone now, so their tickets have to be over already.
         expect @open.all((_, open) => not open.0.starts_with(@paths[to.frame]))
         @hear(to.frame, "commit {to.url.utf8_lossy()} {to.state.utf8_lossy()}")
       }
-      :change_address(to) => @hear(to.frame, "move {to.url.utf8_lossy()} {to.state.utf8_lossy()}")
+      :change_address(to) => {
+        // An error page is never moved to another visit's address in place of a load.
+        expect not @error_pages.has(to.frame)
+        @hear(to.frame, "move {to.url.utf8_lossy()} {to.state.utf8_lossy()}")
+      }
       :restore_scroll(scroll) => @hear(scroll.frame, "scroll {scroll.to.y}")
     }
   }
