@@ -1,9 +1,7 @@
 # Notes
 
 ## Open questions
-- **Should an error page count as the document that it stands in for?** Here it does, since the engine
-  can't say that a response is one. So Back from it to another visit of that document only changes the
-  address. The alternative is a flag on `response_arrived` that makes it a new document.
+None.
 
 ## Rules that must always hold
 1. **No stale page.** A response to a navigation that was superseded never changes the page, and
@@ -21,6 +19,8 @@
 7. **No half-done call.** A call that's turned down changes nothing.
 8. **No failed lookup.** No order of reports can make the library look up something that has gone,
    which would abort the engine's process.
+9. **No stuck error page.** An error page is never moved to another visit's address in place of a
+   load.
 
 ## Other rules
 - `location.replace` removes the forward entries, like any new navigation. Browsers keep them.
@@ -67,4 +67,11 @@
   back the address that it fetched, with no state. That's so even in an entry that `pushState` added.
 - A fragment link or a `pushState` commits at once, and asks nobody. The link aborts its frame's
   load, and `pushState` doesn't. During Back or Forward, `pushState` is like any script's navigation.
+- An error page commits and enters the history as any response does. While it's showing, it's a
+  different document from that of every other visit, so Back or Forward to another visit of its frame
+  loads, and so does a fragment link. Going back over another frame's link leaves it alone, even if
+  that frame is in the document that it stands in for.
+- A scroll, a created frame, a `pushState` or a `replaceState` from an error page is turned down, so a
+  later load of that visit gets back its state, scroll position and frames. It may still navigate,
+  reload or want to be asked.
 - Addresses are compared byte by byte, so the engine has to resolve and normalize them.

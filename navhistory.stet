@@ -33,6 +33,9 @@ pub type Problem =
   | main_frame_stays
   // The history doesn't reach that far.
   | no_such_entry
+  // The frame shows an error page, which can't scroll, relabel or add to the visit it stands in
+  // for.
+  | error_page
 
 // What a script's navigation does to the history.
 pub type Handling =
@@ -88,8 +91,7 @@ export fn Page.entry(self, index: Int) -> List<EntryFrame> fails Problem {
 // time that the document is loaded, like a name attribute or a place in the markup.
 export fn Page.frame_created(edit self, parent: FrameId, name: [u8], url: [u8]) -> NewFrame
     fails Problem {
-  claim fails
-    == (not (old self).has_document(parent) or (old @frames).at(parent).children.has(name))
+  claim fails == (not (old self).owns_visit(parent) or (old @frames).at(parent).children.has(name))
   claim if succeeds { commits(result.instructions).is_empty() }
   claim if succeeds { @frames.keeps_documents(old @frames, result.frame) }
   claim @history.extends(old @history)
@@ -104,7 +106,7 @@ export fn Page.frame_created(edit self, parent: FrameId, name: [u8], url: [u8]) 
     }
   }
 
-  @check_has_document(parent)
+  @check_owns_visit(parent)
   if @frames.at(parent).children.has(name) { fail :name_taken }
 
   track = @history.embed(@current_visit(parent).document, name, url)
@@ -163,7 +165,7 @@ export fn Page.frame_removed(edit self, frame: FrameId) -> List<Instruction> fai
 
 // The frame's document is now scrolled to here. A return to the current visit will restore that.
 export fn Page.scrolled(edit self, frame: FrameId, to: Scroll) fails Problem {
-  claim fails == not (old self).has_document(frame)
+  claim fails == not (old self).owns_visit(frame)
   claim identical(@frames, old @frames)
 
   // **Back means back.**
@@ -171,7 +173,7 @@ export fn Page.scrolled(edit self, frame: FrameId, to: Scroll) fails Problem {
     @has_relabeled(old self, frame, Visit { ..(old self).current_visit(frame), scroll: to })
   }
 
-  @check_has_document(frame)
+  @check_owns_visit(frame)
   @save_scroll(frame, to)
 }
 
@@ -249,7 +251,7 @@ export fn Page.script_navigated(
 // address.
 export fn Page.state_pushed(edit self, frame: FrameId, url: [u8], state: [u8]) -> List<Instruction>
     fails Problem {
-  claim fails == (not (old self).has_document(frame) or (old self).is_being_left(frame))
+  claim fails == (not (old self).owns_visit(frame) or (old self).is_being_left(frame))
   claim if succeeds {
     commits(result).is_empty() and identical(@frames, old @frames)
   }
@@ -259,7 +261,7 @@ export fn Page.state_pushed(edit self, frame: FrameId, url: [u8], state: [u8]) -
       and @current_visit(frame) == Visit { ..(old self).current_visit(frame), url, state }
   }
 
-  @check_has_document(frame)
+  @check_owns_visit(frame)
   @check_is_staying(frame)
 
   var out = List<Instruction>()
@@ -270,13 +272,13 @@ export fn Page.state_pushed(edit self, frame: FrameId, url: [u8], state: [u8]) -
 
 // A script relabeled its current visit, by history.replaceState. That isn't a navigation.
 export fn Page.state_replaced(edit self, frame: FrameId, url: [u8], state: [u8]) fails Problem {
-  claim fails == not (old self).has_document(frame)
+  claim fails == not (old self).owns_visit(frame)
   claim identical(@frames, old @frames)
   claim if succeeds {
     @has_relabeled(old self, frame, Visit { ..(old self).current_visit(frame), url, state })
   }
 
-  @check_has_document(frame)
+  @check_owns_visit(frame)
   @overwrite(frame, Visit { ..@current_visit(frame), url, state })
 }
 
@@ -438,7 +440,8 @@ export fn Page.response_arrived(edit self, ticket: Ticket) -> List<Instruction> 
   @receive(ticket, is_error_page: false)
 }
 
-// Like `response_arrived`, for an error page that stands in for the document.
+// Like `response_arrived`, for an error page that stands in for the document. While it's showing,
+// any other visit of its frame has to be loaded, even at a fragment.
 export fn Page.error_page_arrived(edit self, ticket: Ticket) -> List<Instruction> {
   @receive(ticket, is_error_page: true)
 }

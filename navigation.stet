@@ -11,6 +11,12 @@ fn Page.check_has_document(self, frame: FrameId) fails Problem {
   if @frames.at(frame).is_empty { fail :empty_frame }
 }
 
+// An error page mustn't change what its visit has for a later load.
+fn Page.check_owns_visit(self, frame: FrameId) fails Problem {
+  @check_has_document(frame)
+  if @frames.at(frame).is_error_page { fail :error_page }
+}
+
 // Without this, a page could trap its user by navigating whenever Back is pressed.
 fn Page.check_is_staying(self, frame: FrameId) fails Problem {
   claim fails == @is_being_left(frame)
@@ -76,7 +82,8 @@ fn Page.navigate(
   current = copy @current_visit(frame)
   replaces = handling is :replace or url == current.url
   purpose: Purpose = if replaces { :replacement } else { :new_entry }
-  if not @frames.at(frame).is_empty and is_fragment_link(current.url, url) {
+  live = @frames.at(frame)
+  if not live.is_empty and not live.is_error_page and is_fragment_link(current.url, url) {
     @requests.abort_where(request => request.frame == frame, edit out)
     @record(frame, purpose, Visit { document: current.document, url, scroll: current.scroll })
     @change_address(frame, edit out)

@@ -21,6 +21,11 @@ spec fn Page.shows_error_page(self, frame: FrameId) -> Bool {
   @frames.by_id.get(frame)?.is_error_page == true
 }
 
+// Whether a frame shows the very document of its current visit.
+spec fn Page.owns_visit(self, frame: FrameId) -> Bool {
+  @has_document(frame) and not @shows_error_page(frame)
+}
+
 spec fn Page.visit_in(self, frame: FrameId, entry: Size) -> Visit {
   require @frames.has(frame)
 
@@ -112,7 +117,7 @@ spec fn Page.has_begun(
   if not before.frames.has(frame) or not @frames.has(frame) { return false }
   was = before.current_visit(frame)
   adds_entry = handling is :push and url != was.url
-  if before.has_document(frame) and is_fragment_link(was.url, url) {
+  if before.owns_visit(frame) and is_fragment_link(was.url, url) {
     @has_no_forward_entries()
       and (if adds_entry {
         @has_added_entry(before)

@@ -152,7 +152,7 @@ fn Page.load_each(
 // Has each of these frames show its current visit, in the document that it already has.
 fn Page.move_each(edit self, frames: [FrameId], edit out: List<Instruction>) {
   proved require has_no_repeats(frames)
-  proved require every frame in frames { @frames.has(frame) }
+  proved require every frame in frames { @frames.has(frame) and not @shows_error_page(frame) }
 
   claim commits(out) == commits(old out) and loaded_frames(out) == loaded_frames(old out)
   claim every frame in frames { tells_to_move(out, frame, (old self).current_visit(frame)) }

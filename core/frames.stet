@@ -14,7 +14,7 @@ pub data Frame {
   children: Map<Name, FrameId> = Map(),
 
   // A new frame is empty until a load commits in it. After that it always shows the document of its
-  // track's current visit.
+  // track's current visit, or an error page that stands in for it.
   is_empty: Bool,
   is_error_page: Bool = false,
   asks_before_leaving: Bool = false,

@@ -52,12 +52,14 @@ pub fn plan(history: History, frames: Frames, destination: Size) -> Plan {
     frame = frames.at(id)
     here = history.current(frame.track)
     there = history.visit(frame.track, destination)
-    prove differs(history, frames, id, destination) == (here.document != there.document)
-    if here.document == there.document {
+    is_same_visit = history.is_same_visit(frame.track, history.position, destination)
+    stays = here.document == there.document and (is_same_visit or not frame.is_error_page)
+    prove differs(history, frames, id, destination) == not stays
+    if stays {
       ids.append(frames.children(id))
       if frame.is_empty {
         if not is_same_resource(here.url, there.url) { found.refilling.push(id) }
-      } else if not history.is_same_visit(frame.track, history.position, destination) {
+      } else if not is_same_visit {
         found.moving.push(id)
       }
     } else if frame.is_empty {
@@ -86,10 +88,14 @@ pub spec fn is_right(found: Plan, history: History, frames: Frames, entry: Size)
     and every id, _ in frames.by_id { is_planned(found, history, frames, id, entry) }
 }
 
-// Whether a frame's document in `entry` isn't the one that it has in the current entry.
+// Whether a frame's document in `entry` isn't the one that it has in the current entry. An error
+// page belongs to its own visit alone.
 pub spec fn differs(history: History, frames: Frames, id: FrameId, entry: Size) -> Bool {
-  track = frames.track_of(id) else return false
-  history.document_at(track, entry) != history.document_at(track, history.position)
+  frame = frames.by_id.get(id) else return false
+  history.document_at(frame.track, entry) != history.document_at(frame.track, history.position)
+    or (frame.is_error_page
+      and history.has(frame.track)
+      and not history.is_same_visit(frame.track, history.position, entry))
 }
 
 // Whether a frame can't get to `entry` without a load. An empty one has no document to move within,

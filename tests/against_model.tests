@@ -242,7 +242,7 @@ fn Engine.report_on_ticket(edit self, step: Step) {
       (:respond, :for_response) => {
         @open[ticket] = (path, :for_commit)
         if is_error_page { @error_responses.add(ticket) }
-        @model.respond(path)
+        @model.respond(path, is_error_page)
       }
       else => {}
     }

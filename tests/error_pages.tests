@@ -1,4 +1,5 @@
 import ../core/instructions { Ticket }
+import ../core/track { Scroll }
 import ../navhistory { Page, main_frame }
 import ./helpers { embed, entries, open, told, travel }
 
@@ -51,4 +52,35 @@ test "a response that's held for a question is still an error page, which Forwar
   _ = page.answered(Ticket(2), true)
   expect told(page.go(1)) == "load 3 frame 0 a#1"
   expect page.reload(main_frame) fails :being_left
+}
+
+test "a later load of an error page's visit gets back its state and scroll position" {
+  var page = Page.new("a")
+  _ = page.state_pushed(main_frame, "a2", "s")
+  page.scrolled(main_frame, Scroll { x: 0, y: 500 })
+  open(edit page, main_frame, "b")
+  _ = page.go(-1)
+  _ = page.error_page_arrived(Ticket(2))
+  expect page.scrolled(main_frame, Scroll { x: 0, y: 0 }) fails :error_page
+  expect page.state_pushed(main_frame, "oops", "") fails :error_page
+  expect page.state_replaced(main_frame, "oops", "") fails :error_page
+  _ = page.reload(main_frame)
+  out = page.response_arrived(Ticket(3))
+  expect told(out) == "commit 3 frame 0 a2 with s; scroll frame 0 to 0,500"
+  expect told(page.go(-1)) == "move frame 0 a; scroll frame 0 to 0,0"
+}
+
+test "a later load of an error page's visit gets back its frames" {
+  var page = Page.new("a")
+  side = embed(edit page, main_frame, "side", "x")
+  open(edit page, side, "y")
+  _ = page.reload(main_frame)
+  _ = page.error_page_arrived(Ticket(3))
+  expect page.frame_created(main_frame, each("side", "game"), "z") fails :error_page
+  expect page.go(-1).is_empty()
+  expect page.go(1).is_empty()
+  _ = page.reload(main_frame)
+  _ = page.response_arrived(Ticket(4))
+  expect told(page.frame_created(main_frame, "side", "x").instructions) == "load 5 frame 2 y"
+  expect entries(page) == "a+x [a+y]"
 }

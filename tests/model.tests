@@ -4,8 +4,9 @@
 
 pub data Shown { document: Int, visit: Int, url: Text, state: Text = "", scroll: Int? = none }
 
-// Each commit has its own.
-data Live { is_empty: Bool = true, asks: Bool = false, number: Int = 0 }
+// Each commit makes one with a new number.
+data Live { is_empty: Bool = true, is_error: Bool = false, asks: Bool = false, number: Int = 0 }
+
 type Kind = add | replace | reload | first | travel
 type Stage = asking | loading | held
 
@@ -16,6 +17,7 @@ data Job {
   recorded: Text? = none,
   stage: Stage = :loading,
   asked: List<Int> = [],
+  is_error: Bool = false,
 }
 
 // An instruction, and the frame that it's for.
@@ -50,7 +52,7 @@ fn resource(url: Str) -> Text { url.cut('#').0 }
 fn parent_of(path: Str) -> Text { path[..path.size - 1] }
 
 pub fn Model.create(edit self, path: Str, url: Str) {
-  @check_has_document(parent_of(path))
+  @check_owns_visit(parent_of(path))
   if @live.has(path) { fail Refused { why: "name_taken" } }
   if not @entries[@position].has(path) {
     shown = @fresh(url)
@@ -73,7 +75,7 @@ pub fn Model.remove(edit self, path: Str) {
 }
 
 pub fn Model.scroll(edit self, path: Str, y: Int) {
-  @check_has_document(path)
+  @check_owns_visit(path)
   @overwrite(path, Shown { ..@now(path), scroll: y })
 }
 
@@ -86,7 +88,8 @@ pub fn Model.link(edit self, path: Str, url: Str, replaces: Bool) {
   @stop_traveling()
   now = @now(path)
   kind: Kind = if replaces or url == now.url { :replace } else { :add }
-  if not @live[path].is_empty and url.has('#') and resource(url) == resource(now.url) {
+  can_jump = not @live[path].is_empty and not @live[path].is_error
+  if can_jump and url.has('#') and resource(url) == resource(now.url) {
     @abort((other, _) => other == path)
     shown = @fresh(url)
     @write(path, kind, Shown { ..shown, document: now.document, scroll: now.scroll })
@@ -114,7 +117,7 @@ pub fn Model.reload(edit self, path: Str) {
 }
 
 pub fn Model.push_state(edit self, path: Str, url: Str, state: Str) {
-  @check_has_document(path)
+  @check_owns_visit(path)
   @check_is_staying(path)
   @stop_traveling()
   @count += 1
@@ -122,7 +125,7 @@ pub fn Model.push_state(edit self, path: Str, url: Str, state: Str) {
 }
 
 pub fn Model.replace_state(edit self, path: Str, url: Str, state: Str) {
-  @check_has_document(path)
+  @check_owns_visit(path)
   @overwrite(path, Shown { ..@now(path), url, state })
 }
 
@@ -162,8 +165,9 @@ pub fn Model.redirect(edit self, path: Str, url: Str) {
   @start(path, Job { ..job, url })
 }
 
-pub fn Model.respond(edit self, path: Str) {
+pub fn Model.respond(edit self, path: Str, is_error: Bool) {
   @jobs[path].stage = :held
+  @jobs[path].is_error = is_error
   job = copy @jobs[path]
   if job.kind == :travel { return @try_to_arrive() }
   if not @ask_late([path], path, job) { @commit(path) }
@@ -242,7 +246,15 @@ fn Model.stop_traveling(edit self) {
 
 // The frames that are in both entries, but with different documents.
 fn Model.differing(self, entry: Int) -> List<Text> {
-  same = @paths().filter(path => @entries[entry].get(path)?.document == @now(path).document)
+  same = @paths().filter(path => {
+    there = @entries[entry].get(path) else return false
+    if @live[path].is_error {
+      there.visit == @now(path).visit
+    } else {
+      there.document == @now(path).document
+    }
+  })
+
   @paths().filter(path => not same.has(path) and (path == "" or same.has(parent_of(path))))
 }
 
@@ -252,6 +264,11 @@ fn Model.leaving(self, entry: Int) -> List<Text> {
 
 fn Model.check_has_document(self, path: Str) {
   if @live[path].is_empty { fail Refused { why: "empty_frame" } }
+}
+
+fn Model.check_owns_visit(self, path: Str) {
+  @check_has_document(path)
+  if @live[path].is_error { fail Refused { why: "error_page" } }
 }
 
 fn Model.check_is_staying(self, path: Str) {
@@ -280,6 +297,7 @@ fn Model.try_to_arrive(edit self) {
   for path, live in copy @live {
     now = copy @entries[entry].get(path) else continue
     if not live.is_empty
+        and not live.is_error
         and now.document == before[path].document
         and now.visit != before[path].visit {
       @say(path, "move {now.url} {now.state}")
@@ -303,7 +321,7 @@ fn Model.commit(edit self, path: Str) {
   @abort((other, _) => other.starts_with(path))
   @live.retain((other, _) => not other.starts_with(path))
   @count += 1
-  @live[path] = Live { is_empty: false, number: @count }
+  @live[path] = Live { is_empty: false, is_error: job.is_error, number: @count }
   if job.recorded != job.url {
     shown = @fresh(job.url)
     @write(path, job.kind, shown)

@@ -102,6 +102,7 @@ static void a_response_can_be_an_error_page() {
   Page page("a");
   EXPECT(page.link_clicked(main_frame, "b"), "load 1 frame 0 b");
   EXPECT(page.error_page_arrived(Ticket{1}), "commit 1 frame 0 b");
+  EXPECT(page.scrolled(main_frame, 0, 0), navhistory_Problem_error_page);
   EXPECT(describe(page), "a [b]");
 }
 
