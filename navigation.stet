@@ -109,14 +109,15 @@ fn Page.depart(edit self, request: Request, leaving: [FrameId], edit out: List<I
 
   prove @frames.has(frames[0]) and @has_to_ask(request, frames[0])
   consent = Consent.about(@frames, frames, is_late: false)
-  ticket = @requests.start(Request { ..request, stage: :asking, consent }, edit out)
+  ticket =
+    @requests.start(Request { ..request, stage: :asking, consent: Frozen.of(consent) }, edit out)
   out.push(:ask_before_leaving(Question { ticket, frames }))
 }
 
 // Asks about these frames' documents, while the navigation's responses stay held.
 fn Page.ask_late(edit self, request: Request, frames: [FrameId], edit out: List<Instruction>) {
   consent = Consent.about(@frames, frames, is_late: true)
-  ticket = @requests.add(Request { ..request, stage: :asking, consent })
+  ticket = @requests.add(Request { ..request, stage: :asking, consent: Frozen.of(consent) })
   out.push(:ask_before_leaving(Question { ticket, frames }))
 }
 

@@ -36,8 +36,9 @@ pub data Request {
   recorded_url: Address? = none,
 
   // For a question, what a yes would give. For a load, what it has been given, unless it's part of
-  // a traversal, whose consent the Page keeps.
-  consent: Consent = Consent {},
+  // a traversal, whose consent the Page keeps. It's behind a pointer, since an abort moves
+  // requests.
+  consent: Frozen<Consent> = Frozen.of(Consent {}),
 
   // For a late question that isn't a traversal's, the ticket whose response is held for it.
   response: Ticket? = none,
