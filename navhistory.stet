@@ -9,13 +9,15 @@ must only panic explicitly
 
 import ./core/address { is_fragment_link, is_same_resource }
 import ./core/consent { Consent }
-import ./core/frames { Frames, below_has_gone, has_no_repeats, main_id, stay_recorded }
+import ./core/frames {
+  Frames, below_has_gone, has_no_repeats, main_id, stay_recorded, stays_within,
+}
 import ./core/history { EntryFrame, History }
 import ./core/instructions {
   ChangeAddress, Commit, FrameId, Instruction, Load, Question, RestoreScroll, Ticket, commits,
-  loaded_frames,
+  loaded_frames, only_aborts,
 }
-import ./core/requests { Purpose, Request, Requests, Stage, clash }
+import ./core/requests { Purpose, Request, Requests, Stage, as_held, clash }
 import ./core/track { DocumentId, Scroll, Visit }
 import ./core/traversal { Plan }
 
@@ -61,6 +63,9 @@ pub type Page {
 
   // **No stale page.** Whatever is reported, a ticket that has ended never counts again.
   claim every method { @requests.follows(old @requests) }
+
+  // **No lost work.** Only an answer can give a traversal more to take.
+  claim every pub method except [go, answered] { @traversal_consent == old @traversal_consent }
 
   // **No half-done call.** A call that's turned down changes nothing.
   claim every pub method {
@@ -131,6 +136,16 @@ export fn Page.frame_removed(edit self, frame: FrameId) -> List<Instruction> fai
     }
   }
 
+  // **No lost work.**
+  claim if succeeds {
+    every id, _ in old @frames.by_id {
+      (old @frames).is_within(id, frame)
+        or (old self).spares(id, @traversal_consent, commits(result))
+    }
+  }
+
+  claim if @traversal_consent.is_late { @has_no_new_question(old self) }
+
   // **No lost work.** A removal doesn't get a traversal past its question, or another frame's load.
   claim every _, waiting in old @requests.open {
     if succeeds
@@ -158,7 +173,14 @@ export fn Page.frame_removed(edit self, frame: FrameId) -> List<Instruction> fai
   @history.forget_frame(@current_visit(parent).document, @frames.at(frame).name)
   @frames.remove(frame)
   proof stay_recorded(@frames, old @history, @history, (old @frames).track_of(frame))
+  spec rest = self
+  prove every id, _ in old @frames.by_id {
+    if (old @frames).is_within(id, frame) { @has_ended(old self, id) }
+  }
+
   if destination is some(entry) { @advance_traversal(entry, edit out) }
+  prove @frames.is_part_of(rest.frames) and @requests.follows(rest.requests)
+  proof spares_what_remains(old self, rest, @traversal_consent, commits(out))
   proof commits_end_inner_frames(old self, self, out)
   out
 }
@@ -327,6 +349,9 @@ export fn Page.go(edit self, delta: Int) -> List<Instruction> fails Problem {
   claim fails == not 0 <= start + delta < old @history.size
   claim if succeeds { (old self).needs_all_loads(result, start + delta) }
 
+  // **No lost work.** No earlier yes counts.
+  claim if succeeds and delta != 0 { @traversal_consent == Consent {} }
+
   // **No lost work**, and **Back means back.**
   claim if succeeds and delta != 0 {
     @has_departed(
@@ -366,17 +391,54 @@ export fn Page.answered(edit self, ticket: Ticket, may_leave: Bool) -> List<Inst
   claim if (old self).is_at(ticket, :asking) { not @is_open(ticket) }
 
   // **No old future.** A yes starts the very navigation that was asked about.
-  claim if (old @requests).at_stage(ticket, :asking) is some(asked) and may_leave {
+  spec question = (old @requests).at_stage(ticket, :asking)
+  claim if question is some(asked) and may_leave and not asked.consent.is_late {
     @has_gone_ahead(old self, Request { ..asked, stage: :loading }, result)
+      and commits(result).is_empty()
+  }
+
+  // A late yes lets the held responses commit.
+  claim if question is some(asked) and may_leave and asked.consent.is_late {
+    if asked.purpose is :traversal(entry) {
+      @has_advanced(old self, entry, asked.consent.value, result)
+    } else {
+      asked.response is some(held)
+        and @has_shown(old self, held, (old @requests.open)[held], result)
+    }
   }
 
   // **No lost place.**
   claim if not may_leave {
-    result.is_empty() and @has_page_of(old self) and @requests.issued == old @requests.issued
+    @has_page_of(old self) and @requests.issued == old @requests.issued and only_aborts(result)
   }
 
-  // **No lost work.**
-  claim @keeps_wishes(old self, result)
+  // **No lost work.** A yes is for its own navigation, and no answer leads to another question.
+  claim @keeps_wishes(old self, result) and @has_no_new_question(old self)
+  claim @traversal_consent
+    == if question is some(asked) and may_leave and asked.purpose is :traversal(_) {
+      asked.consent.value
+    } else {
+      old @traversal_consent
+    }
+
+  // After a no, nothing that's still under way would take a document that was asked about.
+  claim if question is some(asked) and not may_leave {
+    every _, other in @requests.open {
+      every id, _ in @frames.by_id {
+        not (asked.consent.names(@frames, id) and @would_take(other, id))
+      }
+    }
+  }
+
+  // The no ends its own navigation, and of the others only those.
+  claim if question is some(asked) and not may_leave {
+    every other, request in old @requests.open {
+      @is_open(other)
+        == not (request.frame == asked.frame
+          or (request.purpose is :traversal(_) and asked.purpose is :traversal(_))
+          or asked.consent.is_at_stake(@frames, request.frame))
+    }
+  }
 
   // **No needless reload.**
   claim if (old @requests.open).get(ticket)?.purpose is some(:traversal(entry)) {
@@ -387,21 +449,34 @@ export fn Page.answered(edit self, ticket: Ticket, may_leave: Bool) -> List<Inst
 
   var out = List<Instruction>()
   @requests.finish(ticket)
-  spec finished = self
-  spec purpose = request.purpose
   if not may_leave {
     @stay(request, edit out)
+    prove not @is_open(ticket) and @has_no_new_question(old self)
+    prove every _, other in @requests.open {
+      other.purpose is not :traversal(_) and not request.consent.is_at_stake(@frames, other.frame)
+    }
   } else if request.purpose is :traversal(entry) {
+    prove request.consent.is_late or not @is_traversing()
+    prove not @is_waiting_to_traverse()
     @traversal_consent = request.consent
+    spec agreed = self
     @advance_traversal(entry, edit out)
+    prove not @is_open(ticket) and @has_no_new_question(old self)
+    proof advances_from_either(old self, agreed, self, entry, @traversal_consent, out)
+    proof sets_out_by_advancing(agreed, self, entry, @traversal_consent, out)
+    proof sets_out_from_either(old self, agreed, self, entry, out)
+    prove @has_advanced(old self, entry, @traversal_consent, out)
+    prove request.consent.is_late
+      or (@has_set_out(old self, entry, out) and commits(out).is_empty())
   } else if request.response is some(response) {
     @show(response, edit out)
+    prove not @is_open(ticket) and @has_no_new_question(old self)
+    prove @has_shown(old self, response, (old @requests.open)[response], out)
   } else {
+    spec started = Request { ..request, stage: :loading }
     @load(Request { ..request, stage: :loading }, edit out)
-  }
-
-  proof if purpose is :traversal(entry) {
-    sets_out_from_either(old self, finished, self, entry, out)
+    prove not @is_open(ticket) and @has_no_new_question(old self)
+    prove @has_started(old self, started, out)
   }
 
   proof commits_end_inner_frames(old self, self, out)
@@ -416,7 +491,7 @@ export fn Page.redirected(edit self, ticket: Ticket, url: [u8]) -> List<Instruct
   }
 
   claim if (old self).is_at(ticket, :loading) { not @is_open(ticket) }
-  claim commits(result).is_empty()
+  claim commits(result).is_empty() and @has_no_new_question(old self)
 
   // **No old future.** It's the same navigation as before, to another address.
   claim if (old @requests).at_stage(ticket, :loading) is some(load) {
@@ -437,12 +512,16 @@ export fn Page.redirected(edit self, ticket: Ticket, url: [u8]) -> List<Instruct
 
 // A load has a document to show. Hold it until it's committed or aborted.
 export fn Page.response_arrived(edit self, ticket: Ticket) -> List<Instruction> {
+  claim @has_noted(old self, ticket, false, result)
+
   @receive(ticket, is_error_page: false)
 }
 
 // Like `response_arrived`, for an error page that stands in for the document. While it's showing,
 // any other visit of its frame has to be loaded, even at a fragment.
 export fn Page.error_page_arrived(edit self, ticket: Ticket) -> List<Instruction> {
+  claim @has_noted(old self, ticket, true, result)
+
   @receive(ticket, is_error_page: true)
 }
 
@@ -453,24 +532,42 @@ fn Page.receive(edit self, ticket: Ticket, is_error_page: Bool) -> List<Instruct
   }
 
   claim @commits_only_live(old self, result)
-  claim not @is_at(ticket, :loading)
+  claim not @is_at(ticket, :loading) and @has_noted(old self, ticket, is_error_page, result)
 
   // **No old future.**
-  claim if (old @requests.open).get(ticket) is some(load) and load.stage is :loading {
-    if load.purpose is :new_entry | :replacement { @has_no_forward_entries() }
+  spec arrived = (old @requests).at_stage(ticket, :loading)
+  claim if arrived?.purpose is some(:new_entry | :replacement) and not @is_open(ticket) {
+    @has_no_forward_entries()
   }
 
-  // Unless it's part of a traversal, a response commits at once.
-  claim if (old @requests).at_stage(ticket, :loading) is some(load)
-      and load.purpose is not :traversal(_) {
-    not @is_open(ticket)
-      and @has_recorded(old self, load)
-      and tells_to_show(result, ticket, load, (old self).current_visit(load.frame))
-      and commits(result) == [@commit_of(ticket, load.frame)]
+  // Unless it's part of a traversal, a response commits at once, or else is held for a question
+  // about the documents that lack a yes.
+  claim if arrived is some(load) and load.purpose is not :traversal(_) {
+    if (old self).has_to_ask_late(load, load.consent.value) {
+      @has_asked_late(
+        old self,
+        Request { ..as_held(load, is_error_page), response: ticket },
+        load.consent.value,
+        result,
+      )
+        and commits(result).is_empty()
+        and loaded_frames(result).is_empty()
+    } else {
+      @has_shown(old self, ticket, load, result) and @has_no_new_question(old self)
+    }
   }
 
   // **No lost work.**
   claim @keeps_wishes(old self, result)
+  claim if arrived is some(load) {
+    every id, _ in old @frames.by_id {
+      (old self).spares(id, (old self).consent_of(load), commits(result))
+    }
+  }
+
+  claim if arrived is some(load) and (old self).consent_of(load).is_late {
+    @has_no_new_question(old self)
+  }
 
   // **No needless reload.**
   claim if (old @requests.open).get(ticket)?.purpose is some(:traversal(entry)) {
@@ -482,7 +579,7 @@ fn Page.receive(edit self, ticket: Ticket, is_error_page: Bool) -> List<Instruct
     if every other, part in old @requests.open {
       other == ticket or part.purpose is not :traversal(_) or part.stage is :held
     } {
-      @has_advanced(old self, entry, result)
+      @has_advanced(old self, entry, @traversal_consent, result)
     }
   }
 
@@ -499,17 +596,12 @@ fn Page.receive(edit self, ticket: Ticket, is_error_page: Bool) -> List<Instruct
 
   var out = List<Instruction>()
   @requests.hold(ticket, is_error_page)
+  spec holding = self
   if request.purpose is :traversal(entry) {
-    spec holding = self
     @advance_traversal(entry, edit out)
-    proof advances_from_either(old self, holding, self, ticket, entry, out)
+    proof advances_from_either(old self, holding, self, entry, @traversal_consent, out)
   } else {
-    frames = request.consent.still_to_ask(@frames, [request.frame])
-    if frames.is_empty() {
-      @show(ticket, edit out)
-    } else {
-      @ask_late(Request { ..request, response: ticket }, frames, edit out)
-    }
+    @show_or_ask(ticket, edit out)
   }
 
   proof commits_end_inner_frames(old self, self, out)
@@ -524,11 +616,11 @@ export fn Page.load_failed(edit self, ticket: Ticket) -> List<Instruction> {
     result.is_empty() and identical(self, old self)
   }
 
-  // The ticket ends, with the rest of its traversal if it's part of one, and no other does.
+  // The ticket ends, with the rest of its navigation, and no other does.
   claim if (old @requests.open).get(ticket) is some(failed) and failed.stage is not :asking {
     every other, request in old @requests.open {
       @is_open(other)
-        == (other != ticket
+        == (request.frame != failed.frame
           and not (failed.purpose is :traversal(_) and request.purpose is :traversal(_)))
     }
   }
@@ -537,7 +629,7 @@ export fn Page.load_failed(edit self, ticket: Ticket) -> List<Instruction> {
 
   // **No lost place.**
   claim @has_page_of(old self)
-  claim every instruction in result { instruction is :abort(_) }
+  claim only_aborts(result)
 
   request = @requests.open.get(ticket) else return []
   if request.stage is :asking { return [] }

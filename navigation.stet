@@ -40,6 +40,7 @@ fn Page.return_to(self, frame: FrameId, entry: Size, purpose: Purpose) -> Reques
 
   claim result.frame == frame and result.purpose == purpose and result.stage is :loading
   claim result.url == @visit_in(frame, entry).url and result.recorded_url == result.url
+  claim result.consent.value == Consent {}
 
   url = @history.visit(@frames.at(frame).track, entry).url
   Request { frame, purpose, url, recorded_url: url }
@@ -97,6 +98,7 @@ fn Page.depart(edit self, request: Request, leaving: [FrameId], edit out: List<I
   proved require @can_start(request) and request.stage is :loading and loaded_frames(out).is_empty()
   proved require match request.purpose {
     :traversal(entry) => not @is_traversing() and @are_leaving(leaving, entry)
+    :first_document => false
     else => leaving == [request.frame]
   }
 
@@ -116,6 +118,15 @@ fn Page.depart(edit self, request: Request, leaving: [FrameId], edit out: List<I
 
 // Asks about these frames' documents, while the navigation's responses stay held.
 fn Page.ask_late(edit self, request: Request, frames: [FrameId], edit out: List<Instruction>) {
+  proved require can_serve(@history, @frames, request) and @can_ask_late(request)
+  proved require every id in frames { @frames.has(id) }
+
+  claim commits(out) == commits(old out) and loaded_frames(out) == loaded_frames(old out)
+  claim every ticket, other in old @requests.open { @requests.open.get(ticket) == other }
+  claim out.last() is some(:ask_before_leaving(question))
+    and question.frames == frames
+    and @has_opened(old self, question, request, is_late: true)
+
   consent = Consent.about(@frames, frames, is_late: true)
   ticket = @requests.add(Request { ..request, stage: :asking, consent: Frozen.of(consent) })
   out.push(:ask_before_leaving(Question { ticket, frames }))
@@ -124,6 +135,16 @@ fn Page.ask_late(edit self, request: Request, frames: [FrameId], edit out: List<
 // After a no, aborts the rest of that navigation, and any other that would take a document that was
 // asked about. Only first loads go on beside a traversal, and those take nothing.
 fn Page.stay(edit self, question: Request, edit out: List<Instruction>) {
+  proved require out.is_empty()
+
+  claim only_aborts(out) and commits(out).is_empty() and loaded_frames(out).is_empty()
+  claim @requests.issued == old @requests.issued
+  claim every ticket, other in @requests.open { (old @requests.open).get(ticket) == other }
+  claim every ticket, other in old @requests.open {
+    @is_open(ticket)
+      == not (other.is_part_of(question) or question.consent.is_at_stake(@frames, other.frame))
+  }
+
   at_stake = question.consent.frames_at_stake(@frames)
   @requests.abort_where(other => other.is_part_of(question) or at_stake.has(other.frame), edit out)
 }
@@ -137,7 +158,7 @@ fn Page.proceed(edit self, request: Request, edit out: List<Instruction>) {
 
   if request.purpose is :traversal(entry) {
     @advance_traversal(entry, edit out)
-    proof sets_out_by_advancing(old self, self, entry, out)
+    proof sets_out_by_advancing(old self, self, entry, @traversal_consent, out)
   } else {
     @load(request, edit out)
   }
@@ -148,6 +169,14 @@ fn Page.load(edit self, request: Request, edit out: List<Instruction>) {
 
   claim (old out).is_prefix_of(out)
   claim @is_loading(out, request)
+  claim every ticket, other in @requests.open {
+    other == request or (old @requests.open).get(ticket) == other
+  }
+
+  claim every ticket, other in old @requests.open {
+    other.frame == request.frame or @requests.open.get(ticket) == other
+  }
+
   claim commits(out) == commits(old out)
   claim loaded_frames(out) == loaded_frames(old out) + [request.frame]
 
@@ -155,8 +184,44 @@ fn Page.load(edit self, request: Request, edit out: List<Instruction>) {
   out.push(:load(Load { ticket, frame: request.frame, url: request.url }))
 }
 
-// Commits a response that isn't part of a traversal.
+// Commits a response that isn't part of a traversal, unless there are documents to ask about first.
+fn Page.show_or_ask(edit self, ticket: Ticket, edit out: List<Instruction>) {
+  proved require @can_commit_alone(ticket) and out.is_empty()
+
+  spec held = (old @requests.open)[ticket]
+  claim if (old self).has_to_ask_late(held, held.consent.value) {
+    @has_asked_late(old self, Request { ..held, response: ticket }, held.consent.value, out)
+      and commits(out).is_empty()
+      and @requests.open.get(ticket) == held
+  } else {
+    @has_shown(old self, ticket, held, out) and @has_no_new_question(old self)
+  }
+
+  claim every to in commits(out) { @has_committed(old self, to) }
+  claim loaded_frames(out).is_empty()
+    and @frames.is_part_of(old @frames)
+    and @keeps_wishes(old self, out)
+
+  request = @requests.open[ticket]
+  frames = request.consent.still_to_ask(@frames, [request.frame])
+  if frames.is_empty() { return @show(ticket, edit out) }
+
+  prove @frames.has(frames[0]) and @lacks_yes(request, request.consent.value, frames[0])
+  proof if request.purpose is :first_document {
+    below_has_gone(@frames, @frames, frames[0], request.frame)
+  }
+
+  @ask_late(Request { ..request, response: ticket }, frames, edit out)
+}
+
 fn Page.show(edit self, ticket: Ticket, edit out: List<Instruction>) {
+  proved require @can_commit_alone(ticket) and out.is_empty()
+
+  claim @has_shown(old self, ticket, (old @requests.open)[ticket], out)
+  claim every to in commits(out) { @has_committed(old self, to) }
+  claim loaded_frames(out).is_empty() and @has_no_new_question(old self)
+  claim @frames.is_part_of(old @frames) and @keeps_wishes(old self, out)
+
   @end_inner_frames(@requests.open[ticket].frame, edit out)
   @commit(ticket, edit out)
 }
@@ -189,6 +254,7 @@ fn Page.end_inner_frames(edit self, frame: FrameId, edit out: List<Instruction>)
 fn Page.commit(edit self, ticket: Ticket, edit out: List<Instruction>) {
   proved require @requests.open.get(ticket) is some(request)
     and @frames.holds_nothing(request.frame)
+  proved require every _, question in @requests.open { question.response != ticket }
 
   spec request_was = (old @requests.open)[ticket]
   claim commits(out) == commits(old out) + [@commit_of(ticket, request_was.frame)]
@@ -200,6 +266,8 @@ fn Page.commit(edit self, ticket: Ticket, edit out: List<Instruction>) {
 
   claim @frames.is_part_of(old @frames) and (old @frames).is_part_of(@frames)
   claim @frames.keeps_documents(old @frames, request_was.frame)
+  claim @frames.by_id.get(request_was.frame)?.response == ticket
+    and @shows_error_page(request_was.frame) == request_was.is_error_page
 
   claim (old out).is_prefix_of(out)
   claim tells_to_show(out, ticket, request_was, (old self).current_visit(request_was.frame))

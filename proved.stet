@@ -77,11 +77,14 @@ pub fn refusal_is_final(take page: Page, ticket: Ticket) -> ProofOnly<Bool> {
 fn load_link(edit page: Page, reply: [Instruction], redirects: [Address]) -> Ticket? {
   proved require if last_ticket(reply) is some(first) {
     page.is_link(first)
+      and page.is_cleared(first)
       and page.is_at(first, if reply.last() is some(:load(_)) { :loading } else { :asking })
   }
 
   claim page.has_page_of(old page) and (result is none) == (last_ticket(reply) is none)
-  claim if result is some(last) { page.is_link(last) and page.is_at(last, :loading) }
+  claim if result is some(last) {
+    page.is_link(last) and page.is_cleared(last) and page.is_at(last, :loading)
+  }
 
   var ticket = try last_ticket(reply)
   if reply.last() is some(:ask_before_leaving(_)) {
@@ -90,6 +93,7 @@ fn load_link(edit page: Page, reply: [Instruction], redirects: [Address]) -> Tic
 
   for address in redirects {
     invariant page.is_link(ticket) and page.is_at(ticket, :loading) and page.has_page_of(old page)
+    invariant page.is_cleared(ticket)
 
     ticket = try last_ticket(page.redirected(ticket, address))
   }

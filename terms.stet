@@ -143,12 +143,15 @@ spec fn Page.has_departed(self, before: Page, request: Request, out: [Instructio
 
 // Whether this frame's document wants to be asked, and the request would leave it.
 spec fn Page.has_to_ask(self, request: Request, id: FrameId) -> Bool {
-  @frames.by_id.get(id)?.asks_before_leaving == true
-    and if request.purpose is :traversal(entry) {
-      any root, _ in @frames.by_id { @has_to_leave(root, entry) and @frames.is_within(id, root) }
-    } else {
-      @frames.is_within(id, request.frame)
-    }
+  @frames.by_id.get(id)?.asks_before_leaving == true and @would_take(request, id)
+}
+
+spec fn Page.would_take(self, request: Request, id: FrameId) -> Bool {
+  if request.purpose is :traversal(entry) {
+    any root, _ in @frames.by_id { @has_to_leave(root, entry) and @frames.is_within(id, root) }
+  } else {
+    @frames.is_within(id, request.frame)
+  }
 }
 
 // Whether the reply loads nothing, and ends by asking just those who have to be asked.
@@ -156,12 +159,27 @@ spec fn Page.has_asked(self, before: Page, request: Request, out: [Instruction])
   @has_page_of(before)
     and loaded_frames(out).is_empty()
     and out.last() is some(:ask_before_leaving(question))
-    and Int(question.ticket) > before.requests.issued
-    and @requests.open.get(question.ticket) == Request { ..request, stage: :asking }
+    and @has_opened(before, question, request, is_late: false)
     and (every id in question.frames { before.has_to_ask(request, id) })
     and every id, _ in before.frames.by_id {
       question.frames.has(id) or not before.has_to_ask(request, id)
     }
+}
+
+// Whether a question has a new ticket for this request, and is about the documents that its frames
+// show now.
+spec fn Page.has_opened(
+  self,
+  before: Page,
+  question: Question,
+  request: Request,
+  is_late: Bool,
+) -> Bool {
+  Int(question.ticket) > before.requests.issued
+    and @requests.open.get(question.ticket) is some(asking)
+    and asking == Request { ..request, stage: :asking, consent: asking.consent }
+    and asking.consent.is_late == is_late
+    and asking.consent.is_about(before.frames, question.frames)
 }
 
 spec fn Page.has_gone_ahead(self, before: Page, request: Request, out: [Instruction]) -> Bool {
@@ -190,7 +208,86 @@ spec fn Page.keeps_wishes(self, before: Page, out: [Instruction]) -> Bool {
   }
 }
 
+// ## Asking late
+
+// What the navigation that a load is part of may take.
+spec fn Page.consent_of(self, load: Request) -> Consent {
+  if load.purpose is :traversal(_) { @traversal_consent } else { load.consent.value }
+}
+
+spec fn Page.lacks_yes(self, request: Request, consent: Consent, id: FrameId) -> Bool {
+  @has_to_ask(request, id) and not consent.covers(@frames, id)
+}
+
+spec fn Page.has_to_ask_late(self, request: Request, consent: Consent) -> Bool {
+  any id, _ in @frames.by_id { @lacks_yes(request, consent, id) }
+}
+
+// Whether a ticket's navigation has a yes for all that it would take now, or is asking for one.
+pub spec fn Page.is_cleared(self, ticket: Ticket) -> Bool {
+  @requests.open.get(ticket) is some(request)
+    and not request.consent.is_late
+    and not @has_to_ask_late(request, request.consent.value)
+}
+
+// Whether the reply ends by asking just those who lack a yes, with the page as it was.
+spec fn Page.has_asked_late(
+  self,
+  before: Page,
+  request: Request,
+  consent: Consent,
+  out: [Instruction],
+) -> Bool {
+  @has_page_of(before)
+    and out.last() is some(:ask_before_leaving(question))
+    and @has_opened(before, question, request, is_late: true)
+    and (every id in question.frames { before.lacks_yes(request, consent, id) })
+    and every id, _ in before.frames.by_id {
+      question.frames.has(id) or not before.lacks_yes(request, consent, id)
+    }
+}
+
+spec fn Page.has_no_new_question(self, before: Page) -> Bool {
+  every ticket, request in @requests.open { request.stage is not :asking or before.is_open(ticket) }
+}
+
+// Whether these commits leave this frame's document alone, if it wants to be asked and has no yes.
+spec fn Page.spares(self, id: FrameId, consent: Consent, made: [Commit]) -> Bool {
+  @frames.by_id.get(id)?.asks_before_leaving != true
+    or consent.covers(@frames, id)
+    or every to in made { not @frames.is_within(id, to.frame) }
+}
+
 // ## Committing
+
+// Whether the reply commits just this response, which isn't a traversal's, and the history has it.
+spec fn Page.has_shown(
+  self,
+  before: Page,
+  ticket: Ticket,
+  load: Request,
+  out: [Instruction],
+) -> Bool {
+  not @is_open(ticket)
+    and @has_recorded(before, load)
+    and tells_to_show(out, ticket, load, before.current_visit(load.frame))
+    and commits(out) == [@commit_of(ticket, load.frame)]
+}
+
+// Whether a response that has just arrived is held or shown as an error page just if it is one.
+spec fn Page.has_noted(
+  self,
+  before: Page,
+  ticket: Ticket,
+  is_error_page: Bool,
+  out: [Instruction],
+) -> Bool {
+  load = before.requests.at_stage(ticket, :loading) else return true
+  (not @is_open(ticket) or @requests.open.get(ticket) == as_held(load, is_error_page))
+    and every to in commits(out) {
+      to.ticket != ticket or @shows_error_page(to.frame) == is_error_page
+    }
+}
 
 // Whether each commit in the reply is for a ticket that was open in `before` and past any question,
 // at the address that it fetched. That ticket has now ended, along with all the frames below its
@@ -210,6 +307,8 @@ spec fn Page.has_committed(self, before: Page, to: Commit) -> Bool {
     and is_same_resource(to.url, request.url)
     and not @is_open(to.ticket)
     and @frames.holds_nothing(to.frame)
+    and @frames.by_id.get(to.frame)?.response == to.ticket
+    and (request.stage is :loading or @shows_error_page(to.frame) == request.is_error_page)
 }
 
 // A commit of this ticket, with the address and state of the frame's current visit.
@@ -283,9 +382,13 @@ spec fn Page.is_traversing(self) -> Bool {
   any _, request in @requests.open { request.purpose is :traversal(_) }
 }
 
-// Whether a traversal has a ticket for this frame.
+spec fn is_traversal_load(request: Request) -> Bool {
+  request.purpose is :traversal(_) and request.stage is not :asking
+}
+
+// Whether a traversal has a load or a response for this frame.
 spec fn Page.is_in_traversal(self, frame: FrameId) -> Bool {
-  any _, request in @requests.open { request.frame == frame and request.purpose is :traversal(_) }
+  any _, request in @requests.open { request.frame == frame and is_traversal_load(request) }
 }
 
 spec fn Page.has_to_leave(self, frame: FrameId, entry: Size) -> Bool {
@@ -319,12 +422,24 @@ spec fn Page.has_set_out(self, before: Page, entry: Size, out: [Instruction]) ->
   }
 }
 
-// Whether a traversal has started the loads that it lacked, or arrived if it lacked none.
-spec fn Page.has_advanced(self, before: Page, entry: Size, out: [Instruction]) -> Bool {
+// Whether a traversal has started the loads that it lacked. If it lacked none, it has arrived,
+// unless it had to ask first.
+spec fn Page.has_advanced(
+  self,
+  before: Page,
+  entry: Size,
+  consent: Consent,
+  out: [Instruction],
+) -> Bool {
   opaque
   if every id, _ in before.frames.by_id {
     before.is_in_traversal(id) or not before.has_to_leave(id, entry)
   } {
+    whole = before.return_to(main_frame, entry, :traversal(entry))
+    if before.has_to_ask_late(whole, consent) {
+      return @has_asked_late(before, whole, consent, out)
+    }
+
     return @has_arrived(before, entry, out) and before.has_responses_shown(entry, out)
   }
 
@@ -356,7 +471,7 @@ spec fn Page.has_arrived(self, before: Page, entry: Size, out: [Instruction]) ->
 // Whether the reply commits the traversal's response in each frame that has to leave its document.
 spec fn Page.has_responses_shown(self, entry: Size, out: [Instruction]) -> Bool {
   every ticket, request in @requests.open {
-    if request.purpose is :traversal(_) and @has_to_leave(request.frame, entry) {
+    if is_traversal_load(request) and @has_to_leave(request.frame, entry) {
       tells_to_show(out, ticket, request, @visit_in(request.frame, entry))
     }
   }

@@ -8,8 +8,19 @@ fn Page.advance_traversal(edit self, entry: Size, edit out: List<Instruction>) {
   proved require @can_travel_to(entry)
 
   claim @accounts_for_commits(old self, old out, out) and @frames.is_part_of(old @frames)
-  claim if not (old self).is_waiting_to_traverse() { @has_advanced(old self, entry, out) }
+  claim if not (old self).is_waiting_to_traverse() {
+    @has_advanced(old self, entry, @traversal_consent, out)
+  }
+
   claim @keeps_wishes(old self, out)
+  claim if commits(old out).is_empty() {
+    every id, _ in old @frames.by_id { (old self).spares(id, @traversal_consent, commits(out)) }
+  }
+
+  claim if @traversal_consent.is_late or not (old self).is_traversing() {
+    @has_no_new_question(old self)
+  }
+
   claim if not (old self).is_traversing() {
     commits(out) == commits(old out) and @frames.keeps_documents(old @frames, none)
   }
@@ -30,10 +41,19 @@ fn Page.advance_traversal(edit self, entry: Size, edit out: List<Instruction>) {
   }
 
   frames = @traversal_consent.still_to_ask(@frames, plan.leaving)
+  spec whole = @return_to(main_frame, entry, :traversal(entry))
+  prove every id in frames { @lacks_yes(whole, @traversal_consent, id) }
+  prove every id, _ in @frames.by_id {
+    frames.has(id) or not @lacks_yes(whole, @traversal_consent, id)
+  }
+
   if frames.is_empty() {
     @arrive(entry, plan, held, edit out)
   } else {
+    prove @frames.has(frames[0]) and @lacks_yes(whole, @traversal_consent, frames[0])
+    prove @is_traversing() and not @traversal_consent.is_late
     @ask_late(@return_to(main_frame, entry, :traversal(entry)), frames, edit out)
+    prove @has_asked_late(old self, whole, @traversal_consent, out)
   }
 }
 
@@ -58,11 +78,18 @@ fn Page.arrive(
   claim @accounts_for_commits(old self, old out, out) and @frames.is_part_of(old @frames)
   claim @keeps_wishes(old self, out) and @has_only_started(old self, :first_document)
   claim loaded_frames(out) == loaded_frames(old out) + plan.refilling
+  claim every to in commits(out) { commits(old out).has(to) or plan.leaving.has(to.frame) }
   claim if plan.leaving.is_empty() {
     commits(out) == commits(old out) and @frames.keeps_documents(old @frames, none)
   }
 
   spec before = self
+  prove every ticket, request in @requests.open {
+    if is_traversal_load(request) and @has_to_leave(request.frame, entry) {
+      plan.leaving.has(request.frame) and held[request.frame] == ticket
+    }
+  }
+
   @move_to(entry, plan.leaving, edit out)
   prove every id, _ in @frames.by_id { @current_visit(id) == before.visit_in(id, entry) }
   prove every frame in plan.leaving {
@@ -209,7 +236,7 @@ fn Page.commit_each(
     invariant every index in done..frames.size { @holds(held[frames[index]], frames[index]) }
     invariant loaded_frames(out) == loaded_frames(old out) and @has_only_committed(old self, frames)
     invariant every to in commits(out) {
-      commits(old out).has(to) or (frames.has(to.frame) and @has_committed(old self, to))
+      commits(old out).has(to) or (frames[..done].has(to.frame) and @has_committed(old self, to))
     }
 
     invariant every earlier in frames[..done] {

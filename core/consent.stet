@@ -19,13 +19,10 @@ pub fn Consent.about(frames: Frames, ids: [FrameId], is_late: Bool) -> Consent {
 
   claim result.is_late == is_late and result.is_about(frames, ids)
 
-  Consent { documents: ids.map(id => document_in(frames, id)), is_late }
-}
-
-fn document_in(frames: Frames, id: FrameId) -> LiveDocument {
-  proved require frames.has(id)
-
-  LiveDocument { frame: id, response: frames.at(id).response }
+  Consent {
+    documents: ids.map(id => LiveDocument { frame: id, response: frames.at(id).response }),
+    is_late,
+  }
 }
 
 // Whether the question was about the document that this frame shows now.
@@ -43,6 +40,16 @@ pub spec fn Consent.is_about(self, frames: Frames, ids: [FrameId]) -> Bool {
 
 pub spec fn Consent.covers(self, frames: Frames, id: FrameId) -> Bool {
   @is_late or @names(frames, id)
+}
+
+// Lists the frames that still show the documents that the question was about.
+fn Consent.still_showing(self, frames: Frames) -> List<FrameId> {
+  claim every id in result { @names(frames, id) }
+  claim every id, _ in frames.by_id { result.has(id) or not @names(frames, id) }
+
+  @documents
+    .filter(document => frames.by_id.get(document.frame)?.response == document.response)
+    .map(document => document.frame)
 }
 
 // Lists the frames that still have to be asked before these ones' documents are left.
@@ -65,19 +72,15 @@ pub fn Consent.still_to_ask(self, frames: Frames, leaving: [FrameId]) -> List<Fr
   }
 
   if @is_late { return [] }
-  covered = Set.of(@documents)
-  frames.to_ask(leaving).filter(id => not covered.has(document_in(frames, id)))
+  covered = Set.of(@still_showing(frames))
+  frames.to_ask(leaving).filter(id => not covered.has(id))
 }
 
 // Returns the frames in which a commit would take a document that the question was about.
 pub fn Consent.frames_at_stake(self, frames: Frames) -> Set<FrameId> {
   claim every root, _ in frames.by_id { result.has(root) == @is_at_stake(frames, root) }
 
-  showing = @documents.filter(document => {
-    frames.by_id.get(document.frame)?.response == document.response
-  })
-
-  frames.with_ancestors(showing.map(document => document.frame))
+  frames.with_ancestors(@still_showing(frames))
 }
 
 pub spec fn Consent.is_at_stake(self, frames: Frames, root: FrameId) -> Bool {

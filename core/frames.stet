@@ -27,6 +27,8 @@ pub type Frames { pub readonly by_id: Map<FrameId, Frame>, last_id: Int = 0 }
   claim @by_id.get(main_id) is some(main) and main.track == main_track and not main.is_empty
   claim every id, _ in @by_id { 0 <= Int(id) <= @last_id }
 
+  claim every _, frame in @by_id { not (frame.is_empty and frame.asks_before_leaving) }
+
   // The frames form a tree: each is held by an older one's document, apart from the main frame.
   claim every id, frame in @by_id { (frame.parent is none) == (id == main_id) }
   claim every id, frame in @by_id {
@@ -177,9 +179,39 @@ pub fn Frames.with_ancestors(self, ids: [FrameId]) -> Set<FrameId> {
 
   var found = Set<FrameId>(), to_add = copy ids
   while to_add.pop() is some(id) {
+    invariant every root in found {
+      any each in ids { @is_within(each, root) }
+    }
+
+    invariant every root in to_add {
+      any each in ids { @is_within(each, root) }
+    }
+
+    invariant every each in ids { found.has(each) or to_add.has(each) }
+    invariant every child, frame in @by_id {
+      if found.has(child) and frame.parent is some(parent) {
+        found.has(parent) or to_add.has(parent)
+      }
+    }
+
     if found.has(id) { continue }
     found.add(id)
-    if @at(id).parent is some(parent) { to_add.push(parent) }
+    parent = @at(id).parent else continue
+    prove every each in ids {
+      if @is_within(each, id) { @is_within(each, parent) }
+    } by {
+      is_within_parent(self, each, id, parent)
+    }
+
+    to_add.push(parent)
+  }
+
+  prove every root, _ in @by_id {
+    every id in ids {
+      if @is_within(id, root) { found.has(root) }
+    }
+  } by {
+    holds_all_above(self, found, id, root)
   }
 
   found
@@ -221,7 +253,7 @@ pub fn Frames.to_ask(self, leaving: [FrameId]) -> List<FrameId> {
 }
 
 pub fn Frames.set_asks(edit self, id: FrameId, asks: Bool) {
-  proved require @has(id)
+  proved require @by_id.get(id)?.is_empty == false
 
   @by_id[id].asks_before_leaving = asks
 }

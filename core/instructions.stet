@@ -44,3 +44,7 @@ pub spec fn loaded_frames(out: [Instruction]) -> [FrameId] {
 pub spec fn commits(out: [Instruction]) -> [Commit] {
   out.filter_map(instruction => if instruction is :commit(to) { to } else { none })
 }
+
+pub spec fn only_aborts(out: [Instruction]) -> Bool {
+  every instruction in out { instruction is :abort(_) }
+}

@@ -3,7 +3,7 @@
 
 import ./address { Address }
 import ./consent { Consent }
-import ./instructions { FrameId, Instruction, Ticket, commits, loaded_frames }
+import ./instructions { FrameId, Instruction, Ticket, commits, loaded_frames, only_aborts }
 
 pub type Purpose =
   // Adds an entry after the current one.
@@ -49,6 +49,16 @@ pub fn Request.is_part_of(self, other: Request) -> Bool {
   @frame == other.frame or (@purpose is :traversal(_) and other.purpose is :traversal(_))
 }
 
+// A first load takes no document, so it never asks. And no load is given a late yes to carry.
+pub spec fn Request.makes_sense(self) -> Bool {
+  if @stage is :asking {
+    @purpose is not :first_document
+      and (@response is not none) == (@consent.is_late and @purpose is not :traversal(_))
+  } else {
+    @response is none and not @consent.is_late
+  }
+}
+
 pub type Requests {
   pub readonly open: Map<Ticket, Request> = Map(),
   pub readonly issued: Int = 0,  // The tickets so far are numbered from 1 to this.
@@ -61,6 +71,8 @@ pub type Requests {
       a == b or first.frame != second.frame or go_together(first, second)
     }
   }
+
+  claim every _, request in @open { request.makes_sense() }
 
   // A late question never outlasts its response.
   claim every _, question in @open { @has_response_of(question) }
@@ -125,7 +137,6 @@ pub spec fn Requests.has_response_of(self, question: Request) -> Bool {
   @open.get(ticket) is some(response)
     and waits_for(response, question)
     and response.frame == question.frame
-    and response.purpose is not :traversal(_)
 }
 
 // The entry that the page is going back or forward to, if it is.
@@ -195,7 +206,7 @@ pub fn Requests.hold(edit self, ticket: Ticket, is_error_page: Bool) {
 // Starts a request, which supersedes whatever its frame was waiting for.
 pub fn Requests.start(edit self, take request: Request, edit out: List<Instruction>) -> Ticket {
   proved require @admits(request.purpose) and every _, other in @open { not clash(request, other) }
-  proved require request.response is none
+  proved require request.makes_sense() and not request.consent.is_late
 
   claim every ticket, other in @open { ticket == result or (old @open).get(ticket) == other }
   claim every ticket, other in old @open {
@@ -215,9 +226,14 @@ pub fn Requests.start(edit self, take request: Request, edit out: List<Instructi
 
 // Opens a ticket, and supersedes nothing.
 pub fn Requests.add(edit self, take request: Request) -> Ticket {
-  proved require @admits(request.purpose) and @has_response_of(request)
+  proved require @admits(request.purpose) and request.makes_sense() and @has_response_of(request)
   proved require every _, other in @open {
     not clash(request, other) and (other.frame != request.frame or waits_for(other, request))
+  }
+
+  claim @issued == old @issued + 1 and Int(result) == @issued and @open.get(result) == old request
+  claim every other: Ticket {
+    other == result or @open.get(other) == (old @open).get(other)
   }
 
   @issued += 1
@@ -246,6 +262,7 @@ pub fn Requests.abort_where(
   }
 
   claim every ticket, request in @open { (old @open).get(ticket) == request }
+  claim if only_aborts(old out) { only_aborts(out) }
 
   for ticket, request in @open {
     if is_unwanted(request) { out.push(:abort(ticket)) }

@@ -4,8 +4,33 @@ part of navhistory
 
 spec fn Page.can_start(self, request: Request) -> Bool {
   can_serve(@history, @frames, request)
+    and request.makes_sense()
+    and not request.consent.is_late
     and @requests.admits(request.purpose)
     and every _, other in @requests.open { not clash(request, other) }
+}
+
+// Whether a ticket's response is held, and waits for no question and no other frame.
+spec fn Page.can_commit_alone(self, ticket: Ticket) -> Bool {
+  @requests.open.get(ticket) is some(request)
+    and request.stage is :held
+    and request.purpose is not :traversal(_)
+    and every other, each in @requests.open { other == ticket or each.frame != request.frame }
+}
+
+// Whether all of a navigation's responses are held, and it has no question open.
+spec fn Page.can_ask_late(self, request: Request) -> Bool {
+  if not @requests.admits(request.purpose) or request.purpose is :first_document { return false }
+  if request.purpose is :traversal(_) {
+    return request.frame == main_frame
+      and request.response is none
+      and not @is_waiting_to_traverse()
+  }
+
+  request.response is some(ticket)
+    and @can_commit_alone(ticket)
+    and @requests.open[ticket].frame == request.frame
+    and @requests.open[ticket].purpose == request.purpose
 }
 
 spec fn Page.can_travel_to(self, entry: Size) -> Bool {
@@ -75,10 +100,11 @@ spec fn Page.accounts_for_commits(
   every to in commits(out) { commits(earlier).has(to) or @has_committed(before, to) }
 }
 
-// Whether each open ticket was open in `before`, or else has this purpose.
+// Whether each open ticket was open in `before`, or else is a load with this purpose.
 spec fn Page.has_only_started(self, before: Page, purpose: Purpose) -> Bool {
   every ticket, request in @requests.open {
-    before.requests.open.get(ticket) == request or request.purpose == purpose
+    before.requests.open.get(ticket) == request
+      or (request.purpose == purpose and request.stage is :loading)
   }
 }
 
@@ -110,11 +136,33 @@ proof fn commits_end_inner_frames(before: Page, after: Page, out: [Instruction])
   }
 }
 
-// For a traversal that has no tickets yet, advancing is setting out.
-proof fn sets_out_by_advancing(before: Page, after: Page, entry: Size, out: [Instruction]) {
-  require not before.is_traversing(), after.has_advanced(before, entry, out)
+// A document that's spared among the frames that remain was spared among them all.
+proof fn spares_what_remains(before: Page, rest: Page, consent: Consent, made: [Commit]) {
+  require rest.frames.is_part_of(before.frames), rest.frames.keeps_documents(before.frames, none)
+  require every id, _ in rest.frames.by_id { rest.spares(id, consent, made) }
 
-  claim after.has_set_out(before, entry, out)
+  claim every id, _ in rest.frames.by_id { before.spares(id, consent, made) }
+
+  prove every id, _ in rest.frames.by_id {
+    every to in made {
+      if before.frames.is_within(id, to.frame) { rest.frames.is_within(id, to.frame) }
+    }
+  } by {
+    stays_within(before.frames, rest.frames, id, to.frame)
+  }
+}
+
+// For a traversal that has no tickets yet, advancing is setting out.
+proof fn sets_out_by_advancing(
+  before: Page,
+  after: Page,
+  entry: Size,
+  consent: Consent,
+  out: [Instruction],
+) {
+  claim if not before.is_traversing() and after.has_advanced(before, entry, consent, out) {
+    after.has_set_out(before, entry, out)
+  }
 }
 
 // Setting out doesn't depend on which tickets were open.
@@ -132,23 +180,32 @@ proof fn sets_out_from_either(
   prove after.has_arrived(first, entry, out) == after.has_arrived(second, entry, out)
 }
 
-// Advancing doesn't depend on whether this response had been held yet.
+// Whether each load of this page's traversal is one of `other`'s too, though it may be held there.
+spec fn Page.has_loads_in(self, other: Page) -> Bool {
+  every ticket, request in @requests.open {
+    if is_traversal_load(request) {
+      other.requests.open.get(ticket) is some(same)
+        and is_traversal_load(same)
+        and as_held(same, false) == as_held(request, false)
+    }
+  }
+}
+
+// Advancing doesn't depend on whether a response had been held yet, or a question had been closed.
 proof fn advances_from_either(
   first: Page,
   second: Page,
   after: Page,
-  ticket: Ticket,
   entry: Size,
+  consent: Consent,
   out: [Instruction],
 ) {
-  require second.has_page_of(first)
-  require first.requests.open.get(ticket) is some(request)
-    and second.requests.open.get(ticket) == Request { ..request, stage: :held }
-  require every other: Ticket {
-    other == ticket or second.requests.open.get(other) == first.requests.open.get(other)
-  }
+  require second.has_page_of(first), second.requests.issued == first.requests.issued
+  require first.has_loads_in(second), second.has_loads_in(first)
 
-  claim if after.has_advanced(second, entry, out) { after.has_advanced(first, entry, out) }
+  claim if after.has_advanced(second, entry, consent, out) {
+    after.has_advanced(first, entry, consent, out)
+  }
 
   prove every id, _ in first.frames.by_id {
     first.is_in_traversal(id) == second.is_in_traversal(id)
@@ -161,6 +218,6 @@ proof fn advances_from_either(
 
   prove if second.has_responses_shown(entry, out) { first.has_responses_shown(entry, out) }
 
-  unfold after.has_advanced(first, entry, out)
-  unfold after.has_advanced(second, entry, out)
+  unfold after.has_advanced(first, entry, consent, out)
+  unfold after.has_advanced(second, entry, consent, out)
 }

@@ -16,6 +16,30 @@ proof fn holds_all_within(frames: Frames, ids: [FrameId], id: FrameId, root: Fra
   if frames.by_id.get(id)?.parent is some(parent) { holds_all_within(frames, ids, parent, root) }
 }
 
+// A set that has a frame, and the parent of all that it has, has every frame above that one.
+proof fn holds_all_above(frames: Frames, ids: Set<FrameId>, id: FrameId, root: FrameId) {
+  require ids.has(id)
+  require every child, frame in frames.by_id {
+    if ids.has(child) and frame.parent is some(parent) { ids.has(parent) }
+  }
+
+  decreases Int(id)
+
+  claim if frames.is_within(id, root) { ids.has(root) }
+
+  if frames.by_id.get(id)?.parent is some(parent) { holds_all_above(frames, ids, parent, root) }
+}
+
+// What's within a frame is within that frame's parent too.
+proof fn is_within_parent(frames: Frames, id: FrameId, root: FrameId, above: FrameId) {
+  require frames.by_id.get(root)?.parent == above
+  decreases Int(id)
+
+  claim if frames.is_within(id, root) { frames.is_within(id, above) }
+
+  if frames.by_id.get(id)?.parent is some(parent) { is_within_parent(frames, parent, root, above) }
+}
+
 // The definition of `is_within`, for all the frames at once.
 pub proof fn within_by_parent(frames: Frames, root: FrameId) {
   claim frames.is_within(root, root) == frames.by_id.has(root)
@@ -76,4 +100,14 @@ pub proof fn below_has_gone(frames: Frames, rest: Frames, id: FrameId, root: Fra
   claim if id != root and frames.is_within(id, root) { not rest.by_id.has(id) }
 
   if frames.by_id.get(id)?.parent is some(parent) { below_has_gone(frames, rest, parent, root) }
+}
+
+// A frame that's still in `rest` is below all that it was below in `frames`.
+pub proof fn stays_within(frames: Frames, rest: Frames, id: FrameId, root: FrameId) {
+  require rest.is_part_of(frames), rest.by_id.has(id)
+  decreases Int(id)
+
+  claim if frames.is_within(id, root) { rest.is_within(id, root) }
+
+  if rest.by_id[id].parent is some(parent) { stays_within(frames, rest, parent, root) }
 }
