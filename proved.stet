@@ -17,7 +17,6 @@ pub fn superseded_link_is_ignored(
   claim if succeeds { result }
 
   stale = last_ticket(page.link_clicked(frame, first)) else return proof_only(true)
-  prove page.is_for(stale, frame)
   reply = page.link_clicked(frame, second)
   prove page.is_over(stale)
   if last_ticket(reply) is some(ticket) {

@@ -73,10 +73,6 @@ pub spec fn Page.is_at(self, ticket: Ticket, stage: Stage) -> Bool {
   @requests.open.get(ticket)?.stage == stage
 }
 
-pub spec fn Page.is_for(self, ticket: Ticket, frame: FrameId) -> Bool {
-  @requests.open.get(ticket)?.frame == frame
-}
-
 pub spec fn Page.is_over(self, ticket: Ticket) -> Bool {
   Int(ticket) <= @requests.issued and not @is_open(ticket)
 }

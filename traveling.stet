@@ -109,7 +109,6 @@ fn Page.arrive(
   prove every frame in plan.moving { tells_to_move(out, frame, before.visit_in(frame, entry)) }
   prove every frame in plan.leaving { @current_visit(frame) == before.visit_in(frame, entry) }
   @commit_each(plan.leaving, held, edit out)
-  prove every frame in plan.moving { tells_to_move(out, frame, before.visit_in(frame, entry)) }
   prove every frame in plan.leaving {
     tells_to_show(
       out,
@@ -127,7 +126,6 @@ fn Page.arrive(
   prove @requests.follows(old @requests)
   prove @keeps_wishes(old self, out)
   @load_each(plan.refilling, entry, :first_document, edit out)
-  prove every frame in plan.moving { tells_to_move(out, frame, before.visit_in(frame, entry)) }
   prove every frame in plan.leaving {
     tells_to_show(
       out,
@@ -135,10 +133,6 @@ fn Page.arrive(
       before.requests.open[held[frame]],
       before.visit_in(frame, entry),
     )
-  }
-
-  prove every frame in plan.refilling {
-    @is_loading(out, before.return_to(frame, entry, :first_document))
   }
 }
 

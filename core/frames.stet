@@ -305,7 +305,6 @@ pub fn Frames.remove(edit self, root: FrameId) {
       @by_id.get(child) is some(inner) and inner.parent == id and inner.name == name
     }
   } by {
-    prove (old @by_id).has(id)
     prove (old @by_id)[id].children.get(name) == child
     prove (old @by_id).has(child)
       and (old @by_id)[child].parent == id
