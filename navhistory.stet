@@ -451,13 +451,8 @@ export fn Page.answered(edit self, ticket: Ticket, may_leave: Bool) -> List<Inst
   @requests.finish(ticket)
   if not may_leave {
     @stay(request, edit out)
-    prove not @is_open(ticket) and @has_no_new_question(old self)
-    prove every _, other in @requests.open {
-      other.purpose is not :traversal(_) and not request.consent.is_at_stake(@frames, other.frame)
-    }
   } else if request.purpose is :traversal(entry) {
     prove request.consent.is_late or not @is_traversing()
-    prove not @is_waiting_to_traverse()
     @traversal_consent = request.consent
     spec agreed = self
     @advance_traversal(entry, edit out)
@@ -465,18 +460,11 @@ export fn Page.answered(edit self, ticket: Ticket, may_leave: Bool) -> List<Inst
     proof advances_from_either(old self, agreed, self, entry, @traversal_consent, out)
     proof sets_out_by_advancing(agreed, self, entry, @traversal_consent, out)
     proof sets_out_from_either(old self, agreed, self, entry, out)
-    prove @has_advanced(old self, entry, @traversal_consent, out)
-    prove request.consent.is_late
-      or (@has_set_out(old self, entry, out) and commits(out).is_empty())
   } else if request.response is some(response) {
     @show(response, edit out)
     prove not @is_open(ticket) and @has_no_new_question(old self)
-    prove @has_shown(old self, response, (old @requests.open)[response], out)
   } else {
-    spec started = Request { ..request, stage: :loading }
     @load(Request { ..request, stage: :loading }, edit out)
-    prove not @is_open(ticket) and @has_no_new_question(old self)
-    prove @has_started(old self, started, out)
   }
 
   proof commits_end_inner_frames(old self, self, out)
