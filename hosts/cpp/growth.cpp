@@ -74,6 +74,7 @@ static void any_reports(Page &page) {
       case 12: note(page.redirected(ticket, url)); break;
       case 13: note(page.load_failed(ticket)); break;
       case 14: page.entry(page.position()); break;
+      case 15: note(page.error_page_arrived(ticket)); break;
       default: note(page.response_arrived(ticket));
     }
   }

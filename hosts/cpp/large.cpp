@@ -73,6 +73,27 @@ static void deep_page() {
   expect(page.length() == 1 && entry.end() - entry.begin() == 1, "the whole tree is gone");
 }
 
+// Returns the ticket of a reply's only instruction, which has to ask about this many frames.
+static Ticket question(const Reply &reply, size_t frame_count) {
+  expect(reply.end() - reply.begin() == 1, "there's one instruction");
+  expect(reply.begin()->kind == navhistory_Instruction_ask_before_leaving, "it's a question");
+  expect(reply.begin()->ask_before_leaving.frames.size == frame_count, "it's about the right frames");
+  return Ticket{reply.begin()->ask_before_leaving.ticket};
+}
+
+static void unsaved_work_everywhere() {
+  const int depth = 100000;
+  Page page("/");
+  std::vector<Frame> frames{main_frame};
+  for (int i = 0; i < depth; i++) frames.push_back(embed(page, frames.back(), i));
+  for (int i = 1; i <= depth; i += 2) page.set_asks_before_leaving(frames[i], true);
+  Reply load = page.answered(question(page.link_clicked(main_frame, "/slow"), depth / 2), true);
+  for (int i = 2; i <= depth; i += 2) page.set_asks_before_leaving(frames[i], true);
+  question(page.response_arrived(Ticket{load.begin()->load.ticket}), depth / 2);
+  Reply aborts = page.answered(question(page.link_clicked(frames[1], "/other"), depth), false);
+  expect(aborts.end() - aborts.begin() == 2, "a no aborts the slow link's response and its question");
+}
+
 static void timed(const char *name, void (*session)()) {
   auto start = std::chrono::steady_clock::now();
   session();
@@ -84,4 +105,5 @@ int main() {
   timed("a million entries in 1,000 frames", long_history);
   timed("10,000 frames that load at once", wide_page);
   timed("frames nested 100,000 deep", deep_page);
+  timed("unsaved work in 100,000 frames", unsaved_work_everywhere);
 }

@@ -77,6 +77,15 @@ static void a_document_is_asked_before_it_is_left() {
   EXPECT(page.answered(Ticket{2}, true), "load 3 frame 0 b");
 }
 
+static void a_response_is_held_for_a_late_question() {
+  Page page("a");
+  EXPECT(page.link_clicked(main_frame, "b"), "load 1 frame 0 b");
+  page.set_asks_before_leaving(main_frame, true);
+  EXPECT(page.response_arrived(Ticket{1}), "ask 2 frames 0");
+  EXPECT(page.answered(Ticket{2}, false), "abort 1");
+  EXPECT(describe(page), "[a]");
+}
+
 static void scripts_push_replace_and_reload() {
   Page page("a");
   EXPECT(page.script_navigated(main_frame, "b", Handling::push), "load 1 frame 0 b");
@@ -121,6 +130,7 @@ int main() {
   frames_come_and_go();
   going_back_reloads_only_what_differs();
   a_document_is_asked_before_it_is_left();
+  a_response_is_held_for_a_late_question();
   scripts_push_replace_and_reload();
   a_visit_keeps_its_state();
   a_response_can_be_an_error_page();
