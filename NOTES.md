@@ -1,7 +1,13 @@
 # Notes
 
 ## Open questions
-None.
+- **Should Back load an error page's visit again, if it only goes over a link in one of that visit's
+  own frames?** The ticket says that going back over another frame's link leaves an error page alone.
+  So here the position moves, and nothing else changes, since those frames aren't on the page. The
+  alternative is to load the visit, which would treat those frames unlike the ones beside it.
+- **Should an error page count as having shown its visit?** It commits as any response does, so here a
+  visit that was never shown gets the scroll position 0,0. If a link to /guide#install fails, a reload
+  then restores the top, and doesn't scroll to the fragment. The alternative is to leave it unset.
 
 ## Rules that must always hold
 1. **No stale page.** A response to a navigation that was superseded never changes the page, and
@@ -69,8 +75,7 @@ None.
   load, and `pushState` doesn't. During Back or Forward, `pushState` is like any script's navigation.
 - An error page commits and enters the history as any response does. While it's showing, it's a
   different document from that of every other visit, so Back or Forward to another visit of its frame
-  loads, and so does a fragment link. Going back over another frame's link leaves it alone, even if
-  that frame is in the document that it stands in for.
+  loads, and so does a fragment link. Going back over another frame's link leaves it alone.
 - A scroll, a created frame, a `pushState` or a `replaceState` from an error page is turned down, so a
   later load of that visit gets back its state, scroll position and frames. It may still navigate,
   reload or want to be asked.

@@ -51,7 +51,7 @@ The generated `navhistory.h` documents each call, and `hosts/cpp/navhistory.hpp`
 | `load` | Fetch an address for a frame, and report on the ticket. Hold the response. |
 | `commit` | Show that response. Nothing else may replace a frame's document. |
 | `abort` | Give up a ticket. A late report on it is harmless. |
-| `ask_before_leaving` | Ask whether these frames' documents may be left, and report one answer. |
+| `ask_before_leaving` | Ask whether these frames' documents may be left, and report one answer. It can come before a load, or while a response is held. |
 | `change_address` | Keep the document, and give it another address and state. |
 | `restore_scroll` | Scroll a frame to where it was. |
 
@@ -64,6 +64,8 @@ The engine has to:
 - report every load that it gives up, as when Stop is pressed, by `load_failed`;
 - filter out a script's `history.forward()` during Back, since `go` doesn't know who called it, and a
   page could otherwise trap its user;
+- report an error page by `error_page_arrived`, or else it counts as the document that it stands in
+  for;
 - use a `Page` from one thread at a time.
 
 [NOTES.md](NOTES.md) says who wins each kind of race, and where this differs from today's browsers.
@@ -71,7 +73,8 @@ The engine has to:
 ## What's proved
 
 These hold for every call that returns, after any earlier reports. Most are claims about one call, in
-navhistory.stet. proved.stet follows a link or a question across several.
+navhistory.stet, where `response_arrived` and `error_page_arrived` share those of `receive`.
+proved.stet follows a link or a question across several.
 
 - **No stale page.** A link, a `script_navigated` or a reload ends its frame's earlier ticket, and
   Back or Forward ends every ticket but frames' first loads. A frame's tickets also end when it or a
@@ -81,26 +84,33 @@ navhistory.stet. proved.stet follows a link or a question across several.
   fragment.
 - **No needless reload.** Back or Forward starts loads only in frames whose documents differ between
   the two entries, and in empty ones whose addresses do, whether at once, or after its question, a
-  response or a frame's removal. A redirect loads only its own frame.
+  response or a frame's removal. A redirect loads only its own frame. An error page differs from the
+  documents of all its frame's other visits.
 - **No old future.** No forward entry is left once a link or a script commits a new document in place
   of another, jumps to a fragment or calls `pushState`, and no frame keeps a visit from beyond the
   last entry. That's so after a question and any number of redirects.
 - **No lost place.** The history is exactly as it was after a refusal, a failed load or a redirect,
-  after the start of a navigation that has to load or ask, and after one frame's response to Back or
-  Forward while another's is still loading.
-- **No lost work.** A link, a script, a reload, Back or Forward first asks exactly the documents that
-  it would then leave and that want to be asked, at any depth, and loads nothing. No report on that
-  ticket but a yes lets it go on, and a no changes no document. A document's wish lasts until it's
-  withdrawn or the document goes. One that only starts to wish it later isn't asked, and a no doesn't
-  stop a load that's already under way in another frame (NOTES.md).
+  after the start of a navigation that has to load or ask, after a response that gets a question, and
+  after one frame's response to Back or Forward while another's is still loading.
+- **No lost work.** No commit takes a document that wants to be asked, at any depth, unless that
+  navigation had a yes about that document, or a yes to its late question. A link, a script, a
+  reload, Back or Forward first asks exactly the documents that it would then leave and that want to
+  be asked, and loads nothing. A response that's ready to commit asks about exactly those that still
+  lack a yes. No answer or redirect opens another question, and a navigation opens none after a late
+  yes. A no changes no document. It ends its own navigation and each one that would take a document
+  that was asked about, and no other. A late question ends when its navigation does. A document's
+  wish lasts until it's withdrawn or the document goes.
 - **Back means back.** Back or Forward loads the entry's address in every frame whose document
   differs, and every empty one whose address does, unless a document above it differs too. Once those
-  that show a document have their responses, the page is at that entry. Each of them, and each frame
-  that moves within its document, is told the address, state and scroll position that the history
-  has, unless its response is from another address. A frame that's created again loads what the
-  history has for it. A scroll or a `replaceState` changes just the current visit, creating a frame
-  takes nothing from the history, and a new entry leaves the earlier ones as they were, with all their
-  frames.
+  that show a document have their responses, and any late question has a yes, the page is at that
+  entry. Each of them, and each frame that moves within its document, is told the address, state and
+  scroll position that the history has, unless its response is from another address. A frame that's
+  created again loads what the history has for it. A scroll or a `replaceState` changes just the
+  current visit, creating a frame takes nothing from the history, and a new entry leaves the earlier
+  ones as they were, with all their frames.
+- **No stuck error page.** The one function that sends `change_address` is never called for an error
+  page. Back or Forward to another visit of its frame loads, and so does a fragment link. A scroll, a
+  created frame, a `pushState` or a `replaceState` from it is turned down.
 - **No half-done call.** A call that's turned down changes nothing, and each call is turned down
   exactly when one of the problems that `navhistory.h` lists applies to it.
 - **No failed lookup.** Every frame, ticket, entry and stored visit that the library looks up exists,
@@ -111,8 +121,9 @@ navhistory.stet. proved.stet follows a link or a question across several.
 
 - That a replacement, a reload, a return or a removal leaves the rest of the history alone, and so
   that it still has the right visits at the end of a long session. Also what `entry` lists.
-- That a Back or Forward finishes when the frame that it waited for is removed, that no held response
-  is left hanging, and that it moves no frame that it needn't.
+- That a Back or Forward finishes or asks when the frame that it waited for is removed, that no held
+  response is left hanging, and that it moves no frame that it needn't.
+- That a navigation's questions come to at most two over a whole session.
 - That a frame goes only when it or one above it is removed, or one above it commits.
 - That the engine is sent an `abort` for each ticket that the library ends, that a navigation leaves
   other frames' loads alone, and the order of the instructions in a reply.
@@ -123,14 +134,15 @@ navhistory.stet. proved.stet follows a link or a question across several.
 Apart from the freeing, these and the rules above are compared with a plain model, over random
 sessions with late and repeated reports, and reports about frames that have gone. Each reply has to
 have the model's order for a frame and those above it. Frames that are side by side, and aborts in a
-row, may come in any order. The freeing is checked on random histories, and the C++ wrapper is tested
-under AddressSanitizer.
+row, may come in any order. Those sessions also check, without the model, that no work is lost and no
+error page is moved. The freeing is checked on random histories, and the C++ wrapper is tested under
+AddressSanitizer.
 
 Checked at run time: that memory doesn't run out, and that those counters don't overflow, which would
 take at least 2^56 calls. Either would abort the process.
 
-`hosts/cpp/large.cpp` builds a million entries in 1,000 frames in about 4 s and 170 MB, and nests
-frames 100,000 deep. `growth.cpp` checks that reports take no longer after a long history than after a
-short one. Most reports do scan the loads that are under way, and a removal scans the other frames of
-its document, so a session in which 10,000 frames load at once takes about 1.6 s. A scroll copies its
-visit's state, which takes about 1 ms for 10 MB.
+`hosts/cpp/large.cpp` builds a million entries in 1,000 frames in about 4 s and 170 MB, nests frames
+100,000 deep, and asks about them all. `growth.cpp` checks that reports take no longer after a long
+history than after a short one. Most reports do scan the loads that are under way, and a removal
+scans the other frames of its document, so a session in which 10,000 frames load at once takes about
+1.6 s. A scroll copies its visit's state, which takes about 1 ms for 10 MB.
