@@ -1,13 +1,17 @@
 # Notes
 
 ## Open questions
-- **Should Back load an error page's visit again, if it only goes over a link in one of that visit's
-  own frames?** The ticket says that going back over another frame's link leaves an error page alone.
-  So here the position moves, and nothing else changes, since those frames aren't on the page. The
-  alternative is to load the visit, which would treat those frames unlike the ones beside it.
-- **Should an error page count as having shown its visit?** It commits as any response does, so here a
-  visit that was never shown gets the scroll position 0,0. If a link to /guide#install fails, a reload
-  then restores the top, and doesn't scroll to the fragment. The alternative is to leave it unset.
+- **Should a no to an unprompted navigation's question end a navigation of mine?** Say that my link
+  is loading, and an ad frame with unsaved work navigates by itself, so I'm asked about the ad. Here my
+  no aborts the link too, since it would take that document, and "No lost work" forbids that. The
+  alternative is to turn down an unprompted navigation that has to ask below one of mine.
+- **Does using one frame end another's use?** Here it doesn't. "That frame alone" is taken to mean not
+  the frames above or below it, so several can count as used at once.
+- **Does an unprompted `history.go(1)` lead forward while the page's own Back is under way?** Here it
+  does, since it counts from where the page is going, so it's turned down even if it wouldn't pass the
+  current entry.
+- **Should my reload, or a script that I prompted, stop a page's own Back?** In a document that's being
+  left they're turned down, as during any Back or Forward. A link or a button does stop it.
 
 ## Rules that must always hold
 1. **No stale page.** A response to a navigation that was superseded never changes the page, and
@@ -27,6 +31,12 @@
    which would abort the engine's process.
 9. **No stuck error page.** An error page is never moved to another visit's address in place of a
    load.
+10. **No overruling.** Nothing that a page does unprompted ends a navigation of mine, short of
+    removing its frame.
+11. **No trap.** If I only press the Back button and answer questions, each press that arrives lands
+    on an earlier entry than the last did, whatever pages do unprompted.
+12. **No misleading button.** Asking where a button leads changes nothing, and names the entry that a
+    press then goes to.
 
 ## Other rules
 - `location.replace` removes the forward entries, like any new navigation. Browsers keep them.
@@ -64,7 +74,8 @@
 - Whatever ends a navigation aborts its question. Otherwise a question waits for its answer, even if
   the documents that it's about have gone, or no longer want to be asked.
 - While Back or Forward is leaving a document, a script's navigation or a reload in it is turned
-  down, so that it can't trap its user. In a frame that's staying, either one aborts the traversal.
+  down, so that it can't trap its user. In a frame that's staying, either one aborts the traversal,
+  unless it's unprompted and the traversal is mine.
 - A link or a script that names the frame's current address replaces its visit, and adds no entry.
 - A script's navigation in a frame that has no document yet is that frame's first load, even if
   the frame was being restored to another address.
@@ -75,8 +86,24 @@
   load, and `pushState` doesn't. During Back or Forward, `pushState` is like any script's navigation.
 - An error page commits and enters the history as any response does. While it's showing, it's a
   different document from that of every other visit, so Back or Forward to another visit of its frame
-  loads, and so does a fragment link. Going back over another frame's link leaves it alone.
+  loads, and so does a fragment link. Going back over another frame's link leaves it alone, even
+  if that frame is one of its visit's own, so that only the position moves.
+- An error page gives its visit no scroll position, so a reload can still scroll to the fragment.
 - A scroll, a created frame, a `pushState` or a `replaceState` from an error page is turned down, so a
   later load of that visit gets back its state, scroll position and frames. It may still navigate,
   reload or want to be asked.
+- A script's navigation, a `pushState`, a reload or a `history.go` is unprompted if the engine says
+  that no click or key of mine led to it. Otherwise it's mine, as is every link and button. That holds
+  through its questions and redirects. A frame's first load is nobody's, whoever began it.
+- An unprompted report is turned down if it would end a navigation of mine, at once or by replacing a
+  document above it. So is an unprompted `history.go` that leads forward. Any other problem comes first.
+- A navigation of mine that has to ask or load first aborts the unprompted ones in the frames above it.
+- A frame that has a document, even an error page, counts as used from when the engine says so until it
+  adds an entry or gets another document, or any Back or Forward arrives. A link doesn't imply a use.
+- An entry is a hop if the next one was added unprompted, by a frame that didn't count as used when
+  that committed. It's a hop for as long as the next one exists, whatever replaces their visits.
+- A button counts from the entry that the page is on its way to, or else the current one. It goes to
+  the nearest entry in its direction that's neither a hop nor the same as that one, which means the same
+  frames with the same visits. With nowhere to go, it's turned down as going past the end is.
+- Going by a number counts every entry, and so do the length and the position.
 - Addresses are compared byte by byte, so the engine has to resolve and normalize them.
