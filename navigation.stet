@@ -312,12 +312,13 @@ fn Page.change_address(self, frame: FrameId, edit out: List<Instruction>) {
 }
 
 // A visit that's shown for the first time gets no instruction, so that the engine can scroll to its
-// fragment. It's at the top until the engine says otherwise.
+// fragment. It's at the top until the engine says otherwise. An error page doesn't count as showing
+// it.
 fn Page.restore_scroll(edit self, frame: FrameId, edit out: List<Instruction>) {
   proved require @frames.has(frame)
 
   spec was = (old self).current_visit(frame)
-  claim @current_visit(frame) == Visit { ..was, scroll: was.scroll else Scroll { x: 0, y: 0 } }
+  claim @current_visit(frame) == Visit { ..was, scroll: @scroll_once_shown(frame, was) }
   claim (old out).is_prefix_of(out)
   claim tells_to_scroll(out, frame, was) and @keeps_visits(old self, [frame])
   claim if (old @history).has_just_begun(@frames.by_id[frame].track) {
@@ -326,7 +327,7 @@ fn Page.restore_scroll(edit self, frame: FrameId, edit out: List<Instruction>) {
 
   match @current_visit(frame).scroll {
     some(to) => out.push(:restore_scroll(RestoreScroll { frame, to }))
-    none => @save_scroll(frame, Scroll { x: 0, y: 0 })
+    none => if not @frames.at(frame).is_error_page { @save_scroll(frame, Scroll { x: 0, y: 0 }) }
   }
 }
 

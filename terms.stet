@@ -326,6 +326,12 @@ spec fn as_fetched(visit: Visit, request: Request) -> Visit {
   Visit { ..visit, url: request.url, state: [] }
 }
 
+// A visit that had no scroll position is at the top, unless an error page stands in for it.
+spec fn Page.scroll_once_shown(self, frame: FrameId, visit: Visit) -> Scroll? {
+  if visit.scroll is none and not @shows_error_page(frame) { return Scroll { x: 0, y: 0 } }
+  visit.scroll
+}
+
 // Whether the history has taken in a response. Only a new entry moves the position, and only a new
 // navigation or a redirect gives the visit another document.
 spec fn Page.has_recorded(self, before: Page, request: Request) -> Bool {
@@ -341,9 +347,12 @@ spec fn Page.has_recorded(self, before: Page, request: Request) -> Bool {
       })
     and (request.purpose is not :new_entry or @has_added_entry(before))
     and if is_return(request) {
-      visit == Visit { ..as_fetched(was, request), scroll: was.scroll else Scroll { x: 0, y: 0 } }
+      visit == Visit { ..as_fetched(was, request), scroll: @scroll_once_shown(request.frame, was) }
     } else {
-      visit.url == request.url and visit.state.is_empty() and visit.document != was.document
+      visit.url == request.url
+        and visit.state.is_empty()
+        and visit.document != was.document
+        and (visit.scroll is none) == @shows_error_page(request.frame)
     }
 }
 

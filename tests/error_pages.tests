@@ -84,3 +84,16 @@ test "a later load of an error page's visit gets back its frames" {
   expect told(page.frame_created(main_frame, "side", "x").instructions) == "load 5 frame 2 y"
   expect entries(page) == "a+x [a+y]"
 }
+
+test "an error page gives its visit no scroll position, so a reload can scroll to the fragment" {
+  var page = Page.new("/a")
+  _ = page.link_clicked(main_frame, "/guide#install")
+  expect told(page.error_page_arrived(Ticket(1))) == "commit 1 frame 0 /guide#install"
+  _ = page.reload(main_frame)
+  expect told(page.error_page_arrived(Ticket(2))) == "commit 2 frame 0 /guide#install"
+  _ = page.reload(main_frame)
+  expect told(page.response_arrived(Ticket(3))) == "commit 3 frame 0 /guide#install"
+  _ = page.reload(main_frame)
+  out = page.response_arrived(Ticket(4))
+  expect told(out) == "commit 4 frame 0 /guide#install; scroll frame 0 to 0,0"
+}

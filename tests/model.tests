@@ -335,7 +335,7 @@ fn Model.commit(edit self, path: Str) {
 
 fn Model.restore_scroll(edit self, path: Str) {
   if @now(path).scroll is some(y) { return @say(path, "scroll {y}") }
-  @overwrite(path, Shown { ..@now(path), scroll: 0 })
+  if not @live[path].is_error { @overwrite(path, Shown { ..@now(path), scroll: 0 }) }
 }
 
 fn Model.write(edit self, path: Str, kind: Kind, shown: Shown) {
