@@ -38,6 +38,8 @@ pub type Problem =
   // The frame shows an error page, which can't scroll, relabel or add to the visit it stands in
   // for.
   | error_page
+  // It's unprompted, and would end one of the user's navigations, or go forward.
+  | overrules_user
 
 // What a script's navigation does to the history.
 pub type Handling =
@@ -54,8 +56,10 @@ pub type Page {
   frames: Frames,
   requests: Requests = Requests.new(),
 
-  // What the latest Back or Forward may take. Its tickets come and go with their frames.
+  // What the latest Back or Forward may take, and who began it. Its tickets come and go with their
+  // frames.
   traversal_consent: Consent = Consent {},
+  traversal_is_unprompted: Bool = false,
 }
   // **No failed lookup.** Whatever one part names is in another.
   claim @frames.are_recorded_in(@history)
@@ -65,7 +69,9 @@ pub type Page {
   claim every method { @requests.follows(old @requests) }
 
   // **No lost work.** Only an answer can give a traversal more to take.
-  claim every pub method except [go, answered] { @traversal_consent == old @traversal_consent }
+  claim every pub method except [go, go_unprompted, answered] {
+    @traversal_consent == old @traversal_consent
+  }
 
   // **No half-done call.** A call that's turned down changes nothing.
   claim every pub method {
@@ -222,26 +228,53 @@ export fn Page.link_clicked(edit self, frame: FrameId, url: [u8]) -> List<Instru
   }
 
   claim if succeeds {
-    @has_superseded(old self, frame) and @has_begun(old self, frame, url, :push, result)
+    @has_superseded(old self, frame) and @has_begun(old self, frame, url, :push, false, result)
   }
 
   @check_exists(frame)
 
   var out = List<Instruction>()
-  @navigate(frame, url, :push, edit out)
+  @navigate(frame, url, :push, is_unprompted: false, edit out)
   out
 }
 
-// A script, or a refresh header, sent this frame to another address.
+// A script sent this frame to another address, after a click or a key.
 export fn Page.script_navigated(
   edit self,
   frame: FrameId,
   url: [u8],
   handling: Handling,
 ) -> List<Instruction> fails Problem {
+  claim fails == not (old self).may_navigate(frame)
+
+  @follow_script(frame, url, handling, is_unprompted: false)
+}
+
+// Like `script_navigated`, for a script or a refresh header that no click or key led to. It's
+// turned down if it would end one of the user's navigations, at once or by replacing a document
+// above it.
+export fn Page.script_navigated_unprompted(
+  edit self,
+  frame: FrameId,
+  url: [u8],
+  handling: Handling,
+) -> List<Instruction> fails Problem {
+  claim fails == (not (old self).may_navigate(frame) or (old self).script_overrules(frame, url))
+
+  @follow_script(frame, url, handling, is_unprompted: true)
+}
+
+fn Page.follow_script(
+  edit self,
+  frame: FrameId,
+  url: [u8],
+  handling: Handling,
+  is_unprompted: Bool,
+) -> List<Instruction> fails Problem {
   claim fails
-    == (not (old @frames).has(frame)
-      or ((old self).has_document(frame) and (old self).is_being_left(frame)))
+    == (not (old self).may_navigate(frame)
+      or (is_unprompted and (old self).script_overrules(frame, url)))
+  claim if fails { identical(self, old self) }
   claim if succeeds {
     commits(result).is_empty() and identical(@frames, old @frames)
   }
@@ -251,7 +284,7 @@ export fn Page.script_navigated(
     if not (old self).has_document(frame) {
       @has_started(old self, Request { ..(old self).first_load(frame), url }, result)
     } else {
-      @has_begun(old self, frame, url, handling, result)
+      @has_begun(old self, frame, url, handling, is_unprompted, result)
     }
   }
 
@@ -259,10 +292,15 @@ export fn Page.script_navigated(
 
   var out = List<Instruction>()
   if @frames.at(frame).is_empty {
+    if is_unprompted { @check_spares_user(request => request.frame == frame) }
     @load(Request { ..@first_load(frame), url }, edit out)
   } else {
     @check_is_staying(frame)
-    @navigate(frame, url, handling, edit out)
+    if is_unprompted {
+      @check_may_take_over(frame, keeps_document: @is_jump(frame, url))
+    }
+
+    @navigate(frame, url, handling, is_unprompted, edit out)
   }
 
   out
@@ -273,7 +311,34 @@ export fn Page.script_navigated(
 // address.
 export fn Page.state_pushed(edit self, frame: FrameId, url: [u8], state: [u8]) -> List<Instruction>
     fails Problem {
-  claim fails == (not (old self).owns_visit(frame) or (old self).is_being_left(frame))
+  claim fails == not (old self).may_push(frame)
+
+  @push_state(frame, url, state, is_unprompted: false)
+}
+
+// Like `state_pushed`, when no click or key led to it. It's turned down during the user's Back or
+// Forward.
+export fn Page.state_pushed_unprompted(
+  edit self,
+  frame: FrameId,
+  url: [u8],
+  state: [u8],
+) -> List<Instruction> fails Problem {
+  claim fails == (not (old self).may_push(frame) or (old self).user_is_traversing())
+
+  @push_state(frame, url, state, is_unprompted: true)
+}
+
+fn Page.push_state(
+  edit self,
+  frame: FrameId,
+  url: [u8],
+  state: [u8],
+  is_unprompted: Bool,
+) -> List<Instruction> fails Problem {
+  claim fails
+    == (not (old self).may_push(frame) or (is_unprompted and (old self).user_is_traversing()))
+  claim if fails { identical(self, old self) }
   claim if succeeds {
     commits(result).is_empty() and identical(@frames, old @frames)
   }
@@ -285,6 +350,9 @@ export fn Page.state_pushed(edit self, frame: FrameId, url: [u8], state: [u8]) -
 
   @check_owns_visit(frame)
   @check_is_staying(frame)
+  if is_unprompted {
+    @check_spares_user(request => request.purpose is :traversal(_))
+  }
 
   var out = List<Instruction>()
   @abort_traversal(edit out)
@@ -306,9 +374,24 @@ export fn Page.state_replaced(edit self, frame: FrameId, url: [u8], state: [u8])
 
 // Loads the frame's current visit again. Its frames and its scroll position are restored.
 export fn Page.reload(edit self, frame: FrameId) -> List<Instruction> fails Problem {
+  claim fails == not (old self).may_navigate(frame)
+
+  @load_again(frame, is_unprompted: false)
+}
+
+// Like `reload`, when no click or key led to it. It's turned down if it would end one of the user's
+// navigations, at once or by replacing a document above it.
+export fn Page.reload_unprompted(edit self, frame: FrameId) -> List<Instruction> fails Problem {
+  claim fails == (not (old self).may_navigate(frame) or (old self).load_overrules(frame))
+
+  @load_again(frame, is_unprompted: true)
+}
+
+fn Page.load_again(edit self, frame: FrameId, is_unprompted: Bool) -> List<Instruction>
+    fails Problem {
   claim fails
-    == (not (old @frames).has(frame)
-      or ((old self).has_document(frame) and (old self).is_being_left(frame)))
+    == (not (old self).may_navigate(frame) or (is_unprompted and (old self).load_overrules(frame)))
+  claim if fails { identical(self, old self) }
   claim @has_page_of(old self)
   claim if succeeds { commits(result).is_empty() }
   claim if succeeds { @has_superseded(old self, frame) }
@@ -316,7 +399,11 @@ export fn Page.reload(edit self, frame: FrameId) -> List<Instruction> fails Prob
   // **No lost work.**
   claim if succeeds {
     if (old self).has_document(frame) {
-      @has_departed(old self, (old self).return_to(frame, old @history.position, :reload), result)
+      @has_departed(
+        old self,
+        Request { ..(old self).return_to(frame, old @history.position, :reload), is_unprompted },
+        result,
+      )
     } else {
       @has_started(old self, (old self).first_load(frame), result)
     }
@@ -326,27 +413,46 @@ export fn Page.reload(edit self, frame: FrameId) -> List<Instruction> fails Prob
 
   var out = List<Instruction>()
   if @frames.at(frame).is_empty {
+    if is_unprompted { @check_spares_user(request => request.frame == frame) }
     @load(@first_load(frame), edit out)
   } else {
     @check_is_staying(frame)
+    if is_unprompted { @check_may_take_over(frame, keeps_document: false) }
     @abort_traversal(edit out)
-    @depart(@return_to(frame, @history.position, :reload), [frame], edit out)
+    request = Request { ..@return_to(frame, @history.position, :reload), is_unprompted }
+    @depart(request, [frame], edit out)
   }
 
   out
 }
 
 // Goes back if `delta` is negative, and forward if it's positive. If the page is already on its way
-// to an entry, `delta` counts from there, so pressing Back twice goes back two.
+// to an entry, `delta` counts from there, so going by -1 twice goes back two.
 export fn Page.go(edit self, delta: Int) -> List<Instruction> fails Problem {
+  claim fails == not (old self).reaches(delta)
+
+  @go_by(delta, is_unprompted: false)
+}
+
+// Like `go`, for a history.go that no click or key led to. It's turned down if `delta` is positive,
+// or if it would end one of the user's navigations.
+export fn Page.go_unprompted(edit self, delta: Int) -> List<Instruction> fails Problem {
+  claim fails == (not (old self).reaches(delta) or (old self).go_overrules(delta))
+
+  @go_by(delta, is_unprompted: true)
+}
+
+fn Page.go_by(edit self, delta: Int, is_unprompted: Bool) -> List<Instruction> fails Problem {
+  claim fails
+    == (not (old self).reaches(delta) or (is_unprompted and (old self).go_overrules(delta)))
+  claim if fails { identical(self, old self) }
   claim if succeeds and delta == 0 { result.is_empty() and identical(self, old self) }
   claim if succeeds { commits(result).is_empty() }
   claim if @is_traversing() { @has_history_of(old self) }
   claim if succeeds { @keeps_wishes(old self, result) }
 
   // **No needless reload.**
-  spec start = old (@requests.destination() else @history.position)
-  claim fails == not 0 <= start + delta < old @history.size
+  spec start = (old self).heading()
   claim if succeeds { (old self).needs_all_loads(result, start + delta) }
 
   // **No lost work.** No earlier yes counts.
@@ -368,13 +474,18 @@ export fn Page.go(edit self, delta: Int) -> List<Instruction> fails Problem {
     }
   }
 
-  from = @requests.destination() else @history.position
+  from = @heading()
   if not -from <= delta < @history.size - from { fail :no_such_entry }
   if delta == 0 { return [] }
+  if is_unprompted {
+    if delta > 0 { fail :overrules_user }
+    @check_spares_user(_ => true)
+  }
 
   var out = List<Instruction>()
   @requests.abort_where(request => request.purpose is not :first_document, edit out)
   @traversal_consent = Consent {}
+  @traversal_is_unprompted = is_unprompted
   entry = from + delta
   leaving = traversal.plan(@history, @frames, entry).leaving
   spec cleared = self

@@ -26,6 +26,42 @@ fn Page.check_is_staying(self, frame: FrameId) fails Problem {
   if leaving.any(root => @frames.subtree(root).has(frame)) { fail :being_left }
 }
 
+// A frame's first load is nobody's.
+fn Page.is_users(self, request: Request) -> Bool {
+  match request.purpose {
+    :first_document => false
+    :traversal(_) => not @traversal_is_unprompted
+    :new_entry | :replacement | :reload => not request.is_unprompted
+  }
+}
+
+// Turns down an unprompted report if any of the requests that it would end is the user's.
+fn Page.check_spares_user(self, would_end: pure fn(Request) -> Bool) fails Problem {
+  if @requests.open.any((_, request) => @is_users(request) and would_end(request)) {
+    fail :overrules_user
+  }
+}
+
+// A navigation ends any traversal and its frame's own load at once, and the loads in the frames
+// below when it replaces the document.
+fn Page.check_may_take_over(self, frame: FrameId, keeps_document: Bool) fails Problem {
+  proved require @frames.has(frame)
+
+  taken = if keeps_document { Set.of([frame]) } else { Set.of(@frames.subtree(frame)) }
+  @check_spares_user(request => request.purpose is :traversal(_) or taken.has(request.frame))
+}
+
+// Whether a navigation to `url` only jumps to a fragment of the frame's document.
+fn Page.is_jump(self, frame: FrameId, url: [u8]) -> Bool {
+  proved require @frames.has(frame)
+
+  live = @frames.at(frame)
+  not live.is_empty and not live.is_error_page and is_fragment_link(@current_visit(frame).url, url)
+}
+
+// The entry that the page is on its way to, or else the current one.
+fn Page.heading(self) -> Size { @requests.destination() else @history.position }
+
 fn Page.current_visit(self, frame: FrameId) -> read Visit {
   proved require @frames.has(frame)
 
@@ -40,7 +76,7 @@ fn Page.return_to(self, frame: FrameId, entry: Size, purpose: Purpose) -> Reques
 
   claim result.frame == frame and result.purpose == purpose and result.stage is :loading
   claim result.url == @visit_in(frame, entry).url and result.recorded_url == result.url
-  claim result.consent.value == Consent {}
+  claim result.consent.value == Consent {} and not result.is_unprompted
 
   url = @history.visit(@frames.at(frame).track, entry).url
   Request { frame, purpose, url, recorded_url: url }
@@ -73,23 +109,24 @@ fn Page.navigate(
   frame: FrameId,
   url: [u8],
   handling: Handling,
+  is_unprompted: Bool,
   edit out: List<Instruction>,
 ) {
   proved require @frames.has(frame) and out.is_empty()
 
-  claim @has_superseded(old self, frame) and @has_begun(old self, frame, url, handling, out)
+  claim @has_superseded(old self, frame)
+    and @has_begun(old self, frame, url, handling, is_unprompted, out)
 
   @abort_traversal(edit out)
   current = copy @current_visit(frame)
   replaces = handling is :replace or url == current.url
   purpose: Purpose = if replaces { :replacement } else { :new_entry }
-  live = @frames.at(frame)
-  if not live.is_empty and not live.is_error_page and is_fragment_link(current.url, url) {
+  if @is_jump(frame, url) {
     @requests.abort_where(request => request.frame == frame, edit out)
     @record(frame, purpose, Visit { document: current.document, url, scroll: current.scroll })
     @change_address(frame, edit out)
   } else {
-    @depart(Request { frame, purpose, url }, [frame], edit out)
+    @depart(Request { frame, purpose, url, is_unprompted }, [frame], edit out)
   }
 }
 

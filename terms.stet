@@ -98,6 +98,44 @@ spec fn Page.is_loading(self, out: [Instruction], request: Request) -> Bool {
   }
 }
 
+// ## Who may begin a navigation
+
+spec fn Page.may_navigate(self, frame: FrameId) -> Bool {
+  @frames.has(frame) and not (@has_document(frame) and @is_being_left(frame))
+}
+
+spec fn Page.may_push(self, frame: FrameId) -> Bool {
+  @owns_visit(frame) and not @is_being_left(frame)
+}
+
+spec fn Page.reaches(self, delta: Int) -> Bool { 0 <= @heading() + delta < @history.size }
+
+spec fn Page.user_is_traversing(self) -> Bool { @is_traversing() and not @traversal_is_unprompted }
+
+spec fn Page.user_navigates_in(self, frame: FrameId) -> Bool {
+  any _, request in @requests.open { @is_users(request) and request.frame == frame }
+}
+
+// Whether a load in this frame would end one of the user's navigations, as it begins or commits.
+spec fn Page.load_overrules(self, frame: FrameId) -> Bool {
+  if not @has_document(frame) { return @user_navigates_in(frame) }
+  @user_is_traversing() or any _, request in @requests.open {
+    @is_users(request) and @frames.is_within(request.frame, frame)
+  }
+}
+
+spec fn Page.script_overrules(self, frame: FrameId, url: [u8]) -> Bool {
+  if @owns_visit(frame) and is_fragment_link(@current_visit(frame).url, url) {
+    @user_is_traversing() or @user_navigates_in(frame)
+  } else {
+    @load_overrules(frame)
+  }
+}
+
+spec fn Page.go_overrules(self, delta: Int) -> Bool {
+  delta > 0 or (delta < 0 and any _, request in @requests.open { @is_users(request) })
+}
+
 // ## Beginning a navigation
 
 // Whether a link or a script has been taken up: a jump to a fragment has committed, and anything
@@ -108,6 +146,7 @@ spec fn Page.has_begun(
   frame: FrameId,
   url: [u8],
   handling: Handling,
+  is_unprompted: Bool,
   out: [Instruction],
 ) -> Bool {
   if not before.frames.has(frame) or not @frames.has(frame) { return false }
@@ -124,7 +163,7 @@ spec fn Page.has_begun(
       and @current_visit(frame) == Visit { document: was.document, url, scroll: was.scroll }
   } else {
     purpose: Purpose = if adds_entry { :new_entry } else { :replacement }
-    @has_departed(before, Request { frame, purpose, url }, out)
+    @has_departed(before, Request { frame, purpose, url, is_unprompted }, out)
   }
 }
 

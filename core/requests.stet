@@ -31,6 +31,9 @@ pub data Request {
   stage: Stage = :loading,
   is_error_page: Bool = false,  // It's known once the response is held.
 
+  // Whether a page began it with no click or key. The Page keeps that for a traversal.
+  is_unprompted: Bool = false,
+
   // For a return to a visit that's in the history, the address that it had. A load that ends at any
   // other address is a new document, which mustn't get that visit's frames.
   recorded_url: Address? = none,

@@ -8,27 +8,29 @@ import ../navhistory { Page, main_frame }
 import ./model { Model, Said }
 import ./user { User }
 
-// How often each happens in a long session, and in one where many documents have unsaved work.
-table Event     | weight: Int | weight_with_work: Int {
-  create        | 8           | 8
-  remove        | 1           | 1
-  scroll        | 2           | 0
-  set_asks      | 1           | 12
-  link          | 6           | 6
-  assign        | 2           | 1
-  replace       | 1           | 1
-  reload        | 1           | 2
-  push_state    | 1           | 1
-  replace_state | 1           | 0
-  go            | 6           | 4
-  answer        | 4           | 18
-  redirect      | 2           | 2
-  respond       | 24          | 24
-  lose          | 1           | 1
+// How often each happens in a long session, in one where many documents have unsaved work, and in
+// one where scripts are busy.
+table Event     | weight: Int | weight_with_work: Int | weight_with_scripts: Int {
+  create        | 8           | 8                     | 8
+  remove        | 1           | 1                     | 2
+  scroll        | 2           | 0                     | 0
+  set_asks      | 1           | 12                    | 2
+  link          | 6           | 6                     | 5
+  assign        | 2           | 1                     | 10
+  replace       | 1           | 1                     | 2
+  reload        | 1           | 2                     | 2
+  push_state    | 1           | 1                     | 5
+  replace_state | 1           | 0                     | 0
+  go            | 6           | 4                     | 4
+  answer        | 4           | 18                    | 6
+  redirect      | 2           | 2                     | 2
+  respond       | 24          | 24                    | 28
+  lose          | 1           | 1                     | 1
 }
 
-// `pick` chooses the frame or the ticket, and `value` chooses everything else.
-data Step { event: Event, pick: u8, value: u8 }
+// `pick` chooses the frame or the ticket, and `value` chooses everything else. Only a script's
+// navigation, a reload, a pushState and a go can be unprompted.
+data Step { event: Event, pick: u8, value: u8, is_unprompted: Bool }
 
 const urls: List<Text> = ["a", "b", "c", "d", "a#1", "a#2", "b#1"]
 const deltas: List<Int> = [-1, -1, -1, 1, 1, -2, 2, -3, -5, 4, 0]
@@ -159,18 +161,19 @@ fn delta_in(step: Step) -> Int { deltas[step.value % deltas.size] }
 
 fn Engine.tell_model(edit self, path: Str, step: Step) {
   url = url_in(step)
+  is_mine = not step.is_unprompted
   match step.event {
     :create => @model.create("{path}{name_in(step)}", url)
     :remove => @model.remove(path)
     :scroll => @model.scroll(path, step.value)
     :set_asks => @model.set_asks(path, step.value % 3 > 0)
-    :link => @model.link(path, url, false)
-    :assign => @model.script(path, url, false)
-    :replace => @model.script(path, url, true)
-    :reload => @model.reload(path)
-    :push_state => @model.push_state(path, url, "{step.value}")
+    :link => @model.link(path, url, false, is_mine: true)
+    :assign => @model.script(path, url, false, is_mine)
+    :replace => @model.script(path, url, true, is_mine)
+    :reload => @model.reload(path, is_mine)
+    :push_state => @model.push_state(path, url, "{step.value}", is_mine)
     :replace_state => @model.replace_state(path, url, "{step.value}")
-    :go => @model.go(delta_in(step))
+    :go => @model.go(delta_in(step), is_mine)
     :answer | :redirect | :respond | :lose => panic("those are about tickets")
   }
 }
@@ -189,6 +192,12 @@ fn Engine.tell_page(edit self, frame: FrameId, step: Step) {
     :scroll => @page.scrolled(frame, Scroll { x: 0, y: step.value })
     :set_asks => @page.set_asks_before_leaving(frame, step.value % 3 > 0)
     :link => out = @page.link_clicked(frame, url)
+    :assign if step.is_unprompted => out = @page.script_navigated_unprompted(frame, url, :push)
+    :replace if step.is_unprompted => out = @page.script_navigated_unprompted(frame, url, :replace)
+    :reload if step.is_unprompted => out = @page.reload_unprompted(frame)
+    :push_state if step.is_unprompted =>
+      out = @page.state_pushed_unprompted(frame, url, "{step.value}")
+    :go if step.is_unprompted => out = @page.go_unprompted(delta_in(step))
     :assign => out = @page.script_navigated(frame, url, :push)
     :replace => out = @page.script_navigated(frame, url, :replace)
     :reload => out = @page.reload(frame)
@@ -329,12 +338,13 @@ fn run(steps: [Step]) {
 test "a page agrees with the model" (steps: List<Step>) { run(steps) }
 
 // Generated lists seldom get as far as a deep tree with a long history.
-fn run_long(seed: u32, weight_of: fn(Event) -> Int) {
+fn run_long(seed: u32, weight_of: fn(Event) -> Int, unprompted_percent: Int = 0) {
   var rng = random.new(seed), events = List<Event>(), steps = List<Step>()
   for event in Event.all { events.grow_by(weight_of(event), event) }
   for _ in 0..400 {
     event = events[rng.below(events.size)]
-    steps.push(Step { event, pick: u8(rng.below(256)), value: u8(rng.below(256)) })
+    is_unprompted = rng.below(100) < unprompted_percent
+    steps.push(Step { event, pick: u8(rng.below(256)), value: u8(rng.below(256)), is_unprompted })
   }
 
   run(steps)
@@ -348,4 +358,9 @@ test "a page agrees with the model through a long session" (seed: u32) {
 test "no work is lost in a long session that has plenty" (seed: u32) {
   set_time_limit(120s)
   run_long(seed, event => event.weight_with_work)
+}
+
+test "a page agrees with the model through a long session of unprompted reports" (seed: u32) {
+  set_time_limit(120s)
+  run_long(seed, event => event.weight_with_scripts, unprompted_percent: 75)
 }

@@ -18,6 +18,7 @@ data Job {
   stage: Stage = :loading,
   asked: List<Int> = [],
   is_error: Bool = false,
+  is_mine: Bool = false,
 }
 
 // An instruction, and the frame that it's for.
@@ -35,6 +36,7 @@ pub type Model {
   destination: Int? = none,
   travel_asked: List<Int> = [],
   travel_asked_late: Bool = false,
+  travel_is_mine: Bool = false,
   count: Int = 0,
 }
 
@@ -84,41 +86,48 @@ pub fn Model.set_asks(edit self, path: Str, asks: Bool) {
   @live[path].asks = asks
 }
 
-pub fn Model.link(edit self, path: Str, url: Str, replaces: Bool) {
-  @stop_traveling()
+pub fn Model.link(edit self, path: Str, url: Str, replaces: Bool, is_mine: Bool) {
   now = @now(path)
-  kind: Kind = if replaces or url == now.url { :replace } else { :add }
   can_jump = not @live[path].is_empty and not @live[path].is_error
-  if can_jump and url.has('#') and resource(url) == resource(now.url) {
+  jumps = can_jump and url.has('#') and resource(url) == resource(now.url)
+  @check_may_end(is_mine, (other, job) => {
+    job.kind == :travel or other == path or (not jumps and other.starts_with(path))
+  })
+
+  @stop_traveling()
+  kind: Kind = if replaces or url == now.url { :replace } else { :add }
+  if jumps {
     @abort((other, _) => other == path)
     shown = @fresh(url)
     @write(path, kind, Shown { ..shown, document: now.document, scroll: now.scroll })
     @say(path, "move {url} ")
-  } else if not @ask([path], path, Job { kind, url }) {
-    @start(path, Job { kind, url })
+  } else {
+    @begin(path, Job { kind, url, is_mine })
   }
 }
 
-pub fn Model.script(edit self, path: Str, url: Str, replaces: Bool) {
+pub fn Model.script(edit self, path: Str, url: Str, replaces: Bool, is_mine: Bool) {
   if @live[path].is_empty {
+    @check_may_end(is_mine, (other, _) => other == path)
     return @start(path, Job { ..@job_for(path, @position, :first), url })
   }
 
   @check_is_staying(path)
-  @link(path, url, replaces)
+  @link(path, url, replaces, is_mine)
 }
 
-pub fn Model.reload(edit self, path: Str) {
-  if @live[path].is_empty { return @start(path, @job_for(path, @position, :first)) }
+pub fn Model.reload(edit self, path: Str, is_mine: Bool) {
+  if @live[path].is_empty { return @script(path, @now(path).url, false, is_mine) }
   @check_is_staying(path)
+  @check_may_end(is_mine, (other, job) => job.kind == :travel or other.starts_with(path))
   @stop_traveling()
-  job = @job_for(path, @position, :reload)
-  if not @ask([path], path, job) { @start(path, job) }
+  @begin(path, Job { ..@job_for(path, @position, :reload), is_mine })
 }
 
-pub fn Model.push_state(edit self, path: Str, url: Str, state: Str) {
+pub fn Model.push_state(edit self, path: Str, url: Str, state: Str, is_mine: Bool) {
   @check_owns_visit(path)
   @check_is_staying(path)
+  @check_may_end(is_mine, (_, job) => job.kind == :travel)
   @stop_traveling()
   @count += 1
   @write(path, :add, Shown { ..@now(path), visit: @count, url, state })
@@ -129,15 +138,18 @@ pub fn Model.replace_state(edit self, path: Str, url: Str, state: Str) {
   @overwrite(path, Shown { ..@now(path), url, state })
 }
 
-pub fn Model.go(edit self, delta: Int) {
+pub fn Model.go(edit self, delta: Int, is_mine: Bool) {
   entry = (@destination else @position) + delta
   if entry < 0 or entry >= @entries.size { fail Refused { why: "no_such_entry" } }
   if delta == 0 { return }
+  if delta > 0 and not is_mine { fail Refused { why: "overrules_user" } }
+  @check_may_end(is_mine, (_, _) => true)
   @abort((_, job) => job.kind != :first)
   @destination = entry
   @travel_asked = []
   @travel_asked_late = false
-  if not @ask(@leaving(entry), "", Job { kind: :travel, url: "" }) { @try_to_arrive() }
+  @travel_is_mine = is_mine
+  if not @ask(@leaving(entry), "", Job { kind: :travel, url: "", is_mine }) { @try_to_arrive() }
 }
 
 // The next four are only called for a frame that's waiting for that report.
@@ -195,7 +207,11 @@ fn Model.entries_with_parent(self, path: Str) -> List<Int> {
 
 fn Model.job_for(self, path: Str, entry: Int, kind: Kind) -> Job {
   url = @entries[entry][path].url
-  Job { kind, url, recorded: url }
+  Job { kind, url, recorded: url, is_mine: kind == :travel and @travel_is_mine }
+}
+
+fn Model.begin(edit self, path: Str, job: Job) {
+  if not @ask([path], path, job) { @start(path, job) }
 }
 
 fn Model.start(edit self, path: Str, job: Job) {
@@ -276,6 +292,16 @@ fn Model.check_is_staying(self, path: Str) {
   if @leaving(entry).any(root => path.starts_with(root)) { fail Refused { why: "being_left" } }
 }
 
+// `picks` says which jobs a report would end.
+fn Model.check_may_end(self, is_mine: Bool, picks: fn(Text, Job) -> Bool) {
+  if is_mine { return }
+  for jobs in [@jobs, @late_questions] {
+    if jobs.any((path, job) => job.is_mine and picks(path, job)) {
+      fail Refused { why: "overrules_user" }
+    }
+  }
+}
+
 fn Model.try_to_arrive(edit self) {
   entry = @destination else return
   if @jobs.any((_, job) => job.kind == :travel and job.stage != :held) { return }
@@ -283,7 +309,7 @@ fn Model.try_to_arrive(edit self) {
   missing = @leaving(entry).filter(path => not @jobs.has(path))
   for path in missing { @start(path, @job_for(path, entry, :travel)) }
   if not missing.is_empty() { return }
-  whole = Job { kind: :travel, url: "", asked: @travel_asked }
+  whole = Job { kind: :travel, url: "", asked: @travel_asked, is_mine: @travel_is_mine }
   if not @travel_asked_late and @ask_late(@leaving(entry), "", whole) { return }
 
   differing = @differing(entry)

@@ -1,0 +1,80 @@
+import ../core/instructions { FrameId, Ticket }
+import ../navhistory { Page, main_frame }
+import ./helpers { embed, entries, open, told, travel }
+
+const f = FrameId(1)
+const ad = FrameId(2)
+
+// /a holds f and ad, and the next ticket is 3.
+fn with_frames() -> Page {
+  var page = Page.new("/a")
+  embed(edit page, main_frame, "f", "/f")
+  embed(edit page, main_frame, "ad", "/ad")
+  page
+}
+
+test "a page can't overrule a link, even after a redirect, but it can push an entry" {
+  var page = Page.new("/a")
+  _ = page.link_clicked(main_frame, "/b")
+  expect page.script_navigated_unprompted(main_frame, "/x", :push) fails :overrules_user
+  expect page.reload_unprompted(main_frame) fails :overrules_user
+  expect page.script_navigated_unprompted(main_frame, "/a#top", :push) fails :overrules_user
+  expect page.state_pushed_unprompted(main_frame, "/a2", "").is_empty()
+  expect page.go_unprompted(-1) fails :overrules_user
+  expect page.go_unprompted(0).is_empty()
+  expect told(page.redirected(Ticket(1), "/c")) == "load 2 frame 0 /c"
+  expect page.script_navigated_unprompted(main_frame, "/x", :push) fails :overrules_user
+  expect told(page.response_arrived(Ticket(2))) == "commit 2 frame 0 /c"
+  expect entries(page) == "/a /a2 [/c]"
+}
+
+test "a script that I prompted is mine through both its questions" {
+  var page = with_frames()
+  page.set_asks_before_leaving(f, true)
+  expect told(page.script_navigated(main_frame, "/b", :push)) == "ask 3 frames [1]"
+  expect page.reload_unprompted(main_frame) fails :overrules_user
+  _ = page.answered(Ticket(3), true)
+  expect page.reload_unprompted(main_frame) fails :overrules_user
+  page.set_asks_before_leaving(ad, true)
+  expect told(page.response_arrived(Ticket(4))) == "ask 5 frames [2]"
+  expect page.reload_unprompted(main_frame) fails :overrules_user
+}
+
+test "a page may supersede its own navigation, and navigate beside or below mine" {
+  var page = with_frames()
+  _ = page.link_clicked(each(main_frame, f), "/b")
+  expect told(page.script_navigated_unprompted(ad, "/x", :push)) == "load 4 frame 2 /x"
+  _ = page.redirected(Ticket(4), "/y")
+  expect told(page.reload_unprompted(ad)) == "abort 5; load 6 frame 2 /ad"
+}
+
+test "a frame's first load is nobody's, but a link that targets an empty frame is mine" {
+  var page = Page.new("/a")
+  _ = page.frame_created(main_frame, "f", "/f")
+  _ = page.script_navigated(f, "/f2", :push)
+  expect told(page.script_navigated_unprompted(f, "/f3", :push)) == "abort 2; load 3 frame 1 /f3"
+  expect told(page.link_clicked(f, "/mine")) == "abort 3; load 4 frame 1 /mine"
+  expect page.script_navigated_unprompted(f, "/f4", :push) fails :overrules_user
+  expect page.reload_unprompted(f) fails :overrules_user
+}
+
+test "a page can go back by itself, but not forward" {
+  var page = Page.new("/a")
+  open(edit page, main_frame, "/b")
+  open(edit page, main_frame, "/c")
+  travel(edit page, -1)
+  expect page.go_unprompted(1) fails :overrules_user
+  expect page.go_unprompted(2) fails :no_such_entry
+  expect told(page.go_unprompted(-1)) == "load 4 frame 0 /a"
+  expect page.go_unprompted(1) fails :overrules_user
+}
+
+test "an ad can cancel a page's own Back, but not mine" {
+  var page = with_frames()
+  open(edit page, f, "/f2")
+  expect told(page.go(-1)) == "load 4 frame 1 /f"
+  expect page.state_pushed_unprompted(ad, "/x", "") fails :overrules_user
+  _ = page.load_failed(Ticket(4))
+  expect told(page.go_unprompted(-1)) == "load 5 frame 1 /f"
+  expect told(page.state_pushed_unprompted(ad, "/x", "")) == "abort 5"
+}
