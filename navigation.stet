@@ -143,6 +143,10 @@ fn Page.depart(edit self, request: Request, leaving: [FrameId], edit out: List<I
   claim @has_departed(old self, request, out)
   claim if request.purpose is not :traversal(_) { @has_superseded(old self, request.frame) }
 
+  if request.purpose is not :traversal(_) and not request.is_unprompted {
+    @abort_unprompted_above(request.frame, edit out)
+  }
+
   frames = @frames.to_ask(leaving)
   if frames.is_empty() { return @proceed(request, edit out) }
 
@@ -151,6 +155,17 @@ fn Page.depart(edit self, request: Request, leaving: [FrameId], edit out: List<I
   ticket =
     @requests.start(Request { ..request, stage: :asking, consent: Frozen.of(consent) }, edit out)
   out.push(:ask_before_leaving(Question { ticket, frames }))
+}
+
+// Any of those would end the user's navigation in this frame, by replacing a document above it.
+fn Page.abort_unprompted_above(edit self, frame: FrameId, edit out: List<Instruction>) {
+  proved require @frames.has(frame)
+
+  // Usually there are none, which saves a walk up the tree.
+  if not @requests.open.any((_, request) => request.is_unprompted) { return }
+
+  above = @frames.with_ancestors([frame])
+  @requests.abort_where(request => request.is_unprompted and above.has(request.frame), edit out)
 }
 
 // Asks about these frames' documents, while the navigation's responses stay held.

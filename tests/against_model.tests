@@ -6,7 +6,7 @@ import ../core/instructions { FrameId, Instruction, Ticket }
 import ../core/track { Scroll }
 import ../navhistory { Page, main_frame }
 import ./model { Model, Said }
-import ./user { User }
+import ./user { Origin, User }
 
 // How often each happens in a long session, in one where many documents have unsaved work, and in
 // one where scripts are busy.
@@ -159,6 +159,14 @@ fn name_in(step: Step) -> Text {
 fn url_in(step: Step) -> Text { urls[step.value % urls.size] }
 fn delta_in(step: Step) -> Int { deltas[step.value % deltas.size] }
 
+fn origin_of(step: Step) -> Origin {
+  match step.event {
+    :link => :my_link
+    :assign | :replace | :reload | :push_state | :go if not step.is_unprompted => :my_other_action
+    else => :page
+  }
+}
+
 fn Engine.tell_model(edit self, path: Str, step: Step) {
   url = url_in(step)
   is_mine = not step.is_unprompted
@@ -209,13 +217,15 @@ fn Engine.tell_page(edit self, frame: FrameId, step: Step) {
 
   if step.event is :set_asks { @user.set_work(@paths[frame], step.value % 3 > 0) }
   if step.event is :remove { @user.forget_frame(@paths[frame]) }
-  if step.event is :go and delta_in(step) != 0 { @last_traversal = @user.begin_navigation() }
+  origin = origin_of(step)
+  @user.may_be_interrupted = origin is not :page or step.event is :remove
+  if step.event is :go and delta_in(step) != 0 { @last_traversal = @user.begin_navigation(origin) }
 
   // A removal can let a traversal go on.
   if step.event is :go | :remove {
     @obey(out, @last_traversal, asker: "")
   } else {
-    navigation = @user.begin_navigation()
+    navigation = @user.begin_navigation(origin)
     @obey(out, navigation, asker: copy @paths[frame])
   }
 }
@@ -232,6 +242,8 @@ fn Engine.report_on_ticket(edit self, step: Step) {
   may_leave = step.value % 4 > 0
   is_error_page = step.value % 8 == 7
   navigation = @user.navigation(ticket)
+  @user.may_be_interrupted =
+    @user.is_waiting_for(ticket) or (step.event is :answer and not may_leave)
   asker = if navigation == @last_traversal { "" } else { copy @open.get(ticket)?.0 else "" }
   if copy @open.get(ticket) is some((path, waiting)) {
     match (step.event, waiting) {

@@ -211,6 +211,10 @@ fn Model.job_for(self, path: Str, entry: Int, kind: Kind) -> Job {
 }
 
 fn Model.begin(edit self, path: Str, job: Job) {
+  if job.is_mine {
+    @abort((above, other) => path.starts_with(above) and not other.is_mine and other.kind != :first)
+  }
+
   if not @ask([path], path, job) { @start(path, job) }
 }
 

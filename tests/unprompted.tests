@@ -78,3 +78,40 @@ test "an ad can cancel a page's own Back, but not mine" {
   expect told(page.go_unprompted(-1)) == "load 5 frame 1 /f"
   expect told(page.state_pushed_unprompted(ad, "/x", "")) == "abort 5"
 }
+
+test "my link aborts an unprompted navigation above it, which has to wait until it has committed" {
+  var page = with_frames()
+  expect told(page.script_navigated_unprompted(main_frame, "/x", :push)) == "load 3 frame 0 /x"
+  expect told(page.link_clicked(f, "/f2")) == "abort 3; load 4 frame 1 /f2"
+  expect page.script_navigated_unprompted(main_frame, "/x", :push) fails :overrules_user
+  out = page.script_navigated_unprompted(main_frame, "/a#top", :push)
+  expect told(out) == "move frame 0 /a#top"
+  expect told(page.response_arrived(Ticket(4))) == "commit 4 frame 1 /f2"
+  expect told(page.script_navigated_unprompted(main_frame, "/x", :push)) == "load 5 frame 0 /x"
+}
+
+test "my reload aborts a held response above it, and its late question, before it asks" {
+  var page = with_frames()
+  _ = page.reload_unprompted(main_frame)
+  page.set_asks_before_leaving(f, true)
+  expect told(page.response_arrived(Ticket(3))) == "ask 4 frames [1]"
+  expect told(page.reload(f)) == "abort 3; abort 4; ask 5 frames [1]"
+}
+
+test "my jump, my pushState and a first load leave an unprompted navigation above them alone" {
+  var page = with_frames()
+  _ = page.script_navigated_unprompted(main_frame, "/x", :push)
+  expect told(page.link_clicked(f, "/f#top")) == "move frame 1 /f#top"
+  expect page.state_pushed(f, "/f2", "").is_empty()
+  empty = page.frame_created(main_frame, "empty", "/e").frame
+  expect told(page.script_navigated(empty, "/e2", :push)) == "abort 4; load 5 frame 3 /e2"
+  expect told(page.response_arrived(Ticket(3))) == "abort 5; commit 3 frame 0 /x"
+}
+
+test "my no to an ad's own navigation keeps the ad, so it ends my link too" {
+  var page = with_frames()
+  _ = page.link_clicked(main_frame, "/b")
+  page.set_asks_before_leaving(ad, true)
+  expect told(page.script_navigated_unprompted(ad, "/x", :push)) == "ask 4 frames [2]"
+  expect told(page.answered(Ticket(4), false)) == "abort 3"
+}

@@ -1,12 +1,17 @@
-// **No lost work**, as the user sees it. This watches the questions, answers and commits of a
-// session, and knows nothing of the model or the library. Frames are known by the model's paths.
+// **No lost work** and **No overruling**, as the user sees them. This watches the instructions and
+// answers of a session, and knows nothing of the model or the library. Frames are known by the
+// model's paths.
 
 import ../core/instructions { FrameId, Instruction, Ticket }
 
 // Each commit makes a new one, with a new number.
 data Document { number: Int, has_work: Bool = false }
 
+// Who or what a navigation began with.
+pub type Origin = my_link | my_other_action | page
+
 data Navigation {
+  origin: Origin = :page,
   has_loaded: Bool = false,
   questions: Int = 0,
   may_take: List<Int> = [],
@@ -20,18 +25,24 @@ pub type User {
   navigations: List<Navigation> = [Navigation {}],
   navigation_of: Map<Ticket, Int> = Map(),
   asked_about: Map<Ticket, List<Int>> = Map(),
+  my_tickets: Set<Ticket> = Set(),
+
+  // Whether the latest report is my doing, or a frame's removal.
+  pub may_be_interrupted: Bool = false,
 }
 
 pub fn User.new() -> User { User {} }
 
 // Returns a number for the navigation.
-pub fn User.begin_navigation(edit self) -> Int {
-  @navigations.push(Navigation {})
+pub fn User.begin_navigation(edit self, origin: Origin) -> Int {
+  @navigations.push(Navigation { origin })
   @navigations.size - 1
 }
 
 // A ticket that was never issued belongs to a navigation that never began.
 pub fn User.navigation(self, ticket: Ticket) -> Int { @navigation_of.get(ticket) else 0 }
+
+pub fn User.is_waiting_for(self, ticket: Ticket) -> Bool { @my_tickets.has(ticket) }
 
 pub fn User.set_work(edit self, path: Str, has_work: Bool) { @documents[path].has_work = has_work }
 
@@ -56,11 +67,18 @@ pub fn User.watch(edit self, instruction: Instruction, number: Int, paths: Map<F
     :load(load) => {
       @navigation_of[load.ticket] = number
       @navigations[number].has_loaded = true
+
+      // Unless it's a link's, a load in a frame that has no document is nobody's.
+      origin = @navigations[number].origin
+      if origin is :my_link or (origin is :my_other_action and @documents.has(paths[load.frame])) {
+        @my_tickets.add(load.ticket)
+      }
     }
     :ask_before_leaving(question) => {
       asked = question.frames.map(frame => @documents[paths[frame]])
       expect asked.all(document => @needs_yes(number, document))
       @navigation_of[question.ticket] = number
+      if @navigations[number].origin is not :page { @my_tickets.add(question.ticket) }
       @asked_about[question.ticket] = asked.map(document => document.number)
       @navigations[number].questions += 1
       expect @navigations[number].questions <= 2
@@ -76,7 +94,8 @@ pub fn User.watch(edit self, instruction: Instruction, number: Int, paths: Map<F
       @last_document += 1
       @documents[paths[to.frame]] = Document { number: @last_document }
     }
-    :abort(_) | :change_address(_) | :restore_scroll(_) => {}
+    :abort(ticket) => { expect @may_be_interrupted or not @is_waiting_for(ticket) }
+    :change_address(_) | :restore_scroll(_) => {}
   }
 }
 
