@@ -48,6 +48,8 @@ pub type Handling =
   // Takes the place of the frame's current visit, like location.replace.
   | replace
 
+pub type Button = back | forward
+
 pub data NewFrame { frame: FrameId, instructions: List<Instruction> }
 
 // One tab: its frames, their joint history, and the navigations that are under way.
@@ -69,7 +71,7 @@ pub type Page {
   claim every method { @requests.follows(old @requests) }
 
   // **No lost work.** Only an answer can give a traversal more to take.
-  claim every pub method except [go, go_unprompted, answered] {
+  claim every pub method except [go, go_unprompted, button_pressed, answered] {
     @traversal_consent == old @traversal_consent
   }
 
@@ -356,7 +358,7 @@ fn Page.push_state(
 
   var out = List<Instruction>()
   @abort_traversal(edit out)
-  @record(frame, :new_entry, Visit { ..@current_visit(frame), url, state })
+  @record(frame, :new_entry, Visit { ..@current_visit(frame), url, state }, is_unprompted)
   out
 }
 
@@ -492,6 +494,24 @@ fn Page.go_by(edit self, delta: Int, is_unprompted: Bool) -> List<Instruction> f
   @depart(@return_to(main_frame, entry, :traversal(entry)), leaving, edit out)
   proof sets_out_from_either(old self, cleared, self, entry, out)
   out
+}
+
+// The entry that a press of this button would go to, or none if the button should be grayed out. It
+// counts from the entry that the page is on its way to, or else the current one, and skips each
+// hop: an entry whose next one was added unprompted.
+export fn Page.button_target(self, button: Button) -> Size? {
+  match button {
+    :back => @history.stop_before(@heading())
+    :forward => @history.stop_after(@heading())
+  }
+}
+
+// The user pressed Back or Forward, which is like a `go` to the entry that `button_target` names.
+export fn Page.button_pressed(edit self, button: Button) -> List<Instruction> fails Problem {
+  claim fails == ((old self).button_target(button) is none)
+
+  entry = @button_target(button) else fail :no_such_entry
+  @go(entry - @heading())
 }
 
 // The answer to an `ask_before_leaving`. That ends its ticket.

@@ -123,7 +123,8 @@ fn Page.navigate(
   purpose: Purpose = if replaces { :replacement } else { :new_entry }
   if @is_jump(frame, url) {
     @requests.abort_where(request => request.frame == frame, edit out)
-    @record(frame, purpose, Visit { document: current.document, url, scroll: current.scroll })
+    visit = Visit { document: current.document, url, scroll: current.scroll }
+    @record(frame, purpose, visit, is_unprompted)
     @change_address(frame, edit out)
   } else {
     @depart(Request { frame, purpose, url, is_unprompted }, [frame], edit out)
@@ -333,7 +334,12 @@ fn Page.commit(edit self, ticket: Ticket, edit out: List<Instruction>) {
   if request.purpose is :new_entry | :replacement or request.recorded_url != request.url {
     document = @history.new_document()
     prove document != (old self).current_visit(request.frame).document
-    @record(request.frame, request.purpose, Visit { document, url: request.url })
+    @record(
+      request.frame,
+      request.purpose,
+      Visit { document, url: request.url },
+      request.is_unprompted,
+    )
   } else if not is_same_resource(@current_visit(request.frame).url, request.url) {
     // A script changed the address during a reload, but the response is for the one before.
     @overwrite(request.frame, Visit {
@@ -389,7 +395,13 @@ fn Page.save_scroll(edit self, frame: FrameId, to: Scroll) {
   @overwrite(frame, Visit { ..@current_visit(frame), scroll: to })
 }
 
-fn Page.record(edit self, frame: FrameId, purpose: Purpose, take visit: Visit) {
+fn Page.record(
+  edit self,
+  frame: FrameId,
+  purpose: Purpose,
+  take visit: Visit,
+  is_unprompted: Bool,
+) {
   proved require @can_show(frame, visit.document) and @requests.admits(purpose)
 
   claim @current_visit(frame) == old visit
@@ -409,7 +421,7 @@ fn Page.record(edit self, frame: FrameId, purpose: Purpose, take visit: Visit) {
   if purpose is not :new_entry { return @overwrite(frame, visit) }
 
   spec before = @history
-  @history.add(@frames.at(frame).track, visit)
+  @history.add(@frames.at(frame).track, visit, leaves_hop: is_unprompted)
   proof stay_recorded(@frames, before, @history, none)
 }
 

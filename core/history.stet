@@ -1,6 +1,7 @@
 // The joint history: one list of entries for the whole frame tree.
 
 import ./address { Address }
+import ./stops { Stops }
 import ./track { DocumentId, Scroll, Track, Visit }
 
 pub type TrackId = distinct Int
@@ -25,9 +26,10 @@ pub type History {
   embedded: Map<DocumentId, Map<Name, TrackId>> = Map(),  // The frames of each document.
   // Whose navigation each entry is. That track may be gone.
   added_by: List<TrackId> = [main_track],
+  stops: Stops = Stops.new(),
   last_id: Int = 0,
 }
-  claim @position < @size
+  claim @position < @size and @stops.last() == @size - 1
 
   // **No old future.** Nothing is left of an entry that was removed.
   claim every _, track in @tracks { track.last_change() < @size }
@@ -190,6 +192,12 @@ pub fn History.entry(self, entry: Size) -> List<EntryFrame> {
   frames
 }
 
+// The nearest entry before this one that isn't a hop.
+pub fn History.stop_before(self, from: Size) -> Size? { @stops.before(from).last() }
+
+// The nearest entry after this one that isn't a hop.
+pub fn History.stop_after(self, from: Size) -> Size? { @stops.after(from).first() }
+
 pub fn History.new_document(edit self) -> DocumentId {
   claim @is_unused(result) and Int(result) == @last_id
 
@@ -203,8 +211,8 @@ pub fn History.go_to(edit self, entry: Size) {
   @position = entry
 }
 
-// Adds an entry after the last one. It differs from that only in this track.
-pub fn History.add(edit self, id: TrackId, take visit: Visit) {
+// Adds an entry after the last one, which may become a hop. They differ only in this track.
+pub fn History.add(edit self, id: TrackId, take visit: Visit, leaves_hop: Bool = false) {
   proved require @size == @position + 1 and @can_show(id, visit.document)
 
   // **No old future.**
@@ -222,6 +230,7 @@ pub fn History.add(edit self, id: TrackId, take visit: Visit) {
   @size += 1
   @position += 1
   @added_by.push(id)
+  @stops.add(leaves_hop)
   @tracks[id].add(@position, visit)
 }
 
@@ -286,6 +295,7 @@ fn History.remove_last_entry(edit self) {
   claim @is_part_of(old self) and @keeps_frames(old self, none)
 
   @size -= 1
+  @stops.remove_last()
   id = @added_by.remove(@size)
   edit track = @tracks.get(id) else return
   unused = track.cut_after(@size - 1)

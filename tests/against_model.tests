@@ -22,6 +22,8 @@ table Event     | weight: Int | weight_with_work: Int | weight_with_scripts: Int
   push_state    | 1           | 1                     | 5
   replace_state | 1           | 0                     | 0
   go            | 6           | 4                     | 4
+  back          | 0           | 0                     | 3
+  forward       | 0           | 0                     | 2
   answer        | 4           | 18                    | 6
   redirect      | 2           | 2                     | 2
   respond       | 24          | 24                    | 28
@@ -57,7 +59,7 @@ fn Engine.step(edit self, step: Step) {
   was_at = @addresses(@page.position())
   if step.event is :answer | :redirect | :respond | :lose {
     @report_on_ticket(step)
-  } else if step.event is not :go and step.pick % 11 == 10 {
+  } else if step.event is not :go | :back | :forward and step.pick % 11 == 10 {
     @report_on_missing_frame(step)
   } else {
     @report_on_frame(step)
@@ -84,6 +86,8 @@ fn Engine.step(edit self, step: Step) {
   @heard.clear()
   @model.said.clear()
   expect @page.position() == @model.position and @page.length() == @model.entries.size
+  expect @page.button_target(:back) == @model.target(-1)
+  expect @page.button_target(:forward) == @model.target(1)
   for index, entry in @model.entries {
     expect @addresses(index) == Map.of_pairs(entry.map((path, shown) => (path, shown.url)))
   }
@@ -162,6 +166,7 @@ fn delta_in(step: Step) -> Int { deltas[step.value % deltas.size] }
 fn origin_of(step: Step) -> Origin {
   match step.event {
     :link => :my_link
+    :back | :forward => :my_other_action
     :assign | :replace | :reload | :push_state | :go if not step.is_unprompted => :my_other_action
     else => :page
   }
@@ -182,6 +187,8 @@ fn Engine.tell_model(edit self, path: Str, step: Step) {
     :push_state => @model.push_state(path, url, "{step.value}", is_mine)
     :replace_state => @model.replace_state(path, url, "{step.value}")
     :go => @model.go(delta_in(step), is_mine)
+    :back => @model.press(-1)
+    :forward => @model.press(1)
     :answer | :redirect | :respond | :lose => panic("those are about tickets")
   }
 }
@@ -212,6 +219,8 @@ fn Engine.tell_page(edit self, frame: FrameId, step: Step) {
     :push_state => out = @page.state_pushed(frame, url, "{step.value}")
     :replace_state => @page.state_replaced(frame, url, "{step.value}")
     :go => out = @page.go(delta_in(step))
+    :back => out = @page.button_pressed(:back)
+    :forward => out = @page.button_pressed(:forward)
     :answer | :redirect | :respond | :lose => panic("those are about tickets")
   }
 
@@ -219,10 +228,12 @@ fn Engine.tell_page(edit self, frame: FrameId, step: Step) {
   if step.event is :remove { @user.forget_frame(@paths[frame]) }
   origin = origin_of(step)
   @user.may_be_interrupted = origin is not :page or step.event is :remove
-  if step.event is :go and delta_in(step) != 0 { @last_traversal = @user.begin_navigation(origin) }
+  if step.event is :back | :forward or (step.event is :go and delta_in(step) != 0) {
+    @last_traversal = @user.begin_navigation(origin)
+  }
 
   // A removal can let a traversal go on.
-  if step.event is :go | :remove {
+  if step.event is :go | :back | :forward | :remove {
     @obey(out, @last_traversal, asker: "")
   } else {
     navigation = @user.begin_navigation(origin)

@@ -1,5 +1,5 @@
 import ../core/instructions { FrameId, Instruction, Ticket }
-import ../navhistory { Page }
+import ../navhistory { Button, Page }
 
 // Writes instructions as in "abort 1; load 2 frame 0 b", where the first number is the ticket.
 pub fn told(out: [Instruction]) -> Text { out.map(describe).join("; ") }
@@ -58,5 +58,18 @@ pub fn embed(edit page: Page, parent: FrameId, name: Str, url: Str) -> ignorable
 // Goes back or forward all the way.
 pub fn travel(edit page: Page, delta: Int) {
   out = page.go(delta)
+  respond(edit page, out)
+}
+
+// Presses a button, and lets its loads commit. Returns the reply to the press.
+pub fn press(edit page: Page, button: Button) -> ignorable Text {
+  out = page.button_pressed(button)
+  respond(edit page, out)
+  told(out)
+}
+
+// Lets a script go somewhere unprompted, all the way.
+pub fn wander(edit page: Page, frame: FrameId, url: Str) {
+  out = page.script_navigated_unprompted(frame, url, :push)
   respond(edit page, out)
 }

@@ -37,6 +37,7 @@ pub type Model {
   travel_asked: List<Int> = [],
   travel_asked_late: Bool = false,
   travel_is_mine: Bool = false,
+  follows_hop: List<Bool> = [false],  // For each entry, whether it makes the one before it a hop.
   count: Int = 0,
 }
 
@@ -99,7 +100,7 @@ pub fn Model.link(edit self, path: Str, url: Str, replaces: Bool, is_mine: Bool)
   if jumps {
     @abort((other, _) => other == path)
     shown = @fresh(url)
-    @write(path, kind, Shown { ..shown, document: now.document, scroll: now.scroll })
+    @write(path, kind, Shown { ..shown, document: now.document, scroll: now.scroll }, is_mine)
     @say(path, "move {url} ")
   } else {
     @begin(path, Job { kind, url, is_mine })
@@ -130,7 +131,7 @@ pub fn Model.push_state(edit self, path: Str, url: Str, state: Str, is_mine: Boo
   @check_may_end(is_mine, (_, job) => job.kind == :travel)
   @stop_traveling()
   @count += 1
-  @write(path, :add, Shown { ..@now(path), visit: @count, url, state })
+  @write(path, :add, Shown { ..@now(path), visit: @count, url, state }, is_mine)
 }
 
 pub fn Model.replace_state(edit self, path: Str, url: Str, state: Str) {
@@ -150,6 +151,23 @@ pub fn Model.go(edit self, delta: Int, is_mine: Bool) {
   @travel_asked_late = false
   @travel_is_mine = is_mine
   if not @ask(@leaving(entry), "", Job { kind: :travel, url: "", is_mine }) { @try_to_arrive() }
+}
+
+// `direction` is -1 for the Back button, and 1 for Forward.
+pub fn Model.target(self, direction: Int) -> Int? {
+  from = @destination else @position
+  var entry = from + direction
+  while 0 <= entry < @entries.size {
+    if @follows_hop.get(entry + 1) != true { return entry }
+    entry += direction
+  }
+
+  none
+}
+
+pub fn Model.press(edit self, direction: Int) {
+  entry = @target(direction) else fail Refused { why: "no_such_entry" }
+  @go(entry - (@destination else @position), is_mine: true)
 }
 
 // The next four are only called for a frame that's waiting for that report.
@@ -354,7 +372,7 @@ fn Model.commit(edit self, path: Str) {
   @live[path] = Live { is_empty: false, is_error: job.is_error, number: @count }
   if job.recorded != job.url {
     shown = @fresh(job.url)
-    @write(path, job.kind, shown)
+    @write(path, job.kind, shown, job.is_mine)
   } else if resource(@now(path).url) != resource(job.url) {
     @overwrite(path, Shown { ..@now(path), url: job.url, state: "" })
   }
@@ -368,9 +386,14 @@ fn Model.restore_scroll(edit self, path: Str) {
   if not @live[path].is_error { @overwrite(path, Shown { ..@now(path), scroll: 0 }) }
 }
 
-fn Model.write(edit self, path: Str, kind: Kind, shown: Shown) {
-  if kind is :add | :replace { @entries.truncate(@position + 1) }
+fn Model.write(edit self, path: Str, kind: Kind, shown: Shown, is_mine: Bool) {
+  if kind is :add | :replace {
+    @entries.truncate(@position + 1)
+    @follows_hop.truncate(@position + 1)
+  }
+
   if kind != :add { return @overwrite(path, shown) }
+  @follows_hop.push(not is_mine)
   @entries.push(copy @entries[@position])
   @position += 1
   put(edit @entries[@position], path, shown)

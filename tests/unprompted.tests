@@ -26,6 +26,7 @@ test "a page can't overrule a link, even after a redirect, but it can push an en
   expect page.script_navigated_unprompted(main_frame, "/x", :push) fails :overrules_user
   expect told(page.response_arrived(Ticket(2))) == "commit 2 frame 0 /c"
   expect entries(page) == "/a /a2 [/c]"
+  expect page.button_target(:back) == 1
 }
 
 test "a script that I prompted is mine through both its questions" {
@@ -114,4 +115,16 @@ test "my no to an ad's own navigation keeps the ad, so it ends my link too" {
   page.set_asks_before_leaving(ad, true)
   expect told(page.script_navigated_unprompted(ad, "/x", :push)) == "ask 4 frames [2]"
   expect told(page.answered(Ticket(4), false)) == "abort 3"
+}
+
+test "an ad can't cancel a press of Back, and a frame that's being left gets the old problem" {
+  var page = with_frames()
+  open(edit page, f, "/f2")
+  expect told(page.button_pressed(:back)) == "load 4 frame 1 /f"
+  expect page.script_navigated_unprompted(ad, "/x", :push) fails :overrules_user
+  expect page.state_pushed_unprompted(ad, "/x", "") fails :overrules_user
+  expect page.script_navigated_unprompted(f, "/x", :push) fails :being_left
+  expect page.state_pushed_unprompted(f, "/x", "") fails :being_left
+  expect told(page.response_arrived(Ticket(4))) == "commit 4 frame 1 /f; scroll frame 1 to 0,0"
+  expect entries(page) == "[/a+/f+/ad] /a+/f2+/ad"
 }

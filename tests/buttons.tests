@@ -1,0 +1,65 @@
+import ../core/instructions { Ticket }
+import ../navhistory { Button, Page, main_frame }
+import ./helpers { entries, open, press, respond, told, travel, wander }
+
+// Its entries are /a, /hop and /b, and its next ticket is 3.
+fn after_a_hop() -> Page {
+  var page = Page.new("/a")
+  open(edit page, main_frame, "/hop")
+  wander(edit page, main_frame, "/b")
+  page
+}
+
+test "a new page's buttons lead nowhere" {
+  var page = Page.new("/a")
+  button = each(Button.all)
+  expect page.button_target(button) is none
+  expect page.button_pressed(button) fails :no_such_entry
+}
+
+test "the buttons skip a page that redirects by script, and going by a number doesn't" {
+  var page = after_a_hop()
+  expect entries(page) == "/a /hop [/b]"
+  expect page.button_target(:back) == 0
+  expect press(edit page, :back) == "load 3 frame 0 /a"
+  expect press(edit page, :forward) == "load 4 frame 0 /b"
+  out = page.go(-1)
+  expect told(out) == "load 5 frame 0 /hop"
+  respond(edit page, out)
+  expect page.go_unprompted(1) fails :overrules_user
+}
+
+test "a hop outlasts a replacement of the next entry's visit" {
+  var page = after_a_hop()
+  open(edit page, main_frame, "/b")
+  expect entries(page) == "/a /hop [/b]" and page.button_target(:back) == 0
+}
+
+test "an entry stops being a hop when the next one is removed" {
+  var page = after_a_hop()
+  travel(edit page, -1)
+  open(edit page, main_frame, "/c")
+  expect entries(page) == "/a /hop [/c]" and page.button_target(:back) == 1
+}
+
+test "a navigation is still unprompted after its question and a redirect" {
+  var page = Page.new("/a")
+  page.set_asks_before_leaving(main_frame, true)
+  _ = page.script_navigated_unprompted(main_frame, "/x", :push)
+  _ = page.answered(Ticket(1), true)
+  _ = page.redirected(Ticket(2), "/y")
+  _ = page.response_arrived(Ticket(3))
+  expect entries(page) == "/a [/y]" and page.button_target(:back) is none
+}
+
+test "Back leads past 100,000 entries that a page pushed, after a reload of its error page" {
+  var page = Page.new("/a")
+  _ = page.link_clicked(main_frame, "/guide#install")
+  _ = page.error_page_arrived(Ticket(1))
+  _ = page.reload(main_frame)
+  expect told(page.response_arrived(Ticket(2))) == "commit 2 frame 0 /guide#install"
+  for _ in 0..100_000 {
+    _ = page.state_pushed_unprompted(main_frame, "/more", "")
+    expect page.button_target(:back) == 0
+  }
+}
