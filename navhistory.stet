@@ -62,6 +62,9 @@ pub type Page {
   // frames.
   traversal_consent: Consent = Consent {},
   traversal_is_unprompted: Bool = false,
+
+  // The frames whose next entry leaves no hop, even if it's unprompted.
+  used: Set<FrameId> = Set(),
 }
   // **No failed lookup.** Whatever one part names is in another.
   claim @frames.are_recorded_in(@history)
@@ -180,6 +183,7 @@ export fn Page.frame_removed(edit self, frame: FrameId) -> List<Instruction> fai
   @requests.abort_where(request => within.has(request.frame), edit out)
   @history.forget_frame(@current_visit(parent).document, @frames.at(frame).name)
   @frames.remove(frame)
+  @used.remove_all(within)
   proof stay_recorded(@frames, old @history, @history, (old @frames).track_of(frame))
   spec rest = self
   prove every id, _ in old @frames.by_id {
@@ -219,6 +223,16 @@ export fn Page.set_asks_before_leaving(edit self, frame: FrameId, asks: Bool) fa
 
   @check_has_document(frame)
   @frames.set_asks(frame, asks)
+}
+
+// The user clicked or typed in this frame's document. That frame, and none above or below it,
+// counts as used until it adds an entry or gets another document, or any Back or Forward arrives.
+export fn Page.frame_used(edit self, frame: FrameId) fails Problem {
+  claim fails == not (old self).has_document(frame)
+  claim @has_page_of(old self) and identical(@requests, old @requests)
+
+  @check_has_document(frame)
+  @used.add(frame)
 }
 
 // The user followed a link that targets this frame.
@@ -498,7 +512,7 @@ fn Page.go_by(edit self, delta: Int, is_unprompted: Bool) -> List<Instruction> f
 
 // The entry that a press of this button would go to, or none if the button should be grayed out. It
 // counts from the entry that the page is on its way to, or else the current one, and skips each
-// hop: an entry whose next one was added unprompted.
+// hop: an entry whose next one was added unprompted, by a frame that didn't count as used.
 export fn Page.button_target(self, button: Button) -> Size? {
   match button {
     :back => @history.stop_before(@heading())

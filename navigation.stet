@@ -299,9 +299,11 @@ fn Page.end_inner_frames(edit self, frame: FrameId, edit out: List<Instruction>)
     return
   }
 
-  within = Set.of(@frames.subtree(frame))
-  @requests.abort_where(request => request.frame != frame and within.has(request.frame), edit out)
+  var below = Set.of(@frames.subtree(frame))
+  below.swap_remove(frame)
+  @requests.abort_where(request => below.has(request.frame), edit out)
   @frames.remove_below(frame)
+  @used.remove_all(below)
 }
 
 fn Page.commit(edit self, ticket: Ticket, edit out: List<Instruction>) {
@@ -349,6 +351,8 @@ fn Page.commit(edit self, ticket: Ticket, edit out: List<Instruction>) {
     })
   }
 
+  // This comes after the entry is added, since that depends on whether the old document was used.
+  @used.swap_remove(request.frame)
   visit = @current_visit(request.frame)
   out.push(:commit(Commit { ticket, frame: request.frame, url: visit.url, state: visit.state }))
   spec recorded = self
@@ -421,7 +425,8 @@ fn Page.record(
   if purpose is not :new_entry { return @overwrite(frame, visit) }
 
   spec before = @history
-  @history.add(@frames.at(frame).track, visit, leaves_hop: is_unprompted)
+  was_used = @used.swap_remove(frame)
+  @history.add(@frames.at(frame).track, visit, leaves_hop: is_unprompted and not was_used)
   proof stay_recorded(@frames, before, @history, none)
 }
 

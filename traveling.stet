@@ -287,6 +287,7 @@ fn Page.move_to(edit self, entry: Size, leaving: [FrameId], edit out: List<Instr
     traversal.rest_is_reached(before.history, before.frames, @frames, id, entry)
   }
 
+  @used = Set()
   @history.go_to(entry)
   proof stay_recorded(@frames, before.history, @history, none)
 }

@@ -15,6 +15,7 @@ table Event     | weight: Int | weight_with_work: Int | weight_with_scripts: Int
   remove        | 1           | 1                     | 2
   scroll        | 2           | 0                     | 0
   set_asks      | 1           | 12                    | 2
+  use           | 0           | 0                     | 6
   link          | 6           | 6                     | 5
   assign        | 2           | 1                     | 10
   replace       | 1           | 1                     | 2
@@ -180,6 +181,7 @@ fn Engine.tell_model(edit self, path: Str, step: Step) {
     :remove => @model.remove(path)
     :scroll => @model.scroll(path, step.value)
     :set_asks => @model.set_asks(path, step.value % 3 > 0)
+    :use => @model.use(path)
     :link => @model.link(path, url, false, is_mine: true)
     :assign => @model.script(path, url, false, is_mine)
     :replace => @model.script(path, url, true, is_mine)
@@ -206,6 +208,7 @@ fn Engine.tell_page(edit self, frame: FrameId, step: Step) {
     :remove => out = @page.frame_removed(frame)
     :scroll => @page.scrolled(frame, Scroll { x: 0, y: step.value })
     :set_asks => @page.set_asks_before_leaving(frame, step.value % 3 > 0)
+    :use => @page.frame_used(frame)
     :link => out = @page.link_clicked(frame, url)
     :assign if step.is_unprompted => out = @page.script_navigated_unprompted(frame, url, :push)
     :replace if step.is_unprompted => out = @page.script_navigated_unprompted(frame, url, :replace)

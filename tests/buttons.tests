@@ -1,6 +1,6 @@
 import ../core/instructions { Ticket }
 import ../navhistory { Button, Page, main_frame }
-import ./helpers { entries, open, press, respond, told, travel, wander }
+import ./helpers { embed, entries, open, press, respond, told, travel, wander }
 
 // Its entries are /a, /hop and /b, and its next ticket is 3.
 fn after_a_hop() -> Page {
@@ -62,4 +62,75 @@ test "Back leads past 100,000 entries that a page pushed, after a reload of its 
     _ = page.state_pushed_unprompted(main_frame, "/more", "")
     expect page.button_target(:back) == 0
   }
+}
+
+test "a use lets a page push one entry that Back stops before, and no more once Back has arrived" {
+  var page = Page.new("/a")
+  open(edit page, main_frame, "/v1")
+  page.frame_used(main_frame)
+  _ = page.state_pushed_unprompted(main_frame, "/v2", "")
+  _ = page.state_pushed_unprompted(main_frame, "/v3", "")
+  if each(false, true) { page.frame_used(main_frame) }
+  expect press(edit page, :back) == "move frame 0 /v1; scroll frame 0 to 0,0"
+  expect page.position() == 1
+  _ = page.state_pushed_unprompted(main_frame, "/v4", "")
+  expect entries(page) == "/a /v1 [/v4]"
+  expect press(edit page, :back) == "load 2 frame 0 /a"
+}
+
+test "a use of the main frame isn't an ad's, and a press counts from where the last was going" {
+  var page = Page.new("/a")
+  open(edit page, main_frame, "/b")
+  open(edit page, main_frame, "/news")
+  ad = embed(edit page, main_frame, "ad", "/ad")
+  page.frame_used(main_frame)
+  wander(edit page, ad, "/ad2")
+  wander(edit page, ad, "/ad3")
+  expect page.length() == 5
+  expect told(page.button_pressed(:back)) == "load 6 frame 0 /b"
+  expect told(page.button_pressed(:back)) == "abort 6; load 7 frame 0 /a"
+  before = copy page
+  expect page.button_pressed(:back) fails :no_such_entry
+  expect page == before
+  expect page.load_failed(Ticket(7)).is_empty()
+  expect page.position() == 4 and page.button_target(:back) == 1
+}
+
+test "a use counts if it comes before the entry is added, even during the load" {
+  var page = Page.new("/a")
+  _ = page.script_navigated_unprompted(main_frame, "/b", :push)
+  page.frame_used(main_frame)
+  _ = page.response_arrived(Ticket(1))
+  expect page.button_target(:back) == 0
+}
+
+test "a use ends with its document" {
+  var page = Page.new("/a")
+  page.frame_used(main_frame)
+  out = page.reload(main_frame)
+  respond(edit page, out)
+  wander(edit page, main_frame, "/b")
+  expect page.button_target(:back) is none
+}
+
+test "a use outlasts another frame's use and entry, and a Back that fails" {
+  var page = Page.new("/a")
+  f = embed(edit page, main_frame, "f", "/f")
+  page.frame_used(main_frame)
+  page.frame_used(f)
+  wander(edit page, f, "/f2")
+  _ = page.button_pressed(:back)
+  _ = page.load_failed(Ticket(3))
+  wander(edit page, main_frame, "/b")
+  expect page.button_target(:back) == 1
+}
+
+test "an error page can be used, and an empty frame can't" {
+  var page = Page.new("/a")
+  f = page.frame_created(main_frame, "f", "/f").frame
+  expect page.frame_used(f) fails :empty_frame
+  _ = page.error_page_arrived(Ticket(1))
+  page.frame_used(f)
+  wander(edit page, f, "/f2")
+  expect page.button_target(:back) == 0
 }

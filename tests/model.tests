@@ -5,7 +5,13 @@
 pub data Shown { document: Int, visit: Int, url: Text, state: Text = "", scroll: Int? = none }
 
 // Each commit makes one with a new number.
-data Live { is_empty: Bool = true, is_error: Bool = false, asks: Bool = false, number: Int = 0 }
+data Live {
+  is_empty: Bool = true,
+  is_error: Bool = false,
+  asks: Bool = false,
+  is_used: Bool = false,
+  number: Int = 0,
+}
 
 type Kind = add | replace | reload | first | travel
 type Stage = asking | loading | held
@@ -85,6 +91,11 @@ pub fn Model.scroll(edit self, path: Str, y: Int) {
 pub fn Model.set_asks(edit self, path: Str, asks: Bool) {
   @check_has_document(path)
   @live[path].asks = asks
+}
+
+pub fn Model.use(edit self, path: Str) {
+  @check_has_document(path)
+  @live[path].is_used = true
 }
 
 pub fn Model.link(edit self, path: Str, url: Str, replaces: Bool, is_mine: Bool) {
@@ -341,6 +352,7 @@ fn Model.try_to_arrive(edit self) {
 
   before = copy @entries[@position]
   @position = entry
+  for path in @paths() { @live[path].is_used = false }
   @destination = none
   for path, live in copy @live {
     now = copy @entries[entry].get(path) else continue
@@ -367,9 +379,6 @@ fn Model.try_to_arrive(edit self) {
 fn Model.commit(edit self, path: Str) {
   job = @end(path)
   @abort((other, _) => other.starts_with(path))
-  @live.retain((other, _) => not other.starts_with(path))
-  @count += 1
-  @live[path] = Live { is_empty: false, is_error: job.is_error, number: @count }
   if job.recorded != job.url {
     shown = @fresh(job.url)
     @write(path, job.kind, shown, job.is_mine)
@@ -377,6 +386,9 @@ fn Model.commit(edit self, path: Str) {
     @overwrite(path, Shown { ..@now(path), url: job.url, state: "" })
   }
 
+  @live.retain((other, _) => not other.starts_with(path))
+  @count += 1
+  @live[path] = Live { is_empty: false, is_error: job.is_error, number: @count }
   @say(path, "commit {@now(path).url} {@now(path).state}")
   @restore_scroll(path)
 }
@@ -393,7 +405,8 @@ fn Model.write(edit self, path: Str, kind: Kind, shown: Shown, is_mine: Bool) {
   }
 
   if kind != :add { return @overwrite(path, shown) }
-  @follows_hop.push(not is_mine)
+  @follows_hop.push(not is_mine and not @live[path].is_used)
+  @live[path].is_used = false
   @entries.push(copy @entries[@position])
   @position += 1
   put(edit @entries[@position], path, shown)
