@@ -511,8 +511,9 @@ fn Page.go_by(edit self, delta: Int, is_unprompted: Bool) -> List<Instruction> f
 }
 
 // The entry that a press of this button would go to, or none if the button should be grayed out. It
-// counts from the entry that the page is on its way to, or else the current one, and skips each
-// hop: an entry whose next one was added unprompted, by a frame that didn't count as used.
+// counts from the entry that the page is on its way to, or else the current one. It skips those
+// that have the same frames and visits as that one, and each hop: an entry whose next one was added
+// unprompted, by a frame that didn't count as used.
 export fn Page.button_target(self, button: Button) -> Size? {
   match button {
     :back => @history.stop_before(@heading())

@@ -192,11 +192,38 @@ pub fn History.entry(self, entry: Size) -> List<EntryFrame> {
   frames
 }
 
-// The nearest entry before this one that isn't a hop.
-pub fn History.stop_before(self, from: Size) -> Size? { @stops.before(from).last() }
+// Whether two entries have the same frames, each with the same visit. A visit's entries are all in
+// a row, so those that are the same as any one are too.
+pub fn History.is_same_entry(self, a: Size, b: Size) -> Bool {
+  if not @is_same_visit(main_track, a, b) { return false }
 
-// The nearest entry after this one that isn't a hop.
-pub fn History.stop_after(self, from: Size) -> Size? { @stops.after(from).first() }
+  var documents: List<DocumentId> = [@visit(main_track, a).document]
+  while documents.pop() is some(document) {
+    children = @embedded.get(document) else continue
+    for _, id in children {
+      if not @is_same_visit(id, a, b) { return false }
+      documents.push(@visit(id, a).document)
+    }
+  }
+
+  true
+}
+
+// The nearest entry before this one that's neither a hop nor the same as it.
+pub fn History.stop_before(self, from: Size) -> Size? {
+  stops = @stops.before(from)
+  nearest = try stops.last()
+  if not @is_same_entry(nearest, from) { return nearest }
+  stops.get(stops.partition_point(stop => not @is_same_entry(stop, from)) - 1)
+}
+
+// The nearest entry after this one that's neither a hop nor the same as it.
+pub fn History.stop_after(self, from: Size) -> Size? {
+  stops = @stops.after(from)
+  nearest = try stops.first()
+  if not @is_same_entry(nearest, from) { return nearest }
+  stops.get(stops.partition_point(stop => @is_same_entry(stop, from)))
+}
 
 pub fn History.new_document(edit self) -> DocumentId {
   claim @is_unused(result) and Int(result) == @last_id

@@ -134,3 +134,35 @@ test "an error page can be used, and an empty frame can't" {
   wander(edit page, f, "/f2")
   expect page.button_target(:back) == 0
 }
+
+test "one press leaves a shop whose payment frame was removed" {
+  var page = Page.new("/a")
+  open(edit page, main_frame, "/shop")
+  pay = embed(edit page, main_frame, "pay", "/pay")
+  open(edit page, pay, "/card")
+  open(edit page, pay, "/done")
+  _ = page.frame_removed(pay)
+  expect entries(page) == "/a /shop /shop [/shop]"
+  expect press(edit page, :back) == "load 5 frame 0 /a"
+  expect press(edit page, :forward) == "load 6 frame 0 /shop"
+  expect page.position() == 1 and page.button_target(:forward) is none
+  expect page.button_pressed(:forward) fails :no_such_entry
+}
+
+test "entries are the same once their frame's holder is replaced, though another visit keeps it" {
+  var page = Page.new("/a")
+  f = embed(edit page, main_frame, "f", "/f")
+  _ = page.state_pushed(main_frame, "/a2", "")
+  open(edit page, f, "/f2")
+  expect page.button_target(:back) == 1
+  open(edit page, main_frame, "/a2")
+  expect entries(page) == "/a+/f /a2 [/a2]" and page.button_target(:back) == 0
+}
+
+test "entries with the same addresses differ if their visits do, at any depth" {
+  var page = Page.new("/a")
+  outer = embed(edit page, main_frame, "outer", "/f")
+  inner = embed(edit page, outer, "inner", "/g")
+  _ = page.state_pushed(inner, "/g", "")
+  expect entries(page) == "/a+/f+/g [/a+/f+/g]" and page.button_target(:back) == 0
+}

@@ -169,7 +169,8 @@ pub fn Model.target(self, direction: Int) -> Int? {
   from = @destination else @position
   var entry = from + direction
   while 0 <= entry < @entries.size {
-    if @follows_hop.get(entry + 1) != true { return entry }
+    is_hop = @follows_hop.get(entry + 1) == true
+    if not is_hop and @visits_in(entry) != @visits_in(from) { return entry }
     entry += direction
   }
 
@@ -221,6 +222,10 @@ pub fn Model.lose(edit self, path: Str) {
 fn Model.say(edit self, path: Str, words: Str) { @said.push(Said { path, words }) }
 
 fn Model.now(self, path: Str) -> Shown { @entries[@position][path] }
+
+fn Model.visits_in(self, entry: Int) -> Map<Text, Int> {
+  Map.of_pairs(@entries[entry].map((path, shown) => (path, shown.visit)))
+}
 
 fn Model.fresh(edit self, url: Str) -> Shown {
   @count += 1
