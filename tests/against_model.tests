@@ -364,16 +364,25 @@ fn run(steps: [Step]) {
 test "a page agrees with the model" (steps: List<Step>) { run(steps) }
 
 // Generated lists seldom get as far as a deep tree with a long history.
-fn run_long(seed: u32, weight_of: fn(Event) -> Int, unprompted_percent: Int = 0) {
+fn draw_steps(
+  seed: u32,
+  count: Int,
+  weight_of: fn(Event) -> Int,
+  unprompted_percent: Int,
+) -> List<Step> {
   var rng = random.new(seed), events = List<Event>(), steps = List<Step>()
   for event in Event.all { events.grow_by(weight_of(event), event) }
-  for _ in 0..400 {
+  for _ in 0..count {
     event = events[rng.below(events.size)]
     is_unprompted = rng.below(100) < unprompted_percent
     steps.push(Step { event, pick: u8(rng.below(256)), value: u8(rng.below(256)), is_unprompted })
   }
 
-  run(steps)
+  steps
+}
+
+fn run_long(seed: u32, weight_of: fn(Event) -> Int, unprompted_percent: Int = 0) {
+  run(draw_steps(seed, 400, weight_of, unprompted_percent))
 }
 
 test "a page agrees with the model through a long session" (seed: u32) {
@@ -389,4 +398,32 @@ test "no work is lost in a long session that has plenty" (seed: u32) {
 test "a page agrees with the model through a long session of unprompted reports" (seed: u32) {
   set_time_limit(120s)
   run_long(seed, event => event.weight_with_scripts, unprompted_percent: 75)
+}
+
+// **No trap**, and **No misleading button**, without the model's idea of a hop.
+test "Back keeps getting me further back, whatever pages do unprompted" (seed: u32, next: u32) {
+  set_time_limit(120s)
+  var engine = Engine { page: Page.new("a"), model: Model.new("a") }
+  for step in draw_steps(seed, 200, event => event.weight_with_scripts, unprompted_percent: 20) {
+    engine.step(step)
+  }
+
+  var last_landing: Int? = none, pressed_for: Int? = none
+  for step in draw_steps(next, 200, event => event.weight_with_scripts, unprompted_percent: 100) {
+    if step.event is :link | :use | :forward { continue }
+
+    target = engine.page.button_target(:back)
+    was_at = engine.page.position()
+    engine.step(step)
+    if step.event is :back and target is some(entry) { pressed_for = entry }
+    entry = pressed_for else continue
+    if engine.open.any((ticket, _) => engine.user.is_waiting_for(ticket)) { continue }
+
+    // The press is over, so it has either arrived or left the page where it was.
+    pressed_for = none
+    if engine.page.position() == was_at { continue }
+    expect engine.page.position() == entry
+    if last_landing is some(last) { expect entry < last }
+    last_landing = entry
+  }
 }
