@@ -10,6 +10,7 @@ using namespace navhistory;
 struct Resource {
   std::string redirect;
   std::map<std::string, std::string> frames;  // Each frame's source, by its name.
+  std::string script_goes_to = "";            // Where it sends its own frame, as soon as it's shown.
 };
 
 static const std::map<std::string, Resource> site = {
@@ -19,6 +20,8 @@ static const std::map<std::string, Resource> site = {
     {"/mail", {"", {{"pane", "/inbox"}}}},
     {"/inbox", {}},
     {"/draft", {}},
+    {"/offer", {"", {}, "/shop"}},
+    {"/shop", {}},
 };
 
 class Engine {
@@ -57,7 +60,7 @@ class Engine {
     while (true) {
       if (!to_parse_.empty()) {
         auto [frame, url] = pop(to_parse_);
-        create_frames(frame, site.at(url));
+        parse(frame, site.at(url));
       } else if (!questions_.empty()) {
         obey(page.answered(pop(questions_), user_agrees_to_leave));
       } else if (!fetches_.empty()) {
@@ -68,6 +71,7 @@ class Engine {
       }
     }
     std::cout << "  history: " << describe(page) << "\n";
+    std::cout << "  buttons: " << describe_buttons(page) << "\n";
   }
 
  private:
@@ -89,11 +93,14 @@ class Engine {
     }
   }
 
-  void create_frames(Frame parent, const Resource &document) {
+  void parse(Frame parent, const Resource &document) {
     for (const auto &[name, source] : document.frames) {
       auto [frame, reply] = page.frame_created(parent, name, source);
       frames[name] = frame;
       obey(reply);
+    }
+    if (!document.script_goes_to.empty()) {
+      obey(page.script_navigated_unprompted(parent, document.script_goes_to, Handling::push));
     }
   }
 
@@ -118,13 +125,14 @@ int main() {
   engine.run_until_idle();
 
   std::cout << "Type in the draft, press Back, and choose to stay.\n";
+  page.frame_used(pane);
   page.set_asks_before_leaving(pane, true);
-  engine.obey(page.go(-1));
+  engine.obey(page.button_pressed(Page::Button::back));
   engine.run_until_idle();
 
   std::cout << "Press Back again, and choose to leave.\n";
   engine.user_agrees_to_leave = true;
-  engine.obey(page.go(-1));
+  engine.obey(page.button_pressed(Page::Button::back));
   engine.run_until_idle();
 
   std::cout << "Click a broken link.\n";
@@ -133,5 +141,18 @@ int main() {
 
   std::cout << "Click a link that works.\n";
   engine.obey(page.link_clicked(main_frame, "/home"));
+  engine.run_until_idle();
+
+  std::cout << "Click a link to a page that redirects by script, while a timer tries to reload.\n";
+  engine.obey(page.link_clicked(main_frame, "/offer"));
+  engine.obey(page.reload_unprompted(main_frame));
+  engine.run_until_idle();
+
+  std::cout << "Press Back, which skips that page.\n";
+  engine.obey(page.button_pressed(Page::Button::back));
+  engine.run_until_idle();
+
+  std::cout << "Press Forward, which skips it too.\n";
+  engine.obey(page.button_pressed(Page::Button::forward));
   engine.run_until_idle();
 }

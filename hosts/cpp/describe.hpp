@@ -60,3 +60,13 @@ inline std::string describe(const navhistory::Page &page) {
   }
   return text;
 }
+
+// As in "Back to 0, Forward off".
+inline std::string describe_buttons(const navhistory::Page &page) {
+  using Button = navhistory::Page::Button;
+  auto label = [&](Button button) {
+    auto target = page.button_target(button);
+    return target ? "to " + std::to_string(*target) : "off";
+  };
+  return "Back " + label(Button::back) + ", Forward " + label(Button::forward);
+}

@@ -21,6 +21,11 @@ static Frame embed(Page &page) {
   return frame;
 }
 
+static void ask_about_buttons(const Page &page) {
+  page.button_target(Page::Button::back);
+  page.button_target(Page::Button::forward);
+}
+
 static void back_and_link(Page &page) {
   for (int i = 0; i < 500; i++) {
     respond(page, page.go(-1));
@@ -53,7 +58,7 @@ static void any_reports(Page &page) {
   for (int i = 0; i < 100000; i++) {
     Frame frame = draw() % 2 ? main_frame : side;
     const char *url = urls[draw() % 4];
-    switch (draw() % 20) {
+    switch (draw() % 28) {
       case 0: {
         auto [made, reply] = page.frame_created(main_frame, "side", url);
         if (!reply.problem()) side = made;
@@ -75,8 +80,15 @@ static void any_reports(Page &page) {
       case 13: note(page.load_failed(ticket)); break;
       case 14: page.entry(page.position()); break;
       case 15: note(page.error_page_arrived(ticket)); break;
+      case 16: page.frame_used(frame); break;
+      case 17: note(page.script_navigated_unprompted(frame, url, Handling::push)); break;
+      case 18: note(page.state_pushed_unprompted(frame, url, "state")); break;
+      case 19: note(page.reload_unprompted(frame)); break;
+      case 20: note(page.go_unprompted(int(draw() % 4) - 2)); break;
+      case 21: note(page.button_pressed(draw() % 2 ? Page::Button::back : Page::Button::forward)); break;
       default: note(page.response_arrived(ticket));
     }
+    ask_about_buttons(page);
   }
 }
 
@@ -93,17 +105,55 @@ static double seconds_after(int entries, void (*session)(Page &)) {
 }
 
 // The margin is for caches, and for a list that happens to grow. A scan costs far more than that.
-static bool is_steady(const char *name, void (*session)(Page &)) {
-  double few = seconds_after(100, session), many = seconds_after(100000, session);
+static bool compare(const char *name, double few, double many) {
   bool passes = many < 5 * few + 0.2;
   std::cout << (passes ? "" : "FAILED: ") << name << ": " << few << " s after 100 entries, and " << many
             << " s after 100,000\n";
   return passes;
 }
 
+static bool is_steady(const char *name, void (*session)(Page &)) {
+  return compare(name, seconds_after(100, session), seconds_after(100000, session));
+}
+
+// Each of these adds this many entries that the buttons skip.
+static void push_hops(Page &page, Frame frame, int count) {
+  for (int i = 0; i < count; i++) (void)page.state_pushed_unprompted(frame, "/hop", "");
+}
+
+static void hops_behind(Page &page, int count) { push_hops(page, main_frame, count); }
+
+static void hops_ahead(Page &page, int count) {
+  push_hops(page, main_frame, count);
+  respond(page, page.go(-count));
+}
+
+static void links_in_a_removed_frame(Page &page, int count) {
+  Frame side = embed(page);
+  for (int i = 0; i < count; i++) respond(page, page.link_clicked(side, "/" + std::to_string(i)));
+  (void)page.frame_removed(side);
+  respond(page, page.go(-count / 2));
+}
+
+static double seconds_to_ask_after(int count, void (*pile_up)(Page &, int)) {
+  Page page("/");
+  respond(page, page.link_clicked(main_frame, "/trap"));
+  pile_up(page, count);
+  std::clock_t start = std::clock();
+  for (int i = 0; i < 100000; i++) ask_about_buttons(page);
+  return double(std::clock() - start) / CLOCKS_PER_SEC;
+}
+
+static bool is_steady(const char *name, void (*pile_up)(Page &, int)) {
+  return compare(name, seconds_to_ask_after(100, pile_up), seconds_to_ask_after(100000, pile_up));
+}
+
 int main() {
   bool passes = is_steady("Back and then a link", back_and_link);
   passes &= is_steady("replacing a page that has a frame", replace_a_page_with_a_frame);
   passes &= is_steady("reports of every kind", any_reports);
+  passes &= is_steady("asking about the buttons, with hops behind", hops_behind);
+  passes &= is_steady("asking about the buttons, with hops ahead", hops_ahead);
+  passes &= is_steady("asking about the buttons, among entries that are the same", links_in_a_removed_frame);
   return passes ? 0 : 1;
 }

@@ -94,6 +94,34 @@ static void unsaved_work_everywhere() {
   expect(aborts.end() - aborts.begin() == 2, "a no aborts the slow link's response and its question");
 }
 
+static void a_million_hops() {
+  Page page("/");
+  respond(page, page.link_clicked(main_frame, "/trap"));
+  std::vector<Frame> frames;
+  for (int i = 0; i < 1000; i++) frames.push_back(embed(page, main_frame, i));
+  for (int i = 0; i < 1000000; i++) {
+    respond(page, page.state_pushed_unprompted(frames[i % frames.size()], "/hop", ""));
+    expect(page.button_target(Page::Button::back) == 0, "Back leads past them all");
+  }
+  expect(respond(page, page.button_pressed(Page::Button::back)) == 1, "Back loads the first page");
+  expect(page.button_target(Page::Button::forward) == page.length() - 1, "Forward leads past them all");
+}
+
+static void my_link_at_the_bottom() {
+  Page page("/");
+  Frame frame = main_frame;
+  for (int i = 0; i < 100000; i++) {
+    page.frame_used(frame);
+    frame = embed(page, frame, i);
+  }
+  expect(!page.reload_unprompted(main_frame).problem(), "the page may reload");
+  Reply link = page.link_clicked(frame, "/second");
+  expect(link.begin()->kind == navhistory_Instruction_abort, "my link aborts the reload");
+  expect(page.reload_unprompted(main_frame).problem().has_value(), "the page has to wait");
+  respond(page, link);
+  expect(respond(page, page.button_pressed(Page::Button::back)) == 1, "Back loads the innermost frame");
+}
+
 static void timed(const char *name, void (*session)()) {
   auto start = std::chrono::steady_clock::now();
   session();
@@ -106,4 +134,6 @@ int main() {
   timed("10,000 frames that load at once", wide_page);
   timed("frames nested 100,000 deep", deep_page);
   timed("unsaved work in 100,000 frames", unsaved_work_everywhere);
+  timed("a million hops in 1,000 frames", a_million_hops);
+  timed("a link 100,000 frames below an unprompted reload", my_link_at_the_bottom);
 }

@@ -64,6 +64,12 @@ struct NewFrame {
 // One tab. Use it from one thread at a time.
 class Page {
  public:
+  // It's nested, since an engine that uses this namespace may have a Button of its own.
+  enum class Button : navhistory_Button {
+    back = navhistory_Button_back,
+    forward = navhistory_Button_forward,
+  };
+
   explicit Page(std::string_view url) { navhistory_Page_new(bytes(url), &page_); }
   Page(const Page &) = delete;
   Page &operator=(const Page &) = delete;
@@ -76,6 +82,12 @@ class Page {
     auto result = navhistory_Page_entry(&page_, index);
     if (result.kind == navhistory_EntryFrameListOrProblem_failed) return Entry(result.failed);
     return Entry(result.ok);
+  }
+
+  std::optional<int64_t> button_target(Button button) const {
+    auto target = navhistory_Page_button_target(&page_, navhistory_Button(button));
+    if (!target.is_some) return std::nullopt;
+    return target.value;
   }
 
   [[nodiscard]] NewFrame frame_created(Frame parent, std::string_view name, std::string_view url) {
@@ -99,6 +111,10 @@ class Page {
     return problem(navhistory_Page_set_asks_before_leaving(&page_, int64_t(frame), asks));
   }
 
+  std::optional<Problem> frame_used(Frame frame) {
+    return problem(navhistory_Page_frame_used(&page_, int64_t(frame)));
+  }
+
   [[nodiscard]] Reply link_clicked(Frame frame, std::string_view url) {
     return reply(navhistory_Page_link_clicked(&page_, int64_t(frame), bytes(url)));
   }
@@ -108,8 +124,17 @@ class Page {
     return reply(navhistory_Page_script_navigated(&page_, int64_t(frame), bytes(url), how));
   }
 
+  [[nodiscard]] Reply script_navigated_unprompted(Frame frame, std::string_view url, Handling handling) {
+    auto how = navhistory_Handling(handling);
+    return reply(navhistory_Page_script_navigated_unprompted(&page_, int64_t(frame), bytes(url), how));
+  }
+
   [[nodiscard]] Reply state_pushed(Frame frame, std::string_view url, std::string_view state) {
     return reply(navhistory_Page_state_pushed(&page_, int64_t(frame), bytes(url), bytes(state)));
+  }
+
+  [[nodiscard]] Reply state_pushed_unprompted(Frame frame, std::string_view url, std::string_view state) {
+    return reply(navhistory_Page_state_pushed_unprompted(&page_, int64_t(frame), bytes(url), bytes(state)));
   }
 
   std::optional<Problem> state_replaced(Frame frame, std::string_view url, std::string_view state) {
@@ -120,7 +145,19 @@ class Page {
     return reply(navhistory_Page_reload(&page_, int64_t(frame)));
   }
 
+  [[nodiscard]] Reply reload_unprompted(Frame frame) {
+    return reply(navhistory_Page_reload_unprompted(&page_, int64_t(frame)));
+  }
+
   [[nodiscard]] Reply go(int64_t delta) { return reply(navhistory_Page_go(&page_, delta)); }
+
+  [[nodiscard]] Reply go_unprompted(int64_t delta) {
+    return reply(navhistory_Page_go_unprompted(&page_, delta));
+  }
+
+  [[nodiscard]] Reply button_pressed(Button button) {
+    return reply(navhistory_Page_button_pressed(&page_, navhistory_Button(button)));
+  }
 
   [[nodiscard]] Reply answered(Ticket ticket, bool may_leave) {
     return Reply(navhistory_Page_answered(&page_, int64_t(ticket), may_leave));

@@ -115,6 +115,32 @@ static void a_response_can_be_an_error_page() {
   EXPECT(describe(page), "a [b]");
 }
 
+static void a_page_does_not_overrule_its_user() {
+  Page page("a");
+  EXPECT(page.state_pushed_unprompted(main_frame, "a2", "two"), "");
+  EXPECT(page.reload_unprompted(main_frame), "load 1 frame 0 a2");
+  EXPECT(page.go_unprompted(-1), "abort 1; move frame 0 a; scroll frame 0 to 0,0");
+  EXPECT(page.go_unprompted(1).problem(), navhistory_Problem_overrules_user);
+  EXPECT(page.link_clicked(main_frame, "b"), "load 2 frame 0 b");
+  EXPECT(page.reload_unprompted(main_frame).problem(), navhistory_Problem_overrules_user);
+  EXPECT(page.script_navigated_unprompted(main_frame, "c", Handling::push).problem(),
+         navhistory_Problem_overrules_user);
+}
+
+static void the_buttons_skip_hops() {
+  Page page("a");
+  EXPECT(describe_buttons(page), "Back off, Forward off");
+  EXPECT(page.frame_used(Frame{9}), navhistory_Problem_no_such_frame);
+  page.frame_used(main_frame);
+  EXPECT(page.script_navigated_unprompted(main_frame, "hop", Handling::push), "load 1 frame 0 hop");
+  EXPECT(page.response_arrived(Ticket{1}), "commit 1 frame 0 hop");
+  EXPECT(page.state_pushed_unprompted(main_frame, "b", ""), "");
+  EXPECT(describe_buttons(page), "Back to 0, Forward off");
+  EXPECT(page.button_pressed(Page::Button::forward).problem(), navhistory_Problem_no_such_entry);
+  EXPECT(page.button_pressed(Page::Button::back), "load 2 frame 0 a");
+  EXPECT(describe_buttons(page), "Back off, Forward to 2");
+}
+
 static void odd_arguments_do_not_stop_the_process() {
   Page page(std::string_view{});
   EXPECT(page.link_clicked(Frame{-1}, "b").problem(), navhistory_Problem_no_such_frame);
@@ -134,6 +160,8 @@ int main() {
   scripts_push_replace_and_reload();
   a_visit_keeps_its_state();
   a_response_can_be_an_error_page();
+  a_page_does_not_overrule_its_user();
+  the_buttons_skip_hops();
   odd_arguments_do_not_stop_the_process();
   std::cout << "The C++ tests passed.\n";
 }
