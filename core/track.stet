@@ -70,7 +70,13 @@ pub fn Track.at(self, entry: Size) -> read Visit {
   @spans[@index_at(entry)].visit
 }
 
-pub fn Track.is_same_visit(self, a: Size, b: Size) -> Bool { @index_at(a) == @index_at(b) }
+pub fn Track.is_same_visit(self, a: Size, b: Size) -> Bool {
+  claim result == (@index_at(a) == @index_at(b))
+
+  // A page that's piling up entries is always in its last visit, and then no search is needed.
+  if max(a, b) >= @last_change() { return min(a, b) >= @last_change() }
+  @index_at(a) == @index_at(b)
+}
 
 // The last entry at which this frame navigated.
 pub fn Track.last_change(self) -> Size {
