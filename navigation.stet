@@ -155,12 +155,20 @@ fn Page.depart(edit self, request: Request, leaving: [FrameId], edit out: List<I
   consent = Consent.about(@frames, frames, is_late: false)
   ticket =
     @requests.start(Request { ..request, stage: :asking, consent: Frozen.of(consent) }, edit out)
+  prove not (old self).is_open(ticket)
   out.push(:ask_before_leaving(Question { ticket, frames }))
 }
 
 // Any of those would end the user's navigation in this frame, by replacing a document above it.
 fn Page.abort_unprompted_above(edit self, frame: FrameId, edit out: List<Instruction>) {
   proved require @frames.has(frame)
+
+  claim commits(out) == commits(old out) and loaded_frames(out) == loaded_frames(old out)
+  claim @requests.issued == old @requests.issued
+  claim every ticket, other in @requests.open { (old @requests.open).get(ticket) == other }
+  claim every ticket, other in old @requests.open {
+    @is_open(ticket) == not (other.is_unprompted and @frames.is_within(frame, other.frame))
+  }
 
   // Usually there are none, which saves a walk up the tree.
   if not @requests.open.any((_, request) => request.is_unprompted) { return }
@@ -382,6 +390,7 @@ fn Page.restore_scroll(edit self, frame: FrameId, edit out: List<Instruction>) {
   spec was = (old self).current_visit(frame)
   claim @current_visit(frame) == Visit { ..was, scroll: @scroll_once_shown(frame, was) }
   claim (old out).is_prefix_of(out)
+  claim commits(out) == commits(old out) and loaded_frames(out) == loaded_frames(old out)
   claim tells_to_scroll(out, frame, was) and @keeps_visits(old self, [frame])
   claim if (old @history).has_just_begun(@frames.by_id[frame].track) {
     @history.agrees_with(old @history, @history.position - 1)

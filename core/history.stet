@@ -257,7 +257,7 @@ pub fn History.add(edit self, id: TrackId, take visit: Visit, leaves_hop: Bool =
   @size += 1
   @position += 1
   @added_by.push(id)
-  @stops.add(leaves_hop)
+  @stops.add(@position, leaves_hop)
   @tracks[id].add(@position, visit)
 }
 

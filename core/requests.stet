@@ -140,6 +140,7 @@ pub spec fn Requests.has_response_of(self, question: Request) -> Bool {
   @open.get(ticket) is some(response)
     and waits_for(response, question)
     and response.frame == question.frame
+    and response.is_unprompted == question.is_unprompted
 }
 
 // The entry that the page is going back or forward to, if it is.

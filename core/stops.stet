@@ -12,15 +12,31 @@ pub fn Stops.new() -> Stops { Stops {} }
 // The last entry of the history, which has no next one to make it a hop.
 pub fn Stops.last(self) -> Size { @entries[@entries.size - 1] }
 
+pub spec fn Stops.is_hop(self, entry: Size) -> Bool {
+  opaque
+  entry < @last() and not @entries.has(entry)
+}
+
 // Adds an entry after the last one, which may become a hop.
-pub fn Stops.add(edit self, leaves_hop: Bool) {
-  next = @last() + 1
-  if leaves_hop { @entries[@entries.size - 1] = next } else { @entries.push(next) }
+pub fn Stops.add(edit self, entry: Size, leaves_hop: Bool) {
+  proved require entry == @last() + 1
+
+  claim @last() == entry
+  claim every other: Size {
+    @is_hop(other) == if other == entry - 1 { leaves_hop } else { (old self).is_hop(other) }
+  }
+
+  if leaves_hop { @entries[@entries.size - 1] = entry } else { @entries.push(entry) }
 }
 
 // Removes the last entry, so that the one before it is no longer a hop.
 pub fn Stops.remove_last(edit self) {
   proved require @last() > 0
+
+  claim @last() == (old self).last() - 1
+  claim every entry: Size {
+    @is_hop(entry) == (entry < @last() and (old self).is_hop(entry))
+  }
 
   previous = @entries.remove(@entries.size - 1) - 1
   if @entries.last() != previous { @entries.push(previous) }

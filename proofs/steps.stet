@@ -31,6 +31,7 @@ spec fn Page.can_ask_late(self, request: Request) -> Bool {
     and @can_commit_alone(ticket)
     and @requests.open[ticket].frame == request.frame
     and @requests.open[ticket].purpose == request.purpose
+    and @requests.open[ticket].is_unprompted == request.is_unprompted
 }
 
 spec fn Page.can_travel_to(self, entry: Size) -> Bool {
