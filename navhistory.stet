@@ -10,7 +10,7 @@ must only panic explicitly
 import ./core/address { is_fragment_link, is_same_resource }
 import ./core/consent { Consent }
 import ./core/frames {
-  Frames, below_has_gone, has_no_repeats, main_id, stay_recorded, stays_within,
+  Frames, below_has_gone, has_no_repeats, main_id, nesting_is_kept, stay_recorded, stays_within,
 }
 import ./core/history { EntryFrame, History }
 import ./core/instructions {
@@ -78,6 +78,16 @@ pub type Page {
     @traversal_consent == old @traversal_consent
   }
 
+  // **No overruling.** No unprompted navigation is under way in or above a frame with one of the
+  // user's.
+  claim every _, first in @requests.open {
+    every _, second in @requests.open { not would_overrule(@frames, first, second) }
+  }
+
+  claim every pub method except [go, go_unprompted, button_pressed] {
+    @traversal_is_unprompted == old @traversal_is_unprompted
+  }
+
   // **No half-done call.** A call that's turned down changes nothing.
   claim every pub method {
     if fails { identical(self, old self) }
@@ -110,7 +120,7 @@ export fn Page.frame_created(edit self, parent: FrameId, name: [u8], url: [u8]) 
   claim fails == (not (old self).owns_visit(parent) or (old @frames).at(parent).children.has(name))
   claim if succeeds { commits(result.instructions).is_empty() }
   claim if succeeds { @frames.keeps_documents(old @frames, result.frame) }
-  claim @history.extends(old @history)
+  claim @history.extends(old @history) and @spares_user(old self)
 
   // **Back means back.**
   spec known = (old @history).child((old self).current_visit(parent).document, name)
@@ -128,6 +138,7 @@ export fn Page.frame_created(edit self, parent: FrameId, name: [u8], url: [u8]) 
   track = @history.embed(@current_visit(parent).document, name, url)
   proof stay_recorded(@frames, old @history, @history, none)
   frame = @frames.add(parent, name, track)
+  proof nesting_is_kept(old @frames, @frames)
   var out = List<Instruction>()
   @load(@first_load(frame), edit out)
   NewFrame { frame, instructions: out }
@@ -169,6 +180,14 @@ export fn Page.frame_removed(edit self, frame: FrameId) -> List<Instruction> fai
     }
   }
 
+  // **No overruling.** The user's other tickets stay open, unless they were a traversal's that has
+  // arrived.
+  claim every ticket, request in old @requests.open {
+    if (old self).is_users(request) and not (old @frames).is_within(request.frame, frame) {
+      @requests.open.get(ticket) == request or request.purpose == :traversal(@history.position)
+    }
+  }
+
   // **No needless reload.**
   claim if succeeds and (old @requests).destination() is some(entry) {
     (old self).needs_all_loads(result, entry)
@@ -184,6 +203,7 @@ export fn Page.frame_removed(edit self, frame: FrameId) -> List<Instruction> fai
   @history.forget_frame(@current_visit(parent).document, @frames.at(frame).name)
   @frames.remove(frame)
   @used.remove_all(within)
+  proof nesting_is_kept(old @frames, @frames)
   proof stay_recorded(@frames, old @history, @history, (old @frames).track_of(frame))
   spec rest = self
   prove every id, _ in old @frames.by_id {
@@ -200,7 +220,7 @@ export fn Page.frame_removed(edit self, frame: FrameId) -> List<Instruction> fai
 // The frame's document is now scrolled to here. A return to the current visit will restore that.
 export fn Page.scrolled(edit self, frame: FrameId, to: Scroll) fails Problem {
   claim fails == not (old self).owns_visit(frame)
-  claim identical(@frames, old @frames)
+  claim identical(@frames, old @frames) and identical(@requests, old @requests)
 
   // **Back means back.**
   claim if succeeds {
@@ -223,6 +243,7 @@ export fn Page.set_asks_before_leaving(edit self, frame: FrameId, asks: Bool) fa
 
   @check_has_document(frame)
   @frames.set_asks(frame, asks)
+  proof nesting_is_kept(old @frames, @frames)
 }
 
 // The user clicked or typed in this frame's document. That frame, and none above or below it,
@@ -291,6 +312,7 @@ fn Page.follow_script(
     == (not (old self).may_navigate(frame)
       or (is_unprompted and (old self).script_overrules(frame, url)))
   claim if fails { identical(self, old self) }
+  claim if is_unprompted { @spares_user(old self) }
   claim if succeeds {
     commits(result).is_empty() and identical(@frames, old @frames)
   }
@@ -355,6 +377,7 @@ fn Page.push_state(
   claim fails
     == (not (old self).may_push(frame) or (is_unprompted and (old self).user_is_traversing()))
   claim if fails { identical(self, old self) }
+  claim if is_unprompted { @spares_user(old self) }
   claim if succeeds {
     commits(result).is_empty() and identical(@frames, old @frames)
   }
@@ -379,7 +402,7 @@ fn Page.push_state(
 // A script relabeled its current visit, by history.replaceState. That isn't a navigation.
 export fn Page.state_replaced(edit self, frame: FrameId, url: [u8], state: [u8]) fails Problem {
   claim fails == not (old self).owns_visit(frame)
-  claim identical(@frames, old @frames)
+  claim identical(@frames, old @frames) and identical(@requests, old @requests)
   claim if succeeds {
     @has_relabeled(old self, frame, Visit { ..(old self).current_visit(frame), url, state })
   }
@@ -408,6 +431,7 @@ fn Page.load_again(edit self, frame: FrameId, is_unprompted: Bool) -> List<Instr
   claim fails
     == (not (old self).may_navigate(frame) or (is_unprompted and (old self).load_overrules(frame)))
   claim if fails { identical(self, old self) }
+  claim if is_unprompted { @spares_user(old self) }
   claim @has_page_of(old self)
   claim if succeeds { commits(result).is_empty() }
   claim if succeeds { @has_superseded(old self, frame) }
@@ -436,7 +460,7 @@ fn Page.load_again(edit self, frame: FrameId, is_unprompted: Bool) -> List<Instr
     if is_unprompted { @check_may_take_over(frame, keeps_document: false) }
     @abort_traversal(edit out)
     request = Request { ..@return_to(frame, @history.position, :reload), is_unprompted }
-    @depart(request, [frame], edit out)
+    @depart_alone(request, edit out)
   }
 
   out
@@ -462,6 +486,7 @@ fn Page.go_by(edit self, delta: Int, is_unprompted: Bool) -> List<Instruction> f
   claim fails
     == (not (old self).reaches(delta) or (is_unprompted and (old self).go_overrules(delta)))
   claim if fails { identical(self, old self) }
+  claim if is_unprompted { @spares_user(old self) }
   claim if succeeds and delta == 0 { result.is_empty() and identical(self, old self) }
   claim if succeeds { commits(result).is_empty() }
   claim if @is_traversing() { @has_history_of(old self) }
@@ -470,6 +495,8 @@ fn Page.go_by(edit self, delta: Int, is_unprompted: Bool) -> List<Instruction> f
   // **No needless reload.**
   spec start = (old self).heading()
   claim if succeeds { (old self).needs_all_loads(result, start + delta) }
+
+  claim if succeeds and delta != 0 { @traversal_is_unprompted == is_unprompted }
 
   // **No lost work.** No earlier yes counts.
   claim if succeeds and delta != 0 { @traversal_consent == Consent {} }
@@ -567,6 +594,9 @@ export fn Page.answered(edit self, ticket: Ticket, may_leave: Bool) -> List<Inst
       old @traversal_consent
     }
 
+  // **No overruling.** Only the user's own no can end their navigation from another's question.
+  claim if may_leave and not (old self).is_users_ticket(ticket) { @spares_user(old self) }
+
   // After a no, nothing that's still under way would take a document that was asked about.
   claim if question is some(asked) and not may_leave {
     every _, other in @requests.open {
@@ -595,10 +625,12 @@ export fn Page.answered(edit self, ticket: Ticket, may_leave: Bool) -> List<Inst
 
   var out = List<Instruction>()
   @requests.finish(ticket)
+  prove (old self).is_users(request) or @spares_user(old self)
   if not may_leave {
     @stay(request, edit out)
   } else if request.purpose is :traversal(entry) {
     prove request.consent.is_late or not @is_traversing()
+    prove (old self).is_users(request) or not (old self).user_is_navigating()
     @traversal_consent = request.consent
     spec agreed = self
     @advance_traversal(entry, edit out)
@@ -607,6 +639,7 @@ export fn Page.answered(edit self, ticket: Ticket, may_leave: Bool) -> List<Inst
     proof sets_out_by_advancing(agreed, self, entry, @traversal_consent, out)
     proof sets_out_from_either(old self, agreed, self, entry, out)
   } else if request.response is some(response) {
+    prove @is_users_ticket(response) == (old self).is_users(request)
     @show(response, edit out)
     prove not @is_open(ticket) and @has_no_new_question(old self)
   } else {
@@ -635,6 +668,9 @@ export fn Page.redirected(edit self, ticket: Ticket, url: [u8]) -> List<Instruct
 
   // **No lost place.**
   claim @has_page_of(old self)
+
+  // **No overruling.**
+  claim if not (old self).is_users_ticket(ticket) { @spares_user(old self) }
 
   request = @requests.at_stage(ticket, :loading) else return []
 
@@ -726,15 +762,21 @@ fn Page.receive(edit self, ticket: Ticket, is_error_page: Bool) -> List<Instruct
     }
   }
 
+  // **No overruling.**
+  claim if not (old self).is_users_ticket(ticket) { @spares_user(old self) }
+
   request = @requests.at_stage(ticket, :loading) else return []
 
   var out = List<Instruction>()
   @requests.hold(ticket, is_error_page)
   spec holding = self
+  prove (old self).is_users(request) or @spares_user(old self)
   if request.purpose is :traversal(entry) {
+    prove (old self).is_users(request) or not (old self).user_is_navigating()
     @advance_traversal(entry, edit out)
     proof advances_from_either(old self, holding, self, entry, @traversal_consent, out)
   } else {
+    prove @is_users_ticket(ticket) == (old self).is_users(request)
     @show_or_ask(ticket, edit out)
   }
 
@@ -764,6 +806,9 @@ export fn Page.load_failed(edit self, ticket: Ticket) -> List<Instruction> {
   // **No lost place.**
   claim @has_page_of(old self)
   claim only_aborts(result)
+
+  // **No overruling.**
+  claim if not (old self).is_users_ticket(ticket) { @spares_user(old self) }
 
   request = @requests.open.get(ticket) else return []
   if request.stage is :asking { return [] }

@@ -47,6 +47,16 @@ fn Page.check_spares_user(self, would_end: pure fn(Request) -> Bool) fails Probl
 fn Page.check_may_take_over(self, frame: FrameId, keeps_document: Bool) fails Problem {
   proved require @frames.has(frame)
 
+  claim fails
+    == (@user_is_traversing() or any _, request in @requests.open {
+      @is_users(request)
+        and if keeps_document {
+          request.frame == frame
+        } else {
+          @frames.is_within(request.frame, frame)
+        }
+    })
+
   taken = if keeps_document { Set.of([frame]) } else { Set.of(@frames.subtree(frame)) }
   @check_spares_user(request => request.purpose is :traversal(_) or taken.has(request.frame))
 }
@@ -113,7 +123,10 @@ fn Page.navigate(
   edit out: List<Instruction>,
 ) {
   proved require @frames.has(frame) and out.is_empty()
+  proved require not (is_unprompted and @script_overrules(frame, url))
+  proved require @has_document(frame) or not is_unprompted
 
+  claim if is_unprompted { @spares_user(old self) }
   claim @has_superseded(old self, frame)
     and @has_begun(old self, frame, url, handling, is_unprompted, out)
 
@@ -127,13 +140,27 @@ fn Page.navigate(
     @record(frame, purpose, visit, is_unprompted)
     @change_address(frame, edit out)
   } else {
-    @depart(Request { frame, purpose, url, is_unprompted }, [frame], edit out)
+    @depart_alone(Request { frame, purpose, url, is_unprompted }, edit out)
   }
+}
+
+// Begins a link's, a script's or a reload's navigation of one frame.
+fn Page.depart_alone(edit self, request: Request, edit out: List<Instruction>) {
+  proved require @can_start(request) and request.stage is :loading and loaded_frames(out).is_empty()
+  proved require request.purpose is :new_entry | :replacement | :reload
+
+  claim commits(out) == commits(old out) and @has_page_of(old self)
+  claim @has_departed(old self, request, out) and @has_superseded(old self, request.frame)
+  claim if request.is_unprompted { @spares_user(old self) }
+
+  if not request.is_unprompted { @abort_unprompted_above(request.frame, edit out) }
+  @depart(request, [request.frame], edit out)
 }
 
 // Begins a navigation that would leave the documents of these frames.
 fn Page.depart(edit self, request: Request, leaving: [FrameId], edit out: List<Instruction>) {
   proved require @can_start(request) and request.stage is :loading and loaded_frames(out).is_empty()
+  proved require @is_safe_from_pages(request)
   proved require match request.purpose {
     :traversal(entry) => not @is_traversing() and @are_leaving(leaving, entry)
     :first_document => false
@@ -143,10 +170,7 @@ fn Page.depart(edit self, request: Request, leaving: [FrameId], edit out: List<I
   claim commits(out) == commits(old out) and @frames.keeps_documents(old @frames, none)
   claim @has_departed(old self, request, out)
   claim if request.purpose is not :traversal(_) { @has_superseded(old self, request.frame) }
-
-  if request.purpose is not :traversal(_) and not request.is_unprompted {
-    @abort_unprompted_above(request.frame, edit out)
-  }
+  claim if request.is_unprompted { @spares_user(old self) }
 
   frames = @frames.to_ask(leaving)
   if frames.is_empty() { return @proceed(request, edit out) }
@@ -155,7 +179,6 @@ fn Page.depart(edit self, request: Request, leaving: [FrameId], edit out: List<I
   consent = Consent.about(@frames, frames, is_late: false)
   ticket =
     @requests.start(Request { ..request, stage: :asking, consent: Frozen.of(consent) }, edit out)
-  prove not (old self).is_open(ticket)
   out.push(:ask_before_leaving(Question { ticket, frames }))
 }
 
@@ -211,11 +234,12 @@ fn Page.stay(edit self, question: Request, edit out: List<Instruction>) {
 }
 
 fn Page.proceed(edit self, request: Request, edit out: List<Instruction>) {
-  proved require @can_start(request)
+  proved require @can_start(request) and @is_safe_from_pages(request)
   proved require request.stage is :loading
     and (request.purpose is not :traversal(_) or not @is_traversing())
 
   claim @has_gone_ahead(old self, request, out)
+  claim if request.is_unprompted { @spares_user(old self) }
 
   if request.purpose is :traversal(entry) {
     @advance_traversal(entry, edit out)
@@ -226,7 +250,7 @@ fn Page.proceed(edit self, request: Request, edit out: List<Instruction>) {
 }
 
 fn Page.load(edit self, request: Request, edit out: List<Instruction>) {
-  proved require @can_start(request)
+  proved require @can_start(request) and @is_safe_from_pages(request)
 
   claim (old out).is_prefix_of(out)
   claim @is_loading(out, request)
@@ -258,6 +282,7 @@ fn Page.show_or_ask(edit self, ticket: Ticket, edit out: List<Instruction>) {
     @has_shown(old self, ticket, held, out) and @has_no_new_question(old self)
   }
 
+  claim if not (old self).is_users_ticket(ticket) { @spares_user(old self) }
   claim every to in commits(out) { @has_committed(old self, to) }
   claim loaded_frames(out).is_empty()
     and @frames.is_part_of(old @frames)
@@ -279,10 +304,12 @@ fn Page.show(edit self, ticket: Ticket, edit out: List<Instruction>) {
   proved require @can_commit_alone(ticket) and out.is_empty()
 
   claim @has_shown(old self, ticket, (old @requests.open)[ticket], out)
+  claim if not (old self).is_users_ticket(ticket) { @spares_user(old self) }
   claim every to in commits(out) { @has_committed(old self, to) }
   claim loaded_frames(out).is_empty() and @has_no_new_question(old self)
   claim @frames.is_part_of(old @frames) and @keeps_wishes(old self, out)
 
+  proof is_alone_unless_users(self, ticket)
   @end_inner_frames(@requests.open[ticket].frame, edit out)
   @commit(ticket, edit out)
 }
@@ -312,6 +339,7 @@ fn Page.end_inner_frames(edit self, frame: FrameId, edit out: List<Instruction>)
   @requests.abort_where(request => below.has(request.frame), edit out)
   @frames.remove_below(frame)
   @used.remove_all(below)
+  proof nesting_is_kept(old @frames, @frames)
 }
 
 fn Page.commit(edit self, ticket: Ticket, edit out: List<Instruction>) {
@@ -341,6 +369,7 @@ fn Page.commit(edit self, ticket: Ticket, edit out: List<Instruction>) {
   spec adds_entry = request.purpose is :new_entry
   @requests.finish(ticket)
   @frames.show_new_document(request.frame, ticket, request.is_error_page)
+  proof nesting_is_kept(old @frames, @frames)
   if request.purpose is :new_entry | :replacement or request.recorded_url != request.url {
     document = @history.new_document()
     prove document != (old self).current_visit(request.frame).document

@@ -110,6 +110,10 @@ spec fn Page.may_push(self, frame: FrameId) -> Bool {
 
 spec fn Page.reaches(self, delta: Int) -> Bool { 0 <= @heading() + delta < @history.size }
 
+spec fn Page.user_is_navigating(self) -> Bool {
+  any _, request in @requests.open { @is_users(request) }
+}
+
 spec fn Page.user_is_traversing(self) -> Bool { @is_traversing() and not @traversal_is_unprompted }
 
 spec fn Page.user_navigates_in(self, frame: FrameId) -> Bool {
@@ -133,7 +137,27 @@ spec fn Page.script_overrules(self, frame: FrameId, url: [u8]) -> Bool {
 }
 
 spec fn Page.go_overrules(self, delta: Int) -> Bool {
-  delta > 0 or (delta < 0 and any _, request in @requests.open { @is_users(request) })
+  delta > 0 or (delta < 0 and @user_is_navigating())
+}
+
+// Whether `first` is unprompted, and would end `second`, which is the user's, by committing. A
+// traversal never has another navigation beside it.
+spec fn would_overrule(frames: Frames, first: Request, second: Request) -> Bool {
+  first.is_unprompted
+    and not second.is_unprompted
+    and second.purpose is :new_entry | :replacement | :reload
+    and frames.is_within(second.frame, first.frame)
+}
+
+spec fn Page.is_users_ticket(self, ticket: Ticket) -> Bool {
+  @requests.open.get(ticket) is some(request) and @is_users(request)
+}
+
+// Whether each ticket that was the user's in `before` is still open, unchanged and theirs.
+spec fn Page.spares_user(self, before: Page) -> Bool {
+  every ticket, request in before.requests.open {
+    if before.is_users(request) { @requests.open.get(ticket) == request and @is_users(request) }
+  }
 }
 
 // ## Beginning a navigation

@@ -12,6 +12,7 @@ fn Page.advance_traversal(edit self, entry: Size, edit out: List<Instruction>) {
     @has_advanced(old self, entry, @traversal_consent, out)
   }
 
+  claim @history.position == entry or @spares_user(old self)
   claim @keeps_wishes(old self, out)
   claim if commits(old out).is_empty() {
     every id, _ in old @frames.by_id { (old self).spares(id, @traversal_consent, commits(out)) }
@@ -144,6 +145,7 @@ fn Page.load_each(
   purpose: Purpose,
   edit out: List<Instruction>,
 ) {
+  proved require purpose is :traversal(_) | :first_document
   proved require every frame in frames { @can_start(Request { frame, purpose, url: [] }) }
 
   claim commits(out) == commits(old out) and loaded_frames(out) == loaded_frames(old out) + frames
@@ -153,6 +155,9 @@ fn Page.load_each(
   }
 
   claim @has_page_of(old self) and @has_only_started(old self, purpose)
+  claim every ticket, other in old @requests.open {
+    frames.has(other.frame) or @requests.open.get(ticket) == other
+  }
 
   for done, frame in frames {
     invariant commits(out) == commits(old out)
@@ -165,6 +170,9 @@ fn Page.load_each(
     invariant @has_page_of(old self)
       and @has_only_started(old self, purpose)
       and @requests.follows(old @requests)
+    invariant every ticket, other in old @requests.open {
+      frames.has(other.frame) or @requests.open.get(ticket) == other
+    }
 
     @load(@return_to(frame, entry, purpose), edit out)
   }

@@ -52,8 +52,10 @@ pub fn Request.is_part_of(self, other: Request) -> Bool {
   @frame == other.frame or (@purpose is :traversal(_) and other.purpose is :traversal(_))
 }
 
-// A first load takes no document, so it never asks. And no load is given a late yes to carry.
+// A first load takes no document, so it never asks. And no load is given a late yes to carry. A
+// first load is nobody's, and the Page knows whose a traversal is.
 pub spec fn Request.makes_sense(self) -> Bool {
+  if @is_unprompted and @purpose is :first_document | :traversal(_) { return false }
   if @stage is :asking {
     @purpose is not :first_document
       and (@response is not none) == (@consent.is_late and @purpose is not :traversal(_))

@@ -7,7 +7,13 @@ spec fn Page.can_start(self, request: Request) -> Bool {
     and request.makes_sense()
     and not request.consent.is_late
     and @requests.admits(request.purpose)
-    and every _, other in @requests.open { not clash(request, other) }
+    and every _, other in @requests.open {
+      not clash(request, other) and not would_overrule(@frames, request, other)
+    }
+}
+
+spec fn Page.is_safe_from_pages(self, request: Request) -> Bool {
+  every _, other in @requests.open { not would_overrule(@frames, other, request) }
 }
 
 // Whether a ticket's response is held, and waits for no question and no other frame.
@@ -24,6 +30,7 @@ spec fn Page.can_ask_late(self, request: Request) -> Bool {
   if request.purpose is :traversal(_) {
     return request.frame == main_frame
       and request.response is none
+      and not request.is_unprompted
       and not @is_waiting_to_traverse()
   }
 
@@ -221,4 +228,25 @@ proof fn advances_from_either(
 
   unfold after.has_advanced(first, entry, consent, out)
   unfold after.has_advanced(second, entry, consent, out)
+}
+
+// None of the user's navigations is in or below a frame that's loading unprompted, or for the first
+// time.
+proof fn is_alone_unless_users(page: Page, ticket: Ticket) {
+  require page.can_commit_alone(ticket)
+
+  spec load = page.requests.open[ticket]
+  claim every _, other in page.requests.open {
+    if page.is_users(other) and page.frames.is_within(other.frame, load.frame) {
+      page.is_users(load)
+    }
+  }
+
+  prove every _, other in page.requests.open {
+    if load.purpose is :first_document and page.frames.is_within(other.frame, load.frame) {
+      other.frame == load.frame
+    }
+  } by {
+    below_has_gone(page.frames, page.frames, other.frame, load.frame)
+  }
 }

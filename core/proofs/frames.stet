@@ -111,3 +111,37 @@ pub proof fn stays_within(frames: Frames, rest: Frames, id: FrameId, root: Frame
 
   if rest.by_id[id].parent is some(parent) { stays_within(frames, rest, parent, root) }
 }
+
+// No frame comes to be below another, so long as each keeps its parent.
+pub proof fn nesting_is_kept(before: Frames, after: Frames) {
+  require every id, frame in after.by_id {
+    not before.by_id.has(id) or before.by_id[id].parent == frame.parent
+  }
+
+  claim every id, _ in before.by_id {
+    every root, _ in before.by_id {
+      if after.is_within(id, root) { before.is_within(id, root) }
+    }
+  }
+
+  prove every id, _ in before.by_id {
+    every root, _ in before.by_id {
+      if after.is_within(id, root) { before.is_within(id, root) }
+    }
+  } by {
+    was_within(before, after, id, root)
+  }
+}
+
+proof fn was_within(before: Frames, after: Frames, id: FrameId, root: FrameId) {
+  require before.by_id.has(id)
+  require every other, frame in after.by_id {
+    not before.by_id.has(other) or before.by_id[other].parent == frame.parent
+  }
+
+  decreases Int(id)
+
+  claim if after.is_within(id, root) { before.is_within(id, root) }
+
+  if before.by_id[id].parent is some(parent) { was_within(before, after, parent, root) }
+}
