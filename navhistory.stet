@@ -542,6 +542,25 @@ fn Page.go_by(edit self, delta: Int, is_unprompted: Bool) -> List<Instruction> f
 // that have the same frames and visits as that one, and each hop: an entry whose next one was added
 // unprompted, by a frame that didn't count as used.
 export fn Page.button_target(self, button: Button) -> Size? {
+  spec from = @heading()
+  claim if result is some(target) {
+    target < @history.size and not @history.is_skipped(from, target)
+  }
+
+  claim if result is some(target) {
+    if button is :back { target < from } else { target > from }
+  }
+
+  claim every entry: Size {
+    if button is :back and (result else -1) < entry < from { @history.is_skipped(from, entry) }
+  }
+
+  claim every entry: Size {
+    if button is :forward and from < entry < (result else @history.size) {
+      @history.is_skipped(from, entry)
+    }
+  }
+
   match button {
     :back => @history.stop_before(@heading())
     :forward => @history.stop_after(@heading())
@@ -551,6 +570,13 @@ export fn Page.button_target(self, button: Button) -> Size? {
 // The user pressed Back or Forward, which is like a `go` to the entry that `button_target` names.
 export fn Page.button_pressed(edit self, button: Button) -> List<Instruction> fails Problem {
   claim fails == ((old self).button_target(button) is none)
+
+  // **No misleading button.**
+  claim if succeeds and (old self).button_target(button) is some(target) {
+    @has_departed(old self, (old self).return_to(main_frame, target, :traversal(target)), result)
+      and not @traversal_is_unprompted
+      and @traversal_consent == Consent {}
+  }
 
   entry = @button_target(button) else fail :no_such_entry
   @go(entry - @heading())

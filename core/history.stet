@@ -1,7 +1,7 @@
 // The joint history: one list of entries for the whole frame tree.
 
 import ./address { Address }
-import ./stops { Stops }
+import ./stops { Stops, is_rising }
 import ./track { DocumentId, Scroll, Track, Visit }
 
 pub type TrackId = distinct Int
@@ -192,37 +192,134 @@ pub fn History.entry(self, entry: Size) -> List<EntryFrame> {
   frames
 }
 
-// Whether two entries have the same frames, each with the same visit. A visit's entries are all in
-// a row, so those that are the same as any one are too.
-pub fn History.is_same_entry(self, a: Size, b: Size) -> Bool {
-  if not @is_same_visit(main_track, a, b) { return false }
+pub spec fn History.is_hop(self, entry: Size) -> Bool { @stops.is_hop(entry) }
 
-  var documents: List<DocumentId> = [@visit(main_track, a).document]
-  while documents.pop() is some(document) {
-    children = @embedded.get(document) else continue
-    for _, id in children {
-      if not @is_same_visit(id, a, b) { return false }
-      documents.push(@visit(id, a).document)
+// Whether two entries have the same frames, each with the same visit.
+pub spec fn History.are_alike(self, from: Size, other: Size) -> Bool {
+  opaque
+  any ids: [TrackId] { @agree_on(ids, from, other) }
+}
+
+// Whether these tracks include all the frames of `from`, and each has the same visit in `other`.
+spec fn History.agree_on(self, ids: [TrackId], from: Size, other: Size) -> Bool {
+  ids.has(main_track) and every id in ids {
+    @has(id) and @is_same_visit(id, from, other) and @has_children_among(id, from, ids)
+  }
+}
+
+spec fn History.has_children_among(self, id: TrackId, entry: Size, ids: [TrackId]) -> Bool {
+  document = @document_at(id, entry) else return false
+  children = @embedded.get(document) else return true
+  every _, child in children { ids.has(child) }
+}
+
+// This stops at the first frame that differs, which is usually the main one.
+fn History.is_same_entry(self, from: Size, other: Size) -> Bool {
+  claim result == @are_alike(from, other)
+
+  if not @is_same_visit(main_track, from, other) { return false }
+
+  var ids: List<TrackId> = [main_track], done = 0
+  while ids.get(done) is some(id) {
+    invariant 0 <= done <= ids.size and ids.has(main_track)
+    invariant every each in ids { @has(each) and @is_same_visit(each, from, other) }
+    invariant every each in ids[..done] { @has_children_among(each, from, ids) }
+    invariant every all: [TrackId] {
+      if @agree_on(all, from, other) {
+        every each in ids { all.has(each) }
+      }
     }
+
+    done += 1
+    children = @embedded.get(@visit(id, from).document) else continue
+    prove every all: [TrackId] {
+      if @agree_on(all, from, other) {
+        every _, child in children { all.has(child) }
+      }
+    }
+
+    if children.any((_, child) => not @is_same_visit(child, from, other)) { return false }
+    ids.append(children.values())
   }
 
+  prove @agree_on(ids, from, other)
   true
+}
+
+// A visit's entries are all in a row, so those that are the same as any one are too.
+proof fn alike_in_a_row(history: History, from: Size, between: Size, other: Size) {
+  require from <= between <= other or other <= between <= from
+
+  claim if history.are_alike(from, other) { history.are_alike(from, between) }
+
+  prove every ids: [TrackId] {
+    if history.agree_on(ids, from, other) { history.agree_on(ids, from, between) }
+  }
+}
+
+// Whether a button that counts from `from` passes over this entry.
+pub spec fn History.is_skipped(self, from: Size, entry: Size) -> Bool {
+  @is_hop(entry) or @are_alike(from, entry)
 }
 
 // The nearest entry before this one that's neither a hop nor the same as it.
 pub fn History.stop_before(self, from: Size) -> Size? {
-  stops = @stops.before(from)
-  nearest = try stops.last()
-  if not @is_same_entry(nearest, from) { return nearest }
-  stops.get(stops.partition_point(stop => not @is_same_entry(stop, from)) - 1)
+  proved require from < @size
+
+  claim if result is some(stop) { stop < from and not @is_skipped(from, stop) }
+  claim every entry: Size {
+    if (result else -1) < entry < from { @is_skipped(from, entry) }
+  }
+
+  @nearest_unlike(from, @stops.before(from), are_before: true)
 }
 
 // The nearest entry after this one that's neither a hop nor the same as it.
 pub fn History.stop_after(self, from: Size) -> Size? {
-  stops = @stops.after(from)
-  nearest = try stops.first()
-  if not @is_same_entry(nearest, from) { return nearest }
-  stops.get(stops.partition_point(stop => @is_same_entry(stop, from)))
+  claim if result is some(stop) { from < stop < @size and not @is_skipped(from, stop) }
+  claim every entry: Size {
+    if from < entry < (result else @size) { @is_skipped(from, entry) }
+  }
+
+  @nearest_unlike(from, @stops.after(from), are_before: false)
+}
+
+// Finds the nearest of these stops that isn't the same as `from`, by a binary search. It tries the
+// very nearest first, since that's usually the one.
+fn History.nearest_unlike(self, from: Size, stops: [Size], are_before: Bool) -> Size? {
+  proved require is_rising(stops) and every stop in stops { (stop < from) == are_before }
+
+  claim if result is some(stop) { stops.has(stop) and not @are_alike(from, stop) }
+  claim every stop in stops {
+    @are_alike(from, stop)
+      or (result is some(found) and if are_before { stop <= found } else { found <= stop })
+  }
+
+  var low = 0, high = stops.size, rank = 0
+  while low < high {
+    invariant 0 <= low <= rank <= high <= stops.size and (rank < high or low == high)
+    invariant low == 0 or @are_alike(from, ranked(stops, low - 1, are_before))
+    invariant high == stops.size or not @are_alike(from, ranked(stops, high, are_before))
+
+    if @is_same_entry(from, ranked(stops, rank, are_before)) { low = rank + 1 } else { high = rank }
+    rank = (low + high) / 2
+  }
+
+  prove every i in 0..stops.size {
+    if (if are_before { stops.size - 1 - i } else { i }) < low { @are_alike(from, stops[i]) }
+  } by {
+    alike_in_a_row(self, from, stops[i], ranked(stops, low - 1, are_before))
+  }
+
+  if low == stops.size { none } else { ranked(stops, low, are_before) }
+}
+
+// Counts stops from the nearest, which is the last if they're before the entry that a button counts
+// from.
+fn ranked(stops: [Size], rank: Int, are_before: Bool) -> Size {
+  proved require 0 <= rank < stops.size
+
+  stops[if are_before { stops.size - 1 - rank } else { rank }]
 }
 
 pub fn History.new_document(edit self) -> DocumentId {

@@ -2,10 +2,13 @@
 // the hops, keeps a search from taking longer as hops pile up.
 
 pub type Stops { pub readonly entries: List<Size> = [0] }
-  claim @entries.size > 0
-  claim every i in 0..@entries.size {
-    every j in 0..i { @entries[j] < @entries[i] }
+  claim @entries.size > 0 and is_rising(@entries)
+
+pub spec fn is_rising(entries: [Size]) -> Bool {
+  every i in 0..entries.size {
+    every j in 0..i { entries[j] < entries[i] }
   }
+}
 
 pub fn Stops.new() -> Stops { Stops {} }
 
@@ -43,9 +46,21 @@ pub fn Stops.remove_last(edit self) {
 }
 
 pub fn Stops.before(self, entry: Size) -> [Size] {
+  claim is_rising(result)
+  claim every stop in result { stop < entry and stop <= @last() and not @is_hop(stop) }
+  claim every other: Size {
+    if other < entry and other <= @last() { @is_hop(other) or result.has(other) }
+  }
+
   @entries[..@entries.partition_point(stop => stop < entry)]
 }
 
 pub fn Stops.after(self, entry: Size) -> [Size] {
+  claim is_rising(result)
+  claim every stop in result { entry < stop <= @last() and not @is_hop(stop) }
+  claim every other: Size {
+    if entry < other <= @last() { @is_hop(other) or result.has(other) }
+  }
+
   @entries[@entries.partition_point(stop => stop <= entry)..]
 }
