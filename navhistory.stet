@@ -88,6 +88,17 @@ pub type Page {
     @traversal_is_unprompted == old @traversal_is_unprompted
   }
 
+  // **No trap.** These exceptions are the user's own doing. `button_pressed` claims it for Back.
+  claim every pub method except [
+    frame_used,
+    link_clicked,
+    script_navigated,
+    state_pushed,
+    reload,
+    go,
+    button_pressed,
+  ] { @keeps_way_back(old self) }
+
   // **No half-done call.** A call that's turned down changes nothing.
   claim every pub method {
     if fails { identical(self, old self) }
@@ -210,7 +221,12 @@ export fn Page.frame_removed(edit self, frame: FrameId) -> List<Instruction> fai
     if (old @frames).is_within(id, frame) { @has_ended(old self, id) }
   }
 
+  prove @keeps_way_back(old self)
+  prove if (old self).is_left_alone() and destination is some(entry) { entry <= @history.position }
   if destination is some(entry) { @advance_traversal(entry, edit out) }
+  prove if (old self).is_left_alone() { @keeps_way_back(rest) }
+  prove @keeps_way_back(old self)
+  prove not @frames.has(frame)
   prove @frames.is_part_of(rest.frames) and @requests.follows(rest.requests)
   proof spares_what_remains(old self, rest, @traversal_consent, commits(out))
   proof commits_end_inner_frames(old self, self, out)
@@ -250,6 +266,10 @@ export fn Page.set_asks_before_leaving(edit self, frame: FrameId, asks: Bool) fa
 // counts as used until it adds an entry or gets another document, or any Back or Forward arrives.
 export fn Page.frame_used(edit self, frame: FrameId) fails Problem {
   claim fails == not (old self).has_document(frame)
+  claim if succeeds {
+    every id: FrameId { @used.has(id) == (id == frame or (old @used).has(id)) }
+  }
+
   claim @has_page_of(old self) and identical(@requests, old @requests)
 
   @check_has_document(frame)
@@ -312,7 +332,7 @@ fn Page.follow_script(
     == (not (old self).may_navigate(frame)
       or (is_unprompted and (old self).script_overrules(frame, url)))
   claim if fails { identical(self, old self) }
-  claim if is_unprompted { @spares_user(old self) }
+  claim if is_unprompted { @spares_user(old self) and @keeps_way_back(old self) }
   claim if succeeds {
     commits(result).is_empty() and identical(@frames, old @frames)
   }
@@ -377,13 +397,15 @@ fn Page.push_state(
   claim fails
     == (not (old self).may_push(frame) or (is_unprompted and (old self).user_is_traversing()))
   claim if fails { identical(self, old self) }
-  claim if is_unprompted { @spares_user(old self) }
+  claim if is_unprompted { @spares_user(old self) and @keeps_way_back(old self) }
   claim if succeeds {
     commits(result).is_empty() and identical(@frames, old @frames)
   }
 
   claim if succeeds {
     @has_added_entry(old self)
+      and @has_marked_hops(old self, frame, is_unprompted)
+      and not @used.has(frame)
       and @current_visit(frame) == Visit { ..(old self).current_visit(frame), url, state }
   }
 
@@ -431,7 +453,7 @@ fn Page.load_again(edit self, frame: FrameId, is_unprompted: Bool) -> List<Instr
   claim fails
     == (not (old self).may_navigate(frame) or (is_unprompted and (old self).load_overrules(frame)))
   claim if fails { identical(self, old self) }
-  claim if is_unprompted { @spares_user(old self) }
+  claim if is_unprompted { @spares_user(old self) and @keeps_way_back(old self) }
   claim @has_page_of(old self)
   claim if succeeds { commits(result).is_empty() }
   claim if succeeds { @has_superseded(old self, frame) }
@@ -487,6 +509,7 @@ fn Page.go_by(edit self, delta: Int, is_unprompted: Bool) -> List<Instruction> f
     == (not (old self).reaches(delta) or (is_unprompted and (old self).go_overrules(delta)))
   claim if fails { identical(self, old self) }
   claim if is_unprompted { @spares_user(old self) }
+  claim if is_unprompted or delta < 0 { @keeps_way_back(old self) }
   claim if succeeds and delta == 0 { result.is_empty() and identical(self, old self) }
   claim if succeeds { commits(result).is_empty() }
   claim if @is_traversing() { @has_history_of(old self) }
@@ -577,6 +600,9 @@ export fn Page.button_pressed(edit self, button: Button) -> List<Instruction> fa
       and not @traversal_is_unprompted
       and @traversal_consent == Consent {}
   }
+
+  // **No trap.**
+  claim if button is :back { @keeps_way_back(old self) }
 
   entry = @button_target(button) else fail :no_such_entry
   @go(entry - @heading())
@@ -790,6 +816,9 @@ fn Page.receive(edit self, ticket: Ticket, is_error_page: Bool) -> List<Instruct
 
   // **No overruling.**
   claim if not (old self).is_users_ticket(ticket) { @spares_user(old self) }
+
+  // **No trap.**
+  claim @keeps_way_back(old self)
 
   request = @requests.at_stage(ticket, :loading) else return []
 

@@ -3,7 +3,8 @@
 
 import ./core/address { Address }
 import ./core/instructions { FrameId, Instruction, Ticket }
-import ./navhistory { Page }
+import ./core/track { Scroll }
+import ./navhistory { Handling, Page }
 
 // **No stale page.** Once a second link is clicked, the first one's response does nothing, even if
 // the second has since failed or committed.
@@ -70,6 +71,65 @@ pub fn refusal_is_final(take page: Page, ticket: Ticket) -> ProofOnly<Bool> {
   after_yes = page.answered(ticket, true)
   after_response = page.response_arrived(ticket)
   proof_only(after_yes.is_empty() and after_response.is_empty() and page.has_page_of(before))
+}
+
+// All that an engine can report while its user only presses Back and answers questions.
+pub type Report =
+  | back_pressed
+  | answered(Ticket, Bool)
+  | navigated(FrameId, Address, Handling)
+  | pushed(FrameId, Address, List<u8>)
+  | relabeled(FrameId, Address, List<u8>)
+  | reloaded(FrameId)
+  | went(Int)
+  | created(FrameId, List<u8>, Address)
+  | removed(FrameId)
+  | scrolled(FrameId, Scroll)
+  | set_asks(FrameId, Bool)
+  | redirected(Ticket, Address)
+  | responded(Ticket)
+  | got_error_page(Ticket)
+  | failed(Ticket)
+
+// **No trap.** Every Back or Forward leaves the page alone as it arrives. From then on, the Back
+// button only ever leads to entries before that one, and a press goes where it leads.
+pub fn back_keeps_going_back(take page: Page, reports: [Report]) -> Bool {
+  proved require page.is_left_alone()
+
+  claim result
+
+  landing = page.position()
+  spec arrived = page
+  for report in reports {
+    invariant page.keeps_way_back(arrived)
+
+    tell(edit page, report) catch _ {}
+  }
+
+  target = page.button_target(:back) else return true
+  target < landing
+}
+
+fn tell(edit page: Page, report: Report) {
+  claim page.keeps_way_back(old page)
+
+  match report {
+    :back_pressed => _ = page.button_pressed(:back)
+    :answered(ticket, may_leave) => _ = page.answered(ticket, may_leave)
+    :navigated(frame, url, handling) => _ = page.script_navigated_unprompted(frame, url, handling)
+    :pushed(frame, url, state) => _ = page.state_pushed_unprompted(frame, url, state)
+    :relabeled(frame, url, state) => page.state_replaced(frame, url, state)
+    :reloaded(frame) => _ = page.reload_unprompted(frame)
+    :went(delta) => _ = page.go_unprompted(delta)
+    :created(parent, name, url) => _ = page.frame_created(parent, name, url)
+    :removed(frame) => _ = page.frame_removed(frame)
+    :scrolled(frame, to) => page.scrolled(frame, to)
+    :set_asks(frame, asks) => page.set_asks_before_leaving(frame, asks)
+    :redirected(ticket, url) => _ = page.redirected(ticket, url)
+    :responded(ticket) => _ = page.response_arrived(ticket)
+    :got_error_page(ticket) => _ = page.error_page_arrived(ticket)
+    :failed(ticket) => _ = page.load_failed(ticket)
+  }
 }
 
 // Says yes to a link's question and follows its redirects. Returns the ticket of its last load.

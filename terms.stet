@@ -183,6 +183,8 @@ spec fn Page.has_begun(
       } else {
         @history.position == before.history.position
       })
+      and @has_marked_hops(before, frame, is_unprompted)
+      and not (adds_entry and @used.has(frame))
       and out.last() == :change_address(ChangeAddress { frame, url, state: [] })
       and @current_visit(frame) == Visit { document: was.document, url, scroll: was.scroll }
   } else {
@@ -409,6 +411,8 @@ spec fn Page.has_recorded(self, before: Page, request: Request) -> Bool {
         before.history.size
       })
     and (request.purpose is not :new_entry or @has_added_entry(before))
+    and @has_marked_hops(before, request.frame, request.is_unprompted)
+    and not @used.has(request.frame)
     and if is_return(request) {
       visit == Visit { ..as_fetched(was, request), scroll: @scroll_once_shown(request.frame, was) }
     } else {
@@ -441,6 +445,56 @@ spec fn tells_to_scroll(out: [Instruction], frame: FrameId, visit: Visit) -> Boo
     out.has(:restore_scroll(RestoreScroll { frame, to }))
   } else {
     true
+  }
+}
+
+// ## Hops
+
+// Whether the hops behind the page are as they were. If this frame has added an entry, the one that
+// it left is a hop just if that was unprompted and the frame didn't count as used.
+spec fn Page.has_marked_hops(self, before: Page, frame: FrameId, is_unprompted: Bool) -> Bool {
+  every entry: Size {
+    if entry < @history.position {
+      @history.is_hop(entry)
+        == if entry == before.history.position {
+          is_unprompted and not before.used.has(frame)
+        } else {
+          before.history.is_hop(entry)
+        }
+    }
+  }
+}
+
+spec fn Page.has_no_new_use(self, before: Page) -> Bool {
+  every id in @used { before.used.has(id) }
+}
+
+// Whether a request can take the page past its current entry only by leaving a hop, if no frame
+// counts as used.
+spec fn Page.cannot_trap(self, request: Request) -> Bool {
+  match request.purpose {
+    :first_document => true
+    :traversal(entry) => entry <= @history.position
+    :new_entry | :replacement | :reload => request.is_unprompted
+  }
+}
+
+// Whether the user has done nothing but go back and answer questions, as far as the page remembers.
+// It's so whenever Back or Forward has just arrived.
+pub spec fn Page.is_left_alone(self) -> Bool {
+  (every id: FrameId { not @used.has(id) })
+    and every _, request in @requests.open { @cannot_trap(request) }
+}
+
+// Whether a page that was left alone still is, and has put only hops between itself and where it
+// was.
+pub spec fn Page.keeps_way_back(self, before: Page) -> Bool {
+  if not before.is_left_alone() { return true }
+  @is_left_alone() and every entry: Size {
+    if entry < @history.position
+        and (entry >= before.history.position or before.history.is_hop(entry)) {
+      @history.is_hop(entry)
+    }
   }
 }
 
@@ -524,6 +578,8 @@ spec fn Page.has_arrived(self, before: Page, entry: Size, out: [Instruction]) ->
   opaque
   @history.position == entry
     and @history.size == before.history.size
+    and @history.has_hops_of(before.history)
+    and @is_left_alone()
     and (every id, _ in before.frames.by_id {
       if traversal.has_to_move(before.history, before.frames, id, entry) {
         tells_to_move(out, id, before.visit_in(id, entry))

@@ -13,6 +13,7 @@ fn Page.advance_traversal(edit self, entry: Size, edit out: List<Instruction>) {
   }
 
   claim @history.position == entry or @spares_user(old self)
+  claim if entry <= old @history.position { @keeps_way_back(old self) }
   claim @keeps_wishes(old self, out)
   claim if commits(old out).is_empty() {
     every id, _ in old @frames.by_id { (old self).spares(id, @traversal_consent, commits(out)) }
@@ -66,7 +67,7 @@ fn Page.arrive(
   held: Map<FrameId, Ticket>,
   edit out: List<Instruction>,
 ) {
-  proved require entry < @history.size and traversal.is_right(plan, @history, @frames, entry)
+  proved require @can_travel_to(entry) and traversal.is_right(plan, @history, @frames, entry)
   proved require every frame in plan.leaving {
     held.has(frame)
       and @requests.open.get(held[frame]) is some(request)
@@ -271,6 +272,7 @@ fn Page.move_to(edit self, entry: Size, leaving: [FrameId], edit out: List<Instr
     and @history.size == before.history.size
     and @history.keeps_tracks(before.history, none)
   claim @keeps_reached(before, entry)
+  claim @history.has_hops_of(before.history) and every id: FrameId { not @used.has(id) }
   claim every id in leaving { @frames.holds_nothing(id) }
 
   for done, frame in leaving {

@@ -194,6 +194,8 @@ pub fn History.entry(self, entry: Size) -> List<EntryFrame> {
 
 pub spec fn History.is_hop(self, entry: Size) -> Bool { @stops.is_hop(entry) }
 
+pub spec fn History.has_hops_of(self, before: History) -> Bool { identical(@stops, before.stops) }
+
 // Whether two entries have the same frames, each with the same visit.
 pub spec fn History.are_alike(self, from: Size, other: Size) -> Bool {
   opaque
@@ -349,6 +351,10 @@ pub fn History.add(edit self, id: TrackId, take visit: Visit, leaves_hop: Bool =
   // The way back is as it was.
   claim @agrees_with(old self, old @position)
   claim @has_just_begun(id)
+  claim every entry: Size {
+    @is_hop(entry) == if entry == old @position { leaves_hop } else { (old self).is_hop(entry) }
+  }
+
   claim @keeps_frames(old self, none)
 
   @size += 1
@@ -389,6 +395,10 @@ pub fn History.remove_forward_entries(edit self) {
   claim @position == old @position and @size == @position + 1
   claim @agrees_with(old self, @position) and @keeps_frames(old self, none)
   claim @last_id == old @last_id
+  claim every entry: Size {
+    @is_hop(entry) == (entry < @position and (old self).is_hop(entry))
+  }
+
   claim every document: DocumentId {
     if (old self).is_unused(document) { @is_unused(document) }
   }
@@ -396,6 +406,9 @@ pub fn History.remove_forward_entries(edit self) {
   while @size > @position + 1 {
     invariant @position == old @position and @last_id == old @last_id
     invariant @is_part_of(old self) and @keeps_frames(old self, none)
+    invariant every entry: Size {
+      @is_hop(entry) == (entry < @size - 1 and (old self).is_hop(entry))
+    }
 
     spec before = self
     @remove_last_entry()
@@ -416,6 +429,10 @@ fn History.remove_last_entry(edit self) {
   proved require @size > @position + 1
 
   claim @position == old @position and @size == old @size - 1
+  claim every entry: Size {
+    @is_hop(entry) == (entry < @size - 1 and (old self).is_hop(entry))
+  }
+
   claim @is_part_of(old self) and @keeps_frames(old self, none)
 
   @size -= 1

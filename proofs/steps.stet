@@ -89,10 +89,12 @@ spec fn Page.keeps_reached(self, before: Page, entry: Size) -> Bool {
   }
 }
 
-// Whether the position is as it was in `before`, and so are the visits of all frames but these.
+// Whether the position is as it was in `before`, and so are the hops, and the visits of all frames
+// but these.
 spec fn Page.keeps_visits(self, before: Page, changed: [FrameId]) -> Bool {
   @history.position == before.history.position
     and @history.size == before.history.size
+    and @history.has_hops_of(before.history)
     and every id, _ in @frames.by_id {
       before.frames.has(id) and (changed.has(id) or @current_visit(id) == before.current_visit(id))
     }
@@ -120,6 +122,7 @@ spec fn Page.has_only_started(self, before: Page, purpose: Purpose) -> Bool {
 // have new documents.
 spec fn Page.has_only_committed(self, before: Page, frames: [FrameId]) -> Bool {
   @requests.issued == before.requests.issued
+    and @has_no_new_use(before)
     and (every ticket, request in @requests.open { before.requests.open.get(ticket) == request })
     and @frames.is_part_of(before.frames)
     and before.frames.is_part_of(@frames)
