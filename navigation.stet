@@ -127,6 +127,7 @@ fn Page.navigate(
   proved require @has_document(frame) or not is_unprompted
 
   claim if is_unprompted { @spares_user(old self) and @keeps_way_back(old self) }
+  claim commits(out).is_empty() and identical(@frames, old @frames)
   claim @has_superseded(old self, frame)
     and @has_begun(old self, frame, url, handling, is_unprompted, out)
 

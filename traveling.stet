@@ -120,6 +120,7 @@ fn Page.arrive(
     )
   }
 
+  prove every frame in plan.refilling { before.frames.has(frame) and @frames.has(frame) }
   prove every frame in plan.refilling {
     @return_to(frame, entry, :first_document) == before.return_to(frame, entry, :first_document)
   }
