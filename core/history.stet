@@ -253,10 +253,6 @@ proof fn alike_in_a_row(history: History, from: Size, between: Size, other: Size
   require from <= between <= other or other <= between <= from
 
   claim if history.are_alike(from, other) { history.are_alike(from, between) }
-
-  prove every ids: [TrackId] {
-    if history.agree_on(ids, from, other) { history.agree_on(ids, from, between) }
-  }
 }
 
 // Whether a button that counts from `from` passes over this entry.
@@ -300,6 +296,8 @@ fn History.nearest_unlike(self, from: Size, stops: [Size], are_before: Bool) -> 
   var low = 0, high = stops.size, rank = 0
   while low < high {
     invariant 0 <= low <= rank <= high <= stops.size and (rank < high or low == high)
+
+    // The stops before `low` are the same as `from`, and those from `high` on aren't.
     invariant low == 0 or @are_alike(from, ranked(stops, low - 1, are_before))
     invariant high == stops.size or not @are_alike(from, ranked(stops, high, are_before))
 
