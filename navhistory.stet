@@ -519,6 +519,7 @@ fn Page.go_by(edit self, delta: Int, is_unprompted: Bool) -> List<Instruction> f
   spec start = (old self).heading()
   claim if succeeds { (old self).needs_all_loads(result, start + delta) }
 
+  // **No overruling.** It belongs to whoever began it.
   claim if succeeds and delta != 0 { @traversal_is_unprompted == is_unprompted }
 
   // **No lost work.** No earlier yes counts.

@@ -70,7 +70,15 @@ fn Page.is_jump(self, frame: FrameId, url: [u8]) -> Bool {
 }
 
 // The entry that the page is on its way to, or else the current one.
-fn Page.heading(self) -> Size { @requests.destination() else @history.position }
+fn Page.heading(self) -> Size {
+  claim if @is_traversing() {
+    any _, request in @requests.open { request.purpose == :traversal(result) }
+  } else {
+    result == @history.position
+  }
+
+  @requests.destination() else @history.position
+}
 
 fn Page.current_visit(self, frame: FrameId) -> read Visit {
   proved require @frames.has(frame)
