@@ -42,8 +42,10 @@ The generated `navhistory.h` documents each call, and `hosts/cpp/navhistory.hpp`
 
 | The engine reports | By calling |
 |-|-|
-| What the user did | `link_clicked`, `go` (back or forward), `reload`, `scrolled` |
-| What a document did | `frame_created`, `frame_removed`, `script_navigated`, `state_pushed`, `state_replaced`, `set_asks_before_leaving` |
+| What the user did | `link_clicked`, `button_pressed` (Back or Forward), `go` (the history menu), `reload`, `scrolled`, `frame_used` (a click or a key) |
+| What a script did after a click or a key | `script_navigated`, `state_pushed`, `reload`, `go` |
+| What a script did unprompted | `script_navigated_unprompted`, `state_pushed_unprompted`, `reload_unprompted`, `go_unprompted` |
+| What else a document did | `frame_created`, `frame_removed`, `state_replaced`, `set_asks_before_leaving` |
 | How a ticket turned out | `redirected`, `response_arrived`, `error_page_arrived`, `load_failed`, `answered` |
 
 | Instruction | The engine should |
@@ -56,14 +58,22 @@ The generated `navhistory.h` documents each call, and `hosts/cpp/navhistory.hpp`
 | `restore_scroll` | Scroll a frame to where it was. |
 
 `length`, `position` and `entry` read the history. A call that makes no sense, such as one about a
-frame that has gone, returns a problem and changes nothing.
+frame that has gone, returns a problem and changes nothing. So does an unprompted one that would end a
+navigation of the user's, or go forward: its problem is `overrules_user`.
+
+`button_target` says which entry a button would lead to, or that it should be grayed out. The buttons
+skip the entries that are the same as the one they count from, and the hops. An entry is a hop if the
+next one was added unprompted, by a frame that the user hadn't used. `go` counts every entry.
 
 The engine has to:
 - carry out a reply's instructions in order, and queue any reports that they cause until it's done;
 - report nothing from a document that has been replaced, since its frame keeps the same id;
 - report every load that it gives up, as when Stop is pressed, by `load_failed`;
-- filter out a script's `history.forward()` during Back, since `go` doesn't know who called it, and a
-  page could otherwise trap its user;
+- report what a script or a refresh header does by an `_unprompted` call, if no click or key led to
+  it. Otherwise it counts as the user's, and a page could overrule them or trap Back;
+- report each click or key by `frame_used`, for the frame that got it, or else the buttons skip a page
+  that the user read before it moved on by itself;
+- report the Back and Forward buttons by `button_pressed`, since `go` stops at hops;
 - report an error page by `error_page_arrived`, or else it counts as the document that it stands in
   for;
 - use a `Page` from one thread at a time.
@@ -73,8 +83,9 @@ The engine has to:
 ## What's proved
 
 These hold for every call that returns, after any earlier reports. Most are claims about one call, in
-navhistory.stet, where `response_arrived` and `error_page_arrived` share those of `receive`.
-proved.stet follows a link or a question across several.
+navhistory.stet, where `response_arrived` and `error_page_arrived` share those of `receive`, and each
+`_unprompted` call shares a function with its plain one. proved.stet follows a link, a question or the
+Back button across several.
 
 - **No stale page.** A link, a `script_navigated` or a reload ends its frame's earlier ticket, and
   Back or Forward ends every ticket but frames' first loads. A frame's tickets also end when it or a
@@ -110,7 +121,21 @@ proved.stet follows a link or a question across several.
   ones as they were, with all their frames.
 - **No stuck error page.** The one function that sends `change_address` is never called for an error
   page. Back or Forward to another visit of its frame loads, and so does a fragment link. A scroll, a
-  created frame, a `pushState` or a `replaceState` from it is turned down.
+  created frame, a `pushState` or a `replaceState` from it is turned down. It gives its visit no scroll
+  position.
+- **No overruling.** The user's tickets stay open and unchanged through every unprompted report, a
+  created frame, a scroll, a `replaceState`, a wish to be asked, and every report on a ticket that isn't
+  theirs, apart from their own no. A removal ends only those in or below the removed frame, or lets
+  their Back or Forward arrive. No unprompted navigation is ever under way in or above a frame that has
+  one of theirs. A navigation keeps its owner through its questions and redirects.
+- **No trap.** Once Back or Forward has arrived at an entry, the Back button leads only to earlier ones,
+  after any number of unprompted reports, presses of Back, answers and reports on tickets. A new entry
+  makes the one before it a hop just if it's unprompted and its frame didn't count as used, and leaves
+  the earlier hops as they were. A use is of one frame, and ends when that adds an entry or commits, or
+  Back or Forward arrives.
+- **No misleading button.** `button_target` changes nothing, and names the nearest entry in its
+  direction that's neither a hop nor the same as the one it counts from, or none if there isn't one. A
+  press is turned down just if it's none, and otherwise sets out for that entry as `go` would.
 - **No half-done call.** A call that's turned down changes nothing, and each call is turned down
   exactly when one of the problems that `navhistory.h` lists applies to it.
 - **No failed lookup.** Every frame, ticket, entry and stored visit that the library looks up exists,
@@ -127,6 +152,8 @@ proved.stet follows a link or a question across several.
 - That a frame goes only when it or one above it is removed, or one above it commits.
 - That the engine is sent an `abort` for each ticket that the library ends, that a navigation leaves
   other frames' loads alone, and the order of the instructions in a reply.
+- That a use lasts until one of the things that end it, and a hop until the next entry is removed,
+  whatever other reports come between.
 - What counts as a fragment link, or as the same address apart from its fragment, and which problem a
   call that's turned down returns.
 - That old entries are freed, and that every call returns.
@@ -134,9 +161,9 @@ proved.stet follows a link or a question across several.
 Apart from the freeing, these and the rules above are compared with a plain model, over random
 sessions with late and repeated reports, and reports about frames that have gone. Each reply has to
 have the model's order for a frame and those above it. Frames that are side by side, and aborts in a
-row, may come in any order. Those sessions also check, without the model, that no work is lost and no
-error page is moved. The freeing is checked on random histories, and the C++ wrapper is tested under
-AddressSanitizer.
+row, may come in any order. Those sessions also check, without the model, that no work is lost, no
+error page is moved, no page aborts a ticket of the user's, and Back keeps landing on earlier entries.
+The freeing is checked on random histories, and the C++ wrapper is tested under AddressSanitizer.
 
 Checked at run time: that memory doesn't run out, and that those counters don't overflow, which would
 take at least 2^56 calls. Either would abort the process.
@@ -146,3 +173,8 @@ take at least 2^56 calls. Either would abort the process.
 history than after a short one. Most reports do scan the loads that are under way, and a removal
 scans the other frames of its document, so a session in which 10,000 frames load at once takes about
 1.6 s. A scroll copies its visit's state, which takes about 1 ms for 10 MB.
+
+Asking where Back leads takes about 25 ns, and the same after 100,000 hops as after 100, which
+`growth.cpp` checks too. If the two entries have the same main visit, it looks through their frames for
+one that differs, which takes up to 60 µs for 1,000 frames and 20 ms for 100,000. Entries that are the
+same are skipped by a binary search, which does that at each step.
