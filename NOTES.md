@@ -1,17 +1,12 @@
 # Notes
 
 ## Open questions
-- **Should a no to an unprompted navigation's question end a navigation of mine?** Say that my link
-  is loading, and an ad frame with unsaved work navigates by itself, so I'm asked about the ad. Here my
-  no aborts the link too, since it would take that document, and "No lost work" forbids that. The
-  alternative is to turn down an unprompted navigation that has to ask below one of mine.
-- **Does using one frame end another's use?** Here it doesn't. "That frame alone" is taken to mean not
-  the frames above or below it, so several can count as used at once.
-- **Does an unprompted `history.go(1)` lead forward while the page's own Back is under way?** Here it
-  does, since it counts from where the page is going, so it's turned down even if it wouldn't pass the
-  current entry.
-- **Should my reload, or a script that I prompted, stop a page's own Back?** In a document that's being
-  left they're turned down, as during any Back or Forward. A link or a button does stop it.
+- **Should hops be dropped before all my own entries?** By "oldest first" alone, a page that pushes
+  entries unprompted would drop every entry that Back can stop at, and trap me. "No trap" outranks that,
+  so here the nearest earlier entry that isn't a hop outlasts the hops after it. But the page can still
+  push out the entries before that one. Dropping every hop first would keep those too.
+- **Should a lower limit stop a Back or Forward whose entry it would drop?** Here it doesn't. That entry
+  stays, and the next in line goes in its place, so the history can lose entries from its middle.
 
 ## Rules that must always hold
 1. **No stale page.** A response to a navigation that was superseded never changes the page, and
@@ -37,6 +32,11 @@
     on an earlier entry than the last did, whatever pages do unprompted.
 12. **No misleading button.** Asking where a button leads changes nothing, and names the entry that a
     press then goes to.
+13. **No long history.** The history never has more entries than its limit.
+14. **No harm from a drop.** Dropping an entry changes no document on screen, and nothing that another
+    entry shows.
+15. **No leak.** What only a dropped entry needed is freed, so a page's memory doesn't grow with the
+    entries that it has dropped.
 
 ## Other rules
 - `location.replace` removes the forward entries, like any new navigation. Browsers keep them.
@@ -62,7 +62,8 @@
   none of the old one's frames.
 - A visit has one address, state and scroll position in all the entries that share it. So going back
   over one frame's link doesn't scroll the other frames.
-- The history has no limit on its length.
+- An entry that stays when the ones after it are dropped is a hop just if it was one, unless it's now the
+  last. So a drop never gives Back a new place to stop.
 - A navigation asks as it begins, before it loads anything. What it superseded stays aborted, even if
   the answer is no. A yes covers the documents that were asked about, for that navigation alone,
   through any redirects. A frame's next document isn't covered, even if it's a reload.
@@ -70,12 +71,13 @@
   it stays held while a late question asks about just those. Back or Forward asks when its last
   response has arrived. A yes covers all that the navigation takes, and a no aborts its responses.
 - Any no also aborts every other navigation that would take a document that was asked about, even one
-  that had a yes. The others go on.
+  that had a yes. The others go on. So my no to an unprompted navigation's question can end my own link.
 - Whatever ends a navigation aborts its question. Otherwise a question waits for its answer, even if
   the documents that it's about have gone, or no longer want to be asked.
 - While Back or Forward is leaving a document, a script's navigation or a reload in it is turned
   down, so that it can't trap its user. In a frame that's staying, either one aborts the traversal,
-  unless it's unprompted and the traversal is mine.
+  unless it's unprompted and the traversal is mine. So my reload doesn't stop a page's own Back in a
+  document that it's leaving, but a link or a button does.
 - A link or a script that names the frame's current address replaces its visit, and adds no entry.
 - A script's navigation in a frame that has no document yet is that frame's first load, even if
   the frame was being restored to another address.
@@ -96,12 +98,14 @@
   that no click or key of mine led to it. Otherwise it's mine, as is every link and button. That holds
   through its questions and redirects. A frame's first load is nobody's, whoever began it.
 - An unprompted report is turned down if it would end a navigation of mine, at once or by replacing a
-  document above it. So is an unprompted `history.go` that leads forward. Any other problem comes first.
+  document above it. So is an unprompted `history.go` by a positive number, even during the page's own
+  Back. Any other problem comes first.
 - A navigation of mine that has to ask or load first aborts the unprompted ones in the frames above it.
 - A frame that has a document, even an error page, counts as used from when the engine says so until it
-  adds an entry or gets another document, or any Back or Forward arrives. A link doesn't imply a use.
+  adds an entry or gets another document, or any Back or Forward arrives. A link doesn't imply a use,
+  and using one frame doesn't end another's.
 - An entry is a hop if the next one was added unprompted, by a frame that didn't count as used when
-  that committed. It's a hop for as long as the next one exists, whatever replaces their visits.
+  that committed. It's a hop until a new navigation removes the next one, whatever replaces their visits.
 - A button counts from the entry that the page is on its way to, or else the current one. It goes to
   the nearest entry in its direction that's neither a hop nor the same as that one, which means the same
   frames with the same visits. With nowhere to go, it's turned down as going past the end is.
