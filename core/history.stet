@@ -1,7 +1,7 @@
 // The joint history: one list of entries for the whole frame tree.
 
 import ./address { Address }
-import ./stops { Stops, is_rising }
+import ./stops { Stops }
 import ./track { DocumentId, Scroll, Track, Visit }
 
 pub type TrackId = distinct Int
@@ -269,57 +269,80 @@ pub fn History.stop_before(self, from: Size) -> Size? {
     if (result else -1) < entry < from { @is_skipped(from, entry) }
   }
 
-  @nearest_unlike(from, @stops.before(from), are_before: true)
+  @nearest_unlike(from, @stops.entries.count_before(from), are_before: true)
 }
 
 // The nearest entry after this one that's neither a hop nor the same as it.
 pub fn History.stop_after(self, from: Size) -> Size? {
+  proved require from < @size
+
   claim if result is some(stop) { from < stop < @size and not @is_skipped(from, stop) }
   claim every entry: Size {
     if from < entry < (result else @size) { @is_skipped(from, entry) }
   }
 
-  @nearest_unlike(from, @stops.after(from), are_before: false)
+  count = @stops.entries.size() - @stops.entries.count_before(from + 1)
+  @nearest_unlike(from, count, are_before: false)
 }
 
-// Finds the nearest of these stops that isn't the same as `from`, by a binary search. It tries the
-// very nearest first, since that's usually the one.
-fn History.nearest_unlike(self, from: Size, stops: [Size], are_before: Bool) -> Size? {
-  proved require is_rising(stops) and every stop in stops { (stop < from) == are_before }
-
-  claim if result is some(stop) { stops.has(stop) and not @are_alike(from, stop) }
-  claim every stop in stops {
-    @are_alike(from, stop)
-      or (result is some(found) and if are_before { stop <= found } else { found <= stop })
+// Of the `count` stops on one side of `from`, finds the nearest that isn't the same as it, by a
+// binary search. It tries the very nearest first, since that's usually the one.
+fn History.nearest_unlike(self, from: Size, count: Size, are_before: Bool) -> Size? {
+  spec stops = @stops.entries
+  proved require count <= stops.size() and every i in 0..stops.size() {
+    (if are_before { i < count } else { i >= stops.size() - count })
+      == is_beyond(stops.at(i), from, are_before)
   }
 
-  var low = 0, high = stops.size, rank = 0
+  claim if result is some(stop) {
+    stops.has(stop) and is_beyond(stop, from, are_before) and not @are_alike(from, stop)
+  }
+
+  claim every stop: Size {
+    if stops.has(stop) and is_beyond(stop, from, are_before) and not @are_alike(from, stop) {
+      result is some(found) and not is_beyond(found, stop, are_before)
+    }
+  }
+
+  var low = 0, high = count, rank = 0
   while low < high {
-    invariant 0 <= low <= rank <= high <= stops.size and (rank < high or low == high)
+    invariant 0 <= low <= rank <= high <= count and (rank < high or low == high)
 
     // The stops before `low` are the same as `from`, and those from `high` on aren't.
-    invariant low == 0 or @are_alike(from, ranked(stops, low - 1, are_before))
-    invariant high == stops.size or not @are_alike(from, ranked(stops, high, are_before))
+    invariant low == 0 or @are_alike(from, @ranked(count, low - 1, are_before))
+    invariant high == count or not @are_alike(from, @ranked(count, high, are_before))
 
-    if @is_same_entry(from, ranked(stops, rank, are_before)) { low = rank + 1 } else { high = rank }
+    if @is_same_entry(from, @ranked(count, rank, are_before)) {
+      low = rank + 1
+    } else {
+      high = rank
+    }
+
     rank = (low + high) / 2
   }
 
-  prove every i in 0..stops.size {
-    if (if are_before { stops.size - 1 - i } else { i }) < low { @are_alike(from, stops[i]) }
+  prove every i in 0..stops.size() {
+    if 0 <= (if are_before { count - 1 - i } else { i + count - stops.size() }) < low {
+      @are_alike(from, stops.at(i))
+    }
   } by {
-    alike_in_a_row(self, from, stops[i], ranked(stops, low - 1, are_before))
+    alike_in_a_row(self, from, stops.at(i), @ranked(count, low - 1, are_before))
   }
 
-  if low == stops.size { none } else { ranked(stops, low, are_before) }
+  if low == count { none } else { @ranked(count, low, are_before) }
 }
 
-// Counts stops from the nearest, which is the last if they're before the entry that a button counts
-// from.
-fn ranked(stops: [Size], rank: Int, are_before: Bool) -> Size {
-  proved require 0 <= rank < stops.size
+spec fn is_beyond(entry: Size, from: Size, is_before: Bool) -> Bool {
+  if is_before { entry < from } else { entry > from }
+}
 
-  stops[if are_before { stops.size - 1 - rank } else { rank }]
+// Picks one of the `count` stops on one side of an entry, counting from the nearest.
+fn History.ranked(self, count: Size, rank: Int, are_before: Bool) -> Size {
+  proved require 0 <= rank < count <= @stops.entries.size()
+
+  @stops.entries.at(
+    if are_before { count - 1 - rank } else { @stops.entries.size() - count + rank }
+  )
 }
 
 pub fn History.new_document(edit self) -> DocumentId {

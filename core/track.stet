@@ -4,6 +4,7 @@
 // visit only for the entries where that frame navigated. A visit lasts until the next one begins.
 
 import ./address { Address }
+import ./deques { partition_point }
 
 // Two visits with the same document differ only in their address, so moving between them loads
 // nothing.
@@ -23,7 +24,7 @@ pub data Visit {
 data Span { from: Size, visit: Visit }
 
 pub type Track {
-  spans: List<Span>,
+  spans: Deque<Span>,
   // How many visits each document has, which saves a search for one.
   counts: Map<DocumentId, Size>,
 }
@@ -33,7 +34,7 @@ pub type Track {
   }
 
   claim every document: DocumentId {
-    (@counts.get(document) else 0) == @spans.count(span => span.visit.document == document)
+    (@counts.get(document) else 0) == @spans.items().count(span => span.visit.document == document)
   }
 
 // The first visit covers every entry, so a frame that's created late is also in the earlier entries
@@ -42,7 +43,10 @@ pub fn Track.new(take first: Visit) -> Track {
   claim every document: DocumentId { result.shows(document) == (document == first.document) }
   claim every entry: Size { result.at(entry) == first and not result.added(entry) }
 
-  Track { counts: Map.of_pairs([(first.document, 1)]), spans: [Span { from: 0, visit: first }] }
+  Track {
+    counts: Map.of_pairs([(first.document, 1)]),
+    spans: Deque.of([Span { from: 0, visit: first }]),
+  }
 }
 
 // Whether any of the visits is to this document.
@@ -61,7 +65,7 @@ fn Track.index_at(self, entry: Size) -> Size {
   claim result < @spans.size and @spans[result].from <= entry
   claim every i in result + 1..@spans.size { entry < @spans[i].from }
 
-  @spans.partition_point(span => span.from <= entry) - 1
+  partition_point(@spans, span => span.from <= entry) - 1
 }
 
 pub fn Track.at(self, entry: Size) -> read Visit {
@@ -124,7 +128,7 @@ pub fn Track.add(edit self, entry: Size, take visit: Visit) {
   }
 
   @counts.get_or_insert(visit.document, 0) += 1
-  @spans.push(Span { from: entry, visit })
+  @spans.push_back(Span { from: entry, visit })
 }
 
 // Removes the visits that begin after `entry`, and returns the documents that now have none. One
@@ -145,7 +149,8 @@ pub fn Track.cut_after(edit self, entry: Size) -> List<DocumentId> {
   kept = @index_at(entry) + 1
   var documents = List<DocumentId>()
   while @spans.size > kept {
-    invariant kept <= @spans.size <= old @spans.size and @spans == (old @spans)[..@spans.size]
+    invariant kept <= @spans.size <= old @spans.size
+    invariant @spans.items() == (old @spans.items())[..@spans.size]
     invariant every document in documents { (old self).shows(document) }
 
     document = @spans.remove(@spans.size - 1).visit.document
