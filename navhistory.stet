@@ -110,17 +110,17 @@ export const main_frame: FrameId = main_id
 export fn Page.new(url: [u8]) -> Page { Page { history: History.new(url), frames: Frames.new() } }
 
 // How many entries the history has.
-export fn Page.length(self) -> Int { @history.size }
+export fn Page.length(self) -> Int { @history.length() }
 
 // The index of the current entry, from 0. It doesn't move until a navigation commits.
-export fn Page.position(self) -> Int { @history.position }
+export fn Page.position(self) -> Int { @history.index_of(@history.position) }
 
 // Lists the frames of an entry, each followed by the frames inside it.
 export fn Page.entry(self, index: Int) -> List<EntryFrame> fails Problem {
-  claim fails == not 0 <= index < @history.size
+  claim fails == not 0 <= index < @length()
 
-  if not 0 <= index < @history.size { fail :no_such_entry }
-  @history.entry(index)
+  if not 0 <= index < @length() { fail :no_such_entry }
+  @history.entry(@history.entries.at(index))
 }
 
 // The document in `parent` made a frame, whose source is `url`. If the history has a frame of that
@@ -516,8 +516,8 @@ fn Page.go_by(edit self, delta: Int, is_unprompted: Bool) -> List<Instruction> f
   claim if succeeds { @keeps_wishes(old self, result) }
 
   // **No needless reload.**
-  spec start = (old self).heading()
-  claim if succeeds { (old self).needs_all_loads(result, start + delta) }
+  spec target = (old self).entry_after(delta)
+  claim if succeeds { (old self).needs_all_loads(result, target) }
 
   // **No overruling.** It belongs to whoever began it.
   claim if succeeds and delta != 0 { @traversal_is_unprompted == is_unprompted }
@@ -527,11 +527,7 @@ fn Page.go_by(edit self, delta: Int, is_unprompted: Bool) -> List<Instruction> f
 
   // **No lost work**, and **Back means back.**
   claim if succeeds and delta != 0 {
-    @has_departed(
-      old self,
-      (old self).return_to(main_frame, start + delta, :traversal(start + delta)),
-      result,
-    )
+    @has_departed(old self, (old self).return_to(main_frame, target, :traversal(target)), result)
   }
 
   // **No stale page.**
@@ -541,8 +537,8 @@ fn Page.go_by(edit self, delta: Int, is_unprompted: Bool) -> List<Instruction> f
     }
   }
 
-  from = @heading()
-  if not -from <= delta < @history.size - from { fail :no_such_entry }
+  from = @history.index_of(@heading())
+  if not -from <= delta < @length() - from { fail :no_such_entry }
   if delta == 0 { return [] }
   if is_unprompted {
     if delta > 0 { fail :overrules_user }
@@ -553,7 +549,7 @@ fn Page.go_by(edit self, delta: Int, is_unprompted: Bool) -> List<Instruction> f
   @requests.abort_where(request => request.purpose is not :first_document, edit out)
   @traversal_consent = Consent {}
   @traversal_is_unprompted = is_unprompted
-  entry = from + delta
+  entry = @history.entries.at(from + delta)
   leaving = traversal.plan(@history, @frames, entry).leaving
   spec cleared = self
   @depart(@return_to(main_frame, entry, :traversal(entry)), leaving, edit out)
@@ -566,29 +562,26 @@ fn Page.go_by(edit self, delta: Int, is_unprompted: Bool) -> List<Instruction> f
 // that have the same frames and visits as that one, and each hop: an entry whose next one was added
 // unprompted, by a frame that didn't count as used.
 export fn Page.button_target(self, button: Button) -> Size? {
-  spec from = @heading()
-  claim if result is some(target) {
-    target < @history.size and not @history.is_skipped(from, target)
-  }
-
+  spec from = @history.index_of(@heading())
+  claim if result is some(target) { target < @length() and not @button_skips(target) }
   claim if result is some(target) {
     if button is :back { target < from } else { target > from }
   }
 
-  claim every entry: Size {
-    if button is :back and (result else -1) < entry < from { @history.is_skipped(from, entry) }
+  claim every index: Size {
+    if button is :back and (result else -1) < index < from { @button_skips(index) }
   }
 
-  claim every entry: Size {
-    if button is :forward and from < entry < (result else @history.size) {
-      @history.is_skipped(from, entry)
-    }
+  claim every index: Size {
+    if button is :forward and from < index < (result else @length()) { @button_skips(index) }
   }
 
-  match button {
+  stop = match button {
     :back => @history.stop_before(@heading())
     :forward => @history.stop_after(@heading())
   }
+
+  @history.index_of(try stop)
 }
 
 // The user pressed Back or Forward, which is like a `go` to the entry that `button_target` names.
@@ -596,7 +589,8 @@ export fn Page.button_pressed(edit self, button: Button) -> List<Instruction> fa
   claim fails == ((old self).button_target(button) is none)
 
   // **No misleading button.**
-  claim if succeeds and (old self).button_target(button) is some(target) {
+  claim if succeeds and (old self).button_target(button) is some(index) {
+    target = (old @history).entries.at(index)
     @has_departed(old self, (old self).return_to(main_frame, target, :traversal(target)), result)
       and not @traversal_is_unprompted
       and @traversal_consent == Consent {}
@@ -605,8 +599,8 @@ export fn Page.button_pressed(edit self, button: Button) -> List<Instruction> fa
   // **No trap.**
   claim if button is :back { @keeps_way_back(old self) }
 
-  entry = @button_target(button) else fail :no_such_entry
-  @go(entry - @heading())
+  index = @button_target(button) else fail :no_such_entry
+  @go(index - @history.index_of(@heading()))
 }
 
 // The answer to an `ask_before_leaving`. That ends its ticket.

@@ -468,8 +468,8 @@ fn Page.record(
 
   claim @current_visit(frame) == old visit
   claim @history.position == old @history.position + (if purpose is :new_entry { 1 } else { 0 })
-  claim @history.size
-    == if purpose is :new_entry | :replacement { @history.position + 1 } else { old @history.size }
+  claim @history.end
+    == if purpose is :new_entry | :replacement { @history.position + 1 } else { old @history.end }
   claim if purpose is :traversal(_) { @keeps_visits(old self, [frame]) }
   claim @has_marked_hops(old self, frame, is_unprompted)
   claim every id: FrameId {

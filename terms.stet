@@ -8,7 +8,7 @@ part of navhistory
 spec fn can_serve(history: History, frames: Frames, request: Request) -> Bool {
   frames.by_id.get(request.frame) is some(frame) and match request.purpose {
     :first_document => frame.is_empty
-    :traversal(entry) => entry < history.size
+    :traversal(entry) => history.entries.has(entry)
     :new_entry | :replacement | :reload => true
   }
 }
@@ -38,7 +38,7 @@ pub spec fn Page.has_page_of(self, before: Page) -> Bool {
   @has_history_of(before) and identical(@frames, before.frames)
 }
 
-spec fn Page.has_no_forward_entries(self) -> Bool { @history.size == @history.position + 1 }
+spec fn Page.has_no_forward_entries(self) -> Bool { @history.end == @history.position + 1 }
 
 // Whether there's a new last entry after the one that was current, and the way back is as it was.
 spec fn Page.has_added_entry(self, before: Page) -> Bool {
@@ -52,7 +52,7 @@ spec fn Page.has_relabeled(self, before: Page, frame: FrameId, visit: Visit) -> 
   if not @frames.has(frame) or not before.frames.has(frame) { return false }
   track = @frames.by_id[frame].track
   @history.position == before.history.position
-    and @history.size == before.history.size
+    and @history.has_entries_of(before.history)
     and @history.keeps_tracks(before.history, track)
     and @history.keeps_frames(before.history, none)
     and every entry: Size {
@@ -108,7 +108,19 @@ spec fn Page.may_push(self, frame: FrameId) -> Bool {
   @owns_visit(frame) and not @is_being_left(frame)
 }
 
-spec fn Page.reaches(self, delta: Int) -> Bool { 0 <= @heading() + delta < @history.size }
+spec fn Page.reaches(self, delta: Int) -> Bool {
+  0 <= @history.index_of(@heading()) + delta < @length()
+}
+
+// The entry that going by `delta` leads to, if the history reaches that far.
+spec fn Page.entry_after(self, delta: Int) -> Size {
+  if not @reaches(delta) { return @heading() }
+  @history.entries.at(@history.index_of(@heading()) + delta)
+}
+
+spec fn Page.button_skips(self, index: Size) -> Bool {
+  index < @length() and @history.is_skipped(@heading(), @history.entries.at(index))
+}
 
 spec fn Page.user_is_navigating(self) -> Bool {
   any _, request in @requests.open { @is_users(request) }
@@ -404,11 +416,11 @@ spec fn Page.has_recorded(self, before: Page, request: Request) -> Bool {
   visit = @current_visit(request.frame)
   was = before.current_visit(request.frame)
   @history.position == before.history.position + (if request.purpose is :new_entry { 1 } else { 0 })
-    and @history.size
+    and @history.end
       == (if request.purpose is :new_entry | :replacement {
         @history.position + 1
       } else {
-        before.history.size
+        before.history.end
       })
     and (request.purpose is not :new_entry or @has_added_entry(before))
     and @has_marked_hops(before, request.frame, request.is_unprompted)
@@ -577,7 +589,7 @@ spec fn Page.has_advanced(
 spec fn Page.has_arrived(self, before: Page, entry: Size, out: [Instruction]) -> Bool {
   opaque
   @history.position == entry
-    and @history.size == before.history.size
+    and @history.has_entries_of(before.history)
     and @history.has_hops_of(before.history)
     and @is_left_alone()
     and (every id, _ in before.frames.by_id {

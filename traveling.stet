@@ -266,11 +266,11 @@ fn Page.commit_each(
 // Makes `entry` the current one, once the frames that aren't in it have ended.
 fn Page.move_to(edit self, entry: Size, leaving: [FrameId], edit out: List<Instruction>) {
   spec before = old self
-  proved require entry < @history.size and @are_leaving(leaving, entry)
+  proved require @history.entries.has(entry) and @are_leaving(leaving, entry)
 
   claim commits(out) == commits(old out) and loaded_frames(out) == loaded_frames(old out)
   claim @history.position == entry
-    and @history.size == before.history.size
+    and @history.has_entries_of(before.history)
     and @history.keeps_tracks(before.history, none)
   claim @keeps_reached(before, entry)
   claim @history.has_hops_of(before.history) and every id: FrameId { not @used.has(id) }

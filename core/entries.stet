@@ -25,10 +25,22 @@ pub spec fn Entries.has(self, entry: Size) -> Bool {
   any index in 0..@size() { @at(index) == entry }
 }
 
+pub spec fn Entries.is_part_of(self, other: Entries) -> Bool {
+  every entry: Size {
+    if @has(entry) { other.has(entry) }
+  }
+}
+
 // How many of these come before an entry, which is its index if it's one of them.
 pub fn Entries.count_before(self, entry: Int) -> Size {
   claim result <= @size()
   claim every index in 0..@size() { (index < result) == (@at(index) < entry) }
+
+  // No search is needed if all the entries from this one on are here.
+  if @last() is some(last) and 0 <= entry <= last {
+    guess = @size() - 1 - (last - entry)
+    if @numbers.get(guess) == entry { return guess }
+  }
 
   partition_point(@numbers, number => number < entry)
 }

@@ -1,6 +1,10 @@
 // The joint history: one list of entries for the whole frame tree.
+//
+// Inside the library an entry is known by a number that never changes, so dropping one renumbers no
+// visit or request. The engine knows it by its index, which counts only the entries that are kept.
 
 import ./address { Address }
+import ./entries { Entries }
 import ./stops { Stops }
 import ./track { DocumentId, Scroll, Track, Visit }
 
@@ -20,23 +24,26 @@ pub data EntryFrame {
 }
 
 pub type History {
-  pub readonly size: Size = 1,
-  pub readonly position: Size = 0,
+  pub readonly entries: Entries = Entries.new(),
+  pub readonly end: Size = 1,       // The number after the last entry's.
+  pub readonly position: Size = 0,  // The current entry's number.
   tracks: Map<TrackId, Track>,
   embedded: Map<DocumentId, Map<Name, TrackId>> = Map(),  // The frames of each document.
-  // Whose navigation each entry is. That track may be gone.
-  added_by: List<TrackId> = [main_track],
+  // Whose navigation each entry is, by index. That track may be gone.
+  added_by: Deque<TrackId> = Deque.of([main_track]),
   stops: Stops = Stops.new(),
   last_id: Int = 0,
 }
-  claim @position < @size and @stops.last() == @size - 1
+  claim @entries.has(@position) and @position < @end
+  claim @entries.last() == @end - 1 and @stops.last() == @end - 1
+  claim @stops.entries.is_part_of(@entries)
 
   // **No old future.** Nothing is left of an entry that was removed.
-  claim every _, track in @tracks { track.last_change() < @size }
+  claim every _, track in @tracks { track.last_change() < @end }
 
-  claim @added_by.size == @size and every id, track in @tracks {
-    every entry: Size {
-      if track.added(entry) { @added_by.get(entry) == id }
+  claim @added_by.size == @entries.size() and every id, track in @tracks {
+    every index in 0..@added_by.size {
+      if track.added(@entries.at(index)) { @added_by[index] == id }
     }
   }
 
@@ -75,6 +82,14 @@ pub type History {
 pub fn History.new(url: [u8]) -> History {
   first = Visit { document: DocumentId(0), url, scroll: Scroll { x: 0, y: 0 } }
   History { tracks: Map.of_pairs([(main_track, Track.new(first))]) }
+}
+
+pub fn History.length(self) -> Size { @entries.size() }
+
+pub fn History.index_of(self, entry: Size) -> Size {
+  claim if @entries.has(entry) { result < @length() and @entries.at(result) == entry }
+
+  @entries.count_before(entry)
 }
 
 pub fn History.visit(self, id: TrackId, entry: Size) -> read Visit {
@@ -139,9 +154,13 @@ pub spec fn History.keeps_tracks(self, before: History, changed: TrackId?) -> Bo
   every id, track in @tracks { changed == id or before.tracks.get(id) == track }
 }
 
+pub spec fn History.has_entries_of(self, before: History) -> Bool {
+  @end == before.end and identical(@entries, before.entries)
+}
+
 // Whether all that `before` had is still here, with no other entries and at the same position.
 pub spec fn History.extends(self, before: History) -> Bool {
-  @size == before.size
+  @has_entries_of(before)
     and @position == before.position
     and @keeps_frames(before, none)
     and every id, track in before.tracks { @tracks.get(id) == track }
@@ -262,9 +281,12 @@ pub spec fn History.is_skipped(self, from: Size, entry: Size) -> Bool {
 
 // The nearest entry before this one that's neither a hop nor the same as it.
 pub fn History.stop_before(self, from: Size) -> Size? {
-  proved require from < @size
+  proved require from < @end
 
-  claim if result is some(stop) { stop < from and not @is_skipped(from, stop) }
+  claim if result is some(stop) {
+    stop < from and @entries.has(stop) and not @is_skipped(from, stop)
+  }
+
   claim every entry: Size {
     if (result else -1) < entry < from { @is_skipped(from, entry) }
   }
@@ -274,11 +296,14 @@ pub fn History.stop_before(self, from: Size) -> Size? {
 
 // The nearest entry after this one that's neither a hop nor the same as it.
 pub fn History.stop_after(self, from: Size) -> Size? {
-  proved require from < @size
+  proved require from < @end
 
-  claim if result is some(stop) { from < stop < @size and not @is_skipped(from, stop) }
+  claim if result is some(stop) {
+    from < stop and @entries.has(stop) and not @is_skipped(from, stop)
+  }
+
   claim every entry: Size {
-    if from < entry < (result else @size) { @is_skipped(from, entry) }
+    if from < entry < (result else @end) { @is_skipped(from, entry) }
   }
 
   count = @stops.entries.size() - @stops.entries.count_before(from + 1)
@@ -353,17 +378,17 @@ pub fn History.new_document(edit self) -> DocumentId {
 }
 
 pub fn History.go_to(edit self, entry: Size) {
-  proved require entry < @size
+  proved require @entries.has(entry)
 
   @position = entry
 }
 
 // Adds an entry after the last one, which may become a hop. They differ only in this track.
 pub fn History.add(edit self, id: TrackId, take visit: Visit, leaves_hop: Bool = false) {
-  proved require @size == @position + 1 and @can_show(id, visit.document)
+  proved require @end == @position + 1 and @can_show(id, visit.document)
 
   // **No old future.**
-  claim @position == old @position + 1 and @size == @position + 1
+  claim @position == old @position + 1 and @end == @position + 1
   claim @current(id) == old visit
   claim every other, track in @tracks {
     other == id or track.at(@position) == (old self).current(other)
@@ -378,9 +403,10 @@ pub fn History.add(edit self, id: TrackId, take visit: Visit, leaves_hop: Bool =
 
   claim @keeps_frames(old self, none)
 
-  @size += 1
+  @end += 1
   @position += 1
-  @added_by.push(id)
+  @entries.push(@position)
+  @added_by.push_back(id)
   @stops.add(@position, leaves_hop)
   @tracks[id].add(@position, visit)
 }
@@ -413,7 +439,7 @@ pub fn History.set(edit self, id: TrackId, take visit: Visit) {
 }
 
 pub fn History.remove_forward_entries(edit self) {
-  claim @position == old @position and @size == @position + 1
+  claim @position == old @position and @end == @position + 1
   claim @agrees_with(old self, @position) and @keeps_frames(old self, none)
   claim @last_id == old @last_id
   claim every entry: Size {
@@ -424,11 +450,11 @@ pub fn History.remove_forward_entries(edit self) {
     if (old self).is_unused(document) { @is_unused(document) }
   }
 
-  while @size > @position + 1 {
+  while @end > @position + 1 {
     invariant @position == old @position and @last_id == old @last_id
     invariant @is_part_of(old self) and @keeps_frames(old self, none)
     invariant every entry: Size {
-      @is_hop(entry) == (entry < @size - 1 and (old self).is_hop(entry))
+      @is_hop(entry) == (entry < @end - 1 and (old self).is_hop(entry))
     }
 
     spec before = self
@@ -447,20 +473,21 @@ proof fn frames_stay_kept(first: History, second: History, third: History) {
 }
 
 fn History.remove_last_entry(edit self) {
-  proved require @size > @position + 1
+  proved require @end > @position + 1
 
-  claim @position == old @position and @size == old @size - 1
+  claim @position == old @position and @end == old @end - 1
   claim every entry: Size {
-    @is_hop(entry) == (entry < @size - 1 and (old self).is_hop(entry))
+    @is_hop(entry) == (entry < @end - 1 and (old self).is_hop(entry))
   }
 
   claim @is_part_of(old self) and @keeps_frames(old self, none)
 
-  @size -= 1
+  @end -= 1
   @stops.remove_last()
-  id = @added_by.remove(@size)
+  @entries.pop()
+  id = @added_by.remove(@added_by.size - 1)
   edit track = @tracks.get(id) else return
-  unused = track.cut_after(@size - 1)
+  unused = track.cut_after(@end - 1)
   @forget_documents(unused)
 }
 

@@ -12,7 +12,7 @@ fn History.frame(edit self, parent: TrackId, name: Str, url: [u8]) -> TrackId {
 
 fn History.summary(self) -> Text {
   List
-    .filled_by(@size, entry => @entry(entry).map(frame => frame.url.utf8_lossy()).join("+"))
+    .filled_by(@end, entry => @entry(entry).map(frame => frame.url.utf8_lossy()).join("+"))
     .join(" ")
 }
 
@@ -105,7 +105,7 @@ fn History.keeps_only_what_is_used(self) -> Bool {
   var done = 0
   while copy ids.get(done) is some(id) {
     done += 1
-    for entry in 0..@size {
+    for entry in 0..@end {
       document = @visit(id, entry).document
       if documents.has(document) { continue }
       documents.add(document)
@@ -132,7 +132,7 @@ test "nothing is kept that no entry could show" (seed: u32) {
         history.set(id, Visit { document, url: "replacement" })
       }
       5 | 6 => _ = history.frame(id, "{rng.below(2)}", "frame")
-      7 => history.go_to(max(history.size - 1 - rng.below(5), 0))
+      7 => history.go_to(max(history.end - 1 - rng.below(5), 0))
       else => if parent is some(document) { history.forget_frame(document, name) }
     }
 

@@ -42,7 +42,7 @@ spec fn Page.can_ask_late(self, request: Request) -> Bool {
 }
 
 spec fn Page.can_travel_to(self, entry: Size) -> Bool {
-  entry < @history.size and @requests.admits(:traversal(entry))
+  @history.entries.has(entry) and @requests.admits(:traversal(entry))
 }
 
 // Whether a frame can be given a visit to this document. It has to hold no frames to get another.
@@ -93,7 +93,7 @@ spec fn Page.keeps_reached(self, before: Page, entry: Size) -> Bool {
 // but these.
 spec fn Page.keeps_visits(self, before: Page, changed: [FrameId]) -> Bool {
   @history.position == before.history.position
-    and @history.size == before.history.size
+    and @history.has_entries_of(before.history)
     and @history.has_hops_of(before.history)
     and every id, _ in @frames.by_id {
       before.frames.has(id) and (changed.has(id) or @current_visit(id) == before.current_visit(id))
