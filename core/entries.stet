@@ -1,6 +1,6 @@
 // Some of the history's entries, in order.
 
-import ./deques { partition_point }
+import ./deques { partition_point, remove_range }
 
 pub type Entries { numbers: Deque<Size> }
   claim every i in 0..@numbers.size {
@@ -46,9 +46,41 @@ pub fn Entries.count_before(self, entry: Int) -> Size {
 }
 
 pub fn Entries.push(edit self, entry: Size) {
-  proved require @size() == 0 or @at(@size() - 1) < entry
+  proved require (@last() else -1) < entry
+
+  claim @numbers.items() == old @numbers.items() + [entry]
+  claim every other: Size { @has(other) == (other == entry or (old self).has(other)) }
 
   @numbers.push_back(entry)
 }
 
-pub fn Entries.pop(edit self) { @numbers.pop_back() }
+pub fn Entries.pop(edit self) {
+  proved require @size() > 0
+
+  claim @numbers.items() == (old @numbers.items())[..(old self).size() - 1]
+  claim every other: Size {
+    @has(other) == ((old self).last() != other and (old self).has(other))
+  }
+
+  @numbers.pop_back()
+}
+
+// Removes the entries whose numbers are from `low` up to `high`.
+pub fn Entries.remove_between(edit self, low: Size, high: Size) {
+  proved require low <= high
+
+  spec from = (old self).count_before(low)
+  spec to = (old self).count_before(high)
+  claim @size() == (old self).size() - (to - from)
+  claim every index in 0..@size() {
+    @at(index) == (old self).at(if index < from { index } else { index + (to - from) })
+  }
+
+  claim every entry: Size {
+    @has(entry) == ((old self).has(entry) and not low <= entry < high)
+  }
+
+  remove_range(edit @numbers, @count_before(low), @count_before(high))
+}
+
+pub fn Entries.shrink_to_fit(edit self) { @numbers.shrink_to_fit() }

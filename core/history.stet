@@ -4,6 +4,7 @@
 // visit or request. The engine knows it by its index, which counts only the entries that are kept.
 
 import ./address { Address }
+import ./deques { remove_range }
 import ./entries { Entries }
 import ./stops { Stops }
 import ./track { DocumentId, Scroll, Track, Visit }
@@ -33,6 +34,7 @@ pub type History {
   added_by: Deque<TrackId> = Deque.of([main_track]),
   stops: Stops = Stops.new(),
   last_id: Int = 0,
+  dropped_since_shrinking: Int = 0,
 }
   claim @entries.has(@position) and @position < @end
   claim @entries.last() == @end - 1 and @stops.last() == @end - 1
@@ -47,7 +49,7 @@ pub type History {
     }
   }
 
-  claim @tracks.has(main_track) and @last_id >= 0
+  claim @tracks.has(main_track) and @last_id >= 0 and @dropped_since_shrinking >= 0
   claim every id, _ in @tracks { Int(id) <= @last_id }
   claim every _, track in @tracks {
     every document: DocumentId {
@@ -166,26 +168,30 @@ pub spec fn History.extends(self, before: History) -> Bool {
     and every id, track in before.tracks { @tracks.get(id) == track }
 }
 
-// Whether the entries up to `last` are as they were in `before`. Each track that's still kept has
-// the same visits there, whose documents have the same frames, so no track that they need has gone.
+// Whether the entries that are kept, up to `last`, are as they were in `before`. Each track that's
+// still kept has the same visits there, whose documents have the same frames, so no track that they
+// need has gone.
 pub spec fn History.agrees_with(self, before: History, last: Size) -> Bool {
-  every id, track in @tracks {
-    before.tracks.has(id) and every entry: Size {
-      if entry <= last {
-        track.at(entry) == before.tracks[id].at(entry)
-          and @has_frames_of(before, track.at(entry).document)
+  (every entry: Size {
+    if entry <= last and @entries.has(entry) { before.entries.has(entry) }
+  })
+    and every id, track in @tracks {
+      before.tracks.has(id) and every entry: Size {
+        if entry <= last and @entries.has(entry) {
+          track.at(entry) == before.tracks[id].at(entry)
+            and @has_frames_of(before, track.at(entry).document)
+        }
       }
     }
-  }
 }
 
 spec fn History.has_frames_of(self, before: History, document: DocumentId) -> Bool {
   identical(@embedded.get(document), before.embedded.get(document))
 }
 
-// Whether the entries up to this one are as they were in `before`, and no track has a new document.
-spec fn History.is_part_of(self, before: History) -> Bool {
-  @agrees_with(before, @position) and every id, track in @tracks {
+// Whether the entries up to `last` are as they were in `before`, and no track has a new document.
+spec fn History.is_part_of(self, before: History, last: Size) -> Bool {
+  @agrees_with(before, last) and every id, track in @tracks {
     every document: DocumentId {
       if track.shows(document) { before.tracks[id].shows(document) }
     }
@@ -452,7 +458,7 @@ pub fn History.remove_forward_entries(edit self) {
 
   while @end > @position + 1 {
     invariant @position == old @position and @last_id == old @last_id
-    invariant @is_part_of(old self) and @keeps_frames(old self, none)
+    invariant @is_part_of(old self, @position) and @keeps_frames(old self, none)
     invariant every entry: Size {
       @is_hop(entry) == (entry < @end - 1 and (old self).is_hop(entry))
     }
@@ -467,7 +473,7 @@ pub fn History.remove_forward_entries(edit self) {
 
 proof fn frames_stay_kept(first: History, second: History, third: History) {
   require second.keeps_frames(first, none), third.keeps_frames(second, none)
-  require third.is_part_of(second)
+  require third.is_part_of(second, 0)
 
   claim third.keeps_frames(first, none)
 }
@@ -475,20 +481,87 @@ proof fn frames_stay_kept(first: History, second: History, third: History) {
 fn History.remove_last_entry(edit self) {
   proved require @end > @position + 1
 
-  claim @position == old @position and @end == old @end - 1
+  claim @position == old @position and @length() == (old self).length() - 1
+  claim every index in 0..@length() { @entries.at(index) == (old @entries).at(index) }
+  claim every entry: Size {
+    @entries.has(entry) == (entry < old @end - 1 and (old @entries).has(entry))
+  }
+
   claim every entry: Size {
     @is_hop(entry) == (entry < @end - 1 and (old self).is_hop(entry))
   }
 
-  claim @is_part_of(old self) and @keeps_frames(old self, none)
+  claim @is_part_of(old self, @end - 1) and @keeps_frames(old self, none)
 
-  @end -= 1
-  @stops.remove_last()
+  last = @length() - 1
+  previous = @entries.at(last - 1)
+  @forget_visits(@changed_between(last - 1, last), previous + 1, @end)
+  @end = previous + 1
   @entries.pop()
-  id = @added_by.remove(@added_by.size - 1)
-  edit track = @tracks.get(id) else return
-  unused = track.cut_after(@end - 1)
-  @forget_documents(unused)
+  @added_by.pop_back()
+  @stops.remove_last(previous)
+}
+
+// Drops the entries with the indexes from `from` up to `to`, and frees what only they needed.
+fn History.drop(edit self, from: Size, to: Size) {
+  proved require from < to <= @length() and not from <= @index_of(@position) < to
+
+  claim @position == old @position and @length() == (old self).length() - (to - from)
+  claim @is_part_of(old self, @end - 1) and @keeps_frames(old self, none)
+
+  if to == @length() {
+    while @length() > from { @remove_last_entry() }
+  } else {
+    low = if from == 0 { 0 } else { @entries.at(from - 1) + 1 }
+    high = @entries.at(to)
+    ids = @changed_between(from, to)
+    @entries.remove_between(low, high)
+    @stops.remove_between(low, high)
+    remove_range(edit @added_by, from, to)
+    @forget_visits(ids, low, high)
+  }
+
+  // Shrinking visits all that's left, so it waits until as much has been dropped.
+  if to - from < @length() + @tracks.size - @dropped_since_shrinking {
+    @dropped_since_shrinking += to - from
+  } else {
+    @shrink_to_fit()
+  }
+}
+
+// Lists the tracks whose visits may differ between the entries with these indexes.
+fn History.changed_between(self, from: Size, to: Size) -> List<TrackId> {
+  proved require from < to < @length()
+
+  claim every id, track in @tracks {
+    every entry: Size {
+      if @entries.at(from) < entry <= @entries.at(to) and track.added(entry) { result.has(id) }
+    }
+  }
+
+  if @entries.at(to) == @entries.at(from) + 1 { [@added_by[to]] } else { @tracks.keys() }
+}
+
+// Frees these tracks' visits that are only in the entries from `low` up to `high`.
+fn History.forget_visits(edit self, ids: [TrackId], low: Size, high: Size) {
+  proved require 0 < low or high < @end
+
+  for id in ids {
+    edit track = @tracks.get(id) else continue
+    unused = if high < @end { track.cut_between(low, high) } else { track.cut_after(low - 1) }
+    @forget_documents(unused)
+  }
+}
+
+// Frees the room that dropped entries have left in the lists and maps.
+fn History.shrink_to_fit(edit self) {
+  @entries.shrink_to_fit()
+  @stops.shrink_to_fit()
+  @added_by.shrink_to_fit()
+  @embedded.shrink_to_fit()
+  @tracks.shrink_to_fit()
+  for _, edit track in @tracks { track.shrink_to_fit() }
+  @dropped_since_shrinking = 0
 }
 
 // Returns the track of the frame that has this name in a document. If the history doesn't know that

@@ -12,7 +12,10 @@ fn History.frame(edit self, parent: TrackId, name: Str, url: [u8]) -> TrackId {
 
 fn History.summary(self) -> Text {
   List
-    .filled_by(@end, entry => @entry(entry).map(frame => frame.url.utf8_lossy()).join("+"))
+    .filled_by(
+      @length(),
+      index => @entry(@entries.at(index)).map(frame => frame.url.utf8_lossy()).join("+"),
+    )
     .join(" ")
 }
 
@@ -86,6 +89,26 @@ test "a forgotten frame leaves every entry, with the frames inside it" {
   expect history.summary() == "a b b" and history.tracks.size == 1
 }
 
+test "a dropped entry's frames are freed, and the others' stay" {
+  var history = sample()
+  history.open(main_track, "c")
+  history.drop(0, 2)
+  expect history.summary() == "b+y c" and history.tracks.size == 2
+  history.drop(0, 1)
+  expect history.summary() == "c" and history.tracks.size == 1 and history.embedded.is_empty()
+}
+
+test "a visit that began in a dropped entry lasts until the next entry is removed" {
+  var history = sample()
+  other = history.frame(main_track, "other", "p")
+  history.open(other, "q")
+  history.drop(2, 3)
+  expect history.summary() == "a b+x+inner+p b+y+q"
+  history.go_to(1)
+  history.open(other, "r")
+  expect history.summary() == "a b+x+inner+p b+x+inner+r"
+}
+
 // The tracks of the frames in the current entry, each with the document that holds it and its name.
 fn History.on_show(self) -> List<(TrackId, DocumentId?, Name)> {
   var found: List<(TrackId, DocumentId?, Name)> = [(main_track, none, [])], done = 0
@@ -105,8 +128,8 @@ fn History.keeps_only_what_is_used(self) -> Bool {
   var done = 0
   while copy ids.get(done) is some(id) {
     done += 1
-    for entry in 0..@end {
-      document = @visit(id, entry).document
+    for index in 0..@length() {
+      document = @visit(id, @entries.at(index)).document
       if documents.has(document) { continue }
       documents.add(document)
       if @embedded.get(document) is some(children) { ids.append(children.values()) }
@@ -132,10 +155,48 @@ test "nothing is kept that no entry could show" (seed: u32) {
         history.set(id, Visit { document, url: "replacement" })
       }
       5 | 6 => _ = history.frame(id, "{rng.below(2)}", "frame")
-      7 => history.go_to(max(history.end - 1 - rng.below(5), 0))
+      7 => history.go_to(history.entries.at(max(history.length() - 1 - rng.below(5), 0)))
       else => if parent is some(document) { history.forget_frame(document, name) }
     }
 
     expect history.keeps_only_what_is_used()
+  }
+}
+
+// Each visit here has an address of its own.
+fn History.urls(self, index: Size) -> List<Text> {
+  @entry(@entries.at(index)).map(frame => frame.url.utf8_lossy())
+}
+
+test "a drop from anywhere changes no other entry, and frees all that's in none" (seed: u32) {
+  var rng = random.new(seed), history = History.new("a")
+  for step in 0..150 {
+    frames = history.on_show()
+    id = frames[rng.below(frames.size)].0
+    match rng.below(12) {
+      0 | 1 => history.open(id, "{step}")
+      2..=6 => {
+        history.remove_forward_entries()
+        history.add(id, Visit { ..history.current(id), url: "{step}".bytes }, rng.below(2) == 0)
+      }
+      7 | 8 => _ = history.frame(id, "{rng.below(2)}", "{step}")
+      9 => history.go_to(history.entries.at(max(history.length() - 1 - rng.below(4), 0)))
+      else => {
+        from = rng.below(history.length())
+        to = min(from + 1 + rng.below(2), history.length())
+        if from <= history.index_of(history.position) < to { continue }
+        var expected = List.filled_by(history.length(), index => history.urls(index))
+        expected.remove_range(from, to)
+        history.drop(from, to)
+        expect List.filled_by(history.length(), index => history.urls(index)) == expected
+      }
+    }
+
+    expect history.keeps_only_what_is_used()
+    for _, track in history.tracks {
+      in_entries =
+        List.filled_by(history.length(), index => copy track.at(history.entries.at(index)).url)
+      expect track.documents().size == Set.of(in_entries).size
+    }
   }
 }

@@ -4,7 +4,7 @@
 // visit only for the entries where that frame navigated. A visit lasts until the next one begins.
 
 import ./address { Address }
-import ./deques { partition_point }
+import ./deques { partition_point, remove_range }
 
 // Two visits with the same document differ only in their address, so moving between them loads
 // nothing.
@@ -159,6 +159,44 @@ pub fn Track.cut_after(edit self, entry: Size) -> List<DocumentId> {
   }
 
   documents.filter(document => not @has_document(document))
+}
+
+// Like `cut_after`, for the visits that begin at `low` or later and are over by `high`.
+pub fn Track.cut_between(edit self, low: Size, high: Size) -> List<DocumentId> {
+  claim @last_change() <= (old self).last_change()
+  claim every entry: Size {
+    if @added(entry) { (old self).added(entry) }
+  }
+
+  claim every entry: Size { low <= entry < high or @at(entry) == (old self).at(entry) }
+  claim every document: DocumentId {
+    if @shows(document) { (old self).shows(document) }
+  }
+
+  claim every document in result { (old self).shows(document) and not @shows(document) }
+
+  from = if low == 0 { 0 } else { @index_at(low - 1) + 1 }
+  to = @index_at(high)
+  if to <= from { return [] }
+
+  removed = remove_range(edit @spans, from, to)
+  @spans[0].from = 0
+  for done, span in removed {
+    invariant every document: DocumentId {
+      (@counts.get(document) else 0)
+        == @spans.items().count(kept => kept.visit.document == document)
+          + removed[done..].count(gone => gone.visit.document == document)
+    }
+
+    release(edit @counts, span.visit.document)
+  }
+
+  removed.map(span => span.visit.document).filter(document => not @has_document(document))
+}
+
+pub fn Track.shrink_to_fit(edit self) {
+  @spans.shrink_to_fit()
+  @counts.shrink_to_fit()
 }
 
 pub fn Track.has_document(self, document: DocumentId) -> Bool {

@@ -32,3 +32,14 @@ test "a cut returns just the documents that it leaves without a visit" {
   track.set(2, Visit { document: DocumentId(2), url: "x" })
   expect track.cut_after(1) == [DocumentId(2)]
 }
+
+test "a cut in the middle keeps the visits that reach past either side" {
+  var track = sample()
+  expect track.cut_between(3, 4).is_empty() and track.cut_between(1, 3).is_empty()
+  expect urls(track) == "a a b b c"
+  expect track.cut_between(2, 4).is_empty()
+  expect urls(track) == "a a a a c"
+  track.set(0, Visit { document: DocumentId(2), url: "x" })
+  expect track.cut_between(0, 4) == [DocumentId(2)]
+  expect urls(track) == "c c c c c"
+}
