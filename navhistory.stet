@@ -40,6 +40,8 @@ pub type Problem =
   | error_page
   // It's unprompted, and would end one of the user's navigations, or go forward.
   | overrules_user
+  // A limit on the history's length has to be at least 2.
+  | limit_too_low
 
 // What a script's navigation does to the history.
 pub type Handling =
@@ -51,6 +53,9 @@ pub type Handling =
 pub type Button = back | forward
 
 pub data NewFrame { frame: FrameId, instructions: List<Instruction> }
+
+// There's always room for the current entry, and one that Back or Forward is going to.
+type Limit = Int where it >= 2
 
 // One tab: its frames, their joint history, and the navigations that are under way.
 pub type Page {
@@ -65,7 +70,13 @@ pub type Page {
 
   // The frames whose next entry leaves no hop, even if it's unprompted.
   used: Set<FrameId> = Set(),
+
+  limit: Limit? = none,
 }
+  // **No long history.**
+  claim if @limit is some(most) { @history.length() <= most }
+  claim every pub method except [set_limit] { @limit == old @limit }
+
   // **No failed lookup.** Whatever one part names is in another.
   claim @frames.are_recorded_in(@history)
   claim every _, request in @requests.open { can_serve(@history, @frames, request) }
@@ -121,6 +132,18 @@ export fn Page.entry(self, index: Int) -> List<EntryFrame> fails Problem {
 
   if not 0 <= index < @length() { fail :no_such_entry }
   @history.entry(@history.entries.at(index))
+}
+
+// Sets the most entries that the history keeps, and drops any that don't fit. The oldest go first,
+// and then the furthest forward. The current entry stays, and so does one that Back or Forward is
+// going to. The rest are numbered from 0 again. Nothing loads, and no ticket ends.
+export fn Page.set_limit(edit self, limit: Int) fails Problem {
+  claim fails == (limit < 2)
+
+  if limit < 2 { fail :limit_too_low }
+  @history.drop_down_to(limit, @heading())
+  proof stay_recorded(@frames, old @history, @history, none)
+  @limit = limit
 }
 
 // The document in `parent` made a frame, whose source is `url`. If the history has a frame of that

@@ -491,6 +491,9 @@ fn Page.record(
   was_used = @used.swap_remove(frame)
   @history.add(@frames.at(frame).track, visit, leaves_hop: is_unprompted and not was_used)
   proof stay_recorded(@frames, before, @history, none)
+  spec added = @history
+  if @limit is some(limit) { @history.drop_down_to(limit, @history.position) }
+  proof stay_recorded(@frames, added, @history, none)
 }
 
 // Changes a frame's current visit, and leaves the list of entries alone.

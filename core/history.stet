@@ -5,6 +5,7 @@
 
 import ./address { Address }
 import ./deques { remove_range }
+import ./dropping { next_to_drop }
 import ./entries { Entries }
 import ./stops { Stops }
 import ./track { DocumentId, Scroll, Track, Visit }
@@ -500,6 +501,18 @@ fn History.remove_last_entry(edit self) {
   @entries.pop()
   @added_by.pop_back()
   @stops.remove_last(previous)
+}
+
+// Drops entries until there are at most `limit`, but not the current one, or the one that the page
+// is `heading` for.
+pub fn History.drop_down_to(edit self, limit: Int, heading: Size) {
+  proved require limit >= 2 and @entries.has(heading)
+
+  while @length() > limit {
+    (from, to) =
+      next_to_drop(@length(), @length() - limit, @index_of(@position), @index_of(heading))
+    @drop(from, to)
+  }
 }
 
 // Drops the entries with the indexes from `from` up to `to`, and frees what only they needed.

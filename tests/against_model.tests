@@ -29,6 +29,7 @@ table Event     | weight: Int | weight_with_work: Int | weight_with_scripts: Int
   redirect      | 2           | 2                     | 2
   respond       | 24          | 24                    | 28
   lose          | 1           | 1                     | 1
+  set_limit     | 0           | 0                     | 0
 }
 
 // `pick` chooses the frame or the ticket, and `value` chooses everything else. Only a script's
@@ -37,6 +38,7 @@ data Step { event: Event, pick: u8, value: u8, is_unprompted: Bool }
 
 const urls: List<Text> = ["a", "b", "c", "d", "a#1", "a#2", "b#1"]
 const deltas: List<Int> = [-1, -1, -1, 1, 1, -2, 2, -3, -5, 4, 0]
+const limits: List<Int> = [2, 3, 3, 4, 5, 7, 12, 12, 99, 99, 1]
 
 type Waiting = for_answer | for_response | for_commit
 
@@ -60,7 +62,7 @@ fn Engine.step(edit self, step: Step) {
   was_at = @addresses(@page.position())
   if step.event is :answer | :redirect | :respond | :lose {
     @report_on_ticket(step)
-  } else if step.event is not :go | :back | :forward and step.pick % 11 == 10 {
+  } else if step.event is not :go | :back | :forward | :set_limit and step.pick % 11 == 10 {
     @report_on_missing_frame(step)
   } else {
     @report_on_frame(step)
@@ -163,6 +165,7 @@ fn name_in(step: Step) -> Text {
 
 fn url_in(step: Step) -> Text { urls[step.value % urls.size] }
 fn delta_in(step: Step) -> Int { deltas[step.value % deltas.size] }
+fn limit_in(step: Step) -> Int { limits[step.value % limits.size] }
 
 fn origin_of(step: Step) -> Origin {
   match step.event {
@@ -191,6 +194,7 @@ fn Engine.tell_model(edit self, path: Str, step: Step) {
     :go => @model.go(delta_in(step), is_mine)
     :back => @model.press(-1)
     :forward => @model.press(1)
+    :set_limit => @model.set_limit(limit_in(step))
     :answer | :redirect | :respond | :lose => panic("those are about tickets")
   }
 }
@@ -224,6 +228,7 @@ fn Engine.tell_page(edit self, frame: FrameId, step: Step) {
     :go => out = @page.go(delta_in(step))
     :back => out = @page.button_pressed(:back)
     :forward => out = @page.button_pressed(:forward)
+    :set_limit => @page.set_limit(limit_in(step))
     :answer | :redirect | :respond | :lose => panic("those are about tickets")
   }
 
@@ -398,6 +403,15 @@ test "no work is lost in a long session that has plenty" (seed: u32) {
 test "a page agrees with the model through a long session of unprompted reports" (seed: u32) {
   set_time_limit(120s)
   run_long(seed, event => event.weight_with_scripts, unprompted_percent: 75)
+}
+
+test "a page agrees with the model through a long session whose limit keeps changing" (seed: u32) {
+  set_time_limit(120s)
+  run_long(
+    seed,
+    event => if event is :set_limit { 3 } else { event.weight + event.weight_with_scripts },
+    unprompted_percent: 60,
+  )
 }
 
 // **No trap**, and **No misleading button**, without the model's idea of a hop.

@@ -43,7 +43,8 @@ pub type Model {
   travel_asked: List<Int> = [],
   travel_asked_late: Bool = false,
   travel_is_mine: Bool = false,
-  follows_hop: List<Bool> = [false],  // For each entry, whether it makes the one before it a hop.
+  is_hop: List<Bool> = [false],  // For each entry.
+  limit: Int? = none,
   count: Int = 0,
 }
 
@@ -96,6 +97,12 @@ pub fn Model.set_asks(edit self, path: Str, asks: Bool) {
 pub fn Model.use(edit self, path: Str) {
   @check_has_document(path)
   @live[path].is_used = true
+}
+
+pub fn Model.set_limit(edit self, limit: Int) {
+  if limit < 2 { fail Refused { why: "limit_too_low" } }
+  @limit = limit
+  @fit()
 }
 
 pub fn Model.link(edit self, path: Str, url: Str, replaces: Bool, is_mine: Bool) {
@@ -169,8 +176,7 @@ pub fn Model.target(self, direction: Int) -> Int? {
   from = @destination else @position
   var entry = from + direction
   while 0 <= entry < @entries.size {
-    is_hop = @follows_hop.get(entry + 1) == true
-    if not is_hop and @visits_in(entry) != @visits_in(from) { return entry }
+    if not @is_hop[entry] and @visits_in(entry) != @visits_in(from) { return entry }
     entry += direction
   }
 
@@ -406,15 +412,32 @@ fn Model.restore_scroll(edit self, path: Str) {
 fn Model.write(edit self, path: Str, kind: Kind, shown: Shown, is_mine: Bool) {
   if kind is :add | :replace {
     @entries.truncate(@position + 1)
-    @follows_hop.truncate(@position + 1)
+    @is_hop.truncate(@position + 1)
+    @is_hop[@position] = false
   }
 
   if kind != :add { return @overwrite(path, shown) }
-  @follows_hop.push(not is_mine and not @live[path].is_used)
+  @is_hop[@position] = not is_mine and not @live[path].is_used
+  @is_hop.push(false)
   @live[path].is_used = false
   @entries.push(copy @entries[@position])
   @position += 1
   put(edit @entries[@position], path, shown)
+  @fit()
+}
+
+fn Model.fit(edit self) {
+  limit = @limit else return
+  while @entries.size > limit {
+    earlier = List.filled_by(@position, index => Int(index))
+    later = List.filled_by(@entries.size - 1 - @position, index => @entries.size - 1 - index)
+    going = (earlier + later).filter(index => @destination != index)[0]
+    @entries.remove(going)
+    @is_hop.remove(going)
+    @is_hop[@entries.size - 1] = false
+    if going < @position { @position -= 1 }
+    if @destination is some(entry) and going < entry { @destination = entry - 1 }
+  }
 }
 
 // Changes a frame's current visit in every entry that has it.

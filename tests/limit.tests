@@ -1,0 +1,118 @@
+import ../core/instructions { Ticket }
+import ../core/track { Scroll }
+import ../navhistory { Page, main_frame }
+import ./helpers { embed, entries, open, press, respond, told, travel }
+
+fn limited_to(limit: Int) -> Page {
+  var page = Page.new("/a")
+  page.set_limit(limit)
+  page
+}
+
+fn open_each(edit page: Page, urls: Str) {
+  for url in urls.words() { open(edit page, main_frame, url) }
+}
+
+test "the oldest entry goes, and the rest are numbered from 0" {
+  var page = limited_to(3)
+  open_each(edit page, "/b /c /d")
+  expect entries(page) == "/b /c [/d]" and page.position() == 2
+  expect page.go(-3) fails :no_such_entry
+  expect page.entry(3) fails :no_such_entry
+  out = page.go(-2)
+  expect told(out) == "load 4 frame 0 /b"
+  respond(edit page, out)
+  expect page.button_target(:back) is none and page.button_target(:forward) == 1
+}
+
+test "forward entries make room first, and a reload or a replacement needs none" {
+  var page = limited_to(3)
+  open_each(edit page, "/b /c")
+  travel(edit page, -1)
+  open(edit page, main_frame, "/x")
+  expect entries(page) == "/a /b [/x]"
+  reload = page.reload(main_frame)
+  respond(edit page, reload)
+  replace = page.script_navigated(main_frame, "/y", :replace)
+  respond(edit page, replace)
+  expect entries(page) == "/a /b [/y]"
+  open(edit page, main_frame, "/y#top")
+  expect entries(page) == "/b /y [/y#top]"
+}
+
+test "a visit stays when the entry that it began in is dropped" {
+  var page = limited_to(3)
+  f = embed(edit page, main_frame, "f", "/f1")
+  for url in ["/f2", "/f3", "/f4"] { open(edit page, f, url) }
+  expect entries(page) == "/a+/f2 /a+/f3 [/a+/f4]"
+  expect told(page.go(-2)) == "load 5 frame 1 /f2"
+}
+
+test "the oldest entry that's left keeps its frames and their scroll positions" {
+  var page = limited_to(3)
+  f = embed(edit page, main_frame, "f", "/f1")
+  open(edit page, f, "/f2")
+  page.scrolled(f, Scroll { x: 0, y: 40 })
+  open_each(edit page, "/b /c")
+  out = page.go(-2)
+  expect told(out) == "load 5 frame 0 /a"
+  respond(edit page, out)
+  expect page.position() == 0
+  made = page.frame_created(main_frame, "f", "/f1")
+  expect told(made.instructions) == "load 6 frame 2 /f2"
+  expect told(respond(edit page, made.instructions))
+    == "commit 6 frame 2 /f2; scroll frame 2 to 0,40"
+}
+
+test "a lower limit drops the earlier entries and then the furthest, and a higher one brings none back" {
+  var page = Page.new("/a")
+  open_each(edit page, "/b /c /d /e")
+  travel(edit page, -3)
+  page.set_limit(3)
+  expect entries(page) == "[/b] /c /d"
+  page.set_limit(10)
+  expect entries(page) == "[/b] /c /d"
+}
+
+test "a limit below 2 is turned down" {
+  var page = limited_to(2)
+  expect page.set_limit(each(1, 0, -1, Int.min_value())) fails :limit_too_low
+  open_each(edit page, "/b /c")
+  expect entries(page) == "/b [/c]"
+}
+
+test "a load that fails drops nothing" {
+  var page = limited_to(2)
+  open(edit page, main_frame, "/b")
+  _ = page.link_clicked(main_frame, "/c")
+  _ = page.load_failed(Ticket(2))
+  expect entries(page) == "/a [/b]"
+}
+
+test "the entry that Back is going to stays, with the current one" {
+  var page = Page.new("/a")
+  open_each(edit page, "/b /c /d /e")
+  out = page.go(-3)
+  page.set_limit(3)
+  expect entries(page) == "/b /d [/e]" and page.button_target(:forward) == 1
+  page.set_limit(2)
+  expect entries(page) == "/b [/e]"
+  expect told(respond(edit page, out)) == "commit 5 frame 0 /b; scroll frame 0 to 0,0"
+  expect entries(page) == "[/b] /e"
+  open(edit page, main_frame, "/x")
+  expect entries(page) == "/b [/x]"
+}
+
+test "the entry that Forward is asking about stays too" {
+  var page = Page.new("/a")
+  open_each(edit page, "/b /c /d /e /f")
+  travel(edit page, -4)
+  page.set_asks_before_leaving(main_frame, true)
+  expect told(page.go(3)) == "ask 7 frames [0]"
+  page.set_limit(3)
+  expect entries(page) == "[/b] /c /e"
+  out = page.answered(Ticket(7), true)
+  respond(edit page, out)
+  expect entries(page) == "/b /c [/e]"
+  expect press(edit page, :back) == "load 9 frame 0 /c"
+}
