@@ -5,7 +5,7 @@
 
 import ./address { Address }
 import ./deques { remove_range }
-import ./dropping { next_to_drop }
+import ./dropping { Landmarks, next_to_drop }
 import ./entries { Entries }
 import ./stops { Stops }
 import ./track { DocumentId, Scroll, Track, Visit }
@@ -509,8 +509,13 @@ pub fn History.drop_down_to(edit self, limit: Int, heading: Size) {
   proved require limit >= 2 and @entries.has(heading)
 
   while @length() > limit {
-    (from, to) =
-      next_to_drop(@length(), @length() - limit, @index_of(@position), @index_of(heading))
+    marks = Landmarks {
+      current: @index_of(@position),
+      heading: @index_of(heading),
+      way_back: @stops.before(@position).map(stop => @index_of(stop)),
+    }
+
+    (from, to) = next_to_drop(@length(), @length() - limit, marks)
     @drop(from, to)
   }
 }

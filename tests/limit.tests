@@ -1,7 +1,8 @@
+import random
 import ../core/instructions { Ticket }
 import ../core/track { Scroll }
 import ../navhistory { Page, main_frame }
-import ./helpers { embed, entries, open, press, respond, told, travel }
+import ./helpers { embed, entries, open, press, respond, told, travel, wander }
 
 fn limited_to(limit: Int) -> Page {
   var page = Page.new("/a")
@@ -115,4 +116,76 @@ test "the entry that Forward is asking about stays too" {
   respond(edit page, out)
   expect entries(page) == "/b /c [/e]"
   expect press(edit page, :back) == "load 9 frame 0 /c"
+}
+
+test "a page can't push out the entry that Back leads to" {
+  var page = limited_to(4)
+  open_each(edit page, "/b /trap")
+  for count in 1..=100 { _ = page.state_pushed_unprompted(main_frame, "/{count}", "") }
+  expect entries(page) == "/b /98 /99 [/100]" and page.button_target(:back) == 0
+  expect press(edit page, :back) == "load 3 frame 0 /b"
+  expect page.button_target(:forward) == 3
+}
+
+test "nor can a redirect by script, at the lowest limit" {
+  var page = limited_to(2)
+  open(edit page, main_frame, "/hop")
+  wander(edit page, main_frame, "/b")
+  expect entries(page) == "/a [/b]" and page.button_target(:back) == 0
+  open(edit page, main_frame, "/c")
+  expect entries(page) == "/b [/c]"
+}
+
+test "an entry that Back doesn't need goes before a newer hop" {
+  var page = limited_to(3)
+  open_each(edit page, "/b /hop")
+  wander(edit page, main_frame, "/c")
+  expect entries(page) == "/b /hop [/c]" and page.button_target(:back) == 0
+  open(edit page, main_frame, "/d")
+  expect entries(page) == "/hop /c [/d]" and page.button_target(:back) == 1
+  travel(edit page, -1)
+  expect page.button_target(:back) is none
+}
+
+test "a lower limit drops the hops behind me, then my way back, and then forward entries" {
+  var page = Page.new("/a")
+  open(edit page, main_frame, "/hop")
+  wander(edit page, main_frame, "/b")
+  open_each(edit page, "/c /d")
+  travel(edit page, -2)
+  page.set_limit(4)
+  expect entries(page) == "/a [/b] /c /d"
+  page.set_limit(2)
+  expect entries(page) == "[/b] /c"
+}
+
+test "a hop that the page is going back to is still one when the next entry is dropped" {
+  var page = Page.new("/a")
+  open(edit page, main_frame, "/hop")
+  wander(edit page, main_frame, "/hop2")
+  wander(edit page, main_frame, "/b")
+  _ = page.go_unprompted(-2)
+  page.set_limit(3)
+  _ = page.load_failed(Ticket(4))
+  expect entries(page) == "/a /hop [/b]" and page.button_target(:back) == 0
+}
+
+// **No trap**, without a rule for which entries go.
+test "Back still leads to where I came from, whatever a page adds unprompted" (seed: u32) {
+  var page = limited_to(2 + seed % 4)
+  open_each(edit page, "/b /home /trap")
+  var rng = random.new(seed), frame = main_frame
+  for count in 0..100 {
+    match rng.below(4) {
+      0 => _ = page.state_pushed_unprompted(frame, "/pushed", "")
+      1 => wander(edit page, frame, "/{rng.below(2)}#{rng.below(2)}")
+      2 => frame = embed(edit page, frame, "{count}", "/ad")
+      else => {
+        if frame != main_frame { _ = page.frame_removed(frame) }
+        frame = main_frame
+      }
+    }
+
+    expect page.button_target(:back) is some(index) and page.entry(index)[0].url == "/home"
+  }
 }
