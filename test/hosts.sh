@@ -26,3 +26,6 @@ dist/large
 
 build growth -O2
 dist/growth
+
+build limit -O2
+dist/limit

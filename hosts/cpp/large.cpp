@@ -122,6 +122,23 @@ static void my_link_at_the_bottom() {
   expect(respond(page, page.button_pressed(Page::Button::back)) == 1, "Back loads the innermost frame");
 }
 
+static void lower_and_lower_limits() {
+  Page page("/");
+  std::vector<Frame> frames;
+  for (int i = 0; i < 1000; i++) frames.push_back(embed(page, main_frame, i));
+  page.set_limit(500000);
+  for (int i = 0; i < 1000000; i++) respond(page, page.state_pushed(frames[i % frames.size()], "/pushed", ""));
+  respond(page, page.go(-400000));
+  respond(page, page.link_clicked(main_frame, "/far"));
+  for (int i = 0; i < 300000; i++) respond(page, page.state_pushed(main_frame, "/pushed", ""));
+  respond(page, page.go(-350000));
+  Reply forward = page.go(340000);
+  for (int limit = 400000; limit > 350000; limit--) page.set_limit(limit);
+  page.set_limit(100000);
+  expect(page.length() == 100000 && page.position() == 0, "the earlier entries go first");
+  expect(respond(page, forward) == 1 && page.position() == 99999, "Forward still arrives");
+}
+
 static void timed(const char *name, void (*session)()) {
   auto start = std::chrono::steady_clock::now();
   session();
@@ -136,4 +153,5 @@ int main() {
   timed("unsaved work in 100,000 frames", unsaved_work_everywhere);
   timed("a million hops in 1,000 frames", a_million_hops);
   timed("a link 100,000 frames below an unprompted reload", my_link_at_the_bottom);
+  timed("lower and lower limits on a million entries", lower_and_lower_limits);
 }

@@ -90,6 +90,10 @@ class Page {
     return target.value;
   }
 
+  std::optional<Problem> set_limit(int64_t limit) {
+    return problem(navhistory_Page_set_limit(&page_, limit));
+  }
+
   [[nodiscard]] NewFrame frame_created(Frame parent, std::string_view name, std::string_view url) {
     auto result = navhistory_Page_frame_created(&page_, int64_t(parent), bytes(name), bytes(url));
     if (result.kind == navhistory_NewFrameOrProblem_failed) return {Frame{-1}, Reply(result.failed)};

@@ -141,6 +141,20 @@ static void the_buttons_skip_hops() {
   EXPECT(describe_buttons(page), "Back off, Forward to 2");
 }
 
+static void a_limit_drops_the_oldest_entries() {
+  Page page("a");
+  EXPECT(page.set_limit(1), navhistory_Problem_limit_too_low);
+  page.set_limit(INT64_MAX);
+  EXPECT(page.state_pushed(main_frame, "b", "one"), "");
+  EXPECT(page.state_pushed(main_frame, "c", "two"), "");
+  EXPECT(describe(page), "a b [c]");
+  page.set_limit(2);
+  EXPECT(describe(page), "b [c]");
+  EXPECT(page.state_pushed(main_frame, "d", ""), "");
+  EXPECT(describe_buttons(page), "Back to 0, Forward off");
+  EXPECT(page.go(-1), "move frame 0 c with two; scroll frame 0 to 0,0");
+}
+
 static void odd_arguments_do_not_stop_the_process() {
   Page page(std::string_view{});
   EXPECT(page.link_clicked(Frame{-1}, "b").problem(), navhistory_Problem_no_such_frame);
@@ -162,6 +176,7 @@ int main() {
   a_response_can_be_an_error_page();
   a_page_does_not_overrule_its_user();
   the_buttons_skip_hops();
+  a_limit_drops_the_oldest_entries();
   odd_arguments_do_not_stop_the_process();
   std::cout << "The C++ tests passed.\n";
 }

@@ -1,0 +1,116 @@
+// Checks that a page with a limit takes no more time or memory as it drops entries.
+#include <sys/resource.h>
+
+#include <cstdlib>
+#include <ctime>
+#include <iostream>
+#include <string>
+
+#include "navhistory.hpp"
+
+using namespace navhistory;
+
+static const std::string state(2048, 's');
+
+static void expect(bool is_true, const char *what) {
+  if (is_true) return;
+  std::cerr << "FAILED: " << what << "\n";
+  std::exit(1);
+}
+
+static double seconds() { return double(std::clock()) / CLOCKS_PER_SEC; }
+
+static long peak_kb() {
+  rusage usage;
+  getrusage(RUSAGE_SELF, &usage);
+#ifdef __APPLE__
+  return usage.ru_maxrss / 1024;
+#else
+  return usage.ru_maxrss;
+#endif
+}
+
+static void respond(Page &page, const Reply &reply) {
+  expect(!reply.problem(), "no call is turned down");
+  for (const Instruction &instruction : reply) {
+    if (instruction.kind != navhistory_Instruction_load) continue;
+    (void)page.response_arrived(Ticket{instruction.load.ticket});
+  }
+}
+
+static Frame embed(Page &page, Frame parent) {
+  auto [frame, reply] = page.frame_created(parent, "side", "/side");
+  respond(page, reply);
+  page.state_replaced(frame, "/side", state);
+  return frame;
+}
+
+// Each of these adds one entry.
+static void push_after_a_click(Page &page) {
+  page.frame_used(main_frame);
+  respond(page, page.state_pushed(main_frame, "/pushed", state));
+}
+
+static void push_a_hop(Page &page) { respond(page, page.state_pushed_unprompted(main_frame, "/hop", state)); }
+
+static void leave_a_page_with_frames(Page &page) {
+  embed(page, embed(page, main_frame));
+  static int count = 0;
+  respond(page, page.link_clicked(main_frame, "/" + std::to_string(count++)));
+}
+
+static void push_in_a_passing_frame(Page &page) {
+  Frame frame = embed(page, main_frame);
+  respond(page, page.state_pushed_unprompted(frame, "/hop", state));
+  respond(page, page.frame_removed(frame));
+}
+
+static double seconds_to_add(Page &page, int count, void (*add)(Page &)) {
+  double start = seconds();
+  for (int i = 0; i < count; i++) add(page);
+  return seconds() - start;
+}
+
+// The margins are for noise. Keeping even 8 bytes of each entry would take 4 MB.
+static void stays_small(const char *name, void (*add)(Page &)) {
+  Page page("/a");
+  page.set_limit(50);
+  respond(page, page.link_clicked(main_frame, "/b"));
+  seconds_to_add(page, 1000, add);
+  double early = seconds_to_add(page, 1000, add);
+  long early_kb = peak_kb();
+  seconds_to_add(page, 497000, add);
+  double late = seconds_to_add(page, 1000, add);
+  long growth_kb = peak_kb() - early_kb;
+  std::cout << name << ": " << early << " s for the second thousand, " << late << " s for the last, and "
+            << growth_kb << " KB more\n";
+  expect(page.length() == 50 && page.position() == 49, "the history is full");
+  expect(page.button_target(Page::Button::back).has_value(), "Back leads somewhere");
+  expect(late < 3 * early + 0.005, "it doesn't slow down");
+  expect(growth_kb < 1024, "memory doesn't grow");
+}
+
+static double seconds_when_full(int limit, void (*add)(Page &)) {
+  Page page("/a");
+  page.set_limit(limit);
+  respond(page, page.link_clicked(main_frame, "/b"));
+  seconds_to_add(page, limit, add);
+  return seconds_to_add(page, 50000, add);
+}
+
+static void is_as_fast_with_a_high_limit(const char *name, void (*add)(Page &)) {
+  double low = seconds_when_full(50, add), high = seconds_when_full(20000, add);
+  std::cout << name << ": " << low << " s with a limit of 50, and " << high << " s with 20,000\n";
+  expect(high < 5 * low + 0.2, "a drop doesn't visit the entries that stay");
+}
+
+int main() {
+  // These come first, since the peak never falls.
+  stays_small("pushes after clicks", push_after_a_click);
+  stays_small("hops", push_a_hop);
+  stays_small("pages with frames", leave_a_page_with_frames);
+  stays_small("hops in frames that come and go", push_in_a_passing_frame);
+
+  is_as_fast_with_a_high_limit("hops", push_a_hop);
+  is_as_fast_with_a_high_limit("pages with frames", leave_a_page_with_frames);
+}
