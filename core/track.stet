@@ -65,6 +65,8 @@ fn Track.index_at(self, entry: Size) -> Size {
   claim result < @spans.size and @spans[result].from <= entry
   claim every i in result + 1..@spans.size { entry < @spans[i].from }
 
+  // Most questions are about the last visit.
+  if entry >= @last_change() { return @spans.size - 1 }
   partition_point(@spans, span => span.from <= entry) - 1
 }
 
@@ -77,9 +79,7 @@ pub fn Track.at(self, entry: Size) -> read Visit {
 pub fn Track.is_same_visit(self, a: Size, b: Size) -> Bool {
   claim result == (@index_at(a) == @index_at(b))
 
-  // A page that's piling up entries is always in its last visit, and then no search is needed.
-  if max(a, b) >= @last_change() { return min(a, b) >= @last_change() }
-  @index_at(a) == @index_at(b)
+  @spans[@index_at(max(a, b))].from <= min(a, b)
 }
 
 // The last entry at which this frame navigated.
