@@ -12,7 +12,7 @@ import ./core/consent { Consent }
 import ./core/frames {
   Frames, below_has_gone, has_no_repeats, main_id, nesting_is_kept, stay_recorded, stays_within,
 }
-import ./core/history { EntryFrame, History }
+import ./core/history { EntryFrame, History, Limit }
 import ./core/instructions {
   ChangeAddress, Commit, FrameId, Instruction, Load, Question, RestoreScroll, Ticket, commits,
   loaded_frames, only_aborts,
@@ -53,9 +53,6 @@ pub type Handling =
 pub type Button = back | forward
 
 pub data NewFrame { frame: FrameId, instructions: List<Instruction> }
-
-// There's always room for the current entry, and one that Back or Forward is going to.
-type Limit = Int where it >= 2
 
 // One tab: its frames, their joint history, and the navigations that are under way.
 pub type Page {
@@ -140,6 +137,18 @@ export fn Page.entry(self, index: Int) -> List<EntryFrame> fails Problem {
 // Forward is going to. The rest are numbered from 0 again. Nothing loads, and no ticket ends.
 export fn Page.set_limit(edit self, limit: Int) fails Problem {
   claim fails == (limit < 2)
+  claim if succeeds {
+    @limit == limit and @length() == min((old self).length(), limit)
+  }
+
+  claim @history.has_dropped_in_order(old @history, (old self).heading())
+
+  // **No harm from a drop.**
+  claim identical(@frames, old @frames)
+    and identical(@requests, old @requests)
+    and identical(@used, old @used)
+  claim @history.has_only_dropped(old @history)
+  claim every id, _ in @frames.by_id { @current_visit(id) == (old self).current_visit(id) }
 
   if limit < 2 { fail :limit_too_low }
   @history.drop_down_to(limit, @heading())

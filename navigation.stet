@@ -492,8 +492,12 @@ fn Page.record(
   @history.add(@frames.at(frame).track, visit, leaves_hop: is_unprompted and not was_used)
   proof stay_recorded(@frames, before, @history, none)
   spec added = @history
-  if @limit is some(limit) { @history.drop_down_to(limit, @history.position) }
-  proof stay_recorded(@frames, added, @history, none)
+  if @limit is some(limit) {
+    @history.make_room(limit)
+    proof stay_recorded(@frames, added, @history, none)
+    prove @history.agrees_with(old @history, old @history.position)
+    prove @history.has_dropped_oldest(old @history)
+  }
 }
 
 // Changes a frame's current visit, and leaves the list of entries alone.

@@ -90,15 +90,16 @@ pub type Report =
   | responded(Ticket)
   | got_error_page(Ticket)
   | failed(Ticket)
+  | limited(Int)
 
 // **No trap.** Every Back or Forward leaves the page alone as it arrives. From then on, the Back
 // button only ever leads to entries before that one, and a press goes where it leads.
-pub fn back_keeps_going_back(take page: Page, reports: [Report]) -> Bool {
+pub fn back_keeps_going_back(take page: Page, reports: [Report]) -> ProofOnly<Bool> {
   proved require page.is_left_alone()
 
   claim result
 
-  landing = page.position()
+  spec landing = page.number_at(page.position())
   spec arrived = page
   for report in reports {
     invariant page.keeps_way_back(arrived)
@@ -106,8 +107,8 @@ pub fn back_keeps_going_back(take page: Page, reports: [Report]) -> Bool {
     tell(edit page, report) catch _ {}
   }
 
-  target = page.button_target(:back) else return true
-  target < landing
+  target = page.button_target(:back) else return proof_only(true)
+  proof_only(page.number_at(target) < landing)
 }
 
 fn tell(edit page: Page, report: Report) {
@@ -129,6 +130,7 @@ fn tell(edit page: Page, report: Report) {
     :responded(ticket) => _ = page.response_arrived(ticket)
     :got_error_page(ticket) => _ = page.error_page_arrived(ticket)
     :failed(ticket) => _ = page.load_failed(ticket)
+    :limited(limit) => page.set_limit(limit)
   }
 }
 

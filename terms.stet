@@ -40,11 +40,14 @@ pub spec fn Page.has_page_of(self, before: Page) -> Bool {
 
 spec fn Page.has_no_forward_entries(self) -> Bool { @history.end == @history.position + 1 }
 
-// Whether there's a new last entry after the one that was current, and the way back is as it was.
+// Whether there's a new last entry after the one that was current, and the way back is as it was,
+// less the entries that the limit leaves no room for.
 spec fn Page.has_added_entry(self, before: Page) -> Bool {
   @history.position == before.history.position + 1
     and @has_no_forward_entries()
     and @history.agrees_with(before.history, before.history.position)
+    and @length() == min(before.position() + 2, before.limit else before.position() + 2)
+    and @history.has_dropped_oldest(before.history)
 }
 
 // Whether a frame's current visit is now this one, and the history has no other change.
@@ -116,6 +119,13 @@ spec fn Page.reaches(self, delta: Int) -> Bool {
 spec fn Page.entry_after(self, delta: Int) -> Size {
   if not @reaches(delta) { return @heading() }
   @history.entries.at(@history.index_of(@heading()) + delta)
+}
+
+// The number that the library knows an entry by, which no drop changes.
+pub spec fn Page.number_at(self, index: Int) -> Int {
+  require 0 <= index < @length()
+
+  @history.entries.at(index)
 }
 
 spec fn Page.button_skips(self, index: Size) -> Bool {
@@ -463,18 +473,20 @@ spec fn tells_to_scroll(out: [Instruction], frame: FrameId, visit: Visit) -> Boo
 // ## Hops
 
 // Whether the hops behind the page are as they were. If this frame has added an entry, the one that
-// it left is a hop just if that was unprompted and the frame didn't count as used.
+// it left is a hop just if that was unprompted and the frame didn't count as used, and the nearest
+// one that isn't a hop hasn't been dropped.
 spec fn Page.has_marked_hops(self, before: Page, frame: FrameId, is_unprompted: Bool) -> Bool {
-  every entry: Size {
-    if entry < @history.position {
-      @history.is_hop(entry)
-        == if entry == before.history.position {
-          is_unprompted and not before.used.has(frame)
-        } else {
-          before.history.is_hop(entry)
-        }
+  left = before.history.position
+  leaves_hop = is_unprompted and not before.used.has(frame)
+  (@history.position == left
+      or @history.way_back() == if leaves_hop { before.history.way_back() } else { left })
+    and every entry: Size {
+      if entry < @history.position {
+        @history.is_hop(entry)
+          == (not @history.entries.has(entry)
+            or if entry == left { leaves_hop } else { before.history.is_hop(entry) })
+      }
     }
-  }
 }
 
 spec fn Page.has_no_new_use(self, before: Page) -> Bool {

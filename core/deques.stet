@@ -30,6 +30,9 @@ pub fn remove_range<T>(edit items: Deque<T>, from: Size, to: Size) -> ignorable 
 
   spec all = old items.items()
   claim identical(result, all[from..to]) and identical(items.items(), all[..from] + all[to..])
+  claim items.size == all.size - (to - from) and every i in 0..items.size {
+    identical(items[i], all[if i < from { i } else { i + (to - from) }])
+  }
 
   var front = List<T>()
   for done in 0..to {

@@ -81,6 +81,25 @@ pub fn Entries.remove_between(edit self, low: Size, high: Size) {
   }
 
   remove_range(edit @numbers, @count_before(low), @count_before(high))
+  prove every i in 0..@numbers.size {
+    every j in 0..i { @numbers[j] < @numbers[i] }
+  } by {
+    prove (old @numbers)[if j < from { j } else { j + (to - from) }]
+      < (old @numbers)[if i < from { i } else { i + (to - from) }]
+  }
+
+  prove every i in 0..(old self).size() {
+    if i < from {
+      @at(i) == (old self).at(i)
+    } else {
+      i < to or @at(i - (to - from)) == (old self).at(i)
+    }
+  }
 }
 
-pub fn Entries.shrink_to_fit(edit self) { @numbers.shrink_to_fit() }
+pub fn Entries.shrink_to_fit(edit self) {
+  claim @numbers.items() == old @numbers.items()
+  claim every entry: Size { @has(entry) == (old self).has(entry) }
+
+  @numbers.shrink_to_fit()
+}

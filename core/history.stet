@@ -5,7 +5,7 @@
 
 import ./address { Address }
 import ./deques { remove_range }
-import ./dropping { Landmarks, next_to_drop }
+import ./dropping { Landmarks, goes_before, next_to_drop }
 import ./entries { Entries }
 import ./stops { Stops }
 import ./track { DocumentId, Scroll, Track, Visit }
@@ -17,6 +17,10 @@ pub const main_track = TrackId(0)
 // Tells a frame from the others in the same document, and finds its track again when that document
 // is reloaded. It's bytes, since a page can give a frame a name that isn't valid Unicode.
 pub type Name = List<u8>
+
+// The most entries to keep. There's always room for the current one, and one that Back or Forward
+// is going to.
+pub type Limit = Int where it >= 2
 
 // What one frame shows in an entry.
 pub data EntryFrame {
@@ -35,7 +39,7 @@ pub type History {
   added_by: Deque<TrackId> = Deque.of([main_track]),
   stops: Stops = Stops.new(),
   last_id: Int = 0,
-  dropped_since_shrinking: Int = 0,
+  dropped_since_shrinking: Size = 0,
 }
   claim @entries.has(@position) and @position < @end
   claim @entries.last() == @end - 1 and @stops.last() == @end - 1
@@ -50,7 +54,7 @@ pub type History {
     }
   }
 
-  claim @tracks.has(main_track) and @last_id >= 0 and @dropped_since_shrinking >= 0
+  claim @tracks.has(main_track) and @last_id >= 0
   claim every id, _ in @tracks { Int(id) <= @last_id }
   claim every _, track in @tracks {
     every document: DocumentId {
@@ -122,7 +126,9 @@ pub spec fn History.has(self, id: TrackId) -> Bool { @tracks.has(id) }
 
 // Whether a track's current visit is in no earlier entry.
 pub spec fn History.has_just_begun(self, id: TrackId) -> Bool {
-  @position > 0 and @tracks.get(id) is some(track) and track.last_change() == @position
+  @position > 0 and @tracks.get(id) is some(track) and every entry: Size {
+    if entry < @position and @entries.has(entry) { not track.is_same_visit(@position, entry) }
+  }
 }
 
 // The track of the frame that has this name in a document.
@@ -154,7 +160,9 @@ pub spec fn History.keeps_frames(self, before: History, removed: TrackId?) -> Bo
 
 // Whether each track that's still kept is as it was in `before`, apart from `changed`.
 pub spec fn History.keeps_tracks(self, before: History, changed: TrackId?) -> Bool {
-  every id, track in @tracks { changed == id or before.tracks.get(id) == track }
+  every id, track in @tracks {
+    changed == id or identical(before.tracks.get(id), some(track))
+  }
 }
 
 pub spec fn History.has_entries_of(self, before: History) -> Bool {
@@ -166,7 +174,7 @@ pub spec fn History.extends(self, before: History) -> Bool {
   @has_entries_of(before)
     and @position == before.position
     and @keeps_frames(before, none)
-    and every id, track in before.tracks { @tracks.get(id) == track }
+    and every id, track in before.tracks { identical(@tracks.get(id), some(track)) }
 }
 
 // Whether the entries that are kept, up to `last`, are as they were in `before`. Each track that's
@@ -199,6 +207,31 @@ spec fn History.is_part_of(self, before: History, last: Size) -> Bool {
   }
 }
 
+// Whether no track has a new visit, and only the entries from `low` up to `high` can have changed.
+spec fn History.agrees_outside(self, before: History, low: Size, high: Size) -> Bool {
+  every id, track in @tracks {
+    before.tracks.has(id)
+      and (every document: DocumentId {
+        if track.shows(document) {
+          before.tracks[id].shows(document) and @has_frames_of(before, document)
+        }
+      })
+      and (every entry: Size {
+        if track.added(entry) { before.tracks[id].added(entry) }
+      })
+      and (every entry: Size {
+        if entry < low or high <= entry < @end { track.at(entry) == before.tracks[id].at(entry) }
+      })
+      and every a: Size {
+        every b: Size {
+          if (a < low or high <= a < @end) and (b < low or high <= b < @end) {
+            track.is_same_visit(a, b) == before.tracks[id].is_same_visit(a, b)
+          }
+        }
+      }
+  }
+}
+
 // Lists the frames of an entry, each followed by the frames inside it.
 pub fn History.entry(self, entry: Size) -> List<EntryFrame> {
   var frames = List<EntryFrame>()
@@ -221,6 +254,62 @@ pub fn History.entry(self, entry: Size) -> List<EntryFrame> {
 pub spec fn History.is_hop(self, entry: Size) -> Bool { @stops.is_hop(entry) }
 
 pub spec fn History.has_hops_of(self, before: History) -> Bool { identical(@stops, before.stops) }
+
+// The nearest entry before the current one that isn't a hop.
+pub fn History.way_back(self) -> Size? { @stops.before(@position) }
+
+// Whether the only change since `before` is that some entries have gone. The last is never a hop.
+pub spec fn History.has_only_dropped(self, before: History) -> Bool {
+  @position == before.position
+    and @end <= before.end
+    and @last_id == before.last_id
+    and @is_part_of(before, @end - 1)
+    and @keeps_frames(before, none)
+    and @shares_visits_like(before)
+    and every entry: Size {
+      @is_hop(entry) == (entry < @end - 1 and (before.is_hop(entry) or not @entries.has(entry)))
+    }
+}
+
+// Whether two entries that are kept share a visit just if they did in `before`.
+spec fn History.shares_visits_like(self, before: History) -> Bool {
+  every id, track in @tracks {
+    before.tracks.has(id) and every a: Size {
+      every b: Size {
+        if @entries.has(a) and @entries.has(b) {
+          track.is_same_visit(a, b) == before.tracks[id].is_same_visit(a, b)
+        }
+      }
+    }
+  }
+}
+
+// Whether no entry has gone since `before` while one stays that should have gone first.
+pub spec fn History.has_dropped_in_order(self, before: History, heading: Size) -> Bool {
+  every gone: Size {
+    every kept: Size {
+      if before.entries.has(gone) and not @entries.has(gone) and @entries.has(kept) {
+        goes_before(gone, kept, before.position, heading, before.way_back())
+      }
+    }
+  }
+}
+
+// Whether the entries that went to make room for a new one were the oldest, apart from the way
+// back.
+pub spec fn History.has_dropped_oldest(self, before: History) -> Bool {
+  opaque
+  every gone: Size {
+    every kept: Size {
+      if gone <= before.position
+          and before.entries.has(gone)
+          and not @entries.has(gone)
+          and @entries.has(kept) {
+        gone < kept or @way_back() == kept
+      }
+    }
+  }
+}
 
 // Whether two entries have the same frames, each with the same visit.
 pub spec fn History.are_alike(self, from: Size, other: Size) -> Bool {
@@ -396,7 +485,11 @@ pub fn History.add(edit self, id: TrackId, take visit: Visit, leaves_hop: Bool =
 
   // **No old future.**
   claim @position == old @position + 1 and @end == @position + 1
-  claim @current(id) == old visit
+  claim @current(id) == old visit and @length() == (old self).length() + 1
+  claim every entry: Size {
+    @entries.has(entry) == (entry == @position or (old @entries).has(entry))
+  }
+
   claim every other, track in @tracks {
     other == id or track.at(@position) == (old self).current(other)
   }
@@ -410,12 +503,14 @@ pub fn History.add(edit self, id: TrackId, take visit: Visit, leaves_hop: Bool =
 
   claim @keeps_frames(old self, none)
 
+  prove @tracks.has(id) and @tracks[id].last_change() <= @position
   @end += 1
   @position += 1
   @entries.push(@position)
   @added_by.push_back(id)
   @stops.add(@position, leaves_hop)
   @tracks[id].add(@position, visit)
+  prove every other, track in @tracks { other == id or not track.added(@position) }
 }
 
 // Changes a track's current visit, and leaves the list of entries alone.
@@ -448,7 +543,11 @@ pub fn History.set(edit self, id: TrackId, take visit: Visit) {
 pub fn History.remove_forward_entries(edit self) {
   claim @position == old @position and @end == @position + 1
   claim @agrees_with(old self, @position) and @keeps_frames(old self, none)
-  claim @last_id == old @last_id
+  claim @last_id == old @last_id and @length() == (old self).index_of(@position) + 1
+  claim every entry: Size {
+    @entries.has(entry) == (entry <= @position and (old @entries).has(entry))
+  }
+
   claim every entry: Size {
     @is_hop(entry) == (entry < @position and (old self).is_hop(entry))
   }
@@ -457,42 +556,58 @@ pub fn History.remove_forward_entries(edit self) {
     if (old self).is_unused(document) { @is_unused(document) }
   }
 
-  while @end > @position + 1 {
-    invariant @position == old @position and @last_id == old @last_id
-    invariant @is_part_of(old self, @position) and @keeps_frames(old self, none)
+  @remove_entries_after(@position)
+}
+
+fn History.remove_entries_after(edit self, last: Size) {
+  proved require @position <= last and @entries.has(last)
+
+  claim @has_only_dropped(old self) and @end == last + 1
+  claim @length() == (old self).index_of(last) + 1
+  claim every entry: Size {
+    @entries.has(entry) == (entry <= last and (old @entries).has(entry))
+  }
+
+  while @end > last + 1 {
+    invariant @has_only_dropped(old self) and last < @end
+    invariant @index_of(last) == (old self).index_of(last)
     invariant every entry: Size {
-      @is_hop(entry) == (entry < @end - 1 and (old self).is_hop(entry))
+      @entries.has(entry) == (entry < @end and (old @entries).has(entry))
     }
 
     spec before = self
     @remove_last_entry()
-
-    // The prover finds this by itself, but only by its longer search.
-    proof frames_stay_kept(old self, before, self)
+    proof drops_add_up(old self, before, self)
   }
+}
+
+proof fn drops_add_up(first: History, second: History, third: History) {
+  require second.has_only_dropped(first), third.has_only_dropped(second)
+
+  claim third.has_only_dropped(first)
+
+  frames_stay_kept(first, second, third)
 }
 
 proof fn frames_stay_kept(first: History, second: History, third: History) {
   require second.keeps_frames(first, none), third.keeps_frames(second, none)
-  require third.is_part_of(second, 0)
+  require every id, track in third.tracks {
+    second.tracks.has(id) and every document: DocumentId {
+      if track.shows(document) { second.tracks[id].shows(document) }
+    }
+  }
 
   claim third.keeps_frames(first, none)
 }
 
 fn History.remove_last_entry(edit self) {
-  proved require @end > @position + 1
+  proved require @end > @position + 1 and @length() > 1
 
-  claim @position == old @position and @length() == (old self).length() - 1
+  claim @has_only_dropped(old self) and @length() == (old self).length() - 1
   claim every index in 0..@length() { @entries.at(index) == (old @entries).at(index) }
   claim every entry: Size {
     @entries.has(entry) == (entry < old @end - 1 and (old @entries).has(entry))
   }
-
-  claim every entry: Size {
-    @is_hop(entry) == (entry < @end - 1 and (old self).is_hop(entry))
-  }
-
-  claim @is_part_of(old self, @end - 1) and @keeps_frames(old self, none)
 
   last = @length() - 1
   previous = @entries.at(last - 1)
@@ -505,18 +620,47 @@ fn History.remove_last_entry(edit self) {
 
 // Drops entries until there are at most `limit`, but not the current one, or the one that the page
 // is `heading` for.
-pub fn History.drop_down_to(edit self, limit: Int, heading: Size) {
-  proved require limit >= 2 and @entries.has(heading)
+pub fn History.drop_down_to(edit self, limit: Limit, heading: Size) {
+  proved require @entries.has(heading)
+
+  claim @length() == min((old self).length(), limit) and @entries.has(heading)
+  claim @has_only_dropped(old self) and @has_dropped_in_order(old self, heading)
+  claim if (old self).length() <= limit { identical(self, old self) }
 
   while @length() > limit {
+    invariant min((old self).length(), limit) <= @length() <= (old self).length()
+      and @entries.has(heading)
+    invariant @has_only_dropped(old self) and @has_dropped_in_order(old self, heading)
+    invariant if (old self).length() <= limit { identical(self, old self) }
+
     marks = Landmarks {
       current: @index_of(@position),
       heading: @index_of(heading),
-      way_back: @stops.before(@position).map(stop => @index_of(stop)),
+      way_back: @way_back().map(stop => @index_of(stop)),
     }
 
     (from, to) = next_to_drop(@length(), @length() - limit, marks)
+    spec before = self
     @drop(from, to)
+    proof drops_add_up(old self, before, self)
+  }
+}
+
+// Like `drop_down_to`, just after an entry has been added.
+pub fn History.make_room(edit self, limit: Limit) {
+  proved require @end == @position + 1
+
+  claim @length() == min((old self).length(), limit) and @end == old @end
+  claim @has_only_dropped(old self) and @has_dropped_oldest(old self)
+
+  // **No trap.**
+  claim @way_back() == (old self).way_back()
+
+  @drop_down_to(limit, @position)
+  prove if (old self).way_back() is some(stop) { @entries.has(stop) } by {
+    prove if (old self).length() > limit {
+      @entries.has(@entries.at(0)) and @entries.at(0) < @position
+    }
   }
 }
 
@@ -524,11 +668,14 @@ pub fn History.drop_down_to(edit self, limit: Int, heading: Size) {
 fn History.drop(edit self, from: Size, to: Size) {
   proved require from < to <= @length() and not from <= @index_of(@position) < to
 
-  claim @position == old @position and @length() == (old self).length() - (to - from)
-  claim @is_part_of(old self, @end - 1) and @keeps_frames(old self, none)
+  claim @length() == (old self).length() - (to - from) and @has_only_dropped(old self)
+  claim every entry: Size {
+    @entries.has(entry)
+      == ((old @entries).has(entry) and not from <= (old self).index_of(entry) < to)
+  }
 
   if to == @length() {
-    while @length() > from { @remove_last_entry() }
+    @remove_entries_after(@entries.at(from - 1))
   } else {
     low = if from == 0 { 0 } else { @entries.at(from - 1) + 1 }
     high = @entries.at(to)
@@ -540,10 +687,12 @@ fn History.drop(edit self, from: Size, to: Size) {
   }
 
   // Shrinking visits all that's left, so it waits until as much has been dropped.
-  if to - from < @length() + @tracks.size - @dropped_since_shrinking {
+  if to - from < max(@length(), @tracks.size) - @dropped_since_shrinking {
     @dropped_since_shrinking += to - from
   } else {
+    spec dropped = self
     @shrink_to_fit()
+    proof drops_add_up(old self, dropped, self)
   }
 }
 
@@ -564,22 +713,60 @@ fn History.changed_between(self, from: Size, to: Size) -> List<TrackId> {
 fn History.forget_visits(edit self, ids: [TrackId], low: Size, high: Size) {
   proved require 0 < low or high < @end
 
-  for id in ids {
-    edit track = @tracks.get(id) else continue
-    unused = if high < @end { track.cut_between(low, high) } else { track.cut_after(low - 1) }
-    @forget_documents(unused)
+  claim @agrees_outside(old self, low, high) and @keeps_frames(old self, none)
+  claim if high >= @end {
+    every id, track in @tracks { not ids.has(id) or track.last_change() < low }
   }
+
+  for done, id in ids {
+    invariant @agrees_outside(old self, low, high) and @keeps_frames(old self, none)
+    invariant if high >= @end {
+      every other, track in @tracks { not ids[..done].has(other) or track.last_change() < low }
+    }
+
+    spec before = self
+    @forget_visits_of(id, low, high)
+    proof frames_stay_kept(old self, before, self)
+  }
+}
+
+fn History.forget_visits_of(edit self, id: TrackId, low: Size, high: Size) {
+  proved require 0 < low or high < @end
+
+  claim @agrees_outside(old self, low, high) and @keeps_frames(old self, none)
+  claim @keeps_tracks(old self, id)
+  claim if high >= @end and @tracks.get(id) is some(track) { track.last_change() < low }
+
+  edit track = @tracks.get(id) else return
+  unused = if high < @end { track.cut_between(low, high) } else { track.cut_after(low - 1) }
+  @forget_documents(unused)
 }
 
 // Frees the room that dropped entries have left in the lists and maps.
 fn History.shrink_to_fit(edit self) {
+  claim @has_only_dropped(old self) and @length() == (old self).length() and @end == old @end
+  claim every entry: Size { @entries.has(entry) == (old @entries).has(entry) }
+
   @entries.shrink_to_fit()
   @stops.shrink_to_fit()
   @added_by.shrink_to_fit()
   @embedded.shrink_to_fit()
-  @tracks.shrink_to_fit()
-  for _, edit track in @tracks { track.shrink_to_fit() }
+  shrink_each(edit @tracks)
   @dropped_since_shrinking = 0
+}
+
+fn shrink_each(edit tracks: Map<TrackId, Track>) {
+  claim every id: TrackId { tracks.has(id) == (old tracks).has(id) }
+  claim every id, track in tracks { track.is_like((old tracks)[id]) }
+
+  for id in tracks.keys() {
+    invariant every other: TrackId { tracks.has(other) == (old tracks).has(other) }
+    invariant every other, track in tracks { track.is_like((old tracks)[other]) }
+
+    tracks[id].shrink_to_fit()
+  }
+
+  tracks.shrink_to_fit()
 }
 
 // Returns the track of the frame that has this name in a document. If the history doesn't know that

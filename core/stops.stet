@@ -16,6 +16,11 @@ pub spec fn Stops.is_hop(self, entry: Size) -> Bool { entry < @last() and not @e
 
 // The nearest entry before this one that isn't a hop.
 pub fn Stops.before(self, entry: Size) -> Size? {
+  claim if result is some(stop) { stop < entry and @entries.has(stop) }
+  claim every other: Size {
+    not ((result else -1) < other < entry and @entries.has(other))
+  }
+
   count = @entries.count_before(entry)
   if count == 0 { none } else { @entries.at(count - 1) }
 }

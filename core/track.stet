@@ -70,6 +70,14 @@ fn Track.index_at(self, entry: Size) -> Size {
   partition_point(@spans, span => span.from <= entry) - 1
 }
 
+// The visit that an entry falls in is the last to begin at or before it.
+proof fn falls_in(track: Track, entry: Size, index: Int) {
+  require 0 <= index < track.spans.size and track.spans[index].from <= entry
+  require index + 1 == track.spans.size or entry < track.spans[index + 1].from
+
+  claim track.index_at(entry) == index and track.at(entry) == track.spans[index].visit
+}
+
 pub fn Track.at(self, entry: Size) -> read Visit {
   claim @shows(result.document)
 
@@ -85,6 +93,9 @@ pub fn Track.is_same_visit(self, a: Size, b: Size) -> Bool {
 // The last entry at which this frame navigated.
 pub fn Track.last_change(self) -> Size {
   claim result == 0 or @added(result)
+  claim every entry: Size {
+    if @added(entry) { entry <= result }
+  }
 
   @spans[@spans.size - 1].from
 }
@@ -111,6 +122,10 @@ pub fn Track.set(edit self, entry: Size, take visit: Visit) {
   }
 
   @spans[index].visit = visit
+  prove @spans.items() == (old @spans.items()).with_item_at(index, @spans[index])
+  prove every other: Size { @index_at(other) == (old self).index_at(other) } by {
+    falls_in(self, other, (old self).index_at(other))
+  }
 }
 
 // Begins a visit at `entry`.
@@ -129,6 +144,11 @@ pub fn Track.add(edit self, entry: Size, take visit: Visit) {
 
   @counts.get_or_insert(visit.document, 0) += 1
   @spans.push_back(Span { from: entry, visit })
+  prove every earlier: Size {
+    if earlier < entry { @at(earlier) == (old self).at(earlier) }
+  } by {
+    falls_in(self, earlier, (old self).index_at(earlier))
+  }
 }
 
 // Removes the visits that begin after `entry`, and returns the documents that now have none. One
@@ -140,6 +160,12 @@ pub fn Track.cut_after(edit self, entry: Size) -> List<DocumentId> {
   }
 
   claim every any_entry: Size { @at(any_entry) == (old self).at(min(any_entry, entry)) }
+  claim every a: Size {
+    every b: Size {
+      max(a, b) > entry or @is_same_visit(a, b) == (old self).is_same_visit(a, b)
+    }
+  }
+
   claim every document: DocumentId {
     if @shows(document) { (old self).shows(document) }
   }
@@ -158,6 +184,10 @@ pub fn Track.cut_after(edit self, entry: Size) -> List<DocumentId> {
     documents.push(document)
   }
 
+  prove every other: Size { @index_at(other) == (old self).index_at(min(other, entry)) } by {
+    falls_in(self, other, (old self).index_at(min(other, entry)))
+  }
+
   documents.filter(document => not @has_document(document))
 }
 
@@ -169,6 +199,12 @@ pub fn Track.cut_between(edit self, low: Size, high: Size) -> List<DocumentId> {
   }
 
   claim every entry: Size { low <= entry < high or @at(entry) == (old self).at(entry) }
+  claim every a: Size {
+    every b: Size {
+      low <= a < high or low <= b < high or @is_same_visit(a, b) == (old self).is_same_visit(a, b)
+    }
+  }
+
   claim every document: DocumentId {
     if @shows(document) { (old self).shows(document) }
   }
@@ -181,6 +217,12 @@ pub fn Track.cut_between(edit self, low: Size, high: Size) -> List<DocumentId> {
 
   removed = remove_range(edit @spans, from, to)
   @spans[0].from = 0
+  prove @spans.size == old @spans.size - (to - from)
+  prove every i in 0..@spans.size {
+    was = (old @spans)[if i < from { i } else { i + (to - from) }]
+    @spans[i].visit == was.visit and @spans[i].from == if i == 0 { 0 } else { was.from }
+  }
+
   for done, span in removed {
     invariant every document: DocumentId {
       (@counts.get(document) else 0)
@@ -191,12 +233,43 @@ pub fn Track.cut_between(edit self, low: Size, high: Size) -> List<DocumentId> {
     release(edit @counts, span.visit.document)
   }
 
+  prove every entry: Size {
+    if entry < low { @index_at(entry) == (old self).index_at(entry) < from }
+  } by {
+    falls_in(self, entry, (old self).index_at(entry))
+  }
+
+  prove every entry: Size {
+    if entry >= high {
+      @index_at(entry) == (old self).index_at(entry) - (to - from) >= from
+    }
+  } by {
+    falls_in(self, entry, (old self).index_at(entry) - (to - from))
+  }
+
   removed.map(span => span.visit.document).filter(document => not @has_document(document))
 }
 
+// Whether two tracks have the same visits, however much room they have for more.
+pub spec fn Track.is_like(self, other: Track) -> Bool {
+  @last_change() == other.last_change()
+    and (every entry: Size {
+      @at(entry) == other.at(entry) and @added(entry) == other.added(entry)
+    })
+    and (every a: Size {
+      every b: Size { @is_same_visit(a, b) == other.is_same_visit(a, b) }
+    })
+    and every document: DocumentId { @shows(document) == other.shows(document) }
+}
+
 pub fn Track.shrink_to_fit(edit self) {
+  claim @is_like(old self)
+
   @spans.shrink_to_fit()
   @counts.shrink_to_fit()
+  prove every entry: Size { @index_at(entry) == (old self).index_at(entry) } by {
+    falls_in(self, entry, (old self).index_at(entry))
+  }
 }
 
 pub fn Track.has_document(self, document: DocumentId) -> Bool {
