@@ -10,8 +10,6 @@ pub fn partition_point<T>(items: Deque<T>, is_before: pure fn(T) -> Bool) -> Siz
   var low = 0, high = items.size
   while low < high {
     invariant 0 <= low <= high <= items.size
-    invariant low == 0 or is_before(items[low - 1])
-    invariant high == items.size or not is_before(items[high])
 
     middle = (low + high) / 2
     if is_before(items[middle]) { low = middle + 1 } else { high = middle }

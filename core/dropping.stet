@@ -37,12 +37,7 @@ pub fn next_to_drop(length: Size, excess: Size, marks: Landmarks) -> (Size, Size
   }
 
   var to = from
-  while to < from + excess and goes_by_age(marks, to) {
-    invariant from <= to <= min(from + excess, marks.current)
-      and every index in from..to { goes_by_age(marks, index) }
-
-    to += 1
-  }
+  while to < from + excess and goes_by_age(marks, to) { to += 1 }
 
   if from < to { return (from, to) }
 

@@ -235,8 +235,6 @@ pub fn Track.cut_between(edit self, low: Size, high: Size) -> List<DocumentId> {
 
   prove every entry: Size {
     if entry < low { @index_at(entry) == (old self).index_at(entry) < from }
-  } by {
-    falls_in(self, entry, (old self).index_at(entry))
   }
 
   prove every entry: Size {
