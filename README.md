@@ -80,6 +80,27 @@ The engine has to:
 
 [NOTES.md](NOTES.md) says who wins each kind of race, and where this differs from today's browsers.
 
+## Limiting the history
+
+A page keeps every entry until the engine calls `page.set_limit(50)`, which it can do again at any time,
+as when memory runs short. A limit below 2 is turned down with `limit_too_low`. The call returns no
+instructions, and whatever is under way goes on.
+
+Entries are dropped as soon as a lower limit is set, and as a new entry is added, once the forward ones
+have gone. Just enough go for the rest to fit, in this order:
+
+1. The entries before the current one, oldest first. But the nearest of them that isn't a hop goes
+   last, so that a page can't gray out Back by filling the history with hops.
+2. The forward entries, furthest first.
+
+The current entry is never dropped, and nor is one that Back or Forward is on its way to. Those that
+remain keep their order and are numbered from 0 again, so ask afresh for `length`, `position`, `entry`
+and `button_target`. Raising the limit brings nothing back.
+
+What the dropped entries held goes back to `malloc` at once. A frame's visit counts as lasting until
+its next one, even through entries that don't hold the frame. So if entries go from the middle, a
+frame's first and last visits can stay until the entries around them go too.
+
 ## What's proved
 
 These hold for every call that returns, after any earlier reports. Most are claims about one call, in
@@ -118,7 +139,7 @@ Back button across several.
   scroll position that the history has, unless its response is from another address. A frame that's
   created again loads what the history has for it. A scroll or a `replaceState` changes just the
   current visit, creating a frame takes nothing from the history, and a new entry leaves the earlier
-  ones as they were, with all their frames.
+  ones that fit the limit as they were, with all their frames.
 - **No stuck error page.** The one function that sends `change_address` is never called for an error
   page. Back or Forward to another visit of its frame loads, and so does a fragment link. A scroll, a
   created frame, a `pushState` or a `replaceState` from it is turned down. It gives its visit no scroll
@@ -129,13 +150,20 @@ Back button across several.
   their Back or Forward arrive. No unprompted navigation is ever under way in or above a frame that has
   one of theirs. A navigation keeps its owner through its questions and redirects.
 - **No trap.** Once Back or Forward has arrived at an entry, the Back button leads only to earlier ones,
-  after any number of unprompted reports, presses of Back, answers and reports on tickets. A new entry
-  makes the one before it a hop just if it's unprompted and its frame didn't count as used, and leaves
-  the earlier hops as they were. A use is of one frame, and ends when that adds an entry or commits, or
-  Back or Forward arrives.
+  after any number of unprompted reports, presses of Back, answers, reports on tickets and changes of
+  limit. A new entry makes the one before it a hop just if it's unprompted and its frame didn't count as
+  used, and leaves the earlier hops that fit as they were. It never pushes out the nearest earlier entry
+  that isn't a hop. A use is of one frame, and ends when that adds an entry or commits, or Back or
+  Forward arrives.
 - **No misleading button.** `button_target` changes nothing, and names the nearest entry in its
   direction that's neither a hop nor the same as the one it counts from, or none if there isn't one. A
   press is turned down just if it's none, and otherwise sets out for that entry as `go` would.
+- **No long history.** The history never has more entries than its limit, which only `set_limit`
+  changes. That call and a new entry each drop just enough, in the order above, and never the current
+  entry or one that Back or Forward is going to.
+- **No harm from a drop.** `set_limit` changes no frame on screen and no ticket. After it or a new
+  entry, each older entry that remains has the same frames, with the same addresses, states and scroll
+  positions.
 - **No half-done call.** A call that's turned down changes nothing, and each call is turned down
   exactly when one of the problems that `navhistory.h` lists applies to it.
 - **No failed lookup.** Every frame, ticket, entry and stored visit that the library looks up exists,
@@ -156,23 +184,29 @@ Back button across several.
   whatever other reports come between.
 - What counts as a fragment link, or as the same address apart from its fragment, and which problem a
   call that's turned down returns.
-- That old entries are freed, and that every call returns.
+- **No leak:** that removed and dropped entries are freed. Also that every call returns.
 
 Apart from the freeing, these and the rules above are compared with a plain model, over random
 sessions with late and repeated reports, and reports about frames that have gone. Each reply has to
 have the model's order for a frame and those above it. Frames that are side by side, and aborts in a
 row, may come in any order. Those sessions also check, without the model, that no work is lost, no
 error page is moved, no page aborts a ticket of the user's, and Back keeps landing on earlier entries.
-The freeing is checked on random histories, and the C++ wrapper is tested under AddressSanitizer.
+The freeing is checked on random histories and by measuring memory, and the C++ wrapper is tested under
+AddressSanitizer.
 
 Checked at run time: that memory doesn't run out, and that those counters don't overflow, which would
 take at least 2^56 calls. Either would abort the process.
 
-`hosts/cpp/large.cpp` builds a million entries in 1,000 frames in about 4 s and 170 MB, nests frames
+`hosts/cpp/large.cpp` builds a million entries in 1,000 frames in about 3 s and 180 MB, nests frames
 100,000 deep, and asks about them all. `growth.cpp` checks that reports take no longer after a long
 history than after a short one. Most reports do scan the loads that are under way, and a removal
 scans the other frames of its document, so a session in which 10,000 frames load at once takes about
 1.6 s. A scroll copies its visit's state, which takes about 1 ms for 10 MB.
+
+`limit.cpp` pushes 500,000 entries with 2 KB of state each under a limit of 50. Each takes about 0.5 µs
+from first to last, and memory doesn't grow. It checks the same of hops and of pages with frames, and that
+a limit of 20,000 is about as fast. Lowering the limit from 500,000 such entries to 50 takes about 0.2 s,
+and leaves 120 KB of their 1.1 GB.
 
 Asking where Back leads takes about 25 ns, and the same after 100,000 hops as after 100, which
 `growth.cpp` checks too. If the two entries have the same main visit, it looks through their frames for
