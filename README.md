@@ -197,7 +197,7 @@ AddressSanitizer.
 Checked at run time: that memory doesn't run out, and that those counters don't overflow, which would
 take at least 2^56 calls. Either would abort the process.
 
-`hosts/cpp/large.cpp` builds a million entries in 1,000 frames in about 3 s and 180 MB, nests frames
+`hosts/cpp/large.cpp` builds a million entries in 1,000 frames in about 3 s and 240 MB, nests frames
 100,000 deep, and asks about them all. `growth.cpp` checks that reports take no longer after a long
 history than after a short one. Most reports do scan the loads that are under way, and a removal
 scans the other frames of its document, so a session in which 10,000 frames load at once takes about
