@@ -257,6 +257,10 @@ export fn Page.frame_removed(edit self, frame: FrameId) -> List<Instruction> fai
   prove @keeps_way_back(old self)
   prove if (old self).is_left_alone() and destination is some(entry) { entry <= @history.position }
   if destination is some(entry) { @advance_traversal(entry, edit out) }
+
+  // The prover finds this by itself, but only by its longer search.
+  proof if destination is some(entry) { needs_the_same_loads(old self, rest, entry) }
+
   prove if (old self).is_left_alone() { @keeps_way_back(rest) }
   prove @keeps_way_back(old self)
   prove not @frames.has(frame)

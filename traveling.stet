@@ -289,7 +289,11 @@ fn Page.move_to(edit self, entry: Size, leaving: [FrameId], edit out: List<Instr
       traversal.below_is_not_reached(before.history, before.frames, @frames, id, frame, entry)
     }
 
+    spec earlier = self
     @end_inner_frames(frame, edit out)
+
+    // The prover finds this by itself, but only by its longer search.
+    proof remains_add_up(before, earlier, self)
   }
 
   prove every id, _ in @frames.by_id {

@@ -253,3 +253,21 @@ proof fn is_alone_unless_users(page: Page, ticket: Ticket) {
     below_has_gone(page.frames, page.frames, other.frame, load.frame)
   }
 }
+
+proof fn remains_add_up(first: Page, second: Page, third: Page) {
+  require second.has_remains_of(first), third.has_remains_of(second)
+
+  claim third.has_remains_of(first)
+}
+
+// A frame that remains needs a load just if it did before.
+proof fn needs_the_same_loads(before: Page, rest: Page, entry: Size) {
+  require rest.frames.is_part_of(before.frames), rest.frames.keeps_documents(before.frames, none)
+  require rest.history.keeps_tracks(before.history, none)
+  require rest.history.position == before.history.position
+
+  claim every id, _ in rest.frames.by_id {
+    traversal.needs_load(rest.history, rest.frames, id, entry)
+      == traversal.needs_load(before.history, before.frames, id, entry)
+  }
+}

@@ -89,6 +89,13 @@ proof fn stays_recorded(
 
   if frames.by_id[id].parent is some(parent) {
     stays_recorded(frames, before, after, removed, parent)
+
+    // The prover finds these by itself, but only by its longer search.
+    holder = frames.by_id[parent].track
+    prove after.has(holder) and before.has(holder)
+    document = after.current(holder).document
+    prove before.child(document, frames.by_id[id].name) == frames.by_id[id].track
+    prove after.child(document, frames.by_id[id].name) == frames.by_id[id].track
   }
 }
 
