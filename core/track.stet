@@ -237,6 +237,7 @@ pub fn Track.cut_between(edit self, low: Size, high: Size) -> List<DocumentId> {
     if entry < low { @index_at(entry) == (old self).index_at(entry) < from }
   }
 
+  // Each later entry falls in the same visit as before, which has moved down the list.
   prove every entry: Size {
     if entry >= high {
       @index_at(entry) == (old self).index_at(entry) - (to - from) >= from
