@@ -103,72 +103,78 @@ frame's first and last visits can stay until the entries around them go too.
 
 ## What's proved
 
-These hold for every call that returns, after any earlier reports. Most are claims about one call, in
-navhistory.stet, where `response_arrived` and `error_page_arrived` share those of `receive`, and each
-`_unprompted` call shares a function with its plain one. proved.stet follows a link, a question or the
-Back button across several.
+These hold for every call that returns, after any earlier reports. A *visit* is a frame's stay at one
+address, with its state and scroll position, and several entries can share one. A frame is *empty* until
+its *first load* commits. A *late question* is an `ask_before_leaving` that comes while a response is held.
 
-- **No stale page.** A link, a `script_navigated` or a reload ends its frame's earlier ticket, and
-  Back or Forward ends every ticket but frames' first loads. A frame's tickets also end when it or a
-  frame above it is removed, or a frame above it commits. An answer, a redirect or a failure ends the
-  ticket that was waiting for it. A ticket that has ended never counts again: a report on it changes
-  nothing, and no reply commits it. A commit has the address that its ticket fetched, apart from the
-  fragment.
-- **No needless reload.** Back or Forward starts loads only in frames whose documents differ between
-  the two entries, and in empty ones whose addresses do, whether at once, or after its question, a
-  response or a frame's removal. A redirect loads only its own frame. An error page differs from the
-  documents of all its frame's other visits.
+- **No stale page.** A ticket that has ended never counts again: a report on it changes nothing, and no
+  reply commits it. A commit has the address that its ticket fetched, apart from the fragment.
+  - A link, a `script_navigated` or a reload ends its frame's earlier ticket. Back or Forward ends every
+    ticket but first loads.
+  - A frame's tickets end when it or a frame above it is removed, or a frame above it commits.
+  - An answer, a redirect or a failure ends the ticket that was waiting for it.
+- **No needless reload.** Back or Forward loads only the frames whose documents differ between the two
+  entries, and the empty ones whose addresses do. A redirect loads only its own frame.
 - **No old future.** No forward entry is left once a link or a script commits a new document in place
-  of another, jumps to a fragment or calls `pushState`, and no frame keeps a visit from beyond the
-  last entry. That's so after a question and any number of redirects.
-- **No lost place.** The history is exactly as it was after a refusal, a failed load or a redirect,
-  after the start of a navigation that has to load or ask, after a response that gets a question, and
-  after one frame's response to Back or Forward while another's is still loading.
-- **No lost work.** No commit takes a document that wants to be asked, at any depth, unless that
-  navigation had a yes about that document, or a yes to its late question. A link, a script, a
-  reload, Back or Forward first asks exactly the documents that it would then leave and that want to
-  be asked, and loads nothing. A response that's ready to commit asks about exactly those that still
-  lack a yes. No answer or redirect opens another question, and a navigation opens none after a late
-  yes. A no changes no document. It ends its own navigation and each one that would take a document
-  that was asked about, and no other. A late question ends when its navigation does. A document's
-  wish lasts until it's withdrawn or the document goes.
+  of another, jumps to a fragment or calls `pushState`. That's so after a question and any number of
+  redirects.
+- **No lost place.** A refusal, a failed load or a redirect leaves the history exactly as it was. So
+  does starting a navigation that has to load or ask, and so does a response that has to wait for a
+  question or for another frame's response.
+- **No lost work.** No commit takes a document that wants to be asked, at any depth, unless the user
+  said yes to that navigation. A first yes covers just the documents that were asked about. A yes to a
+  late question covers all that the navigation takes, even documents that the question didn't name.
+  - A link, a script, a reload, Back or Forward first asks exactly the documents that it would leave and
+    that want to be asked, and loads nothing. A late question asks exactly those that still lack a yes.
+  - No answer or redirect opens another question, and a navigation opens none after a late yes. A late
+    question ends when its navigation does.
+  - A no changes no document. It ends its own navigation and each one that would take a document that
+    was asked about, and no other.
+  - A document's wish to be asked lasts until it's withdrawn or the document goes.
 - **Back means back.** Back or Forward loads the entry's address in every frame whose document
-  differs, and every empty one whose address does, unless a document above it differs too. Once those
-  that show a document have their responses, and any late question has a yes, the page is at that
-  entry. Each of them, and each frame that moves within its document, is told the address, state and
-  scroll position that the history has, unless its response is from another address. A frame that's
-  created again loads what the history has for it. A scroll or a `replaceState` changes just the
-  current visit, creating a frame takes nothing from the history, and a new entry leaves the earlier
-  ones that fit the limit as they were, with all their frames.
-- **No stuck error page.** The one function that sends `change_address` is never called for an error
-  page. Back or Forward to another visit of its frame loads, and so does a fragment link. A scroll, a
-  created frame, a `pushState` or a `replaceState` from it is turned down. It gives its visit no scroll
-  position.
-- **No overruling.** The user's tickets stay open and unchanged through every unprompted report, a
-  created frame, a scroll, a `replaceState`, a wish to be asked, and every report on a ticket that isn't
-  theirs, apart from their own no. A removal ends only those in or below the removed frame, or lets
-  their Back or Forward arrive. No unprompted navigation is ever under way in or above a frame that has
-  one of theirs. A navigation keeps its owner through its questions and redirects.
-- **No trap.** Once Back or Forward has arrived at an entry, the Back button leads only to earlier ones,
-  after any number of unprompted reports, presses of Back, answers, reports on tickets and changes of
-  limit. A new entry makes the one before it a hop just if it's unprompted and its frame didn't count as
-  used, and leaves the earlier hops that fit as they were. It never pushes out the nearest earlier entry
-  that isn't a hop. A use is of one frame, and ends when that adds an entry or commits, or Back or
-  Forward arrives.
-- **No misleading button.** `button_target` changes nothing, and names the nearest entry in its
+  differs, and every empty one whose address does, unless a document above it differs too.
+  - The page is at that entry once those frames have their responses, and any late question has a yes.
+    It doesn't wait for the empty ones.
+  - Each frame that commits then, or moves within its document, is told the address, state and scroll
+    position that the history has, unless it was redirected elsewhere. A frame that's created again
+    loads what the history has for it.
+  - A scroll or a `replaceState` changes just the current visit, and creating a frame takes nothing from
+    the history.
+- **No stuck error page.** An error page is never given another address in place of a load. So Back or
+  Forward to another visit of its frame loads, and so does a fragment link. A scroll, a created frame, a
+  `pushState` or a `replaceState` from it is turned down, and it gives its visit no scroll position.
+- **No overruling.** Nothing that a page does unprompted ends a navigation of the user's, short of
+  removing its frame or one above it. A first load never counts as the user's, whoever began it.
+  - No report on another navigation's ticket ends it either, apart from the user's own no.
+  - No unprompted navigation is ever under way in or above a frame that has one of the user's.
+  - A navigation keeps its owner through its questions and redirects.
+- **No trap.** Once Back or Forward has arrived at an entry, the Back button never leads to that entry
+  or a later one. That's so after any number of unprompted reports, presses of Back, answers, reports on
+  tickets and changes of limit.
+  - It isn't proved that Back still leads anywhere. A new entry never pushes out the nearest earlier
+    entry that isn't a hop, but Back skips that one if it's the same as the current one. So under a
+    limit, a page can still gray out Back, which is a bug in [REVIEWS.md](REVIEWS.md).
+  - A new entry makes the one before it a hop just if it's unprompted and its frame didn't count as
+    used. The earlier hops that stay are still hops.
+  - A frame stops counting as used when it adds an entry or commits, or Back or Forward arrives. Using
+    one frame doesn't count for another.
+- **No misleading button.** `button_target` changes nothing. It names the nearest entry in its
   direction that's neither a hop nor the same as the one it counts from, or none if there isn't one. A
-  press is turned down just if it's none, and otherwise sets out for that entry as `go` would.
+  press sets out for that entry, and is turned down just if there's none.
 - **No long history.** The history never has more entries than its limit, which only `set_limit`
   changes. That call and a new entry each drop just enough, in the order above, and never the current
-  entry or one that Back or Forward is going to.
+  entry or one that Back or Forward is going to. This limits the number of entries, and not memory.
 - **No harm from a drop.** `set_limit` changes no frame on screen and no ticket. After it or a new
   entry, each older entry that remains has the same frames, with the same addresses, states and scroll
   positions.
 - **No half-done call.** A call that's turned down changes nothing, and each call is turned down
   exactly when one of the problems that `navhistory.h` lists applies to it.
-- **No failed lookup.** Every frame, ticket, entry and stored visit that the library looks up exists,
-  so freeing old entries never takes what a live frame needs. No index is out of range, and no
-  arithmetic overflows, apart from five counters that go up by one.
+- **No failed lookup.** Every frame, ticket, entry and visit that the library looks up exists, so
+  freeing old entries never takes what a live frame needs. No index is out of range, and no arithmetic
+  overflows, apart from counters that go up by one.
+
+The claims about one call are in navhistory.stet, and those that follow a link, a question or the Back
+button across several calls are in proved.stet.
 
 ## What's only tested
 
@@ -184,7 +190,12 @@ Back button across several.
   whatever other reports come between.
 - What counts as a fragment link, or as the same address apart from its fragment, and which problem a
   call that's turned down returns.
-- **No leak:** that removed and dropped entries are freed. Also that every call returns.
+- That the calls which share a function hand it their arguments unchanged, and do nothing more. Most of
+  their claims are on that function. They're each `_unprompted` call and its plain one, `button_pressed`
+  and `go`, and `response_arrived` and `error_page_arrived`.
+- That every call returns.
+- **No leak:** that removed and dropped entries are freed. A page that navigates deeply nested frames can
+  still make memory grow under a limit, which is a bug in [REVIEWS.md](REVIEWS.md).
 
 Apart from the freeing, these and the rules above are compared with a plain model, over random
 sessions with late and repeated reports, and reports about frames that have gone. Each reply has to
