@@ -70,3 +70,71 @@ The documents name or imply each of these. I tried them, and each could hurt a u
   before every third (6 s, against 0.1 s under a limit of 50).
 - Empty and null strings, NUL and invalid UTF-8, the least and greatest 64-bit numbers as a step, index,
   limit, frame, ticket and scroll position, four pages on four threads, and the demo.
+
+## 2027-01-07, at 062516a
+
+A second look, from C++, at what the review above left out: frames that a page makes and removes as it
+goes, loads that keep failing, and the library as a guest in an engine. The code hasn't changed, so the
+two bugs above are still open. Cases begin as they do above, and have no limit.
+
+### Bugs
+
+**3. Returning to an entry can load another entry's frame, if the page swaps its frame as it pushes.**
+A single-page video site does that for each video.
+- Input: /a holds `player`, at /embed/1. The page pushes /a2, removes `player`, and creates a new
+  `player` at /embed/2, which stores the state `t=95` and is scrolled to 0,40. A link goes to /b. I
+  press Back twice before the first press arrives, or go by -2. /a commits, and creates `player` with
+  the source /embed/1.
+- Right answer: it loads /embed/1, with no state. That's both what the frame showed in that entry and
+  what the page now asks for. Rule 6 of NOTES.md says that "returning to an entry shows what each frame
+  showed there". NOTES.md also says that a removed frame is forgotten, and that a new one is in all its
+  document's entries. That explains what `entry` lists, but a forgotten frame should start from its source.
+- What it did: it loads /embed/2, commits it with `t=95`, and scrolls it to 0,40. So the first video's
+  page shows the second video, with no warning.
+- It happens going forward too. A link goes to /v/1, which pushes /v/2 and swaps its player. I press
+  Back, the page swaps the player back, and I press Back again. Going by 2 then shows /v/2 with /embed/1.
+
+### For the owner to decide
+
+The documents name or imply each of these. I tried them, and each could hurt a user.
+- **A frame's new source is ignored after a reload or a return, however much later it's created.** I open
+  a dialog whose frame is at /pay?order=1, follow a link, and come Back to the page without its dialog.
+  When I open it for /pay?order=2, it loads /pay?order=1. That's so after a reload too, even in an entry
+  that's been pushed since. And no reload picks up a frame's new source, as when its token has expired.
+  This is the one that I'd change first.
+- **Naming frames by their place, as the review above suggests, has its own harm.** /a holds /banner and
+  /article, as 0 and 1. After a reload without the banner, the article's frame loads /banner. Naming them
+  by their `name` attribute fails if two are alike, since the second gets `name_taken`. README.md's list
+  of an engine's duties says nothing about names.
+- **The history menu picks the wrong entry during a Back.** `go` counts from the entry that the page is on
+  its way to, and no call returns that. At the end of /a to /d, while the page's own `history.go(-1)`
+  loads, an engine that sends `go(1 - position())` for /b gets /a. Picking /a is turned down.
+- **One ad that won't load blocks Back.** /b holds an ad, and I click to push /b2. The ad moves from /ad1
+  to /ad2 unprompted. Back now needs /ad1, and if that always fails, as with a 204, no press ever leaves
+  /b2. Only a second press before the failure, or the menu, gets past it.
+- **Back does nothing over the links of a frame that wasn't created again.** After two links in a dialog's
+  frame and a reload that doesn't reopen it, two presses return no instruction.
+- **An ad can ask me again and again.** One that wants to be asked gets a new question for each
+  unprompted reload, however often I say no, and though I never used it.
+- **A page's `location.replace` can erase an entry that I made meanwhile.** While an unprompted one to /x
+  loads, I click to push /mine, with a draft as its state. The history ends as /a, /x.
+- **A frame's first load can land in another entry.** It's being restored to /x#2, and is redirected to
+  /login. I go back to where it was at /x. /login then commits there, and /x is gone from the history.
+- **Forward entries leave room behind that `set_limit` doesn't free.** After 300,000 pushes, a go to the
+  start and a link, two entries hold 45 MB. Setting a limit of 50 freed none of it, but 200 more links did.
+
+### What else I tried, and found right
+
+- 30,000 random sessions of 300 steps, half of them under a limit, through a toy engine that remembers
+  what its screen showed in each entry. They had nested frames, questions, redirects, failures and late
+  responses, and no replacements or error pages. Each return had the right addresses and scroll
+  positions, once I left out `pushState` during a reload, which is listed above. When the pages also
+  swapped their frames as they pushed, as in bug 3, 1,864 of 2,000 sessions showed a wrong address.
+- Memory stayed flat over 300,000 ads that came and went, or rotated with frames inside them, and after
+  10 MB states were replaced by small ones. 100,000 pages took 1 KB each, and gave it back.
+- A page on a 16 KB stack with frames 20,000 deep, one handed through 5,000 threads, and one after `fork`.
+- Back through 300,000 entries, Back in 10,000 frames at once, and 20,000 long names that begin alike, each
+  in under a second. During that Back in 10,000 frames, each `pushState` that's turned down takes 0.7 ms.
+- The generated `navhistory.h` lists six of `Page`'s claims as "not proved", among them "No half-done
+  call". That label seems to be the toolchain's slip: when I made `frame_used` break two of them in a scratch
+  copy, `stet prove` refused it.
