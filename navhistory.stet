@@ -166,6 +166,9 @@ export fn Page.frame_created(edit self, parent: FrameId, name: [u8], url: [u8]) 
   claim if succeeds { @frames.keeps_documents(old @frames, result.frame) }
   claim @history.extends(old @history) and @spares_user(old self)
 
+  // **No wrong frame.** All that it ever loads from the history comes from this track.
+  claim if succeeds { @history.source(@frames.at(result.frame).track) == url }
+
   // **Back means back.**
   spec known = (old @history).child((old self).current_visit(parent).document, name)
   claim if succeeds { @is_loading(result.instructions, @first_load(result.frame)) }

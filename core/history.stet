@@ -86,6 +86,9 @@ pub type History {
     }
   }
 
+  // **No wrong frame.** A track keeps its source, whatever its frame goes on to show.
+  claim every pub method { @keeps_sources(old self) }
+
 pub fn History.new(url: [u8]) -> History {
   first = Visit { document: DocumentId(0), url, scroll: Scroll { x: 0, y: 0 } }
   History { tracks: Map.of_pairs([(main_track, Track.new(first))]) }
@@ -123,6 +126,14 @@ pub spec fn History.document_at(self, id: TrackId, entry: Size) -> DocumentId? {
 }
 
 pub spec fn History.has(self, id: TrackId) -> Bool { @tracks.has(id) }
+
+pub spec fn History.source(self, id: TrackId) -> Address? { @tracks.get(id)?.source }
+
+pub spec fn History.keeps_sources(self, before: History) -> Bool {
+  every id, track in @tracks {
+    not before.has(id) or track.source == before.tracks[id].source
+  }
+}
 
 // Whether a track's current visit is in no earlier entry.
 pub spec fn History.has_just_begun(self, id: TrackId) -> Bool {
@@ -200,7 +211,7 @@ spec fn History.has_frames_of(self, before: History, document: DocumentId) -> Bo
 
 // Whether the entries up to `last` are as they were in `before`, and no track has a new document.
 spec fn History.is_part_of(self, before: History, last: Size) -> Bool {
-  @agrees_with(before, last) and every id, track in @tracks {
+  @agrees_with(before, last) and @keeps_sources(before) and every id, track in @tracks {
     every document: DocumentId {
       if track.shows(document) { before.tracks[id].shows(document) }
     }
@@ -211,6 +222,7 @@ spec fn History.is_part_of(self, before: History, last: Size) -> Bool {
 spec fn History.agrees_outside(self, before: History, low: Size, high: Size) -> Bool {
   every id, track in @tracks {
     before.tracks.has(id)
+      and track.source == before.tracks[id].source
       and (every document: DocumentId {
         if track.shows(document) {
           before.tracks[id].shows(document) and @has_frames_of(before, document)

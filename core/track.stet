@@ -24,6 +24,7 @@ pub data Visit {
 data Span { from: Size, visit: Visit }
 
 pub type Track {
+  pub readonly source: Address,  // The address that the frame was created with.
   spans: Deque<Span>,
   // How many visits each document has, which saves a search for one.
   counts: Map<DocumentId, Size>,
@@ -37,13 +38,17 @@ pub type Track {
     (@counts.get(document) else 0) == @spans.items().count(span => span.visit.document == document)
   }
 
+  claim every method { @source == old @source }
+
 // The first visit covers every entry, so a frame that's created late is also in the earlier entries
 // of the document that holds it.
 pub fn Track.new(take first: Visit) -> Track {
   claim every document: DocumentId { result.shows(document) == (document == first.document) }
   claim every entry: Size { result.at(entry) == first and not result.added(entry) }
+  claim result.source == first.url
 
   Track {
+    source: first.url,
     counts: Map.of_pairs([(first.document, 1)]),
     spans: Deque.of([Span { from: 0, visit: first }]),
   }
@@ -251,7 +256,8 @@ pub fn Track.cut_between(edit self, low: Size, high: Size) -> List<DocumentId> {
 
 // Whether two tracks have the same visits, however much room they have for more.
 pub spec fn Track.is_like(self, other: Track) -> Bool {
-  @last_change() == other.last_change()
+  @source == other.source
+    and @last_change() == other.last_change()
     and (every entry: Size {
       @at(entry) == other.at(entry) and @added(entry) == other.added(entry)
     })

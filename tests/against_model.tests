@@ -167,6 +167,11 @@ fn url_in(step: Step) -> Text { urls[step.value % urls.size] }
 fn delta_in(step: Step) -> Int { deltas[step.value % deltas.size] }
 fn limit_in(step: Step) -> Int { limits[step.value % limits.size] }
 
+// A frame usually has the same source each time, or else few would be restored.
+fn source_in(step: Step) -> Text {
+  if step.value < 64 { url_in(step) } else { urls[step.value % 2] }
+}
+
 fn origin_of(step: Step) -> Origin {
   match step.event {
     :link => :my_link
@@ -180,7 +185,7 @@ fn Engine.tell_model(edit self, path: Str, step: Step) {
   url = url_in(step)
   is_mine = not step.is_unprompted
   match step.event {
-    :create => @model.create("{path}{name_in(step)}", url)
+    :create => @model.create("{path}{name_in(step)}", source_in(step))
     :remove => @model.remove(path)
     :scroll => @model.scroll(path, step.value)
     :set_asks => @model.set_asks(path, step.value % 3 > 0)
@@ -204,7 +209,7 @@ fn Engine.tell_page(edit self, frame: FrameId, step: Step) {
   var out = List<Instruction>()
   match step.event {
     :create => {
-      made = @page.frame_created(frame, name_in(step), url)
+      made = @page.frame_created(frame, name_in(step), source_in(step))
       expect not @paths.has(made.frame)
       @paths[made.frame] = "{@paths[frame]}{name_in(step)}"
       out = made.instructions

@@ -2,7 +2,14 @@
 // library. Each entry is a full copy of the frame tree, and there are no tickets. A frame is known
 // by its path, with a letter for each level, so "" is the main frame and "lr" is inside "l".
 
-pub data Shown { document: Int, visit: Int, url: Text, state: Text = "", scroll: Int? = none }
+pub data Shown {
+  document: Int,
+  visit: Int,
+  url: Text,
+  source: Text,  // What its frame was created with.
+  state: Text = "",
+  scroll: Int? = none,
+}
 
 // Each commit makes one with a new number.
 data Live {
@@ -50,7 +57,7 @@ pub type Model {
 
 pub fn Model.new(url: Str) -> Model {
   Model {
-    entries: [Map.of_pairs([("", Shown { document: 0, visit: 0, url, scroll: 0 })])],
+    entries: [Map.of_pairs([("", Shown { document: 0, visit: 0, url, source: url, scroll: 0 })])],
     live: Map.of_pairs([("", Live { is_empty: false })]),
   }
 }
@@ -64,8 +71,9 @@ fn parent_of(path: Str) -> Text { path[..path.size - 1] }
 pub fn Model.create(edit self, path: Str, url: Str) {
   @check_owns_visit(parent_of(path))
   if @live.has(path) { fail Refused { why: "name_taken" } }
-  if not @entries[@position].has(path) {
-    shown = @fresh(url)
+  if @entries[@position].get(path)?.source != url {
+    @forget(path)
+    shown = @fresh(url, source: url)
     for index in @entries_with_parent(path) { @entries[index][path] = shown }
   }
 
@@ -75,10 +83,7 @@ pub fn Model.create(edit self, path: Str, url: Str) {
 
 pub fn Model.remove(edit self, path: Str) {
   if path == "" { fail Refused { why: "main_frame_stays" } }
-  for index in @entries_with_parent(path) {
-    @entries[index].retain((other, _) => not other.starts_with(path))
-  }
-
+  @forget(path)
   @abort((other, _) => other.starts_with(path))
   @live.retain((other, _) => not other.starts_with(path))
   @try_to_arrive()
@@ -117,7 +122,7 @@ pub fn Model.link(edit self, path: Str, url: Str, replaces: Bool, is_mine: Bool)
   kind: Kind = if replaces or url == now.url { :replace } else { :add }
   if jumps {
     @abort((other, _) => other == path)
-    shown = @fresh(url)
+    shown = @fresh(url, now.source)
     @write(path, kind, Shown { ..shown, document: now.document, scroll: now.scroll }, is_mine)
     @say(path, "move {url} ")
   } else {
@@ -233,9 +238,15 @@ fn Model.visits_in(self, entry: Int) -> Map<Text, Int> {
   Map.of_pairs(@entries[entry].map((path, shown) => (path, shown.visit)))
 }
 
-fn Model.fresh(edit self, url: Str) -> Shown {
+fn Model.fresh(edit self, url: Str, source: Str) -> Shown {
   @count += 1
-  Shown { document: @count, visit: @count, url }
+  Shown { document: @count, visit: @count, url, source }
+}
+
+fn Model.forget(edit self, path: Str) {
+  for index in @entries_with_parent(path) {
+    @entries[index].retain((other, _) => not other.starts_with(path))
+  }
 }
 
 fn Model.entries_with_parent(self, path: Str) -> List<Int> {
@@ -391,7 +402,7 @@ fn Model.commit(edit self, path: Str) {
   job = @end(path)
   @abort((other, _) => other.starts_with(path))
   if job.recorded != job.url {
-    shown = @fresh(job.url)
+    shown = @fresh(job.url, @now(path).source)
     @write(path, job.kind, shown, job.is_mine)
   } else if resource(@now(path).url) != resource(job.url) {
     @overwrite(path, Shown { ..@now(path), url: job.url, state: "" })
