@@ -20,7 +20,7 @@
    without a yes to that navigation, and no navigation asks more than twice. Once I choose to stay,
    nothing that was already under way takes the documents that I was asked about.
 6. **Back means back.** Returning to an entry shows what each frame showed there, scrolled to where
-   I left it.
+   I left it, unless the page has since removed that frame or created it with another source.
 7. **No half-done call.** A call that's turned down changes nothing.
 8. **No failed lookup.** No order of reports can make the library look up something that has gone,
    which would abort the engine's process.
@@ -37,6 +37,7 @@
     entry shows.
 15. **No leak.** What only a dropped entry needed is freed, so a page's memory doesn't grow with the
     entries that it has dropped.
+16. **No wrong frame.** A frame never loads what the history kept for a frame with another source.
 
 ## Other rules
 - `location.replace` removes the forward entries, like any new navigation. Browsers keep them.

@@ -80,6 +80,25 @@ The engine has to:
 
 [NOTES.md](NOTES.md) says who wins each kind of race, and where this differs from today's browsers.
 
+## Naming frames
+
+A frame's *source* is the address that it was created with, whatever redirects and navigations follow.
+After a reload or a return, a frame gets its history back only if its name and its source are both as
+before, byte for byte. If the source differs, the old frame is forgotten in every entry, as a removed
+one is, and the new one loads its source, with no state or scroll position. So a frame whose source
+changes with every load, as when it has a token or a time in it, is never restored.
+
+A name has to differ from those of the other frames in its document, and be the same each time that the
+document is loaded. Use the frame's `name` attribute, followed by the lowest number that makes it unique
+in that document. Frames with no name, or the same one, are then told apart by their order. If that
+shifts, they lose their history, but never get that of a frame with another source.
+
+Don't make names from a counter that outlasts the document, or at random. The history keeps a frame that
+isn't created again for as long as it keeps its document, so new names on each reload take memory under
+any limit: 100,000 reloads, each with one such frame and 2 KB of state, take about 250 MB. Some widgets
+choose random `name` attributes. To rule that out, name frames by the number alone, and accept that fewer
+are restored when the markup changes.
+
 ## Limiting the history
 
 A page keeps every entry until the engine calls `page.set_limit(50)`, which it can do again at any time,
@@ -137,9 +156,11 @@ its *first load* commits. A *late question* is an `ask_before_leaving` that come
     It doesn't wait for the empty ones.
   - Each frame that commits then, or moves within its document, is told the address, state and scroll
     position that the history has, unless it was redirected elsewhere. A frame that's created again
-    loads what the history has for it.
-  - A scroll or a `replaceState` changes just the current visit, and creating a frame takes nothing from
-    the history.
+    with the same name and source loads what the history has for it.
+  - A scroll or a `replaceState` changes just the current visit. Creating a frame takes nothing from the
+    history, apart from a frame with its name and another source.
+- **No wrong frame.** A frame is only ever given the history of one that was created with the same source.
+  Any other loads its own source, with no state or scroll position.
 - **No stuck error page.** An error page is never given another address in place of a load. So Back or
   Forward to another visit of its frame loads, and so does a fragment link. A scroll, a created frame, a
   `pushState` or a `replaceState` from it is turned down, and it gives its visit no scroll position.

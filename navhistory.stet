@@ -156,34 +156,39 @@ export fn Page.set_limit(edit self, limit: Int) fails Problem {
   @limit = limit
 }
 
-// The document in `parent` made a frame, whose source is `url`. If the history has a frame of that
-// name in that document, it loads what that one showed instead. So a name has to be the same each
-// time that the document is loaded, like a name attribute or a place in the markup.
+// The document in `parent` made a frame, whose source is `url`. If the history has a frame with
+// that name and that source in that document, it loads what that one showed instead. So a name has
+// to be the same each time that the document is loaded. One with that name and another source is
+// forgotten, as a removed frame is.
 export fn Page.frame_created(edit self, parent: FrameId, name: [u8], url: [u8]) -> NewFrame
     fails Problem {
   claim fails == (not (old self).owns_visit(parent) or (old @frames).at(parent).children.has(name))
   claim if succeeds { commits(result.instructions).is_empty() }
   claim if succeeds { @frames.keeps_documents(old @frames, result.frame) }
-  claim @history.extends(old @history) and @spares_user(old self)
+  claim @spares_user(old self)
 
   // **No wrong frame.** All that it ever loads from the history comes from this track.
   claim if succeeds { @history.source(@frames.at(result.frame).track) == url }
+  claim if succeeds { @is_loading(result.instructions, @first_load(result.frame)) }
 
   // **Back means back.**
   spec known = (old @history).child((old self).current_visit(parent).document, name)
-  claim if succeeds { @is_loading(result.instructions, @first_load(result.frame)) }
   claim if succeeds {
-    match known {
-      some(track) => @frames.track_of(result.frame) == track and @has_history_of(old self)
-      none => @current_visit(result.frame).url == url
+    if known is some(track) and (old @history).source(track) == url {
+      @frames.track_of(result.frame) == track and @has_history_of(old self)
+    } else {
+      @history.has_new_frame(old @history, @frames.at(result.frame).track, url, known)
     }
   }
+
+  claim if succeeds and known is none { @history.extends(old @history) }
 
   @check_owns_visit(parent)
   if @frames.at(parent).children.has(name) { fail :name_taken }
 
+  prove every _, live in @frames.by_id { known != live.track }
   track = @history.embed(@current_visit(parent).document, name, url)
-  proof stay_recorded(@frames, old @history, @history, none)
+  proof stay_recorded(@frames, old @history, @history, known)
   frame = @frames.add(parent, name, track)
   proof nesting_is_kept(old @frames, @frames)
   var out = List<Instruction>()

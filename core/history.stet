@@ -62,6 +62,8 @@ pub type History {
     }
   }
 
+  claim every document, _ in @embedded { Int(document) <= @last_id }
+
   // A document is in one track only, so freeing its frames can't harm another track's.
   claim every a, first in @tracks {
     every b, second in @tracks {
@@ -186,6 +188,28 @@ pub spec fn History.extends(self, before: History) -> Bool {
     and @position == before.position
     and @keeps_frames(before, none)
     and every id, track in before.tracks { identical(@tracks.get(id), some(track)) }
+}
+
+// Whether the only change since `before` is a new track, which shows `url` afresh in every entry,
+// in place of any that it `replaced`.
+pub spec fn History.has_new_frame(
+  self,
+  before: History,
+  id: TrackId,
+  url: [u8],
+  replaced: TrackId?,
+) -> Bool {
+  @has_entries_of(before)
+    and @position == before.position
+    and @keeps_tracks(before, id)
+    and @keeps_frames(before, replaced)
+    and not (replaced is some(gone) and @has(gone))
+    and not before.has(id)
+    and @has(id)
+    and every entry: Size {
+      visit = @visit(id, entry)
+      visit.url == url and visit.state.is_empty() and visit.scroll is none
+    }
 }
 
 // Whether the entries that are kept, up to `last`, are as they were in `before`. Each track that's
@@ -781,18 +805,26 @@ fn shrink_each(edit tracks: Map<TrackId, Track>) {
   tracks.shrink_to_fit()
 }
 
-// Returns the track of the frame that has this name in a document. If the history doesn't know that
-// frame, its track begins at `url`.
+// Returns the track of the frame that has this name and source in a document. If the history
+// doesn't know that frame, its track begins at `url`, and any other of that name is forgotten.
 pub fn History.embed(edit self, parent: DocumentId, name: [u8], url: [u8]) -> TrackId {
-  claim @child(parent, name) == result and @extends(old self)
-  claim match (old self).child(parent, name) {
-    some(known) => result == known and identical(self, old self)
-    none => not (old self).has(result) and @current(result).url == url
+  proved require not @is_unused(parent)
+
+  spec known = (old self).child(parent, name)
+  claim @child(parent, name) == result and @source(result) == url
+  claim if known is some(id) and (old self).source(id) == url {
+    result == id and identical(self, old self)
+  } else {
+    @has_new_frame(old self, result, url, known)
   }
 
-  if @child(parent, name) is some(known) { return known }
+  claim if known is none { @extends(old self) }
+
+  namesake = @child(parent, name)
+  if namesake is some(id) and @tracks[id].source == url { return id }
 
   document = @new_document()
+  if namesake is not none { @forget_frame(parent, name) }
   id = TrackId(Int(document))
   @tracks[id] = Track.new(Visit { document, url })
   @embedded.get_or_insert(parent, Map()).put(name, id)
@@ -804,6 +836,7 @@ pub fn History.forget_frame(edit self, parent: DocumentId, name: [u8]) {
   require @child(parent, name) is not none
 
   claim @keeps_tracks(old self, none) and @keeps_frames(old self, (old self).child(parent, name))
+  claim (old self).child(parent, name) is some(gone) and not @has(gone)
 
   edit children = @embedded[parent]
   id = children[name]

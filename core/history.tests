@@ -41,9 +41,9 @@ test "a frame that's created late is in every entry of its document" {
   expect history.summary() == "a b+x+inner+z b+y+z"
 }
 
-test "a known frame keeps its track, whatever address it's created with" {
+test "a known frame keeps its track, if it's created with the same source" {
   var history = sample()
-  side = history.frame(main_track, "side", "ignored")
+  side = history.frame(main_track, "side", "x")
   expect history.current(side).url == "y"
 }
 
