@@ -82,7 +82,7 @@ pub type Page {
   claim every method { @requests.follows(old @requests) }
 
   // **No lost work.** Only an answer can give a traversal more to take.
-  claim every pub method except [go, go_unprompted, button_pressed, answered] {
+  claim every pub method except [go, go_unprompted, button_pressed, entry_picked, answered] {
     @traversal_consent == old @traversal_consent
   }
 
@@ -92,7 +92,7 @@ pub type Page {
     every _, second in @requests.open { not would_overrule(@frames, first, second) }
   }
 
-  claim every pub method except [go, go_unprompted, button_pressed] {
+  claim every pub method except [go, go_unprompted, button_pressed, entry_picked] {
     @traversal_is_unprompted == old @traversal_is_unprompted
   }
 
@@ -105,6 +105,7 @@ pub type Page {
     reload,
     go,
     button_pressed,
+    entry_picked,
   ] { @keeps_way_back(old self) }
 
   // **No half-done call.** A call that's turned down changes nothing.
@@ -635,10 +636,7 @@ export fn Page.button_pressed(edit self, button: Button) -> List<Instruction> fa
 
   // **No misleading button.**
   claim if succeeds and (old self).button_target(button) is some(index) {
-    target = (old @history).entries.at(index)
-    @has_departed(old self, (old self).return_to(main_frame, target, :traversal(target)), result)
-      and not @traversal_is_unprompted
-      and @traversal_consent == Consent {}
+    @has_sent_user_to(old self, (old @history).entries.at(index), result)
   }
 
   // **No trap.**
@@ -646,6 +644,25 @@ export fn Page.button_pressed(edit self, button: Button) -> List<Instruction> fa
 
   index = @button_target(button) else fail :no_such_entry
   @go(index - @history.index_of(@heading()))
+}
+
+// The user picked an entry from the history menu, by its index. That's like a `go` to that entry,
+// whatever is under way, so it does nothing if the page is already on its way there.
+export fn Page.entry_picked(edit self, index: Int) -> List<Instruction> fails Problem {
+  claim fails == not 0 <= index < (old self).length()
+
+  // **No misleading menu.**
+  claim if succeeds {
+    target = (old @history).entries.at(index)
+    if target == (old self).heading() {
+      result.is_empty() and identical(self, old self)
+    } else {
+      @has_sent_user_to(old self, target, result)
+    }
+  }
+
+  if not 0 <= index < @length() { fail :no_such_entry }
+  @go(index - @position())
 }
 
 // The answer to an `ask_before_leaving`. That ends its ticket.

@@ -554,6 +554,13 @@ spec fn Page.needs_all_loads(self, out: [Instruction], entry: Size) -> Bool {
   every frame in loaded_frames(out) { traversal.needs_load(@history, @frames, frame, entry) }
 }
 
+// Whether a traversal to `entry` has begun, which is the user's and has no yes from an earlier one.
+spec fn Page.has_sent_user_to(self, before: Page, entry: Size, out: [Instruction]) -> Bool {
+  @has_departed(before, before.return_to(main_frame, entry, :traversal(entry)), out)
+    and not @traversal_is_unprompted
+    and @traversal_consent == Consent {}
+}
+
 // Whether a traversal that had no loads has started all that it needs, or arrived if it needs none.
 spec fn Page.has_set_out(self, before: Page, entry: Size, out: [Instruction]) -> Bool {
   opaque

@@ -25,6 +25,7 @@ table Event     | weight: Int | weight_with_work: Int | weight_with_scripts: Int
   go            | 6           | 4                     | 4
   back          | 0           | 0                     | 3
   forward       | 0           | 0                     | 2
+  menu          | 1           | 1                     | 2
   answer        | 4           | 18                    | 6
   redirect      | 2           | 2                     | 2
   respond       | 24          | 24                    | 28
@@ -62,7 +63,7 @@ fn Engine.step(edit self, step: Step) {
   was_at = @addresses(@page.position())
   if step.event is :answer | :redirect | :respond | :lose {
     @report_on_ticket(step)
-  } else if step.event is not :go | :back | :forward | :set_limit and step.pick % 11 == 10 {
+  } else if step.event is not :go | :back | :forward | :menu | :set_limit and step.pick % 11 == 10 {
     @report_on_missing_frame(step)
   } else {
     @report_on_frame(step)
@@ -165,6 +166,7 @@ fn name_in(step: Step) -> Text {
 
 fn url_in(step: Step) -> Text { urls[step.value % urls.size] }
 fn delta_in(step: Step) -> Int { deltas[step.value % deltas.size] }
+fn index_in(step: Step) -> Int { Int(step.value % 12) - 1 }
 fn limit_in(step: Step) -> Int { limits[step.value % limits.size] }
 
 // A frame usually has the same source each time, or else few would be restored.
@@ -175,7 +177,7 @@ fn source_in(step: Step) -> Text {
 fn origin_of(step: Step) -> Origin {
   match step.event {
     :link => :my_link
-    :back | :forward => :my_other_action
+    :back | :forward | :menu => :my_other_action
     :assign | :replace | :reload | :push_state | :go if not step.is_unprompted => :my_other_action
     else => :page
   }
@@ -199,6 +201,7 @@ fn Engine.tell_model(edit self, path: Str, step: Step) {
     :go => @model.go(delta_in(step), is_mine)
     :back => @model.press(-1)
     :forward => @model.press(1)
+    :menu => @model.pick(index_in(step))
     :set_limit => @model.set_limit(limit_in(step))
     :answer | :redirect | :respond | :lose => panic("those are about tickets")
   }
@@ -233,6 +236,7 @@ fn Engine.tell_page(edit self, frame: FrameId, step: Step) {
     :go => out = @page.go(delta_in(step))
     :back => out = @page.button_pressed(:back)
     :forward => out = @page.button_pressed(:forward)
+    :menu => out = @page.entry_picked(index_in(step))
     :set_limit => @page.set_limit(limit_in(step))
     :answer | :redirect | :respond | :lose => panic("those are about tickets")
   }
@@ -241,12 +245,14 @@ fn Engine.tell_page(edit self, frame: FrameId, step: Step) {
   if step.event is :remove { @user.forget_frame(@paths[frame]) }
   origin = origin_of(step)
   @user.may_be_interrupted = origin is not :page or step.event is :remove
-  if step.event is :back | :forward or (step.event is :go and delta_in(step) != 0) {
+  if step.event is :back | :forward
+      or (step.event is :go and delta_in(step) != 0)
+      or (step.event is :menu and not out.is_empty()) {
     @last_traversal = @user.begin_navigation(origin)
   }
 
   // A removal can let a traversal go on.
-  if step.event is :go | :back | :forward | :remove {
+  if step.event is :go | :back | :forward | :menu | :remove {
     @obey(out, @last_traversal, asker: "")
   } else {
     navigation = @user.begin_navigation(origin)
@@ -429,7 +435,7 @@ test "Back keeps getting me further back, whatever pages do unprompted" (seed: u
 
   var last_landing: Int? = none, pressed_for: Int? = none
   for step in draw_steps(next, 200, event => event.weight_with_scripts, unprompted_percent: 100) {
-    if step.event is :link | :use | :forward { continue }
+    if step.event is :link | :use | :forward | :menu { continue }
 
     target = engine.page.button_target(:back)
     was_at = engine.page.position()

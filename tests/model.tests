@@ -190,6 +190,10 @@ pub fn Model.target(self, direction: Int) -> Int? {
 
 pub fn Model.press(edit self, direction: Int) {
   entry = @target(direction) else fail Refused { why: "no_such_entry" }
+  @pick(entry)
+}
+
+pub fn Model.pick(edit self, entry: Int) {
   @go(entry - (@destination else @position), is_mine: true)
 }
 
