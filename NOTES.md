@@ -38,6 +38,7 @@
 15. **No leak.** What only a dropped entry needed is freed, so a page's memory doesn't grow with the
     entries that it has dropped.
 16. **No wrong frame.** A frame never loads what the history kept for a frame with another source.
+17. **No misleading menu.** A pick from the history menu goes to that entry, whatever is under way.
 
 ## Other rules
 - `location.replace` removes the forward entries, like any new navigation. Browsers keep them.
@@ -96,8 +97,8 @@
   later load of that visit gets back its state, scroll position and frames. It may still navigate,
   reload or want to be asked.
 - A script's navigation, a `pushState`, a reload or a `history.go` is unprompted if the engine says
-  that no click or key of mine led to it. Otherwise it's mine, as is every link and button. That holds
-  through its questions and redirects. A frame's first load is nobody's, whoever began it.
+  that no click or key of mine led to it. Otherwise it's mine, as is every link, button and pick. That
+  holds through its questions and redirects. A frame's first load is nobody's, whoever began it.
 - An unprompted report is turned down if it would end a navigation of mine, at once or by replacing a
   document above it. So is an unprompted `history.go` by a positive number, even during the page's own
   Back. Any other problem comes first.

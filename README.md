@@ -42,7 +42,7 @@ The generated `navhistory.h` documents each call, and `hosts/cpp/navhistory.hpp`
 
 | The engine reports | By calling |
 |-|-|
-| What the user did | `link_clicked`, `button_pressed` (Back or Forward), `go` (the history menu), `reload`, `scrolled`, `frame_used` (a click or a key) |
+| What the user did | `link_clicked`, `button_pressed` (Back or Forward), `entry_picked` (the history menu), `reload`, `scrolled`, `frame_used` (a click or a key) |
 | What a script did after a click or a key | `script_navigated`, `state_pushed`, `reload`, `go` |
 | What a script did unprompted | `script_navigated_unprompted`, `state_pushed_unprompted`, `reload_unprompted`, `go_unprompted` |
 | What else a document did | `frame_created`, `frame_removed`, `state_replaced`, `set_asks_before_leaving` |
@@ -63,7 +63,8 @@ navigation of the user's, or go forward: its problem is `overrules_user`.
 
 `button_target` says which entry a button would lead to, or that it should be grayed out. The buttons
 skip the entries that are the same as the one they count from, and the hops. An entry is a hop if the
-next one was added unprompted, by a frame that the user hadn't used. `go` counts every entry.
+next one was added unprompted, by a frame that the user hadn't used. `go` and `entry_picked` count every
+entry.
 
 The engine has to:
 - carry out a reply's instructions in order, and queue any reports that they cause until it's done;
@@ -74,6 +75,8 @@ The engine has to:
 - report each click or key by `frame_used`, for the frame that got it, or else the buttons skip a page
   that the user read before it moved on by itself;
 - report the Back and Forward buttons by `button_pressed`, since `go` stops at hops;
+- report a pick from the history menu by `entry_picked`, with the entry's number, since `go` counts from
+  the entry that the page is on its way to, which may not be `position`;
 - report an error page by `error_page_arrived`, or else it counts as the document that it stands in
   for;
 - use a `Page` from one thread at a time.
@@ -182,6 +185,8 @@ its *first load* commits. A *late question* is an `ask_before_leaving` that come
 - **No misleading button.** `button_target` changes nothing. It names the nearest entry in its
   direction that's neither a hop nor the same as the one it counts from, or none if there isn't one. A
   press sets out for that entry, and is turned down just if there's none.
+- **No misleading menu.** A pick sets out for that entry as the user's own navigation, whatever is under
+  way. It does nothing if the page is already on its way there, or is there and on its way to no other.
 - **No long history.** The history never has more entries than its limit, which only `set_limit`
   changes. That call and a new entry each drop just enough, in the order above, and never the current
   entry or one that Back or Forward is going to. This limits the number of entries, and not memory.
@@ -212,8 +217,8 @@ button across several calls are in proved.stet.
 - What counts as a fragment link, or as the same address apart from its fragment, and which problem a
   call that's turned down returns.
 - That the calls which share a function hand it their arguments unchanged, and do nothing more. Most of
-  their claims are on that function. They're each `_unprompted` call and its plain one, `button_pressed`
-  and `go`, and `response_arrived` and `error_page_arrived`.
+  their claims are on that function. They're each `_unprompted` call and its plain one; `button_pressed`,
+  `entry_picked` and `go`; and `response_arrived` and `error_page_arrived`.
 - That every call returns.
 - **No leak:** that removed and dropped entries are freed. A page that navigates deeply nested frames can
   still make memory grow under a limit, which is a bug in [REVIEWS.md](REVIEWS.md).

@@ -643,7 +643,7 @@ export fn Page.button_pressed(edit self, button: Button) -> List<Instruction> fa
   claim if button is :back { @keeps_way_back(old self) }
 
   index = @button_target(button) else fail :no_such_entry
-  @go(index - @history.index_of(@heading()))
+  @entry_picked(index)
 }
 
 // The user picked an entry from the history menu, by its index. That's like a `go` to that entry,
@@ -661,8 +661,11 @@ export fn Page.entry_picked(edit self, index: Int) -> List<Instruction> fails Pr
     }
   }
 
+  // **No trap.**
+  claim if index < (old @history).index_of((old self).heading()) { @keeps_way_back(old self) }
+
   if not 0 <= index < @length() { fail :no_such_entry }
-  @go(index - @position())
+  @go(index - @history.index_of(@heading()))
 }
 
 // The answer to an `ask_before_leaving`. That ends its ticket.

@@ -163,6 +163,8 @@ class Page {
     return reply(navhistory_Page_button_pressed(&page_, navhistory_Button(button)));
   }
 
+  [[nodiscard]] Reply entry_picked(int64_t index) { return reply(navhistory_Page_entry_picked(&page_, index)); }
+
   [[nodiscard]] Reply answered(Ticket ticket, bool may_leave) {
     return Reply(navhistory_Page_answered(&page_, int64_t(ticket), may_leave));
   }

@@ -141,6 +141,16 @@ static void the_buttons_skip_hops() {
   EXPECT(describe_buttons(page), "Back off, Forward to 2");
 }
 
+static void the_menu_goes_to_the_entry_that_was_picked() {
+  Page page("a");
+  EXPECT(page.state_pushed(main_frame, "b", ""), "");
+  EXPECT(page.link_clicked(main_frame, "c"), "load 1 frame 0 c");
+  EXPECT(page.response_arrived(Ticket{1}), "commit 1 frame 0 c");
+  EXPECT(page.go_unprompted(-1), "load 2 frame 0 b");
+  EXPECT(page.entry_picked(INT64_MIN).problem(), navhistory_Problem_no_such_entry);
+  EXPECT(page.entry_picked(0), "abort 2; load 3 frame 0 a");
+}
+
 static void a_limit_drops_the_oldest_entries() {
   Page page("a");
   EXPECT(page.set_limit(1), navhistory_Problem_limit_too_low);
@@ -176,6 +186,7 @@ int main() {
   a_response_can_be_an_error_page();
   a_page_does_not_overrule_its_user();
   the_buttons_skip_hops();
+  the_menu_goes_to_the_entry_that_was_picked();
   a_limit_drops_the_oldest_entries();
   odd_arguments_do_not_stop_the_process();
   std::cout << "The C++ tests passed.\n";
