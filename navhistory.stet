@@ -455,6 +455,19 @@ fn Page.push_state(
       and @current_visit(frame) == Visit { ..(old self).current_visit(frame), url, state }
   }
 
+  // **No lost push.** No reload is left to commit over the user's entry. Any other load goes on,
+  // apart from a traversal's.
+  claim @requests.issued == old @requests.issued
+  claim if succeeds {
+    every ticket, request in old @requests.open {
+      @is_open(ticket) == match request.purpose {
+        :traversal(_) => false
+        :reload => is_unprompted or request.frame != frame
+        :new_entry | :replacement | :first_document => true
+      }
+    }
+  }
+
   @check_owns_visit(frame)
   @check_is_staying(frame)
   if is_unprompted {

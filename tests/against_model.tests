@@ -255,7 +255,11 @@ fn Engine.tell_page(edit self, frame: FrameId, step: Step) {
   if step.event is :go | :back | :forward | :menu | :remove {
     @obey(out, @last_traversal, asker: "")
   } else {
-    navigation = @user.begin_navigation(origin)
+    navigation = @user.begin_navigation(origin, is_reload: step.event is :reload)
+    if step.event is :push_state and not step.is_unprompted {
+      @user.push(@paths[frame], navigation, url, "{step.value}")
+    }
+
     @obey(out, navigation, asker: copy @paths[frame])
   }
 }

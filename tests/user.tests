@@ -5,13 +5,17 @@
 import ../core/instructions { FrameId, Instruction, Ticket }
 
 // Each commit makes a new one, with a new number.
-data Document { number: Int, has_work: Bool = false }
+data Document { number: Int, has_work: Bool = false, my_push: Push? = none }
+
+// An entry that I pushed, and which of my navigations that was.
+data Push { navigation: Int, url: Text, state: Text }
 
 // Who or what a navigation began with.
 pub type Origin = my_link | my_other_action | page
 
 data Navigation {
   origin: Origin = :page,
+  is_reload: Bool = false,
   has_loaded: Bool = false,
   questions: Int = 0,
   may_take: List<Int> = [],
@@ -34,8 +38,8 @@ pub type User {
 pub fn User.new() -> User { User {} }
 
 // Returns a number for the navigation.
-pub fn User.begin_navigation(edit self, origin: Origin) -> Int {
-  @navigations.push(Navigation { origin })
+pub fn User.begin_navigation(edit self, origin: Origin, is_reload: Bool = false) -> Int {
+  @navigations.push(Navigation { origin, is_reload })
   @navigations.size - 1
 }
 
@@ -45,6 +49,10 @@ pub fn User.navigation(self, ticket: Ticket) -> Int { @navigation_of.get(ticket)
 pub fn User.is_waiting_for(self, ticket: Ticket) -> Bool { @my_tickets.has(ticket) }
 
 pub fn User.set_work(edit self, path: Str, has_work: Bool) { @documents[path].has_work = has_work }
+
+pub fn User.push(edit self, path: Str, navigation: Int, url: Str, state: Str) {
+  @documents[path].my_push = Push { navigation, url, state }
+}
 
 pub fn User.forget_frame(edit self, path: Str) {
   @documents.retain((other, _) => not other.starts_with(path))
@@ -88,6 +96,14 @@ pub fn User.watch(edit self, instruction: Instruction, number: Int, paths: Map<F
         if not path.starts_with(paths[to.frame]) { continue }
         expect not @needs_yes(@navigation_of[to.ticket], document)
         expect not @navigations[@navigation_of[to.ticket]].has_to_spare.has(document.number)
+      }
+
+      // A reload leads nowhere else, so it mustn't cost me what I've pushed since it began.
+      began = @navigation_of[to.ticket]
+      if @navigations[began].is_reload
+          and @documents.get(paths[to.frame])?.my_push is some(push)
+          and push.navigation > began {
+        expect to.url == push.url.bytes and to.state == push.state.bytes
       }
 
       @forget_frame(paths[to.frame])
