@@ -39,6 +39,7 @@
     entries that it has dropped.
 16. **No wrong frame.** A frame never loads what the history kept for a frame with another source.
 17. **No misleading menu.** A pick from the history menu goes to that entry, whatever is under way.
+18. **No lost push.** A reload that was under way never overwrites an entry that I pushed in its frame.
 
 ## Other rules
 - `location.replace` removes the forward entries, like any new navigation. Browsers keep them.
@@ -85,9 +86,12 @@
   the frame was being restored to another address.
 - A reload or a `replaceState` isn't a new navigation, so it keeps the forward entries.
 - If a script changes a frame's address during a reload, by more than its fragment, the reload puts
-  back the address that it fetched, with no state. That's so even in an entry that `pushState` added.
+  back the address that it fetched, with no state. That's so even in an entry that an unprompted
+  `pushState` added.
 - A fragment link or a `pushState` commits at once, and asks nobody. The link aborts its frame's
-  load, and `pushState` doesn't. During Back or Forward, `pushState` is like any script's navigation.
+  load. A `pushState` of mine aborts just a reload of its frame, whoever began that, with its question or
+  held response, and an unprompted one leaves that too. During Back or Forward, `pushState` is like any
+  script's navigation.
 - An error page commits and enters the history as any response does. While it's showing, it's a
   different document from that of every other visit, so Back or Forward to another visit of its frame
   loads, and so does a fragment link. Going back over another frame's link leaves it alone, even

@@ -153,6 +153,8 @@ its *first load* commits. A *late question* is an `ask_before_leaving` that come
   - A no changes no document. It ends its own navigation and each one that would take a document that
     was asked about, and no other.
   - A document's wish to be asked lasts until it's withdrawn or the document goes.
+- **No lost push.** A `pushState` of the user's ends every ticket of a reload in its frame. Apart from
+  that, a `pushState` ends only a Back or Forward.
 - **Back means back.** Back or Forward loads the entry's address in every frame whose document
   differs, and every empty one whose address does, unless a document above it differs too.
   - The page is at that entry once those frames have their responses, and any late question has a yes.
@@ -226,7 +228,7 @@ button across several calls are in proved.stet.
 Apart from the freeing, these and the rules above are compared with a plain model, over random
 sessions with late and repeated reports, and reports about frames that have gone. Each reply has to
 have the model's order for a frame and those above it. Frames that are side by side, and aborts in a
-row, may come in any order. Those sessions also check, without the model, that no work is lost, no
+row, may come in any order. Those sessions also check, without the model, that no work or push is lost, no
 error page is moved, no page aborts a ticket of the user's, and Back keeps landing on earlier entries.
 The freeing is checked on random histories and by measuring memory, and the C++ wrapper is tested under
 AddressSanitizer.

@@ -410,9 +410,9 @@ fn Page.follow_script(
   out
 }
 
-// A script added an entry within its document, by history.pushState. The frame's load goes on,
-// since pages often do this as a link is clicked. Unless it's turned down, the engine sets the
-// address.
+// A script added an entry within its document, by history.pushState. That aborts a reload of the
+// frame, which would overwrite the entry. Any other load of the frame goes on, since pages often do
+// this as a link is clicked. Unless it's turned down, the engine sets the address.
 export fn Page.state_pushed(edit self, frame: FrameId, url: [u8], state: [u8]) -> List<Instruction>
     fails Problem {
   claim fails == not (old self).may_push(frame)
@@ -420,8 +420,8 @@ export fn Page.state_pushed(edit self, frame: FrameId, url: [u8], state: [u8]) -
   @push_state(frame, url, state, is_unprompted: false)
 }
 
-// Like `state_pushed`, when no click or key led to it. It's turned down during the user's Back or
-// Forward.
+// Like `state_pushed`, when no click or key led to it. It leaves a reload alone, and it's turned
+// down during the user's Back or Forward.
 export fn Page.state_pushed_unprompted(
   edit self,
   frame: FrameId,
@@ -476,6 +476,13 @@ fn Page.push_state(
 
   var out = List<Instruction>()
   @abort_traversal(edit out)
+  if not is_unprompted {
+    @requests.abort_where(
+      request => request.frame == frame and request.purpose is :reload,
+      edit out,
+    )
+  }
+
   @record(frame, :new_entry, Visit { ..@current_visit(frame), url, state }, is_unprompted)
   out
 }

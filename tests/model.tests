@@ -153,6 +153,10 @@ pub fn Model.push_state(edit self, path: Str, url: Str, state: Str, is_mine: Boo
   @check_is_staying(path)
   @check_may_end(is_mine, (_, job) => job.kind == :travel)
   @stop_traveling()
+  if is_mine {
+    @abort((other, job) => other == path and job.kind == :reload)
+  }
+
   @count += 1
   @write(path, :add, Shown { ..@now(path), visit: @count, url, state }, is_mine)
 }

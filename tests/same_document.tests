@@ -110,7 +110,7 @@ test "a reload is shown at the address that it fetched, even if a script has sin
   expect told(page.reload(main_frame)) == "load 1 frame 0 inbox"
   pushes = each(false, true)
   if pushes {
-    _ = page.state_pushed(main_frame, "letter", "five")
+    _ = page.state_pushed_unprompted(main_frame, "letter", "five")
   } else {
     page.state_replaced(main_frame, "letter", "five")
   }
