@@ -29,3 +29,6 @@ dist/growth
 
 build limit -O2
 dist/limit
+
+build nesting -O2
+dist/nesting
