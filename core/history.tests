@@ -200,3 +200,43 @@ test "a drop from anywhere changes no other entry, and frees all that's in none"
     }
   }
 }
+
+// Takes a step in a session whose frames nest deeply, and whose innermost ones are the busiest.
+// Each visit has an address of its own.
+fn History.stir(edit self, edit rng: random.Rng, url: [u8]) {
+  frames = @on_show()
+  var index = frames.size - 1
+  if frames.size < 10 {
+    _ = @frame(frames[max(index - rng.below(8) / 7, 0)].0, url.utf8_lossy(), url)
+    return
+  }
+
+  while index > 0 and rng.below(2) == 0 { index -= 1 }
+  id = frames[index].0
+  if rng.below(40) == 0 {
+    return @go_to(@entries.at(max(@length() - 1 - rng.below(3), 0)))
+  }
+
+  @remove_forward_entries()
+  document = if rng.below(4) == 0 { @current(id).document } else { @new_document() }
+  @add(id, Visit { document, url }, leaves_hop: @position > 0 and rng.below(200) > 0)
+}
+
+fn History.visits_shown(self) -> Int {
+  Set.of(List.filled_by(@length(), index => @urls(index)).flat_map(urls => urls)).size
+}
+
+fn History.visits_kept(self) -> Int { @tracks.map((_, track) => track.documents().size).sum() }
+
+// **No leak**, by what the entries list, and not by where a track says that its visits lie.
+test "the history keeps little more than its entries have needed at once" (seed: u32) {
+  set_time_limit(120s)
+  var rng = random.new(seed), history = History.new("a"), most_shown = 0
+  limit = 2 + rng.below(8)
+  for step in 0..600 {
+    history.stir(edit rng, "{step}")
+    history.drop_down_to(limit, history.position)
+    most_shown = max(most_shown, history.visits_shown())
+    expect history.visits_kept() <= 2 * most_shown
+  }
+}
