@@ -4,7 +4,7 @@
 // visit or request. The engine knows it by its index, which counts only the entries that are kept.
 
 import ./address { Address }
-import ./deques { remove_range }
+import ./changes { Changes }
 import ./dropping { Landmarks, goes_before, next_to_drop }
 import ./entries { Entries }
 import ./stops { Stops }
@@ -35,8 +35,7 @@ pub type History {
   pub readonly position: Size = 0,  // The current entry's number.
   tracks: Map<TrackId, Track>,
   embedded: Map<DocumentId, Map<Name, TrackId>> = Map(),  // The frames of each document.
-  // Whose navigation each entry is, by index. That track may be gone.
-  added_by: Deque<TrackId> = Deque.of([main_track]),
+  changes: Changes = Changes.new(),
   stops: Stops = Stops.new(),
   last_id: Int = 0,
   dropped_since_shrinking: Size = 0,
@@ -48,9 +47,9 @@ pub type History {
   // **No old future.** Nothing is left of an entry that was removed.
   claim every _, track in @tracks { track.last_change() < @end }
 
-  claim @added_by.size == @entries.size() and every id, track in @tracks {
-    every index in 0..@added_by.size {
-      if track.added(@entries.at(index)) { @added_by[index] == id }
+  claim @changes.are_before(@end) and every id, track in @tracks {
+    every entry: Size {
+      if track.added(entry) { @changes.has(entry, id) }
     }
   }
 
@@ -543,7 +542,7 @@ pub fn History.add(edit self, id: TrackId, take visit: Visit, leaves_hop: Bool =
   @end += 1
   @position += 1
   @entries.push(@position)
-  @added_by.push_back(id)
+  @changes.add(@position, id)
   @stops.add(@position, leaves_hop)
   @tracks[id].add(@position, visit)
   prove every other, track in @tracks { other == id or not track.added(@position) }
@@ -645,12 +644,11 @@ fn History.remove_last_entry(edit self) {
     @entries.has(entry) == (entry < old @end - 1 and (old @entries).has(entry))
   }
 
-  last = @length() - 1
-  previous = @entries.at(last - 1)
-  @forget_visits(@changed_between(last - 1, last), previous + 1, @end)
+  previous = @entries.at(@length() - 2)
+  @forget_visits(@changes.between(previous, @end - 1), previous + 1, @end)
   @end = previous + 1
   @entries.pop()
-  @added_by.pop_back()
+  @changes.remove_after(previous)
   @stops.remove_last(previous)
 }
 
@@ -715,10 +713,17 @@ fn History.drop(edit self, from: Size, to: Size) {
   } else {
     low = if from == 0 { 0 } else { @entries.at(from - 1) + 1 }
     high = @entries.at(to)
-    ids = @changed_between(from, to)
+
+    // A visit that's only in these entries differs from those on both sides, so either side finds
+    // it. This takes the current entry's, since earlier drops have left their changes on the other.
+    ids = if high <= @position {
+      @changes.between(@entries.at(from), high)
+    } else {
+      @changes.between(low - 1, @entries.at(to - 1))
+    }
+
     @entries.remove_between(low, high)
     @stops.remove_between(low, high)
-    remove_range(edit @added_by, from, to)
     @forget_visits(ids, low, high)
   }
 
@@ -730,19 +735,6 @@ fn History.drop(edit self, from: Size, to: Size) {
     @shrink_to_fit()
     proof drops_add_up(old self, dropped, self)
   }
-}
-
-// Lists the tracks whose visits may differ between the entries with these indexes.
-fn History.changed_between(self, from: Size, to: Size) -> List<TrackId> {
-  proved require from < to < @length()
-
-  claim every id, track in @tracks {
-    every entry: Size {
-      if @entries.at(from) < entry <= @entries.at(to) and track.added(entry) { result.has(id) }
-    }
-  }
-
-  if @entries.at(to) == @entries.at(from) + 1 { [@added_by[to]] } else { @tracks.keys() }
 }
 
 // Frees these tracks' visits that are only in the entries from `low` up to `high`.
@@ -785,7 +777,7 @@ fn History.shrink_to_fit(edit self) {
 
   @entries.shrink_to_fit()
   @stops.shrink_to_fit()
-  @added_by.shrink_to_fit()
+  @changes.retain((entry, id) => @tracks.get(id) is some(track) and track.changes_at(entry))
   @embedded.shrink_to_fit()
   shrink_each(edit @tracks)
   @dropped_since_shrinking = 0

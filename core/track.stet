@@ -95,6 +95,12 @@ pub fn Track.is_same_visit(self, a: Size, b: Size) -> Bool {
   @spans[@index_at(max(a, b))].from <= min(a, b)
 }
 
+pub fn Track.changes_at(self, entry: Size) -> Bool {
+  claim result == @added(entry)
+
+  entry > 0 and @spans[@index_at(entry)].from == entry
+}
+
 // The last entry at which this frame navigated.
 pub fn Track.last_change(self) -> Size {
   claim result == 0 or @added(result)

@@ -53,6 +53,12 @@ static void push_after_a_click(Page &page) {
 
 static void push_a_hop(Page &page) { respond(page, page.state_pushed_unprompted(main_frame, "/hop", state)); }
 
+static void push_with_some_clicks(Page &page) {
+  static int count = 0;
+  if (count++ % 3 == 0) page.frame_used(main_frame);
+  push_a_hop(page);
+}
+
 static void leave_a_page_with_frames(Page &page) {
   embed(page, embed(page, main_frame));
   static int count = 0;
@@ -104,6 +110,20 @@ static void is_as_fast_with_a_high_limit(const char *name, void (*add)(Page &)) 
   expect(high < 5 * low + 0.2, "a drop doesn't visit the entries that stay");
 }
 
+// The clicks leave entries that outlast the hops around them, so each drop is beside a gap.
+static double seconds_among_frames(int count) {
+  Page page("/a");
+  page.set_limit(2);
+  for (int i = 0; i < count; i++) respond(page, page.frame_created(main_frame, std::to_string(i), "/f").reply);
+  return seconds_to_add(page, 60000, push_with_some_clicks);
+}
+
+static void is_as_fast_with_many_frames() {
+  double few = seconds_among_frames(1), many = seconds_among_frames(10000);
+  std::cout << "some clicks: " << few << " s with one frame, and " << many << " s with 10,000\n";
+  expect(many < 5 * few + 0.2, "a drop doesn't visit the frames that haven't changed");
+}
+
 int main() {
   // These come first, since the peak never falls.
   stays_small("pushes after clicks", push_after_a_click);
@@ -113,4 +133,5 @@ int main() {
 
   is_as_fast_with_a_high_limit("hops", push_a_hop);
   is_as_fast_with_a_high_limit("pages with frames", leave_a_page_with_frames);
+  is_as_fast_with_many_frames();
 }
