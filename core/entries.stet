@@ -1,24 +1,26 @@
 // Some of the history's entries, in order.
 
-import ./deques { partition_point, remove_range }
+import ./gap_buffer { GapBuffer }
 
-pub type Entries { numbers: Deque<Size> }
-  claim every i in 0..@numbers.size {
-    every j in 0..i { @numbers[j] < @numbers[i] }
+pub type Entries { numbers: GapBuffer<Size> }
+  claim every i in 0..@numbers.size() {
+    every j in 0..i { @numbers.items()[j] < @numbers.items()[i] }
   }
 
 // Begins with entry 0.
-pub fn Entries.new() -> Entries { Entries { numbers: Deque.of([0]) } }
+pub fn Entries.new() -> Entries { Entries { numbers: GapBuffer.of([0]) } }
 
-pub fn Entries.size(self) -> Size { @numbers.size }
+pub fn Entries.size(self) -> Size { @numbers.size() }
 
 pub fn Entries.at(self, index: Int) -> Size {
   proved require 0 <= index < @size()
 
-  @numbers[index]
+  @numbers.at(index)
 }
 
-pub fn Entries.last(self) -> Size? { @numbers.last() }
+pub fn Entries.last(self) -> Size? {
+  if @size() == 0 { none } else { @at(@size() - 1) }
+}
 
 pub spec fn Entries.has(self, entry: Size) -> Bool {
   opaque
@@ -39,10 +41,10 @@ pub fn Entries.count_before(self, entry: Int) -> Size {
   // No search is needed if all the entries from this one on are here.
   if @last() is some(last) and 0 <= entry <= last {
     guess = @size() - 1 - (last - entry)
-    if @numbers.get(guess) == entry { return guess }
+    if guess >= 0 and @at(guess) == entry { return guess }
   }
 
-  partition_point(@numbers, number => number < entry)
+  @numbers.partition_point(number => number < entry)
 }
 
 pub fn Entries.push(edit self, entry: Size) {
@@ -51,7 +53,7 @@ pub fn Entries.push(edit self, entry: Size) {
   claim @numbers.items() == old @numbers.items() + [entry]
   claim every other: Size { @has(other) == (other == entry or (old self).has(other)) }
 
-  @numbers.push_back(entry)
+  @numbers.push(entry)
 }
 
 pub fn Entries.pop(edit self) {
@@ -62,7 +64,7 @@ pub fn Entries.pop(edit self) {
     @has(other) == ((old self).last() != other and (old self).has(other))
   }
 
-  @numbers.pop_back()
+  @numbers.remove(@size() - 1)
 }
 
 // Removes the entries whose numbers are from `low` up to `high`.
@@ -80,12 +82,12 @@ pub fn Entries.remove_between(edit self, low: Size, high: Size) {
     @has(entry) == ((old self).has(entry) and not low <= entry < high)
   }
 
-  remove_range(edit @numbers, @count_before(low), @count_before(high))
-  prove every i in 0..@numbers.size {
-    every j in 0..i { @numbers[j] < @numbers[i] }
+  @numbers.remove_range(@count_before(low), @count_before(high))
+  prove every i in 0..@numbers.size() {
+    every j in 0..i { @numbers.items()[j] < @numbers.items()[i] }
   } by {
-    prove (old @numbers)[if j < from { j } else { j + (to - from) }]
-      < (old @numbers)[if i < from { i } else { i + (to - from) }]
+    prove (old @numbers).items()[if j < from { j } else { j + (to - from) }]
+      < (old @numbers).items()[if i < from { i } else { i + (to - from) }]
   }
 
   prove every i in 0..(old self).size() {

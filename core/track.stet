@@ -4,7 +4,7 @@
 // visit only for the entries where that frame navigated. A visit lasts until the next one begins.
 
 import ./address { Address }
-import ./deques { partition_point, remove_range }
+import ./gap_buffer { GapBuffer }
 
 // Two visits with the same document differ only in their address, so moving between them loads
 // nothing.
@@ -25,13 +25,13 @@ data Span { from: Size, visit: Visit }
 
 pub type Track {
   pub readonly source: Address,  // The address that the frame was created with.
-  spans: Deque<Span>,
+  spans: GapBuffer<Span>,
   // How many visits each document has, which saves a search for one.
   counts: Map<DocumentId, Size>,
 }
-  claim @spans.size > 0 and @spans[0].from == 0
-  claim every i in 0..@spans.size {
-    every j in 0..i { @spans[j].from < @spans[i].from }
+  claim @spans.size() > 0 and @spans.items()[0].from == 0
+  claim every i in 0..@spans.size() {
+    every j in 0..i { @spans.items()[j].from < @spans.items()[i].from }
   }
 
   claim every document: DocumentId {
@@ -50,55 +50,55 @@ pub fn Track.new(take first: Visit) -> Track {
   Track {
     source: first.url,
     counts: Map.of_pairs([(first.document, 1)]),
-    spans: Deque.of([Span { from: 0, visit: first }]),
+    spans: GapBuffer.of([Span { from: 0, visit: first }]),
   }
 }
 
 // Whether any of the visits is to this document.
 pub spec fn Track.shows(self, document: DocumentId) -> Bool {
   opaque
-  any span in @spans { span.visit.document == document }
+  any span in @spans.items() { span.visit.document == document }
 }
 
 // Whether this frame's navigation is what added the entry.
 pub spec fn Track.added(self, entry: Size) -> Bool {
   opaque
-  entry > 0 and any span in @spans { span.from == entry }
+  entry > 0 and any span in @spans.items() { span.from == entry }
 }
 
 fn Track.index_at(self, entry: Size) -> Size {
-  claim result < @spans.size and @spans[result].from <= entry
-  claim every i in result + 1..@spans.size { entry < @spans[i].from }
+  claim result < @spans.size() and @spans.items()[result].from <= entry
+  claim every i in result + 1..@spans.size() { entry < @spans.items()[i].from }
 
   // Most questions are about the last visit.
-  if entry >= @last_change() { return @spans.size - 1 }
-  partition_point(@spans, span => span.from <= entry) - 1
+  if entry >= @last_change() { return @spans.size() - 1 }
+  @spans.partition_point(span => span.from <= entry) - 1
 }
 
 // The visit that an entry falls in is the last to begin at or before it.
 proof fn falls_in(track: Track, entry: Size, index: Int) {
-  require 0 <= index < track.spans.size and track.spans[index].from <= entry
-  require index + 1 == track.spans.size or entry < track.spans[index + 1].from
+  require 0 <= index < track.spans.size() and track.spans.items()[index].from <= entry
+  require index + 1 == track.spans.size() or entry < track.spans.items()[index + 1].from
 
-  claim track.index_at(entry) == index and track.at(entry) == track.spans[index].visit
+  claim track.index_at(entry) == index and track.at(entry) == track.spans.items()[index].visit
 }
 
 pub fn Track.at(self, entry: Size) -> read Visit {
   claim @shows(result.document)
 
-  @spans[@index_at(entry)].visit
+  @spans.at(@index_at(entry)).visit
 }
 
 pub fn Track.is_same_visit(self, a: Size, b: Size) -> Bool {
   claim result == (@index_at(a) == @index_at(b))
 
-  @spans[@index_at(max(a, b))].from <= min(a, b)
+  @spans.at(@index_at(max(a, b))).from <= min(a, b)
 }
 
 pub fn Track.changes_at(self, entry: Size) -> Bool {
   claim result == @added(entry)
 
-  entry > 0 and @spans[@index_at(entry)].from == entry
+  entry > 0 and @spans.at(@index_at(entry)).from == entry
 }
 
 // The last entry at which this frame navigated.
@@ -108,7 +108,7 @@ pub fn Track.last_change(self) -> Size {
     if @added(entry) { entry <= result }
   }
 
-  @spans[@spans.size - 1].from
+  @spans.at(@spans.size() - 1).from
 }
 
 // Changes the visit at `entry`, and so in all the entries that share it.
@@ -126,14 +126,14 @@ pub fn Track.set(edit self, entry: Size, take visit: Visit) {
   }
 
   index = @index_at(entry)
-  replaced = @spans[index].visit.document
+  replaced = @spans.at(index).visit.document
   if visit.document != replaced {
     release(edit @counts, replaced)
     @counts.get_or_insert(visit.document, 0) += 1
   }
 
-  @spans[index].visit = visit
-  prove @spans.items() == (old @spans.items()).with_item_at(index, @spans[index])
+  @spans.at(index).visit = visit
+  prove @spans.items() == (old @spans.items()).with_item_at(index, @spans.items()[index])
   prove every other: Size { @index_at(other) == (old self).index_at(other) } by {
     falls_in(self, other, (old self).index_at(other))
   }
@@ -154,7 +154,7 @@ pub fn Track.add(edit self, entry: Size, take visit: Visit) {
   }
 
   @counts.get_or_insert(visit.document, 0) += 1
-  @spans.push_back(Span { from: entry, visit })
+  @spans.push(Span { from: entry, visit })
   prove every earlier: Size {
     if earlier < entry { @at(earlier) == (old self).at(earlier) }
   } by {
@@ -185,12 +185,12 @@ pub fn Track.cut_after(edit self, entry: Size) -> List<DocumentId> {
 
   kept = @index_at(entry) + 1
   var documents = List<DocumentId>()
-  while @spans.size > kept {
-    invariant kept <= @spans.size <= old @spans.size
-    invariant @spans.items() == (old @spans.items())[..@spans.size]
+  while @spans.size() > kept {
+    invariant kept <= @spans.size() <= old @spans.size()
+    invariant @spans.items() == (old @spans.items())[..@spans.size()]
     invariant every document in documents { (old self).shows(document) }
 
-    document = @spans.remove(@spans.size - 1).visit.document
+    document = @spans.remove(@spans.size() - 1).visit.document
     release(edit @counts, document)
     documents.push(document)
   }
@@ -226,12 +226,13 @@ pub fn Track.cut_between(edit self, low: Size, high: Size) -> List<DocumentId> {
   to = @index_at(high)
   if to <= from { return [] }
 
-  removed = remove_range(edit @spans, from, to)
-  @spans[0].from = 0
-  prove @spans.size == old @spans.size - (to - from)
-  prove every i in 0..@spans.size {
-    was = (old @spans)[if i < from { i } else { i + (to - from) }]
-    @spans[i].visit == was.visit and @spans[i].from == if i == 0 { 0 } else { was.from }
+  removed = @spans.remove_range(from, to)
+  @spans.at(0).from = 0
+  prove @spans.size() == old @spans.size() - (to - from)
+  prove every i in 0..@spans.size() {
+    was = (old @spans).items()[if i < from { i } else { i + (to - from) }]
+    @spans.items()[i].visit == was.visit
+      and @spans.items()[i].from == if i == 0 { 0 } else { was.from }
   }
 
   for done, span in removed {
@@ -293,7 +294,7 @@ pub fn Track.has_document(self, document: DocumentId) -> Bool {
 pub fn Track.documents(self) -> List<DocumentId> {
   claim every document in result { @shows(document) }
 
-  @spans.map(span => span.visit.document)
+  List.filled_by(@spans.size(), index => @spans.at(index).visit.document)
 }
 
 // Counts one visit fewer to a document.

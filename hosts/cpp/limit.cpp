@@ -124,6 +124,24 @@ static void is_as_fast_with_many_frames() {
   expect(many < 5 * few + 0.2, "a drop doesn't visit the frames that haven't changed");
 }
 
+// Each drop is of the entry just before the one that Forward is going to.
+static double seconds_to_lower_by_ones(int length) {
+  Page page("/a");
+  seconds_to_add(page, length, push_after_a_click);
+  respond(page, page.link_clicked(main_frame, "/b"));
+  respond(page, page.entry_picked(0));
+  (void)page.entry_picked(page.length() - 1);
+  double start = seconds();
+  for (int limit = length; limit >= 2; limit--) page.set_limit(limit);
+  return seconds() - start;
+}
+
+static void is_as_fast_far_ahead() {
+  double near = 100 * seconds_to_lower_by_ones(200), far = seconds_to_lower_by_ones(20000);
+  std::cout << "20,000 forward entries: " << near << " s by 200 at a time, and " << far << " s in one history\n";
+  expect(far < 5 * near + 0.2, "a drop doesn't move the entries before it");
+}
+
 int main() {
   // These come first, since the peak never falls.
   stays_small("pushes after clicks", push_after_a_click);
@@ -134,4 +152,5 @@ int main() {
   is_as_fast_with_a_high_limit("hops", push_a_hop);
   is_as_fast_with_a_high_limit("pages with frames", leave_a_page_with_frames);
   is_as_fast_with_many_frames();
+  is_as_fast_far_ahead();
 }
