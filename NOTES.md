@@ -36,7 +36,8 @@
 14. **No harm from a drop.** Dropping an entry changes no document on screen, and nothing that another
     entry shows.
 15. **No leak.** What only a dropped entry needed is freed, so a page's memory doesn't grow with the
-    entries that it has dropped.
+    entries that it has dropped, wherever they were and however its frames are nested. Nor do drops get
+    slower as a session goes on.
 16. **No wrong frame.** A frame never loads what the history kept for a frame with another source.
 17. **No misleading menu.** A pick from the history menu goes to that entry, whatever is under way.
 18. **No lost push.** A reload that was under way never overwrites an entry that I pushed in its frame.

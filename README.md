@@ -119,9 +119,10 @@ The current entry is never dropped, and nor is one that Back or Forward is on it
 remain keep their order and are numbered from 0 again, so ask afresh for `length`, `position`, `entry`
 and `button_target`. Raising the limit brings nothing back.
 
-What the dropped entries held goes back to `malloc` at once. A frame's visit counts as lasting until
-its next one, even through entries that don't hold the frame. So if entries go from the middle, a
-frame's first and last visits can stay until the entries around them go too.
+What the dropped entries held goes back to `malloc`, mostly at once. If they go from the middle, the first
+and last visits of their frames can wait for a sweep. A drop starts one when the entries dropped and the
+frames added since the last come to about a quarter of all that the history keeps. So what waits stays in
+proportion to that, and on average a drop takes no longer as a session goes on.
 
 ## What's proved
 
@@ -222,8 +223,7 @@ button across several calls are in proved.stet.
   their claims are on that function. They're each `_unprompted` call and its plain one; `button_pressed`,
   `entry_picked` and `go`; and `response_arrived` and `error_page_arrived`.
 - That every call returns.
-- **No leak:** that removed and dropped entries are freed. A page that navigates deeply nested frames can
-  still make memory grow under a limit, which is a bug in [REVIEWS.md](REVIEWS.md).
+- **No leak:** that removed and dropped entries are freed. Also that drops don't slow down.
 
 Apart from the freeing, these and the rules above are compared with a plain model, over random
 sessions with late and repeated reports, and reports about frames that have gone. Each reply has to

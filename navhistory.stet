@@ -10,7 +10,8 @@ must only panic explicitly
 import ./core/address { is_fragment_link, is_same_resource }
 import ./core/consent { Consent }
 import ./core/frames {
-  Frames, below_has_gone, has_no_repeats, main_id, nesting_is_kept, stay_recorded, stays_within,
+  Frames, below_has_gone, has_no_repeats, main_id, nesting_is_kept, outlast_a_drop, stay_recorded,
+  stays_within,
 }
 import ./core/history { EntryFrame, History, Limit }
 import ./core/instructions {
@@ -153,7 +154,7 @@ export fn Page.set_limit(edit self, limit: Int) fails Problem {
 
   if limit < 2 { fail :limit_too_low }
   @history.drop_down_to(limit, @heading())
-  proof stay_recorded(@frames, old @history, @history, none)
+  proof outlast_a_drop(@frames, old @history, @history)
   @limit = limit
 }
 

@@ -494,7 +494,7 @@ fn Page.record(
   spec added = @history
   if @limit is some(limit) {
     @history.make_room(limit)
-    proof stay_recorded(@frames, added, @history, none)
+    proof outlast_a_drop(@frames, added, @history)
     prove @history.agrees_with(old @history, old @history.position)
     prove @history.has_dropped_oldest(old @history)
   }

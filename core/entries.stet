@@ -47,6 +47,26 @@ pub fn Entries.count_before(self, entry: Int) -> Size {
   @numbers.partition_point(number => number < entry)
 }
 
+// The nearest of these before an entry.
+pub fn Entries.last_before(self, entry: Size) -> Size? {
+  claim if result is some(found) { found < entry and @has(found) }
+  claim every other: Size { not ((result else -1) < other < entry and @has(other)) }
+
+  count = @count_before(entry)
+  if count == 0 { none } else { @at(count - 1) }
+}
+
+// The first of these that's not before an entry.
+pub fn Entries.first_from(self, entry: Int) -> Size? {
+  claim if result is some(found) { entry <= found and @has(found) }
+  claim every other: Size {
+    if entry <= other and @has(other) { result is some(found) and found <= other }
+  }
+
+  count = @count_before(entry)
+  if count == @size() { none } else { @at(count) }
+}
+
 pub fn Entries.push(edit self, entry: Size) {
   proved require (@last() else -1) < entry
 

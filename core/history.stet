@@ -3,12 +3,14 @@
 // Inside the library an entry is known by a number that never changes, so dropping one renumbers no
 // visit or request. The engine knows it by its index, which counts only the entries that are kept.
 
+part tidying, proofs/history
+
 import ./address { Address }
 import ./changes { Changes }
 import ./dropping { Landmarks, goes_before, next_to_drop }
 import ./entries { Entries }
 import ./stops { Stops }
-import ./track { DocumentId, Scroll, Track, Visit }
+import ./track { DocumentId, Extent, Scroll, Track, Visit }
 
 pub type TrackId = distinct Int
 
@@ -38,7 +40,7 @@ pub type History {
   changes: Changes = Changes.new(),
   stops: Stops = Stops.new(),
   last_id: Int = 0,
-  dropped_since_shrinking: Size = 0,
+  turnover: Size = 0,  // How many entries have been dropped, and frames added, since it was tidied.
 }
   claim @entries.has(@position) and @position < @end
   claim @entries.last() == @end - 1 and @stops.last() == @end - 1
@@ -139,7 +141,9 @@ pub spec fn History.keeps_sources(self, before: History) -> Bool {
 // Whether a track's current visit is in no earlier entry.
 pub spec fn History.has_just_begun(self, id: TrackId) -> Bool {
   @position > 0 and @tracks.get(id) is some(track) and every entry: Size {
-    if entry < @position and @entries.has(entry) { not track.is_same_visit(@position, entry) }
+    if entry < @position and @entries.has(entry) and @holds(id, entry) {
+      not track.is_same_visit(@position, entry)
+    }
   }
 }
 
@@ -211,21 +215,48 @@ pub spec fn History.has_new_frame(
     }
 }
 
-// Whether the entries that are kept, up to `last`, are as they were in `before`. Each track that's
-// still kept has the same visits there, whose documents have the same frames, so no track that they
-// need has gone.
+// The track of the frame that these names lead to in an entry, from the main frame down.
+pub spec fn History.track_at(self, entry: Size, path: [Name]) -> TrackId? {
+  decreases path.size
+  claim if result is some(id) { @has(id) }
+
+  name = path.last() else return main_track
+  parent = try @track_at(entry, path[..path.size - 1])
+  @child(try @document_at(parent, entry), name)
+}
+
+// Whether a track is that of one of an entry's frames. If not, its visit there means nothing.
+pub spec fn History.holds(self, id: TrackId, entry: Size) -> Bool {
+  opaque
+  any path: [Name] { @track_at(entry, path) == id }
+}
+
+// Whether the entries that are kept, up to `last`, are as they were in `before`.
 pub spec fn History.agrees_with(self, before: History, last: Size) -> Bool {
-  (every entry: Size {
-    if entry <= last and @entries.has(entry) { before.entries.has(entry) }
-  })
-    and every id, track in @tracks {
-      before.tracks.has(id) and every entry: Size {
-        if entry <= last and @entries.has(entry) {
-          track.at(entry) == before.tracks[id].at(entry)
-            and @has_frames_of(before, track.at(entry).document)
-        }
-      }
+  every entry: Size {
+    if entry <= last and @entries.has(entry) {
+      before.entries.has(entry) and @shows_the_same(before, entry)
     }
+  }
+}
+
+// Whether an entry has just the frames that it had in `before`, with the same visits.
+spec fn History.shows_the_same(self, before: History, entry: Size) -> Bool {
+  opaque
+  @has_visits_of(before, entry)
+    and every id: TrackId { @holds(id, entry) == before.holds(id, entry) }
+}
+
+// Whether each track that an entry held in `before`, if it's still kept, has the same visit there,
+// whose document has the same frames.
+spec fn History.has_visits_of(self, before: History, entry: Size) -> Bool {
+  every id, track in @tracks {
+    if before.holds(id, entry) {
+      before.tracks.has(id)
+        and track.at(entry) == before.tracks[id].at(entry)
+        and @has_frames_of(before, track.at(entry).document)
+    }
+  }
 }
 
 spec fn History.has_frames_of(self, before: History, document: DocumentId) -> Bool {
@@ -291,7 +322,7 @@ pub spec fn History.is_hop(self, entry: Size) -> Bool { @stops.is_hop(entry) }
 pub spec fn History.has_hops_of(self, before: History) -> Bool { identical(@stops, before.stops) }
 
 // The nearest entry before the current one that isn't a hop.
-pub fn History.way_back(self) -> Size? { @stops.before(@position) }
+pub fn History.way_back(self) -> Size? { @stops.entries.last_before(@position) }
 
 // Whether the only change since `before` is that some entries have gone. The last is never a hop.
 pub spec fn History.has_only_dropped(self, before: History) -> Bool {
@@ -306,12 +337,13 @@ pub spec fn History.has_only_dropped(self, before: History) -> Bool {
     }
 }
 
-// Whether two entries that are kept share a visit just if they did in `before`.
+// Whether two entries that hold a frame share its visit just if they did in `before`.
 spec fn History.shares_visits_like(self, before: History) -> Bool {
+  opaque
   every id, track in @tracks {
     before.tracks.has(id) and every a: Size {
       every b: Size {
-        if @entries.has(a) and @entries.has(b) {
+        if @entries.has(a) and @entries.has(b) and before.holds(id, a) and before.holds(id, b) {
           track.is_same_visit(a, b) == before.tracks[id].is_same_visit(a, b)
         }
       }
@@ -546,6 +578,7 @@ pub fn History.add(edit self, id: TrackId, take visit: Visit, leaves_hop: Bool =
   @stops.add(@position, leaves_hop)
   @tracks[id].add(@position, visit)
   prove every other, track in @tracks { other == id or not track.added(@position) }
+  proof agrees_by_its_visits(old self, self, old @position)
 }
 
 // Changes a track's current visit, and leaves the list of entries alone.
@@ -564,7 +597,10 @@ pub fn History.set(edit self, id: TrackId, take visit: Visit) {
     }
   }
 
-  claim if (old self).has_just_begun(id) { @agrees_with(old self, @position - 1) }
+  claim if (old self).has_just_begun(id) { @agrees_with(old self, @position - 1) } by {
+    agrees_by_its_visits(old self, self, @position - 1)
+  }
+
   claim @keeps_tracks(old self, id) and @keeps_frames(old self, none)
 
   edit track = @tracks[id]
@@ -616,25 +652,6 @@ fn History.remove_entries_after(edit self, last: Size) {
   }
 }
 
-proof fn drops_add_up(first: History, second: History, third: History) {
-  require second.has_only_dropped(first), third.has_only_dropped(second)
-
-  claim third.has_only_dropped(first)
-
-  frames_stay_kept(first, second, third)
-}
-
-proof fn frames_stay_kept(first: History, second: History, third: History) {
-  require second.keeps_frames(first, none), third.keeps_frames(second, none)
-  require every id, track in third.tracks {
-    second.tracks.has(id) and every document: DocumentId {
-      if track.shows(document) { second.tracks[id].shows(document) }
-    }
-  }
-
-  claim third.keeps_frames(first, none)
-}
-
 fn History.remove_last_entry(edit self) {
   proved require @end > @position + 1 and @length() > 1
 
@@ -650,6 +667,7 @@ fn History.remove_last_entry(edit self) {
   @entries.pop()
   @changes.remove_after(previous)
   @stops.remove_last(previous)
+  proof agrees_by_its_visits(old self, self, @end - 1)
 }
 
 // Drops entries until there are at most `limit`, but not the current one, or the one that the page
@@ -661,11 +679,11 @@ pub fn History.drop_down_to(edit self, limit: Limit, heading: Size) {
   claim @has_only_dropped(old self) and @has_dropped_in_order(old self, heading)
   claim if (old self).length() <= limit { identical(self, old self) }
 
+  if @length() <= limit { return }
   while @length() > limit {
     invariant min((old self).length(), limit) <= @length() <= (old self).length()
       and @entries.has(heading)
     invariant @has_only_dropped(old self) and @has_dropped_in_order(old self, heading)
-    invariant if (old self).length() <= limit { identical(self, old self) }
 
     marks = Landmarks {
       current: @index_of(@position),
@@ -677,6 +695,12 @@ pub fn History.drop_down_to(edit self, limit: Limit, heading: Size) {
     spec before = self
     @drop(from, to)
     proof drops_add_up(old self, before, self)
+  }
+
+  if @is_due_for_tidying() {
+    spec dropped = self
+    @tidy()
+    proof drops_add_up(old self, dropped, self)
   }
 }
 
@@ -708,6 +732,7 @@ fn History.drop(edit self, from: Size, to: Size) {
       == ((old @entries).has(entry) and not from <= (old self).index_of(entry) < to)
   }
 
+  @turnover += to - from
   if to == @length() {
     @remove_entries_after(@entries.at(from - 1))
   } else {
@@ -725,15 +750,7 @@ fn History.drop(edit self, from: Size, to: Size) {
     @entries.remove_between(low, high)
     @stops.remove_between(low, high)
     @forget_visits(ids, low, high)
-  }
-
-  // Shrinking visits all that's left, so it waits until as much has been dropped.
-  if to - from < max(@length(), @tracks.size) - @dropped_since_shrinking {
-    @dropped_since_shrinking += to - from
-  } else {
-    spec dropped = self
-    @shrink_to_fit()
-    proof drops_add_up(old self, dropped, self)
+    proof agrees_by_its_visits(old self, self, @end - 1)
   }
 }
 
@@ -770,33 +787,6 @@ fn History.forget_visits_of(edit self, id: TrackId, low: Size, high: Size) {
   @forget_documents(unused)
 }
 
-// Frees the room that dropped entries have left in the lists and maps.
-fn History.shrink_to_fit(edit self) {
-  claim @has_only_dropped(old self) and @length() == (old self).length() and @end == old @end
-  claim every entry: Size { @entries.has(entry) == (old @entries).has(entry) }
-
-  @entries.shrink_to_fit()
-  @stops.shrink_to_fit()
-  @changes.retain((entry, id) => @tracks.get(id) is some(track) and track.changes_at(entry))
-  @embedded.shrink_to_fit()
-  shrink_each(edit @tracks)
-  @dropped_since_shrinking = 0
-}
-
-fn shrink_each(edit tracks: Map<TrackId, Track>) {
-  claim every id: TrackId { tracks.has(id) == (old tracks).has(id) }
-  claim every id, track in tracks { track.is_like((old tracks)[id]) }
-
-  for id in tracks.keys() {
-    invariant every other: TrackId { tracks.has(other) == (old tracks).has(other) }
-    invariant every other, track in tracks { track.is_like((old tracks)[other]) }
-
-    tracks[id].shrink_to_fit()
-  }
-
-  tracks.shrink_to_fit()
-}
-
 // Returns the track of the frame that has this name and source in a document. If the history
 // doesn't know that frame, its track begins at `url`, and any other of that name is forgotten.
 pub fn History.embed(edit self, parent: DocumentId, name: [u8], url: [u8]) -> TrackId {
@@ -820,6 +810,7 @@ pub fn History.embed(edit self, parent: DocumentId, name: [u8], url: [u8]) -> Tr
   id = TrackId(Int(document))
   @tracks[id] = Track.new(Visit { document, url })
   @embedded.get_or_insert(parent, Map()).put(name, id)
+  @turnover += 1
   id
 }
 

@@ -240,3 +240,21 @@ test "the history keeps little more than its entries have needed at once" (seed:
     expect history.visits_kept() <= 2 * most_shown
   }
 }
+
+test "tidying frees just the visits that no entry shows, wherever entries were dropped" (
+  seed: u32,
+) {
+  set_time_limit(120s)
+  var rng = random.new(seed), history = History.new("a")
+  for step in 0..200 {
+    history.stir(edit rng, "{step}")
+    index = rng.below(history.length())
+    if history.length() < 6 or index == history.index_of(history.position) { continue }
+
+    history.drop(index, index + 1)
+    expected = List.filled_by(history.length(), each => history.urls(each))
+    history.tidy()
+    expect List.filled_by(history.length(), each => history.urls(each)) == expected
+    expect history.visits_kept() == history.visits_shown()
+  }
+}

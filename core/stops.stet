@@ -14,17 +14,6 @@ pub fn Stops.last(self) -> Size { @entries.at(@entries.size() - 1) }
 // An entry that has been dropped counts as one too, since no button stops there.
 pub spec fn Stops.is_hop(self, entry: Size) -> Bool { entry < @last() and not @entries.has(entry) }
 
-// The nearest entry before this one that isn't a hop.
-pub fn Stops.before(self, entry: Size) -> Size? {
-  claim if result is some(stop) { stop < entry and @entries.has(stop) }
-  claim every other: Size {
-    not ((result else -1) < other < entry and @entries.has(other))
-  }
-
-  count = @entries.count_before(entry)
-  if count == 0 { none } else { @entries.at(count - 1) }
-}
-
 // Adds an entry after the last one, which may become a hop.
 pub fn Stops.add(edit self, entry: Size, leaves_hop: Bool) {
   proved require entry == @last() + 1

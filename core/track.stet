@@ -20,6 +20,9 @@ pub data Visit {
   scroll: Scroll? = none,  // It's none until the visit has been shown.
 }
 
+// The entries from `low` up to `high`.
+pub data Extent { low: Size, high: Size }
+
 // A visit, and the first entry that it's part of.
 data Span { from: Size, visit: Visit }
 
@@ -295,6 +298,35 @@ pub fn Track.documents(self) -> List<DocumentId> {
   claim every document in result { @shows(document) }
 
   List.filled_by(@spans.size(), index => @spans.at(index).visit.document)
+}
+
+// Where each document lies, from the start of its first visit to the end of its last, in a history
+// whose entries are all before `end`.
+pub fn Track.extents(self, end: Size) -> Map<DocumentId, Extent> {
+  claim every document, extent in result {
+    @shows(document) and every entry: Size {
+      if entry < end and @at(entry).document == document { extent.low <= entry < extent.high }
+    }
+  }
+
+  var extents = Map<DocumentId, Extent>()
+  for index in 0..@spans.size() {
+    invariant every document, extent in extents {
+      @shows(document) and index > 0 and extent.low <= @spans.at(index - 1).from
+    }
+
+    invariant every entry: Size {
+      if entry < end and @index_at(entry) < index {
+        extents.get(@at(entry).document) is some(extent) and extent.low <= entry < extent.high
+      }
+    }
+
+    span = @spans.at(index)
+    high = if index + 1 < @spans.size() { @spans.at(index + 1).from } else { end }
+    extents.get_or_insert(span.visit.document, Extent { low: span.from, high }).high = high
+  }
+
+  extents
 }
 
 // Counts one visit fewer to a document.

@@ -99,6 +99,47 @@ proof fn stays_recorded(
   }
 }
 
+// The frames on the page are in the current entry, so a drop changes none of their visits.
+pub proof fn outlast_a_drop(frames: Frames, before: History, after: History) {
+  require frames.are_recorded_in(before), after.has_only_dropped(before)
+
+  claim frames.are_recorded_in(after)
+  claim every _, frame in frames.by_id {
+    after.current(frame.track) == before.current(frame.track)
+      and if before.has_just_begun(frame.track) { after.has_just_begun(frame.track) }
+  }
+
+  prove every id, frame in frames.by_id { before.holds(frame.track, before.position) } by {
+    is_in_current_entry(frames, before, id)
+  }
+
+  prove every _, frame in frames.by_id {
+    if after.has(frame.track) {
+      after.current(frame.track) == before.current(frame.track)
+        and if before.has_just_begun(frame.track) { after.has_just_begun(frame.track) }
+    }
+  } by {
+    keeps_current_visit(before, after, frame.track)
+  }
+
+  stay_recorded(frames, before, after, none)
+}
+
+proof fn is_in_current_entry(frames: Frames, history: History, id: FrameId) {
+  require frames.are_recorded_in(history), frames.by_id.has(id)
+  decreases Int(id)
+
+  claim history.holds(frames.by_id[id].track, history.position)
+
+  frame = frames.by_id[id]
+  if frame.parent is some(parent) {
+    is_in_current_entry(frames, history, parent)
+    holds_child(history, history.position, frames.by_id[parent].track, frame.name, frame.track)
+  } else {
+    prove history.track_at(history.position, []) == main_track
+  }
+}
+
 // If a frame holds nothing in `rest`, all that was below it in `frames` has gone.
 pub proof fn below_has_gone(frames: Frames, rest: Frames, id: FrameId, root: FrameId) {
   require rest.is_part_of(frames), rest.holds_nothing(root)

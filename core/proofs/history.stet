@@ -1,0 +1,143 @@
+// Lemmas about what the history's entries show.
+
+part of history
+
+// Entries are unchanged if the tracks that they held are, whatever has become of the others.
+proof fn agrees_by_its_visits(before: History, after: History, last: Size) {
+  require every entry: Size {
+    if entry <= last and after.entries.has(entry) {
+      before.entries.has(entry) and after.has_visits_of(before, entry)
+    }
+  }
+
+  claim after.agrees_with(before, last)
+
+  prove every entry: Size {
+    if entry <= last and after.entries.has(entry) { after.shows_the_same(before, entry) }
+  } by {
+    shows_the_same_by_its_visits(before, after, entry)
+  }
+}
+
+proof fn shows_the_same_by_its_visits(before: History, after: History, entry: Size) {
+  require after.has_visits_of(before, entry)
+
+  claim after.shows_the_same(before, entry)
+
+  prove every path: [Name] { after.track_at(entry, path) == before.track_at(entry, path) } by {
+    leads_to_the_same_track(before, after, entry, path)
+  }
+}
+
+proof fn leads_to_the_same_track(before: History, after: History, entry: Size, path: [Name]) {
+  require after.has_visits_of(before, entry)
+  decreases path.size
+
+  claim after.track_at(entry, path) == before.track_at(entry, path)
+
+  if path.size > 0 {
+    leads_to_the_same_track(before, after, entry, path[..path.size - 1])
+    prove if before.track_at(entry, path[..path.size - 1]) is some(parent) {
+      before.holds(parent, entry)
+    }
+  }
+}
+
+proof fn agreements_add_up(first: History, second: History, third: History, last: Size) {
+  require second.agrees_with(first, last), third.agrees_with(second, last)
+
+  claim third.agrees_with(first, last)
+
+  prove every entry: Size {
+    if entry <= last and third.entries.has(entry) { third.shows_the_same(first, entry) }
+  } by {
+    prove second.shows_the_same(first, entry) and third.shows_the_same(second, entry)
+  }
+}
+
+pub proof fn holds_child(
+  history: History,
+  entry: Size,
+  parent: TrackId,
+  name: Name,
+  child: TrackId,
+) {
+  require history.holds(parent, entry)
+  require history.document_at(parent, entry) is some(document)
+    and history.child(document, name) == child
+
+  claim history.holds(child, entry)
+
+  prove every path: [Name] {
+    if history.track_at(entry, path) == parent { history.holds(child, entry) }
+  } by {
+    prove (path + [name])[..path.size] == path
+    prove history.track_at(entry, path + [name]) == child
+  }
+}
+
+pub proof fn keeps_current_visit(before: History, after: History, id: TrackId) {
+  require after.has_only_dropped(before), before.holds(id, before.position), after.has(id)
+
+  claim before.has(id) and after.current(id) == before.current(id)
+  claim if before.has_just_begun(id) { after.has_just_begun(id) }
+
+  prove after.shows_the_same(before, before.position)
+}
+
+// An entry holds a frame only if it holds the frame above, showing that frame's document.
+proof fn is_only_in_its_document(
+  history: History,
+  parent: TrackId,
+  document: DocumentId,
+  child: TrackId,
+) {
+  require history.tracks.get(parent) is some(track) and track.shows(document)
+  require history.embedded.get(document) is some(children) and any _, id in children { id == child }
+
+  claim every entry: Size {
+    if history.holds(child, entry) {
+      history.holds(parent, entry) and history.document_at(parent, entry) == document
+    }
+  }
+
+  prove every entry: Size {
+    every path: [Name] {
+      if history.track_at(entry, path) == child {
+        path.size > 0
+          and history.track_at(entry, path[..path.size - 1]) == parent
+          and history.document_at(parent, entry) == document
+      }
+    }
+  }
+}
+
+proof fn stays_only_in(before: History, after: History) {
+  require after.agrees_with(before, after.end - 1)
+
+  claim every id: TrackId {
+    every extent: Extent {
+      if before.is_only_in(id, extent) { after.is_only_in(id, extent) }
+    }
+  }
+}
+
+proof fn drops_add_up(first: History, second: History, third: History) {
+  require second.has_only_dropped(first), third.has_only_dropped(second)
+
+  claim third.has_only_dropped(first)
+
+  frames_stay_kept(first, second, third)
+  agreements_add_up(first, second, third, third.end - 1)
+}
+
+proof fn frames_stay_kept(first: History, second: History, third: History) {
+  require second.keeps_frames(first, none), third.keeps_frames(second, none)
+  require every id, track in third.tracks {
+    second.tracks.has(id) and every document: DocumentId {
+      if track.shows(document) { second.tracks[id].shows(document) }
+    }
+  }
+
+  claim third.keeps_frames(first, none)
+}
