@@ -170,6 +170,33 @@ test "a hop that the page is going back to is still one when the next entry is d
   expect entries(page) == "/a /hop [/b]" and page.button_target(:back) == 0
 }
 
+test "an ad that comes and goes doesn't gray out Back" {
+  var page = limited_to(3)
+  open(edit page, main_frame, "/b")
+  f = embed(edit page, main_frame, "f", "/f1")
+  open(edit page, f, "/f2")
+  _ = page.frame_removed(f)
+  ad = embed(edit page, main_frame, "ad", "/ad1")
+  wander(edit page, ad, "/ad2")
+  _ = page.frame_removed(ad)
+  expect entries(page) == "/a /b [/b]" and page.button_target(:back) == 0
+}
+
+test "hops go before my own entries, oldest first" {
+  var page = limited_to(5)
+  open(edit page, main_frame, "/b")
+  page.frame_used(main_frame)
+  for count in 1..=10 {
+    _ = page.state_pushed_unprompted(main_frame, "/x{count}", "")
+  }
+
+  expect entries(page) == "/a /b /x8 /x9 [/x10]" and page.button_target(:back) == 1
+  open(edit page, main_frame, "/c")
+  expect entries(page) == "/a /b /x9 /x10 [/c]"
+  page.set_limit(3)
+  expect entries(page) == "/b /x10 [/c]"
+}
+
 // **No trap**, without a rule for which entries go.
 test "Back still leads to where I came from, whatever a page adds unprompted" (seed: u32) {
   var page = limited_to(2 + seed % 4)
