@@ -1,5 +1,5 @@
 import random
-import ../core/instructions { Ticket }
+import ../core/instructions { FrameId, Ticket }
 import ../core/track { Scroll }
 import ../navhistory { Page, main_frame }
 import ./helpers { embed, entries, open, press, respond, told, travel, wander }
@@ -197,22 +197,47 @@ test "hops go before my own entries, oldest first" {
   expect entries(page) == "/b /x10 [/c]"
 }
 
+// Does one thing unprompted in `frame`, and moves on to any frame that it creates.
+fn act_unprompted(edit page: Page, edit frame: FrameId, edit rng: random.Rng, name: Str) {
+  match rng.below(4) {
+    0 => _ = page.state_pushed_unprompted(frame, "/pushed", "")
+    1 => wander(edit page, frame, "/{rng.below(2)}#{rng.below(2)}")
+    2 => frame = embed(edit page, frame, name, "/ad")
+    else => {
+      if frame != main_frame { _ = page.frame_removed(frame) }
+      frame = main_frame
+    }
+  }
+}
+
 // **No trap**, without a rule for which entries go.
 test "Back still leads to where I came from, whatever a page adds unprompted" (seed: u32) {
   var page = limited_to(2 + seed % 4)
   open_each(edit page, "/b /home /trap")
   var rng = random.new(seed), frame = main_frame
   for count in 0..100 {
-    match rng.below(4) {
-      0 => _ = page.state_pushed_unprompted(frame, "/pushed", "")
-      1 => wander(edit page, frame, "/{rng.below(2)}#{rng.below(2)}")
-      2 => frame = embed(edit page, frame, "{count}", "/ad")
-      else => {
-        if frame != main_frame { _ = page.frame_removed(frame) }
-        frame = main_frame
-      }
+    act_unprompted(edit page, edit frame, edit rng, "{count}")
+    expect page.button_target(:back) is some(index) and page.entry(index)[0].url == "/home"
+  }
+}
+
+fn pages_left_by_link(page: Page) -> List<Text> {
+  List
+    .filled_by(page.length(), index => page.entry(index)[0].url.utf8_lossy())
+    .filter(url => url.starts_with("/mine"))
+}
+
+// **No crowding out**, without one too.
+test "no page that I left by a link is lost to what pages add unprompted" (seed: u32) {
+  var page = limited_to(2 + seed % 8), rng = random.new(seed), frame = main_frame
+  for count in 0..100 {
+    if rng.below(8) == 0 {
+      open_each(edit page, "/mine{count} /next")
+      frame = main_frame
     }
 
-    expect page.button_target(:back) is some(index) and page.entry(index)[0].url == "/home"
+    mine = pages_left_by_link(page)
+    act_unprompted(edit page, edit frame, edit rng, "{count}")
+    expect pages_left_by_link(page) == mine
   }
 }

@@ -448,14 +448,11 @@ fn Model.write(edit self, path: Str, kind: Kind, shown: Shown, is_mine: Bool) {
 fn Model.fit(edit self) {
   limit = @limit else return
   while @entries.size > limit {
-    var earlier = List.filled_by(@position, index => Int(index))
-    if earlier.find_last_where(index => not @is_hop[index]) is some(way_back) {
-      earlier.remove(way_back)
-      earlier.push(way_back)
-    }
-
+    earlier = List.filled_by(@position, index => Int(index))
+    hops = earlier.filter(index => @is_hop[index])
+    others = earlier.filter(index => not @is_hop[index])
     later = List.filled_by(@entries.size - 1 - @position, index => @entries.size - 1 - index)
-    going = (earlier + later).filter(index => @destination != index)[0]
+    going = (hops + others + later).filter(index => @destination != index)[0]
     @entries.remove(going)
     @is_hop.remove(going)
     @is_hop[@entries.size - 1] = false
