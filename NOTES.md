@@ -1,12 +1,7 @@
 # Notes
 
 ## Open questions
-- **Should hops be dropped before all my own entries?** By "oldest first" alone, a page that pushes
-  entries unprompted would drop every entry that Back can stop at, and trap me. "No trap" outranks that,
-  so here the nearest earlier entry that isn't a hop outlasts the hops after it. But the page can still
-  push out the entries before that one. Dropping every hop first would keep those too.
-- **Should a lower limit stop a Back or Forward whose entry it would drop?** Here it doesn't. That entry
-  stays, and the next in line goes in its place, so the history can lose entries from its middle.
+None.
 
 ## Rules that must always hold
 1. **No stale page.** A response to a navigation that was superseded never changes the page, and
@@ -41,6 +36,7 @@
 16. **No wrong frame.** A frame never loads what the history kept for a frame with another source.
 17. **No misleading menu.** A pick from the history menu goes to that entry, whatever is under way.
 18. **No lost push.** A reload that was under way never overwrites an entry that I pushed in its frame.
+19. **No crowding out.** A new entry that leaves a hop behind it never pushes out an entry that isn't a hop.
 
 ## Other rules
 - `location.replace` removes the forward entries, like any new navigation. Browsers keep them.

@@ -111,9 +111,11 @@ instructions, and whatever is under way goes on.
 Entries are dropped as soon as a lower limit is set, and as a new entry is added, once the forward ones
 have gone. Just enough go for the rest to fit, in this order:
 
-1. The entries before the current one, oldest first. But the nearest of them that isn't a hop goes
-   last, so that a page can't gray out Back by filling the history with hops.
-2. The forward entries, furthest first.
+1. The hops before the current entry, oldest first.
+2. The other entries before it, oldest first.
+3. The forward entries, furthest first.
+
+So however many hops a page adds, they only push out other hops.
 
 The current entry is never dropped, and nor is one that Back or Forward is on its way to. Those that
 remain keep their order and are numbered from 0 again, so ask afresh for `length`, `position`, `entry`
@@ -178,9 +180,7 @@ its *first load* commits. A *late question* is an `ask_before_leaving` that come
 - **No trap.** Once Back or Forward has arrived at an entry, the Back button never leads to that entry
   or a later one. That's so after any number of unprompted reports, presses of Back, answers, reports on
   tickets and changes of limit.
-  - It isn't proved that Back still leads anywhere. A new entry never pushes out the nearest earlier
-    entry that isn't a hop, but Back skips that one if it's the same as the current one. So under a
-    limit, a page can still gray out Back, which is a bug in [REVIEWS.md](REVIEWS.md).
+  - That Back still leads anywhere is only tested.
   - A new entry makes the one before it a hop just if it's unprompted and its frame didn't count as
     used. The earlier hops that stay are still hops.
   - A frame stops counting as used when it adds an entry or commits, or Back or Forward arrives. Using

@@ -133,8 +133,8 @@ export fn Page.entry(self, index: Int) -> List<EntryFrame> fails Problem {
   @history.entry(@history.entries.at(index))
 }
 
-// Sets the most entries that the history keeps, and drops any that don't fit. Those before the
-// current one go first, oldest first, but the nearest that isn't a hop is the last of them to go.
+// Sets the most entries that the history keeps, and drops any that don't fit. The hops before
+// the current one go first, and then the other entries before it, each oldest first.
 // Then forward ones go, furthest first. The current entry stays, and so does one that Back or
 // Forward is going to. The rest are numbered from 0 again. Nothing loads, and no ticket ends.
 export fn Page.set_limit(edit self, limit: Int) fails Problem {

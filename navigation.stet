@@ -489,14 +489,15 @@ fn Page.record(
 
   spec before = @history
   was_used = @used.swap_remove(frame)
-  @history.add(@frames.at(frame).track, visit, leaves_hop: is_unprompted and not was_used)
+  leaves_hop = is_unprompted and not was_used
+  @history.add(@frames.at(frame).track, visit, leaves_hop)
   proof stay_recorded(@frames, before, @history, none)
   spec added = @history
   if @limit is some(limit) {
     @history.make_room(limit)
     proof outlast_a_drop(@frames, added, @history)
     prove @history.agrees_with(old @history, old @history.position)
-    prove @history.has_dropped_oldest(old @history)
+    prove (old @history).makes_room_in_order(@history.entries, leaves_hop)
   }
 }
 

@@ -47,7 +47,6 @@ spec fn Page.has_added_entry(self, before: Page) -> Bool {
     and @has_no_forward_entries()
     and @history.agrees_with(before.history, before.history.position)
     and @length() == min(before.position() + 2, before.limit else before.position() + 2)
-    and @history.has_dropped_oldest(before.history)
 }
 
 // Whether a frame's current visit is now this one, and the history has no other change.
@@ -473,18 +472,18 @@ spec fn tells_to_scroll(out: [Instruction], frame: FrameId, visit: Visit) -> Boo
 // ## Hops
 
 // Whether the hops behind the page are as they were. If this frame has added an entry, the one that
-// it left is a hop just if that was unprompted and the frame didn't count as used, and the nearest
-// one that isn't a hop hasn't been dropped.
+// it left is a hop just if that was unprompted and the frame didn't count as used. Any entry that
+// went to make room was the right one, and not the nearest that isn't a hop.
 spec fn Page.has_marked_hops(self, before: Page, frame: FrameId, is_unprompted: Bool) -> Bool {
   left = before.history.position
   leaves_hop = is_unprompted and not before.used.has(frame)
   (@history.position == left
-      or @history.way_back() == if leaves_hop { before.history.way_back() } else { left })
+      or (before.history.makes_room_in_order(@history.entries, leaves_hop)
+        and @history.way_back() == if leaves_hop { before.history.way_back() } else { left }))
     and every entry: Size {
       if entry < @history.position {
         @history.is_hop(entry)
-          == (not @history.entries.has(entry)
-            or if entry == left { leaves_hop } else { before.history.is_hop(entry) })
+          == (not @history.entries.has(entry) or before.history.becomes_hop(entry, leaves_hop))
       }
     }
 }

@@ -39,7 +39,7 @@ pub fn Changes.add(edit self, entry: Size, track: TrackId) {
 }
 
 // Lists the tracks whose visits may differ between two entries. One may be listed several times.
-pub fn Changes.between(self, earlier: Size, later: Size) -> List<TrackId> {
+pub fn Changes.between(self, earlier: Int, later: Size) -> List<TrackId> {
   proved require earlier <= later
 
   claim every entry: Size {
@@ -75,7 +75,7 @@ pub fn Changes.retain(edit self, is_needed: pure fn(Size, TrackId) -> Bool) {
   @list.shrink_to_fit()
 }
 
-fn Changes.count_up_to(self, entry: Size) -> Size {
+fn Changes.count_up_to(self, entry: Int) -> Size {
   claim result <= @list.size
   claim every index in 0..@list.size { (index < result) == (@list[index].entry <= entry) }
 

@@ -1,54 +1,37 @@
-// Decides which entries go when the history is too long. They're all known by index here.
+// Decides which entry goes when the history is too long. `heading` is the entry that Back or
+// Forward is going to, or else the current one.
 
-// The entries that don't simply go by age.
-pub data Landmarks {
-  current: Size,
-  heading: Size,    // Where Back or Forward is going, or else the current entry.
-  way_back: Size?,  // The nearest entry before the current one that isn't a hop.
-}
+import ./entries { Entries }
 
-// Whether entry `a` may be dropped while `b` stays. It holds of numbers just as it does of indexes.
-pub spec fn goes_before(a: Int, b: Int, current: Size, heading: Size, way_back: Size?) -> Bool {
+// Whether entry `a` may be dropped while `b` stays.
+pub spec fn goes_before(a: Size, b: Size, hops: Entries, current: Size, heading: Size) -> Bool {
   if b == current or b == heading { return true }
   if a > current { return current < b < a }
-  b > current or way_back == b or (a < b and way_back != a)
+  b > current or if hops.has(a) == hops.has(b) { a < b } else { hops.has(a) }
 }
 
-// Returns the start and the end of the next run of entries to drop, which has at most `excess`.
-pub fn next_to_drop(length: Size, excess: Size, marks: Landmarks) -> (Size, Size) {
-  proved require 0 < excess <= length - 2 and marks.current < length and marks.heading < length
-  proved require (marks.way_back else -1) < marks.current
+pub fn next_to_drop(entries: Entries, hops: Entries, current: Size, heading: Size) -> Size {
+  proved require entries.size() > 2 and hops.is_part_of(entries)
 
-  claim result.0 < result.1 <= min(length, result.0 + excess)
-  claim not result.0 <= marks.current < result.1 and not result.0 <= marks.heading < result.1
-  claim every gone in result.0..result.1 {
-    every kept in 0..length {
-      result.0 <= kept < result.1
-        or goes_before(gone, kept, marks.current, marks.heading, marks.way_back)
-    }
+  claim entries.has(result) and result != current and result != heading
+  claim every kept: Size {
+    if entries.has(kept) and kept != result { goes_before(result, kept, hops, current, heading) }
   }
 
-  var from = 0
-  while from < marks.current and not goes_by_age(marks, from) {
-    invariant 0 <= from <= marks.current
-      and every index in 0..from { not goes_by_age(marks, index) }
+  if oldest(hops, apart_from: heading) is some(hop) and hop < current { return hop }
+  if oldest(entries, apart_from: heading) is some(entry) and entry < current { return entry }
 
-    from += 1
-  }
-
-  var to = from
-  while to < from + excess and goes_by_age(marks, to) { to += 1 }
-
-  if from < to { return (from, to) }
-
-  // **No trap.** This outlasts the hops after it, or else a page could push it out with them.
-  if marks.way_back is some(index) and index != marks.heading { return (index, index + 1) }
-
-  end = if marks.heading == length - 1 { marks.heading } else { length }
-  last_kept = if marks.current < marks.heading < end { marks.heading } else { marks.current }
-  (max(last_kept + 1, end - excess), end)
+  last = entries.size() - 1
+  prove entries.has(entries.at(last - 2)) and entries.has(entries.at(last - 1))
+  if entries.at(last) == heading { entries.at(last - 1) } else { entries.at(last) }
 }
 
-fn goes_by_age(marks: Landmarks, index: Int) -> Bool {
-  index < marks.current and index != marks.heading and marks.way_back != index
+fn oldest(entries: Entries, apart_from: Size) -> Size? {
+  claim if result is some(found) { entries.has(found) and found != apart_from }
+  claim every other: Size {
+    if entries.has(other) and other != apart_from { result is some(found) and found <= other }
+  }
+
+  first = try entries.first_from(0)
+  if first == apart_from { entries.first_from(first + 1) } else { first }
 }

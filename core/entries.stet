@@ -10,6 +10,8 @@ pub type Entries { numbers: GapBuffer<Size> }
 // Begins with entry 0.
 pub fn Entries.new() -> Entries { Entries { numbers: GapBuffer.of([0]) } }
 
+pub fn Entries.empty() -> Entries { Entries { numbers: GapBuffer.of([]) } }
+
 pub fn Entries.size(self) -> Size { @numbers.size() }
 
 pub fn Entries.at(self, index: Int) -> Size {
@@ -19,6 +21,11 @@ pub fn Entries.at(self, index: Int) -> Size {
 }
 
 pub fn Entries.last(self) -> Size? {
+  claim if result is some(last) { @has(last) }
+  claim every entry: Size {
+    if @has(entry) { result is some(last) and entry <= last }
+  }
+
   if @size() == 0 { none } else { @at(@size() - 1) }
 }
 
@@ -38,11 +45,12 @@ pub fn Entries.count_before(self, entry: Int) -> Size {
   claim result <= @size()
   claim every index in 0..@size() { (index < result) == (@at(index) < entry) }
 
-  // No search is needed if all the entries from this one on are here.
-  if @last() is some(last) and 0 <= entry <= last {
-    guess = @size() - 1 - (last - entry)
-    if guess >= 0 and @at(guess) == entry { return guess }
-  }
+  // No search is needed at either end, or if all the entries from this one on are here.
+  last = @last() else return 0
+  if entry <= @at(0) { return 0 }
+  if entry > last { return @size() }
+  guess = @size() - 1 - (last - entry)
+  if guess >= 0 and @at(guess) == entry { return guess }
 
   @numbers.partition_point(number => number < entry)
 }
@@ -87,35 +95,22 @@ pub fn Entries.pop(edit self) {
   @numbers.remove(@size() - 1)
 }
 
-// Removes the entries whose numbers are from `low` up to `high`.
-pub fn Entries.remove_between(edit self, low: Size, high: Size) {
-  proved require low <= high
+// Removes an entry, if it's one of these.
+pub fn Entries.remove(edit self, entry: Size) {
+  claim @size() == (old self).size() - if (old self).has(entry) { 1 } else { 0 }
+  claim (old self).last() == entry or @last() == (old self).last()
+  claim every other: Size { @has(other) == (other != entry and (old self).has(other)) }
 
-  spec from = (old self).count_before(low)
-  spec to = (old self).count_before(high)
-  claim @size() == (old self).size() - (to - from)
-  claim every index in 0..@size() {
-    @at(index) == (old self).at(if index < from { index } else { index + (to - from) })
-  }
+  index = @count_before(entry)
+  if index == @size() or @at(index) != entry { return }
 
-  claim every entry: Size {
-    @has(entry) == ((old self).has(entry) and not low <= entry < high)
-  }
-
-  @numbers.remove_range(@count_before(low), @count_before(high))
-  prove every i in 0..@numbers.size() {
-    every j in 0..i { @numbers.items()[j] < @numbers.items()[i] }
-  } by {
-    prove (old @numbers).items()[if j < from { j } else { j + (to - from) }]
-      < (old @numbers).items()[if i < from { i } else { i + (to - from) }]
+  @numbers.remove(index)
+  prove every i in 0..@size() {
+    @at(i) == (old self).at(if i < index { i } else { i + 1 })
   }
 
   prove every i in 0..(old self).size() {
-    if i < from {
-      @at(i) == (old self).at(i)
-    } else {
-      i < to or @at(i - (to - from)) == (old self).at(i)
-    }
+    i == index or @at(if i < index { i } else { i - 1 }) == (old self).at(i)
   }
 }
 

@@ -7,7 +7,7 @@ part tidying, proofs/history
 
 import ./address { Address }
 import ./changes { Changes }
-import ./dropping { Landmarks, goes_before, next_to_drop }
+import ./dropping { goes_before, next_to_drop }
 import ./entries { Entries }
 import ./stops { Stops }
 import ./track { DocumentId, Extent, Scroll, Track, Visit }
@@ -44,7 +44,7 @@ pub type History {
 }
   claim @entries.has(@position) and @position < @end
   claim @entries.last() == @end - 1 and @stops.last() == @end - 1
-  claim @stops.entries.is_part_of(@entries)
+  claim every entry: Size { @entries.has(entry) == @stops.lists(entry) }
 
   // **No old future.** Nothing is left of an entry that was removed.
   claim every _, track in @tracks { track.last_change() < @end }
@@ -356,26 +356,43 @@ pub spec fn History.has_dropped_in_order(self, before: History, heading: Size) -
   every gone: Size {
     every kept: Size {
       if before.entries.has(gone) and not @entries.has(gone) and @entries.has(kept) {
-        goes_before(gone, kept, before.position, heading, before.way_back())
+        goes_before(gone, kept, before.stops.hops, before.position, heading)
       }
     }
   }
 }
 
-// Whether the entries that went to make room for a new one were the oldest, apart from the way
-// back.
-pub spec fn History.has_dropped_oldest(self, before: History) -> Bool {
-  opaque
-  every gone: Size {
-    every kept: Size {
-      if gone <= before.position
-          and before.entries.has(gone)
-          and not @entries.has(gone)
-          and @entries.has(kept) {
-        gone < kept or @way_back() == kept
+pub spec fn History.has_dropped_one_at_most(self, before: History) -> Bool {
+  every a: Size {
+    every b: Size {
+      if before.entries.has(a) and before.entries.has(b) {
+        a == b or @entries.has(a) or @entries.has(b)
       }
     }
   }
+}
+
+// Whether the right entries went to make room for a new one after the current entry, leaving
+// `kept`.
+pub spec fn History.makes_room_in_order(self, kept: Entries, leaves_hop: Bool) -> Bool {
+  opaque
+  every gone: Size {
+    if gone <= @position and @entries.has(gone) and not kept.has(gone) {
+      is_hop = @becomes_hop(gone, leaves_hop)
+
+      // **No crowding out.**
+      (is_hop or not leaves_hop) and every other: Size {
+        if other <= @position and kept.has(other) {
+          if is_hop == @becomes_hop(other, leaves_hop) { gone < other } else { is_hop }
+        }
+      }
+    }
+  }
+}
+
+// Whether an entry is a hop once a new one follows the current entry.
+pub spec fn History.becomes_hop(self, entry: Size, leaves_hop: Bool) -> Bool {
+  if entry == @position { leaves_hop } else { @is_hop(entry) }
 }
 
 // Whether two entries have the same frames, each with the same visit.
@@ -678,38 +695,33 @@ pub fn History.drop_down_to(edit self, limit: Limit, heading: Size) {
   claim @length() == min((old self).length(), limit) and @entries.has(heading)
   claim @has_only_dropped(old self) and @has_dropped_in_order(old self, heading)
   claim if (old self).length() <= limit { identical(self, old self) }
+  claim if (old self).length() <= limit + 1 { @has_dropped_one_at_most(old self) }
 
   if @length() <= limit { return }
   while @length() > limit {
     invariant min((old self).length(), limit) <= @length() <= (old self).length()
       and @entries.has(heading)
     invariant @has_only_dropped(old self) and @has_dropped_in_order(old self, heading)
+    invariant if @length() == (old self).length() { identical(self, old self) }
+    invariant if @length() == (old self).length() - 1 { @has_dropped_one_at_most(old self) }
 
-    marks = Landmarks {
-      current: @index_of(@position),
-      heading: @index_of(heading),
-      way_back: @way_back().map(stop => @index_of(stop)),
-    }
-
-    (from, to) = next_to_drop(@length(), @length() - limit, marks)
     spec before = self
-    @drop(from, to)
+    @drop(next_to_drop(@entries, @stops.hops, @position, heading))
     proof drops_add_up(old self, before, self)
   }
 
-  if @is_due_for_tidying() {
-    spec dropped = self
-    @tidy()
-    proof drops_add_up(old self, dropped, self)
-  }
+  spec dropped = self
+  @tidy_if_due()
+  proof drops_add_up(old self, dropped, self)
 }
 
-// Like `drop_down_to`, just after an entry has been added.
+// Like `drop_down_to`, just after an entry has been added to a history that was within its limit.
 pub fn History.make_room(edit self, limit: Limit) {
-  proved require @end == @position + 1
+  proved require @end == @position + 1 and @length() <= limit + 1
 
   claim @length() == min((old self).length(), limit) and @end == old @end
-  claim @has_only_dropped(old self) and @has_dropped_oldest(old self)
+  claim @has_only_dropped(old self) and @has_dropped_in_order(old self, @position)
+  claim @has_dropped_one_at_most(old self)
 
   // **No trap.**
   claim @way_back() == (old self).way_back()
@@ -722,36 +734,31 @@ pub fn History.make_room(edit self, limit: Limit) {
   }
 }
 
-// Drops the entries with the indexes from `from` up to `to`, and frees what only they needed.
-fn History.drop(edit self, from: Size, to: Size) {
-  proved require from < to <= @length() and not from <= @index_of(@position) < to
+// Drops an entry, and frees the visits that no other entry falls in.
+fn History.drop(edit self, entry: Size) {
+  proved require @entries.has(entry) and entry != @position
 
-  claim @length() == (old self).length() - (to - from) and @has_only_dropped(old self)
-  claim every entry: Size {
-    @entries.has(entry)
-      == ((old @entries).has(entry) and not from <= (old self).index_of(entry) < to)
+  claim @length() == (old self).length() - 1 and @has_only_dropped(old self)
+  claim every other: Size {
+    @entries.has(other) == (other != entry and (old @entries).has(other))
   }
 
-  @turnover += to - from
-  if to == @length() {
-    @remove_entries_after(@entries.at(from - 1))
+  @turnover += 1
+  next = @entries.first_from(entry + 1) else return @remove_last_entry()
+  previous = @entries.last_before(entry) else -1
+
+  // Such a visit differs from those on both sides, so either side's changes find it. This takes the
+  // side that faces the current entry, since earlier drops have left theirs on the other.
+  ids = if entry < @position {
+    @changes.between(entry, next)
   } else {
-    low = if from == 0 { 0 } else { @entries.at(from - 1) + 1 }
-    high = @entries.at(to)
-
-    // A visit that's only in these entries differs from those on both sides, so either side finds
-    // it. This takes the current entry's, since earlier drops have left their changes on the other.
-    ids = if high <= @position {
-      @changes.between(@entries.at(from), high)
-    } else {
-      @changes.between(low - 1, @entries.at(to - 1))
-    }
-
-    @entries.remove_between(low, high)
-    @stops.remove_between(low, high)
-    @forget_visits(ids, low, high)
-    proof agrees_by_its_visits(old self, self, @end - 1)
+    @changes.between(previous, entry)
   }
+
+  @entries.remove(entry)
+  @stops.remove(entry)
+  @forget_visits(ids, previous + 1, next)
+  proof agrees_by_its_visits(old self, self, @end - 1)
 }
 
 // Frees these tracks' visits that are only in the entries from `low` up to `high`.

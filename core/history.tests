@@ -92,9 +92,10 @@ test "a forgotten frame leaves every entry, with the frames inside it" {
 test "a dropped entry's frames are freed, and the others' stay" {
   var history = sample()
   history.open(main_track, "c")
-  history.drop(0, 2)
+  history.drop(0)
+  history.drop(1)
   expect history.summary() == "b+y c" and history.tracks.size == 2
-  history.drop(0, 1)
+  history.drop(2)
   expect history.summary() == "c" and history.tracks.size == 1 and history.embedded.is_empty()
 }
 
@@ -102,7 +103,7 @@ test "a visit that began in a dropped entry lasts until the next entry is remove
   var history = sample()
   other = history.frame(main_track, "other", "p")
   history.open(other, "q")
-  history.drop(2, 3)
+  history.drop(2)
   expect history.summary() == "a b+x+inner+p b+y+q"
   history.go_to(1)
   history.open(other, "r")
@@ -187,7 +188,7 @@ test "a drop from anywhere changes no other entry, and frees all that's in none"
         if from <= history.index_of(history.position) < to { continue }
         var expected = List.filled_by(history.length(), index => history.urls(index))
         expected.remove_range(from, to)
-        history.drop(from, to)
+        for _ in from..to { history.drop(history.entries.at(from)) }
         expect List.filled_by(history.length(), index => history.urls(index)) == expected
       }
     }
@@ -251,7 +252,7 @@ test "tidying frees just the visits that no entry shows, wherever entries were d
     index = rng.below(history.length())
     if history.length() < 6 or index == history.index_of(history.position) { continue }
 
-    history.drop(index, index + 1)
+    history.drop(history.entries.at(index))
     expected = List.filled_by(history.length(), each => history.urls(each))
     history.tidy()
     expect List.filled_by(history.length(), each => history.urls(each)) == expected

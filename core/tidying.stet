@@ -9,9 +9,16 @@ part of history
 
 // Tidying visits all that the history keeps, so it waits until enough has come and gone to pay for
 // that. It's sooner if there are gaps, since only a drop from the middle can leave visits behind.
-fn History.is_due_for_tidying(self) -> Bool {
-  if not @has_gaps() { return @turnover >= max(@length(), @tracks.size) }
-  @turnover >= max(@length(), @tracks.size + @changes.size()) / 4
+fn History.tidy_if_due(edit self) {
+  claim @has_only_freed(old self)
+
+  enough = if @has_gaps() {
+    max(@length(), @tracks.size + @changes.size()) / 4
+  } else {
+    max(@length(), @tracks.size)
+  }
+
+  if @turnover >= enough { @tidy() }
 }
 
 fn History.has_gaps(self) -> Bool { @entries.at(0) + @length() < @end }

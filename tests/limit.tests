@@ -122,7 +122,7 @@ test "a page can't push out the entry that Back leads to" {
   var page = limited_to(4)
   open_each(edit page, "/b /trap")
   for count in 1..=100 { _ = page.state_pushed_unprompted(main_frame, "/{count}", "") }
-  expect entries(page) == "/b /98 /99 [/100]" and page.button_target(:back) == 0
+  expect entries(page) == "/a /b /99 [/100]" and page.button_target(:back) == 1
   expect press(edit page, :back) == "load 3 frame 0 /b"
   expect page.button_target(:forward) == 3
 }
@@ -136,15 +136,15 @@ test "nor can a redirect by script, at the lowest limit" {
   expect entries(page) == "/b [/c]"
 }
 
-test "an entry that Back doesn't need goes before a newer hop" {
+test "a hop goes before an older entry of mine" {
   var page = limited_to(3)
   open_each(edit page, "/b /hop")
   wander(edit page, main_frame, "/c")
-  expect entries(page) == "/b /hop [/c]" and page.button_target(:back) == 0
+  expect entries(page) == "/a /b [/c]" and page.button_target(:back) == 1
   open(edit page, main_frame, "/d")
-  expect entries(page) == "/hop /c [/d]" and page.button_target(:back) == 1
+  expect entries(page) == "/b /c [/d]" and page.button_target(:back) == 1
   travel(edit page, -1)
-  expect page.button_target(:back) is none
+  expect page.button_target(:back) == 0
 }
 
 test "a lower limit drops the hops behind me, then my way back, and then forward entries" {

@@ -96,6 +96,15 @@ static void stays_small(const char *name, void (*add)(Page &)) {
   expect(growth_kb < 1024, "memory doesn't grow");
 }
 
+// Half the entries are the user's, so hops are dropped from the very middle.
+static double seconds_when_half_mine(int limit, void (*add)(Page &)) {
+  Page page("/a");
+  page.set_limit(limit);
+  seconds_to_add(page, limit / 2, leave_a_page_with_frames);
+  seconds_to_add(page, limit / 2, push_a_hop);
+  return seconds_to_add(page, 100000, add);
+}
+
 static double seconds_when_full(int limit, void (*add)(Page &)) {
   Page page("/a");
   page.set_limit(limit);
@@ -104,8 +113,9 @@ static double seconds_when_full(int limit, void (*add)(Page &)) {
   return seconds_to_add(page, 50000, add);
 }
 
-static void is_as_fast_with_a_high_limit(const char *name, void (*add)(Page &)) {
-  double low = seconds_when_full(50, add), high = seconds_when_full(20000, add);
+static void is_as_fast_with_a_high_limit(const char *name, void (*add)(Page &),
+                                         double (*measure)(int, void (*)(Page &)) = seconds_when_full) {
+  double low = measure(50, add), high = measure(20000, add);
   std::cout << name << ": " << low << " s with a limit of 50, and " << high << " s with 20,000\n";
   expect(high < 5 * low + 0.2, "a drop doesn't visit the entries that stay");
 }
@@ -146,11 +156,14 @@ int main() {
   // These come first, since the peak never falls.
   stays_small("pushes after clicks", push_after_a_click);
   stays_small("hops", push_a_hop);
+  stays_small("some clicks", push_with_some_clicks);
   stays_small("pages with frames", leave_a_page_with_frames);
   stays_small("hops in frames that come and go", push_in_a_passing_frame);
 
   is_as_fast_with_a_high_limit("hops", push_a_hop);
   is_as_fast_with_a_high_limit("pages with frames", leave_a_page_with_frames);
+  is_as_fast_with_a_high_limit("hops after my pages", push_a_hop, seconds_when_half_mine);
+  is_as_fast_with_a_high_limit("some clicks after my pages", push_with_some_clicks, seconds_when_half_mine);
   is_as_fast_with_many_frames();
   is_as_fast_far_ahead();
 }
