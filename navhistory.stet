@@ -13,7 +13,9 @@ import ./core/frames {
   Frames, below_has_gone, has_no_repeats, main_id, nesting_is_kept, outlast_a_drop, stay_recorded,
   stays_within,
 }
-import ./core/history { EntryFrame, History, Limit }
+import ./core/history {
+  EntryFrame, History, Limit, agreements_add_up, room_is_made_in_order, way_back_after_growing,
+}
 import ./core/instructions {
   ChangeAddress, Commit, FrameId, Instruction, Load, Question, RestoreScroll, Ticket, commits,
   loaded_frames, only_aborts,
@@ -123,7 +125,11 @@ export fn Page.new(url: [u8]) -> Page { Page { history: History.new(url), frames
 export fn Page.length(self) -> Int { @history.length() }
 
 // The index of the current entry, from 0. It doesn't move until a navigation commits.
-export fn Page.position(self) -> Int { @history.index_of(@history.position) }
+export fn Page.position(self) -> Int {
+  claim if @has_no_forward_entries() { result == @length() - 1 }
+
+  @history.index_of(@history.position)
+}
 
 // Lists the frames of an entry, each followed by the frames inside it.
 export fn Page.entry(self, index: Int) -> List<EntryFrame> fails Problem {

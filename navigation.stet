@@ -393,12 +393,17 @@ fn Page.commit(edit self, ticket: Ticket, edit out: List<Instruction>) {
   if request.purpose is :new_entry | :replacement or request.recorded_url != request.url {
     document = @history.new_document()
     prove document != (old self).current_visit(request.frame).document
+    spec unrecorded = @history
     @record(
       request.frame,
       request.purpose,
       Visit { document, url: request.url },
       request.is_unprompted,
     )
+
+    proof if adds_entry {
+      agreements_add_up(old @history, unrecorded, @history, old @history.position)
+    }
   } else if not is_same_resource(@current_visit(request.frame).url, request.url) {
     // A script changed the address during a reload, but the response is for the one before.
     @overwrite(request.frame, Visit {
@@ -415,8 +420,8 @@ fn Page.commit(edit self, ticket: Ticket, edit out: List<Instruction>) {
   spec recorded = self
   prove if adds_entry { @has_added_entry(old self) }
   @restore_scroll(request.frame, edit out)
-  prove if adds_entry {
-    @history.agrees_with(recorded.history, old @history.position)
+  proof if adds_entry {
+    agreements_add_up(old @history, recorded.history, @history, old @history.position)
   }
 
   prove if adds_entry { @has_added_entry(old self) }
@@ -482,7 +487,7 @@ fn Page.record(
 
   if purpose is :new_entry | :replacement {
     @history.remove_forward_entries()
-    proof stay_recorded(@frames, old @history, @history, none)
+    proof outlast_a_drop(@frames, old @history, @history)
   }
 
   if purpose is not :new_entry { return @overwrite(frame, visit) }
@@ -493,12 +498,15 @@ fn Page.record(
   @history.add(@frames.at(frame).track, visit, leaves_hop)
   proof stay_recorded(@frames, before, @history, none)
   spec added = @history
+  proof agreements_add_up(old @history, before, added, old @history.position)
+  proof way_back_after_growing(old @history, added, leaves_hop)
   if @limit is some(limit) {
     @history.make_room(limit)
     proof outlast_a_drop(@frames, added, @history)
-    prove @history.agrees_with(old @history, old @history.position)
-    prove (old @history).makes_room_in_order(@history.entries, leaves_hop)
+    proof agreements_add_up(old @history, added, @history, old @history.position)
   }
+
+  proof room_is_made_in_order(old @history, added, @history, leaves_hop)
 }
 
 // Changes a frame's current visit, and leaves the list of entries alone.

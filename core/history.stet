@@ -40,7 +40,7 @@ pub type History {
   changes: Changes = Changes.new(),
   stops: Stops = Stops.new(),
   last_id: Int = 0,
-  turnover: Size = 0,  // How many entries have been dropped, and frames added, since it was tidied.
+  turnover: Size = 0,  // How many entries have gone, and frames been added, since it was tidied.
 }
   claim @entries.has(@position) and @position < @end
   claim @entries.last() == @end - 1 and @stops.last() == @end - 1
@@ -215,20 +215,22 @@ pub spec fn History.has_new_frame(
     }
 }
 
-// The track of the frame that these names lead to in an entry, from the main frame down.
-pub spec fn History.track_at(self, entry: Size, path: [Name]) -> TrackId? {
-  decreases path.size
+// The names that lead to a frame, from the main frame down.
+pub type FramePath = main | inside(FramePath, Name)
+
+// The track of the frame at this path in an entry.
+pub spec fn History.track_at(self, entry: Size, path: FramePath) -> TrackId? {
   claim if result is some(id) { @has(id) }
 
-  name = path.last() else return main_track
-  parent = try @track_at(entry, path[..path.size - 1])
+  :inside(above, name) = path else return main_track
+  parent = try @track_at(entry, above)
   @child(try @document_at(parent, entry), name)
 }
 
 // Whether a track is that of one of an entry's frames. If not, its visit there means nothing.
 pub spec fn History.holds(self, id: TrackId, entry: Size) -> Bool {
   opaque
-  any path: [Name] { @track_at(entry, path) == id }
+  any path: FramePath { @track_at(entry, path) == id }
 }
 
 // Whether the entries that are kept, up to `last`, are as they were in `before`.
@@ -552,8 +554,10 @@ fn History.ranked(self, count: Size, rank: Int, are_before: Bool) -> Size {
 
 pub fn History.new_document(edit self) -> DocumentId {
   claim @is_unused(result) and Int(result) == @last_id
+  claim @agrees_with(old self, @position)
 
   @last_id += 1
+  proof agrees_by_its_visits(old self, self, @position)
   DocumentId(@last_id)
 }
 
@@ -575,7 +579,7 @@ pub fn History.add(edit self, id: TrackId, take visit: Visit, leaves_hop: Bool =
   }
 
   claim every other, track in @tracks {
-    other == id or track.at(@position) == (old self).current(other)
+    (old self).has(other) and (other == id or track.at(@position) == (old self).current(other))
   }
 
   // The way back is as it was.
@@ -629,9 +633,8 @@ pub fn History.set(edit self, id: TrackId, take visit: Visit) {
 }
 
 pub fn History.remove_forward_entries(edit self) {
-  claim @position == old @position and @end == @position + 1
-  claim @agrees_with(old self, @position) and @keeps_frames(old self, none)
-  claim @last_id == old @last_id and @length() == (old self).index_of(@position) + 1
+  claim @has_only_dropped(old self) and @end == @position + 1
+  claim @length() == (old self).index_of(@position) + 1
   claim every entry: Size {
     @entries.has(entry) == (entry <= @position and (old @entries).has(entry))
   }
@@ -684,6 +687,7 @@ fn History.remove_last_entry(edit self) {
   @entries.pop()
   @changes.remove_after(previous)
   @stops.remove_last(previous)
+  @turnover += 1
   proof agrees_by_its_visits(old self, self, @end - 1)
 }
 
@@ -743,7 +747,6 @@ fn History.drop(edit self, entry: Size) {
     @entries.has(other) == (other != entry and (old @entries).has(other))
   }
 
-  @turnover += 1
   next = @entries.first_from(entry + 1) else return @remove_last_entry()
   previous = @entries.last_before(entry) else -1
 
@@ -758,6 +761,7 @@ fn History.drop(edit self, entry: Size) {
   @entries.remove(entry)
   @stops.remove(entry)
   @forget_visits(ids, previous + 1, next)
+  @turnover += 1
   proof agrees_by_its_visits(old self, self, @end - 1)
 }
 

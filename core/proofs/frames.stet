@@ -136,7 +136,7 @@ proof fn is_in_current_entry(frames: Frames, history: History, id: FrameId) {
     is_in_current_entry(frames, history, parent)
     holds_child(history, history.position, frames.by_id[parent].track, frame.name, frame.track)
   } else {
-    prove history.track_at(history.position, []) == main_track
+    prove history.track_at(history.position, :main) == main_track
   }
 }
 

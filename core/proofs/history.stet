@@ -24,26 +24,23 @@ proof fn shows_the_same_by_its_visits(before: History, after: History, entry: Si
 
   claim after.shows_the_same(before, entry)
 
-  prove every path: [Name] { after.track_at(entry, path) == before.track_at(entry, path) } by {
+  prove every path: FramePath { after.track_at(entry, path) == before.track_at(entry, path) } by {
     leads_to_the_same_track(before, after, entry, path)
   }
 }
 
-proof fn leads_to_the_same_track(before: History, after: History, entry: Size, path: [Name]) {
+proof fn leads_to_the_same_track(before: History, after: History, entry: Size, path: FramePath) {
   require after.has_visits_of(before, entry)
-  decreases path.size
 
   claim after.track_at(entry, path) == before.track_at(entry, path)
 
-  if path.size > 0 {
-    leads_to_the_same_track(before, after, entry, path[..path.size - 1])
-    prove if before.track_at(entry, path[..path.size - 1]) is some(parent) {
-      before.holds(parent, entry)
-    }
+  if path is :inside(above, _) {
+    leads_to_the_same_track(before, after, entry, above)
+    prove if before.track_at(entry, above) is some(parent) { before.holds(parent, entry) }
   }
 }
 
-proof fn agreements_add_up(first: History, second: History, third: History, last: Size) {
+pub proof fn agreements_add_up(first: History, second: History, third: History, last: Size) {
   require second.agrees_with(first, last), third.agrees_with(second, last)
 
   claim third.agrees_with(first, last)
@@ -68,11 +65,10 @@ pub proof fn holds_child(
 
   claim history.holds(child, entry)
 
-  prove every path: [Name] {
+  prove every path: FramePath {
     if history.track_at(entry, path) == parent { history.holds(child, entry) }
   } by {
-    prove (path + [name])[..path.size] == path
-    prove history.track_at(entry, path + [name]) == child
+    prove history.track_at(entry, :inside(path, name)) == child
   }
 }
 
@@ -102,14 +98,61 @@ proof fn is_only_in_its_document(
   }
 
   prove every entry: Size {
-    every path: [Name] {
+    every path: FramePath {
       if history.track_at(entry, path) == child {
-        path.size > 0
-          and history.track_at(entry, path[..path.size - 1]) == parent
+        path is :inside(above, _)
+          and history.track_at(entry, above) == parent
           and history.document_at(parent, entry) == document
       }
     }
   }
+}
+
+// Whether the forward entries of `before` have given way to a new one, and none has been dropped
+// yet.
+pub spec fn History.has_grown_from(self, before: History, leaves_hop: Bool) -> Bool {
+  @position == before.position + 1 and every entry: Size {
+    if entry <= before.position {
+      @entries.has(entry) == before.entries.has(entry)
+        and @is_hop(entry) == before.becomes_hop(entry, leaves_hop)
+    }
+  }
+}
+
+pub proof fn way_back_after_growing(before: History, grown: History, leaves_hop: Bool) {
+  require grown.has_grown_from(before, leaves_hop)
+
+  claim grown.way_back() == if leaves_hop { before.way_back() } else { before.position }
+
+  prove grown.is_hop(before.position) == leaves_hop
+  prove every entry: Size {
+    if entry < before.position {
+      grown.stops.entries.has(entry) == before.stops.entries.has(entry)
+    }
+  } by {
+    prove grown.is_hop(entry) == before.is_hop(entry)
+  }
+}
+
+// If a new entry leaves a hop, that one would go before any that isn't, and only one entry goes.
+pub proof fn room_is_made_in_order(
+  before: History,
+  grown: History,
+  after: History,
+  leaves_hop: Bool,
+) {
+  require grown.has_grown_from(before, leaves_hop), after.entries.is_part_of(grown.entries)
+  require after.has_dropped_in_order(grown, grown.position), after.has_dropped_one_at_most(grown)
+
+  claim before.makes_room_in_order(after.entries, leaves_hop)
+
+  prove every entry: Size {
+    if entry <= before.position and grown.entries.has(entry) {
+      grown.stops.hops.has(entry) == before.becomes_hop(entry, leaves_hop)
+    }
+  }
+
+  prove grown.entries.has(before.position) and grown.stops.hops.has(before.position) == leaves_hop
 }
 
 proof fn stays_only_in(before: History, after: History) {
@@ -129,6 +172,16 @@ proof fn drops_add_up(first: History, second: History, third: History) {
 
   frames_stay_kept(first, second, third)
   agreements_add_up(first, second, third, third.end - 1)
+
+  // The prover finds this by itself, but only by its longer search.
+  visits_stay_shared(first, second, third)
+}
+
+proof fn visits_stay_shared(first: History, second: History, third: History) {
+  require second.shares_visits_like(first), third.shares_visits_like(second)
+  require second.agrees_with(first, second.end - 1), third.entries.is_part_of(second.entries)
+
+  claim third.shares_visits_like(first)
 }
 
 proof fn frames_stay_kept(first: History, second: History, third: History) {
