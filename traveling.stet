@@ -197,7 +197,6 @@ fn Page.move_each(edit self, frames: [FrameId], edit out: List<Instruction>) {
 
     invariant @keeps_visits(old self, frames[..done])
     invariant commits(out) == commits(old out) and loaded_frames(out) == loaded_frames(old out)
-    invariant identical(@frames, old @frames) and identical(@requests, old @requests)
 
     @change_address(frame, edit out)
     @restore_scroll(frame, edit out)

@@ -91,8 +91,6 @@ fn GapBuffer.move_gap_to(edit self, index: Int) {
   claim @front.size == index and identical(@items(), (old self).items())
 
   while @front.size != index {
-    invariant identical(@items(), (old self).items())
-
     if @front.size < index {
       @front.push_back(@back.remove(0))
     } else {

@@ -198,9 +198,7 @@ pub fn Track.cut_after(edit self, entry: Size) -> List<DocumentId> {
     documents.push(document)
   }
 
-  prove every other: Size { @index_at(other) == (old self).index_at(min(other, entry)) } by {
-    falls_in(self, other, (old self).index_at(min(other, entry)))
-  }
+  prove every other: Size { @index_at(other) == (old self).index_at(min(other, entry)) }
 
   documents.filter(document => not @has_document(document))
 }
@@ -257,8 +255,6 @@ pub fn Track.cut_between(edit self, low: Size, high: Size) -> List<DocumentId> {
     if entry >= high {
       @index_at(entry) == (old self).index_at(entry) - (to - from) >= from
     }
-  } by {
-    falls_in(self, entry, (old self).index_at(entry) - (to - from))
   }
 
   removed.map(span => span.visit.document).filter(document => not @has_document(document))
@@ -282,9 +278,6 @@ pub fn Track.shrink_to_fit(edit self) {
 
   @spans.shrink_to_fit()
   @counts.shrink_to_fit()
-  prove every entry: Size { @index_at(entry) == (old self).index_at(entry) } by {
-    falls_in(self, entry, (old self).index_at(entry))
-  }
 }
 
 pub fn Track.has_document(self, document: DocumentId) -> Bool {

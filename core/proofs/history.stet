@@ -123,15 +123,6 @@ pub proof fn way_back_after_growing(before: History, grown: History, leaves_hop:
   require grown.has_grown_from(before, leaves_hop)
 
   claim grown.way_back() == if leaves_hop { before.way_back() } else { before.position }
-
-  prove grown.is_hop(before.position) == leaves_hop
-  prove every entry: Size {
-    if entry < before.position {
-      grown.stops.entries.has(entry) == before.stops.entries.has(entry)
-    }
-  } by {
-    prove grown.is_hop(entry) == before.is_hop(entry)
-  }
 }
 
 // If a new entry leaves a hop, that one would go before any that isn't, and only one entry goes.
@@ -145,14 +136,6 @@ pub proof fn room_is_made_in_order(
   require after.has_dropped_in_order(grown, grown.position), after.has_dropped_one_at_most(grown)
 
   claim before.makes_room_in_order(after.entries, leaves_hop)
-
-  prove every entry: Size {
-    if entry <= before.position and grown.entries.has(entry) {
-      grown.stops.hops.has(entry) == before.becomes_hop(entry, leaves_hop)
-    }
-  }
-
-  prove grown.entries.has(before.position) and grown.stops.hops.has(before.position) == leaves_hop
 }
 
 proof fn stays_only_in(before: History, after: History) {
