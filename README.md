@@ -193,6 +193,8 @@ its *first load* commits. A *late question* is an `ask_before_leaving` that come
 - **No long history.** The history never has more entries than its limit, which only `set_limit`
   changes. That call and a new entry each drop just enough, in the order above, and never the current
   entry or one that Back or Forward is going to. This limits the number of entries, and not memory.
+- **No crowding out.** A new entry that leaves a hop behind it never pushes out an entry that isn't a hop.
+  It still removes the forward entries, as any new navigation does.
 - **No harm from a drop.** `set_limit` changes no frame on screen and no ticket. After it or a new
   entry, each older entry that remains has the same frames, with the same addresses, states and scroll
   positions.
@@ -239,13 +241,15 @@ take at least 2^56 calls. Either would abort the process.
 `hosts/cpp/large.cpp` builds a million entries in 1,000 frames in about 3 s and 240 MB, nests frames
 100,000 deep, and asks about them all. `growth.cpp` checks that reports take no longer after a long
 history than after a short one. Most reports do scan the loads that are under way, and a removal
-scans the other frames of its document, so a session in which 10,000 frames load at once takes about
-1.6 s. A scroll copies its visit's state, which takes about 1 ms for 10 MB.
+or a changed source scans the other frames of its document, so a session in which 10,000 frames load at
+once takes about 1.6 s. A scroll copies its visit's state, which takes about 1 ms for 10 MB.
 
 `limit.cpp` pushes 500,000 entries with 2 KB of state each under a limit of 50. Each takes about 0.5 µs
 from first to last, and memory doesn't grow. It checks the same of hops and of pages with frames, and that
-a limit of 20,000 is about as fast. Lowering the limit from 500,000 such entries to 50 takes about 0.2 s,
-and leaves 120 KB of their 1.1 GB.
+a limit of 20,000 is about as fast, even when hops go from its middle, as is a page with 10,000 frames.
+Lowering the limit from 500,000 such entries to 50 takes 0.2 to 0.3 s, and leaves 120 KB of their 1.1 GB.
+`nesting.cpp` adds 131,071 hops in frames nested 17 deep, with 2 KB for each visit. Under a limit of 50,
+the page peaks at under 500 KB, wherever it is in the history.
 
 Asking where Back leads takes about 25 ns, and the same after 100,000 hops as after 100, which
 `growth.cpp` checks too. If the two entries have the same main visit, it looks through their frames for

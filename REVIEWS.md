@@ -1,5 +1,9 @@
 # Reviews
 
+Each review is of the commit that it names. Since then, bugs 1 to 3 have been fixed, along with the two slow
+cases and these points for the owner: hops pushing out my entries, my `pushState` during a reload, a frame's
+new source, and the history menu. README.md now says how to name frames.
+
 ## 2027-01-07, at 16f4a2d
 
 I called the released library from C++, mostly to try the limit where it meets the older rules. Each
