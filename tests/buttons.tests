@@ -1,14 +1,6 @@
 import ../core/instructions { Ticket }
 import ../navhistory { Button, Page, main_frame }
-import ./helpers { embed, entries, open, press, respond, told, travel, wander }
-
-// Its entries are /a, /hop and /b, and its next ticket is 3.
-fn after_a_hop() -> Page {
-  var page = Page.new("/a")
-  open(edit page, main_frame, "/hop")
-  wander(edit page, main_frame, "/b")
-  page
-}
+import ./helpers { after_a_hop, embed, entries, open, press, respond, told, travel, wander }
 
 test "a new page's buttons lead nowhere" {
   var page = Page.new("/a")

@@ -1,5 +1,5 @@
 import ../core/instructions { FrameId, Instruction, Ticket }
-import ../navhistory { Button, Page }
+import ../navhistory { Button, Page, main_frame }
 
 // Writes instructions as in "abort 1; load 2 frame 0 b", where the first number is the ticket.
 pub fn told(out: [Instruction]) -> Text { out.map(describe).join("; ") }
@@ -72,4 +72,12 @@ pub fn press(edit page: Page, button: Button) -> ignorable Text {
 pub fn wander(edit page: Page, frame: FrameId, url: Str) {
   out = page.script_navigated_unprompted(frame, url, :push)
   respond(edit page, out)
+}
+
+// Its entries are /a, /hop and /b, and its next ticket is 3.
+pub fn after_a_hop() -> Page {
+  var page = Page.new("/a")
+  open(edit page, main_frame, "/hop")
+  wander(edit page, main_frame, "/b")
+  page
 }

@@ -2,7 +2,7 @@ import random
 import ../core/instructions { FrameId, Ticket }
 import ../core/track { Scroll }
 import ../navhistory { Page, main_frame }
-import ./helpers { embed, entries, open, press, respond, told, travel, wander }
+import ./helpers { after_a_hop, embed, entries, open, press, respond, told, travel, wander }
 
 fn limited_to(limit: Int) -> Page {
   var page = Page.new("/a")
@@ -148,9 +148,7 @@ test "a hop goes before an older entry of mine" {
 }
 
 test "a lower limit drops the hops behind me, then my way back, and then forward entries" {
-  var page = Page.new("/a")
-  open(edit page, main_frame, "/hop")
-  wander(edit page, main_frame, "/b")
+  var page = after_a_hop()
   open_each(edit page, "/c /d")
   travel(edit page, -2)
   page.set_limit(4)
@@ -195,6 +193,17 @@ test "hops go before my own entries, oldest first" {
   expect entries(page) == "/a /b /x9 /x10 [/c]"
   page.set_limit(3)
   expect entries(page) == "/b /x10 [/c]"
+}
+
+test "Forward skips a hop until a lower limit makes it the last entry" {
+  var page = after_a_hop()
+  open(edit page, main_frame, "/c")
+  out = page.entry_picked(0)
+  respond(edit page, out)
+  page.set_limit(3)
+  expect entries(page) == "[/a] /hop /b" and page.button_target(:forward) == 2
+  page.set_limit(2)
+  expect entries(page) == "[/a] /hop" and page.button_target(:forward) == 1
 }
 
 // Does one thing unprompted in `frame`, and moves on to any frame that it creates.

@@ -1,11 +1,11 @@
-import ../core/instructions { Ticket }
+import ../core/instructions { FrameId, Ticket }
 import ../core/track { Scroll }
 import ../navhistory { Page, main_frame }
 import ./helpers { embed, entries, open, press, respond, told, travel }
 
-// Creates a frame in the main one, and returns all that the engine is told until it has loaded.
-fn create(edit page: Page, name: Str, source: Str) -> Text {
-  out = page.frame_created(main_frame, name, source).instructions
+// Creates a frame, and returns all that the engine is told until it has loaded.
+fn create(edit page: Page, name: Str, source: Str, parent: FrameId = main_frame) -> Text {
+  out = page.frame_created(parent, name, source).instructions
   told(out + respond(edit page, out))
 }
 
@@ -64,4 +64,32 @@ test "any other bytes are another source, even the address that the frame had go
   source = each("/f#top", "/F", "", "/next")
   expect create(edit page, "f", source) == "load 5 frame 3 {source}; commit 5 frame 3 {source}"
   expect entries(page) == "/a+{source} [/a+{source}]"
+}
+
+test "a frame with another source is listed last, and the one beside it is still restored" {
+  var page = Page.new("/a")
+  embed(edit page, main_frame, "f", "/f1")
+  g = embed(edit page, main_frame, "g", "/g1")
+  open(edit page, g, "/g2")
+  reload(edit page)
+  expect create(edit page, "f", "/other") == "load 5 frame 3 /other; commit 5 frame 3 /other"
+  expect create(edit page, "g", "/g1")
+    == "load 6 frame 4 /g2; commit 6 frame 4 /g2; scroll frame 4 to 0,0"
+  expect entries(page) == "/a+/g1+/other [/a+/g2+/other]"
+}
+
+test "an inner frame is restored only if the one that holds it has the same source too" {
+  var page = Page.new("/a")
+  var f = embed(edit page, main_frame, "f", "/f")
+  inner = embed(edit page, f, "inner", "/i1")
+  open(edit page, inner, "/i2")
+  reload(edit page)
+  f = embed(edit page, main_frame, "f", "/f")
+  expect create(edit page, "inner", "/i1", parent: f)
+    == "load 6 frame 4 /i2; commit 6 frame 4 /i2; scroll frame 4 to 0,0"
+  reload(edit page)
+  f = embed(edit page, main_frame, "f", "/g")
+  expect create(edit page, "inner", "/i1", parent: f) == "load 9 frame 6 /i1; commit 9 frame 6 /i1"
+  expect entries(page) == "/a+/g+/i1 [/a+/g+/i1]"
+  expect page.button_target(:back) is none and page.button_target(:forward) is none
 }

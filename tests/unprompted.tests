@@ -128,3 +128,16 @@ test "an ad can't cancel a press of Back, and a frame that's being left gets the
   expect told(page.response_arrived(Ticket(4))) == "commit 4 frame 1 /f; scroll frame 1 to 0,0"
   expect entries(page) == "[/a+/f+/ad] /a+/f2+/ad"
 }
+
+test "my link stops a page's own Back, and my reload doesn't" {
+  var page = Page.new("/a")
+  open(edit page, main_frame, "/b")
+  expect told(page.go_unprompted(-1)) == "load 2 frame 0 /a"
+  expect page.reload(main_frame) fails :being_left
+  expect told(page.link_clicked(main_frame, "/c")) == "abort 2; load 3 frame 0 /c"
+  before = copy page
+  expect page.response_arrived(Ticket(2)).is_empty()
+  expect page == before
+  _ = page.response_arrived(Ticket(3))
+  expect entries(page) == "/a /b [/c]"
+}
