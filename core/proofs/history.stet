@@ -177,3 +177,10 @@ proof fn frames_stay_kept(first: History, second: History, third: History) {
 
   claim third.keeps_frames(first, none)
 }
+
+// A visit's entries are all in a row, so those that are the same as any one are too.
+proof fn alike_in_a_row(history: History, from: Size, between: Size, other: Size) {
+  require from <= between <= other or other <= between <= from
+
+  claim if history.are_alike(from, other) { history.are_alike(from, between) }
+}
