@@ -650,8 +650,8 @@ export fn Page.button_target(self, button: Button) -> Size? {
   }
 
   stop = match button {
-    :back => @history.stop_before(@heading())
-    :forward => @history.stop_after(@heading())
+    :back => @history.next_stop(@heading(), :earlier)
+    :forward => @history.next_stop(@heading(), :later)
   }
 
   @history.index_of(try stop)

@@ -2,100 +2,57 @@
 
 part of history
 
-// The nearest entry before this one that's neither a hop nor the same as it.
-pub fn History.stop_before(self, from: Size) -> Size? {
+pub type Direction = earlier | later
+
+// The nearest entry in this direction that's neither a hop nor the same as `from`.
+pub fn History.next_stop(self, from: Size, direction: Direction) -> Size? {
   proved require from < @end
 
   claim if result is some(stop) {
-    stop < from and @entries.has(stop) and not @is_skipped(from, stop)
+    is_beyond(stop, from, direction) and @entries.has(stop) and not @is_skipped(from, stop)
   }
 
   claim every entry: Size {
-    if (result else -1) < entry < from { @is_skipped(from, entry) }
+    if is_beyond(entry, from, direction) and @entries.has(entry) and not @is_skipped(from, entry) {
+      result is some(stop) and not is_beyond(stop, entry, direction)
+    }
   }
 
-  @nearest_unlike(from, @stops.entries.count_before(from), are_before: true)
+  // These are indexes among the stops, and `outside` is just past the furthest.
+  stops = @stops.entries
+  (nearest, outside): (Int, Int) = match direction {
+    :earlier => (stops.count_before(from) - 1, -1)
+    :later => (stops.count_before(from + 1), stops.size())
+  }
+
+  if nearest == outside { return none }
+  if not @is_same_entry(from, stops.at(nearest)) { return stops.at(nearest) }
+
+  // The stops that are the same as `from` are all in a row, so a binary search finds their end.
+  var alike = nearest, unlike = outside
+  while (unlike - alike).abs() > 1 {
+    invariant nearest <= alike < unlike <= outside or outside <= unlike < alike <= nearest
+    invariant @are_alike(from, stops.at(alike))
+    invariant unlike == outside or not @are_alike(from, stops.at(unlike))
+
+    middle = (alike + unlike) / 2
+    if @is_same_entry(from, stops.at(middle)) { alike = middle } else { unlike = middle }
+  }
+
+  proof alike_in_a_row(self, from, stops.at(alike))
+  if unlike == outside { none } else { stops.at(unlike) }
 }
 
-// The nearest entry after this one that's neither a hop nor the same as it.
-pub fn History.stop_after(self, from: Size) -> Size? {
-  proved require from < @end
-
-  claim if result is some(stop) {
-    from < stop and @entries.has(stop) and not @is_skipped(from, stop)
+pub spec fn is_beyond(entry: Size, from: Size, direction: Direction) -> Bool {
+  match direction {
+    :earlier => entry < from
+    :later => entry > from
   }
-
-  claim every entry: Size {
-    if from < entry < (result else @end) { @is_skipped(from, entry) }
-  }
-
-  count = @stops.entries.size() - @stops.entries.count_before(from + 1)
-  @nearest_unlike(from, count, are_before: false)
 }
 
 // Whether a button that counts from `from` passes over this entry.
 pub spec fn History.is_skipped(self, from: Size, entry: Size) -> Bool {
   @is_hop(entry) or @are_alike(from, entry)
-}
-
-// Of the `count` stops on one side of `from`, finds the nearest that isn't the same as it, by a
-// binary search. It tries the very nearest first, since that's usually the one.
-fn History.nearest_unlike(self, from: Size, count: Size, are_before: Bool) -> Size? {
-  spec stops = @stops.entries
-  proved require count <= stops.size() and every i in 0..stops.size() {
-    (if are_before { i < count } else { i >= stops.size() - count })
-      == is_beyond(stops.at(i), from, are_before)
-  }
-
-  claim if result is some(stop) {
-    stops.has(stop) and is_beyond(stop, from, are_before) and not @are_alike(from, stop)
-  }
-
-  claim every stop: Size {
-    if stops.has(stop) and is_beyond(stop, from, are_before) and not @are_alike(from, stop) {
-      result is some(found) and not is_beyond(found, stop, are_before)
-    }
-  }
-
-  var low = 0, high = count, rank = 0
-  while low < high {
-    invariant 0 <= low <= rank <= high <= count and (rank < high or low == high)
-
-    // The stops before `low` are the same as `from`, and those from `high` on aren't.
-    invariant low == 0 or @are_alike(from, @ranked(count, low - 1, are_before))
-    invariant high == count or not @are_alike(from, @ranked(count, high, are_before))
-
-    if @is_same_entry(from, @ranked(count, rank, are_before)) {
-      low = rank + 1
-    } else {
-      high = rank
-    }
-
-    rank = (low + high) / 2
-  }
-
-  prove every i in 0..stops.size() {
-    if 0 <= (if are_before { count - 1 - i } else { i + count - stops.size() }) < low {
-      @are_alike(from, stops.at(i))
-    }
-  } by {
-    alike_in_a_row(self, from, stops.at(i), @ranked(count, low - 1, are_before))
-  }
-
-  if low == count { none } else { @ranked(count, low, are_before) }
-}
-
-spec fn is_beyond(entry: Size, from: Size, is_before: Bool) -> Bool {
-  if is_before { entry < from } else { entry > from }
-}
-
-// Picks one of the `count` stops on one side of an entry, counting from the nearest.
-fn History.ranked(self, count: Size, rank: Int, are_before: Bool) -> Size {
-  proved require 0 <= rank < count <= @stops.entries.size()
-
-  @stops.entries.at(
-    if are_before { count - 1 - rank } else { @stops.entries.size() - count + rank }
-  )
 }
 
 // ## Entries that are the same

@@ -179,8 +179,10 @@ proof fn frames_stay_kept(first: History, second: History, third: History) {
 }
 
 // A visit's entries are all in a row, so those that are the same as any one are too.
-proof fn alike_in_a_row(history: History, from: Size, between: Size, other: Size) {
-  require from <= between <= other or other <= between <= from
+proof fn alike_in_a_row(history: History, from: Size, other: Size) {
+  require history.are_alike(from, other)
 
-  claim if history.are_alike(from, other) { history.are_alike(from, between) }
+  claim every between: Size {
+    if from <= between <= other or other <= between <= from { history.are_alike(from, between) }
+  }
 }
