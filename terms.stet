@@ -481,9 +481,9 @@ spec fn Page.has_marked_hops(self, before: Page, frame: FrameId, is_unprompted: 
       or (before.history.makes_room_in_order(@history.entries, leaves_hop)
         and @history.way_back() == if leaves_hop { before.history.way_back() } else { left }))
     and every entry: Size {
-      if entry < @history.position {
-        @history.is_hop(entry)
-          == (not @history.entries.has(entry) or before.history.becomes_hop(entry, leaves_hop))
+      if entry < @history.position and @history.entries.has(entry) {
+        before.history.entries.has(entry)
+          and @history.is_hop(entry) == before.history.becomes_hop(entry, leaves_hop)
       }
     }
 }
@@ -514,9 +514,8 @@ pub spec fn Page.is_left_alone(self) -> Bool {
 pub spec fn Page.keeps_way_back(self, before: Page) -> Bool {
   if not before.is_left_alone() { return true }
   @is_left_alone() and every entry: Size {
-    if entry < @history.position
-        and (entry >= before.history.position or before.history.is_hop(entry)) {
-      @history.is_hop(entry)
+    if entry < @history.position and @history.is_stop(entry) {
+      entry < before.history.position and before.history.is_stop(entry)
     }
   }
 }

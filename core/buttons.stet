@@ -19,7 +19,7 @@ pub fn History.next_stop(self, from: Size, direction: Direction) -> Size? {
   }
 
   // These are indexes among the stops, and `outside` is just past the furthest.
-  stops = @stops.entries
+  stops = @kinds.stops
   (nearest, outside): (Int, Int) = match direction {
     :earlier => (stops.count_before(from) - 1, -1)
     :later => (stops.count_before(from + 1), stops.size())

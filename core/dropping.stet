@@ -27,7 +27,7 @@ pub fn History.drop_down_to(edit self, limit: Limit, heading: Size) {
     invariant if @length() == (old self).length() - 1 { @has_dropped_one_at_most(old self) }
 
     spec before = self
-    @drop(next_to_drop(@entries, @stops.hops, @position, heading))
+    @drop(next_to_drop(@entries, @kinds.hops, @position, heading))
     proof drops_add_up(old self, before, self)
   }
 
@@ -102,7 +102,7 @@ fn History.drop(edit self, entry: Size) {
   }
 
   @entries.remove(entry)
-  @stops.remove(entry)
+  @kinds.remove(entry)
   @forget_visits(ids, previous + 1, next)
   @turnover += 1
   proof agrees_by_its_visits(old self, self, @end - 1)
@@ -122,7 +122,7 @@ fn History.remove_last_entry(edit self) {
   @end = previous + 1
   @entries.pop()
   @changes.remove_after(previous)
-  @stops.remove_last(previous)
+  @kinds.remove_last(previous)
   @turnover += 1
   proof agrees_by_its_visits(old self, self, @end - 1)
 }
@@ -216,7 +216,7 @@ pub spec fn History.has_dropped_in_order(self, before: History, heading: Size) -
   every gone: Size {
     every kept: Size {
       if before.entries.has(gone) and not @entries.has(gone) and @entries.has(kept) {
-        goes_before(gone, kept, before.stops.hops, before.position, heading)
+        goes_before(gone, kept, before.kinds.hops, before.position, heading)
       }
     }
   }

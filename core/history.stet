@@ -8,7 +8,7 @@ part buttons, dropping, tidying, proofs/history
 import ./address { Address }
 import ./changes { Changes }
 import ./entries { Entries }
-import ./stops { Stops }
+import ./entry_kinds { EntryKinds }
 import ./track { DocumentId, Extent, Scroll, Track, Visit }
 
 pub type TrackId = distinct Int
@@ -37,13 +37,13 @@ pub type History {
   tracks: Map<TrackId, Track>,
   embedded: Map<DocumentId, Map<Name, TrackId>> = Map(),  // The frames of each document.
   changes: Changes = Changes.new(),
-  stops: Stops = Stops.new(),
+  kinds: EntryKinds = EntryKinds.new(),
   last_id: Int = 0,
   turnover: Size = 0,  // How many entries have gone, and frames been added, since it was tidied.
 }
   claim @entries.has(@position) and @position < @end
-  claim @entries.last() == @end - 1 and @stops.last() == @end - 1
-  claim every entry: Size { @entries.has(entry) == @stops.lists(entry) }
+  claim @entries.last() == @end - 1 and @kinds.last() == @end - 1
+  claim every entry: Size { @entries.has(entry) == @kinds.has(entry) }
 
   // **No old future.** Nothing is left of an entry that was removed.
   claim every _, track in @tracks { track.last_change() < @end }
@@ -318,12 +318,14 @@ pub fn History.entry(self, entry: Size) -> List<EntryFrame> {
   frames
 }
 
-pub spec fn History.is_hop(self, entry: Size) -> Bool { @stops.is_hop(entry) }
+pub spec fn History.is_hop(self, entry: Size) -> Bool { @kinds.hops.has(entry) }
 
-pub spec fn History.has_hops_of(self, before: History) -> Bool { identical(@stops, before.stops) }
+pub spec fn History.is_stop(self, entry: Size) -> Bool { @kinds.stops.has(entry) }
+
+pub spec fn History.has_hops_of(self, before: History) -> Bool { identical(@kinds, before.kinds) }
 
 // The nearest entry before the current one that isn't a hop.
-pub fn History.way_back(self) -> Size? { @stops.entries.last_before(@position) }
+pub fn History.way_back(self) -> Size? { @kinds.stops.last_before(@position) }
 
 // Whether the only change since `before` is that some entries have gone. The last is never a hop.
 pub spec fn History.has_only_dropped(self, before: History) -> Bool {
@@ -334,7 +336,7 @@ pub spec fn History.has_only_dropped(self, before: History) -> Bool {
     and @keeps_frames(before, none)
     and @shares_visits_like(before)
     and every entry: Size {
-      @is_hop(entry) == (entry < @end - 1 and (before.is_hop(entry) or not @entries.has(entry)))
+      @is_hop(entry) == (before.is_hop(entry) and @entries.has(entry) and entry < @end - 1)
     }
 }
 
@@ -401,7 +403,7 @@ pub fn History.add(edit self, id: TrackId, take visit: Visit, leaves_hop: Bool =
   @position += 1
   @entries.push(@position)
   @changes.add(@position, id)
-  @stops.add(@position, leaves_hop)
+  @kinds.add(@position, leaves_hop)
   @tracks[id].add(@position, visit)
   prove every other, track in @tracks { other == id or not track.added(@position) }
   proof agrees_by_its_visits(old self, self, old @position)

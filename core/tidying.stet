@@ -122,7 +122,7 @@ fn History.shrink_to_fit(edit self) {
   claim @has_only_freed(old self)
 
   @entries.shrink_to_fit()
-  @stops.shrink_to_fit()
+  @kinds.shrink_to_fit()
   @changes.retain((entry, id) => @tracks.get(id) is some(track) and track.changes_at(entry))
   @embedded.shrink_to_fit()
   shrink_each(edit @tracks)
