@@ -13,9 +13,7 @@ import ./core/frames {
   Frames, below_has_gone, has_no_repeats, main_id, nesting_is_kept, outlast_a_drop, stay_recorded,
   stays_within,
 }
-import ./core/history {
-  EntryFrame, History, Limit, agreements_add_up, room_is_made_in_order, way_back_after_growing,
-}
+import ./core/history { EntryFrame, History, Limit, agreements_add_up, room_is_made_in_order }
 import ./core/instructions {
   ChangeAddress, Commit, FrameId, Instruction, Load, Question, RestoreScroll, Ticket, commits,
   loaded_frames, only_aborts,
@@ -109,7 +107,7 @@ pub type Page {
     go,
     button_pressed,
     entry_picked,
-  ] { @keeps_way_back(old self) }
+  ] { @sets_no_trap(old self) }
 
   // **No half-done call.** A call that's turned down changes nothing.
   claim every pub method {
@@ -270,15 +268,15 @@ export fn Page.frame_removed(edit self, frame: FrameId) -> List<Instruction> fai
     if (old @frames).is_within(id, frame) { @has_ended(old self, id) }
   }
 
-  prove @keeps_way_back(old self)
+  prove @sets_no_trap(old self)
   prove if (old self).is_left_alone() and destination is some(entry) { entry <= @history.position }
   if destination is some(entry) { @advance_traversal(entry, edit out) }
 
   // The prover finds this by itself, but only by its longer search.
   proof if destination is some(entry) { needs_the_same_loads(old self, rest, entry) }
 
-  prove if (old self).is_left_alone() { @keeps_way_back(rest) }
-  prove @keeps_way_back(old self)
+  prove if (old self).is_left_alone() { @sets_no_trap(rest) }
+  prove @sets_no_trap(old self)
   prove not @frames.has(frame)
   prove @frames.is_part_of(rest.frames) and @requests.follows(rest.requests)
   proof spares_what_remains(old self, rest, @traversal_consent, commits(out))
@@ -385,7 +383,7 @@ fn Page.follow_script(
     == (not (old self).may_navigate(frame)
       or (is_unprompted and (old self).script_overrules(frame, url)))
   claim if fails { identical(self, old self) }
-  claim if is_unprompted { @spares_user(old self) and @keeps_way_back(old self) }
+  claim if is_unprompted { @spares_user(old self) and @sets_no_trap(old self) }
   claim if succeeds {
     commits(result).is_empty() and identical(@frames, old @frames)
   }
@@ -450,7 +448,7 @@ fn Page.push_state(
   claim fails
     == (not (old self).may_push(frame) or (is_unprompted and (old self).user_is_traversing()))
   claim if fails { identical(self, old self) }
-  claim if is_unprompted { @spares_user(old self) and @keeps_way_back(old self) }
+  claim if is_unprompted { @spares_user(old self) and @sets_no_trap(old self) }
   claim if succeeds {
     commits(result).is_empty() and identical(@frames, old @frames)
   }
@@ -458,6 +456,7 @@ fn Page.push_state(
   claim if succeeds {
     @has_added_entry(old self)
       and @has_marked_hops(old self, frame, is_unprompted)
+      and @has_made_room(old self, frame, is_unprompted)
       and not @used.has(frame)
       and @current_visit(frame) == Visit { ..(old self).current_visit(frame), url, state }
   }
@@ -526,7 +525,7 @@ fn Page.load_again(edit self, frame: FrameId, is_unprompted: Bool) -> List<Instr
   claim fails
     == (not (old self).may_navigate(frame) or (is_unprompted and (old self).load_overrules(frame)))
   claim if fails { identical(self, old self) }
-  claim if is_unprompted { @spares_user(old self) and @keeps_way_back(old self) }
+  claim if is_unprompted { @spares_user(old self) and @sets_no_trap(old self) }
   claim @has_page_of(old self)
   claim if succeeds { commits(result).is_empty() }
   claim if succeeds { @has_superseded(old self, frame) }
@@ -582,7 +581,7 @@ fn Page.go_by(edit self, delta: Int, is_unprompted: Bool) -> List<Instruction> f
     == (not (old self).reaches(delta) or (is_unprompted and (old self).go_overrules(delta)))
   claim if fails { identical(self, old self) }
   claim if is_unprompted { @spares_user(old self) }
-  claim if is_unprompted or delta < 0 { @keeps_way_back(old self) }
+  claim if is_unprompted or delta < 0 { @sets_no_trap(old self) }
   claim if succeeds and delta == 0 { result.is_empty() and identical(self, old self) }
   claim if succeeds { commits(result).is_empty() }
   claim if @is_traversing() { @has_history_of(old self) }
@@ -667,7 +666,7 @@ export fn Page.button_pressed(edit self, button: Button) -> List<Instruction> fa
   }
 
   // **No trap.**
-  claim if button is :back { @keeps_way_back(old self) }
+  claim if button is :back { @sets_no_trap(old self) }
 
   index = @button_target(button) else fail :no_such_entry
   @entry_picked(index)
@@ -689,7 +688,7 @@ export fn Page.entry_picked(edit self, index: Int) -> List<Instruction> fails Pr
   }
 
   // **No trap.**
-  claim if index < (old @history).index_of((old self).heading()) { @keeps_way_back(old self) }
+  claim if index < (old @history).index_of((old self).heading()) { @sets_no_trap(old self) }
 
   if not 0 <= index < @length() { fail :no_such_entry }
   @go(index - @history.index_of(@heading()))
@@ -905,7 +904,7 @@ fn Page.receive(edit self, ticket: Ticket, is_error_page: Bool) -> List<Instruct
   claim if not (old self).is_users_ticket(ticket) { @spares_user(old self) }
 
   // **No trap.**
-  claim @keeps_way_back(old self)
+  claim @sets_no_trap(old self)
 
   request = @requests.at_stage(ticket, :loading) else return []
 

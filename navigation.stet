@@ -134,7 +134,7 @@ fn Page.navigate(
   proved require not (is_unprompted and @script_overrules(frame, url))
   proved require @has_document(frame) or not is_unprompted
 
-  claim if is_unprompted { @spares_user(old self) and @keeps_way_back(old self) }
+  claim if is_unprompted { @spares_user(old self) and @sets_no_trap(old self) }
   claim commits(out).is_empty() and identical(@frames, old @frames)
   claim @has_superseded(old self, frame)
     and @has_begun(old self, frame, url, handling, is_unprompted, out)
@@ -161,7 +161,7 @@ fn Page.depart_alone(edit self, request: Request, edit out: List<Instruction>) {
   claim commits(out) == commits(old out) and @has_page_of(old self)
   claim @has_departed(old self, request, out) and @has_superseded(old self, request.frame)
   claim if request.is_unprompted { @spares_user(old self) }
-  claim if (old self).cannot_trap(request) { @keeps_way_back(old self) }
+  claim if (old self).cannot_trap(request) { @sets_no_trap(old self) }
 
   if not request.is_unprompted { @abort_unprompted_above(request.frame, edit out) }
   @depart(request, [request.frame], edit out)
@@ -181,7 +181,7 @@ fn Page.depart(edit self, request: Request, leaving: [FrameId], edit out: List<I
   claim @has_departed(old self, request, out)
   claim if request.purpose is not :traversal(_) { @has_superseded(old self, request.frame) }
   claim if request.is_unprompted { @spares_user(old self) }
-  claim if (old self).cannot_trap(request) { @keeps_way_back(old self) }
+  claim if (old self).cannot_trap(request) { @sets_no_trap(old self) }
 
   frames = @frames.to_ask(leaving)
   if frames.is_empty() { return @proceed(request, edit out) }
@@ -218,7 +218,7 @@ fn Page.ask_late(edit self, request: Request, frames: [FrameId], edit out: List<
 
   claim commits(out) == commits(old out) and loaded_frames(out) == loaded_frames(old out)
   claim every ticket, other in old @requests.open { @requests.open.get(ticket) == other }
-  claim if @cannot_trap(request) { @keeps_way_back(old self) }
+  claim if @cannot_trap(request) { @sets_no_trap(old self) }
   claim out.last() is some(:ask_before_leaving(question))
     and question.frames == frames
     and @has_opened(old self, question, request, is_late: true)
@@ -252,7 +252,7 @@ fn Page.proceed(edit self, request: Request, edit out: List<Instruction>) {
 
   claim @has_gone_ahead(old self, request, out)
   claim if request.is_unprompted { @spares_user(old self) }
-  claim if (old self).cannot_trap(request) { @keeps_way_back(old self) }
+  claim if (old self).cannot_trap(request) { @sets_no_trap(old self) }
 
   if request.purpose is :traversal(entry) {
     @advance_traversal(entry, edit out)
@@ -296,7 +296,7 @@ fn Page.show_or_ask(edit self, ticket: Ticket, edit out: List<Instruction>) {
   }
 
   claim if not (old self).is_users_ticket(ticket) { @spares_user(old self) }
-  claim @keeps_way_back(old self)
+  claim @sets_no_trap(old self)
   claim every to in commits(out) { @has_committed(old self, to) }
   claim loaded_frames(out).is_empty()
     and @frames.is_part_of(old @frames)
@@ -319,18 +319,18 @@ fn Page.show(edit self, ticket: Ticket, edit out: List<Instruction>) {
 
   claim @has_shown(old self, ticket, (old @requests.open)[ticket], out)
   claim if not (old self).is_users_ticket(ticket) { @spares_user(old self) }
-  claim @keeps_way_back(old self)
+  claim @sets_no_trap(old self)
   claim every to in commits(out) { @has_committed(old self, to) }
   claim loaded_frames(out).is_empty() and @has_no_new_question(old self)
   claim @frames.is_part_of(old @frames) and @keeps_wishes(old self, out)
 
   proof is_alone_unless_users(self, ticket)
   @end_inner_frames(@requests.open[ticket].frame, edit out)
-  prove @keeps_way_back(old self)
+  prove @sets_no_trap(old self)
   spec emptied = self
   @commit(ticket, edit out)
   prove if emptied.is_left_alone() { @is_left_alone() }
-  prove @keeps_way_back(emptied)
+  prove @sets_no_trap(emptied)
 }
 
 // Ends the frames in a document that's being left, and their tickets. A `commit` has to follow.
@@ -477,6 +477,7 @@ fn Page.record(
     == if purpose is :new_entry | :replacement { @history.position + 1 } else { old @history.end }
   claim if purpose is :traversal(_) { @keeps_visits(old self, [frame]) }
   claim @has_marked_hops(old self, frame, is_unprompted)
+  claim @has_made_room(old self, frame, is_unprompted)
   claim every id: FrameId {
     @used.has(id) == ((old @used).has(id) and not (id == frame and purpose is :new_entry))
   }
@@ -499,7 +500,6 @@ fn Page.record(
   proof stay_recorded(@frames, before, @history, none)
   spec added = @history
   proof agreements_add_up(old @history, before, added, old @history.position)
-  proof way_back_after_growing(old @history, added, leaves_hop)
   if @limit is some(limit) {
     @history.make_room(limit)
     proof outlast_a_drop(@frames, added, @history)

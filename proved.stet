@@ -102,7 +102,7 @@ pub fn back_keeps_going_back(take page: Page, reports: [Report]) -> ProofOnly<Bo
   spec landing = page.number_at(page.position())
   spec arrived = page
   for report in reports {
-    invariant page.keeps_way_back(arrived)
+    invariant page.sets_no_trap(arrived)
 
     tell(edit page, report) catch _ {}
   }
@@ -112,7 +112,7 @@ pub fn back_keeps_going_back(take page: Page, reports: [Report]) -> ProofOnly<Bo
 }
 
 fn tell(edit page: Page, report: Report) {
-  claim page.keeps_way_back(old page)
+  claim page.sets_no_trap(old page)
 
   match report {
     :back_pressed => _ = page.button_pressed(:back)

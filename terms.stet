@@ -205,6 +205,7 @@ spec fn Page.has_begun(
         @history.position == before.history.position
       })
       and @has_marked_hops(before, frame, is_unprompted)
+      and @has_made_room(before, frame, is_unprompted)
       and not (adds_entry and @used.has(frame))
       and out.last() == :change_address(ChangeAddress { frame, url, state: [] })
       and @current_visit(frame) == Visit { document: was.document, url, scroll: was.scroll }
@@ -433,6 +434,7 @@ spec fn Page.has_recorded(self, before: Page, request: Request) -> Bool {
       })
     and (request.purpose is not :new_entry or @has_added_entry(before))
     and @has_marked_hops(before, request.frame, request.is_unprompted)
+    and @has_made_room(before, request.frame, request.is_unprompted)
     and not @used.has(request.frame)
     and if is_return(request) {
       visit == Visit { ..as_fetched(was, request), scroll: @scroll_once_shown(request.frame, was) }
@@ -471,21 +473,30 @@ spec fn tells_to_scroll(out: [Instruction], frame: FrameId, visit: Visit) -> Boo
 
 // ## Hops
 
+spec fn Page.would_leave_hop(self, frame: FrameId, is_unprompted: Bool) -> Bool {
+  is_unprompted and not @used.has(frame)
+}
+
 // Whether the hops behind the page are as they were. If this frame has added an entry, the one that
-// it left is a hop just if that was unprompted and the frame didn't count as used. Any entry that
-// went to make room was the right one, and not the nearest that isn't a hop.
+// it left is a hop just if that was unprompted and the frame didn't count as used.
 spec fn Page.has_marked_hops(self, before: Page, frame: FrameId, is_unprompted: Bool) -> Bool {
-  left = before.history.position
-  leaves_hop = is_unprompted and not before.used.has(frame)
-  (@history.position == left
-      or (before.history.makes_room_in_order(@history.entries, leaves_hop)
-        and @history.way_back() == if leaves_hop { before.history.way_back() } else { left }))
-    and every entry: Size {
-      if entry < @history.position and @history.entries.has(entry) {
-        before.history.entries.has(entry)
-          and @history.is_hop(entry) == before.history.becomes_hop(entry, leaves_hop)
-      }
+  leaves_hop = before.would_leave_hop(frame, is_unprompted)
+  every entry: Size {
+    if entry < @history.position and @history.entries.has(entry) {
+      before.history.entries.has(entry)
+        and @history.is_hop(entry) == before.history.becomes_hop(entry, leaves_hop)
     }
+  }
+}
+
+// Whether any entry that went to make room for this frame's new one was the right one. The entry
+// that the frame left can go only if it's a hop.
+spec fn Page.has_made_room(self, before: Page, frame: FrameId, is_unprompted: Bool) -> Bool {
+  left = before.history.position
+  if @history.position == left { return true }
+  leaves_hop = before.would_leave_hop(frame, is_unprompted)
+  before.history.makes_room_in_order(@history.entries, leaves_hop)
+    and (leaves_hop or @history.entries.has(left))
 }
 
 spec fn Page.has_no_new_use(self, before: Page) -> Bool {
@@ -511,7 +522,7 @@ pub spec fn Page.is_left_alone(self) -> Bool {
 
 // Whether a page that was left alone still is, and has put only hops between itself and where it
 // was.
-pub spec fn Page.keeps_way_back(self, before: Page) -> Bool {
+pub spec fn Page.sets_no_trap(self, before: Page) -> Bool {
   if not before.is_left_alone() { return true }
   @is_left_alone() and every entry: Size {
     if entry < @history.position and @history.is_stop(entry) {

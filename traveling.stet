@@ -13,7 +13,7 @@ fn Page.advance_traversal(edit self, entry: Size, edit out: List<Instruction>) {
   }
 
   claim @history.position == entry or @spares_user(old self)
-  claim if entry <= old @history.position { @keeps_way_back(old self) }
+  claim if entry <= old @history.position { @sets_no_trap(old self) }
   claim @keeps_wishes(old self, out)
   claim if commits(old out).is_empty() {
     every id, _ in old @frames.by_id { (old self).spares(id, @traversal_consent, commits(out)) }

@@ -44,14 +44,12 @@ pub fn History.make_room(edit self, limit: Limit) {
   claim @has_only_dropped(old self) and @has_dropped_in_order(old self, @position)
   claim @has_dropped_one_at_most(old self)
 
-  // **No trap.**
-  claim @way_back() == (old self).way_back()
+  // **No trap.** The entry that the page has just left stays, unless it's a hop.
+  claim if @position > 0 and (old self).is_stop(@position - 1) { @entries.has(@position - 1) }
 
   @drop_down_to(limit, @position)
-  prove if (old self).way_back() is some(stop) { @entries.has(stop) } by {
-    prove if (old self).length() > limit {
-      @entries.has(@entries.at(0)) and @entries.at(0) < @position
-    }
+  prove if (old self).length() > limit {
+    @entries.has(@entries.at(0)) and @entries.at(0) < @position
   }
 }
 

@@ -324,9 +324,6 @@ pub spec fn History.is_stop(self, entry: Size) -> Bool { @kinds.stops.has(entry)
 
 pub spec fn History.has_hops_of(self, before: History) -> Bool { identical(@kinds, before.kinds) }
 
-// The nearest entry before the current one that isn't a hop.
-pub fn History.way_back(self) -> Size? { @kinds.stops.last_before(@position) }
-
 // Whether the only change since `before` is that some entries have gone. The last is never a hop.
 pub spec fn History.has_only_dropped(self, before: History) -> Bool {
   @position == before.position

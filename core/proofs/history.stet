@@ -119,12 +119,6 @@ pub spec fn History.has_grown_from(self, before: History, leaves_hop: Bool) -> B
   }
 }
 
-pub proof fn way_back_after_growing(before: History, grown: History, leaves_hop: Bool) {
-  require grown.has_grown_from(before, leaves_hop)
-
-  claim grown.way_back() == if leaves_hop { before.way_back() } else { before.position }
-}
-
 // If a new entry leaves a hop, that one would go before any that isn't, and only one entry goes.
 pub proof fn room_is_made_in_order(
   before: History,
