@@ -13,7 +13,7 @@ import ./core/frames {
   Frames, below_has_gone, has_no_repeats, main_id, nesting_is_kept, outlast_a_drop, stay_recorded,
   stays_within,
 }
-import ./core/history { EntryFrame, History, Limit, agreements_add_up, room_is_made_in_order }
+import ./core/history { EntryFrame, History, Limit, entries_stay_the_same, room_is_made_in_order }
 import ./core/instructions {
   ChangeAddress, Commit, FrameId, Instruction, Load, Question, RestoreScroll, Ticket, commits,
   loaded_frames, only_aborts,

@@ -402,7 +402,7 @@ fn Page.commit(edit self, ticket: Ticket, edit out: List<Instruction>) {
     )
 
     proof if adds_entry {
-      agreements_add_up(old @history, unrecorded, @history, old @history.position)
+      entries_stay_the_same(old @history, unrecorded, @history, old @history.position)
     }
   } else if not is_same_resource(@current_visit(request.frame).url, request.url) {
     // A script changed the address during a reload, but the response is for the one before.
@@ -421,7 +421,7 @@ fn Page.commit(edit self, ticket: Ticket, edit out: List<Instruction>) {
   prove if adds_entry { @has_added_entry(old self) }
   @restore_scroll(request.frame, edit out)
   proof if adds_entry {
-    agreements_add_up(old @history, recorded.history, @history, old @history.position)
+    entries_stay_the_same(old @history, recorded.history, @history, old @history.position)
   }
 
   prove if adds_entry { @has_added_entry(old self) }
@@ -447,7 +447,7 @@ fn Page.restore_scroll(edit self, frame: FrameId, edit out: List<Instruction>) {
   claim commits(out) == commits(old out) and loaded_frames(out) == loaded_frames(old out)
   claim tells_to_scroll(out, frame, was) and @keeps_visits(old self, [frame])
   claim if (old @history).has_just_begun(@frames.by_id[frame].track) {
-    @history.agrees_with(old @history, @history.position - 1)
+    @history.shows_the_same_up_to(old @history, @history.position - 1)
   }
 
   match @current_visit(frame).scroll {
@@ -499,11 +499,11 @@ fn Page.record(
   @history.add(@frames.at(frame).track, visit, leaves_hop)
   proof stay_recorded(@frames, before, @history, none)
   spec added = @history
-  proof agreements_add_up(old @history, before, added, old @history.position)
+  proof entries_stay_the_same(old @history, before, added, old @history.position)
   if @limit is some(limit) {
     @history.make_room(limit)
     proof outlast_a_drop(@frames, added, @history)
-    proof agreements_add_up(old @history, added, @history, old @history.position)
+    proof entries_stay_the_same(old @history, added, @history, old @history.position)
   }
 
   proof room_is_made_in_order(old @history, added, @history, leaves_hop)
@@ -517,7 +517,7 @@ fn Page.overwrite(edit self, frame: FrameId, take visit: Visit) {
   claim @keeps_visits(old self, [frame])
   claim @has_relabeled(old self, frame, visit)
   claim if (old @history).has_just_begun(@frames.by_id[frame].track) {
-    @history.agrees_with(old @history, @history.position - 1)
+    @history.shows_the_same_up_to(old @history, @history.position - 1)
   }
 
   @history.set(@frames.at(frame).track, visit)

@@ -45,7 +45,7 @@ spec fn Page.has_no_forward_entries(self) -> Bool { @history.end == @history.pos
 spec fn Page.has_added_entry(self, before: Page) -> Bool {
   @history.position == before.history.position + 1
     and @has_no_forward_entries()
-    and @history.agrees_with(before.history, before.history.position)
+    and @history.shows_the_same_up_to(before.history, before.history.position)
     and @length() == min(before.position() + 2, before.limit else before.position() + 2)
 }
 

@@ -103,7 +103,7 @@ fn History.drop(edit self, entry: Size) {
   @kinds.remove(entry)
   @forget_visits(ids, previous + 1, next)
   @turnover += 1
-  proof agrees_by_its_visits(old self, self, @end - 1)
+  proof same_entries_by_visits(old self, self, @end - 1)
 }
 
 fn History.remove_last_entry(edit self) {
@@ -122,20 +122,20 @@ fn History.remove_last_entry(edit self) {
   @changes.remove_after(previous)
   @kinds.remove_last(previous)
   @turnover += 1
-  proof agrees_by_its_visits(old self, self, @end - 1)
+  proof same_entries_by_visits(old self, self, @end - 1)
 }
 
 // Frees these tracks' visits that are only in the entries from `low` up to `high`.
 fn History.forget_visits(edit self, ids: [TrackId], low: Size, high: Size) {
   proved require 0 < low or high < @end
 
-  claim @agrees_outside(old self, low, high) and @keeps_frames(old self, none)
+  claim @has_only_cut_between(old self, low, high) and @keeps_frames(old self, none)
   claim if high >= @end {
     every id, track in @tracks { not ids.has(id) or track.last_change() < low }
   }
 
   for done, id in ids {
-    invariant @agrees_outside(old self, low, high) and @keeps_frames(old self, none)
+    invariant @has_only_cut_between(old self, low, high) and @keeps_frames(old self, none)
     invariant if high >= @end {
       every other, track in @tracks { not ids[..done].has(other) or track.last_change() < low }
     }
@@ -149,7 +149,7 @@ fn History.forget_visits(edit self, ids: [TrackId], low: Size, high: Size) {
 fn History.forget_visits_of(edit self, id: TrackId, low: Size, high: Size) {
   proved require 0 < low or high < @end
 
-  claim @agrees_outside(old self, low, high) and @keeps_frames(old self, none)
+  claim @has_only_cut_between(old self, low, high) and @keeps_frames(old self, none)
   claim @keeps_tracks(old self, id)
   claim if high >= @end and @tracks.get(id) is some(track) { track.last_change() < low }
 
@@ -200,7 +200,7 @@ fn History.remove_entries_after(edit self, last: Size) {
   }
 }
 
-// ## The order of drops, for claims
+// ## What may go, for claims
 
 // Whether entry `a` may be dropped while `b` stays.
 spec fn goes_before(a: Size, b: Size, hops: Entries, current: Size, heading: Size) -> Bool {
@@ -218,6 +218,12 @@ pub spec fn History.has_dropped_in_order(self, before: History, heading: Size) -
       }
     }
   }
+}
+
+spec fn History.has_dropped_none(self, before: History) -> Bool {
+  @length() == before.length()
+    and @end == before.end
+    and every entry: Size { @entries.has(entry) == before.entries.has(entry) }
 }
 
 pub spec fn History.has_dropped_one_at_most(self, before: History) -> Bool {
@@ -245,5 +251,32 @@ pub spec fn History.makes_room_in_order(self, kept: Entries, leaves_hop: Bool) -
         }
       }
     }
+  }
+}
+
+// Whether no track has a new visit, and only the entries from `low` up to `high` can have changed.
+// It's about the tracks alone, so it holds partway through a drop.
+spec fn History.has_only_cut_between(self, before: History, low: Size, high: Size) -> Bool {
+  every id, track in @tracks {
+    before.tracks.has(id)
+      and track.source == before.tracks[id].source
+      and (every document: DocumentId {
+        if track.shows(document) {
+          before.tracks[id].shows(document) and @has_frames_of(before, document)
+        }
+      })
+      and (every entry: Size {
+        if track.added(entry) { before.tracks[id].added(entry) }
+      })
+      and (every entry: Size {
+        if entry < low or high <= entry < @end { track.at(entry) == before.tracks[id].at(entry) }
+      })
+      and every a: Size {
+        every b: Size {
+          if (a < low or high <= a < @end) and (b < low or high <= b < @end) {
+            track.is_same_visit(a, b) == before.tracks[id].is_same_visit(a, b)
+          }
+        }
+      }
   }
 }

@@ -3,7 +3,7 @@
 // Inside the library an entry is known by a number that never changes, so dropping one renumbers no
 // visit or request. The engine knows it by its index, which counts only the entries that are kept.
 
-part buttons, dropping, tidying, proofs/history
+part buttons, dropping, tidying, unchanged, proofs/history
 
 import ./address { Address }
 import ./changes { Changes }
@@ -131,12 +131,6 @@ pub spec fn History.has(self, id: TrackId) -> Bool { @tracks.has(id) }
 
 pub spec fn History.source(self, id: TrackId) -> Address? { @tracks.get(id)?.source }
 
-pub spec fn History.keeps_sources(self, before: History) -> Bool {
-  every id, track in @tracks {
-    not before.has(id) or track.source == before.tracks[id].source
-  }
-}
-
 // Whether a track's current visit is in no earlier entry.
 pub spec fn History.has_just_begun(self, id: TrackId) -> Bool {
   @position > 0 and @tracks.get(id) is some(track) and every entry: Size {
@@ -162,58 +156,6 @@ pub spec fn History.can_show(self, id: TrackId, document: DocumentId) -> Bool {
     or (@has(id) and Int(document) <= @last_id and @is_unused(document))
 }
 
-// Whether each document that's still in use has the frames that it had in `before`, but `removed`.
-pub spec fn History.keeps_frames(self, before: History, removed: TrackId?) -> Bool {
-  every _, track in @tracks {
-    every document, children in before.embedded {
-      every name, child in children {
-        if track.shows(document) and removed != child { @child(document, name) == child }
-      }
-    }
-  }
-}
-
-// Whether each track that's still kept is as it was in `before`, apart from `changed`.
-pub spec fn History.keeps_tracks(self, before: History, changed: TrackId?) -> Bool {
-  every id, track in @tracks {
-    changed == id or identical(before.tracks.get(id), some(track))
-  }
-}
-
-pub spec fn History.has_entries_of(self, before: History) -> Bool {
-  @end == before.end and identical(@entries, before.entries)
-}
-
-// Whether all that `before` had is still here, with no other entries and at the same position.
-pub spec fn History.extends(self, before: History) -> Bool {
-  @has_entries_of(before)
-    and @position == before.position
-    and @keeps_frames(before, none)
-    and every id, track in before.tracks { identical(@tracks.get(id), some(track)) }
-}
-
-// Whether the only change since `before` is a new track, which shows `url` afresh in every entry,
-// in place of any that it `replaced`.
-pub spec fn History.has_new_frame(
-  self,
-  before: History,
-  id: TrackId,
-  url: [u8],
-  replaced: TrackId?,
-) -> Bool {
-  @has_entries_of(before)
-    and @position == before.position
-    and @keeps_tracks(before, id)
-    and @keeps_frames(before, replaced)
-    and not (replaced is some(gone) and @has(gone))
-    and not before.has(id)
-    and @has(id)
-    and every entry: Size {
-      visit = @visit(id, entry)
-      visit.url == url and visit.state.is_empty() and visit.scroll is none
-    }
-}
-
 // The names that lead to a frame, from the main frame down.
 pub type FramePath = main | inside(FramePath, Name)
 
@@ -230,73 +172,6 @@ pub spec fn History.track_at(self, entry: Size, path: FramePath) -> TrackId? {
 pub spec fn History.holds(self, id: TrackId, entry: Size) -> Bool {
   opaque
   any path: FramePath { @track_at(entry, path) == id }
-}
-
-// Whether the entries that are kept, up to `last`, are as they were in `before`.
-pub spec fn History.agrees_with(self, before: History, last: Size) -> Bool {
-  every entry: Size {
-    if entry <= last and @entries.has(entry) {
-      before.entries.has(entry) and @shows_the_same(before, entry)
-    }
-  }
-}
-
-// Whether an entry has just the frames that it had in `before`, with the same visits.
-spec fn History.shows_the_same(self, before: History, entry: Size) -> Bool {
-  opaque
-  @has_visits_of(before, entry)
-    and every id: TrackId { @holds(id, entry) == before.holds(id, entry) }
-}
-
-// Whether each track that an entry held in `before`, if it's still kept, has the same visit there,
-// whose document has the same frames.
-spec fn History.has_visits_of(self, before: History, entry: Size) -> Bool {
-  every id, track in @tracks {
-    if before.holds(id, entry) {
-      before.tracks.has(id)
-        and track.at(entry) == before.tracks[id].at(entry)
-        and @has_frames_of(before, track.at(entry).document)
-    }
-  }
-}
-
-spec fn History.has_frames_of(self, before: History, document: DocumentId) -> Bool {
-  identical(@embedded.get(document), before.embedded.get(document))
-}
-
-// Whether the entries up to `last` are as they were in `before`, and no track has a new document.
-spec fn History.is_part_of(self, before: History, last: Size) -> Bool {
-  @agrees_with(before, last) and @keeps_sources(before) and every id, track in @tracks {
-    every document: DocumentId {
-      if track.shows(document) { before.tracks[id].shows(document) }
-    }
-  }
-}
-
-// Whether no track has a new visit, and only the entries from `low` up to `high` can have changed.
-spec fn History.agrees_outside(self, before: History, low: Size, high: Size) -> Bool {
-  every id, track in @tracks {
-    before.tracks.has(id)
-      and track.source == before.tracks[id].source
-      and (every document: DocumentId {
-        if track.shows(document) {
-          before.tracks[id].shows(document) and @has_frames_of(before, document)
-        }
-      })
-      and (every entry: Size {
-        if track.added(entry) { before.tracks[id].added(entry) }
-      })
-      and (every entry: Size {
-        if entry < low or high <= entry < @end { track.at(entry) == before.tracks[id].at(entry) }
-      })
-      and every a: Size {
-        every b: Size {
-          if (a < low or high <= a < @end) and (b < low or high <= b < @end) {
-            track.is_same_visit(a, b) == before.tracks[id].is_same_visit(a, b)
-          }
-        }
-      }
-  }
 }
 
 // Lists the frames of an entry, each followed by the frames inside it.
@@ -322,35 +197,6 @@ pub spec fn History.is_hop(self, entry: Size) -> Bool { @kinds.hops.has(entry) }
 
 pub spec fn History.is_stop(self, entry: Size) -> Bool { @kinds.stops.has(entry) }
 
-pub spec fn History.has_hops_of(self, before: History) -> Bool { identical(@kinds, before.kinds) }
-
-// Whether the only change since `before` is that some entries have gone. The last is never a hop.
-pub spec fn History.has_only_dropped(self, before: History) -> Bool {
-  @position == before.position
-    and @end <= before.end
-    and @last_id == before.last_id
-    and @is_part_of(before, @end - 1)
-    and @keeps_frames(before, none)
-    and @shares_visits_like(before)
-    and every entry: Size {
-      @is_hop(entry) == (before.is_hop(entry) and @entries.has(entry) and entry < @end - 1)
-    }
-}
-
-// Whether two entries that hold a frame share its visit just if they did in `before`.
-spec fn History.shares_visits_like(self, before: History) -> Bool {
-  opaque
-  every id, track in @tracks {
-    before.tracks.has(id) and every a: Size {
-      every b: Size {
-        if @entries.has(a) and @entries.has(b) and before.holds(id, a) and before.holds(id, b) {
-          track.is_same_visit(a, b) == before.tracks[id].is_same_visit(a, b)
-        }
-      }
-    }
-  }
-}
-
 // Whether an entry is a hop once a new one follows the current entry.
 pub spec fn History.becomes_hop(self, entry: Size, leaves_hop: Bool) -> Bool {
   if entry == @position { leaves_hop } else { @is_hop(entry) }
@@ -358,10 +204,10 @@ pub spec fn History.becomes_hop(self, entry: Size, leaves_hop: Bool) -> Bool {
 
 pub fn History.new_document(edit self) -> DocumentId {
   claim @is_unused(result) and Int(result) == @last_id
-  claim @agrees_with(old self, @position)
+  claim @shows_the_same_up_to(old self, @position)
 
   @last_id += 1
-  proof agrees_by_its_visits(old self, self, @position)
+  proof same_entries_by_visits(old self, self, @position)
   DocumentId(@last_id)
 }
 
@@ -387,7 +233,7 @@ pub fn History.add(edit self, id: TrackId, take visit: Visit, leaves_hop: Bool =
   }
 
   // The way back is as it was.
-  claim @agrees_with(old self, old @position)
+  claim @shows_the_same_up_to(old self, old @position)
   claim @has_just_begun(id)
   claim every entry: Size {
     @is_hop(entry) == if entry == old @position { leaves_hop } else { (old self).is_hop(entry) }
@@ -403,7 +249,7 @@ pub fn History.add(edit self, id: TrackId, take visit: Visit, leaves_hop: Bool =
   @kinds.add(@position, leaves_hop)
   @tracks[id].add(@position, visit)
   prove every other, track in @tracks { other == id or not track.added(@position) }
-  proof agrees_by_its_visits(old self, self, old @position)
+  proof same_entries_by_visits(old self, self, old @position)
 }
 
 // Changes a track's current visit, and leaves the list of entries alone.
@@ -422,8 +268,8 @@ pub fn History.set(edit self, id: TrackId, take visit: Visit) {
     }
   }
 
-  claim if (old self).has_just_begun(id) { @agrees_with(old self, @position - 1) } by {
-    agrees_by_its_visits(old self, self, @position - 1)
+  claim if (old self).has_just_begun(id) { @shows_the_same_up_to(old self, @position - 1) } by {
+    same_entries_by_visits(old self, self, @position - 1)
   }
 
   claim @keeps_tracks(old self, id) and @keeps_frames(old self, none)

@@ -10,7 +10,7 @@ part of history
 // Tidying visits all that the history keeps, so it waits until enough has come and gone to pay for
 // that. It's sooner if there are gaps, since only a drop from the middle can leave visits behind.
 fn History.tidy_if_due(edit self) {
-  claim @has_only_freed(old self)
+  claim @has_only_dropped(old self) and @has_dropped_none(old self)
 
   enough = if @has_gaps() {
     max(@length(), @tracks.size + @changes.size()) / 4
@@ -24,7 +24,7 @@ fn History.tidy_if_due(edit self) {
 fn History.has_gaps(self) -> Bool { @entries.at(0) + @length() < @end }
 
 fn History.tidy(edit self) {
-  claim @has_only_freed(old self)
+  claim @has_only_dropped(old self) and @has_dropped_none(old self)
 
   if @has_gaps() { @forget_hidden_visits() }
   spec trimmed = self
@@ -71,7 +71,7 @@ fn History.forget_hidden_between(edit self, id: TrackId, low: Size, high: Size) 
   claim @has_only_dropped(old self) and @has_entries_of(old self)
 
   @forget_visits_of(id, low, high)
-  proof agrees_by_its_visits(old self, self, @end - 1)
+  proof same_entries_by_visits(old self, self, @end - 1)
 }
 
 // Adds the tracks of the frames in each of this one's documents, and where that document lies.
@@ -109,17 +109,9 @@ spec fn History.is_only_in(self, id: TrackId, extent: Extent) -> Bool {
   }
 }
 
-// Whether all the entries of `before` are still here, and unchanged.
-spec fn History.has_only_freed(self, before: History) -> Bool {
-  @has_only_dropped(before)
-    and @length() == before.length()
-    and @end == before.end
-    and every entry: Size { @entries.has(entry) == before.entries.has(entry) }
-}
-
 // Frees the room that dropped entries have left in the lists and maps.
 fn History.shrink_to_fit(edit self) {
-  claim @has_only_freed(old self)
+  claim @has_only_dropped(old self) and @has_dropped_none(old self)
 
   @entries.shrink_to_fit()
   @kinds.shrink_to_fit()
@@ -127,7 +119,7 @@ fn History.shrink_to_fit(edit self) {
   @embedded.shrink_to_fit()
   shrink_each(edit @tracks)
   @turnover = 0
-  proof agrees_by_its_visits(old self, self, @end - 1)
+  proof same_entries_by_visits(old self, self, @end - 1)
 }
 
 fn shrink_each(edit tracks: Map<TrackId, Track>) {

@@ -3,24 +3,24 @@
 part of history
 
 // Entries are unchanged if the tracks that they held are, whatever has become of the others.
-proof fn agrees_by_its_visits(before: History, after: History, last: Size) {
+proof fn same_entries_by_visits(before: History, after: History, last: Size) {
   require every entry: Size {
     if entry <= last and after.entries.has(entry) {
-      before.entries.has(entry) and after.has_visits_of(before, entry)
+      before.entries.has(entry) and after.keeps_visits_in(before, entry)
     }
   }
 
-  claim after.agrees_with(before, last)
+  claim after.shows_the_same_up_to(before, last)
 
   prove every entry: Size {
     if entry <= last and after.entries.has(entry) { after.shows_the_same(before, entry) }
   } by {
-    shows_the_same_by_its_visits(before, after, entry)
+    same_entry_by_visits(before, after, entry)
   }
 }
 
-proof fn shows_the_same_by_its_visits(before: History, after: History, entry: Size) {
-  require after.has_visits_of(before, entry)
+proof fn same_entry_by_visits(before: History, after: History, entry: Size) {
+  require after.keeps_visits_in(before, entry)
 
   claim after.shows_the_same(before, entry)
 
@@ -30,7 +30,7 @@ proof fn shows_the_same_by_its_visits(before: History, after: History, entry: Si
 }
 
 proof fn leads_to_the_same_track(before: History, after: History, entry: Size, path: FramePath) {
-  require after.has_visits_of(before, entry)
+  require after.keeps_visits_in(before, entry)
 
   claim after.track_at(entry, path) == before.track_at(entry, path)
 
@@ -40,10 +40,10 @@ proof fn leads_to_the_same_track(before: History, after: History, entry: Size, p
   }
 }
 
-pub proof fn agreements_add_up(first: History, second: History, third: History, last: Size) {
-  require second.agrees_with(first, last), third.agrees_with(second, last)
+pub proof fn entries_stay_the_same(first: History, second: History, third: History, last: Size) {
+  require second.shows_the_same_up_to(first, last), third.shows_the_same_up_to(second, last)
 
-  claim third.agrees_with(first, last)
+  claim third.shows_the_same_up_to(first, last)
 
   prove every entry: Size {
     if entry <= last and third.entries.has(entry) { third.shows_the_same(first, entry) }
@@ -133,7 +133,7 @@ pub proof fn room_is_made_in_order(
 }
 
 proof fn stays_only_in(before: History, after: History) {
-  require after.agrees_with(before, after.end - 1)
+  require after.shows_the_same_up_to(before, after.end - 1)
 
   claim every id: TrackId {
     every extent: Extent {
@@ -148,7 +148,7 @@ proof fn drops_add_up(first: History, second: History, third: History) {
   claim third.has_only_dropped(first)
 
   frames_stay_kept(first, second, third)
-  agreements_add_up(first, second, third, third.end - 1)
+  entries_stay_the_same(first, second, third, third.end - 1)
 
   // The prover finds this by itself, but only by its longer search.
   visits_stay_shared(first, second, third)
@@ -156,18 +156,15 @@ proof fn drops_add_up(first: History, second: History, third: History) {
 
 proof fn visits_stay_shared(first: History, second: History, third: History) {
   require second.shares_visits_like(first), third.shares_visits_like(second)
-  require second.agrees_with(first, second.end - 1), third.entries.is_part_of(second.entries)
+  require second.shows_the_same_up_to(first, second.end - 1),
+    third.entries.is_part_of(second.entries)
 
   claim third.shares_visits_like(first)
 }
 
 proof fn frames_stay_kept(first: History, second: History, third: History) {
   require second.keeps_frames(first, none), third.keeps_frames(second, none)
-  require every id, track in third.tracks {
-    second.tracks.has(id) and every document: DocumentId {
-      if track.shows(document) { second.tracks[id].shows(document) }
-    }
-  }
+  require third.has_no_new_document(second)
 
   claim third.keeps_frames(first, none)
 }
