@@ -171,7 +171,7 @@ export fn Page.frame_created(edit self, parent: FrameId, name: [u8], url: [u8]) 
   claim fails == (not (old self).owns_visit(parent) or (old @frames).at(parent).children.has(name))
   claim if succeeds { commits(result.instructions).is_empty() }
   claim if succeeds { @frames.keeps_documents(old @frames, result.frame) }
-  claim @spares_user(old self)
+  claim @keeps_users_tickets(old self)
 
   // **No wrong frame.** All that it ever loads from the history comes from this track.
   claim if succeeds { @history.source(@frames.at(result.frame).track) == url }
@@ -220,7 +220,7 @@ export fn Page.frame_removed(edit self, frame: FrameId) -> List<Instruction> fai
   claim if succeeds {
     every id, _ in old @frames.by_id {
       (old @frames).is_within(id, frame)
-        or (old self).spares(id, @traversal_consent, commits(result))
+        or (old self).keeps_work_in(id, @traversal_consent, commits(result))
     }
   }
 
@@ -279,7 +279,7 @@ export fn Page.frame_removed(edit self, frame: FrameId) -> List<Instruction> fai
   prove @sets_no_trap(old self)
   prove not @frames.has(frame)
   prove @frames.is_part_of(rest.frames) and @requests.follows(rest.requests)
-  proof spares_what_remains(old self, rest, @traversal_consent, commits(out))
+  proof keeps_the_work_that_remains(old self, rest, @traversal_consent, commits(out))
   proof commits_end_inner_frames(old self, self, out)
   out
 }
@@ -383,7 +383,7 @@ fn Page.follow_script(
     == (not (old self).may_navigate(frame)
       or (is_unprompted and (old self).script_overrules(frame, url)))
   claim if fails { identical(self, old self) }
-  claim if is_unprompted { @spares_user(old self) and @sets_no_trap(old self) }
+  claim if is_unprompted { @keeps_users_tickets(old self) and @sets_no_trap(old self) }
   claim if succeeds {
     commits(result).is_empty() and identical(@frames, old @frames)
   }
@@ -401,7 +401,7 @@ fn Page.follow_script(
 
   var out = List<Instruction>()
   if @frames.at(frame).is_empty {
-    if is_unprompted { @check_spares_user(request => request.frame == frame) }
+    if is_unprompted { @check_does_not_overrule(request => request.frame == frame) }
     @load(Request { ..@first_load(frame), url }, edit out)
   } else {
     @check_is_staying(frame)
@@ -448,7 +448,7 @@ fn Page.push_state(
   claim fails
     == (not (old self).may_push(frame) or (is_unprompted and (old self).user_is_traversing()))
   claim if fails { identical(self, old self) }
-  claim if is_unprompted { @spares_user(old self) and @sets_no_trap(old self) }
+  claim if is_unprompted { @keeps_users_tickets(old self) and @sets_no_trap(old self) }
   claim if succeeds {
     commits(result).is_empty() and identical(@frames, old @frames)
   }
@@ -477,7 +477,7 @@ fn Page.push_state(
   @check_owns_visit(frame)
   @check_is_staying(frame)
   if is_unprompted {
-    @check_spares_user(request => request.purpose is :traversal(_))
+    @check_does_not_overrule(request => request.purpose is :traversal(_))
   }
 
   var out = List<Instruction>()
@@ -525,7 +525,7 @@ fn Page.load_again(edit self, frame: FrameId, is_unprompted: Bool) -> List<Instr
   claim fails
     == (not (old self).may_navigate(frame) or (is_unprompted and (old self).load_overrules(frame)))
   claim if fails { identical(self, old self) }
-  claim if is_unprompted { @spares_user(old self) and @sets_no_trap(old self) }
+  claim if is_unprompted { @keeps_users_tickets(old self) and @sets_no_trap(old self) }
   claim @has_page_of(old self)
   claim if succeeds { commits(result).is_empty() }
   claim if succeeds { @has_superseded(old self, frame) }
@@ -547,7 +547,7 @@ fn Page.load_again(edit self, frame: FrameId, is_unprompted: Bool) -> List<Instr
 
   var out = List<Instruction>()
   if @frames.at(frame).is_empty {
-    if is_unprompted { @check_spares_user(request => request.frame == frame) }
+    if is_unprompted { @check_does_not_overrule(request => request.frame == frame) }
     @load(@first_load(frame), edit out)
   } else {
     @check_is_staying(frame)
@@ -580,7 +580,7 @@ fn Page.go_by(edit self, delta: Int, is_unprompted: Bool) -> List<Instruction> f
   claim fails
     == (not (old self).reaches(delta) or (is_unprompted and (old self).go_overrules(delta)))
   claim if fails { identical(self, old self) }
-  claim if is_unprompted { @spares_user(old self) }
+  claim if is_unprompted { @keeps_users_tickets(old self) }
   claim if is_unprompted or delta < 0 { @sets_no_trap(old self) }
   claim if succeeds and delta == 0 { result.is_empty() and identical(self, old self) }
   claim if succeeds { commits(result).is_empty() }
@@ -614,7 +614,7 @@ fn Page.go_by(edit self, delta: Int, is_unprompted: Bool) -> List<Instruction> f
   if delta == 0 { return [] }
   if is_unprompted {
     if delta > 0 { fail :overrules_user }
-    @check_spares_user(_ => true)
+    @check_does_not_overrule(_ => true)
   }
 
   var out = List<Instruction>()
@@ -733,7 +733,7 @@ export fn Page.answered(edit self, ticket: Ticket, may_leave: Bool) -> List<Inst
     }
 
   // **No overruling.** Only the user's own no can end their navigation from another's question.
-  claim if may_leave and not (old self).is_users_ticket(ticket) { @spares_user(old self) }
+  claim if may_leave and not (old self).is_users_ticket(ticket) { @keeps_users_tickets(old self) }
 
   // After a no, nothing that's still under way would take a document that was asked about.
   claim if question is some(asked) and not may_leave {
@@ -763,7 +763,7 @@ export fn Page.answered(edit self, ticket: Ticket, may_leave: Bool) -> List<Inst
 
   var out = List<Instruction>()
   @requests.finish(ticket)
-  prove (old self).is_users(request) or @spares_user(old self)
+  prove (old self).is_users(request) or @keeps_users_tickets(old self)
   if not may_leave {
     @stay(request, edit out)
   } else if request.purpose is :traversal(entry) {
@@ -808,7 +808,7 @@ export fn Page.redirected(edit self, ticket: Ticket, url: [u8]) -> List<Instruct
   claim @has_page_of(old self)
 
   // **No overruling.**
-  claim if not (old self).is_users_ticket(ticket) { @spares_user(old self) }
+  claim if not (old self).is_users_ticket(ticket) { @keeps_users_tickets(old self) }
 
   request = @requests.at_stage(ticket, :loading) else return []
 
@@ -869,7 +869,7 @@ fn Page.receive(edit self, ticket: Ticket, is_error_page: Bool) -> List<Instruct
   claim @keeps_wishes(old self, result)
   claim if arrived is some(load) {
     every id, _ in old @frames.by_id {
-      (old self).spares(id, (old self).consent_of(load), commits(result))
+      (old self).keeps_work_in(id, (old self).consent_of(load), commits(result))
     }
   }
 
@@ -901,7 +901,7 @@ fn Page.receive(edit self, ticket: Ticket, is_error_page: Bool) -> List<Instruct
   }
 
   // **No overruling.**
-  claim if not (old self).is_users_ticket(ticket) { @spares_user(old self) }
+  claim if not (old self).is_users_ticket(ticket) { @keeps_users_tickets(old self) }
 
   // **No trap.**
   claim @sets_no_trap(old self)
@@ -911,7 +911,7 @@ fn Page.receive(edit self, ticket: Ticket, is_error_page: Bool) -> List<Instruct
   var out = List<Instruction>()
   @requests.hold(ticket, is_error_page)
   spec holding = self
-  prove (old self).is_users(request) or @spares_user(old self)
+  prove (old self).is_users(request) or @keeps_users_tickets(old self)
   if request.purpose is :traversal(entry) {
     prove (old self).is_users(request) or not (old self).user_is_navigating()
     @advance_traversal(entry, edit out)
@@ -949,7 +949,7 @@ export fn Page.load_failed(edit self, ticket: Ticket) -> List<Instruction> {
   claim only_aborts(result)
 
   // **No overruling.**
-  claim if not (old self).is_users_ticket(ticket) { @spares_user(old self) }
+  claim if not (old self).is_users_ticket(ticket) { @keeps_users_tickets(old self) }
 
   request = @requests.open.get(ticket) else return []
   if request.stage is :asking { return [] }

@@ -36,7 +36,7 @@ fn Page.is_users(self, request: Request) -> Bool {
 }
 
 // Turns down an unprompted report if any of the requests that it would end is the user's.
-fn Page.check_spares_user(self, would_end: pure fn(Request) -> Bool) fails Problem {
+fn Page.check_does_not_overrule(self, would_end: pure fn(Request) -> Bool) fails Problem {
   if @requests.open.any((_, request) => @is_users(request) and would_end(request)) {
     fail :overrules_user
   }
@@ -58,7 +58,7 @@ fn Page.check_may_take_over(self, frame: FrameId, keeps_document: Bool) fails Pr
     })
 
   taken = if keeps_document { Set.of([frame]) } else { Set.of(@frames.subtree(frame)) }
-  @check_spares_user(request => request.purpose is :traversal(_) or taken.has(request.frame))
+  @check_does_not_overrule(request => request.purpose is :traversal(_) or taken.has(request.frame))
 }
 
 // Whether a navigation to `url` only jumps to a fragment of the frame's document.
@@ -134,7 +134,7 @@ fn Page.navigate(
   proved require not (is_unprompted and @script_overrules(frame, url))
   proved require @has_document(frame) or not is_unprompted
 
-  claim if is_unprompted { @spares_user(old self) and @sets_no_trap(old self) }
+  claim if is_unprompted { @keeps_users_tickets(old self) and @sets_no_trap(old self) }
   claim commits(out).is_empty() and identical(@frames, old @frames)
   claim @has_superseded(old self, frame)
     and @has_begun(old self, frame, url, handling, is_unprompted, out)
@@ -160,7 +160,7 @@ fn Page.depart_alone(edit self, request: Request, edit out: List<Instruction>) {
 
   claim commits(out) == commits(old out) and @has_page_of(old self)
   claim @has_departed(old self, request, out) and @has_superseded(old self, request.frame)
-  claim if request.is_unprompted { @spares_user(old self) }
+  claim if request.is_unprompted { @keeps_users_tickets(old self) }
   claim if (old self).cannot_trap(request) { @sets_no_trap(old self) }
 
   if not request.is_unprompted { @abort_unprompted_above(request.frame, edit out) }
@@ -180,7 +180,7 @@ fn Page.depart(edit self, request: Request, leaving: [FrameId], edit out: List<I
   claim commits(out) == commits(old out) and @frames.keeps_documents(old @frames, none)
   claim @has_departed(old self, request, out)
   claim if request.purpose is not :traversal(_) { @has_superseded(old self, request.frame) }
-  claim if request.is_unprompted { @spares_user(old self) }
+  claim if request.is_unprompted { @keeps_users_tickets(old self) }
   claim if (old self).cannot_trap(request) { @sets_no_trap(old self) }
 
   frames = @frames.to_ask(leaving)
@@ -238,11 +238,15 @@ fn Page.stay(edit self, question: Request, edit out: List<Instruction>) {
   claim every ticket, other in @requests.open { (old @requests.open).get(ticket) == other }
   claim every ticket, other in old @requests.open {
     @is_open(ticket)
-      == not (other.is_part_of(question) or question.consent.is_at_stake(@frames, other.frame))
+      == not (other.is_same_navigation(question)
+        or question.consent.is_at_stake(@frames, other.frame))
   }
 
   at_stake = question.consent.frames_at_stake(@frames)
-  @requests.abort_where(other => other.is_part_of(question) or at_stake.has(other.frame), edit out)
+  @requests.abort_where(
+    other => other.is_same_navigation(question) or at_stake.has(other.frame),
+    edit out,
+  )
 }
 
 fn Page.proceed(edit self, request: Request, edit out: List<Instruction>) {
@@ -251,7 +255,7 @@ fn Page.proceed(edit self, request: Request, edit out: List<Instruction>) {
     and (request.purpose is not :traversal(_) or not @is_traversing())
 
   claim @has_gone_ahead(old self, request, out)
-  claim if request.is_unprompted { @spares_user(old self) }
+  claim if request.is_unprompted { @keeps_users_tickets(old self) }
   claim if (old self).cannot_trap(request) { @sets_no_trap(old self) }
 
   if request.purpose is :traversal(entry) {
@@ -295,7 +299,7 @@ fn Page.show_or_ask(edit self, ticket: Ticket, edit out: List<Instruction>) {
     @has_shown(old self, ticket, held, out) and @has_no_new_question(old self)
   }
 
-  claim if not (old self).is_users_ticket(ticket) { @spares_user(old self) }
+  claim if not (old self).is_users_ticket(ticket) { @keeps_users_tickets(old self) }
   claim @sets_no_trap(old self)
   claim every to in commits(out) { @has_committed(old self, to) }
   claim loaded_frames(out).is_empty()
@@ -318,7 +322,7 @@ fn Page.show(edit self, ticket: Ticket, edit out: List<Instruction>) {
   proved require @can_commit_alone(ticket) and out.is_empty()
 
   claim @has_shown(old self, ticket, (old @requests.open)[ticket], out)
-  claim if not (old self).is_users_ticket(ticket) { @spares_user(old self) }
+  claim if not (old self).is_users_ticket(ticket) { @keeps_users_tickets(old self) }
   claim @sets_no_trap(old self)
   claim every to in commits(out) { @has_committed(old self, to) }
   claim loaded_frames(out).is_empty() and @has_no_new_question(old self)

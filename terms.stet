@@ -175,7 +175,7 @@ spec fn Page.is_users_ticket(self, ticket: Ticket) -> Bool {
 }
 
 // Whether each ticket that was the user's in `before` is still open, unchanged and theirs.
-spec fn Page.spares_user(self, before: Page) -> Bool {
+spec fn Page.keeps_users_tickets(self, before: Page) -> Bool {
   every ticket, request in before.requests.open {
     if before.is_users(request) { @requests.open.get(ticket) == request and @is_users(request) }
   }
@@ -335,7 +335,7 @@ spec fn Page.has_no_new_question(self, before: Page) -> Bool {
 }
 
 // Whether these commits leave this frame's document alone, if it wants to be asked and has no yes.
-spec fn Page.spares(self, id: FrameId, consent: Consent, made: [Commit]) -> Bool {
+spec fn Page.keeps_work_in(self, id: FrameId, consent: Consent, made: [Commit]) -> Bool {
   @frames.by_id.get(id)?.asks_before_leaving != true
     or consent.covers(@frames, id)
     or every to in made { not @frames.is_within(id, to.frame) }

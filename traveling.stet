@@ -12,11 +12,13 @@ fn Page.advance_traversal(edit self, entry: Size, edit out: List<Instruction>) {
     @has_advanced(old self, entry, @traversal_consent, out)
   }
 
-  claim @history.position == entry or @spares_user(old self)
+  claim @history.position == entry or @keeps_users_tickets(old self)
   claim if entry <= old @history.position { @sets_no_trap(old self) }
   claim @keeps_wishes(old self, out)
   claim if commits(old out).is_empty() {
-    every id, _ in old @frames.by_id { (old self).spares(id, @traversal_consent, commits(out)) }
+    every id, _ in old @frames.by_id {
+      (old self).keeps_work_in(id, @traversal_consent, commits(out))
+    }
   }
 
   claim if @traversal_consent.is_late or not (old self).is_traversing() {
@@ -92,10 +94,10 @@ fn Page.arrive(
     }
   }
 
-  @move_to(entry, plan.leaving, edit out)
+  @make_current(entry, plan.leaving, edit out)
   prove every id, _ in @frames.by_id { @current_visit(id) == before.visit_in(id, entry) }
   prove every frame in plan.leaving {
-    @holds(held[frame], frame)
+    @can_commit_in_traversal(held[frame], frame)
       and @requests.open[held[frame]] == before.requests.open[held[frame]]
       and not plan.moving.has(frame)
   }
@@ -107,7 +109,7 @@ fn Page.arrive(
       and not plan.moving.has(frame)
   }
 
-  @move_each(plan.moving, edit out)
+  @change_each_address(plan.moving, edit out)
   prove every frame in plan.moving { tells_to_move(out, frame, before.visit_in(frame, entry)) }
   prove every frame in plan.leaving { @current_visit(frame) == before.visit_in(frame, entry) }
   @commit_each(plan.leaving, held, edit out)
@@ -181,7 +183,7 @@ fn Page.load_each(
 }
 
 // Has each of these frames show its current visit, in the document that it already has.
-fn Page.move_each(edit self, frames: [FrameId], edit out: List<Instruction>) {
+fn Page.change_each_address(edit self, frames: [FrameId], edit out: List<Instruction>) {
   proved require has_no_repeats(frames)
   proved require every frame in frames { @frames.has(frame) and not @shows_error_page(frame) }
 
@@ -211,7 +213,9 @@ fn Page.commit_each(
   edit out: List<Instruction>,
 ) {
   proved require has_no_repeats(frames)
-  proved require every frame in frames { held.has(frame) and @holds(held[frame], frame) }
+  proved require every frame in frames {
+    held.has(frame) and @can_commit_in_traversal(held[frame], frame)
+  }
 
   claim loaded_frames(out) == loaded_frames(old out) and @has_only_committed(old self, frames)
   claim every to in commits(out) {
@@ -236,7 +240,10 @@ fn Page.commit_each(
   claim if frames.is_empty() { out == old out }
 
   for done, frame in frames {
-    invariant every index in done..frames.size { @holds(held[frames[index]], frames[index]) }
+    invariant every index in done..frames.size {
+      @can_commit_in_traversal(held[frames[index]], frames[index])
+    }
+
     invariant loaded_frames(out) == loaded_frames(old out) and @has_only_committed(old self, frames)
     invariant every to in commits(out) {
       commits(old out).has(to) or (frames[..done].has(to.frame) and @has_committed(old self, to))
@@ -263,7 +270,7 @@ fn Page.commit_each(
 }
 
 // Makes `entry` the current one, once the frames that aren't in it have ended.
-fn Page.move_to(edit self, entry: Size, leaving: [FrameId], edit out: List<Instruction>) {
+fn Page.make_current(edit self, entry: Size, leaving: [FrameId], edit out: List<Instruction>) {
   spec before = old self
   proved require @history.entries.has(entry) and @are_leaving(leaving, entry)
 

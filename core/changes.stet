@@ -1,6 +1,6 @@
 // Which frame's navigation added each entry, so that the history can find the tracks that differ
 // between two entries without looking at the rest. A visit can outlast the entry that it began in,
-// so a dropped entry stays in this list until the history is next tidied.
+// so a dropped entry stays in this list until the next sweep.
 
 import ./history { TrackId }
 

@@ -32,7 +32,7 @@ pub fn History.drop_down_to(edit self, limit: Limit, heading: Size) {
   }
 
   spec dropped = self
-  @tidy_if_due()
+  @sweep_if_due()
   proof drops_add_up(old self, dropped, self)
 }
 

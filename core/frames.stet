@@ -2,7 +2,7 @@
 
 part proofs/frames
 
-import ./history { History, Name, TrackId, holds_child, keeps_current_visit, main_track }
+import ./history { History, Name, TrackId, child_is_in_entry, keeps_current_visit, main_track }
 import ./instructions { FrameId, Ticket }
 
 pub const main_id = FrameId(0)

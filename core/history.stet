@@ -2,8 +2,11 @@
 //
 // Inside the library an entry is known by a number that never changes, so dropping one renumbers no
 // visit or request. The engine knows it by its index, which counts only the entries that are kept.
+//
+// This file stores the entries and their frames. Its parts search them for the buttons, drop them,
+// and sweep up what the drops leave.
 
-part buttons, dropping, tidying, unchanged, proofs/history
+part buttons, dropping, sweeping, unchanged, proofs/history
 
 import ./address { Address }
 import ./changes { Changes }
@@ -38,8 +41,8 @@ pub type History {
   embedded: Map<DocumentId, Map<Name, TrackId>> = Map(),  // The frames of each document.
   changes: Changes = Changes.new(),
   kinds: EntryKinds = EntryKinds.new(),
-  last_id: Int = 0,
-  turnover: Size = 0,  // How many entries have gone, and frames been added, since it was tidied.
+  last_id: Int = 0,    // Documents and tracks both take their numbers from this counter.
+  turnover: Size = 0,  // How many entries have gone, and frames been added, since the last sweep.
 }
   claim @entries.has(@position) and @position < @end
   claim @entries.last() == @end - 1 and @kinds.last() == @end - 1
@@ -134,7 +137,7 @@ pub spec fn History.source(self, id: TrackId) -> Address? { @tracks.get(id)?.sou
 // Whether a track's current visit is in no earlier entry.
 pub spec fn History.has_just_begun(self, id: TrackId) -> Bool {
   @position > 0 and @tracks.get(id) is some(track) and every entry: Size {
-    if entry < @position and @entries.has(entry) and @holds(id, entry) {
+    if entry < @position and @entries.has(entry) and @is_in_entry(id, entry) {
       not track.is_same_visit(@position, entry)
     }
   }
@@ -169,7 +172,7 @@ pub spec fn History.track_at(self, entry: Size, path: FramePath) -> TrackId? {
 }
 
 // Whether a track is that of one of an entry's frames. If not, its visit there means nothing.
-pub spec fn History.holds(self, id: TrackId, entry: Size) -> Bool {
+pub spec fn History.is_in_entry(self, id: TrackId, entry: Size) -> Bool {
   opaque
   any path: FramePath { @track_at(entry, path) == id }
 }
@@ -232,7 +235,7 @@ pub fn History.add(edit self, id: TrackId, take visit: Visit, leaves_hop: Bool =
     (old self).has(other) and (other == id or track.at(@position) == (old self).current(other))
   }
 
-  // The way back is as it was.
+  // The earlier entries are as they were.
   claim @shows_the_same_up_to(old self, old @position)
   claim @has_just_begun(id)
   claim every entry: Size {
@@ -302,6 +305,9 @@ pub fn History.embed(edit self, parent: DocumentId, name: [u8], url: [u8]) -> Tr
 
   document = @new_document()
   if namesake is not none { @forget_frame(parent, name) }
+
+  // A track takes the number of its first document. That's new, so no other track has ever had it,
+  // and a forgotten track's id in `changes` can't come to mean this one.
   id = TrackId(Int(document))
   @tracks[id] = Track.new(Visit { document, url })
   @embedded.get_or_insert(parent, Map()).put(name, id)

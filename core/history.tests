@@ -242,7 +242,7 @@ test "the history keeps little more than its entries have needed at once" (seed:
   }
 }
 
-test "tidying frees just the visits that no entry shows, wherever entries were dropped" (
+test "a sweep frees just the visits that no entry shows, wherever entries were dropped" (
   seed: u32,
 ) {
   set_time_limit(120s)
@@ -254,7 +254,7 @@ test "tidying frees just the visits that no entry shows, wherever entries were d
 
     history.drop(history.entries.at(index))
     expected = List.filled_by(history.length(), each => history.urls(each))
-    history.tidy()
+    history.sweep()
     expect List.filled_by(history.length(), each => history.urls(each)) == expected
     expect history.visits_kept() == history.visits_shown()
   }

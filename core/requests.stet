@@ -48,7 +48,7 @@ pub data Request {
 }
 
 // Whether two requests that are open together belong to one navigation.
-pub fn Request.is_part_of(self, other: Request) -> Bool {
+pub fn Request.is_same_navigation(self, other: Request) -> Bool {
   @frame == other.frame or (@purpose is :traversal(_) and other.purpose is :traversal(_))
 }
 

@@ -10,7 +10,7 @@ part of history
 spec fn History.shows_the_same(self, before: History, entry: Size) -> Bool {
   opaque
   @keeps_visits_in(before, entry)
-    and every id: TrackId { @holds(id, entry) == before.holds(id, entry) }
+    and every id: TrackId { @is_in_entry(id, entry) == before.is_in_entry(id, entry) }
 }
 
 // Whether that's so of all the entries that are kept, up to `last`.
@@ -73,7 +73,7 @@ spec fn History.has_no_new_document(self, before: History) -> Bool {
 // whose document has the same frames. That's enough for `shows_the_same`, as a lemma proves.
 spec fn History.keeps_visits_in(self, before: History, entry: Size) -> Bool {
   every id, track in @tracks {
-    if before.holds(id, entry) {
+    if before.is_in_entry(id, entry) {
       before.tracks.has(id)
         and track.at(entry) == before.tracks[id].at(entry)
         and @has_frames_of(before, track.at(entry).document)
@@ -87,7 +87,10 @@ spec fn History.shares_visits_like(self, before: History) -> Bool {
   every id, track in @tracks {
     before.tracks.has(id) and every a: Size {
       every b: Size {
-        if @entries.has(a) and @entries.has(b) and before.holds(id, a) and before.holds(id, b) {
+        if @entries.has(a)
+            and @entries.has(b)
+            and before.is_in_entry(id, a)
+            and before.is_in_entry(id, b) {
           track.is_same_visit(a, b) == before.tracks[id].is_same_visit(a, b)
         }
       }

@@ -64,7 +64,7 @@ spec fn Page.is_waiting_to_traverse(self) -> Bool {
 }
 
 // Whether a traversal's ticket is for this frame, and can commit now.
-spec fn Page.holds(self, ticket: Ticket, frame: FrameId) -> Bool {
+spec fn Page.can_commit_in_traversal(self, ticket: Ticket, frame: FrameId) -> Bool {
   @requests.open.get(ticket) is some(request)
     and request.frame == frame
     and request.purpose is :traversal(_)
@@ -147,12 +147,12 @@ proof fn commits_end_inner_frames(before: Page, after: Page, out: [Instruction])
   }
 }
 
-// A document that's spared among the frames that remain was spared among them all.
-proof fn spares_what_remains(before: Page, rest: Page, consent: Consent, made: [Commit]) {
+// If commits take no work from the frames that remain, that's so in the whole tree of `before` too.
+proof fn keeps_the_work_that_remains(before: Page, rest: Page, consent: Consent, made: [Commit]) {
   require rest.frames.is_part_of(before.frames), rest.frames.keeps_documents(before.frames, none)
-  require every id, _ in rest.frames.by_id { rest.spares(id, consent, made) }
+  require every id, _ in rest.frames.by_id { rest.keeps_work_in(id, consent, made) }
 
-  claim every id, _ in rest.frames.by_id { before.spares(id, consent, made) }
+  claim every id, _ in rest.frames.by_id { before.keeps_work_in(id, consent, made) }
 
   prove every id, _ in rest.frames.by_id {
     every to in made {

@@ -53,7 +53,7 @@ pub proof fn within_by_parent(frames: Frames, root: FrameId) {
 // A change to the history can't free a live frame's track, so long as each frame that holds others
 // keeps its document.
 pub proof fn stay_recorded(frames: Frames, before: History, after: History, removed: TrackId?) {
-  require frames.are_recorded_in(before), spares(frames, before, after, removed)
+  require frames.are_recorded_in(before), keeps_live_frames(frames, before, after, removed)
 
   claim frames.are_recorded_in(after)
 
@@ -62,7 +62,13 @@ pub proof fn stay_recorded(frames: Frames, before: History, after: History, remo
   }
 }
 
-pub spec fn spares(frames: Frames, before: History, after: History, removed: TrackId?) -> Bool {
+// Whether no frame on the page was `removed`, and each that holds others still has its document.
+spec fn keeps_live_frames(
+  frames: Frames,
+  before: History,
+  after: History,
+  removed: TrackId?,
+) -> Bool {
   after.keeps_frames(before, removed) and every _, frame in frames.by_id {
     removed != frame.track
       and if frame.parent is some(parent)
@@ -81,7 +87,7 @@ proof fn stays_recorded(
   id: FrameId,
 ) {
   require frames.are_recorded_in(before),
-    spares(frames, before, after, removed),
+    keeps_live_frames(frames, before, after, removed),
     frames.by_id.has(id)
   decreases Int(id)
 
@@ -109,7 +115,7 @@ pub proof fn outlast_a_drop(frames: Frames, before: History, after: History) {
       and if before.has_just_begun(frame.track) { after.has_just_begun(frame.track) }
   }
 
-  prove every id, frame in frames.by_id { before.holds(frame.track, before.position) } by {
+  prove every id, frame in frames.by_id { before.is_in_entry(frame.track, before.position) } by {
     is_in_current_entry(frames, before, id)
   }
 
@@ -129,12 +135,18 @@ proof fn is_in_current_entry(frames: Frames, history: History, id: FrameId) {
   require frames.are_recorded_in(history), frames.by_id.has(id)
   decreases Int(id)
 
-  claim history.holds(frames.by_id[id].track, history.position)
+  claim history.is_in_entry(frames.by_id[id].track, history.position)
 
   frame = frames.by_id[id]
   if frame.parent is some(parent) {
     is_in_current_entry(frames, history, parent)
-    holds_child(history, history.position, frames.by_id[parent].track, frame.name, frame.track)
+    child_is_in_entry(
+      history,
+      history.position,
+      frames.by_id[parent].track,
+      frame.name,
+      frame.track,
+    )
   } else {
     prove history.track_at(history.position, :main) == main_track
   }

@@ -36,7 +36,7 @@ proof fn leads_to_the_same_track(before: History, after: History, entry: Size, p
 
   if path is :inside(above, _) {
     leads_to_the_same_track(before, after, entry, above)
-    prove if before.track_at(entry, above) is some(parent) { before.holds(parent, entry) }
+    prove if before.track_at(entry, above) is some(parent) { before.is_in_entry(parent, entry) }
   }
 }
 
@@ -52,28 +52,28 @@ pub proof fn entries_stay_the_same(first: History, second: History, third: Histo
   }
 }
 
-pub proof fn holds_child(
+pub proof fn child_is_in_entry(
   history: History,
   entry: Size,
   parent: TrackId,
   name: Name,
   child: TrackId,
 ) {
-  require history.holds(parent, entry)
+  require history.is_in_entry(parent, entry)
   require history.document_at(parent, entry) is some(document)
     and history.child(document, name) == child
 
-  claim history.holds(child, entry)
+  claim history.is_in_entry(child, entry)
 
   prove every path: FramePath {
-    if history.track_at(entry, path) == parent { history.holds(child, entry) }
+    if history.track_at(entry, path) == parent { history.is_in_entry(child, entry) }
   } by {
     prove history.track_at(entry, :inside(path, name)) == child
   }
 }
 
 pub proof fn keeps_current_visit(before: History, after: History, id: TrackId) {
-  require after.has_only_dropped(before), before.holds(id, before.position), after.has(id)
+  require after.has_only_dropped(before), before.is_in_entry(id, before.position), after.has(id)
 
   claim before.has(id) and after.current(id) == before.current(id)
   claim if before.has_just_begun(id) { after.has_just_begun(id) }
@@ -92,8 +92,8 @@ proof fn is_only_in_its_document(
   require history.embedded.get(document) is some(children) and any _, id in children { id == child }
 
   claim every entry: Size {
-    if history.holds(child, entry) {
-      history.holds(parent, entry) and history.document_at(parent, entry) == document
+    if history.is_in_entry(child, entry) {
+      history.is_in_entry(parent, entry) and history.document_at(parent, entry) == document
     }
   }
 

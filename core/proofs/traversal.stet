@@ -1,4 +1,4 @@
-// Lemmas about the frame tree. Most go by induction from a frame to its parent.
+// Lemmas about the frames that a plan reaches. Most go by induction from a frame to its parent.
 
 part of traversal
 

@@ -1,4 +1,4 @@
-// Frees what dropped entries have left behind.
+// The sweep, which now and then frees what dropped entries have left behind.
 //
 // A drop frees each visit that no other entry falls in. But a frame's first visit reaches back to
 // the first entry, and its last one on to the end, even through entries that don't hold the frame.
@@ -7,9 +7,9 @@
 
 part of history
 
-// Tidying visits all that the history keeps, so it waits until enough has come and gone to pay for
+// A sweep visits all that the history keeps, so it waits until enough has come and gone to pay for
 // that. It's sooner if there are gaps, since only a drop from the middle can leave visits behind.
-fn History.tidy_if_due(edit self) {
+fn History.sweep_if_due(edit self) {
   claim @has_only_dropped(old self) and @has_dropped_none(old self)
 
   enough = if @has_gaps() {
@@ -18,12 +18,12 @@ fn History.tidy_if_due(edit self) {
     max(@length(), @tracks.size)
   }
 
-  if @turnover >= enough { @tidy() }
+  if @turnover >= enough { @sweep() }
 }
 
 fn History.has_gaps(self) -> Bool { @entries.at(0) + @length() < @end }
 
-fn History.tidy(edit self) {
+fn History.sweep(edit self) {
   claim @has_only_dropped(old self) and @has_dropped_none(old self)
 
   if @has_gaps() { @forget_hidden_visits() }
@@ -65,7 +65,7 @@ fn History.trim(edit self, id: TrackId, extent: Extent) {
 fn History.forget_hidden_between(edit self, id: TrackId, low: Size, high: Size) {
   proved require 0 < low or high < @end
   proved require every entry: Size {
-    not (low <= entry < high and @entries.has(entry) and @holds(id, entry))
+    not (low <= entry < high and @entries.has(entry) and @is_in_entry(id, entry))
   }
 
   claim @has_only_dropped(old self) and @has_entries_of(old self)
@@ -105,7 +105,7 @@ fn History.list_inner_tracks(
 spec fn History.is_only_in(self, id: TrackId, extent: Extent) -> Bool {
   opaque
   every entry: Size {
-    if @entries.has(entry) and @holds(id, entry) { extent.low <= entry < extent.high }
+    if @entries.has(entry) and @is_in_entry(id, entry) { extent.low <= entry < extent.high }
   }
 }
 
