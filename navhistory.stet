@@ -1,7 +1,9 @@
 // Decides what each frame of a page should load. The engine reports what happens to a Page, and
 // carries out the instructions that each call returns.
+//
+// This file has just the exports. The steps behind them are in its parts.
 
-part navigation, traveling, terms, proofs/steps
+part scripts, navigation, traveling, terms, proofs/steps
 
 // A panic would take the engine's process with it, so a release has to prove each index and lookup.
 // `must not panic` would also need a limit on each counter.
@@ -372,49 +374,6 @@ export fn Page.script_navigated_unprompted(
   @follow_script(frame, url, handling, is_unprompted: true)
 }
 
-fn Page.follow_script(
-  edit self,
-  frame: FrameId,
-  url: [u8],
-  handling: Handling,
-  is_unprompted: Bool,
-) -> List<Instruction> fails Problem {
-  claim fails
-    == (not (old self).may_navigate(frame)
-      or (is_unprompted and (old self).script_overrules(frame, url)))
-  claim if fails { identical(self, old self) }
-  claim if is_unprompted { @keeps_users_tickets(old self) and @sets_no_trap(old self) }
-  claim if succeeds {
-    commits(result).is_empty() and identical(@frames, old @frames)
-  }
-
-  claim if succeeds { @has_superseded(old self, frame) }
-  claim if succeeds {
-    if not (old self).has_document(frame) {
-      @has_started(old self, Request { ..(old self).first_load(frame), url }, result)
-    } else {
-      @has_begun(old self, frame, url, handling, is_unprompted, result)
-    }
-  }
-
-  @check_exists(frame)
-
-  var out = List<Instruction>()
-  if @frames.at(frame).is_empty {
-    if is_unprompted { @check_does_not_overrule(request => request.frame == frame) }
-    @load(Request { ..@first_load(frame), url }, edit out)
-  } else {
-    @check_is_staying(frame)
-    if is_unprompted {
-      @check_may_take_over(frame, keeps_document: @is_jump(frame, url))
-    }
-
-    @navigate(frame, url, handling, is_unprompted, edit out)
-  }
-
-  out
-}
-
 // A script added an entry within its document, by history.pushState. That aborts a reload of the
 // frame, which would overwrite the entry. Any other load of the frame goes on, since pages often do
 // this as a link is clicked. Unless it's turned down, the engine sets the address.
@@ -436,61 +395,6 @@ export fn Page.state_pushed_unprompted(
   claim fails == (not (old self).may_push(frame) or (old self).user_is_traversing())
 
   @push_state(frame, url, state, is_unprompted: true)
-}
-
-fn Page.push_state(
-  edit self,
-  frame: FrameId,
-  url: [u8],
-  state: [u8],
-  is_unprompted: Bool,
-) -> List<Instruction> fails Problem {
-  claim fails
-    == (not (old self).may_push(frame) or (is_unprompted and (old self).user_is_traversing()))
-  claim if fails { identical(self, old self) }
-  claim if is_unprompted { @keeps_users_tickets(old self) and @sets_no_trap(old self) }
-  claim if succeeds {
-    commits(result).is_empty() and identical(@frames, old @frames)
-  }
-
-  claim if succeeds {
-    @has_added_entry(old self)
-      and @has_marked_hops(old self, frame, is_unprompted)
-      and @has_made_room(old self, frame, is_unprompted)
-      and not @used.has(frame)
-      and @current_visit(frame) == Visit { ..(old self).current_visit(frame), url, state }
-  }
-
-  // **No lost push.** No reload is left to commit over the user's entry. Any other load goes on,
-  // apart from a traversal's.
-  claim @requests.issued == old @requests.issued
-  claim if succeeds {
-    every ticket, request in old @requests.open {
-      @is_open(ticket) == match request.purpose {
-        :traversal(_) => false
-        :reload => is_unprompted or request.frame != frame
-        :new_entry | :replacement | :first_document => true
-      }
-    }
-  }
-
-  @check_owns_visit(frame)
-  @check_is_staying(frame)
-  if is_unprompted {
-    @check_does_not_overrule(request => request.purpose is :traversal(_))
-  }
-
-  var out = List<Instruction>()
-  @abort_traversal(edit out)
-  if not is_unprompted {
-    @requests.abort_where(
-      request => request.frame == frame and request.purpose is :reload,
-      edit out,
-    )
-  }
-
-  @record(frame, :new_entry, Visit { ..@current_visit(frame), url, state }, is_unprompted)
-  out
 }
 
 // A script relabeled its current visit, by history.replaceState. That isn't a navigation.
@@ -520,46 +424,6 @@ export fn Page.reload_unprompted(edit self, frame: FrameId) -> List<Instruction>
   @load_again(frame, is_unprompted: true)
 }
 
-fn Page.load_again(edit self, frame: FrameId, is_unprompted: Bool) -> List<Instruction>
-    fails Problem {
-  claim fails
-    == (not (old self).may_navigate(frame) or (is_unprompted and (old self).load_overrules(frame)))
-  claim if fails { identical(self, old self) }
-  claim if is_unprompted { @keeps_users_tickets(old self) and @sets_no_trap(old self) }
-  claim @has_page_of(old self)
-  claim if succeeds { commits(result).is_empty() }
-  claim if succeeds { @has_superseded(old self, frame) }
-
-  // **No lost work.**
-  claim if succeeds {
-    if (old self).has_document(frame) {
-      @has_departed(
-        old self,
-        Request { ..(old self).return_to(frame, old @history.position, :reload), is_unprompted },
-        result,
-      )
-    } else {
-      @has_started(old self, (old self).first_load(frame), result)
-    }
-  }
-
-  @check_exists(frame)
-
-  var out = List<Instruction>()
-  if @frames.at(frame).is_empty {
-    if is_unprompted { @check_does_not_overrule(request => request.frame == frame) }
-    @load(@first_load(frame), edit out)
-  } else {
-    @check_is_staying(frame)
-    if is_unprompted { @check_may_take_over(frame, keeps_document: false) }
-    @abort_traversal(edit out)
-    request = Request { ..@return_to(frame, @history.position, :reload), is_unprompted }
-    @depart_alone(request, edit out)
-  }
-
-  out
-}
-
 // Goes back if `delta` is negative, and forward if it's positive. If the page is already on its way
 // to an entry, `delta` counts from there, so going by -1 twice goes back two.
 export fn Page.go(edit self, delta: Int) -> List<Instruction> fails Problem {
@@ -574,59 +438,6 @@ export fn Page.go_unprompted(edit self, delta: Int) -> List<Instruction> fails P
   claim fails == (not (old self).reaches(delta) or (old self).go_overrules(delta))
 
   @go_by(delta, is_unprompted: true)
-}
-
-fn Page.go_by(edit self, delta: Int, is_unprompted: Bool) -> List<Instruction> fails Problem {
-  claim fails
-    == (not (old self).reaches(delta) or (is_unprompted and (old self).go_overrules(delta)))
-  claim if fails { identical(self, old self) }
-  claim if is_unprompted { @keeps_users_tickets(old self) }
-  claim if is_unprompted or delta < 0 { @sets_no_trap(old self) }
-  claim if succeeds and delta == 0 { result.is_empty() and identical(self, old self) }
-  claim if succeeds { commits(result).is_empty() }
-  claim if @is_traversing() { @has_history_of(old self) }
-  claim if succeeds { @keeps_wishes(old self, result) }
-
-  // **No needless reload.**
-  spec target = (old self).entry_after(delta)
-  claim if succeeds { (old self).needs_all_loads(result, target) }
-
-  // **No overruling.** It belongs to whoever began it.
-  claim if succeeds and delta != 0 { @traversal_is_unprompted == is_unprompted }
-
-  // **No lost work.** No earlier yes counts.
-  claim if succeeds and delta != 0 { @traversal_consent == Consent {} }
-
-  // **No lost work**, and **Back means back.**
-  claim if succeeds and delta != 0 {
-    @has_departed(old self, (old self).return_to(main_frame, target, :traversal(target)), result)
-  }
-
-  // **No stale page.**
-  claim if succeeds and delta != 0 {
-    every ticket, request in old @requests.open {
-      request.purpose is :first_document or not @is_open(ticket)
-    }
-  }
-
-  from = @history.index_of(@heading())
-  if not -from <= delta < @length() - from { fail :no_such_entry }
-  if delta == 0 { return [] }
-  if is_unprompted {
-    if delta > 0 { fail :overrules_user }
-    @check_does_not_overrule(_ => true)
-  }
-
-  var out = List<Instruction>()
-  @requests.abort_where(request => request.purpose is not :first_document, edit out)
-  @traversal_consent = Consent {}
-  @traversal_is_unprompted = is_unprompted
-  entry = @history.entries.at(from + delta)
-  leaving = traversal.plan(@history, @frames, entry).leaving
-  spec cleared = self
-  @depart(@return_to(main_frame, entry, :traversal(entry)), leaving, edit out)
-  proof sets_out_from_either(old self, cleared, self, entry, out)
-  out
 }
 
 // The entry that a press of this button would go to, or none if the button should be grayed out. It
@@ -831,98 +642,6 @@ export fn Page.error_page_arrived(edit self, ticket: Ticket) -> List<Instruction
   claim @has_noted(old self, ticket, true, result)
 
   @receive(ticket, is_error_page: true)
-}
-
-fn Page.receive(edit self, ticket: Ticket, is_error_page: Bool) -> List<Instruction> {
-  // **No stale page.**
-  claim if not (old self).is_at(ticket, :loading) {
-    result.is_empty() and identical(self, old self)
-  }
-
-  claim @commits_only_live(old self, result)
-  claim not @is_at(ticket, :loading) and @has_noted(old self, ticket, is_error_page, result)
-
-  // **No old future.**
-  spec arrived = (old @requests).at_stage(ticket, :loading)
-  claim if arrived?.purpose is some(:new_entry | :replacement) and not @is_open(ticket) {
-    @has_no_forward_entries()
-  }
-
-  // Unless it's part of a traversal, a response commits at once, or else is held for a question
-  // about the documents that lack a yes.
-  claim if arrived is some(load) and load.purpose is not :traversal(_) {
-    if (old self).has_to_ask_late(load, load.consent.value) {
-      @has_asked_late(
-        old self,
-        Request { ..as_held(load, is_error_page), response: ticket },
-        load.consent.value,
-        result,
-      )
-        and commits(result).is_empty()
-        and loaded_frames(result).is_empty()
-    } else {
-      @has_shown(old self, ticket, load, result) and @has_no_new_question(old self)
-    }
-  }
-
-  // **No lost work.**
-  claim @keeps_wishes(old self, result)
-  claim if arrived is some(load) {
-    every id, _ in old @frames.by_id {
-      (old self).keeps_work_in(id, (old self).consent_of(load), commits(result))
-    }
-  }
-
-  claim if arrived is some(load) and (old self).consent_of(load).is_late {
-    @has_no_new_question(old self)
-  }
-
-  // **No needless reload.**
-  claim if (old @requests.open).get(ticket)?.purpose is some(:traversal(entry)) {
-    (old self).needs_all_loads(result, entry)
-  }
-
-  // **Back means back.** The last response of a traversal lets it go on.
-  claim if (old @requests).at_stage(ticket, :loading)?.purpose is some(:traversal(entry)) {
-    if every other, part in old @requests.open {
-      other == ticket or part.purpose is not :traversal(_) or part.stage is :held
-    } {
-      @has_advanced(old self, entry, @traversal_consent, result)
-    }
-  }
-
-  // **No lost place.** One frame's response changes nothing while another's may still fail.
-  claim if (old @requests.open).get(ticket)?.purpose is some(:traversal(_)) {
-    every other, part in old @requests.open {
-      if other != ticket and part.purpose is :traversal(_) and part.stage is :loading {
-        @has_history_of(old self)
-      }
-    }
-  }
-
-  // **No overruling.**
-  claim if not (old self).is_users_ticket(ticket) { @keeps_users_tickets(old self) }
-
-  // **No trap.**
-  claim @sets_no_trap(old self)
-
-  request = @requests.at_stage(ticket, :loading) else return []
-
-  var out = List<Instruction>()
-  @requests.hold(ticket, is_error_page)
-  spec holding = self
-  prove (old self).is_users(request) or @keeps_users_tickets(old self)
-  if request.purpose is :traversal(entry) {
-    prove (old self).is_users(request) or not (old self).user_is_navigating()
-    @advance_traversal(entry, edit out)
-    proof advances_from_either(old self, holding, self, entry, @traversal_consent, out)
-  } else {
-    prove @is_users_ticket(ticket) == (old self).is_users(request)
-    @show_or_ask(ticket, edit out)
-  }
-
-  proof commits_end_inner_frames(old self, self, out)
-  out
 }
 
 // A load ended with nothing to show, as after a network error, a 204 or a download. Report a held

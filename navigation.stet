@@ -286,6 +286,98 @@ fn Page.load(edit self, request: Request, edit out: List<Instruction>) {
   out.push(:load(Load { ticket, frame: request.frame, url: request.url }))
 }
 
+fn Page.receive(edit self, ticket: Ticket, is_error_page: Bool) -> List<Instruction> {
+  // **No stale page.**
+  claim if not (old self).is_at(ticket, :loading) {
+    result.is_empty() and identical(self, old self)
+  }
+
+  claim @commits_only_live(old self, result)
+  claim not @is_at(ticket, :loading) and @has_noted(old self, ticket, is_error_page, result)
+
+  // **No old future.**
+  spec arrived = (old @requests).at_stage(ticket, :loading)
+  claim if arrived?.purpose is some(:new_entry | :replacement) and not @is_open(ticket) {
+    @has_no_forward_entries()
+  }
+
+  // Unless it's part of a traversal, a response commits at once, or else is held for a question
+  // about the documents that lack a yes.
+  claim if arrived is some(load) and load.purpose is not :traversal(_) {
+    if (old self).has_to_ask_late(load, load.consent.value) {
+      @has_asked_late(
+        old self,
+        Request { ..as_held(load, is_error_page), response: ticket },
+        load.consent.value,
+        result,
+      )
+        and commits(result).is_empty()
+        and loaded_frames(result).is_empty()
+    } else {
+      @has_shown(old self, ticket, load, result) and @has_no_new_question(old self)
+    }
+  }
+
+  // **No lost work.**
+  claim @keeps_wishes(old self, result)
+  claim if arrived is some(load) {
+    every id, _ in old @frames.by_id {
+      (old self).keeps_work_in(id, (old self).consent_of(load), commits(result))
+    }
+  }
+
+  claim if arrived is some(load) and (old self).consent_of(load).is_late {
+    @has_no_new_question(old self)
+  }
+
+  // **No needless reload.**
+  claim if (old @requests.open).get(ticket)?.purpose is some(:traversal(entry)) {
+    (old self).needs_all_loads(result, entry)
+  }
+
+  // **Back means back.** The last response of a traversal lets it go on.
+  claim if (old @requests).at_stage(ticket, :loading)?.purpose is some(:traversal(entry)) {
+    if every other, part in old @requests.open {
+      other == ticket or part.purpose is not :traversal(_) or part.stage is :held
+    } {
+      @has_advanced(old self, entry, @traversal_consent, result)
+    }
+  }
+
+  // **No lost place.** One frame's response changes nothing while another's may still fail.
+  claim if (old @requests.open).get(ticket)?.purpose is some(:traversal(_)) {
+    every other, part in old @requests.open {
+      if other != ticket and part.purpose is :traversal(_) and part.stage is :loading {
+        @has_history_of(old self)
+      }
+    }
+  }
+
+  // **No overruling.**
+  claim if not (old self).is_users_ticket(ticket) { @keeps_users_tickets(old self) }
+
+  // **No trap.**
+  claim @sets_no_trap(old self)
+
+  request = @requests.at_stage(ticket, :loading) else return []
+
+  var out = List<Instruction>()
+  @requests.hold(ticket, is_error_page)
+  spec holding = self
+  prove (old self).is_users(request) or @keeps_users_tickets(old self)
+  if request.purpose is :traversal(entry) {
+    prove (old self).is_users(request) or not (old self).user_is_navigating()
+    @advance_traversal(entry, edit out)
+    proof advances_from_either(old self, holding, self, entry, @traversal_consent, out)
+  } else {
+    prove @is_users_ticket(ticket) == (old self).is_users(request)
+    @show_or_ask(ticket, edit out)
+  }
+
+  proof commits_end_inner_frames(old self, self, out)
+  out
+}
+
 // Commits a response that isn't part of a traversal, unless there are documents to ask about first.
 fn Page.show_or_ask(edit self, ticket: Ticket, edit out: List<Instruction>) {
   proved require @can_commit_alone(ticket) and out.is_empty()

@@ -1,6 +1,59 @@
-// The steps of going back or forward, after any question that it asks as it begins.
+// The steps of going back or forward, which the code calls a traversal.
 
 part of navhistory
+
+fn Page.go_by(edit self, delta: Int, is_unprompted: Bool) -> List<Instruction> fails Problem {
+  claim fails
+    == (not (old self).reaches(delta) or (is_unprompted and (old self).go_overrules(delta)))
+  claim if fails { identical(self, old self) }
+  claim if is_unprompted { @keeps_users_tickets(old self) }
+  claim if is_unprompted or delta < 0 { @sets_no_trap(old self) }
+  claim if succeeds and delta == 0 { result.is_empty() and identical(self, old self) }
+  claim if succeeds { commits(result).is_empty() }
+  claim if @is_traversing() { @has_history_of(old self) }
+  claim if succeeds { @keeps_wishes(old self, result) }
+
+  // **No needless reload.**
+  spec target = (old self).entry_after(delta)
+  claim if succeeds { (old self).needs_all_loads(result, target) }
+
+  // **No overruling.** It belongs to whoever began it.
+  claim if succeeds and delta != 0 { @traversal_is_unprompted == is_unprompted }
+
+  // **No lost work.** No earlier yes counts.
+  claim if succeeds and delta != 0 { @traversal_consent == Consent {} }
+
+  // **No lost work**, and **Back means back.**
+  claim if succeeds and delta != 0 {
+    @has_departed(old self, (old self).return_to(main_frame, target, :traversal(target)), result)
+  }
+
+  // **No stale page.**
+  claim if succeeds and delta != 0 {
+    every ticket, request in old @requests.open {
+      request.purpose is :first_document or not @is_open(ticket)
+    }
+  }
+
+  from = @history.index_of(@heading())
+  if not -from <= delta < @length() - from { fail :no_such_entry }
+  if delta == 0 { return [] }
+  if is_unprompted {
+    if delta > 0 { fail :overrules_user }
+    @check_does_not_overrule(_ => true)
+  }
+
+  var out = List<Instruction>()
+  @requests.abort_where(request => request.purpose is not :first_document, edit out)
+  @traversal_consent = Consent {}
+  @traversal_is_unprompted = is_unprompted
+  entry = @history.entries.at(from + delta)
+  leaving = traversal.plan(@history, @frames, entry).leaving
+  spec cleared = self
+  @depart(@return_to(main_frame, entry, :traversal(entry)), leaving, edit out)
+  proof sets_out_from_either(old self, cleared, self, entry, out)
+  out
+}
 
 // Starts the loads that a traversal lacks. Once all their responses are held, it finishes, unless
 // it has to ask first.
