@@ -3,7 +3,7 @@
 //
 // This file has just the exports. The steps behind them are in its parts.
 
-part scripts, navigation, traveling, terms, proofs/steps
+part checks, scripts, navigation, traveling, terms, proofs/steps
 
 // A panic would take the engine's process with it, so a release has to prove each index and lookup.
 // `must not panic` would also need a limit on each counter.

@@ -2,30 +2,6 @@
 
 part of navhistory
 
-fn Page.check_exists(self, frame: FrameId) fails Problem {
-  if not @frames.has(frame) { fail :no_such_frame }
-}
-
-fn Page.check_has_document(self, frame: FrameId) fails Problem {
-  @check_exists(frame)
-  if @frames.at(frame).is_empty { fail :empty_frame }
-}
-
-// An error page mustn't change what its visit has for a later load.
-fn Page.check_owns_visit(self, frame: FrameId) fails Problem {
-  @check_has_document(frame)
-  if @frames.at(frame).is_error_page { fail :error_page }
-}
-
-// Without this, a page could trap its user by navigating whenever Back is pressed.
-fn Page.check_is_staying(self, frame: FrameId) fails Problem {
-  claim fails == @is_being_left(frame)
-
-  entry = @requests.destination() else return
-  leaving = traversal.plan(@history, @frames, entry).leaving
-  if leaving.any(root => @frames.subtree(root).has(frame)) { fail :being_left }
-}
-
 // A frame's first load is nobody's.
 fn Page.is_users(self, request: Request) -> Bool {
   match request.purpose {
@@ -33,32 +9,6 @@ fn Page.is_users(self, request: Request) -> Bool {
     :traversal(_) => not @traversal_is_unprompted
     :new_entry | :replacement | :reload => not request.is_unprompted
   }
-}
-
-// Turns down an unprompted report if any of the requests that it would end is the user's.
-fn Page.check_does_not_overrule(self, would_end: pure fn(Request) -> Bool) fails Problem {
-  if @requests.open.any((_, request) => @is_users(request) and would_end(request)) {
-    fail :overrules_user
-  }
-}
-
-// A navigation ends any traversal and its frame's own load at once, and the loads in the frames
-// below when it replaces the document.
-fn Page.check_may_take_over(self, frame: FrameId, keeps_document: Bool) fails Problem {
-  proved require @frames.has(frame)
-
-  claim fails
-    == (@user_is_traversing() or any _, request in @requests.open {
-      @is_users(request)
-        and if keeps_document {
-          request.frame == frame
-        } else {
-          @frames.is_within(request.frame, frame)
-        }
-    })
-
-  taken = if keeps_document { Set.of([frame]) } else { Set.of(@frames.subtree(frame)) }
-  @check_does_not_overrule(request => request.purpose is :traversal(_) or taken.has(request.frame))
 }
 
 // Whether a navigation to `url` only jumps to a fragment of the frame's document.

@@ -28,18 +28,15 @@ fn Page.follow_script(
     }
   }
 
-  @check_exists(frame)
+  @check_may_navigate(frame)
+  if is_unprompted {
+    @check_may_take_over(frame, keeps_document: @is_jump(frame, url))
+  }
 
   var out = List<Instruction>()
   if @frames.at(frame).is_empty {
-    if is_unprompted { @check_does_not_overrule(request => request.frame == frame) }
     @load(Request { ..@first_load(frame), url }, edit out)
   } else {
-    @check_is_staying(frame)
-    if is_unprompted {
-      @check_may_take_over(frame, keeps_document: @is_jump(frame, url))
-    }
-
     @navigate(frame, url, handling, is_unprompted, edit out)
   }
 
@@ -69,15 +66,13 @@ fn Page.load_again(edit self, frame: FrameId, is_unprompted: Bool) -> List<Instr
     }
   }
 
-  @check_exists(frame)
+  @check_may_navigate(frame)
+  if is_unprompted { @check_may_take_over(frame, keeps_document: false) }
 
   var out = List<Instruction>()
   if @frames.at(frame).is_empty {
-    if is_unprompted { @check_does_not_overrule(request => request.frame == frame) }
     @load(@first_load(frame), edit out)
   } else {
-    @check_is_staying(frame)
-    if is_unprompted { @check_may_take_over(frame, keeps_document: false) }
     @abort_traversal(edit out)
     request = Request { ..@return_to(frame, @history.position, :reload), is_unprompted }
     @depart_alone(request, edit out)
