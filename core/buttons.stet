@@ -35,7 +35,7 @@ pub fn History.next_stop(self, from: Size, direction: Direction) -> Size? {
     invariant @are_alike(from, stops.at(alike))
     invariant unlike == outside or not @are_alike(from, stops.at(unlike))
 
-    middle = (alike + unlike) / 2
+    middle = unlike + (alike - unlike) / 2
     if @is_same_entry(from, stops.at(middle)) { alike = middle } else { unlike = middle }
   }
 
