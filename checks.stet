@@ -56,7 +56,7 @@ fn Page.check_may_take_over(self, frame: FrameId, keeps_document: Bool) fails Pr
 
 // Turns down an unprompted report if any of the requests that it would end is the user's.
 fn Page.check_does_not_overrule(self, would_end: pure fn(Request) -> Bool) fails Problem {
-  if @requests.open.any((_, request) => @is_users(request) and would_end(request)) {
+  if @requests.open.any((_, request) => request.is_users() and would_end(request)) {
     fail :overrules_user
   }
 }

@@ -20,7 +20,7 @@ import ./core/instructions {
   ChangeAddress, Commit, FrameId, Instruction, Load, Question, RestoreScroll, Ticket, commits,
   loaded_frames, only_aborts,
 }
-import ./core/requests { Purpose, Request, Requests, Stage, as_held, clash }
+import ./core/requests { Navigation, Purpose, Request, Requests, Stage, as_held, clash }
 import ./core/track { DocumentId, Scroll, Visit }
 import ./core/traversal { Plan }
 
@@ -63,11 +63,6 @@ pub type Page {
   frames: Frames,
   requests: Requests = Requests.new(),
 
-  // What the latest Back or Forward may take, and who began it. Its tickets come and go with their
-  // frames.
-  traversal_consent: Consent = Consent {},
-  traversal_is_unprompted: Bool = false,
-
   // The frames whose next entry leaves no hop, even if it's unprompted.
   used: Set<FrameId> = Set(),
 
@@ -84,19 +79,16 @@ pub type Page {
   // **No stale page.** Whatever is reported, a ticket that has ended never counts again.
   claim every method { @requests.follows(old @requests) }
 
-  // **No lost work.** Only an answer can give a traversal more to take.
+  // **No lost work**, and **No overruling.** A traversal keeps its owner, and only an answer can
+  // give it more to take.
   claim every pub method except [go, go_unprompted, button_pressed, entry_picked, answered] {
-    @traversal_consent == old @traversal_consent
+    @travels_only_for(old self, (old @requests).loading_traversal())
   }
 
   // **No overruling.** No unprompted navigation is under way in or above a frame with one of the
   // user's.
   claim every _, first in @requests.open {
     every _, second in @requests.open { not would_overrule(@frames, first, second) }
-  }
-
-  claim every pub method except [go, go_unprompted, button_pressed, entry_picked] {
-    @traversal_is_unprompted == old @traversal_is_unprompted
   }
 
   // **No trap.** These exceptions are the user's own doing. `button_pressed` claims it for Back.
@@ -219,14 +211,14 @@ export fn Page.frame_removed(edit self, frame: FrameId) -> List<Instruction> fai
   }
 
   // **No lost work.**
+  spec consent = (old @requests).loading_traversal()?.consent.value else Consent {}
   claim if succeeds {
     every id, _ in old @frames.by_id {
-      (old @frames).is_within(id, frame)
-        or (old self).keeps_work_in(id, @traversal_consent, commits(result))
+      (old @frames).is_within(id, frame) or (old self).keeps_work_in(id, consent, commits(result))
     }
   }
 
-  claim if @traversal_consent.is_late { @has_no_new_question(old self) }
+  claim if consent.is_late { @has_no_new_question(old self) }
 
   // **No lost work.** A removal doesn't get a traversal past its question, or another frame's load.
   claim every _, waiting in old @requests.open {
@@ -243,7 +235,7 @@ export fn Page.frame_removed(edit self, frame: FrameId) -> List<Instruction> fai
   // **No overruling.** The user's other tickets stay open, unless they were a traversal's that has
   // arrived.
   claim every ticket, request in old @requests.open {
-    if (old self).is_users(request) and not (old @frames).is_within(request.frame, frame) {
+    if request.is_users() and not (old @frames).is_within(request.frame, frame) {
       @requests.open.get(ticket) == request or request.purpose == :traversal(@history.position)
     }
   }
@@ -257,7 +249,9 @@ export fn Page.frame_removed(edit self, frame: FrameId) -> List<Instruction> fai
   parent = @frames.at(frame).parent else fail :main_frame_stays
 
   var out = List<Instruction>()
-  destination = @requests.destination()
+
+  // This is read first, since the frame may take the traversal's last load with it.
+  under_way = @requests.loading_traversal()
   within = Set.of(@frames.subtree(frame))
   @requests.abort_where(request => within.has(request.frame), edit out)
   @history.forget_frame(@current_visit(parent).document, @frames.at(frame).name)
@@ -271,17 +265,24 @@ export fn Page.frame_removed(edit self, frame: FrameId) -> List<Instruction> fai
   }
 
   prove @sets_no_trap(old self)
-  prove if (old self).is_left_alone() and destination is some(entry) { entry <= @history.position }
-  if destination is some(entry) { @advance_traversal(entry, edit out) }
+  prove if (old self).is_left_alone() and under_way?.purpose is some(:traversal(entry)) {
+    entry <= @history.position
+  }
+
+  if under_way is some(navigation) and navigation.purpose is :traversal(entry) {
+    @advance_traversal(entry, navigation, edit out)
+  }
 
   // The prover finds this by itself, but only by its longer search.
-  proof if destination is some(entry) { needs_the_same_loads(old self, rest, entry) }
+  proof if under_way?.purpose is some(:traversal(entry)) {
+    needs_the_same_loads(old self, rest, entry)
+  }
 
   prove if (old self).is_left_alone() { @sets_no_trap(rest) }
   prove @sets_no_trap(old self)
   prove not @frames.has(frame)
   prove @frames.is_part_of(rest.frames) and @requests.follows(rest.requests)
-  proof keeps_the_work_that_remains(old self, rest, @traversal_consent, commits(out))
+  proof keeps_the_work_that_remains(old self, rest, consent, commits(out))
   proof commits_end_inner_frames(old self, self, out)
   out
 }
@@ -522,7 +523,7 @@ export fn Page.answered(edit self, ticket: Ticket, may_leave: Bool) -> List<Inst
   // A late yes lets the held responses commit.
   claim if question is some(asked) and may_leave and asked.consent.is_late {
     if asked.purpose is :traversal(entry) {
-      @has_advanced(old self, entry, asked.consent.value, result)
+      @has_advanced(old self, entry, asked.navigation(), result)
     } else {
       asked.response is some(held)
         and @has_shown(old self, held, (old @requests.open)[held], result)
@@ -536,12 +537,7 @@ export fn Page.answered(edit self, ticket: Ticket, may_leave: Bool) -> List<Inst
 
   // **No lost work.** A yes is for its own navigation, and no answer leads to another question.
   claim @keeps_wishes(old self, result) and @has_no_new_question(old self)
-  claim @traversal_consent
-    == if question is some(asked) and may_leave and asked.purpose is :traversal(_) {
-      asked.consent.value
-    } else {
-      old @traversal_consent
-    }
+  claim @travels_only_for(old self, if may_leave { question?.navigation() } else { none })
 
   // **No overruling.** Only the user's own no can end their navigation from another's question.
   claim if may_leave and not (old self).is_users_ticket(ticket) { @keeps_users_tickets(old self) }
@@ -574,21 +570,20 @@ export fn Page.answered(edit self, ticket: Ticket, may_leave: Bool) -> List<Inst
 
   var out = List<Instruction>()
   @requests.finish(ticket)
-  prove (old self).is_users(request) or @keeps_users_tickets(old self)
+  prove request.is_users() or @keeps_users_tickets(old self)
   if not may_leave {
     @stay(request, edit out)
   } else if request.purpose is :traversal(entry) {
     prove request.consent.is_late or not @is_traversing()
-    prove (old self).is_users(request) or not (old self).user_is_navigating()
-    @traversal_consent = request.consent
+    prove request.is_users() or not (old self).user_is_navigating()
     spec agreed = self
-    @advance_traversal(entry, edit out)
+    @advance_traversal(entry, request.navigation(), edit out)
     prove not @is_open(ticket) and @has_no_new_question(old self)
-    proof advances_from_either(old self, agreed, self, entry, @traversal_consent, out)
-    proof sets_out_by_advancing(agreed, self, entry, @traversal_consent, out)
-    proof sets_out_from_either(old self, agreed, self, entry, out)
+    proof advances_from_either(old self, agreed, self, entry, request.navigation(), out)
+    proof sets_out_by_advancing(agreed, self, entry, request.navigation(), out)
+    proof sets_out_from_either(old self, agreed, self, entry, request.navigation(), out)
   } else if request.response is some(response) {
-    prove @is_users_ticket(response) == (old self).is_users(request)
+    prove @is_users_ticket(response) == request.is_users()
     @show(response, edit out)
     prove not @is_open(ticket) and @has_no_new_question(old self)
   } else {

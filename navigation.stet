@@ -2,15 +2,6 @@
 
 part of navhistory
 
-// A frame's first load is nobody's.
-fn Page.is_users(self, request: Request) -> Bool {
-  match request.purpose {
-    :first_document => false
-    :traversal(_) => not @traversal_is_unprompted
-    :new_entry | :replacement | :reload => not request.is_unprompted
-  }
-}
-
 // Whether a navigation to `url` only jumps to a fragment of the frame's document.
 fn Page.is_jump(self, frame: FrameId, url: [u8]) -> Bool {
   proved require @frames.has(frame)
@@ -38,16 +29,16 @@ fn Page.current_visit(self, frame: FrameId) -> read Visit {
   @history.current(@frames.at(frame).track)
 }
 
-// A request for what a frame shows in an entry.
-fn Page.return_to(self, frame: FrameId, entry: Size, purpose: Purpose) -> Request {
+// A navigation's request for what a frame shows in an entry.
+fn Page.return_to(self, frame: FrameId, entry: Size, take navigation: Navigation) -> Request {
   proved require @frames.has(frame)
 
-  claim result.frame == frame and result.purpose == purpose and result.stage is :loading
+  claim result.frame == frame and result.navigation() == old navigation and result.stage is :loading
   claim result.url == @visit_in(frame, entry).url and result.recorded_url == result.url
-  claim result.consent.value == Consent {} and not result.is_unprompted
 
+  Navigation { purpose, is_unprompted, consent } = take navigation
   url = @history.visit(@frames.at(frame).track, entry).url
-  Request { frame, purpose, url, recorded_url: url }
+  Request { frame, purpose, url, is_unprompted, recorded_url: url, consent }
 }
 
 fn Page.first_load(self, frame: FrameId) -> Request {
@@ -57,7 +48,7 @@ fn Page.first_load(self, frame: FrameId) -> Request {
     and result.purpose is :first_document
     and result.url == @current_visit(frame).url
 
-  @return_to(frame, @history.position, :first_document)
+  @return_to(frame, @history.position, Navigation { purpose: :first_document })
 }
 
 fn Page.abort_traversal(edit self, edit out: List<Instruction>) {
@@ -85,6 +76,7 @@ fn Page.navigate(
   proved require @has_document(frame) or not is_unprompted
 
   claim if is_unprompted { @keeps_users_tickets(old self) and @sets_no_trap(old self) }
+  claim @travels_only_for(old self, none)
   claim commits(out).is_empty() and identical(@frames, old @frames)
   claim @has_superseded(old self, frame)
     and @has_begun(old self, frame, url, handling, is_unprompted, out)
@@ -112,6 +104,7 @@ fn Page.depart_alone(edit self, request: Request, edit out: List<Instruction>) {
   claim @has_departed(old self, request, out) and @has_superseded(old self, request.frame)
   claim if request.is_unprompted { @keeps_users_tickets(old self) }
   claim if (old self).cannot_trap(request) { @sets_no_trap(old self) }
+  claim @travels_only_for(old self, none)
 
   if not request.is_unprompted { @abort_unprompted_above(request.frame, edit out) }
   @depart(request, [request.frame], edit out)
@@ -132,6 +125,7 @@ fn Page.depart(edit self, request: Request, leaving: [FrameId], edit out: List<I
   claim if request.purpose is not :traversal(_) { @has_superseded(old self, request.frame) }
   claim if request.is_unprompted { @keeps_users_tickets(old self) }
   claim if (old self).cannot_trap(request) { @sets_no_trap(old self) }
+  claim @travels_only_for(old self, request.navigation())
 
   frames = @frames.to_ask(leaving)
   if frames.is_empty() { return @proceed(request, edit out) }
@@ -169,6 +163,7 @@ fn Page.ask_late(edit self, request: Request, frames: [FrameId], edit out: List<
   claim commits(out) == commits(old out) and loaded_frames(out) == loaded_frames(old out)
   claim every ticket, other in old @requests.open { @requests.open.get(ticket) == other }
   claim if @cannot_trap(request) { @sets_no_trap(old self) }
+  claim @travels_only_for(old self, request.navigation())
   claim out.last() is some(:ask_before_leaving(question))
     and question.frames == frames
     and @has_opened(old self, question, request, is_late: true)
@@ -207,10 +202,11 @@ fn Page.proceed(edit self, request: Request, edit out: List<Instruction>) {
   claim @has_gone_ahead(old self, request, out)
   claim if request.is_unprompted { @keeps_users_tickets(old self) }
   claim if (old self).cannot_trap(request) { @sets_no_trap(old self) }
+  claim @travels_only_for(old self, request.navigation())
 
   if request.purpose is :traversal(entry) {
-    @advance_traversal(entry, edit out)
-    proof sets_out_by_advancing(old self, self, entry, @traversal_consent, out)
+    @advance_traversal(entry, request.navigation(), edit out)
+    proof sets_out_by_advancing(old self, self, entry, request.navigation(), out)
   } else {
     @load(request, edit out)
   }
@@ -270,15 +266,14 @@ fn Page.receive(edit self, ticket: Ticket, is_error_page: Bool) -> List<Instruct
 
   // **No lost work.**
   claim @keeps_wishes(old self, result)
+  claim @travels_only_for(old self, (old @requests).loading_traversal())
   claim if arrived is some(load) {
     every id, _ in old @frames.by_id {
-      (old self).keeps_work_in(id, (old self).consent_of(load), commits(result))
+      (old self).keeps_work_in(id, load.consent.value, commits(result))
     }
   }
 
-  claim if arrived is some(load) and (old self).consent_of(load).is_late {
-    @has_no_new_question(old self)
-  }
+  claim if arrived is some(load) and load.consent.is_late { @has_no_new_question(old self) }
 
   // **No needless reload.**
   claim if (old @requests.open).get(ticket)?.purpose is some(:traversal(entry)) {
@@ -286,11 +281,11 @@ fn Page.receive(edit self, ticket: Ticket, is_error_page: Bool) -> List<Instruct
   }
 
   // **Back means back.** The last response of a traversal lets it go on.
-  claim if (old @requests).at_stage(ticket, :loading)?.purpose is some(:traversal(entry)) {
+  claim if arrived is some(load) and load.purpose is :traversal(entry) {
     if every other, part in old @requests.open {
       other == ticket or part.purpose is not :traversal(_) or part.stage is :held
     } {
-      @has_advanced(old self, entry, @traversal_consent, result)
+      @has_advanced(old self, entry, load.navigation(), result)
     }
   }
 
@@ -314,13 +309,13 @@ fn Page.receive(edit self, ticket: Ticket, is_error_page: Bool) -> List<Instruct
   var out = List<Instruction>()
   @requests.hold(ticket, is_error_page)
   spec holding = self
-  prove (old self).is_users(request) or @keeps_users_tickets(old self)
+  prove request.is_users() or @keeps_users_tickets(old self)
   if request.purpose is :traversal(entry) {
-    prove (old self).is_users(request) or not (old self).user_is_navigating()
-    @advance_traversal(entry, edit out)
-    proof advances_from_either(old self, holding, self, entry, @traversal_consent, out)
+    prove request.is_users() or not (old self).user_is_navigating()
+    @advance_traversal(entry, request.navigation(), edit out)
+    proof advances_from_either(old self, holding, self, entry, request.navigation(), out)
   } else {
-    prove @is_users_ticket(ticket) == (old self).is_users(request)
+    prove @is_users_ticket(ticket) == request.is_users()
     @show_or_ask(ticket, edit out)
   }
 
@@ -343,6 +338,7 @@ fn Page.show_or_ask(edit self, ticket: Ticket, edit out: List<Instruction>) {
 
   claim if not (old self).is_users_ticket(ticket) { @keeps_users_tickets(old self) }
   claim @sets_no_trap(old self)
+  claim @travels_only_for(old self, none)
   claim every to in commits(out) { @has_committed(old self, to) }
   claim loaded_frames(out).is_empty()
     and @frames.is_part_of(old @frames)
@@ -366,6 +362,7 @@ fn Page.show(edit self, ticket: Ticket, edit out: List<Instruction>) {
   claim @has_shown(old self, ticket, (old @requests.open)[ticket], out)
   claim if not (old self).is_users_ticket(ticket) { @keeps_users_tickets(old self) }
   claim @sets_no_trap(old self)
+  claim @travels_only_for(old self, none)
   claim every to in commits(out) { @has_committed(old self, to) }
   claim loaded_frames(out).is_empty() and @has_no_new_question(old self)
   claim @frames.is_part_of(old @frames) and @keeps_wishes(old self, out)

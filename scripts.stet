@@ -15,6 +15,7 @@ fn Page.follow_script(
       or (is_unprompted and (old self).script_overrules(frame, url)))
   claim if fails { identical(self, old self) }
   claim if is_unprompted { @keeps_users_tickets(old self) and @sets_no_trap(old self) }
+  claim @travels_only_for(old self, none)
   claim if succeeds {
     commits(result).is_empty() and identical(@frames, old @frames)
   }
@@ -58,7 +59,10 @@ fn Page.load_again(edit self, frame: FrameId, is_unprompted: Bool) -> List<Instr
     if (old self).has_document(frame) {
       @has_departed(
         old self,
-        Request { ..(old self).return_to(frame, old @history.position, :reload), is_unprompted },
+        (old self).return_to(frame, old @history.position, Navigation {
+          purpose: :reload,
+          is_unprompted,
+        }),
         result,
       )
     } else {
@@ -74,7 +78,7 @@ fn Page.load_again(edit self, frame: FrameId, is_unprompted: Bool) -> List<Instr
     @load(@first_load(frame), edit out)
   } else {
     @abort_traversal(edit out)
-    request = Request { ..@return_to(frame, @history.position, :reload), is_unprompted }
+    request = @return_to(frame, @history.position, Navigation { purpose: :reload, is_unprompted })
     @depart_alone(request, edit out)
   }
 

@@ -132,20 +132,22 @@ spec fn Page.button_skips(self, index: Size) -> Bool {
 }
 
 spec fn Page.user_is_navigating(self) -> Bool {
-  any _, request in @requests.open { @is_users(request) }
+  any _, request in @requests.open { request.is_users() }
 }
 
-spec fn Page.user_is_traversing(self) -> Bool { @is_traversing() and not @traversal_is_unprompted }
+spec fn Page.user_is_traversing(self) -> Bool {
+  any _, request in @requests.open { request.is_users() and request.purpose is :traversal(_) }
+}
 
 spec fn Page.user_navigates_in(self, frame: FrameId) -> Bool {
-  any _, request in @requests.open { @is_users(request) and request.frame == frame }
+  any _, request in @requests.open { request.is_users() and request.frame == frame }
 }
 
 // Whether a load in this frame would end one of the user's navigations, as it begins or commits.
 spec fn Page.load_overrules(self, frame: FrameId) -> Bool {
   if not @has_document(frame) { return @user_navigates_in(frame) }
   @user_is_traversing() or any _, request in @requests.open {
-    @is_users(request) and @frames.is_within(request.frame, frame)
+    request.is_users() and @frames.is_within(request.frame, frame)
   }
 }
 
@@ -161,23 +163,19 @@ spec fn Page.go_overrules(self, delta: Int) -> Bool {
   delta > 0 or (delta < 0 and @user_is_navigating())
 }
 
-// Whether `first` is unprompted, and would end `second`, which is the user's, by committing. A
-// traversal never has another navigation beside it.
+// Whether `first` is unprompted, and would end `second`, which is the user's, by committing.
 spec fn would_overrule(frames: Frames, first: Request, second: Request) -> Bool {
-  first.is_unprompted
-    and not second.is_unprompted
-    and second.purpose is :new_entry | :replacement | :reload
-    and frames.is_within(second.frame, first.frame)
+  first.is_unprompted and second.is_users() and frames.is_within(second.frame, first.frame)
 }
 
 spec fn Page.is_users_ticket(self, ticket: Ticket) -> Bool {
-  @requests.open.get(ticket) is some(request) and @is_users(request)
+  @requests.open.get(ticket) is some(request) and request.is_users()
 }
 
-// Whether each ticket that was the user's in `before` is still open, unchanged and theirs.
+// Whether each ticket that was the user's in `before` is still open, and unchanged.
 spec fn Page.keeps_users_tickets(self, before: Page) -> Bool {
   every ticket, request in before.requests.open {
-    if before.is_users(request) { @requests.open.get(ticket) == request and @is_users(request) }
+    if request.is_users() { @requests.open.get(ticket) == request }
   }
 }
 
@@ -267,7 +265,7 @@ spec fn Page.has_opened(
 
 spec fn Page.has_gone_ahead(self, before: Page, request: Request, out: [Instruction]) -> Bool {
   if request.purpose is :traversal(entry) {
-    @has_set_out(before, entry, out)
+    @has_set_out(before, entry, request.navigation(), out)
   } else {
     @has_started(before, request, out)
   }
@@ -292,11 +290,6 @@ spec fn Page.keeps_wishes(self, before: Page, out: [Instruction]) -> Bool {
 }
 
 // ## Asking late
-
-// What the navigation that a load is part of may take.
-spec fn Page.consent_of(self, load: Request) -> Consent {
-  if load.purpose is :traversal(_) { @traversal_consent } else { load.consent.value }
-}
 
 spec fn Page.lacks_yes(self, request: Request, consent: Consent, id: FrameId) -> Bool {
   @has_to_ask(request, id) and not consent.covers(@frames, id)
@@ -563,24 +556,45 @@ spec fn Page.needs_all_loads(self, out: [Instruction], entry: Size) -> Bool {
   every frame in loaded_frames(out) { traversal.needs_load(@history, @frames, frame, entry) }
 }
 
+// Whether each traversal's ticket that's new since `before` has this navigation's entry and owner,
+// and its consent too, unless it's a question. With no navigation, there are no such tickets.
+spec fn Page.travels_only_for(self, before: Page, navigation: Navigation?) -> Bool {
+  every ticket, request in @requests.open {
+    if request.purpose is :traversal(_) and not before.is_open(ticket) {
+      navigation is some(own)
+        and request.purpose == own.purpose
+        and request.is_unprompted == own.is_unprompted
+        and (request.stage is :asking or request.consent == own.consent)
+    }
+  }
+}
+
 // Whether a traversal to `entry` has begun, which is the user's and has no yes from an earlier one.
 spec fn Page.has_sent_user_to(self, before: Page, entry: Size, out: [Instruction]) -> Bool {
-  @has_departed(before, before.return_to(main_frame, entry, :traversal(entry)), out)
-    and not @traversal_is_unprompted
-    and @traversal_consent == Consent {}
+  navigation = Navigation { purpose: :traversal(entry) }
+  @has_departed(before, before.return_to(main_frame, entry, navigation), out)
+    and every _, request in @requests.open {
+      if request.purpose is :traversal(_) {
+        request.is_users() and (request.stage is :asking or request.consent.value == Consent {})
+      }
+    }
 }
 
 // Whether a traversal that had no loads has started all that it needs, or arrived if it needs none.
-spec fn Page.has_set_out(self, before: Page, entry: Size, out: [Instruction]) -> Bool {
+spec fn Page.has_set_out(
+  self,
+  before: Page,
+  entry: Size,
+  navigation: Navigation,
+  out: [Instruction],
+) -> Bool {
   opaque
   if every id, _ in before.frames.by_id { not before.has_to_leave(id, entry) } {
     return @has_arrived(before, entry, out)
   }
 
   @has_page_of(before) and every id, _ in before.frames.by_id {
-    if before.has_to_leave(id, entry) {
-      @is_loading(out, before.return_to(id, entry, :traversal(entry)))
-    }
+    if before.has_to_leave(id, entry) { @is_loading(out, before.return_to(id, entry, navigation)) }
   }
 }
 
@@ -590,16 +604,16 @@ spec fn Page.has_advanced(
   self,
   before: Page,
   entry: Size,
-  consent: Consent,
+  navigation: Navigation,
   out: [Instruction],
 ) -> Bool {
   opaque
   if every id, _ in before.frames.by_id {
     before.is_in_traversal(id) or not before.has_to_leave(id, entry)
   } {
-    whole = before.return_to(main_frame, entry, :traversal(entry))
-    if before.has_to_ask_late(whole, consent) {
-      return @has_asked_late(before, whole, consent, out)
+    whole = before.return_to(main_frame, entry, navigation)
+    if before.has_to_ask_late(whole, navigation.consent.value) {
+      return @has_asked_late(before, whole, navigation.consent.value, out)
     }
 
     return @has_arrived(before, entry, out) and before.has_responses_shown(entry, out)
@@ -607,7 +621,7 @@ spec fn Page.has_advanced(
 
   @has_page_of(before) and every id, _ in before.frames.by_id {
     if before.has_to_leave(id, entry) and not before.is_in_traversal(id) {
-      @is_loading(out, before.return_to(id, entry, :traversal(entry)))
+      @is_loading(out, before.return_to(id, entry, navigation))
     }
   }
 }
@@ -627,7 +641,7 @@ spec fn Page.has_arrived(self, before: Page, entry: Size, out: [Instruction]) ->
     })
     and (every id, _ in before.frames.by_id {
       if traversal.has_to_refill(before.history, before.frames, id, entry) {
-        @is_loading(out, before.return_to(id, entry, :first_document))
+        @is_loading(out, before.return_to(id, entry, Navigation { purpose: :first_document }))
       }
     })
 }

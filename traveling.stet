@@ -17,15 +17,14 @@ fn Page.go_by(edit self, delta: Int, is_unprompted: Bool) -> List<Instruction> f
   spec target = (old self).entry_after(delta)
   claim if succeeds { (old self).needs_all_loads(result, target) }
 
-  // **No overruling.** It belongs to whoever began it.
-  claim if succeeds and delta != 0 { @traversal_is_unprompted == is_unprompted }
-
-  // **No lost work.** No earlier yes counts.
-  claim if succeeds and delta != 0 { @traversal_consent == Consent {} }
+  // **No overruling**, and **No lost work.** It belongs to whoever began it, and no earlier yes
+  // counts.
+  spec begun = Navigation { purpose: :traversal(target), is_unprompted }
+  claim @travels_only_for(old self, begun)
 
   // **No lost work**, and **Back means back.**
   claim if succeeds and delta != 0 {
-    @has_departed(old self, (old self).return_to(main_frame, target, :traversal(target)), result)
+    @has_departed(old self, (old self).return_to(main_frame, target, begun), result)
   }
 
   // **No stale page.**
@@ -45,24 +44,32 @@ fn Page.go_by(edit self, delta: Int, is_unprompted: Bool) -> List<Instruction> f
 
   var out = List<Instruction>()
   @requests.abort_where(request => request.purpose is not :first_document, edit out)
-  @traversal_consent = Consent {}
-  @traversal_is_unprompted = is_unprompted
   entry = @history.entries.at(from + delta)
+  navigation = Navigation { purpose: :traversal(entry), is_unprompted }
   leaving = traversal.plan(@history, @frames, entry).leaving
   spec cleared = self
-  @depart(@return_to(main_frame, entry, :traversal(entry)), leaving, edit out)
-  proof sets_out_from_either(old self, cleared, self, entry, out)
+  @depart(@return_to(main_frame, entry, navigation), leaving, edit out)
+  proof sets_out_from_either(old self, cleared, self, entry, begun, out)
   out
 }
 
 // Starts the loads that a traversal lacks. Once all their responses are held, it finishes, unless
 // it has to ask first.
-fn Page.advance_traversal(edit self, entry: Size, edit out: List<Instruction>) {
-  proved require @can_travel_to(entry)
+fn Page.advance_traversal(
+  edit self,
+  entry: Size,
+  navigation: Navigation,
+  edit out: List<Instruction>,
+) {
+  proved require @can_travel_to(entry) and navigation.purpose == :traversal(entry)
+  proved require every _, request in @requests.open {
+    if request.purpose is :traversal(_) { request.is_unprompted == navigation.is_unprompted }
+  }
 
+  claim @travels_only_for(old self, navigation)
   claim @accounts_for_commits(old self, old out, out) and @frames.is_part_of(old @frames)
   claim if not (old self).is_waiting_to_traverse() {
-    @has_advanced(old self, entry, @traversal_consent, out)
+    @has_advanced(old self, entry, navigation, out)
   }
 
   claim @history.position == entry or @keeps_users_tickets(old self)
@@ -70,11 +77,11 @@ fn Page.advance_traversal(edit self, entry: Size, edit out: List<Instruction>) {
   claim @keeps_wishes(old self, out)
   claim if commits(old out).is_empty() {
     every id, _ in old @frames.by_id {
-      (old self).keeps_work_in(id, @traversal_consent, commits(out))
+      (old self).keeps_work_in(id, navigation.consent.value, commits(out))
     }
   }
 
-  claim if @traversal_consent.is_late or not (old self).is_traversing() {
+  claim if navigation.consent.is_late or not (old self).is_traversing() {
     @has_no_new_question(old self)
   }
 
@@ -94,23 +101,23 @@ fn Page.advance_traversal(edit self, entry: Size, edit out: List<Instruction>) {
   prove every id, _ in @frames.by_id { held.has(id) == @is_in_traversal(id) }
   if not missing.is_empty() {
     prove @has_to_leave(missing[0], entry) and not @is_in_traversal(missing[0])
-    return @load_each(missing, entry, :traversal(entry), edit out)
+    return @load_each(missing, entry, navigation, edit out)
   }
 
-  frames = @traversal_consent.still_to_ask(@frames, plan.leaving)
-  spec whole = @return_to(main_frame, entry, :traversal(entry))
-  prove every id in frames { @lacks_yes(whole, @traversal_consent, id) }
+  frames = navigation.consent.still_to_ask(@frames, plan.leaving)
+  spec whole = @return_to(main_frame, entry, navigation)
+  prove every id in frames { @lacks_yes(whole, navigation.consent.value, id) }
   prove every id, _ in @frames.by_id {
-    frames.has(id) or not @lacks_yes(whole, @traversal_consent, id)
+    frames.has(id) or not @lacks_yes(whole, navigation.consent.value, id)
   }
 
   if frames.is_empty() {
     @arrive(entry, plan, held, edit out)
   } else {
-    prove @frames.has(frames[0]) and @lacks_yes(whole, @traversal_consent, frames[0])
-    prove @is_traversing() and not @traversal_consent.is_late
-    @ask_late(@return_to(main_frame, entry, :traversal(entry)), frames, edit out)
-    prove @has_asked_late(old self, whole, @traversal_consent, out)
+    prove @frames.has(frames[0]) and @lacks_yes(whole, navigation.consent.value, frames[0])
+    prove @is_traversing() and not navigation.consent.is_late
+    @ask_late(@return_to(main_frame, entry, navigation), frames, edit out)
+    prove @has_asked_late(old self, whole, navigation.consent.value, out)
   }
 }
 
@@ -133,7 +140,8 @@ fn Page.arrive(
 
   claim @has_arrived(old self, entry, out) and (old self).has_responses_shown(entry, out)
   claim @accounts_for_commits(old self, old out, out) and @frames.is_part_of(old @frames)
-  claim @keeps_wishes(old self, out) and @has_only_started(old self, :first_document)
+  claim @keeps_wishes(old self, out)
+    and @has_only_started(old self, Navigation { purpose: :first_document })
   claim loaded_frames(out) == loaded_frames(old out) + plan.refilling
   claim every to in commits(out) { commits(old out).has(to) or plan.leaving.has(to.frame) }
   claim if plan.leaving.is_empty() {
@@ -177,13 +185,19 @@ fn Page.arrive(
 
   prove every frame in plan.refilling { before.frames.has(frame) and @frames.has(frame) }
   prove every frame in plan.refilling {
-    @return_to(frame, entry, :first_document) == before.return_to(frame, entry, :first_document)
+    @return_to(frame, entry, Navigation { purpose: :first_document })
+      == before.return_to(frame, entry, Navigation { purpose: :first_document })
   }
 
   prove @accounts_for_commits(old self, old out, out)
   prove @requests.follows(old @requests)
   prove @keeps_wishes(old self, out)
-  @load_each(plan.refilling, entry, :first_document, edit out)
+
+  // Usually there are none, which saves allocating their consent.
+  if not plan.refilling.is_empty() {
+    @load_each(plan.refilling, entry, Navigation { purpose: :first_document }, edit out)
+  }
+
   prove every frame in plan.leaving {
     tells_to_show(
       out,
@@ -199,19 +213,21 @@ fn Page.load_each(
   edit self,
   frames: [FrameId],
   entry: Size,
-  purpose: Purpose,
+  navigation: Navigation,
   edit out: List<Instruction>,
 ) {
-  proved require purpose is :traversal(_) | :first_document
-  proved require every frame in frames { @can_start(Request { frame, purpose, url: [] }) }
+  proved require navigation.purpose is :traversal(_) | :first_document
+  proved require every frame in frames {
+    @frames.has(frame) and @can_start(@return_to(frame, entry, navigation))
+  }
 
   claim commits(out) == commits(old out) and loaded_frames(out) == loaded_frames(old out) + frames
   claim (old out).is_prefix_of(out)
   claim every frame in frames {
-    @is_loading(out, (old self).return_to(frame, entry, purpose))
+    @is_loading(out, (old self).return_to(frame, entry, navigation))
   }
 
-  claim @has_page_of(old self) and @has_only_started(old self, purpose)
+  claim @has_page_of(old self) and @has_only_started(old self, navigation)
   claim every ticket, other in old @requests.open {
     frames.has(other.frame) or @requests.open.get(ticket) == other
   }
@@ -221,17 +237,17 @@ fn Page.load_each(
       and loaded_frames(out) == loaded_frames(old out) + frames[..done]
     invariant (old out).is_prefix_of(out)
     invariant every earlier in frames[..done] {
-      @is_loading(out, (old self).return_to(earlier, entry, purpose))
+      @is_loading(out, (old self).return_to(earlier, entry, navigation))
     }
 
     invariant @has_page_of(old self)
-      and @has_only_started(old self, purpose)
+      and @has_only_started(old self, navigation)
       and @requests.follows(old @requests)
     invariant every ticket, other in old @requests.open {
       frames.has(other.frame) or @requests.open.get(ticket) == other
     }
 
-    @load(@return_to(frame, entry, purpose), edit out)
+    @load(@return_to(frame, entry, navigation), edit out)
   }
 }
 

@@ -30,39 +30,51 @@ pub data Request {
   url: Address,
   stage: Stage = :loading,
   is_error_page: Bool = false,  // It's known once the response is held.
-
-  // Whether a page began it with no click or key. The Page keeps that for a traversal.
-  is_unprompted: Bool = false,
+  is_unprompted: Bool = false,  // Whether a page began it with no click or key.
 
   // For a return to a visit that's in the history, the address that it had. A load that ends at any
   // other address is a new document, which mustn't get that visit's frames.
   recorded_url: Address? = none,
 
-  // For a question, what a yes would give. For a load, what it has been given, unless it's part of
-  // a traversal, whose consent the Page keeps. It's behind a pointer, since an abort moves
-  // requests.
+  // For a question, what a yes would give. For a load, what had been given when it began. It's
+  // behind a pointer, since a traversal's loads share it, and an abort moves requests.
   consent: Frozen<Consent> = Frozen.of(Consent {}),
 
   // For a late question that isn't a traversal's, the ticket whose response is held for it.
   response: Ticket? = none,
 }
 
+// What a request hands on to the next ones of its navigation.
+pub data Navigation {
+  purpose: Purpose,
+  is_unprompted: Bool = false,
+  consent: Frozen<Consent> = Frozen.of(Consent {}),
+}
+
+pub fn Request.navigation(self) -> Navigation {
+  claim result.purpose == @purpose and result.is_unprompted == @is_unprompted
+  claim result.consent == @consent
+
+  Navigation { purpose: @purpose, is_unprompted: @is_unprompted, consent: @consent }
+}
+
+// A frame's first load is nobody's.
+pub fn Request.is_users(self) -> Bool { not @is_unprompted and @purpose is not :first_document }
+
 // Whether two requests that are open together belong to one navigation.
 pub fn Request.is_same_navigation(self, other: Request) -> Bool {
   @frame == other.frame or (@purpose is :traversal(_) and other.purpose is :traversal(_))
 }
 
-// A first load takes no document, so it never asks. And no load is given a late yes to carry. A
-// first load is nobody's, and the Page knows whose a traversal is.
+// A first load is nobody's, and takes no document, so it never asks. A late yes commits a single
+// frame's response, so only a traversal can have loads that carry one.
 pub spec fn Request.makes_sense(self) -> Bool {
-  if @is_unprompted and @purpose is :first_document | :traversal(_) { return false }
-  if @stage is :asking {
-    @purpose is not :first_document
-      and (@response is not none) == (@consent.is_late and @purpose is not :traversal(_))
-  } else {
-    @response is none and not @consent.is_late
-  }
+  if @purpose is :first_document and (@is_unprompted or @stage is :asking) { return false }
+  if @purpose is :traversal(_) { return @response is none }
+  if @consent.is_late { @stage is :asking and @response is not none } else { @response is none }
 }
+
+pub spec fn Request.is_late_question(self) -> Bool { @stage is :asking and @consent.is_late }
 
 pub type Requests {
   pub readonly open: Map<Ticket, Request> = Map(),
@@ -86,7 +98,7 @@ pub type Requests {
   // to.
   claim every _, request in @open { @admits(request.purpose) }
 
-  // A traversal that's asking has nothing else under way, apart from responses that it holds.
+  // A traversal's requests agree with one another.
   claim every a, first in @open {
     every b, second in @open { a == b or not clash(first, second) }
   }
@@ -120,11 +132,14 @@ pub spec fn Requests.admits(self, purpose: Purpose) -> Bool {
   }
 }
 
+// Whether two requests of a traversal can't be open together. They all have one owner, and those
+// that are loading have one consent. A question has nothing beside it but responses that wait for
+// it.
 pub spec fn clash(a: Request, b: Request) -> Bool {
-  a.purpose is :traversal(_)
-    and b.purpose is :traversal(_)
-    and (a.stage is :asking or b.stage is :asking)
-    and not go_together(a, b)
+  if a.purpose is not :traversal(_) or b.purpose is not :traversal(_) { return false }
+  a.is_unprompted != b.is_unprompted
+    or (a.stage is :loading and b.stage is :loading and a.consent != b.consent)
+    or ((a.stage is :asking or b.stage is :asking) and not go_together(a, b))
 }
 
 // Whether one is a late question, and the other a response that's held until it's answered.
@@ -154,6 +169,28 @@ pub fn Requests.destination(self) -> Size? {
 
   for _, request in @open {
     if request.purpose is :traversal(entry) { return entry }
+  }
+
+  none
+}
+
+// The Back or Forward that's waiting for a load, if there is one. A held response won't do in place
+// of that load, since it may be from before a late yes.
+pub fn Requests.loading_traversal(self) -> Navigation? {
+  claim (result is not none) == any _, request in @open {
+    request.purpose is :traversal(_) and request.stage is :loading
+  }
+
+  claim every _, request in @open {
+    if request.purpose is :traversal(_) and request.stage is :loading {
+      result == request.navigation()
+    }
+  }
+
+  for _, request in @open {
+    if request.purpose is :traversal(_) and request.stage is :loading {
+      return request.navigation()
+    }
   }
 
   none
@@ -212,7 +249,7 @@ pub fn Requests.hold(edit self, ticket: Ticket, is_error_page: Bool) {
 // Starts a request, which supersedes whatever its frame was waiting for.
 pub fn Requests.start(edit self, take request: Request, edit out: List<Instruction>) -> Ticket {
   proved require @admits(request.purpose) and every _, other in @open { not clash(request, other) }
-  proved require request.makes_sense() and not request.consent.is_late
+  proved require request.makes_sense() and not request.is_late_question()
 
   claim every ticket, other in @open { ticket == result or (old @open).get(ticket) == other }
   claim every ticket, other in old @open {

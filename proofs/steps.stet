@@ -5,7 +5,7 @@ part of navhistory
 spec fn Page.can_start(self, request: Request) -> Bool {
   can_serve(@history, @frames, request)
     and request.makes_sense()
-    and not request.consent.is_late
+    and not request.is_late_question()
     and @requests.admits(request.purpose)
     and every _, other in @requests.open {
       not clash(request, other) and not would_overrule(@frames, request, other)
@@ -30,8 +30,11 @@ spec fn Page.can_ask_late(self, request: Request) -> Bool {
   if request.purpose is :traversal(_) {
     return request.frame == main_frame
       and request.response is none
-      and not request.is_unprompted
-      and not @is_waiting_to_traverse()
+      and every _, part in @requests.open {
+        if part.purpose is :traversal(_) {
+          part.stage is :held and part.is_unprompted == request.is_unprompted
+        }
+      }
   }
 
   request.response is some(ticket)
@@ -110,11 +113,11 @@ spec fn Page.accounts_for_commits(
   every to in commits(out) { commits(earlier).has(to) or @has_committed(before, to) }
 }
 
-// Whether each open ticket was open in `before`, or else is a load with this purpose.
-spec fn Page.has_only_started(self, before: Page, purpose: Purpose) -> Bool {
+// Whether each open ticket was open in `before`, or else is a load of this navigation.
+spec fn Page.has_only_started(self, before: Page, navigation: Navigation) -> Bool {
   every ticket, request in @requests.open {
     before.requests.open.get(ticket) == request
-      or (request.purpose == purpose and request.stage is :loading)
+      or (request.navigation() == navigation and request.stage is :loading)
   }
 }
 
@@ -168,11 +171,13 @@ proof fn sets_out_by_advancing(
   before: Page,
   after: Page,
   entry: Size,
-  consent: Consent,
+  navigation: Navigation,
   out: [Instruction],
 ) {
-  claim if not before.is_traversing() and after.has_advanced(before, entry, consent, out) {
-    after.has_set_out(before, entry, out)
+  require navigation.purpose == :traversal(entry)
+
+  claim if not before.is_traversing() and after.has_advanced(before, entry, navigation, out) {
+    after.has_set_out(before, entry, navigation, out)
   }
 }
 
@@ -182,11 +187,14 @@ proof fn sets_out_from_either(
   second: Page,
   after: Page,
   entry: Size,
+  navigation: Navigation,
   out: [Instruction],
 ) {
   require second.has_page_of(first)
 
-  claim if after.has_set_out(second, entry, out) { after.has_set_out(first, entry, out) }
+  claim if after.has_set_out(second, entry, navigation, out) {
+    after.has_set_out(first, entry, navigation, out)
+  }
 
   prove after.has_arrived(first, entry, out) == after.has_arrived(second, entry, out)
 }
@@ -208,14 +216,14 @@ proof fn advances_from_either(
   second: Page,
   after: Page,
   entry: Size,
-  consent: Consent,
+  navigation: Navigation,
   out: [Instruction],
 ) {
   require second.has_page_of(first), second.requests.issued == first.requests.issued
   require first.has_loads_in(second), second.has_loads_in(first)
 
-  claim if after.has_advanced(second, entry, consent, out) {
-    after.has_advanced(first, entry, consent, out)
+  claim if after.has_advanced(second, entry, navigation, out) {
+    after.has_advanced(first, entry, navigation, out)
   }
 
   prove every id, _ in first.frames.by_id {
@@ -229,8 +237,8 @@ proof fn advances_from_either(
 
   prove if second.has_responses_shown(entry, out) { first.has_responses_shown(entry, out) }
 
-  unfold after.has_advanced(first, entry, consent, out)
-  unfold after.has_advanced(second, entry, consent, out)
+  unfold after.has_advanced(first, entry, navigation, out)
+  unfold after.has_advanced(second, entry, navigation, out)
 }
 
 // None of the user's navigations is in or below a frame that's loading unprompted, or for the first
@@ -240,9 +248,7 @@ proof fn is_alone_unless_users(page: Page, ticket: Ticket) {
 
   spec load = page.requests.open[ticket]
   claim every _, other in page.requests.open {
-    if page.is_users(other) and page.frames.is_within(other.frame, load.frame) {
-      page.is_users(load)
-    }
+    if other.is_users() and page.frames.is_within(other.frame, load.frame) { load.is_users() }
   }
 
   prove every _, other in page.requests.open {

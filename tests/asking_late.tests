@@ -136,7 +136,8 @@ test "removing the frame that was asked about doesn't answer Back's late questio
   expect told(page.answered(Ticket(7), true)) == "commit 6 frame 2 g; scroll frame 2 to 0,0"
 }
 
-test "Back doesn't ask again about a frame that it only has to load after its late yes" {
+// Back holds frame 3's response under ticket 7, and since its late yes is loading frame 4 under 10.
+fn loading_after_a_late_yes() -> Page {
   var page = two_frames()
   open(edit page, f, "f2")
   open(edit page, g, "g2")
@@ -149,6 +150,17 @@ test "Back doesn't ask again about a frame that it only has to load after its la
   second = embed(edit page, main_frame, "g", "g")
   page.set_asks_before_leaving(second, true)
   expect told(page.answered(Ticket(8), true)) == "load 10 frame 4 g"
+  page
+}
+
+test "Back doesn't ask again about a frame that it only has to load after its late yes" {
+  var page = loading_after_a_late_yes()
   expect told(page.response_arrived(Ticket(10)))
     == "commit 7 frame 3 f; scroll frame 3 to 0,0; commit 10 frame 4 g; scroll frame 4 to 0,0"
+}
+
+test "Back keeps its late yes when the only frame that has loaded since is removed" {
+  var page = loading_after_a_late_yes()
+  expect told(page.frame_removed(FrameId(4)))
+    == "abort 10; commit 7 frame 3 f; scroll frame 3 to 0,0"
 }

@@ -141,3 +141,18 @@ test "my link stops a page's own Back, and my reload doesn't" {
   _ = page.response_arrived(Ticket(3))
   expect entries(page) == "/a /b [/c]"
 }
+
+test "a Back keeps its owner through its question and a redirect" {
+  var page = with_frames()
+  open(edit page, f, "/f2")
+  page.set_asks_before_leaving(f, true)
+  is_mine = each(false, true)
+  _ = if is_mine { page.go(-1) } else { page.go_unprompted(-1) }
+  _ = page.answered(Ticket(4), true)
+  _ = page.redirected(Ticket(5), "/moved")
+  if is_mine {
+    expect page.state_pushed_unprompted(ad, "/x", "") fails :overrules_user
+  } else {
+    expect told(page.state_pushed_unprompted(ad, "/x", "")) == "abort 6"
+  }
+}
