@@ -1,25 +1,12 @@
 // Checks that a session takes about as long at the end of a long history as of a short one.
-#include <ctime>
 #include <iostream>
 #include <random>
 #include <string>
 
-#include "navhistory.hpp"
+#include "testing.hpp"
 
 using namespace navhistory;
-
-static void respond(Page &page, const Reply &reply) {
-  for (const Instruction &instruction : reply) {
-    if (instruction.kind != navhistory_Instruction_load) continue;
-    (void)page.response_arrived(Ticket{instruction.load.ticket});
-  }
-}
-
-static Frame embed(Page &page) {
-  auto [frame, reply] = page.frame_created(main_frame, "side", "/side");
-  respond(page, reply);
-  return frame;
-}
+using namespace navhistory::testing;
 
 static void ask_about_buttons(const Page &page) {
   page.button_target(Page::Button::back);
@@ -35,7 +22,7 @@ static void back_and_link(Page &page) {
 
 static void replace_a_page_with_a_frame(Page &page) {
   for (int i = 0; i < 5000; i++) {
-    embed(page);
+    embed(page, main_frame, "side");
     respond(page, page.script_navigated(main_frame, "/other", Handling::replace));
   }
 }
@@ -43,7 +30,7 @@ static void replace_a_page_with_a_frame(Page &page) {
 // Makes every kind of report, in any order. Some are turned down, and some are about ended tickets.
 static void any_reports(Page &page) {
   std::mt19937 draw(1);
-  Frame side = embed(page);
+  Frame side = embed(page, main_frame, "side");
   Ticket ticket{};
   auto note = [&](const Reply &reply) {
     for (const Instruction &next : reply) {
@@ -96,17 +83,16 @@ static void any_reports(Page &page) {
 static double seconds_after(int entries, void (*session)(Page &)) {
   Page page("/");
   for (int i = 0; i < entries; i++) {
-    embed(page);
+    embed(page, main_frame, "side");
     respond(page, page.link_clicked(main_frame, "/" + std::to_string(i)));
   }
-  std::clock_t start = std::clock();
+  double start = processor_seconds();
   session(page);
-  return double(std::clock() - start) / CLOCKS_PER_SEC;
+  return processor_seconds() - start;
 }
 
-// The margin is for caches, and for a list that happens to grow. A scan costs far more than that.
 static bool compare(const char *name, double few, double many) {
-  bool passes = many < 5 * few + 0.2;
+  bool passes = is_about_as_fast(many, few);
   std::cout << (passes ? "" : "FAILED: ") << name << ": " << few << " s after 100 entries, and " << many
             << " s after 100,000\n";
   return passes;
@@ -129,7 +115,7 @@ static void hops_ahead(Page &page, int count) {
 }
 
 static void links_in_a_removed_frame(Page &page, int count) {
-  Frame side = embed(page);
+  Frame side = embed(page, main_frame, "side");
   for (int i = 0; i < count; i++) respond(page, page.link_clicked(side, "/" + std::to_string(i)));
   (void)page.frame_removed(side);
   respond(page, page.go(-count / 2));
@@ -139,9 +125,9 @@ static double seconds_to_ask_after(int count, void (*pile_up)(Page &, int)) {
   Page page("/");
   respond(page, page.link_clicked(main_frame, "/trap"));
   pile_up(page, count);
-  std::clock_t start = std::clock();
+  double start = processor_seconds();
   for (int i = 0; i < 100000; i++) ask_about_buttons(page);
-  return double(std::clock() - start) / CLOCKS_PER_SEC;
+  return processor_seconds() - start;
 }
 
 static bool is_steady(const char *name, void (*pile_up)(Page &, int)) {

@@ -1,43 +1,19 @@
 // Runs sessions that are far larger than a real one, and prints how long each takes.
 #include <chrono>
-#include <cstdlib>
 #include <iostream>
 #include <string>
 #include <vector>
 
-#include "navhistory.hpp"
+#include "testing.hpp"
 
 using namespace navhistory;
-
-static void expect(bool is_true, const char *what) {
-  if (is_true) return;
-  std::cerr << "FAILED: " << what << "\n";
-  std::exit(1);
-}
-
-// Responds to each load in a reply, and returns how many there were.
-static int respond(Page &page, const Reply &reply) {
-  expect(!reply.problem(), "no call is turned down");
-  int loads = 0;
-  for (const Instruction &instruction : reply) {
-    if (instruction.kind != navhistory_Instruction_load) continue;
-    (void)page.response_arrived(Ticket{instruction.load.ticket});
-    loads++;
-  }
-  return loads;
-}
-
-static Frame embed(Page &page, Frame parent, int number) {
-  auto [frame, reply] = page.frame_created(parent, std::to_string(number), "/first");
-  respond(page, reply);
-  return frame;
-}
+using namespace navhistory::testing;
 
 static void long_history() {
   const int frame_count = 1000, link_count = 1000000;
   Page page("/");
   std::vector<Frame> frames;
-  for (int i = 0; i < frame_count; i++) frames.push_back(embed(page, main_frame, i));
+  for (int i = 0; i < frame_count; i++) frames.push_back(embed(page, main_frame, std::to_string(i)));
   for (int i = 0; i < link_count; i++) {
     respond(page, page.link_clicked(frames[i % frame_count], "/" + std::to_string(i)));
   }
@@ -65,7 +41,7 @@ static void deep_page() {
   const int depth = 100000;
   Page page("/");
   Frame frame = main_frame;
-  for (int i = 0; i < depth; i++) frame = embed(page, frame, i);
+  for (int i = 0; i < depth; i++) frame = embed(page, frame, std::to_string(i));
   respond(page, page.link_clicked(frame, "/second"));
   expect(respond(page, page.go(-1)) == 1, "Back loads only the innermost frame");
   respond(page, page.script_navigated(main_frame, "/elsewhere", Handling::replace));
@@ -85,7 +61,7 @@ static void unsaved_work_everywhere() {
   const int depth = 100000;
   Page page("/");
   std::vector<Frame> frames{main_frame};
-  for (int i = 0; i < depth; i++) frames.push_back(embed(page, frames.back(), i));
+  for (int i = 0; i < depth; i++) frames.push_back(embed(page, frames.back(), std::to_string(i)));
   for (int i = 1; i <= depth; i += 2) page.set_asks_before_leaving(frames[i], true);
   Reply load = page.answered(question(page.link_clicked(main_frame, "/slow"), depth / 2), true);
   for (int i = 2; i <= depth; i += 2) page.set_asks_before_leaving(frames[i], true);
@@ -98,7 +74,7 @@ static void a_million_hops() {
   Page page("/");
   respond(page, page.link_clicked(main_frame, "/trap"));
   std::vector<Frame> frames;
-  for (int i = 0; i < 1000; i++) frames.push_back(embed(page, main_frame, i));
+  for (int i = 0; i < 1000; i++) frames.push_back(embed(page, main_frame, std::to_string(i)));
   for (int i = 0; i < 1000000; i++) {
     respond(page, page.state_pushed_unprompted(frames[i % frames.size()], "/hop", ""));
     expect(page.button_target(Page::Button::back) == 0, "Back leads past them all");
@@ -112,7 +88,7 @@ static void my_link_at_the_bottom() {
   Frame frame = main_frame;
   for (int i = 0; i < 100000; i++) {
     page.frame_used(frame);
-    frame = embed(page, frame, i);
+    frame = embed(page, frame, std::to_string(i));
   }
   expect(!page.reload_unprompted(main_frame).problem(), "the page may reload");
   Reply link = page.link_clicked(frame, "/second");
@@ -125,7 +101,7 @@ static void my_link_at_the_bottom() {
 static void lower_and_lower_limits() {
   Page page("/");
   std::vector<Frame> frames;
-  for (int i = 0; i < 1000; i++) frames.push_back(embed(page, main_frame, i));
+  for (int i = 0; i < 1000; i++) frames.push_back(embed(page, main_frame, std::to_string(i)));
   page.set_limit(500000);
   for (int i = 0; i < 1000000; i++) respond(page, page.state_pushed(frames[i % frames.size()], "/pushed", ""));
   respond(page, page.go(-400000));

@@ -1,24 +1,15 @@
 // Checks that a page with a limit takes no more time or memory as it drops entries.
 #include <sys/resource.h>
 
-#include <cstdlib>
-#include <ctime>
 #include <iostream>
 #include <string>
 
-#include "navhistory.hpp"
+#include "testing.hpp"
 
 using namespace navhistory;
+using namespace navhistory::testing;
 
 static const std::string state(2048, 's');
-
-static void expect(bool is_true, const char *what) {
-  if (is_true) return;
-  std::cerr << "FAILED: " << what << "\n";
-  std::exit(1);
-}
-
-static double seconds() { return double(std::clock()) / CLOCKS_PER_SEC; }
 
 static long peak_kb() {
   rusage usage;
@@ -30,17 +21,8 @@ static long peak_kb() {
 #endif
 }
 
-static void respond(Page &page, const Reply &reply) {
-  expect(!reply.problem(), "no call is turned down");
-  for (const Instruction &instruction : reply) {
-    if (instruction.kind != navhistory_Instruction_load) continue;
-    (void)page.response_arrived(Ticket{instruction.load.ticket});
-  }
-}
-
-static Frame embed(Page &page, Frame parent) {
-  auto [frame, reply] = page.frame_created(parent, "side", "/side");
-  respond(page, reply);
+static Frame embed_with_state(Page &page, Frame parent) {
+  Frame frame = embed(page, parent, "side");
   page.state_replaced(frame, "/side", state);
   return frame;
 }
@@ -60,21 +42,21 @@ static void push_with_some_clicks(Page &page) {
 }
 
 static void leave_a_page_with_frames(Page &page) {
-  embed(page, embed(page, main_frame));
+  embed_with_state(page, embed_with_state(page, main_frame));
   static int count = 0;
   respond(page, page.link_clicked(main_frame, "/" + std::to_string(count++)));
 }
 
 static void push_in_a_passing_frame(Page &page) {
-  Frame frame = embed(page, main_frame);
+  Frame frame = embed_with_state(page, main_frame);
   respond(page, page.state_pushed_unprompted(frame, "/hop", state));
   respond(page, page.frame_removed(frame));
 }
 
 static double seconds_to_add(Page &page, int count, void (*add)(Page &)) {
-  double start = seconds();
+  double start = processor_seconds();
   for (int i = 0; i < count; i++) add(page);
-  return seconds() - start;
+  return processor_seconds() - start;
 }
 
 // The margins are for noise. Keeping even 8 bytes of each entry would take 4 MB.
@@ -117,21 +99,21 @@ static void is_as_fast_with_a_high_limit(const char *name, void (*add)(Page &),
                                          double (*measure)(int, void (*)(Page &)) = seconds_when_full) {
   double low = measure(50, add), high = measure(20000, add);
   std::cout << name << ": " << low << " s with a limit of 50, and " << high << " s with 20,000\n";
-  expect(high < 5 * low + 0.2, "a drop doesn't visit the entries that stay");
+  expect(is_about_as_fast(high, low), "a drop doesn't visit the entries that stay");
 }
 
 // The clicks leave entries that outlast the hops around them, so each drop is beside a gap.
 static double seconds_among_frames(int count) {
   Page page("/a");
   page.set_limit(2);
-  for (int i = 0; i < count; i++) respond(page, page.frame_created(main_frame, std::to_string(i), "/f").reply);
+  for (int i = 0; i < count; i++) embed(page, main_frame, std::to_string(i));
   return seconds_to_add(page, 60000, push_with_some_clicks);
 }
 
 static void is_as_fast_with_many_frames() {
   double few = seconds_among_frames(1), many = seconds_among_frames(10000);
   std::cout << "some clicks: " << few << " s with one frame, and " << many << " s with 10,000\n";
-  expect(many < 5 * few + 0.2, "a drop doesn't visit the frames that haven't changed");
+  expect(is_about_as_fast(many, few), "a drop doesn't visit the frames that haven't changed");
 }
 
 // Each drop is of the entry just before the one that Forward is going to.
@@ -141,15 +123,15 @@ static double seconds_to_lower_by_ones(int length) {
   respond(page, page.link_clicked(main_frame, "/b"));
   respond(page, page.entry_picked(0));
   (void)page.entry_picked(page.length() - 1);
-  double start = seconds();
+  double start = processor_seconds();
   for (int limit = length; limit >= 2; limit--) page.set_limit(limit);
-  return seconds() - start;
+  return processor_seconds() - start;
 }
 
 static void is_as_fast_far_ahead() {
   double near = 100 * seconds_to_lower_by_ones(200), far = seconds_to_lower_by_ones(20000);
   std::cout << "20,000 forward entries: " << near << " s by 200 at a time, and " << far << " s in one history\n";
-  expect(far < 5 * near + 0.2, "a drop doesn't move the entries before it");
+  expect(is_about_as_fast(far, near), "a drop doesn't move the entries before it");
 }
 
 int main() {

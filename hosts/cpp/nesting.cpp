@@ -6,19 +6,13 @@
 #endif
 
 #include <algorithm>
-#include <cstdlib>
 #include <iostream>
 #include <string>
 
-#include "navhistory.hpp"
+#include "testing.hpp"
 
 using namespace navhistory;
-
-static void expect(bool is_true, const char *what) {
-  if (is_true) return;
-  std::cerr << "FAILED: " << what << "\n";
-  std::exit(1);
-}
+using namespace navhistory::testing;
 
 static long allocated_kb() {
 #ifdef __APPLE__
@@ -35,23 +29,17 @@ struct Session {
   long peak_kb = 0;
   Page page{"/a"};
 
-  void respond(const Reply &reply) {
-    expect(!reply.problem(), "no call is turned down");
-    for (const Instruction &instruction : reply) {
-      if (instruction.kind != navhistory_Instruction_load) continue;
-      (void)page.response_arrived(Ticket{instruction.load.ticket});
-    }
-    peak_kb = std::max(peak_kb, allocated_kb() - start_kb);
-  }
+  void measure() { peak_kb = std::max(peak_kb, allocated_kb() - start_kb); }
 
   // Adds 2^depth - 1 entries, none of which has more than `depth` frames below this one.
   void fill(Frame parent, int depth) {
     if (depth == 0) return;
-    auto [frame, reply] = page.frame_created(parent, "f", "/one");
-    respond(reply);
+    Frame frame = embed(page, parent, "f");
+    measure();
     page.state_replaced(frame, "/one", state);
     fill(frame, depth - 1);
-    respond(page.script_navigated_unprompted(frame, "/two", Handling::push));
+    respond(page, page.script_navigated_unprompted(frame, "/two", Handling::push));
+    measure();
     page.state_replaced(frame, "/two", state);
     fill(frame, depth - 1);
   }
@@ -62,7 +50,10 @@ static void stays_small_after(int links) {
   Session session;
   Page &page = session.page;
   page.set_limit(50);
-  for (int i = 0; i < links; i++) session.respond(page.link_clicked(main_frame, i % 2 ? "/a" : "/b"));
+  for (int i = 0; i < links; i++) {
+    respond(page, page.link_clicked(main_frame, i % 2 ? "/a" : "/b"));
+    session.measure();
+  }
   session.fill(main_frame, 17);
   std::cout << "nested frames after " << links << " links: at most " << session.peak_kb << " KB\n";
   expect(page.length() == 50, "the history is full");
