@@ -28,6 +28,7 @@ static void replace_a_page_with_a_frame(Page &page) {
 }
 
 // Makes every kind of report, in any order. Some are turned down, and some are about ended tickets.
+// The picks are nearby and the limits drop nothing, so that a long history stays long.
 static void any_reports(Page &page) {
   std::mt19937 draw(1);
   Frame side = embed(page, main_frame, "side");
@@ -45,7 +46,7 @@ static void any_reports(Page &page) {
   for (int i = 0; i < 100000; i++) {
     Frame frame = draw() % 2 ? main_frame : side;
     const char *url = urls[draw() % 4];
-    switch (draw() % 28) {
+    switch (draw() % 30) {
       case 0: {
         auto [made, reply] = page.frame_created(main_frame, "side", url);
         if (!reply.problem()) side = made;
@@ -73,6 +74,8 @@ static void any_reports(Page &page) {
       case 19: note(page.reload_unprompted(frame)); break;
       case 20: note(page.go_unprompted(int(draw() % 4) - 2)); break;
       case 21: note(page.button_pressed(draw() % 2 ? Page::Button::back : Page::Button::forward)); break;
+      case 22: note(page.entry_picked(page.position() + int(draw() % 4) - 2)); break;
+      case 23: page.set_limit(draw() % 2 ? 1 : INT64_MAX); break;
       default: note(page.response_arrived(ticket));
     }
     ask_about_buttons(page);
