@@ -1,45 +1,12 @@
 // Gives the same reports to a Page and to the model, in any order, including late and repeated
 // ones, and ones about frames that have gone.
 
-import random
 import ../core/instructions { FrameId, Instruction, Ticket }
 import ../core/track { Scroll }
-import ../navhistory { Page, main_frame }
+import ../navhistory { Page, Problem, main_frame }
 import ./model { Model, Said }
-import ./user { Origin, User }
-
-// How often each happens in a long session, in one where many documents have unsaved work, and in
-// one where scripts are busy.
-table Event     | weight: Int | weight_with_work: Int | weight_with_scripts: Int {
-  create        | 8           | 8                     | 8
-  remove        | 1           | 1                     | 2
-  scroll        | 2           | 0                     | 0
-  set_asks      | 1           | 12                    | 2
-  use           | 0           | 0                     | 6
-  link          | 6           | 6                     | 5
-  assign        | 2           | 1                     | 10
-  replace       | 1           | 1                     | 2
-  reload        | 1           | 2                     | 2
-  push_state    | 1           | 1                     | 5
-  replace_state | 1           | 0                     | 0
-  go            | 6           | 4                     | 4
-  back          | 0           | 0                     | 3
-  forward       | 0           | 0                     | 2
-  menu          | 1           | 1                     | 2
-  answer        | 4           | 18                    | 6
-  redirect      | 2           | 2                     | 2
-  respond       | 24          | 24                    | 28
-  lose          | 1           | 1                     | 1
-  set_limit     | 0           | 0                     | 0
-}
-
-// `pick` chooses the frame or the ticket, and `value` chooses everything else. Only a script's
-// navigation, a reload, a pushState and a go can be unprompted.
-data Step { event: Event, pick: u8, value: u8, is_unprompted: Bool }
-
-const urls: List<Text> = ["a", "b", "c", "d", "a#1", "a#2", "b#1"]
-const deltas: List<Int> = [-1, -1, -1, 1, 1, -2, 2, -3, -5, 4, 0]
-const limits: List<Int> = [2, 3, 3, 4, 5, 7, 12, 12, 99, 99, 1]
+import ./reports { Event, FrameReport, HistoryReport, Step, TicketReport, draw_steps, report_of }
+import ./user { User }
 
 type Waiting = for_answer | for_response | for_commit
 
@@ -48,7 +15,6 @@ type Engine {
   page: Page,
   model: Model,
   user: User = User.new(),
-  last_traversal: Int = 0,  // The user's number for the latest Back or Forward.
   paths: Map<FrameId, Text> = Map.of_pairs([(main_frame, "")]),
   open: Map<Ticket, (Text, Waiting)> = Map(),
   closed: List<Ticket> = [Ticket(0)],
@@ -61,12 +27,12 @@ type Engine {
 fn Engine.step(edit self, step: Step) {
   was_open = copy @open
   was_at = @addresses(@page.position())
-  if step.event is :answer | :redirect | :respond | :lose {
-    @report_on_ticket(step)
-  } else if step.event is not :go | :back | :forward | :menu | :set_limit and step.pick % 11 == 10 {
-    @report_on_missing_frame(step)
-  } else {
-    @report_on_frame(step)
+  report = report_of(step)
+  match report {
+    :on_frame(call) if step.pick % 11 == 10 => @report_on_missing_frame(call, step.pick / 11)
+    :on_frame(call) => @report_on_frame(call, step.pick)
+    :on_history(call) => @report_on_history(call)
+    :on_ticket(call) => @report_on_ticket(call, step.pick)
   }
 
   // Whatever the model says, the engine never holds a response with nothing left to wait for.
@@ -76,13 +42,17 @@ fn Engine.step(edit self, step: Step) {
 
   // Nor does a ticket outlast its frame's address, unless the document's own script changed that.
   // Its response would be shown in an entry that it wasn't meant for.
-  if step.event is not :push_state | :replace_state {
+  if report is not :on_frame(:push_state(_, _) | :replace_state(_)) {
     is_at = @addresses(@page.position())
     for ticket, (path, _) in was_open {
       if @open.has(ticket) { expect resource(is_at[path]) == resource(was_at[path]) }
     }
   }
 
+  @compare_with_model()
+}
+
+fn Engine.compare_with_model(edit self) {
   for said in @heard + @model.said {
     expect order_down_to(said.path, @heard) == order_down_to(said.path, @model.said)
   }
@@ -116,32 +86,6 @@ fn order_down_to(path: Str, reply: [Said]) -> List<Text> {
   lines + aborts.sorted()
 }
 
-fn Engine.report_on_frame(edit self, step: Step) {
-  paths = @model.paths().sorted()
-  path = paths[step.pick % paths.size]
-  frame = @frame_at(path)
-  @tell_model(path, step) catch refused { return @expect_refusal(frame, step, refused.why) }
-  @tell_page(frame, step)
-}
-
-// The frame has gone, or was never created.
-fn Engine.report_on_missing_frame(edit self, step: Step) {
-  live = @model.paths().map(path => @frame_at(path))
-  gone = @paths.keys().filter(frame => not live.has(frame))
-  frames = gone.last_items(6) + [FrameId(@paths.size), FrameId(-1)]
-  @expect_refusal(frames[step.pick / 11 % frames.size], step, "no_such_frame")
-}
-
-fn Engine.expect_refusal(edit self, frame: FrameId, step: Step, why: Str) {
-  before = copy @page
-  @tell_page(frame, step) catch problem {
-    expect problem.name == why and @page == before
-    return
-  }
-
-  panic("the page accepted a call that should fail with {why}")
-}
-
 // Ids only grow, so the last frame that had this path is the one that has it now.
 fn Engine.frame_at(self, path: Str) -> FrameId {
   @paths.filter((_, other) => other == path).keys().last() else panic("it was created")
@@ -160,162 +104,177 @@ fn Engine.addresses(self, index: Int) -> Map<Text, Text> {
   urls_by_path
 }
 
-fn name_in(step: Step) -> Text {
-  if step.value % 2 == 0 { "l" } else { "r" }
-}
+// ## Reports on a frame
 
-fn url_in(step: Step) -> Text { urls[step.value % urls.size] }
-fn delta_in(step: Step) -> Int { deltas[step.value % deltas.size] }
-fn index_in(step: Step) -> Int { Int(step.value % 12) - 1 }
-fn limit_in(step: Step) -> Int { limits[step.value % limits.size] }
-
-// A frame usually has the same source each time, or else few would be restored.
-fn source_in(step: Step) -> Text {
-  if step.value < 64 { url_in(step) } else { urls[step.value % 2] }
-}
-
-fn origin_of(step: Step) -> Origin {
-  match step.event {
-    :link => :my_link
-    :back | :forward | :menu => :my_other_action
-    :assign | :replace | :reload | :push_state | :go if not step.is_unprompted => :my_other_action
-    else => :page
+fn Engine.report_on_frame(edit self, report: FrameReport, pick: u8) {
+  paths = @model.paths().sorted()
+  path = paths[pick % paths.size]
+  frame = @frame_at(path)
+  @tell_model_of_frame(path, report) catch refused {
+    return @expect_refusal(refused.why, engine => engine.tell_page_of_frame(frame, report))
   }
+
+  out = @tell_page_of_frame(frame, report)
+  navigation = @user.see_frame_report(path, report)
+  @obey(out, navigation, path)
 }
 
-fn Engine.tell_model(edit self, path: Str, step: Step) {
-  url = url_in(step)
-  is_mine = not step.is_unprompted
-  match step.event {
-    :create => @model.create("{path}{name_in(step)}", source_in(step))
+// The frame has gone, or was never created.
+fn Engine.report_on_missing_frame(edit self, report: FrameReport, pick: u8) {
+  live = @model.paths().map(path => @frame_at(path))
+  gone = @paths.keys().filter(frame => not live.has(frame))
+  frames = gone.last_items(6) + [FrameId(@paths.size), FrameId(-1)]
+  missing = frames[pick % frames.size]
+  @expect_refusal("no_such_frame", engine => engine.tell_page_of_frame(missing, report))
+}
+
+fn Engine.tell_model_of_frame(edit self, path: Str, report: FrameReport) {
+  match report {
+    :create(child) => @model.create("{path}{child.name}", child.source)
     :remove => @model.remove(path)
-    :scroll => @model.scroll(path, step.value)
-    :set_asks => @model.set_asks(path, step.value % 3 > 0)
+    :scroll(y) => @model.scroll(path, y)
+    :set_asks(asks) => @model.set_asks(path, asks)
     :use => @model.use(path)
-    :link => @model.link(path, url, false, is_mine: true)
-    :assign => @model.script(path, url, false, is_mine)
-    :replace => @model.script(path, url, true, is_mine)
-    :reload => @model.reload(path, is_mine)
-    :push_state => @model.push_state(path, url, "{step.value}", is_mine)
-    :replace_state => @model.replace_state(path, url, "{step.value}")
-    :go => @model.go(delta_in(step), is_mine)
-    :back => @model.press(-1)
-    :forward => @model.press(1)
-    :menu => @model.pick(index_in(step))
-    :set_limit => @model.set_limit(limit_in(step))
-    :answer | :redirect | :respond | :lose => panic("those are about tickets")
+    :link(url) => @model.link(path, url, replaces: false, is_mine: true)
+    :script(url, handling, owner) => @model.script(path, url, handling is :replace, owner is :mine)
+    :reload(owner) => @model.reload(path, owner is :mine)
+    :push_state(to, owner) => @model.push_state(path, to.url, to.state, owner is :mine)
+    :replace_state(to) => @model.replace_state(path, to.url, to.state)
   }
 }
 
-fn Engine.tell_page(edit self, frame: FrameId, step: Step) {
-  url = url_in(step)
+fn Engine.tell_page_of_frame(edit self, frame: FrameId, report: FrameReport) -> List<Instruction> {
   var out = List<Instruction>()
-  match step.event {
-    :create => {
-      made = @page.frame_created(frame, name_in(step), source_in(step))
+  match report {
+    :create(child) => {
+      made = @page.frame_created(frame, child.name, child.source)
       expect not @paths.has(made.frame)
-      @paths[made.frame] = "{@paths[frame]}{name_in(step)}"
+      @paths[made.frame] = "{@paths[frame]}{child.name}"
       out = made.instructions
     }
     :remove => out = @page.frame_removed(frame)
-    :scroll => @page.scrolled(frame, Scroll { x: 0, y: step.value })
-    :set_asks => @page.set_asks_before_leaving(frame, step.value % 3 > 0)
+    :scroll(y) => @page.scrolled(frame, Scroll { x: 0, y })
+    :set_asks(asks) => @page.set_asks_before_leaving(frame, asks)
     :use => @page.frame_used(frame)
-    :link => out = @page.link_clicked(frame, url)
-    :assign if step.is_unprompted => out = @page.script_navigated_unprompted(frame, url, :push)
-    :replace if step.is_unprompted => out = @page.script_navigated_unprompted(frame, url, :replace)
-    :reload if step.is_unprompted => out = @page.reload_unprompted(frame)
-    :push_state if step.is_unprompted =>
-      out = @page.state_pushed_unprompted(frame, url, "{step.value}")
-    :go if step.is_unprompted => out = @page.go_unprompted(delta_in(step))
-    :assign => out = @page.script_navigated(frame, url, :push)
-    :replace => out = @page.script_navigated(frame, url, :replace)
-    :reload => out = @page.reload(frame)
-    :push_state => out = @page.state_pushed(frame, url, "{step.value}")
-    :replace_state => @page.state_replaced(frame, url, "{step.value}")
-    :go => out = @page.go(delta_in(step))
-    :back => out = @page.button_pressed(:back)
-    :forward => out = @page.button_pressed(:forward)
-    :menu => out = @page.entry_picked(index_in(step))
-    :set_limit => @page.set_limit(limit_in(step))
-    :answer | :redirect | :respond | :lose => panic("those are about tickets")
+    :link(url) => out = @page.link_clicked(frame, url)
+    :script(url, how, :mine) => out = @page.script_navigated(frame, url, how)
+    :script(url, how, :unprompted) => out = @page.script_navigated_unprompted(frame, url, how)
+    :reload(:mine) => out = @page.reload(frame)
+    :reload(:unprompted) => out = @page.reload_unprompted(frame)
+    :push_state(to, :mine) => out = @page.state_pushed(frame, to.url, to.state)
+    :push_state(to, :unprompted) => out = @page.state_pushed_unprompted(frame, to.url, to.state)
+    :replace_state(to) => @page.state_replaced(frame, to.url, to.state)
   }
 
-  if step.event is :set_asks { @user.set_work(@paths[frame], step.value % 3 > 0) }
-  if step.event is :remove { @user.forget_frame(@paths[frame]) }
-  origin = origin_of(step)
-  @user.may_be_interrupted = origin is not :page or step.event is :remove
-  if step.event is :back | :forward
-      or (step.event is :go and delta_in(step) != 0)
-      or (step.event is :menu and not out.is_empty()) {
-    @last_traversal = @user.begin_navigation(origin)
+  out
+}
+
+// ## Reports on the history
+
+fn Engine.report_on_history(edit self, report: HistoryReport) {
+  @tell_model_of_history(report) catch refused {
+    return @expect_refusal(refused.why, engine => engine.tell_page_of_history(report))
   }
 
-  // A removal can let a traversal go on.
-  if step.event is :go | :back | :forward | :menu | :remove {
-    @obey(out, @last_traversal, asker: "")
-  } else {
-    navigation = @user.begin_navigation(origin, is_reload: step.event is :reload)
-    if step.event is :push_state and not step.is_unprompted {
-      @user.push(@paths[frame], navigation, url, "{step.value}")
-    }
+  out = @tell_page_of_history(report)
+  navigation = @user.see_history_report(report, out)
+  @obey(out, navigation, "")
+}
 
-    @obey(out, navigation, asker: copy @paths[frame])
+fn Engine.tell_model_of_history(edit self, report: HistoryReport) {
+  match report {
+    :go(delta, owner) => @model.go(delta, owner is :mine)
+    :press(:back) => @model.press(-1)
+    :press(:forward) => @model.press(1)
+    :pick(index) => @model.pick(index)
+    :set_limit(limit) => @model.set_limit(limit)
   }
 }
 
-// One report in five is about a ticket that has ended. The model hears only the reports that count.
-fn Engine.report_on_ticket(edit self, step: Step) {
-  tickets = if step.pick % 5 == 4 or @open.is_empty() {
+fn Engine.tell_page_of_history(edit self, report: HistoryReport) -> List<Instruction> {
+  match report {
+    :go(delta, :mine) => @page.go(delta)
+    :go(delta, :unprompted) => @page.go_unprompted(delta)
+    :press(button) => @page.button_pressed(button)
+    :pick(index) => @page.entry_picked(index)
+    :set_limit(limit) => {
+      @page.set_limit(limit)
+      []
+    }
+  }
+}
+
+// ## Reports on a ticket
+
+// One report in five is about a ticket that has ended.
+fn Engine.report_on_ticket(edit self, report: TicketReport, pick: u8) {
+  tickets = if pick % 5 == 4 or @open.is_empty() {
     @closed.last_items(6).reversed()
   } else {
     @open.keys()
   }
 
-  ticket = tickets[step.pick % tickets.size]
-  may_leave = step.value % 4 > 0
-  is_error_page = step.value % 8 == 7
-  navigation = @user.navigation(ticket)
-  @user.may_be_interrupted =
-    @user.is_waiting_for(ticket) or (step.event is :answer and not may_leave)
-  asker = if navigation == @last_traversal { "" } else { copy @open.get(ticket)?.0 else "" }
-  if copy @open.get(ticket) is some((path, waiting)) {
-    match (step.event, waiting) {
-      (:answer, :for_answer) => {
-        @close(ticket)
-        @model.answer(path, may_leave)
-        @user.answer(ticket, may_leave)
-      }
-      (:redirect, :for_response) => {
-        @close(ticket)
-        @model.redirect(path, url_in(step))
-      }
-      (:lose, :for_response | :for_commit) => {
-        @close(ticket)
-        @model.lose(path)
-      }
-      (:respond, :for_response) => {
-        @open[ticket] = (path, :for_commit)
-        if is_error_page { @error_responses.add(ticket) }
-        @model.respond(path, is_error_page)
-      }
-      else => {}
-    }
+  ticket = tickets[pick % tickets.size]
+  path = copy @open.get(ticket)?.0 else ""
+  @settle(ticket, report)
+  out = match report {
+    :answer(may_leave) => @page.answered(ticket, may_leave)
+    :redirect(url) => @page.redirected(ticket, url)
+    :response => @page.response_arrived(ticket)
+    :error_page => @page.error_page_arrived(ticket)
+    :lose => @page.load_failed(ticket)
   }
 
-  out = match step.event {
-    :answer => @page.answered(ticket, may_leave)
-    :redirect => @page.redirected(ticket, url_in(step))
-    :respond if is_error_page => @page.error_page_arrived(ticket)
-    :respond => @page.response_arrived(ticket)
-    else => @page.load_failed(ticket)
-  }
-
-  @obey(out, navigation, asker)
+  navigation = @user.see_ticket_report(ticket, report)
+  @obey(out, navigation, path)
 }
 
-// `asker` is the frame whose navigation a question would be about.
-fn Engine.obey(edit self, out: [Instruction], navigation: Int, asker: Str) {
+// If the ticket was waiting for this report, moves it on and tells the model, which hears no
+// others.
+fn Engine.settle(edit self, ticket: Ticket, report: TicketReport) {
+  (path, waiting) = copy @open.get(ticket) else return
+  match (report, waiting) {
+    (:answer(may_leave), :for_answer) => {
+      @close(ticket)
+      @model.answer(path, may_leave)
+    }
+    (:redirect(url), :for_response) => {
+      @close(ticket)
+      @model.redirect(path, url)
+    }
+    (:lose, :for_response | :for_commit) => {
+      @close(ticket)
+      @model.lose(path)
+    }
+    (:response | :error_page, :for_response) => {
+      @open[ticket] = (path, :for_commit)
+      if report is :error_page { @error_responses.add(ticket) }
+      @model.respond(path, report is :error_page)
+    }
+    else => {}
+  }
+}
+
+// ## Replies
+
+fn Engine.expect_refusal(
+  edit self,
+  why: Str,
+  call: fn(edit Engine) -> List<Instruction> fails Problem,
+) {
+  before = copy @page
+  _ = call(edit self) catch problem {
+    expect problem.name == why and @page == before
+    return
+  }
+
+  panic("the page accepted a call that should fail with {why}")
+}
+
+// Carries out the reply to a report about this navigation, in the frame at `path`.
+fn Engine.obey(edit self, out: [Instruction], navigation: Int, path: Str) {
+  // Back or Forward asks its questions as the main frame.
+  asker = if navigation == @user.last_traversal { "" } else { path }
   for instruction in out {
     @user.watch(instruction, navigation, @paths)
     match instruction {
@@ -383,62 +342,40 @@ fn run(steps: [Step]) {
 
 test "a page agrees with the model" (steps: List<Step>) { run(steps) }
 
-// Generated lists seldom get as far as a deep tree with a long history.
-fn draw_steps(
-  seed: u32,
-  count: Int,
-  weight_of: fn(Event) -> Int,
-  unprompted_percent: Int,
-) -> List<Step> {
-  var rng = random.new(seed), events = List<Event>(), steps = List<Step>()
-  for event in Event.all { events.grow_by(weight_of(event), event) }
-  for _ in 0..count {
-    event = events[rng.below(events.size)]
-    is_unprompted = rng.below(100) < unprompted_percent
-    steps.push(Step { event, pick: u8(rng.below(256)), value: u8(rng.below(256)), is_unprompted })
-  }
-
-  steps
-}
-
 fn run_long(seed: u32, weight_of: fn(Event) -> Int, unprompted_percent: Int = 0) {
   run(draw_steps(seed, 400, weight_of, unprompted_percent))
 }
 
 test "a page agrees with the model through a long session" (seed: u32) {
   set_time_limit(120s)
-  run_long(seed, event => event.weight)
+  run_long(seed, event => event.plain)
 }
 
 test "no work is lost in a long session that has plenty" (seed: u32) {
   set_time_limit(120s)
-  run_long(seed, event => event.weight_with_work)
+  run_long(seed, event => event.with_work)
 }
 
 test "a page agrees with the model through a long session of unprompted reports" (seed: u32) {
   set_time_limit(120s)
-  run_long(seed, event => event.weight_with_scripts, unprompted_percent: 75)
+  run_long(seed, event => event.with_scripts, unprompted_percent: 75)
 }
 
 test "a page agrees with the model through a long session whose limit keeps changing" (seed: u32) {
   set_time_limit(120s)
-  run_long(
-    seed,
-    event => if event is :set_limit { 3 } else { event.weight + event.weight_with_scripts },
-    unprompted_percent: 60,
-  )
+  run_long(seed, event => event.with_limits, unprompted_percent: 60)
 }
 
 // **No trap**, and **No misleading button**, without the model's idea of a hop.
 test "Back keeps getting me further back, whatever pages do unprompted" (seed: u32, next: u32) {
   set_time_limit(120s)
   var engine = Engine { page: Page.new("a"), model: Model.new("a") }
-  for step in draw_steps(seed, 200, event => event.weight_with_scripts, unprompted_percent: 20) {
+  for step in draw_steps(seed, 200, event => event.with_scripts, unprompted_percent: 20) {
     engine.step(step)
   }
 
   var last_landing: Int? = none, pressed_for: Int? = none
-  for step in draw_steps(next, 200, event => event.weight_with_scripts, unprompted_percent: 100) {
+  for step in draw_steps(next, 200, event => event.with_scripts, unprompted_percent: 100) {
     if step.event is :link | :use | :forward | :menu { continue }
 
     target = engine.page.button_target(:back)

@@ -1,8 +1,9 @@
-// **No lost work** and **No overruling**, as the user sees them. This watches the instructions and
-// answers of a session, and knows nothing of the model or the library. Frames are known by the
+// **No lost work** and **No overruling**, as the user sees them. This watches the reports and
+// instructions of a session, and knows nothing of the model or the library. Frames are known by the
 // model's paths.
 
 import ../core/instructions { FrameId, Instruction, Ticket }
+import ./reports { FrameReport, HistoryReport, Owner, TicketReport }
 
 // Each commit makes a new one, with a new number.
 data Document { number: Int, has_work: Bool = false, my_push: Push? = none }
@@ -11,7 +12,7 @@ data Document { number: Int, has_work: Bool = false, my_push: Push? = none }
 data Push { navigation: Int, url: Text, state: Text }
 
 // Who or what a navigation began with.
-pub type Origin = my_link | my_other_action | page
+type Origin = my_link | my_other_action | page
 
 data Navigation {
   origin: Origin = :page,
@@ -28,44 +29,90 @@ pub type User {
   last_document: Int = 0,
   navigations: List<Navigation> = [Navigation {}],
   navigation_of: Map<Ticket, Int> = Map(),
-  asked_about: Map<Ticket, List<Int>> = Map(),
+  pub readonly last_traversal: Int = 0,         // The number of the latest Back or Forward.
+  asked_about: Map<Ticket, List<Int>> = Map(),  // For each question that's still open.
   my_tickets: Set<Ticket> = Set(),
 
   // Whether the latest report is my doing, or a frame's removal.
-  pub may_be_interrupted: Bool = false,
+  may_be_interrupted: Bool = false,
 }
 
 pub fn User.new() -> User { User {} }
 
-// Returns a number for the navigation.
-pub fn User.begin_navigation(edit self, origin: Origin, is_reload: Bool = false) -> Int {
+// This and the next two see a report that the page has accepted, and return the number of the
+// navigation that its reply belongs to.
+pub fn User.see_frame_report(edit self, path: Str, report: FrameReport) -> Int {
+  match report {
+    :create(_) | :scroll(_) | :use | :replace_state(_) => @begin_navigation(:page)
+    :link(_) => @begin_navigation(:my_link)
+    :script(_, _, owner) => @begin_navigation(origin_of(owner))
+    :reload(owner) => @begin_navigation(origin_of(owner), is_reload: true)
+    :set_asks(has_work) => {
+      @documents[path].has_work = has_work
+      @begin_navigation(:page)
+    }
+    :push_state(to, owner) => {
+      navigation = @begin_navigation(origin_of(owner))
+      if owner is :mine {
+        @documents[path].my_push = Push { navigation, url: to.url, state: to.state }
+      }
+
+      navigation
+    }
+    :remove => {
+      @forget_frame(path)
+      @may_be_interrupted = true
+      @last_traversal  // A removal can let that go on.
+    }
+  }
+}
+
+pub fn User.see_history_report(edit self, report: HistoryReport, reply: [Instruction]) -> Int {
+  (origin, sets_out): (Origin, Bool) = match report {
+    :go(delta, owner) => (origin_of(owner), delta != 0)
+    :press(_) => (:my_other_action, true)
+    :pick(_) => (:my_other_action, not reply.is_empty())
+    :set_limit(_) => (:page, false)
+  }
+
+  navigation = @begin_navigation(origin)
+  if sets_out { @last_traversal = navigation }
+  navigation
+}
+
+pub fn User.see_ticket_report(edit self, ticket: Ticket, report: TicketReport) -> Int {
+  @may_be_interrupted = @is_waiting_for(ticket) or report is :answer(false)
+  if report is :answer(may_leave) { @answer(ticket, may_leave) }
+
+  // A ticket that was never issued belongs to a navigation that never began.
+  @navigation_of.get(ticket) else 0
+}
+
+fn origin_of(owner: Owner) -> Origin {
+  if owner is :mine { :my_other_action } else { :page }
+}
+
+fn User.begin_navigation(edit self, origin: Origin, is_reload: Bool = false) -> Int {
+  @may_be_interrupted = origin is not :page
   @navigations.push(Navigation { origin, is_reload })
   @navigations.size - 1
 }
 
-// A ticket that was never issued belongs to a navigation that never began.
-pub fn User.navigation(self, ticket: Ticket) -> Int { @navigation_of.get(ticket) else 0 }
-
 pub fn User.is_waiting_for(self, ticket: Ticket) -> Bool { @my_tickets.has(ticket) }
 
-pub fn User.set_work(edit self, path: Str, has_work: Bool) { @documents[path].has_work = has_work }
-
-pub fn User.push(edit self, path: Str, navigation: Int, url: Str, state: Str) {
-  @documents[path].my_push = Push { navigation, url, state }
-}
-
-pub fn User.forget_frame(edit self, path: Str) {
+fn User.forget_frame(edit self, path: Str) {
   @documents.retain((other, _) => not other.starts_with(path))
 }
 
-pub fn User.answer(edit self, ticket: Ticket, may_leave: Bool) {
+fn User.answer(edit self, ticket: Ticket, may_leave: Bool) {
+  asked = @asked_about.swap_remove(ticket) else return
   if not may_leave {
-    for edit each in @navigations { each.has_to_spare.extend(@asked_about[ticket]) }
+    for edit each in @navigations { each.has_to_spare.extend(asked) }
     return
   }
 
   edit navigation = @navigations[@navigation_of[ticket]]
-  navigation.may_take.extend(@asked_about[ticket])
+  navigation.may_take.extend(asked)
   navigation.may_take_all = navigation.has_loaded
 }
 
@@ -110,7 +157,10 @@ pub fn User.watch(edit self, instruction: Instruction, number: Int, paths: Map<F
       @last_document += 1
       @documents[paths[to.frame]] = Document { number: @last_document }
     }
-    :abort(ticket) => { expect @may_be_interrupted or not @is_waiting_for(ticket) }
+    :abort(ticket) => {
+      expect @may_be_interrupted or not @is_waiting_for(ticket)
+      @asked_about.swap_remove(ticket)
+    }
     :change_address(_) | :restore_scroll(_) => {}
   }
 }
