@@ -2,22 +2,14 @@
 
 import ../core/instructions { FrameId, Ticket }
 import ../navhistory { Page, main_frame }
-import ./helpers { embed, entries, open, told }
+import ./helpers { embed, entries, open, told, two_frames }
 
 const f = FrameId(1)
 const g = FrameId(2)
 
-// Its one entry is a+f+g, and its next ticket is 3.
-fn two_frames() -> Page {
-  var page = Page.new("a")
-  embed(edit page, main_frame, "f", "f")
-  embed(edit page, main_frame, "g", "g")
-  page
-}
-
 // Going back by 2 from a+f2+g2 is loading f under ticket 5 and g under 6, and f wants to be asked.
 fn going_back_in_both() -> Page {
-  var page = two_frames()
+  var page = two_frames("a", "f", "g")
   open(edit page, f, "f2")
   open(edit page, g, "g2")
   expect told(page.go(-2)) == "load 5 frame 1 f; load 6 frame 2 g"
@@ -41,7 +33,7 @@ test "a form that's filled in during a slow link gets a question before the comm
 }
 
 test "a script and a reload ask late too, at any depth" {
-  var page = two_frames()
+  var page = two_frames("a", "f", "g")
   deep = embed(edit page, g, "deep", "p")
   _ = if each(false, true) {
     page.reload(main_frame)
@@ -54,7 +46,7 @@ test "a script and a reload ask late too, at any depth" {
 }
 
 test "a yes lasts through a redirect, and a late one covers all that's taken" {
-  var page = two_frames()
+  var page = two_frames("a", "f", "g")
   page.set_asks_before_leaving(f, true)
   expect told(page.link_clicked(main_frame, "b")) == "ask 3 frames [1]"
   expect told(page.answered(Ticket(3), true)) == "load 4 frame 0 b"
@@ -66,7 +58,7 @@ test "a yes lasts through a redirect, and a late one covers all that's taken" {
 }
 
 test "a yes doesn't cover the next document in the same frame, even after a reload" {
-  var page = two_frames()
+  var page = two_frames("a", "f", "g")
   page.set_asks_before_leaving(f, true)
   _ = page.link_clicked(main_frame, "b")
   expect told(page.answered(Ticket(3), true)) == "load 4 frame 0 b"
@@ -138,7 +130,7 @@ test "removing the frame that was asked about doesn't answer Back's late questio
 
 // Back holds frame 3's response under ticket 7, and since its late yes is loading frame 4 under 10.
 fn loading_after_a_late_yes() -> Page {
-  var page = two_frames()
+  var page = two_frames("a", "f", "g")
   open(edit page, f, "f2")
   open(edit page, g, "g2")
   _ = page.reload(main_frame)

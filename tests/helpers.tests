@@ -81,3 +81,11 @@ pub fn after_a_hop() -> Page {
   wander(edit page, main_frame, "/b")
   page
 }
+
+// A page with one entry, whose frames 1 and 2 are named for their sources. Its next ticket is 3.
+pub fn two_frames(url: Str, first: Str, second: Str) -> Page {
+  var page = Page.new(url)
+  embed(edit page, main_frame, first, first)
+  embed(edit page, main_frame, second, second)
+  page
+}

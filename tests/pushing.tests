@@ -5,7 +5,7 @@ import ../navhistory { Page, main_frame }
 import ./helpers { embed, entries, respond, told }
 
 // Begins a reload as ticket 1, and tries both mine and the page's.
-fn reload(edit page: Page) {
+fn begin_reload(edit page: Page) {
   _ = if each(true, false) { page.reload(main_frame) } else { page.reload_unprompted(main_frame) }
 }
 
@@ -13,7 +13,7 @@ fn push_letter(edit page: Page) -> Text { told(page.state_pushed(main_frame, "/l
 
 test "my pushState aborts a reload, and keeps its draft" {
   var page = Page.new("/a")
-  reload(edit page)
+  begin_reload(edit page)
   reply = push_letter(edit page)
   late = page.response_arrived(Ticket(1))
   expect entries(page) == "/a [/letter]"
@@ -25,7 +25,7 @@ test "my pushState aborts a reload, and keeps its draft" {
 
 test "it aborts a reload that was redirected" {
   var page = Page.new("/a")
-  reload(edit page)
+  begin_reload(edit page)
   _ = page.redirected(Ticket(1), "/login")
   expect push_letter(edit page) == "abort 2"
 }
@@ -33,14 +33,14 @@ test "it aborts a reload that was redirected" {
 test "it aborts a reload's question" {
   var page = Page.new("/a")
   page.set_asks_before_leaving(main_frame, true)
-  reload(edit page)
+  begin_reload(edit page)
   expect push_letter(edit page) == "abort 1"
   expect page.answered(Ticket(1), true).is_empty()
 }
 
 test "it aborts a reload's held response, and the late question about it" {
   var page = Page.new("/a")
-  reload(edit page)
+  begin_reload(edit page)
   page.set_asks_before_leaving(main_frame, true)
   expect told(page.response_arrived(Ticket(1))) == "ask 2 frames [0]"
   expect push_letter(edit page) == "abort 1; abort 2"

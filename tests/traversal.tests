@@ -6,7 +6,7 @@ const left = FrameId(1)
 const right = FrameId(2)
 
 // Its entries are a+l1+r1, a+l2+r1 and a+l2+r2, and its next ticket is 5.
-fn two_frames() -> Page {
+fn after_a_link_in_each() -> Page {
   var page = Page.new("a")
   embed(edit page, main_frame, "left", "l1")
   embed(edit page, main_frame, "right", "r1")
@@ -18,7 +18,7 @@ fn two_frames() -> Page {
 const at_the_end = "a+l1+r1 a+l2+r1 [a+l2+r2]"
 
 test "going back reloads only the frame that differs" {
-  var page = two_frames()
+  var page = after_a_link_in_each()
   expect told(page.go(-1)) == "load 5 frame 2 r1"
   expect entries(page) == at_the_end
   expect told(page.response_arrived(Ticket(5))) == "commit 5 frame 2 r1; scroll frame 2 to 0,0"
@@ -26,7 +26,7 @@ test "going back reloads only the frame that differs" {
 }
 
 test "the frames of one traversal commit together" {
-  var page = two_frames()
+  var page = after_a_link_in_each()
   expect told(page.go(-2)) == "load 5 frame 1 l1; load 6 frame 2 r1"
   expect page.response_arrived(Ticket(6)).is_empty()
   expect page.redirected(Ticket(6), "too late").is_empty()
@@ -37,7 +37,7 @@ test "the frames of one traversal commit together" {
 }
 
 test "if one frame fails, none changes" {
-  var page = two_frames()
+  var page = after_a_link_in_each()
   _ = page.go(-2)
   _ = page.redirected(Ticket(5), "moved")
   _ = page.response_arrived(Ticket(7))
@@ -46,7 +46,7 @@ test "if one frame fails, none changes" {
 }
 
 test "a second press counts from the first one's entry" {
-  var page = two_frames()
+  var page = after_a_link_in_each()
   _ = page.go(-1)
   expect told(page.go(-1)) == "abort 5; load 6 frame 1 l1; load 7 frame 2 r1"
   expect page.go(each(-1, 3, Int.min_value(), Int.max_value())) fails :no_such_entry
@@ -56,7 +56,7 @@ test "a second press counts from the first one's entry" {
 }
 
 test "Back interrupts a link, and a link interrupts Back" {
-  var page = two_frames()
+  var page = after_a_link_in_each()
   _ = page.link_clicked(main_frame, "b")
   expect told(page.go(-1)) == "abort 5; load 6 frame 2 r1"
   expect told(page.link_clicked(left, "l3")) == "abort 6; load 7 frame 1 l3"
@@ -65,7 +65,7 @@ test "Back interrupts a link, and a link interrupts Back" {
 }
 
 test "a link removes the forward entries when it commits, and not if it fails" {
-  var page = two_frames()
+  var page = after_a_link_in_each()
   travel(edit page, -2)
   _ = page.link_clicked(right, "r3")
   _ = page.load_failed(Ticket(7))
@@ -76,7 +76,7 @@ test "a link removes the forward entries when it commits, and not if it fails" {
 }
 
 test "a reloaded document's frames get what they showed, in any order, and Forward still works" {
-  var page = two_frames()
+  var page = after_a_link_in_each()
   open(edit page, main_frame, "b")
   travel(edit page, -2)
   expect told(page.frame_created(main_frame, "right", "r1").instructions) == "load 7 frame 3 r1"
@@ -93,7 +93,7 @@ test "two documents from one address are different documents" {
 }
 
 test "a redirected return doesn't give the old document's frames to the new one" {
-  var page = two_frames()
+  var page = after_a_link_in_each()
   open(edit page, main_frame, "b")
   _ = page.go(-1)
   _ = page.redirected(Ticket(6), "login")
@@ -103,7 +103,7 @@ test "a redirected return doesn't give the old document's frames to the new one"
 }
 
 test "removing the frame that a traversal waits for finishes it" {
-  var page = two_frames()
+  var page = after_a_link_in_each()
   _ = page.go(-2)
   _ = page.response_arrived(Ticket(5))
   expect told(page.frame_removed(right)) == "abort 6; commit 5 frame 1 l1; scroll frame 1 to 0,0"
@@ -111,7 +111,7 @@ test "removing the frame that a traversal waits for finishes it" {
 }
 
 test "a frame that's created during a traversal ends up with the destination's document" {
-  var page = two_frames()
+  var page = after_a_link_in_each()
   open(edit page, main_frame, "b")
   travel(edit page, -1)
   embed(edit page, main_frame, "left", "l1")
@@ -131,7 +131,7 @@ test "a frame that's created during a traversal ends up with the destination's d
 }
 
 test "the loads inside the documents that are left are aborted before anything changes" {
-  var page = two_frames()
+  var page = after_a_link_in_each()
   _ = page.frame_created(right, "deep", "p")
   expect told(page.go(-2)) == "load 6 frame 1 l1; load 7 frame 2 r1"
   _ = page.response_arrived(Ticket(6))

@@ -1,17 +1,9 @@
 import ../core/instructions { FrameId, Ticket }
 import ../navhistory { Page, main_frame }
-import ./helpers { embed, entries, open, told, travel }
+import ./helpers { entries, open, told, travel, two_frames }
 
 const f = FrameId(1)
 const ad = FrameId(2)
-
-// /a holds f and ad, and the next ticket is 3.
-fn with_frames() -> Page {
-  var page = Page.new("/a")
-  embed(edit page, main_frame, "f", "/f")
-  embed(edit page, main_frame, "ad", "/ad")
-  page
-}
 
 test "a page can't overrule a link, even after a redirect, but it can push an entry" {
   var page = Page.new("/a")
@@ -30,7 +22,7 @@ test "a page can't overrule a link, even after a redirect, but it can push an en
 }
 
 test "a script that I prompted is mine through both its questions" {
-  var page = with_frames()
+  var page = two_frames("/a", "/f", "/ad")
   page.set_asks_before_leaving(f, true)
   expect told(page.script_navigated(main_frame, "/b", :push)) == "ask 3 frames [1]"
   expect page.reload_unprompted(main_frame) fails :overrules_user
@@ -42,7 +34,7 @@ test "a script that I prompted is mine through both its questions" {
 }
 
 test "a page may supersede its own navigation, and navigate beside or below mine" {
-  var page = with_frames()
+  var page = two_frames("/a", "/f", "/ad")
   _ = page.link_clicked(each(main_frame, f), "/b")
   expect told(page.script_navigated_unprompted(ad, "/x", :push)) == "load 4 frame 2 /x"
   _ = page.redirected(Ticket(4), "/y")
@@ -71,7 +63,7 @@ test "a page can go back by itself, but not forward" {
 }
 
 test "an ad can cancel a page's own Back, but not mine" {
-  var page = with_frames()
+  var page = two_frames("/a", "/f", "/ad")
   open(edit page, f, "/f2")
   expect told(page.go(-1)) == "load 4 frame 1 /f"
   expect page.state_pushed_unprompted(ad, "/x", "") fails :overrules_user
@@ -81,7 +73,7 @@ test "an ad can cancel a page's own Back, but not mine" {
 }
 
 test "my link aborts an unprompted navigation above it, which has to wait until it has committed" {
-  var page = with_frames()
+  var page = two_frames("/a", "/f", "/ad")
   expect told(page.script_navigated_unprompted(main_frame, "/x", :push)) == "load 3 frame 0 /x"
   expect told(page.link_clicked(f, "/f2")) == "abort 3; load 4 frame 1 /f2"
   expect page.script_navigated_unprompted(main_frame, "/x", :push) fails :overrules_user
@@ -92,7 +84,7 @@ test "my link aborts an unprompted navigation above it, which has to wait until 
 }
 
 test "my reload aborts a held response above it, and its late question, before it asks" {
-  var page = with_frames()
+  var page = two_frames("/a", "/f", "/ad")
   _ = page.reload_unprompted(main_frame)
   page.set_asks_before_leaving(f, true)
   expect told(page.response_arrived(Ticket(3))) == "ask 4 frames [1]"
@@ -100,7 +92,7 @@ test "my reload aborts a held response above it, and its late question, before i
 }
 
 test "my jump, my pushState and a first load leave an unprompted navigation above them alone" {
-  var page = with_frames()
+  var page = two_frames("/a", "/f", "/ad")
   _ = page.script_navigated_unprompted(main_frame, "/x", :push)
   expect told(page.link_clicked(f, "/f#top")) == "move frame 1 /f#top"
   expect page.state_pushed(f, "/f2", "").is_empty()
@@ -110,7 +102,7 @@ test "my jump, my pushState and a first load leave an unprompted navigation abov
 }
 
 test "my no to an ad's own navigation keeps the ad, so it ends my link too" {
-  var page = with_frames()
+  var page = two_frames("/a", "/f", "/ad")
   _ = page.link_clicked(main_frame, "/b")
   page.set_asks_before_leaving(ad, true)
   expect told(page.script_navigated_unprompted(ad, "/x", :push)) == "ask 4 frames [2]"
@@ -118,7 +110,7 @@ test "my no to an ad's own navigation keeps the ad, so it ends my link too" {
 }
 
 test "an ad can't cancel a press of Back, and a frame that's being left gets the old problem" {
-  var page = with_frames()
+  var page = two_frames("/a", "/f", "/ad")
   open(edit page, f, "/f2")
   expect told(page.button_pressed(:back)) == "load 4 frame 1 /f"
   expect page.script_navigated_unprompted(ad, "/x", :push) fails :overrules_user
@@ -143,7 +135,7 @@ test "my link stops a page's own Back, and my reload doesn't" {
 }
 
 test "a Back keeps its owner through its question and a redirect" {
-  var page = with_frames()
+  var page = two_frames("/a", "/f", "/ad")
   open(edit page, f, "/f2")
   page.set_asks_before_leaving(f, true)
   is_mine = each(false, true)
