@@ -17,6 +17,16 @@ build() {
 build tests -g -fsanitize=address,undefined -fno-sanitize-recover=all
 dist/tests
 
+# Prints README.md's block of code in this language.
+readme_block() {
+  awk -v opening='```'"$1" '/^```/ { is_inside = ($0 == opening); next } is_inside' README.md
+}
+
+build example
+dist/example > dist/example.txt
+readme_block cpp | diff - hosts/cpp/example.cpp
+readme_block text | diff - dist/example.txt
+
 build demo
 dist/demo > dist/demo.txt
 diff hosts/cpp/demo.txt dist/demo.txt
