@@ -57,8 +57,9 @@ limiting the history.
   in a document that's staying. In one that's being left, those three are turned down with `being_left`,
   even if they're mine and the Back is the page's own.
 - A `pushState` leaves its frame's load alone, except that mine aborts a reload, whoever began that.
-- A frame's loads go on until it's removed or a document above it is replaced, and not just until that
-  begins. When Back or Forward arrives, it aborts all such loads before it moves or commits any frame.
+- Removing a frame aborts the loads in and below it. The loads inside a document that's being left go on
+  until its replacement commits, since that may never happen. When Back or Forward arrives, it aborts all
+  of those before it moves or commits any frame.
 - An answer, a redirect or a failure ends its ticket, and any next load has a new one.
 
 ### Questions

@@ -88,8 +88,10 @@ builds in the same way, and [demo.txt](hosts/cpp/demo.txt) is what it prints.
 - A *question* asks the user whether some documents may be left, and has a ticket as a load does. It's
   *late* if it comes while a response is waiting to commit.
 - What a script does is *unprompted* if no click or key led to it. Otherwise it counts as the user's.
+- A frame counts as *used* after a click or a key in it, until it adds an entry or gets another
+  document, or a Back or Forward arrives.
 - A *hop* is an entry that the page left by itself: the next one was added unprompted, by a frame that
-  the user hadn't clicked or typed in. The Back and Forward buttons skip hops.
+  didn't count as used. The Back and Forward buttons skip hops.
 
 ## Using it in an engine
 
