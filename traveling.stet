@@ -115,7 +115,6 @@ fn Page.advance_traversal(
     @arrive(entry, plan, held, edit out)
   } else {
     prove @frames.has(frames[0]) and @lacks_yes(whole, navigation.consent.value, frames[0])
-    prove @is_traversing() and not navigation.consent.is_late
     @ask_late(@return_to(main_frame, entry, navigation), frames, edit out)
     prove @has_asked_late(old self, whole, navigation.consent.value, out)
   }
