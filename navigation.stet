@@ -45,7 +45,7 @@ fn Page.first_load(self, frame: FrameId) -> Request {
   proved require @frames.has(frame)
 
   claim result.frame == frame
-    and result.purpose is :first_document
+    and result.navigation() == Navigation { purpose: :first_document }
     and result.url == @current_visit(frame).url
 
   @return_to(frame, @history.position, Navigation { purpose: :first_document })
